@@ -1,0 +1,37 @@
+// ants
+//
+// Ants Around the Syrup, a word puzzle on a shrinking ring of letters.
+import cli
+import io
+import screen_io { ScreenIo }
+import terminal
+import extra/term_ui as ui
+import ./view
+
+// A word puzzle on a shrinking ring of letters.
+data Options is cli.Cli {}
+
+// How long the program has to finish after a signal such as SIGTERM.
+const time_to_stop = 5s
+
+// Takes over the terminal, runs the view until it ends, and then puts the terminal back.
+fn run_on_screen() -> ui.Ending {
+  (ending, received) = terminal.full_screen(time_to_stop, screen => with ScreenIo = screen.io() {
+    var state = ()
+    ui.run(edit state, (edit _draft, edit provider) => with ui.View = edit provider { view.show() })
+  })
+
+  // If a signal stopped the program, it exits by that signal once main has returned.
+  if received is some(signal) { Signals.exit_with_signal(signal) }
+  ending
+}
+
+fn main() -> u8 {
+  _ = cli.read<Options>("ants") catch e { return cli.report(e) }
+  ending = run_on_screen() catch e { return io.report(1, "ants: can't use the terminal: {e}") }
+
+  match ending {
+    :quit => 0
+    :interrupted => 130  // as a shell reports Ctrl-C
+  }
+}
