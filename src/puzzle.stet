@@ -1,0 +1,47 @@
+// Builds rings by tucking words inside one another, which is the game played backward.
+import random { Rng }
+import ./ring { Span, covered, uncovered }
+import ./rules { can_empty, is_move }
+import ./words { Lexicon, Word }
+
+// Returns a larger ring in which the word reads clockwise from `start`.
+fn tuck(letters: [u8], word: Word, start: Size) -> List<u8> {
+  require start < letters.size + word.size
+
+  claim result.size == letters.size + word.size
+  claim covered(result, Span { start, size: word.size }) == word
+  claim uncovered(result, Span { start, size: word.size }) == letters
+
+  if start <= letters.size { return letters[..start] + word + letters[start..] }
+  before_end = letters.size + word.size - start
+  word[before_end..] + letters + word[..before_end]
+}
+
+pub fn weave(lexicon: Lexicon, word_count: Size, edit rng: Rng) -> List<u8> {
+  claim can_empty(lexicon, result)
+  claim result.size >= 3 * word_count
+
+  var letters = List<u8>(), latest: Span? = none
+  for done in 0..word_count {
+    invariant can_empty(lexicon, letters) and letters.size >= 3 * done
+
+    word = lexicon.familiar[rng.below(lexicon.familiar.size)]
+    span = Span { start: choose_start(letters.size, word, latest, edit rng), size: word.size }
+    letters = tuck(letters, word, span.start)
+    prove is_move(lexicon, letters, span)
+    latest = span
+  }
+
+  letters
+}
+
+// Most words split the one before them, so that removing one word reveals the next.
+fn choose_start(ring_size: Size, word: Word, latest: Span?, edit rng: Rng) -> Size {
+  claim result < ring_size + word.size
+
+  if latest is some(host) and rng.below(4) > 0 {
+    (host.start + rng.between(1, host.size - 1)) % ring_size
+  } else {
+    rng.below(ring_size + word.size)
+  }
+}

@@ -1,0 +1,20 @@
+import ./words
+
+test "a word is tucked in anywhere, even across the end of the list" {
+  cat: Word = copy "cat".bytes
+  expect tuck("dog", cat, 0) == "catdog".bytes
+  expect tuck("dog", cat, 2) == "docatg".bytes
+  expect tuck("dog", cat, 4) == "tdogca".bytes
+  expect tuck("", cat, 2) == "atc".bytes
+}
+
+test "a ring has the letters of its words" (seed: u32) {
+  var rng = random.new(seed)
+  expect weave(Lexicon.new("cat", ""), 3, edit rng).sorted() == "aaacccttt".bytes
+}
+
+test "a seed always gives the same ring" {
+  lexicon = words.built_in()
+  var first = random.new(1), second = random.new(1)
+  expect weave(lexicon, 5, edit first) == weave(lexicon, 5, edit second)
+}

@@ -1,0 +1,20 @@
+// The rules of the puzzle, as the claims in other modules use them.
+import ./ring { Span, covered, uncovered }
+import ./words { Lexicon }
+
+// The ants in this span spell a word, so they may leave.
+pub spec fn is_move(lexicon: Lexicon, letters: [u8], span: Span) -> Bool {
+  span.start < letters.size
+    and 3 <= span.size <= 8
+    and span.size <= letters.size
+    and lexicon.accepted.has(covered(letters, span))
+}
+
+// Some series of moves feeds every ant.
+pub spec fn can_empty(lexicon: Lexicon, letters: [u8]) -> Bool {
+  decreases letters.size
+
+  letters.size == 0 or any span: Span {
+    is_move(lexicon, letters, span) and can_empty(lexicon, uncovered(letters, span))
+  }
+}
