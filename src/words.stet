@@ -15,14 +15,23 @@ pub fn Lexicon.new(familiar_text: [u8], other_text: [u8]) -> Lexicon {
   familiar = parse(familiar_text)
   if familiar.is_empty() { panic("there are no words to build puzzles from") }
 
-  var accepted = Set<List<u8>>()
-  for word in familiar { accepted.add(word) }
+  var accepted = set_of(familiar)
   for word in parse(other_text) { accepted.add(word) }
   Lexicon { familiar, accepted }
 }
 
+pub fn Lexicon.familiar_only(self) -> Lexicon {
+  Lexicon { familiar: @familiar, accepted: set_of(@familiar) }
+}
+
 pub fn Lexicon.accepts(self, letters: [u8]) -> Bool {
   shortest <= letters.size <= longest and @accepted.has(letters)
+}
+
+fn set_of(words: [Word]) -> Set<List<u8>> {
+  var set = Set<List<u8>>()
+  for word in words { set.add(word) }
+  set
 }
 
 fn parse(text: [u8]) -> List<Word> {
