@@ -2,6 +2,7 @@
 import random { Rng }
 import ./ring { Span, covered, uncovered }
 import ./rules { can_empty, is_move }
+import ./solver
 import ./words { Lexicon, Word }
 
 // Returns a larger ring in which the word reads clockwise from `start`.
@@ -33,6 +34,19 @@ pub fn weave(lexicon: Lexicon, word_count: Size, edit rng: Rng) -> List<u8> {
   }
 
   letters
+}
+
+// Tucks in a second copy of a familiar word that's already on the ring, if there is one.
+pub fn repeat_a_word(lexicon: Lexicon, letters: [u8], edit rng: Rng) -> List<u8> {
+  claim if can_empty(lexicon, letters) { can_empty(lexicon, result) }
+  claim result.size >= letters.size
+
+  on_ring = solver.moves(lexicon, letters).map(span => ring.read(letters, span))
+  word = rng.choice(lexicon.familiar.filter(known => on_ring.has(known))) else return letters
+  span = Span { start: rng.below(letters.size + word.size), size: word.size }
+  larger = tuck(letters, word, span.start)
+  prove is_move(lexicon, larger, span)
+  larger
 }
 
 // Most words split the one before them, so that removing one word reveals the next.

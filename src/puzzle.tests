@@ -18,3 +18,10 @@ test "a seed always gives the same ring" {
   var first = random.new(1), second = random.new(1)
   expect weave(lexicon, 5, edit first) == weave(lexicon, 5, edit second)
 }
+
+test "only a familiar word that's on the ring is repeated" (seed: u32) {
+  lexicon = Lexicon.new("cat dog", "cats")
+  var rng = random.new(seed)
+  expect repeat_a_word(lexicon, "cats", edit rng).sorted() == "aaccstt".bytes
+  expect repeat_a_word(lexicon, "xyz", edit rng) == "xyz".bytes
+}

@@ -1,0 +1,75 @@
+// Chooses a ring for each level. Most woven rings are dull, so it weaves many and keeps the best.
+import random { Rng }
+import ./puzzle
+import ./ring { Span }
+import ./rules { can_empty }
+import ./solver
+import ./words { Lexicon }
+
+pub type Level = Int where it >= 1
+
+// What a level's ring is chosen for.
+type Twist =
+  | gentle  // few words that strand anyone
+  | decoy   // a tempting word that does
+  | twins   // a word that appears twice, and is safe in only one place
+
+table word_count(level: Level) -> Size {
+  1      => 2
+  2 or 3 => 3
+  4 or 5 => 4
+  6 or 7 => 5
+  else   => 6
+}
+
+fn twist_of(level: Level) -> Twist {
+  if level == 1 { :gentle } else if level % 3 == 0 { :twins } else { :decoy }
+}
+
+const candidates = 300
+
+pub fn deal(lexicon: Lexicon, level: Level, edit rng: Rng) -> List<u8> {
+  claim can_empty(lexicon, result) and not result.is_empty()
+
+  twist = twist_of(level)
+  var best = propose(lexicon, level, edit rng), best_appeal = appeal(lexicon, best, twist)
+  for _ in 1..candidates {
+    invariant can_empty(lexicon, best) and not best.is_empty()
+
+    letters = propose(lexicon, level, edit rng)
+    score = appeal(lexicon, letters, twist)
+    if score > best_appeal { (best, best_appeal) = (letters, score) }
+  }
+
+  best
+}
+
+fn propose(lexicon: Lexicon, level: Level, edit rng: Rng) -> List<u8> {
+  if twist_of(level) is :twins {
+    puzzle.repeat_a_word(lexicon, puzzle.weave(lexicon, word_count(level) - 1, edit rng), edit rng)
+  } else {
+    puzzle.weave(lexicon, word_count(level), edit rng)
+  }
+}
+
+// Higher is better. Having the twist counts most, and then having few safe ways to begin.
+fn appeal(lexicon: Lexicon, letters: [u8], twist: Twist) -> (Int, Int) {
+  safe = solver.safe_moves(lexicon, letters)
+  traps = solver.moves(lexicon, letters).filter(span => not safe.has(span))
+  strength = match twist {
+    :gentle => -traps.size
+    :decoy => traps.map(trap => temptation(lexicon, ring.read(letters, trap))).max() else 0
+    :twins => if traps.any(trap => has_twin(letters, trap, safe)) { 1 } else { 0 }
+  }
+
+  (strength, -safe.size)
+}
+
+// A player sees long, familiar words first.
+fn temptation(lexicon: Lexicon, word: [u8]) -> Int {
+  min(word.size, 5) + if lexicon.familiar.any(known => known == word) { 1 } else { 0 }
+}
+
+fn has_twin(letters: [u8], span: Span, others: [Span]) -> Bool {
+  others.any(other => ring.read(letters, other) == ring.read(letters, span))
+}

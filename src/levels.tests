@@ -1,0 +1,39 @@
+import ./words
+
+fn dealt(lexicon: Lexicon, level: Level, seed: Int) -> List<u8> {
+  var rng = random.new(seed)
+  deal(lexicon, level, edit rng)
+}
+
+fn traps(lexicon: Lexicon, letters: [u8]) -> List<Span> {
+  safe = solver.safe_moves(lexicon, letters)
+  solver.moves(lexicon, letters).filter(span => not safe.has(span))
+}
+
+test "the hints empty every level's ring" {
+  set_time_limit(120s)
+  lexicon = words.built_in()
+  var letters = dealt(lexicon, each(1, 2, 3, 4, 5, 6, 7, 8, 9, Int.max_value()), each(0..3))
+  expect 6 <= letters.size <= 30
+  while solver.hint(lexicon, letters) is some(span) { letters = ring.without(letters, span) }
+  expect letters.is_empty()
+}
+
+test "the first level has no trap to begin with" {
+  lexicon = words.built_in()
+  expect traps(lexicon, dealt(lexicon, 1, each(0..5))).is_empty()
+}
+
+test "later levels have a long word that strands ants" {
+  set_time_limit(120s)
+  lexicon = words.built_in()
+  expect traps(lexicon, dealt(lexicon, each(2, 5, 8), each(0..3))).any(span => span.size >= 4)
+}
+
+test "every third level has a word twice, and it matters which one leaves" {
+  set_time_limit(120s)
+  lexicon = words.built_in()
+  letters = dealt(lexicon, each(3, 6, 9), each(0..3))
+  safe = solver.safe_moves(lexicon, letters).map(span => ring.read(letters, span))
+  expect traps(lexicon, letters).any(span => safe.has(ring.read(letters, span)))
+}
