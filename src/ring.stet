@@ -63,6 +63,8 @@ pub fn find(letters: [u8], word: [u8]) -> List<Span> {
     if spells(letters, span, word) { result.has(span) }
   }
 
+  claim every i in 1..result.size { result[i - 1].start < result[i].start }
+
   var found = List<Span>()
   for start in 0..letters.size {
     invariant every earlier: Span {

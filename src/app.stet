@@ -1,0 +1,135 @@
+// A sitting at the game: the ring, the word being typed, and what each command does to them. This
+// module knows nothing about the screen.
+import random { Rng }
+import ./game { Game }
+import ./levels { Level }
+import ./ring { Span, spells, uncovered }
+import ./rules { can_empty, is_move }
+import ./solver
+import ./words { Lexicon }
+
+// What the last command had to say.
+pub type Notice = too_short | not_on_ring | not_a_word(List<u8>) | nothing_to_undo | no_words_left
+
+pub type App {
+  pub readonly level: Level,
+  pub readonly game: Game,
+  pub readonly typed: List<u8> = [],
+  pub readonly selected: Span? = none,  // the copy of the typed word that Enter would feed
+  pub readonly notice: Notice? = none,
+  rng: Rng,
+}
+  claim if @selected is some(span) { spells(@game.letters(), span, @typed) }
+
+pub fn App.new(lexicon: Lexicon, level: Level, take rng: Rng) -> App {
+  claim can_empty(lexicon, result.game.letters()) and not result.game.is_won()
+
+  letters = levels.deal(lexicon, level, edit rng)
+  App.with_ring(letters, level, rng)
+}
+
+pub fn App.with_ring(letters: [u8], level: Level = 1, take rng: Rng = random.new(0)) -> App {
+  App { level, game: Game.new(letters), rng }
+}
+
+// Deals another ring, which is a level higher if this one was emptied.
+pub fn App.deal(edit self, lexicon: Lexicon) {
+  claim can_empty(lexicon, @game.letters()) and not @game.is_won()
+
+  self = App.new(lexicon, if @game.is_won() { @level + 1 } else { @level }, @rng)
+}
+
+// Where the typed letters read on the ring.
+pub fn App.places(self) -> List<Span> { ring.find(@game.letters(), @typed) }
+
+pub fn App.type_letter(edit self, letter: u8) {
+  if @game.is_won() { return }
+  (@selected, @notice) = (none, none)
+  @typed.push(letter)
+}
+
+pub fn App.erase_letter(edit self) {
+  (@selected, @notice) = (none, none)
+  _ = @typed.pop()
+}
+
+pub fn App.clear_word(edit self) { (@selected, @notice, @typed) = (none, none, []) }
+
+// Selects the next place of the typed word, clockwise or back.
+pub fn App.select_next(edit self, is_clockwise: Bool) {
+  claim @game == old @game
+
+  places = @places()
+  if places.size < 2 { return }
+  next = match places.find_where(span => some(span) == @selected) {
+    some(at) => (at + if is_clockwise { 1 } else { places.size - 1 }) % places.size
+    none => 0
+  }
+
+  @selected = places[next]
+}
+
+// Feeds the typed word. If it appears more than once and none is selected, this only selects one.
+pub fn App.submit(edit self, lexicon: Lexicon) {
+  spec letters = (old @game).letters()
+  spec word = old @typed
+
+  // Either nothing changes, or the ants that leave spell the typed word.
+  claim @game == old @game or any span: Span {
+    spells(letters, span, word)
+      and is_move(lexicon, letters, span)
+      and @game.ants == uncovered(old @game.ants, span)
+  }
+
+  // A word leaves if it's the selected copy, or the only one.
+  claim every span: Span {
+    if spells(letters, span, word)
+        and is_move(lexicon, letters, span)
+        and (old @selected == some(span) or every other: Span {
+          if spells(letters, other, word) { other == span }
+        }) {
+      @game.ants == uncovered(old @game.ants, span)
+    }
+  }
+
+  // The game never chooses between two copies.
+  claim every one: Span {
+    every other: Span {
+      if one != other and spells(letters, one, word) and spells(letters, other, word) {
+        old @selected is not none or @game == old @game
+      }
+    }
+  }
+
+  if @typed.is_empty() { return }
+  if @refusal(lexicon) is some(reason) {
+    @clear_word()
+    @notice = reason
+    return
+  }
+
+  places = @places()
+  if @selected is none and places.size > 1 {
+    @selected = places[0]
+    return
+  }
+
+  span = @selected else places[0]
+  @clear_word()
+  if not @game.feed(lexicon, span) { panic("an accepted word wasn't fed") }
+  if not @game.is_won() and solver.moves(lexicon, @game.letters()).is_empty() {
+    @notice = :no_words_left
+  }
+}
+
+fn App.refusal(self, lexicon: Lexicon) -> Notice? {
+  if @typed.size < words.shortest { return :too_short }
+  if @places().is_empty() { return :not_on_ring }
+  if not lexicon.accepts(@typed) { return :not_a_word(@typed) }
+  none
+}
+
+pub fn App.undo(edit self) {
+  @clear_word()
+  if not @game.undo() { @notice = :nothing_to_undo }
+}

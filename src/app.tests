@@ -1,0 +1,65 @@
+import ./fixtures { lexicon }
+
+fn App.enter(edit self, word: Str) {
+  for letter in word.bytes { @type_letter(letter) }
+  @submit(lexicon())
+}
+
+fn App.seats(self) -> List<Int> { @game.ants.map(ant => ant.seat) }
+
+test "typing each word empties the ring, and the next ring is a level higher" {
+  var app = App.with_ring("docatg")
+  app.enter("cat")
+  expect app.game.letters() == "dog".bytes and app.typed.is_empty() and app.notice is none
+  app.enter("dog")
+  expect app.game.is_won()
+  app.deal(lexicon())
+  expect app.level == 2 and not app.game.is_won() and app.game.meals.is_empty()
+}
+
+test "giving up on a ring stays on its level" {
+  var app = App.with_ring("docatg")
+  app.deal(lexicon())
+  expect app.level == 1
+}
+
+test "a word that's refused says why, and feeds nobody" {
+  (word, reason) = each(
+    ("at", Notice.too_short),
+    ("dog", Notice.not_on_ring),
+    ("tac", Notice.not_on_ring),
+    ("oca", Notice.not_a_word(copy "oca".bytes)),
+  )
+  var app = App.with_ring("docatg")
+  app.enter(word)
+  expect app.notice == some(reason) and app.game == Game.new("docatg") and app.typed.is_empty()
+}
+
+test "the player chooses between the copies of a word" {
+  var app = App.with_ring("catxcatycatz")
+  app.enter("cat")
+  expect app.game.meals.is_empty() and app.selected?.start == 0
+  app.select_next(is_clockwise: false)
+  expect app.selected?.start == 8
+  app.select_next(is_clockwise: true)
+  app.select_next(is_clockwise: true)
+  app.submit(lexicon())
+  expect app.seats() == [0, 1, 2, 3, 7, 8, 9, 10, 11]
+}
+
+test "editing the word drops the selection" {
+  var app = App.with_ring("catscat")
+  app.enter("cat")
+  app.enter("s")
+  expect app.seats() == [4, 5, 6]
+}
+
+test "stranded ants are pointed out, and undo rescues them" {
+  var app = App.with_ring("acatsh")
+  app.enter("cats")
+  expect app.notice == :no_words_left
+  app.undo()
+  expect app.game == Game.new("acatsh") and app.notice is none
+  app.undo()
+  expect app.notice == :nothing_to_undo
+}

@@ -1,0 +1,3 @@
+import ./words { Lexicon }
+
+pub fn lexicon() -> Lexicon { Lexicon.new("cat dog ash", "cats") }
