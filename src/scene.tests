@@ -1,0 +1,30 @@
+import ./fixtures { is_same_ring, read_clockwise }
+import ./game { Game }
+
+// This is as long as six words can be.
+const largest_ring = "abcdefghijklmnopqrstuvwxyzabcd"
+
+fn picture(ants: [Ant], seat_count: Size) -> List<Text> {
+  var frame = Frame.new((min_columns, min_rows))
+  draw(edit frame, ants, seat_count, _ => :hungry)
+  frame.text().lines().map(line => line.pad_end(min_columns))
+}
+
+fn shows_in_order(ants: [Ant], seat_count: Size) -> Bool {
+  is_same_ring(read_clockwise(picture(ants, seat_count)), ants.map(ant => ant.letter))
+}
+
+test "a ring of any size shows every letter, in clockwise order" {
+  size = each(0..=largest_ring.size)
+  expect shows_in_order(Game.new(largest_ring[..size]).ants, size)
+}
+
+test "so does what's left of one" (is_hungry: [Bool; 30]) {
+  ants = Game.new(largest_ring).ants.filter(ant => is_hungry[ant.seat])
+  expect shows_in_order(ants, largest_ring.size)
+}
+
+test "the drop shrinks with the ring" {
+  ants = Game.new(largest_ring).ants
+  expect picture(ants[..6], 30).join("").count("█") < picture(ants[..12], 30).join("").count("█")
+}
