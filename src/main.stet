@@ -3,22 +3,35 @@
 // Ants Around the Syrup, a word puzzle on a shrinking ring of letters.
 import cli
 import io
+import random
 import screen_io { ScreenIo }
 import terminal
 import extra/term_ui as ui
+import ./app { App }
 import ./view
+import ./words { Lexicon }
+
+// Rings get no harder after this.
+type StartingLevel = Int where 1 <= it <= 9
 
 // A word puzzle on a shrinking ring of letters.
-data Options is cli.Cli {}
+data Options {
+  level: StartingLevel = 1,  // start at this level, from 1 to 9
+  seed: Int?,                // deal the same rings as any other game with this seed
+}
+
+Options is cli.Cli
 
 // How long the program has to finish after a signal such as SIGTERM.
 const time_to_stop = 5s
 
 // Takes over the terminal, runs the view until it ends, and then puts the terminal back.
-fn run_on_screen() -> ui.Ending {
+fn run_on_screen(edit app: App, lexicon: Lexicon) -> ui.Ending {
   (ending, received) = terminal.full_screen(time_to_stop, screen => with ScreenIo = screen.io() {
-    var state = ()
-    ui.run(edit state, (edit _draft, edit provider) => with ui.View = edit provider { view.show() })
+    options = ui.Options { uses_mouse: false }
+    ui.run(edit app, options, (edit draft, edit provider) => with ui.View = edit provider {
+      view.show(edit draft, lexicon)
+    })
   })
 
   // If a signal stopped the program, it exits by that signal once main has returned.
@@ -27,8 +40,13 @@ fn run_on_screen() -> ui.Ending {
 }
 
 fn main() -> u8 {
-  _ = cli.read<Options>("ants") catch e { return cli.report(e) }
-  ending = run_on_screen() catch e { return io.report(1, "ants: can't use the terminal: {e}") }
+  options = cli.read<Options>("ants") catch e { return cli.report(e) }
+  lexicon = words.built_in()
+  seed = options.seed else Random.below(Int.max_value())
+  var app = App.new(lexicon, options.level, random.new(seed))
+  ending = run_on_screen(edit app, lexicon) catch e {
+    return io.report(1, "ants: can't use the terminal: {e}")
+  }
 
   match ending {
     :quit => 0

@@ -8,6 +8,10 @@ pub data Span { start: Size, size: Size }
 // A span covers at least one item, and none twice.
 pub fn Span.fits(self, ring_size: Size) -> Bool { @start < ring_size and 1 <= @size <= ring_size }
 
+pub fn Span.covers(self, at: Size, ring_size: Size) -> Bool {
+  (at - @start).floor_mod(ring_size) < @size
+}
+
 // The items that a span covers, in clockwise order.
 pub spec fn covered<T: Exact>(ring: [T], span: Span) -> [T] {
   end = span.start + span.size

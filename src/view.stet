@@ -1,8 +1,142 @@
 // What the screen shows, and what each key does.
 import extra/term_ui as ui
+import extra/tui { Event, Frame, Run, Style }
+import ./app { App, Notice }
+import ./ring
+import ./scene { Look, amber, capitals }
+import ./words { Lexicon }
 
-pub fn show() {
-  ui.label("Ants Around the Syrup")
-  if ui.is_pressed(:char('q'), mods: :ctrl, help: "quit") { ui.quit() }
-  ui.key_help()
+// The ring, with a title above it, four rows below it and the list of fed words to one side.
+const min_columns = scene.min_columns + 17
+const min_rows = scene.min_rows + 5
+
+const plain = Style {}
+const dim = Style { dim: true }
+const warning = Style { color: :red }
+const golden = Style { color: amber, bold: true }
+
+pub fn show(edit app: App, lexicon: Lexicon) {
+  ui.on_event(event => handle(edit app, lexicon, event))
+  ui.canvas((edit frame) => draw(edit frame, app))
+}
+
+// Letters are all taken for spelling, so the commands are on other keys. Returns false for a key
+// that does nothing here.
+fn handle(edit app: App, lexicon: Lexicon, event: Event) -> Bool {
+  match event {
+    :key(:char(letter), :plain) if letter is 'a'..='z' | 'A'..='Z' => {
+      app.type_letter(u8(Int(letter)).lower_ascii())
+    }
+    :key(:enter | :char(' '), :plain) => {
+      if app.game.is_won() { app.deal(lexicon) } else { app.submit(lexicon) }
+    }
+    :key(:backspace, _) => app.erase_letter()
+    :key(:escape, _) => app.clear_word()
+    :key(:tab | :right | :down, :plain) => app.select_next(is_clockwise: true)
+    :key(:tab, :shift) | :key(:left | :up, :plain) => app.select_next(is_clockwise: false)
+    :key(:char('u'), :ctrl) => app.undo()
+    :key(:char('n'), :ctrl) => app.deal(lexicon)
+    :key(:char('q'), :ctrl) => ui.quit()
+    else => return false
+  }
+
+  true
+}
+
+fn draw(edit frame: Frame, app: App) {
+  if frame.columns < min_columns or frame.rows < min_rows {
+    frame.put(0, 0, "The ants need {min_columns} by {min_rows}.", plain)
+    frame.put(0, 1, "Please enlarge the window.", plain)
+    return
+  }
+
+  // In a tall window, the game keeps together in the middle.
+  top = (frame.rows - min_rows) / 2
+  var picture = Frame.new((frame.columns, scene.min_rows))
+  places = app.places()
+  scene.draw(edit picture, app.game.ants, app.game.dealt.size, at => look(app, places, at))
+  frame.put_frame(0, top + 1, picture)
+  draw_score(edit frame, top, app)
+
+  put_centered(edit frame, top + min_rows - 3, prompt(app))
+  put_centered(edit frame, top + min_rows - 2, [message(app)])
+  put_centered(edit frame, top + min_rows - 1, key_help(app))
+}
+
+fn look(app: App, places: [ring.Span], at: Size) -> Look {
+  count = app.game.ants.size
+  if app.selected is some(span) and span.covers(at, count) { return :selected }
+  if places.any(span => span.covers(at, count)) { :spelled } else { :hungry }
+}
+
+fn draw_score(edit frame: Frame, top: Int, app: App) {
+  margin = max((frame.columns - 80) / 2, 0) + 1
+  frame.put(margin, top, "Ants Around the Syrup", golden)
+  frame.put(margin, top + 1, "Level {app.level}", dim)
+
+  right = frame.columns - margin
+  fed = app.game.dealt.size - app.game.ants.size
+  score = "{fed} of {app.game.dealt.size} fed"
+  frame.put(right - score.size, top, score, plain)
+  for at, meal in app.game.meals {
+    frame.put(right - meal.word.size, top + 1 + at, capitals(meal.word), Style { color: amber })
+  }
+}
+
+fn put_centered(edit frame: Frame, row: Int, runs: [Run]) {
+  // A row that's too long loses its start, so that the end of what was typed still shows.
+  spare = frame.columns - tui.row_width(runs)
+  frame.put_row(min(spare / 2, spare), row, runs)
+}
+
+fn prompt(app: App) -> List<Run> {
+  if app.game.is_won() { return [Run { text: "Every ant is fed!", style: golden }] }
+  style = if app.places().is_empty() { warning } else { Look.spelled.style }
+  [
+    Run { text: "> ", style: dim },
+    Run { text: capitals(app.typed), style },
+    Run { text: "_", style: dim },
+  ]
+}
+
+fn message(app: App) -> Run {
+  if app.notice is some(notice) { return describe(notice, app) }
+  if app.game.is_won() { return Run { text: "Press Enter for the next ring." } }
+
+  places = app.places()
+  if app.selected is some(span) and places.find(span) is some(at) and places.size > 1 {
+    return Run { text: "Which one leaves? This is {at + 1} of {places.size}." }
+  }
+
+  Run { text: "Type a word that reads clockwise.", style: dim }
+}
+
+fn describe(notice: Notice, app: App) -> Run {
+  text = match notice {
+    :too_short => "A word needs at least {words.shortest} letters."
+    :not_on_ring => "Those letters don't read clockwise along the ring."
+    :not_a_word(letters) => "The ants don't know {capitals(letters)}."
+    :nothing_to_undo => "There's nothing to undo."
+    :no_words_left => "No words are left for {app.game.ants.size.with_noun("hungry ant", "hungry ants")}. Undo with Ctrl-U."
+  }
+
+  Run { text, style: warning }
+}
+
+fn key_help(app: App) -> List<Run> {
+  keys: List<(Str, Str)> = if app.game.is_won() {
+    [("Enter", "next ring"), ("^U", "undo"), ("^Q", "quit")]
+  } else if app.selected is not none and app.places().size > 1 {
+    [("Tab ← →", "choose"), ("Enter", "feed"), ("Esc", "cancel")]
+  } else {
+    [("Enter", "feed"), ("^U", "undo"), ("^N", "new ring"), ("^Q", "quit")]
+  }
+
+  var runs = List<Run>()
+  for (key, action) in keys {
+    runs.push(Run { text: " {key} " })
+    runs.push(Run { text: "{action} ", style: dim })
+  }
+
+  runs
 }

@@ -1,0 +1,69 @@
+// A Session runs the view with no terminal.
+import ./fixtures { is_same_ring, lexicon, read_clockwise }
+
+const undo = "\x15"
+const new_ring = "\x0e"
+const left = "\x1b[D"
+
+fn render(edit session: ui.Session, edit app: App) -> Text {
+  session
+    .render((edit provider) => with ui.View = edit provider { show(edit app, lexicon()) })
+    .text()
+}
+
+// Returns the text on the screen after these keys are typed.
+fn screen_after(letters: Str, keys: Str, size: (Int, Int) = (80, 24)) -> Text {
+  var app = App.with_ring(letters), session = ui.Session.new(size)
+  session.send_keys(keys)
+  render(edit session, edit app)
+}
+
+fn shows_ring(screen: Str, letters: [u8]) -> Bool {
+  picture = screen.lines()[1..=scene.min_rows].map(line => line.pad_end(80))
+  is_same_ring(read_clockwise(picture), letters)
+}
+
+test "the ants light up as a word is typed, in either case" {
+  screen = screen_after("docatg", "cAx\x7f")
+  expect screen.contains("[C]") and screen.contains("[A]") and screen.contains("(T)")
+  expect screen.contains("> CA_")
+  expect screen_after("docatg", "ca\x1b").contains("> _")
+}
+
+test "a word leaves the ring for the list, and undo brings it back" {
+  screen = screen_after("docatg", "cat\r")
+  expect shows_ring(screen, "dog") and screen.contains("3 of 6 fed") and screen.contains("CAT")
+  expect screen_after("docatg", "cat\r{undo}") == screen_after("docatg", "")
+}
+
+test "the last word wins, and Enter goes on to the next level" {
+  expect not screen_after("docatg", "cat\r").contains("Every ant is fed!")
+  expect screen_after("docatg", "cat dog\r").contains("Every ant is fed!")
+  expect screen_after("docatg", "cat\rdog\r\r").contains("Level 2")
+  expect screen_after("docatg", "cat\r{new_ring}").contains("0 of 6 fed")
+}
+
+test "a word that appears twice asks which one" {
+  screen = screen_after("catxcaty", "cat\r")
+  expect screen.contains("Which one leaves? This is 1 of 2.") and shows_ring(screen, "catxcaty")
+  expect screen.contains("<C>") and screen.contains("[C]")
+  expect shows_ring(screen_after("catxcaty", "cat\r\r"), "xcaty")
+  expect shows_ring(screen_after("catxcaty", "cat\r{each("\t", left)}\r"), "catxy")
+}
+
+test "the screen says what went wrong" {
+  expect screen_after("docatg", "at\r").contains("at least 3 letters")
+  expect screen_after("docatg", "tac\r").contains("don't read clockwise")
+  expect screen_after("docatg", "oca\r").contains("don't know OCA")
+  expect screen_after("docatg", undo).contains("nothing to undo")
+  expect screen_after("acatsh", "cats\r").contains("No words are left for 2 hungry ants.")
+}
+
+test "a small window says how much room it needs" {
+  expect screen_after("docatg", "", each((63, 24), (80, 23))).contains("need 64 by 24")
+  expect screen_after("docatg", "", each((64, 24), (300, 100))).contains("(D)")
+}
+
+test "the end of a very long word stays in sight" {
+  expect screen_after("docatg", "{"x".repeat(200)}end").contains("XEND_")
+}
