@@ -4,18 +4,25 @@ import random { Rng }
 import ./game { Game }
 import ./levels { Level }
 import ./ring { Span, spells, uncovered }
-import ./rules { can_empty, is_move }
+import ./rules { can_empty, is_move, is_safe }
 import ./solver
 import ./words { Lexicon }
 
 // What the last command had to say.
-pub type Notice = too_short | not_on_ring | not_a_word(List<u8>) | nothing_to_undo | no_words_left
+pub type Notice =
+  | too_short
+  | not_on_ring
+  | not_a_word(List<u8>)
+  | nothing_to_undo
+  | no_words_left
+  | dead_end(Size)  // this many words have to be undone
 
 pub type App {
   pub readonly level: Level,
   pub readonly game: Game,
   pub readonly typed: List<u8> = [],
   pub readonly selected: Span? = none,  // the copy of the typed word that Enter would feed
+  pub readonly hint: Span? = none,      // lasts until the ring changes
   pub readonly notice: Notice? = none,
   rng: Rng,
 }
@@ -110,12 +117,13 @@ pub fn App.submit(edit self, lexicon: Lexicon) {
 
   places = @places()
   if @selected is none and places.size > 1 {
-    @selected = places[0]
+    @selected = places.first_where(place => some(place) == @hint) else places[0]
     return
   }
 
   span = @selected else places[0]
   @clear_word()
+  @hint = none
   if not @game.feed(lexicon, span) { panic("an accepted word wasn't fed") }
   if not @game.is_won() and solver.moves(lexicon, @game.letters()).is_empty() {
     @notice = :no_words_left
@@ -131,5 +139,35 @@ fn App.refusal(self, lexicon: Lexicon) -> Notice? {
 
 pub fn App.undo(edit self) {
   @clear_word()
-  if not @game.undo() { @notice = :nothing_to_undo }
+  if @game.undo() { @hint = none } else { @notice = :nothing_to_undo }
+}
+
+// The first request marks where a word begins. The second types it, ready for Enter.
+pub fn App.ask_for_hint(edit self, lexicon: Lexicon) {
+  claim @game == old @game
+  claim @game.is_won() or (@notice is some(:dead_end(_))) == not can_empty(lexicon, @game.letters())
+  claim @game.is_won()
+    or @notice is some(:dead_end(_))
+    or (@hint is some(span)
+      and is_safe(lexicon, @game.letters(), span)
+      and (@selected is none or @selected == @hint))
+
+  if @game.is_won() { return }
+  @clear_word()
+  letters = @game.letters()
+  span = solver.hint(lexicon, letters) else {
+    @notice = :dead_end(undos_to_recover(lexicon, @game))
+    return
+  }
+
+  if @hint == some(span) { (@typed, @selected) = (ring.read(letters, span), span) }
+  @hint = span
+}
+
+fn undos_to_recover(lexicon: Lexicon, game: Game) -> Size {
+  last_chance = game.meals.find_last_where(meal => {
+    solver.hint(lexicon, meal.before.map(ant => ant.letter)) is not none
+  })
+
+  game.meals.size - (last_chance else panic("the starting ring can't be emptied"))
 }

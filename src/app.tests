@@ -63,3 +63,38 @@ test "stranded ants are pointed out, and undo rescues them" {
   app.undo()
   expect app.notice == :nothing_to_undo
 }
+
+test "a hint marks a word, and a second one types it" {
+  var app = App.with_ring("acatsh")
+  app.ask_for_hint(lexicon())
+  expect app.hint == Span { start: 1, size: 3 } and app.typed.is_empty()
+  app.ask_for_hint(lexicon())
+  expect app.typed == "cat".bytes and app.game.meals.is_empty()
+  app.submit(lexicon())
+  expect app.game.letters() == "ash".bytes and app.hint is none
+}
+
+test "of two copies, the hinted one is offered first" {
+  twins = Lexicon.new("ant antsy", "")
+  var app = App.with_ring("antsanty")
+  app.ask_for_hint(twins)
+  for letter in "ant".bytes { app.type_letter(letter) }
+  app.submit(twins)
+  expect app.selected?.start == 4
+}
+
+test "at a dead end, a hint says how far to go back" {
+  var app = App.with_ring("dogacatshdog")
+  app.enter("dog")
+  app.submit(lexicon())
+  app.enter("cats")
+  app.enter("dog")
+  app.ask_for_hint(lexicon())
+  expect app.notice == :dead_end(2)
+  app.undo()
+  app.ask_for_hint(lexicon())
+  expect app.notice == :dead_end(1)
+  app.undo()
+  app.ask_for_hint(lexicon())
+  expect app.notice is none and app.hint is not none
+}

@@ -8,7 +8,7 @@ pub fn read_clockwise(picture: [Str]) -> List<u8> {
   for row, line in picture {
     cells = line.char_list()
     for column, cell in cells {
-      if cell is 'A'..='Z' and cells.get(column + 1) is some(')' | ']' | '>') {
+      if cell is 'A'..='Z' and cells.get(column + 1) is some(')' | ']' | '}' | '>') {
         angle = F64(column - cells.size / 2).atan2(F64((picture.size - 1) / 2 - row))
         found.push((angle, u8(Int(cell)).lower_ascii()))
       }

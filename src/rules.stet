@@ -18,3 +18,8 @@ pub spec fn can_empty(lexicon: Lexicon, letters: [u8]) -> Bool {
     is_move(lexicon, letters, span) and can_empty(lexicon, uncovered(letters, span))
   }
 }
+
+// After this move, every ant can still be fed.
+pub spec fn is_safe(lexicon: Lexicon, letters: [u8], span: Span) -> Bool {
+  is_move(lexicon, letters, span) and can_empty(lexicon, uncovered(letters, span))
+}

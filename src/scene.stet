@@ -22,6 +22,7 @@ const brown = tui.Color.numbered(131)
 pub table Look | open: Str | close: Str | style: Style {
   hungry       | "("       | ")"        | Style { bold: true }
   spelled      | "["       | "]"        | Style { bold: true, color: :cyan }
+  hinted       | "\{"      | "}"        | Style { bold: true, color: :magenta, reverse: true }
   selected     | "<"       | ">"        | Style { bold: true, color: :green, reverse: true }
 }
 

@@ -1,6 +1,6 @@
 // Works out which moves leave a ring that can still be emptied.
 import ./ring { Span, uncovered }
-import ./rules { can_empty, is_move }
+import ./rules { can_empty, is_move, is_safe }
 import ./words { Lexicon }
 
 // Returns every word on the ring.
@@ -51,10 +51,6 @@ pub fn safe_moves(lexicon: Lexicon, letters: [u8]) -> List<Span> {
   }
 
   safe
-}
-
-spec fn is_safe(lexicon: Lexicon, letters: [u8], span: Span) -> Bool {
-  is_move(lexicon, letters, span) and can_empty(lexicon, uncovered(letters, span))
 }
 
 // Many orders of the same words lead to one ring, so the search remembers those that it gave up on.

@@ -34,6 +34,7 @@ fn handle(edit app: App, lexicon: Lexicon, event: Event) -> Bool {
     :key(:escape, _) => app.clear_word()
     :key(:tab | :right | :down, :plain) => app.select_next(is_clockwise: true)
     :key(:tab, :shift) | :key(:left | :up, :plain) => app.select_next(is_clockwise: false)
+    :key(:char('?'), :plain) => app.ask_for_hint(lexicon)
     :key(:char('u'), :ctrl) => app.undo()
     :key(:char('n'), :ctrl) => app.deal(lexicon)
     :key(:char('q'), :ctrl) => ui.quit()
@@ -66,7 +67,8 @@ fn draw(edit frame: Frame, app: App) {
 fn look(app: App, places: [ring.Span], at: Size) -> Look {
   count = app.game.ants.size
   if app.selected is some(span) and span.covers(at, count) { return :selected }
-  if places.any(span => span.covers(at, count)) { :spelled } else { :hungry }
+  if places.any(span => span.covers(at, count)) { return :spelled }
+  if app.hint?.start == some(at) { :hinted } else { :hungry }
 }
 
 fn draw_score(edit frame: Frame, top: Int, app: App) {
@@ -108,6 +110,12 @@ fn message(app: App) -> Run {
     return Run { text: "Which one leaves? This is {at + 1} of {places.size}." }
   }
 
+  if app.hint is some(span) {
+    if app.selected is not none { return Run { text: "Press Enter to feed them." } }
+    first = "\{{capitals([app.game.ants[span.start].letter])}}"
+    return Run { text: "Try {span.size} letters from {first}. Press ? again for the word." }
+  }
+
   Run { text: "Type a word that reads clockwise.", style: dim }
 }
 
@@ -116,6 +124,8 @@ fn describe(notice: Notice, app: App) -> Run {
     :too_short => "A word needs at least {words.shortest} letters."
     :not_on_ring => "Those letters don't read clockwise along the ring."
     :not_a_word(letters) => "The ants don't know {capitals(letters)}."
+    :dead_end(count) =>
+      "This ring can't be emptied now. Undo {count.with_noun("word", "words")} with Ctrl-U."
     :nothing_to_undo => "There's nothing to undo."
     :no_words_left => "No words are left for {app.game.ants.size.with_noun("hungry ant", "hungry ants")}. Undo with Ctrl-U."
   }
@@ -129,7 +139,7 @@ fn key_help(app: App) -> List<Run> {
   } else if app.selected is not none and app.places().size > 1 {
     [("Tab ← →", "choose"), ("Enter", "feed"), ("Esc", "cancel")]
   } else {
-    [("Enter", "feed"), ("^U", "undo"), ("^N", "new ring"), ("^Q", "quit")]
+    [("Enter", "feed"), ("?", "hint"), ("^U", "undo"), ("^N", "new ring"), ("^Q", "quit")]
   }
 
   var runs = List<Run>()

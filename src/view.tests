@@ -67,3 +67,30 @@ test "a small window says how much room it needs" {
 test "the end of a very long word stays in sight" {
   expect screen_after("docatg", "{"x".repeat(200)}end").contains("XEND_")
 }
+
+test "? gives a nudge, then the word, or the way back" {
+  screen = screen_after("acatsh", "?")
+  expect screen.contains("Try 3 letters from \{C}.") and screen.count("\{C}") == 2
+  expect screen_after("acatsh", "??").contains("> CAT_")
+  expect screen_after("acatsh", "??\r??\r").contains("Every ant is fed!")
+  expect screen_after("acatsh", "cats\r?").contains("Undo 1 word with")
+}
+
+test "whatever was pressed, undo and the hints still win the ring" (presses: List<u8>) {
+  keys = ["cat", "cats", "dog", "ash", "x", "\r", "\r", "\t", left, "\x7f", "?", undo]
+  var app = App.with_ring("dacatshogcat"), session = ui.Session.new((80, 24))
+  for press in presses.first_items(30) {
+    if app.game.is_won() { break }
+    session.send_keys(keys[press % keys.size])
+    expect shows_ring(render(edit session, edit app), app.game.letters())
+  }
+
+  session.send_keys(undo.repeat(4))
+  expect shows_ring(render(edit session, edit app), "dacatshogcat")
+  while not app.game.is_won() {
+    fed = app.game.meals.size
+    session.send_keys("??\r")
+    _ = render(edit session, edit app)
+    expect app.game.meals.size == fed + 1
+  }
+}
