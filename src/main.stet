@@ -16,7 +16,7 @@ type StartingLevel = Int where 1 <= it <= 9
 
 // A word puzzle on a shrinking ring of letters.
 data Options {
-  level: StartingLevel = 1,  // start at this level, from 1 to 9
+  level: StartingLevel = 1,  // start at this level
   seed: Int?,                // deal the same rings as any other game with this seed
 }
 
@@ -26,10 +26,10 @@ Options is cli.Cli
 const time_to_stop = 5s
 
 // Takes over the terminal, runs the view until it ends, and then puts the terminal back.
-fn run_on_screen(edit app: App, lexicon: Lexicon) -> ui.Ending {
+fn run_on_screen(edit stage: view.Stage, lexicon: Lexicon) -> ui.Ending {
   (ending, received) = terminal.full_screen(time_to_stop, screen => with ScreenIo = screen.io() {
     options = ui.Options { uses_mouse: false }
-    ui.run(edit app, options, (edit draft, edit provider) => with ui.View = edit provider {
+    ui.run(edit stage, options, (edit draft, edit provider) => with ui.View = edit provider {
       view.show(edit draft, lexicon)
     })
   })
@@ -43,8 +43,8 @@ fn main() -> u8 {
   options = cli.read<Options>("ants") catch e { return cli.report(e) }
   lexicon = words.built_in()
   seed = options.seed else Random.below(Int.max_value())
-  var app = App.new(lexicon, options.level, random.new(seed))
-  ending = run_on_screen(edit app, lexicon) catch e {
+  var stage = view.Stage { app: App.new(lexicon, options.level, random.new(seed)) }
+  ending = run_on_screen(edit stage, lexicon) catch e {
     return io.report(1, "ants: can't use the terminal: {e}")
   }
 

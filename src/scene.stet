@@ -21,6 +21,7 @@ const brown = tui.Color.numbered(131)
 // The brackets tell these apart on a terminal that has no colors.
 pub table Look | open: Str | close: Str | style: Style {
   hungry       | "("       | ")"        | Style { bold: true }
+  full         | "("       | ")"        | Style { bold: true, color: amber, reverse: true }
   spelled      | "["       | "]"        | Style { bold: true, color: :cyan }
   hinted       | "\{"      | "}"        | Style { bold: true, color: :magenta, reverse: true }
   selected     | "<"       | ">"        | Style { bold: true, color: :green, reverse: true }
@@ -46,13 +47,67 @@ fn spots(ants: [Ant], seat_count: Size) -> List<Spot> {
   })
 }
 
-pub fn draw(edit frame: Frame, ants: [Ant], seat_count: Size, look_of: fn(Size) -> Look) {
-  draw_syrup(edit frame, radius(ants.size) - ant_length - 0.8)
-  places = spots(ants, seat_count)
+// The ants are on their way from the ring `from` to the ring `to`. `progress` goes from 0 to 1.
+pub data Walk { from: [Ant], to: [Ant], seat_count: Size, progress: F64 }
 
-  // The letters go last, so that nothing covers one.
-  for spot in places { draw_head(edit frame, spot) }
-  for at, ant in ants { draw_letter(edit frame, places[at], ant.letter, look_of(at)) }
+data Figure { spot: Spot, letter: u8, look: Look }
+
+// `look_of` takes an ant's position in `walk.to`.
+pub fn draw(edit frame: Frame, walk: Walk, look_of: fn(Size) -> Look) {
+  starts = spots(walk.from, walk.seat_count)
+  ends = spots(walk.to, walk.seat_count)
+  var figures = List<Figure>()
+  for at, ant in walk.from {
+    if walk.progress < 1.0 and not walk.to.has(ant) {
+      spot = starts[at].toward(starts[at].outside(), walk.progress)
+      figures.push(Figure { spot, letter: ant.letter, look: :full })
+    }
+  }
+
+  // Those who stay wait a moment for the gap to open.
+  closing = max(walk.progress * 1.5 - 0.5, 0.0)
+  for at, ant in walk.to {
+    spot = match walk.from.find(ant) {
+      some(was) => starts[was].toward(ends[at], closing)
+      none => ends[at].outside().toward(ends[at], walk.progress)
+    }
+
+    figures.push(Figure { spot, letter: ant.letter, look: look_of(at) })
+  }
+
+  draw_syrup(edit frame, mix(drop_size(walk.from.size), drop_size(walk.to.size), walk.progress))
+  draw_figures(edit frame, figures)
+}
+
+// After a win, the full ants come back and circle what's left of the drop.
+pub fn draw_parade(edit frame: Frame, letters: [u8], seconds: F64) {
+  figures = List.filled_by(letters.size, seat => {
+    angle = F64(seat) / F64(letters.size) + seconds / 20.0
+    place = Spot { angle, distance: radius(letters.size) }
+    spot = place.outside().toward(place, min(seconds, 1.0))
+    Figure { spot, letter: letters[seat], look: :full }
+  })
+
+  draw_syrup(edit frame, drop_size(0))
+  draw_figures(edit frame, figures)
+}
+
+fn drop_size(ant_count: Size) -> F64 { radius(ant_count) - ant_length - 0.8 }
+
+fn mix(from: F64, to: F64, share: F64) -> F64 { from * (1.0 - share) + to * share }
+
+fn Spot.outside(self) -> Spot { Spot { ..self, distance: @distance + 7.0 } }
+
+fn Spot.toward(self, goal: Spot, share: F64) -> Spot {
+  Spot { angle: mix(@angle, goal.angle, share), distance: mix(@distance, goal.distance, share) }
+}
+
+// The letters go last, so that no head covers one.
+fn draw_figures(edit frame: Frame, figures: [Figure]) {
+  for figure in figures { draw_head(edit frame, figure.spot) }
+  for figure in figures {
+    draw_letter(edit frame, figure.spot, figure.letter, figure.look)
+  }
 }
 
 fn nearest(x: F64) -> Int { x.round().to_int() else panic("a position isn't finite") }

@@ -6,7 +6,7 @@ const largest_ring = "abcdefghijklmnopqrstuvwxyzabcd"
 
 fn picture(ants: [Ant], seat_count: Size) -> List<Text> {
   var frame = Frame.new((min_columns, min_rows))
-  draw(edit frame, ants, seat_count, _ => :hungry)
+  draw(edit frame, Walk { from: [], to: ants, seat_count, progress: 1.0 }, _ => :hungry)
   frame.text().lines().map(line => line.pad_end(min_columns))
 }
 

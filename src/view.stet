@@ -2,6 +2,7 @@
 import extra/term_ui as ui
 import extra/tui { Event, Frame, Run, Style }
 import ./app { App, Notice }
+import ./game { Ant }
 import ./ring
 import ./scene { Look, amber, capitals }
 import ./words { Lexicon }
@@ -15,9 +16,28 @@ const dim = Style { dim: true }
 const warning = Style { color: :red }
 const golden = Style { color: amber, bold: true }
 
-pub fn show(edit app: App, lexicon: Lexicon) {
-  ui.on_event(event => handle(edit app, lexicon, event))
-  ui.canvas((edit frame) => draw(edit frame, app))
+const walk_time = 600ms
+const frame_time = 40ms
+
+// The game, and the ring that the ants are walking from. Keys never wait for a walk to end.
+pub data Stage { app: App, walk_from: List<Ant> = [], walk_start: Duration = 0s }
+
+pub fn show(edit stage: Stage, lexicon: Lexicon) {
+  ui.on_event(event => {
+    before = stage.app.game
+    is_handled = handle(edit stage.app, lexicon, event)
+    if stage.app.game != before {
+      stage.walk_from = if stage.app.game.dealt == before.dealt { before.ants } else { [] }
+      stage.walk_start = ui.elapsed()
+    }
+
+    is_handled
+  })
+
+  // The timer's only job is to make the view run again while something moves.
+  walked = ui.elapsed() - stage.walk_start
+  if walked < walk_time or stage.app.game.is_won() { _ = ui.every("frame", frame_time) }
+  ui.canvas((edit frame) => draw(edit frame, stage, walked))
 }
 
 // Letters are all taken for spelling, so the commands are on other keys. Returns false for a key
@@ -44,7 +64,8 @@ fn handle(edit app: App, lexicon: Lexicon, event: Event) -> Bool {
   true
 }
 
-fn draw(edit frame: Frame, app: App) {
+fn draw(edit frame: Frame, stage: Stage, walked: Duration) {
+  app = stage.app
   if frame.columns < min_columns or frame.rows < min_rows {
     frame.put(0, 0, "The ants need {min_columns} by {min_rows}.", plain)
     frame.put(0, 1, "Please enlarge the window.", plain)
@@ -54,14 +75,25 @@ fn draw(edit frame: Frame, app: App) {
   // In a tall window, the game keeps together in the middle.
   top = (frame.rows - min_rows) / 2
   var picture = Frame.new((frame.columns, scene.min_rows))
-  places = app.places()
-  scene.draw(edit picture, app.game.ants, app.game.dealt.size, at => look(app, places, at))
+  draw_ants(edit picture, stage, walked)
   frame.put_frame(0, top + 1, picture)
   draw_score(edit frame, top, app)
 
   put_centered(edit frame, top + min_rows - 3, prompt(app))
   put_centered(edit frame, top + min_rows - 2, [message(app)])
   put_centered(edit frame, top + min_rows - 1, key_help(app))
+}
+
+fn draw_ants(edit frame: Frame, stage: Stage, walked: Duration) {
+  game = stage.app.game
+  if game.is_won() and walked >= walk_time {
+    return scene.draw_parade(edit frame, game.dealt, (walked - walk_time).float_seconds())
+  }
+
+  progress = min(walked.float_seconds() / walk_time.float_seconds(), 1.0)
+  walk = scene.Walk { from: stage.walk_from, to: game.ants, seat_count: game.dealt.size, progress }
+  places = stage.app.places()
+  scene.draw(edit frame, walk, at => look(stage.app, places, at))
 }
 
 fn look(app: App, places: [ring.Span], at: Size) -> Look {

@@ -5,17 +5,24 @@ const undo = "\x15"
 const new_ring = "\x0e"
 const left = "\x1b[D"
 
-fn render(edit session: ui.Session, edit app: App) -> Text {
+fn snapshot(edit session: ui.Session, edit stage: Stage) -> Text {
   session
-    .render((edit provider) => with ui.View = edit provider { show(edit app, lexicon()) })
+    .render((edit provider) => with ui.View = edit provider { show(edit stage, lexicon()) })
     .text()
+}
+
+// Handles the keys that were sent, and returns the screen once the ants have stopped walking.
+fn render(edit session: ui.Session, edit stage: Stage) -> Text {
+  _ = snapshot(edit session, edit stage)
+  session.advance(walk_time)
+  snapshot(edit session, edit stage)
 }
 
 // Returns the text on the screen after these keys are typed.
 fn screen_after(letters: Str, keys: Str, size: (Int, Int) = (80, 24)) -> Text {
-  var app = App.with_ring(letters), session = ui.Session.new(size)
+  var stage = Stage { app: App.with_ring(letters) }, session = ui.Session.new(size)
   session.send_keys(keys)
-  render(edit session, edit app)
+  render(edit session, edit stage)
 }
 
 fn shows_ring(screen: Str, letters: [u8]) -> Bool {
@@ -78,19 +85,40 @@ test "? gives a nudge, then the word, or the way back" {
 
 test "whatever was pressed, undo and the hints still win the ring" (presses: List<u8>) {
   keys = ["cat", "cats", "dog", "ash", "x", "\r", "\r", "\t", left, "\x7f", "?", undo]
-  var app = App.with_ring("dacatshogcat"), session = ui.Session.new((80, 24))
+  var stage = Stage { app: App.with_ring("dacatshogcat") }, session = ui.Session.new((80, 24))
   for press in presses.first_items(30) {
-    if app.game.is_won() { break }
     session.send_keys(keys[press % keys.size])
-    expect shows_ring(render(edit session, edit app), app.game.letters())
+    screen = render(edit session, edit stage)
+    expect screen.contains("Every ant is fed!") == stage.app.game.ants.is_empty()
+    if stage.app.game.is_won() { break }
+    expect shows_ring(screen, stage.app.game.letters())
   }
 
   session.send_keys(undo.repeat(4))
-  expect shows_ring(render(edit session, edit app), "dacatshogcat")
-  while not app.game.is_won() {
-    fed = app.game.meals.size
+  expect shows_ring(render(edit session, edit stage), "dacatshogcat")
+  while not stage.app.game.is_won() {
+    fed = stage.app.game.meals.size
     session.send_keys("??\r")
-    _ = render(edit session, edit app)
-    expect app.game.meals.size == fed + 1
+    _ = render(edit session, edit stage)
+    expect stage.app.game.meals.size == fed + 1
   }
+}
+
+test "fed ants walk away, and then the screen rests" {
+  var stage = Stage { app: App.with_ring("docatg") }, session = ui.Session.new((80, 24))
+  _ = render(edit session, edit stage)
+  session.send_keys("cat\r")
+  expect shows_ring(snapshot(edit session, edit stage), "docatg")
+  expect session.next_timeout() is not none
+  expect shows_ring(render(edit session, edit stage), "dog")
+  expect session.next_timeout() is none
+}
+
+test "the full ants parade after a win" {
+  var stage = Stage { app: App.with_ring("docatg") }, session = ui.Session.new((80, 24))
+  session.send_keys("cat\rdog\r")
+  expect render(edit session, edit stage).contains("6 of 6 fed")
+  session.advance(1s)
+  first = snapshot(edit session, edit stage)
+  expect shows_ring(first, "docatg") and render(edit session, edit stage) != first
 }
