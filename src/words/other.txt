@@ -1,128 +1,129 @@
-ace act add ado ads aft age ago aha ahh aid ail aim air alb ale all alp alt amp and any app apt arc
-are ark ask asp ass ate auk awe awl awn axe aye ays baa bad bah bam ban bar bay beg bet bib bid big
-bit biz boa bob bod bog boo bop bot boy bra bro brr bum bur but buy bye cad cam caw cay cis cob cod
-cog con coo cop cos cot cox coy coz cry cud cue cur cut dab dad dam des did die dim din dis doc doe
-don dos dry dub dud due dug duh dun duo dye ebb eek ego eke elk ell ems emu ens eon era ere erg err
-ers eta eve ewe eye fab fad far fat fax fed fee fen few fey fez fib fie fir fit fix flu fob foe fop
-for fro fry gab gag gal gap gar gas gay gee gel get gig gin gnu gob god goo got gun gut guy gym had
-hag hah ham has haw hem hep her hew hex hey hid hie him hip his hit hmm hob hod hoe hot how hub hue
-huh hum hun ick icy ifs ilk ill imp inn ins ion ire irk ism its jab jag jaw jay jib jig job jot jut
-keg ken kid kin koi lab lad lag lam lat lav law lax lay lea led lee lei let lib lie lin lit lob loo
-lop lot low lox lug lux lye mac mad man mar mas maw max may meh men met mew mic mid min mix mob mod
-mom moo mow mum nab nag nah naw nay nee new nib nil nip nit nix nod nor not now nth nub nun oaf odd
-ode off oft ohm oho ohs old ole oms one ooh opt orb orc ore our out ova owe own pad pah pal pap par
-pas pat pay pec peg pep per pew phi pic pip ply pol pop pow pox pro pry psi pub pug pun pus put qua
-rad rag rah ran rap raw ray rec ref reg rem rep res ret rev rho rid rig rim rip rob roc roe rot rub
-rue rum rut rye sac sad sag sat sax say sec see sen set sew sex she shh shy sic sim sin sir sis six
-ski sly sob sod sol son sop sot sow soy spa spy sri sty sub sue sum sup tab tad tam tar tat tau tax
-ted tee tel tet the tho thy tic tie tis tog tom ton too tor tot tow try tsk tug tun tut tux two ugh
-ump ups urb urn use vac vat veg vet vex via vie vim vow wad wag wan war was way wed wee who why wit
-woe wok won woo wow wry yak yap yas yay yea yen yep yes yet yew yin yip yon you yuk yum yup zap zed
-zen zip zit
+abs ace act add ado ads aft age ago aha ahh aid ail aim air alb ale all alp alt amp and any app apt
+arc are ark ask asp ass ate auk awe awl awn axe aye ays baa bad bah bam ban bar bay beg bet bib bid
+big bit biz boa bob bod bog boo bop bot boy bra bro brr bum bur but buy bye cad cam caw cay cis cob
+cod cog col con coo cop cos cot cox coy coz cry cud cue cur cut dab dad dam des did die dim din dis
+doc doe don dos dry dub dud due dug duh dun duo dye ebb eek ego eke elk ell ems emu ens eon era ere
+erg err ers eta eve ewe eye fab fad far fat fax fed fee fen few fey fez fib fie fir fit fix flu fob
+foe fop for fro fry gab gag gal gap gar gas gay gee gel get gig gin gnu gob god goo got gun gut guy
+gym had hag hah ham has haw hem hep her hew hex hey hid hie him hip his hit hmm hob hod hoe hot how
+hub hue huh hum hun ick icy ifs ilk ill imp inn ins ion ire irk ism its jab jag jaw jay jib jig job
+jot jut keg ken kid kin koi lab lad lag lam lat lav law lax lay lea led lee lei let lib lie lin lit
+lob loo lop lot low lox lug lux lye mac mad man mar mas maw max may meh men met mew mic mid mil min
+mix mob mod mom moo mow mum nab nag nah naw nay nee new nib nil nip nit nix nod nor not now nth nub
+nun oaf odd ode off oft ohm oho ohs old ole oms one ooh ops opt orb orc ore our out ova owe own pad
+pah pal pap par pas pat pay pec pee peg pep per pew phi pic pip ply pol poo pop pow pox pro pry psi
+pub pug pun pus put qua rad rag rah ran rap raw ray rec ref reg rem rep res ret rev rho rid rig rim
+rip rob roc roe rot rub rue rum rut rye sac sad sag sat sax say sec see sen set sew sex she shh shy
+sic sim sin sir sis six ski sly sob sod sol son sop sot sow soy spa spy sri sty sub sue sum sup tab
+tad tam tar tat tau tax ted tee tel tet the tho thy tic tie til tis tog tom ton too tor tot tow try
+tsk tug tun tut tux two ugh ump ups urb urn use vac vat veg vet vex via vie vim vow wad wag wan war
+was way wed wee who why wit woe wok won woo wow wry yak yap yas yay yea yen yep yer yes yet yew yin
+yip yon you yuk yum yup zap zed zen zip zit
 
 abed abet able ably abut aced aces ache achy acme acne acre acts adds aeon aero afar agar aged ages
 agog ague ahem ahoy aide aids ails aims airs airy ajar akin alas alee alef ales alga alit ally alms
 aloe alps also alto alum amen amid ammo amok amps anew anil anon ante anti ants aped apes apex apps
 apse arcs area aria arid arks arms army arts arty ashy asks asps atom atop auks aunt aura auto avid
 avow away awed awes awls awry axed axes axis axle axon ayes baas babe baby bade bags bail bait bald
-bale balk balm bane bang bans barb bard bare bark bars base bash bask bass bate bats bawd bawl bays
-beau beck beds been beep beer bees begs bene bent berg berm best beta bets bevy bias bibs bide bids
-bier bile bilk bill bind bins bits blab blah bled blew blip blob bloc blog blot blow blur boar boas
-bobs bode bods body bogs bold bole boll bolt bomb bond bong bony boom boon boor boos bops bore born
-bort boss both bots bout bows boxy boys bozo brad brae brag bran bras brat bray bred bree brew brie
-brig brim brio bros brow brut buck buds buff bugs bulb bulk bull bump bums bung bunk buns bunt buoy
-burg burl burn burp burr burs bury bush busk bust busy butt buys buzz byes byte cabs cads cafe call
-calm came cams cans cant caps carp cars case cash cask cast cate cats caws cays cede cell cent cess
-chad chap char chef chic chit chow chug chum ciao cite clad clan clef clod clog clot cloy clue coax
-cobs coda code cods coed cogs coho coif coil coir coke cola colt coma come comp conk cons cony cool
-coop coos coot cope cops copy core cork corm cost cote cots coup cove cowl cows cozy crag cram craw
-cred crew crib croc crud crux cubs cuds cued cues cuff cull cult cups curb curd cure curl curs curt
-cusp cuss cute cuts cyan cyst czar dabs dace dads daft dais dale dame damn damp dams dang dank dare
-dark darn dash data daub days daze dead deaf deal dean dear debt deck deed deem deep deft defy deli
-dell demo dens dent deny dews dewy dhow dial dibs dice dido died dies diet digs dike dill dims ding
-dins dint dips dire dirk disc disk diss diva dock docs dodo doer does doff doge dogs dole doll dolt
-dome done dons doom dope dork dorm dory dose dote doth dots dour down doze drab drag dram drat draw
-dray dree drew drib drub drug dual dubs duct dude duds duel dues duet duff duke dull duly dumb dump
-dung dunk duos dupe duty dyad dyed dyer dyes dyne each earl earn ears ease easy eats eave ebbs echo
-ecru eddy edge edgy edit eels egad eggs egos eked ekes elks ells elms else emir emit emus ends envy
-eons epic eras ergo ergs erne errs erst eses espy etas etch euro even ever eves evil ewer ewes exam
-exit expo eyed eyes fact fade fads fail fain fair fake fall fame fane fang fans fare fast fate fats
-faun faux fawn faze fear feat feds feel fees feet fell felt fend fens fess fest feta fete feud fiat
-fibs fief fife figs file fill film find fine fink fins firm firs fist fits five fizz flab flak flan
-flap flat flaw flax flay fled flee flew flex flip flit floe flog flop flow flub flue flux foal fobs
-foci foes fogs fogy foil fold folk fond font fool fops ford fore form foul four fowl foxy frat fray
-free fret from fuel full fume fund funk furl furs fury fuse fuss fuzz gabs gaff gaga gags gain gait
-gala gale gall gals gang gaol gape gaps garb gars gash gasp gave gawk gaze gear geek geez gels gems
-gene gent germ gets gibe gigs gild gill gilt gimp gins gird girl gist give glad glee glen glib glob
-glum glut gnat gnaw gnus goad goal gobs gods goes golf gone gong good goof goon goop gore gory gosh
-goth gout gown grab grad gram gran gray grew grey grid grim grip grit grog grub gulf gull gulp gums
-gunk guns guru gush gust guts guys gyms gyro hack haft hags hake hale half hall halo halt hams hang
-hard hark harm hart hash hasp hate hath hats haul have hawk haws haze hazy head heal heap hear heck
-heed heel heft heir held hell helm help hemp hems hens herd here hero hers hewn hews hick hide high
-hike hilt hind hint hips hire hiss hist hits hoar hoax hobo hobs hock hods hoed hoes hogs hold holt
-holy hone honk hood hoof hoop hoot hops host hour howl hubs hued hues huff huge hugs hula hulk hull
-hump hums hung hunk hunt hurl hurt hush husk huts hymn hype iamb ibex ibis iced ices icky icon idea
-ides idle idly idol iffy ilea ilks imam imps inch info inks inky inns into ions iota iris irks isle
-itch item jabs jack jade jags jail jamb jams jape jars jaws jays jazz jean jeep jeer jeez jell jerk
-jest jets jibe jibs jigs jilt jinx jive jobs jock joey jogs join joke jolt jots jowl joys judo jugs
-jump junk jury just jute juts kart keel keen keep kegs kelp kens kept kerb keys khan kick kids kill
-kiln kilo kilt kind kink kiss kith kits kiwi knee knew knit knob know labs lack lade lads lady lags
-laid lain lair lama lame lams lank laps lard lase lash lass last late lath laud lava laws lays laze
-lazy lead leak lean leas leek leer lees left legs leis lend lens lent less lest lets levy liar lice
-lick lids lied lien lies lieu life lift like lilt lily limb limo limp ling link lino lint lips lira
-lisp list lite live load loam loan lobe lobs loch loci lock lode loft loge logo logs loin loll long
-look loom loon loop loos loot lope lops lord lore lorn lose loss lost loth lots loud lout love lows
-luau luck luge lugs lull lump lung lunt lure lurk lush lust lute lyes lynx lyre mace macs made mage
-magi maid maim main make male mall mama mana mans many maps mark mars mart mash mask mass mast mate
-math mats maul maws mayo maze mead mean meek meet mega meld meme memo mend menu meow mere mesa mesh
-mess mete mewl mews mica mics mien mild mile mime mind mini mink minx mire miso miss mite mitt moan
-moat mobs mock mode mods mojo mold molt moms monk mono mood moor moos moot mope mops more morn most
-mote move mown mows much muck muds muff mugs mule mull mums murk muse mush musk muss must mute mutt
-myna myth naan nabs nags nape naps nard nary nave navy neap near neat neck need neon nerd ness nets
-news newt next nibs nice nick nigh nine nips nits node nods none nook noon nope norm nosy noun nova
-nubs nude nuke null numb nuns nuts oafs oaks oars oast oath oats obey oboe odds odes odor ogee ogle
-ogre ohms oils oily oink okay okra olde oleo olio omen omit once ones only onto onus onyx oops ooze
-oozy opal open opts opus orbs orca orcs ores orts oryx orzo ouch ours oust outs ouzo oval over ovum
-owed owes owls owns oxen pace pack pact pads paid pain pair pale pall pals pane pang pans pant papa
-paps pard pare pars part pass past pate pats pave pawn paws pays peal pean peas peat peck pecs peek
-peep peer pegs pelt pens pent peon perk perm pert peso pest pets pews phew pick pics pier pies pigs
-pike pile pill ping pins pint pips pita pith pits pity play plea plod plop plot plow ploy plug plus
-pods poem poet poke poky pole poll polo pols pomp pone poof pooh poor pope pops pore pork port pose
-posh post posy pots pout pram pray prep prey prig prim prod prof prom prop pros prow pubs puce puck
-puff pugs puke pull pulp puma pump punk puns punt puny pupa pups pure purl purr push puss puts putt
-pyre quad quay quid quip quit quiz rack racy raft rage rags raid rail raja rale ramp rams rand rang
-rank rant raps rapt rare rash rasp rate rath rats rave rays raze real ream reap rear redo reds reef
-reek reel refs rein rely rend rent reps revs rhea ribs rich rick rids rife riff rift rigs rile rill
-rime rims rind rink riot rips rise risk rite rive roam roan roar robe robs rocs rode rods roes roil
-role romp rood rook room rosy rota rote rots rout roux rove rows rubs ruby rude rued rues ruff rugs
-ruin rule rump rums rune rung runs runt ruse rush rusk rust ruts ryes sack sacs safe saga sago sags
-said sake sale same sane sang sank sans saps sard sari sash sass sate save sawn saws says scab scam
-scan scar scat scow scud scum seam sear seas sect seek seem seen seep seer sees self sell semi send
-sent sere serf seta sets sett sewn sews shad shag shah sham shed shim shin shiv shod shoo shot show
-shun shut sick side sift sigh sign sild silk sill silo silt sims sine sink sins sips sire sirs site
-sits size skew skid skim skin skip skis skit skua slab slam slap slat slaw slay sled slew slid slim
-slip slit slob sloe slog slop slot slum slur smog smug smut snag snap snip snit snob snot snub snug
-soak soar sobs sods sofa soft sold sole solo some sons soon soot sops sora sore sort sots soul sown
-sows soya soys spam span spar spas spat spay spec sped spew spin spit spiv spot spry spud spun spur
-stab stag stat stay stoa stop stow stub stud stun subs such suck suds sued sues suet suit sulk sumo
-sump sums sung sunk suns sups sure surf swab swag swam swap swat sway swig swum sync tabs tack taco
-tact tads tael tags tain take talc talk tall tame tamp tams tang tank tans tape taps tare tarn taro
-tarp tars task tats taus taut taxi teak teal tear teas teat tech teed teem teen tees tell temp tend
-tens term tern test text than that thaw thee them then they thin this thou thru thud thug thus tick
-tics tidy tied tier ties tiff tiki till tilt tine tins tint tiny tips tire tiro toed toes toff tofu
-toga togs toil told toll tomb tome toms tone tong tons took tool toot tope topi tops tore tori torn
-tors tort toss tote tots tour tout tows toys tram trek tret trig trim trio trod trot troy true tsar
-tsks tuba tube tubs tuck tuft tugs tune tuns turf turn tusk tutu twas twee twin twit twos tyke type
-typo tyre ugly ulna unco undo unit unto upon urea urge urns used user uses vail vain vale vamp vane
-vans vary vast vats veal veer veil vein vela vend vent verb vert very vest veto vets vial vibe vice
-vied vies view vile vino viol visa vise vita void vole volt vote vows wade wadi wads waft wage wags
-waif wail wait wake wand wane want ward ware warn warp wars wart wary wash watt wavy waxy ways weak
-weal wean wear webs weds week weep weft weir weld well welt wend went wept were wets wham what whee
-when whet whew whey whim whip whir whit whiz whoa whom whys wick wide wife wigs wild wile will wilt
-wily wimp wine wink wins wipe wire wiry wise wisp with wits woes woke woks wold womb wont woof woos
-wore work worn wort wove wows wrap wren writ yaks yams yank yaps yare yawl yawn yeah yell yelp yens
-yeti yews yips yoga yogi yoke yore your yowl yuan yuck yule yurt zany zaps zeal zeds zero zest zeta
-zinc zine zing zips ziti zits zone zoom zoos
+bale balk balm bane bang bans barb bard bare bark barm bars base bash bask bass bast bate bats bawd
+bawl bays beau beck beds been beep beer bees begs bene bent berg berm best beta bets bevy bias bibs
+bide bids bier bile bilk bill bind bins bits blab blah bled blew blip blob bloc blog blot blow blur
+boar boas bobs bode bods body bogs bold bole boll bolt bomb bond bong bony boom boon boor boos bops
+bore born bort boss both bots bout bows boxy boys bozo brad brae brag bran bras brat bray bred bree
+brew brie brig brim brio bros brow brut buck buds buff bugs bulb bulk bull bump bums bung bunk buns
+bunt buoy burg burl burn burp burr burs bury bush busk bust busy butt buys buzz byes byte cabs cads
+cafe call calm came cams cans cant caps carb carp cars case cash cask cast cate cats caws cays cede
+cell cent cess chad chap char chef chic chit chow chug chum ciao cite clad clan clef clod clog clot
+cloy clue coax cobs coda code cods coed cogs coho coif coil coir coke cola cols colt coma come comp
+conk cons cony cool coop coos coot cope cops copy core cork corm cost cote cots coup cove cowl cows
+cozy crag cram crap craw cred crew crib croc crud crux cubs cuds cued cues cuff cull cult cups curb
+curd cure curl curs curt cusp cuss cute cuts cyan cyst czar dabs dace dads daft dais dale dame damn
+damp dams dang dank dare dark darn dash data daub days daze dead deaf deal dean dear debt deck deed
+deem deep deft defy deli dell demo dens dent deny dews dewy dhow dial dibs dice dido died dies diet
+digs dike dill dims ding dink dins dint dips dire dirk disc disk diss diva dock docs dodo doer does
+doff doge dogs dole doll dolt dome done dong dons doom dope dork dorm dory dose dote doth dots dour
+down doze drab drag dram drat draw dray dree drew drib drub drug dual dubs duct dude duds duel dues
+duet duff duke dull duly dumb dump dung dunk duos dupe duty dyad dyed dyer dyes dyne each earl earn
+ears ease easy eats eave ebbs echo ecru eddy edge edgy edit eels egad eggs egos eked ekes elks ells
+elms else emir emit emus ends envy eons epic eras ergo ergs erne errs erst eses espy etas etch euro
+even ever eves evil ewer ewes exam exit expo eyed eyes fact fade fads fail fain fair fake fall fame
+fane fang fans fare fast fate fats faun faux fawn faze fear feat feds feel fees feet fell felt fend
+fens fess fest feta fete feud fiat fibs fief fife figs file fill film find fine fink fins firm firs
+fist fits five fizz flab flak flan flap flat flaw flax flay fled flee flew flex flip flit floe flog
+flop flow flub flue flux foal fobs foci foes fogs fogy foil fold folk fond font fool fops ford fore
+form foul four fowl foxy frat fray free fret from fuel full fume fund funk furl furs fury fuse fuss
+fuzz gabs gaff gaga gags gain gait gala gale gall gals gamp gang gaol gape gaps garb gars gash gasp
+gave gawk gaze gear geek geez gels gems gene gent germ gets gibe gigs gild gill gilt gimp gins gird
+girl gist give glad glee glen glib glob glum glut gnat gnaw gnus goad goal gobs gods goes golf gone
+gong good goof goon goop gore gory gosh goth gout gown grab grad gram gran gray grew grey grid grim
+grip grit grog grub gulf gull gulp gums gunk guns guru gush gust guts guys gyms gyro hack haft hags
+hake hale half hall halo halt hams hang hard hark harm hart hash hasp hate hath hats haul have hawk
+haws haze hazy head heal heap hear heck heed heel heft heir held hell helm help hemp hems hens herd
+here hero hers hewn hews hick hide high hike hilt hind hint hips hire hiss hist hits hoar hoax hobo
+hobs hock hods hoed hoes hogs hold holt holy hone honk hood hoof hoop hoot hops host hour hove howl
+hows hubs hued hues huff huge hugs hula hulk hull hump hums hung hunk hunt hurl hurt hush husk huts
+hymn hype iamb ibex ibis iced ices icky icon idea ides idle idly idol iffy ilea ilks imam imps inch
+info inks inky inns into ions iota iris irks isle itch item jabs jack jade jags jail jamb jams jape
+jars jaws jays jazz jean jeep jeer jeez jell jerk jest jets jibe jibs jigs jilt jinx jive jobs jock
+joey jogs join joke jolt jots jowl joys judo jugs jump junk jury just jute juts kart keel keen keep
+kegs kelp kens kept kerb keys khan kick kids kill kiln kilo kilt kind kink kiss kith kits kiwi knee
+knew knit knob know labs lack lade lads lady lags laid lain lair lama lame lams lank laps lard lase
+lash lass last late lath laud lava laws lays laze lazy lead leak lean leas leek leer lees left legs
+leis lend lens lent less lest lets levy liar lice lick lids lied lien lies lieu life lift like lilt
+lily limb limo limp ling link lino lint lips lira lisp list lite live load loam loan lobe lobs loch
+loci lock lode loft loge logo logs loin loll lone long look loom loon loop loos loot lope lops lord
+lore lorn lose loss lost loth lots loud lour lout love lows luau luck luge lugs lull lump lung lunt
+lure lurk lush lust lute lyes lynx lyre mace macs made mage magi maid maim main make male mall mama
+mana mans many maps mark mars mart mash mask mass mast mate math mats maul maws mayo maze mead mean
+meek meet mega meld meme memo mend menu meow mere mesa mesh mess mete mewl mews mica mics mien mild
+mile mils mime mind mini mink minx mire miso miss mite mitt moan moat mobs mock mode mods mojo mold
+molt moms monk mono mood moor moos moot mope mops more morn most mote move mown mows much muck muds
+muff mugs mule mull mums murk muse mush musk muss must mute mutt myna myth naan nabs nags nape naps
+nard nary nave navy neap near neat neck need neon nerd ness nets news newt next nibs nice nick nigh
+nine nips nits nock node nods none nook noon nope norm nosy noun nova nubs nude nuke null numb nuns
+nuts oafs oaks oars oast oath oats obey oboe odds odes odor ogee ogle ogre ohms oils oily oink okay
+okra olde oleo olio omen omit once ones only onto onus onyx oops ooze oozy opal open opts opus orbs
+orca orcs ores orts oryx orzo ouch ours oust outs ouzo oval over ovum owed owes owls owns oxen pace
+pack pact pads paid pain pair pale pall pals pane pang pans pant papa paps pard pare pars part pass
+past pate pats pave pawn paws pays peal pean peas peat peck pecs peed peek peep peer pees pegs pelt
+pens pent peon perk perm pert peso pest pets pews phew pick pics pied pier pies pigs pike pile pill
+ping pins pint pips pita pith pits pity play plea plod plop plot plow ploy plug plus pods poem poet
+poke poky pole poll polo pols pomp pone pong poof pooh poor pope pops pore pork port pose posh post
+posy pots pout pram pray prep prey prig prim prod prof prom prop pros prow pubs puce puck puff pugs
+puke pull pulp puma pump punk puns punt puny pupa pups pure purl purr push puss puts putt pyre quad
+quay quid quip quit quiz rack racy raft rage rags raid rail raja rale ramp rams rand rang rank rant
+raps rapt rare rash rasp rate rath rats rave rays raze real ream reap rear redo reds reef reek reel
+refs rein rely rend rent reps revs rhea ribs rich rick rids rife riff rift rigs rile rill rime rims
+rind rink riot rips rise risk rite rive roam roan roar robe robs rocs rode rods roes roil role romp
+rood rook room rosy rota rote rots rout roux rove rows rubs ruby rude rued rues ruff rugs ruin rule
+rump rums rune rung runs runt ruse rush rusk rust ruts ryes sack sacs safe saga sago sags said sake
+sale same sane sang sank sans saps sard sari sash sass sate save sawn saws says scab scam scan scar
+scat scow scud scum seam sear seas sect seek seem seen seep seer sees self sell semi send sent sere
+serf seta sets sett sewn sews shad shag shah sham shed shew shim shin shiv shod shoo shot show shun
+shut sick side sift sigh sign sild silk sill silo silt sims sine sink sins sips sire sirs site sits
+size skew skid skim skin skip skis skit skua slab slam slap slat slaw slay sled slew slid slim slip
+slit slob sloe slog slop slot slum slur smog smug smut snag snap snip snit snob snot snub snug soak
+soar sobs sods sofa soft sold sole solo some sons soon soot sops sora sore sort sots soul sown sows
+soya soys spam span spar spas spat spay spec sped spew spin spit spiv spot spry spud spun spur stab
+stag stat stay stoa stop stow stub stud stun subs such suck suds sued sues suet suit sulk sumo sump
+sums sung sunk suns sups sure surf swab swag swam swap swat sway swig swum sync tabs tack taco tact
+tads tael tags tain take talc talk tall tame tamp tams tang tank tans tape taps tare tarn taro tarp
+tars task tats taus taut taxi teak teal tear teas teat tech teed teem teen tees tell temp tend tens
+term tern test text than that thaw thee them then they thin this thou thru thud thug thus tick tics
+tidy tied tier ties tiff tiki till tilt tine ting tink tins tint tiny tips tire tiro toed toes toff
+tofu toga togs toil told toll tomb tome toms tone tong tons tony took tool toot tope topi tops tore
+tori torn tors tort toss tote tots tour tout tows toys tram trek tret trig trim trio trod trot troy
+true tsar tsks tuba tube tubs tuck tuft tugs tune tuns turf turn tusk tutu twas twee twin twit twos
+tyke type typo tyre ugly ulna unco undo unit unto upon urea urge urns used user uses vail vain vale
+vamp vane vans vary vast vats veal veer veil vein vela vend vent verb vert very vest veto vets vial
+vibe vice vied vies view vile vino viol visa vise vita void vole volt vote vows wade wadi wads waft
+wage wags waif wail wait wake wand wane want ward ware warn warp wars wart wary wash watt wavy waxy
+ways weak weal wean wear webs weds week weep weft weir weld well welt wend went wept were wert wets
+wham what whee when whet whew whey whim whip whir whit whiz whoa whom whys wick wide wife wigs wild
+wile will wilt wily wimp wine wink wins wipe wire wiry wise wisp wist with wits woes woke woks wold
+womb wont woof woos wore work worn wort wove wows wrap wren writ yaks yams yank yaps yare yawl yawn
+yeah yell yelp yens yeti yews yips yoga yogi yoke yore your yowl yuan yuck yule yurt zany zaps zeal
+zeds zero zest zeta zinc zine zing zips ziti zits zone zoom zoos
 
 abase abash abate abbey abbot abets abhor abide abler abode abort about above abuse abuts abyss
 ached aches acids acing acmes acres acrid acted actor acute adage adapt added adder adept adieu
@@ -136,240 +137,242 @@ arced ardor areas arena argue arias arise armed armor aroma arose array arrow ar
 ashes aside asked askew aspen assay asses asset aster atlas atoll atoms atone attic audio audit
 auger aunts aural auras autos avail avast avert avian avoid avows await awake award aware awash
 awful awing awoke axial axing axiom axles azure baaed babes backs badge badly bagel baggy bails
-baits baize baked baker bakes baled bales balks balls balms balmy balsa banal bands banes bangs
-banjo banks barbs bards bared barer bares barge barks barns baron basal based baser bases basic
-basin basis basks baste batch bated bathe baths baton batty bawdy bawls bayed bayou beads beady
-beaks beams beans bears beast beats beaus beaut becks beefs beefy beeps beers beets befit began
-begat beget begin begot begun being belch belie belle bells belly below belts bench bends beret
-bergs berms berth beryl beset betas bevel bezel bible bided bides biers bigot biked biker bikes
-bilge bilks bills binds binge bingo biome biota birds birth bison bites bitty blabs black blade
-blame bland blank blare blase blast blaze bleak bleat bleed bleep blend bless blest blimp blind
-blink blips bliss blitz bloat blobs block blocs blogs bloke blond blood blots blown blows bluer
-blues bluff blunt blurb blurs blurt blush boars boast boats boded bodes boggy bogus boils boles
-bolls bolts bombs bonds boned bones bongo bongs bonus booed books booms boons boors boost booth
-boots booze borax bored borer bores borne bosom bossy botch bough bound bouts bowed bowel bower
-bowls boxed boxer boxes brace brads brags braid brain brake brand brans brash brass brats brave
-bravo brawl brawn brays break bream breed brews briar bribe bride brief bries brigs brims brine
-bring brink briny brisk broad broil broke brood broth brown brows brunt brute bucks buddy budge
-buffs buggy bugle build built bulbs bulge bulks bulky bulls bully bumps bumpy bunch bungs bunks
-bunny bunts buoys burgs burly burns burnt burps burro burrs burst buses bushy busks busts butch
-butte butts buyer bytes cabal cable cacao cache cacti caddy cadet cadre cafes caged cages cagey
-cairn caked cakes calls calms calve cameo camps campy canal caned canes canny canoe canon cants
-caper capes carat cards cared carer cares cargo carol carps carry carts carve cased cases casks
-caste casts catch cater catty cause caved caves cawed cease cedar ceded cedes cello cells cents
-chafe chaff chain chalk champ chant chaos chaps chard chars chart chary chase chasm chats cheap
-cheat check cheek cheep cheer chefs chess chews chewy chick chide chief child chili chill chime
-chimp china chins chips chirp chits chive choir choke chomp chops chord chore chose chows chuck
-chugs chums chunk churn chute cigar cinch circa cited cites civet civic civil clack claim clamp
-clams clang clank clans claps clash clasp class claws clays clear cleat clefs cleft clerk click
-cliff climb clime cling clink clips cloak clods clogs clone close cloth clots clout clove clown
-cloys clubs cluck clued clues clump clung clunk coach coals coats cobra codas coded coder codes
-coeds coils coins cokes colas colds colon color colts comas combo combs comes comet comfy comic
-comma conch condo cones conga conic cooed cooks cools coops coots coped copes cords cored cores
-corgi corks corms corns corny corps costs cotes couch cough could count coupe coups court coven
-cover coves covet cowed cower cowls coxes coyer coyly crabs crack craft crags cramp crams crank
-crash crass crate crave craws craze crazy creak credo creed creel creep crepe crept cress crest
-crews cribs crick cried crier cries crime crimp croak crock crocs crone crony crook croon crops
-cross croup crowd crows crude cruel cruet crush crypt cubed cubes cubic cubit cuffs cuing culls
-cults cumin curbs curds cured cures curio curls curly curry curse curve curvy cushy cusps cuter
-cycle cynic cysts czars daddy daily dairy dales dally dames damns damps dandy dared dares darns
-darts dated dates datum daubs daunt dawns dazed dazes deals dealt deans dears death debit debts
-debug debut decal decay decks decor decoy decry deeds deems defer deice deign deity delay delis
-dells delta delve demon demos demur denim dense dents depot depth derby desks deter devil dials
-diary diced dices dicey didst diets digit dikes dills dilly dimes dimly dined diner dines dingo
-dings dingy dinky diode direr dirge dirks dirty disco discs disks ditch ditto ditty divan divas
-dived diver dives divot dizzy docks dodge dodgy dodos doers doffs dogma doily doing doled doles
-dolls dolly dolts domes donor donut dooms doors doped dopes dopey dorks dorms dosed doses doted
-dotes dotty doubt dough douse doves dowdy dowel downs downy dowry dowse dozed dozen dozes drabs
-draft drags drain drake drama drams drank drape drawl drawn draws drays dread dregs dress dried
-drier dries drift drill drips drive droid droll drone drool droop drops dross drove drown drubs
-drugs druid drums drunk dryad dryer dryly ducks ducts dudes duels duets dukes dulls dully dummy
-dumps dumpy dunce dunes dunks duped dupes dusks dusky dusts dusty duvet dwarf dwell dwelt dying
-eager earls early earns eased easel eases eaten eater eaves ebbed ebony eclat edged edges edict
-edits eerie egged egret eider eight eject eking elate elbow elder elect elegy elfin elide elite
-elope elude elven elves email embed ember emcee emirs emits emote empty enact ended endow enemy
-enjoy ennui enrol ensue enter entry envoy epics epoch equal equip erase erect erode erred error
-erupt essay ester ether ethic ethos euros evade event every evict evoke exact exalt exams excel
-exert exile exist exits expel expos extol extra exude exult eying fable faced faces facet facts
-faded fades fails faint fairs fairy faith faked faker fakes falls false fancy fangs fared fares
-farms fasts fatal fates fatty fault fauna fauns favor fawns faxed faxes fazed fazes fears feats
-feeds feels feign feint fells felon femur fends feral ferns ferry fests fetal fetas fetch fetes
-fetid feuds fever fewer fiats fiber fibre fiefs fiend fiery fifes fifth fifty fight filch filed
-files filet fills filly films filmy filth final finch finds fined finer fines finks fired fires
-firms first fishy fists fives fixed fixes fizzy fjord flags flail flair flake flaky flank flans
-flaps flare flash flask flats flaws flays fleas fleck flees fleet flesh flick flier flies fling
-flint flips flirt flits flock floes flogs flood floor flops flora floss flout flown flows flues
-fluff fluid fluke flume flung flunk flush flute flyer foals foams foamy focal focus foggy foils
-foist folds folio folks folly fonts foods fools foray force fords forge forgo forks forms forte
-forth forts forty forum fouls found fount fours fowls foxed foxes foyer frail frame franc frank
-frats fraud frays freak freed freer frees fresh frets friar fried fries frill frisk fritz frizz
-frock frogs frond front froth frown froze fuels fugue fully fumed fumes funds fungi funks funky
-funny furls furry furze fused fuses fussy fuzzy gable gaffe gaffs gaily gains gaits galas gales
-galls gamed gamer games gamey gamma gamut gangs gaols gaped gapes gases gasps gassy gated gates
-gator gaudy gauge gaunt gauze gavel gawks gawky gazed gazes gears gecko geeks geese genes genie
-genre gents genus germs ghost ghoul giant gibes giddy gifts gilds gills gilts girds girls girth
-gists given giver gives glade gland glare gleam glean glees glens glide glint gloat globe globs
-gloom glory gloss glove glows glued glues gluts glyph gnash gnats gnaws gnome goads goals goats
-godly going golds golem golfs golly goner gongs goods goody gooey goofs goofy goons gored gores
-gorge gorse gouge gourd gouts gowns grabs grace grade grads graft grail grams grand grans grant
-graph grasp grate grave gravy grays graze great grebe greed greet greys grids grief grill grime
-grimy grind grins gripe grips grist grits groan groin groom grope gross group grout grove growl
-grown grows grubs gruel gruff grunt guano guard guava guess guest guide guild guile guilt guise
-gulch gulfs gulls gully gulps gumbo gummy guppy gurus gusto gusts gusty gutsy habit hacks hafts
-haiku hails hairs hairy hakes halls halos halts halve hammy hands handy hangs haply happy hardy
-hared harem hares harks harms harps harpy harry harsh harts hasps haste hasty hatch hated hater
-hates hauls haunt haven havoc hawks hazed hazel hazes heads heady heals heaps heard hears heath
-heats heave heavy heeds heels hefts hefty heirs heist helix hello hells helms helps hemps hence
-henna herbs herds heron hertz hewed hexed hexes hicks hides highs hiked hiker hikes hills hilly
+baits baize baked baker bakes baled baler bales balks balls balms balmy balsa banal bands banes
+bangs banjo banks barbs bards bared barer bares barge barks barns baron basal based baser bases
+basic basin basis basks baste batch bated bathe baths baton batty bawdy bawls bayed bayou beads
+beady beaks beams beans bears beast beats beaus beaut becks beefs beefy beeps beers beets befit
+began begat beget begin begot begun being belch belie belle bells belly below belts bench bends
+beret bergs berms berth beryl beset betas bevel bezel bible bided bides biers bigot biked biker
+bikes bilge bilks bills binds binge bingo biome biota birds birth bison biter bites bitty blabs
+black blade blame bland blank blare blase blast blaze bleak bleat bleed bleep blend bless blest
+blimp blind blink blips bliss blitz bloat blobs block blocs blogs bloke blond blood blots blown
+blows blued bluer blues bluff blunt blurb blurs blurt blush boars boast boats boded bodes boggy
+bogus boils boles bolls bolts bombs bonds boned bones bongo bongs bonus booed books booms boons
+boors boost booth boots booze borax bored borer bores borne bosom bossy botch bough bound bouts
+bowed bowel bower bowls boxed boxer boxes brace brads brags braid brain brake brand brans brash
+brass brats brave bravo brawl brawn brays break bream breed brews briar bribe bride brief bries
+brigs brims brine bring brink briny brisk broad broil broke brood broth brown brows brunt brute
+bucks buddy budge buffs buggy bugle build built bulbs bulge bulks bulky bulls bully bumps bumpy
+bunch bungs bunks bunny bunts buoys burgs burly burns burnt burps burro burrs burst buses bushy
+busks busts butch butte butts buyer bytes cabal cable cacao cache cacti caddy cadet cadre cafes
+caged cages cagey cairn caked cakes calls calms calve cameo camps campy canal caned caner canes
+canny canoe canon cants caped caper capes carat carbs cards cared carer cares cargo carol carps
+carry carts carve cased cases casks caste casts catch cater catty cause caved caver caves cawed
+cease cedar ceded cedes cello cells cents chafe chaff chain chalk champ chant chaos chaps chard
+chars chart chary chase chasm chats cheap cheat check cheek cheep cheer chefs chess chews chewy
+chick chide chief child chili chill chime chimp china chink chins chips chirp chits chive choir
+choke chomp chops chord chore chose chows chuck chugs chums chunk churn chute cigar cinch circa
+cited cites civet civic civil clack claim clamp clams clang clank clans claps clash clasp class
+claws clays clear cleat clefs cleft clerk click cliff climb clime cling clink clips cloak clods
+clogs clone close cloth clots clout clove clown cloys clubs cluck clued clues clump clung clunk
+coach coals coats cobra codas coded coder codes coeds coils coins cokes colas colds colon color
+colts comas combo combs comes comet comfy comic comma conch condo coned cones conga conic cooed
+cooks cools coops coots coped copes cords cored cores corgi corks corms corns corny corps costs
+cotes couch cough could count coupe coups court coven cover coves covet cowed cower cowls coxes
+coyer coyly crabs crack craft crags cramp crams crank crash crass crate crave craws craze crazy
+creak credo creed creel creep crepe crept cress crest crews cribs crick cried crier cries crime
+crimp croak crock crocs crone crony crook croon crops cross croup crowd crows crude cruel cruet
+crush crypt cubed cubes cubic cubit cuffs cuing culls cults cumin curbs curds cured cures curio
+curls curly curry curse curve curvy cushy cusps cuter cycle cynic cysts czars daddy daily dairy
+dales dally dames damns damps dandy dared dares darns darts dated dater dates datum daubs daunt
+dawns dazed dazes deals dealt deans dears death debit debts debug debut decal decay decks decor
+decoy decry deeds deems defer deice deign deity delay delis dells delta delve demon demos demur
+denim dense dents depot depth derby desks deter devil dials diary diced dices dicey didst diets
+digit dikes dills dilly dimes dimly dined diner dines dingo dings dingy dinky diode direr dirge
+dirks dirty disco discs disks ditch ditto ditty divan divas dived diver dives divot dizzy docks
+dodge dodgy dodos doers doffs dogma doily doing doled doles dolls dolly dolts domes donor donut
+dooms doors doped dopes dopey dorks dorms dosed doses doted doter dotes dotty doubt dough douse
+doves dowdy dowel dower downs downy dowry dowse dozed dozen dozer dozes drabs draft drags drain
+drake drama drams drank drape drawl drawn draws drays dread dregs dress dried drier dries drift
+drill drips drive droid droll drone drool droop drops dross drove drown drubs drugs druid drums
+drunk dryad dryer dryly ducks ducts dudes duels duets dukes dulls dully dummy dumps dumpy dunce
+dunes dunks duped dupes dusks dusky dusts dusty duvet dwarf dwell dwelt dying eager earls early
+earns eased easel eases eaten eater eaves ebbed ebony eclat edged edges edict edits eerie egged
+egret eider eight eject eking elate elbow elder elect elegy elfin elide elite elope elude elven
+elves email embed ember emcee emirs emits emote empty enact ended endow enemy enjoy ennui enrol
+ensue enter entry envoy epics epoch equal equip erase erect erode erred error erupt essay ester
+ether ethic ethos euros evade event every evict evoke exact exalt exams excel exert exile exist
+exits expel expos extol extra exude exult eying fable faced faces facet facts faded fades fails
+faint fairs fairy faith faked faker fakes falls false fancy fangs fared fares farms fasts fatal
+fates fatty fault fauna fauns favor fawns faxed faxes fazed fazes fears feats feeds feels feign
+feint fells felon femur fends feral ferns ferry fests fetal fetas fetch fetes fetid feuds fever
+fewer fiats fiber fibre fiefs fiend fiery fifes fifth fifty fight filch filed files filet fills
+filly films filmy filth final finch finds fined finer fines finks fired fires firms first fishy
+fists fives fixed fixes fizzy fjord flags flail flair flake flaky flank flans flaps flare flash
+flask flats flaws flays fleas fleck flees fleet flesh flick flier flies fling flint flips flirt
+flits flock floes flogs flood floor flops flora floss flout flown flows flues fluff fluid fluke
+flume flung flunk flush flute flyer foals foams foamy focal focus foggy foils foist folds folio
+folks folly fonts foods fools foray force fords forge forgo forks forms forte forth forts forty
+forum fouls found fount fours fowls foxed foxes foyer frail frame franc frank frats fraud frays
+freak freed freer frees fresh frets friar fried fries frill frisk fritz frizz frock frogs frond
+front froth frown froze fuels fugue fully fumed fumes funds fungi funks funky funny furls furry
+furze fused fuses fussy fuzzy gable gaffe gaffs gaily gains gaits galas gales galls gamed gamer
+games gamey gamma gamut gangs gaols gaped gapes gases gasps gassy gated gates gator gaudy gauge
+gaunt gauze gavel gawks gawky gazed gazer gazes gears gecko geeks geese genes genie genre gents
+genus germs ghost ghoul giant gibes giddy gifts gilds gills gilts girds girls girth gists given
+giver gives glade gland glare gleam glean glees glens glide glint gloat globe globs gloom glory
+gloss glove glows glued glues gluts glyph gnash gnats gnaws gnome goads goals goats godly going
+golds golem golfs golly goner gongs gonna goods goody gooey goofs goofy goons gored gores gorge
+gorse gouge gourd gouts gowns grabs grace grade grads graft grail grams grand grans grant graph
+grasp grate grave gravy grays graze great grebe greed greet greys grids grief grill grime grimy
+grind grins gripe grips grist grits groan groin groom grope gross group grout grove growl grown
+grows grubs gruel gruff grunt guano guard guava guess guest guide guild guile guilt guise gulch
+gulfs gulls gully gulps gumbo gummy guppy gurus gusto gusts gusty gutsy habit hacks hafts haiku
+hails hairs hairy hakes halls halos halts halve hammy hands handy hangs haply happy hardy hared
+harem hares harks harms harps harpy harry harsh harts hasps haste hasty hatch hated hater hates
+hauls haunt haven havoc hawks hazed hazel hazes heads heady heals heaps heard hears heath heats
+heave heavy heeds heels hefts hefty heirs heist helix hello hells helms helps hemps hence henna
+herbs herds heron hertz hewed hexed hexes hicks hider hides highs hiked hiker hikes hills hilly
 hilts hinds hinge hints hippo hired hires hitch hives hoard hoary hobby hobos hocks hoist hokey
 holds holed holes holly homed homer homes homey honed hones honks honor hoods hoofs hooks hoops
-hoots hoped hopes horde horns horny hosed hoses hosts hotel hound hours hovel hover howdy howls
-huffs huffy huger hulas hulks hulls human humid humor humph humps humus hunch hunks hunts hurls
-hurry hurts husks husky hutch hydra hyena hymns hyped hyper hypes icier icily icing icons ideal
-ideas idiom idiot idled idler idles idols idyll igloo ileum image imams imbue impel imply inane
-inapt incur incus index inept inert infer ingot inked inlay inlet inner input inset inter intro
-inure ionic iotas irate irked irons irony isles islet issue itchy items ivies ivory jacks jaded
-jades jails jambs japes jaunt jazzy jeans jeeps jeers jells jerks jerky jests jetty jewel jibed
-jibes jiffy jilts jived jives jocks joeys joins joint joist joked joker jokes jolly jolts joule
-joust jowls judge judos juicy julep jumbo jumps jumpy junks junta juror jutes kales kaput karat
-karma karts kayak kazoo kebab keels keeps kelps kerbs keyed khaki khans kicks kills kilns kilos
-kilts kinda kinds kings kinks kinky kiosk kites kitty kiwis knack knave knead kneel knees knell
-knelt knife knits knobs knock knoll knots known knows koala kooky krill kudos label labor laced
-laces lacks laded laden lades lager laird lairs laity lakes lamas lambs lamed lamer lames lamps
-lance lands lanes lanky lapel lapse larch lards large largo larks larva laser lasso lasts latch
-later lathe laths latte lauds laugh lavas lawns laxer layer lazed lazes leach leads leafs leafy
-leaks leaky leans leant leaps leapt learn lease leash least leave ledge leech leeks leers leery
-lefty legal leggy legit lemur lends leper levee level lever liars libel licks liege liens lifer
-lifts liked liken likes lilac lilts limbs limes limit limos limps lined linen liner lines lingo
-links lints lions lipid lisps lists liter lithe litre lived liven liver lives livid llama loads
-loafs loamy loans loath lobby lobes local lochs locks locus lodes lodge lofts lofty logic login
-logos loins lolls loner longs looks looms loons loops loopy loose loots loped lopes lords lorry
-loser loses lotus louse lousy louts loved lover loves lowed lower lowly loyal lucid lucky lucre
-lulls lumen lumps lumpy lunar lunge lungs lupin lurch lured lures lurid lurks lusts lusty lutes
-lying lymph lyres lyric macaw maces macho macro madam madly mafia mages magic magma maids mails
-maims mains maize major maker makes males malls malts malty mamas mamba mambo manes manga mange
-mangy mania manic manly manna manor manse mares marks marry marsh marts masks mason masts match
-mated mates matey maths matte mauls mauve maxim maybe mayor mazes meads meals mealy means meant
-meats meaty medal media medic meets melds melee melts memes memos mends menus meows mercy merge
-merit merry mesas messy metal meted meter metes metre metro mewed mewls micro midge midst might
-miles milks milky mills mimed mimeo mimes mimic mince minds mined miner mines minim minis minks
-minor mints minty minus mired mires mirth miser mists misty miter mites mitts mixed mixer mixes
-moans moats mocha mocks modal model modem modes mogul moist molar molds moldy moles molts mommy
-money monks month mooch moods moody mooed moons moors moose moped mopes moral moray morel mores
-moron morph mossy motel motes moths motif motor motto mould mound mount mourn mousy mouth moved
-mover moves movie mowed mower mucks mucky mucus muddy muffs muggy mulch mules mulls mummy munch
-mural murky mused muses mushy music musks musky musty muted muter mutes mutts myrrh myths nacho
-nadir nails naive naked named names nanny napes nasal nasty natal natty naval navel naves nears
-neath necks needs needy neons nerds nerdy nerve nervy nests never newer newly newts nicer niche
-nicks niece nifty nines ninja ninth nippy noble nobly nodal nodes noise noisy nomad nonce nooks
-noons noose norms north nosed noses nosey notch noted notes nouns novas novel nudes nudge nuked
-nukes numbs nurse nutty nylon nymph oaken oared oases oasis oaten oater oaths obese obeys oboes
-occur ochre octal octet odder oddly odors odour offal offer often ogled ogler ogles ogres oiled
-oiler oinks okays okras olden older oldie omega omens omits onset oomph oozed oozes opals opens
-opera opine opted optic orbit order organ oriel osier other ought ounce ousts outdo outer ovals
-ovary ovens overt ovine ovoid owing owned owner oxide ozone paced pacer paces packs pacts paddy
-padre paean pagan paged pager pages pails pains pairs paled paler pales palls palms palsy panda
-panel panes pangs panic pansy pants papal papas parch pared pares parka parks parry parse parts
-passe paste pasts pasty patch pates paths patio patsy patty pause paved paves pawed pawns payee
-payer peace peaks peaky peals pears peats peaty pecks pedal peeks peels peeps peers peeve pelts
-penal pence penny peons peony peppy perch peril perks perky perms pesky pesos pesto pests petty
-phase phial phone phony photo picks picky piece piers piety piggy pikes pilaf piled piles pills
-pilot pinch pined pines piney pings pinks pinky pinto pints pious piped piper pipes pique pitas
-pitch piths pithy piton pivot pixel pixie pizza place plaid plain plait plane plank plans plays
-plaza plead pleas pleat plied plier plies plods plops plots plows ploys pluck plugs plumb plume
-plump plums plunk plush poach podia poems poets point poise poked poker pokes polar poled poles
-polio polka polls polos polyp ponds pooch pools popes poppy porch pored pores porks porky ports
-posed poser poses posse posts potty pouch pound pours pouts power prams prank prate prawn prays
-preen preps press preys price prick pride pried pries prigs prime primo primp print prior prise
-prism privy prize probe prods profs promo proms prone prong proof props prose prosy proud prove
-prowl prows proxy prude prune psalm pubic pucks pudgy puffs puffy puked pukes pulls pulps pulpy
-pulse pumas pumps punch punks punts pupae pupas pupil puppy puree purer purge purls purrs purse
-pushy putts putty pylon pyres quack quads quaff quail quake quark quart quash quasi quays queer
-quell query quest queue quick quiet quill quilt quips quirk quite quits quota quote quoth rabbi
-rabid raced racer races racks radar radii radio rafts raged rages raids rails rains rainy raise
-rajah rajas raked rakes rally ramps ranch range rangy ranks rants rapid rarer rasps raspy rated
-rater rates ratio ratty raved ravel raves rawer rayon razed razes razor reach react reads ready
-realm reals reams reaps rearm rears rebar rebel rebus rebut recap recur recut redid redly reeds
-reedy reefs reeks reels refer refit regal rehab reign reins relax relay relic relit remit remix
-renal rends renew rents repay repel reply reran rerun resat reset resin resit rests retie retro
-retry reuse revel revue rheas rhino rhyme rices ricks rider rides ridge ridgy riffs rifle rifts
-right rigid rigor riled riles rills rimes rinds rings rinks rinse riots ripen riper risen riser
-rises risks risky rites ritzy rival rivet roach roads roams roans roars robed robes robot rocks
-rocky rodeo rogue roils roles rolls romps roofs rooks rooms roomy roost roots roped ropes ropey
+hoots hoped hoper hopes horde horns horny hosed hoses hosts hotel hound hours hovel hover howdy
+howls huffs huffy huger hulas hulks hulls human humid humor humph humps humus hunch hunks hunts
+hurls hurry hurts husks husky hutch hydra hyena hymns hyped hyper hypes icier icily icing icons
+ideal ideas idiom idiot idled idler idles idols idyll igloo ileum image imams imbue impel imply
+inane inapt incur incus index inept inert infer ingot inked inker inlay inlet inner input inset
+inter intro inure ionic iotas irate irked irons irony isles islet issue itchy items ivies ivory
+jacks jaded jades jails jambs japes jaunt jazzy jeans jeeps jeers jells jerks jerky jests jetty
+jewel jibed jibes jiffy jilts jived jives jocks joeys joins joint joist joked joker jokes jolly
+jolts joule joust jowls judge judos juicy julep jumbo jumps jumpy junks junta juror jutes kales
+kaput karat karma karts kayak kazoo kebab keels keeps kelps kerbs keyed khaki khans kicks kills
+kilns kilos kilts kinda kinds kings kinks kinky kiosk kites kitty kiwis knack knave knead kneel
+knees knell knelt knife knits knobs knock knoll knots known knows koala kooky krill kudos label
+labor laced laces lacks laded laden lades lager laird lairs laity lakes lamas lambs lamed lamer
+lames lamps lance lands lanes lanky lapel lapse larch lards large largo larks larva laser lasso
+lasts latch later lathe laths latte lauds laugh lavas lawns laxer layer lazed lazes leach leads
+leafs leafy leaks leaky leans leant leaps leapt learn lease leash least leave ledge leech leeks
+leers leery lefty legal leggy legit lemur lends leper levee level lever liars libel licks liege
+liens lifer lifts liked liken likes lilac lilts limbs limed limes limit limos limps lined linen
+liner lines lingo links lints lions lipid lisps lists liter lithe litre lived liven liver lives
+livid llama loads loafs loamy loans loath lobby lobes local lochs locks locus lodes lodge lofts
+lofty logic login logos loins lolls loner longs looks looms loons loops loopy loose loots loped
+lopes lords lorry loser loses lotus louse lousy louts loved lover loves lowed lower lowly loyal
+lucid lucky lucre lulls lumen lumps lumpy lunar lunge lungs lupin lurch lured lures lurid lurks
+lusts lusty lutes lying lymph lyres lyric macaw maces macho macro madam madly mafia mages magic
+magma maids mails maims mains maize major maker makes males malls malts malty mamas mamba mambo
+maned manes manga mange mangy mania manic manly manna manor manse mares marks marry marsh marts
+masks mason masts match mated mater mates matey maths matte mauls mauve maxim maybe mayor mazes
+meads meals mealy means meant meats meaty medal media medic meets melds melee melts memes memos
+mends menus meows mercy merge merit merry mesas messy metal meted meter metes metre metro mewed
+mewls micro midge midst might miles milks milky mills mimed mimeo mimes mimic mince minds mined
+miner mines minim minis minks minor mints minty minus mired mires mirth miser mists misty miter
+mites mitts mixed mixer mixes moans moats mocha mocks modal model modem modes mogul moist molar
+molds moldy moles molts mommy money monks month mooch moods moody mooed moons moors moose moped
+mopes moral moray morel mores moron morph mossy motel motes moths motif motor motto mould mound
+mount mourn mousy mouth moved mover moves movie mowed mower mucks mucky mucus muddy muffs muggy
+mulch mules mulls mummy munch mural murky mused muses mushy music musks musky musty muted muter
+mutes mutts myrrh myths nacho nadir nails naive naked named names nanny napes nasal nasty natal
+natty naval navel naves nears neath necks needs needy neons nerds nerdy nerve nervy nests never
+newer newly newts nicer niche nicks niece nifty nines ninja ninth nippy noble nobly nodal nodes
+noise noisy nomad nonce nooks noons noose norms north nosed noses nosey notch noted noter notes
+nouns novas novel nudes nudge nuked nukes numbs nurse nutty nylon nymph oaken oared oases oasis
+oasts oaten oater oaths obese obeys oboes occur ochre octal octet odder oddly odors odour offal
+offer often ogled ogler ogles ogres oiled oiler oinks okays okras olden older oldie omega omens
+omits onset oomph oozed oozes opals opens opera opine opted optic orbit order organ oriel osier
+other ought ounce ousts outdo outer ovals ovary ovens overt ovine ovoid owing owned owner oxide
+ozone paced pacer paces packs pacts paddy padre paean pagan paged pager pages pails pains pairs
+paled paler pales palls palms palsy panda paned panel panes pangs panic pansy pants papal papas
+parch pared pares parka parks parry parse parts passe paste pasts pasty patch pated pater pates
+paths patio patsy patty pause paved paves pawed pawns payee payer peace peaks peaky peals pears
+peats peaty pecks pedal peeks peels peeps peers peeve pelts penal pence penny peons peony peppy
+perch peril perks perky perms pesky pesos pesto pests petty phase phial phone phony photo picks
+picky piece piers piety piggy pikes pilaf piled piles pills pilot pinch pined pines piney pings
+pinks pinky pinto pints pious piped piper pipes pique pitas pitch piths pithy piton pivot pixel
+pixie pizza place plaid plain plait plane plank plans plays plaza plead pleas pleat plied plier
+plies plods plops plots plows ploys pluck plugs plumb plume plump plums plunk plush poach podia
+poems poets point poise poked poker pokes polar poled poles polio polka polls polos polyp ponds
+pooch pools popes poppy porch pored pores porks porky ports posed poser poses posse posts potty
+pouch pound pours pouts power prams prank prate prawn prays preen preps press preys price prick
+pride pried pries prigs prime primo primp print prior prise prism privy prize probe prods profs
+promo proms prone prong proof props prose prosy proud prove prowl prows proxy prude prune psalm
+pubic pucks pudgy puffs puffy puked pukes pulls pulps pulpy pulse pumas pumps punch punks punts
+pupae pupas pupil puppy puree purer purge purls purrs purse pushy putts putty pylon pyres quack
+quads quaff quail quake quark quart quash quasi quays queer quell query quest queue quick quiet
+quill quilt quips quirk quite quits quota quote quoth rabbi rabid raced racer races racks radar
+radii radio rafts raged rages raids rails rains rainy raise rajah rajas raked rakes rally ramps
+ranch range rangy ranks rants rapid rarer rasps raspy rated rater rates ratio ratty raved ravel
+raver raves rawer rayon razed razes razor reach react reads ready realm reals reams reaps rearm
+rears rebar rebel rebus rebut recap recur recut redid redly reeds reedy reefs reeks reels refer
+refit regal rehab reign reins relax relay relic relit remit remix renal rends renew rents repay
+repel reply reran rerun resat reset resin resit rests retie retro retry reuse revel revue rheas
+rhino rhyme riced ricer rices ricks rider rides ridge ridgy riffs rifle rifts right rigid rigor
+riled riles rills rimes rinds rings rinks rinse riots ripen riper risen riser rises risks risky
+rites ritzy rival rived rives rivet roach roads roams roans roars robed robes robot rocks rocky
+rodeo rogue roils roles rolls romps roofs rooks rooms roomy roost roots roped roper ropes ropey
 roses rotas rotor rouge rough round rouse route routs roved rover roves rowan rowdy rowed rower
 royal ruble ruddy ruder ruffs rugby ruing ruins ruled ruler rules rumba rummy rumor rumps runes
 rungs runic runny runts rupee rural ruses rusks rusts rusty saber sable sabre sacks sadly safer
-safes sagas sages sails saint sakes sales sally salon salsa salts salty salve salvo samba sands
-sandy saner sappy saris sassy sated sates satin satyr saucy sauna saute saved saver saves savor
-savoy savvy sawed saxes scabs scald scale scalp scaly scamp scams scans scant scare scarf scars
-scary scene scent scion scoff scold scoot scope score scorn scour scout scowl scows scram scrap
-scree screw scrod scrub scrum scuba scuds scuff scums seals seams seamy sears seats sects sedan
-seder sedge seeds seedy seeks seems seeps seers seize sells semis sends sense sepal sepia serfs
-serge serif serum serve setup seven sever sewed sewer shack shade shady shaft shake shaky shale
-shall shalt shame shams shank shape shard shark sharp shave shawl sheaf shear sheds sheen sheer
-sheet sheik shelf shied shier shies shift shims shins shiny ships shire shirk shirt shoal shock
-shoes shone shook shoos shoot shops shorn short shots shout shove shown shows showy shred shrew
-shrub shrug shuck shuns shunt shush shuts shyly sided sides sidle siege sieve sifts sighs sight
-sigma signs silks silky sills silly silos silts silty since sines sinew singe sings sinks sinus
-sired siren sires sissy sitar sited sites sixth sixty sized sizes skate skein skews skids skied
-skier skies skiff skill skimp skims skins skips skirt skits skulk skull skunk slabs slack slain
-slake slams slang slant slaps slash slate slats slave slaws slays sleds sleek sleep sleet slept
-slick slide slier slily slime slims slimy sling slink slips slits slobs sloes slogs sloop slope
-slops slosh sloth slots slows slugs slump slums slung slunk slurp slurs slush slyly smack small
-smart smash smear smell smelt smirk smite smith smock smogs smoke smoky smote snags snaky snaps
-snare snarl sneak sneer snide sniff snipe snips snobs snoop snore snort snout snows snowy snubs
-snuck snuff soaks soaps soapy soars sober socks sodas sofas soggy soils solar soles solid solos
-solve sonar songs sonic sonny sooth sooty soppy sorer sores sorry sorts souls sound soups soupy
-sours souse south sowed sower space spade spank spans spare spark spars spasm spate spats spawn
-speak spear speck specs speed spell spelt spend spent sperm spews spicy spied spiel spies spike
-spiky spill spilt spine spins spiny spire spite spits splat splay split spoil spoke spoof spook
-spool spoor spore sport spots spout sprat spray spree sprig spuds spume spurn spurs spurt squab
-squad squat squib squid stabs stack staff stage stags staid stain stair stake stale stalk stall
-stand stank stare stark stars start stash state stats stave stays stead steak steal steed steel
-steep steer stein stela stele stems steps stern stews sties stile still stilt sting stink stint
-stirs stoat stock stoic stoke stole stomp stony stood stool stoop stops store stork story stout
-stows strap stray strep strew strip strop strum strut stubs stuck studs study stuff stump stung
-stunk stuns stunt style suave sucks suede suing suite suits sulks sulky sully sumps sunny sunup
-super surer surfs surge surly sushi swabs swain swami swamp swang swank swans swaps sward swath
-swats sways swear sweat sweep swell swept swift swigs swill swims swine swing swipe swirl swish
-swoon swoop sword swore sworn swung sylph syncs synod tabby taboo tacit tacks tacky tacos taffy
-tails taint taken taker takes tales talks tally talon tamed tamer tames tamps tango tangs tangy
-tanks taped taper tapes tapir tardy tares tarns taros tarot tarps tarry tarts tased tasks tasty
-tatty taunt taupe tawny taxed taxes taxis teach teaks teals teams tears teary tease teats techs
-teddy teems teens teeny teeth tells telly tempo temps tempt tends tenet tenon tenor tense tenth
-tents tepee tepid terms terns terra terse tests testy tetra texts thane thank thaws theft their
-theme there these theta thick thief thigh thine thing think thins third thong thorn those three
-threw throb throe throw thrum thuds thugs thumb thump thyme tiara tibia ticks tidal tided tides
-tiers tiffs tight tilde tiled tiles tills tilts timed timer times timid tines tinge tinny tints
-tipsy tired tires titan tithe title toads today toddy toffs tofus togas toils token tolls tombs
-tomes tonal toned toner tones tongs tonic tonne tools tooth toots topaz topic torch torso torte
-torts torus total toted totem totes touch tough tours touts towed towns toxic toxin toyed trace
-track tract trade trait tramp trams traps trash trawl trays tread trees treks trend tress triad
-trial tribe trice trick tried tries trike trill trims trine trios tripe trips trite troll troop
-trope trots trout trove truce truck truer truly trump trunk truss trust truth tsars tubas tubby
-tuber tubes tucks tufts tulle tummy tumor tunas tuned tuner tunes tunic turbo turfs turns tusks
-tutor tutus tuxes twain twang tweak tweed tween tweet twerp twice twigs twill twine twins twirl
-twist twits twixt tying tykes typed types typos tyres udder ulcer ultra umber umbra unapt unarm
-unary unbar uncap uncle uncut under undid undue unfed unfit unify union unite units unity unlit
-unmet unpin unset untie until unwed unzip upend upper upset urban urged urges urine usage users
-usher using usual usurp utter vague vales valet valid valor value valve vamps vanes vapid vapor
-vases vault veals veers vegan veils veins venal vends venom vents venue verbs verge verse verve
-vests vexed vexes vials vibes vicar vices video views vigil vigor viler villa vines vinyl viola
-viols viper viral virus visas vises visit visor vista vital vivid vixen vocal vodka vogue voice
-voids voila voles volts vomit voted voter votes vouch vowed vowel vying wacky waded wader wades
-wafer wafts waged wager wages waifs wails waist waits waive waked waken wakes walks walls waltz
-wands waned wanes wanly wants wards wares warms warns warps warts warty washy wasps waste watch
-watts waved waver waves waxed waxen waxes weals weans wears weary weave wedge weeds weedy weeks
-weeps weepy weigh weird weirs welds wells welsh welts wends whack wharf whelk where whets wheys
-which whiff while whims whine whiny whips whirl whirs whist white whits whole whoop whorl whose
-wicks widen wider widow width wield wight wiles wills wilts wimps wimpy wince winch winds windy
-wined wines wings winks wiped wiper wipes wired wires wiser wisps wispy witch witty wives woken
-wolfs woman women wonky woods woody wooed wooer woofs wools wooly woozy words wordy works world
-worms wormy worry worse worst worth would wound woven wowed wrack wraps wrath wreak wreck wrens
-wrest wrier wring wrist write writs wrong wrote wrung wryly yacht yanks yards yarns yawls yawns
-yearn years yeast yells yelps yeses yetis yield yodel yogas yogis yoked yokes yolks young yours
-youth yowls yucca yucky yummy yurts zeals zebra zeros zests zesty zetas zilch zincs zings zippy
-zonal zoned zones zooms
+safes sagas sager sages sails saint sakes sales sally salon salsa salts salty salve salvo samba
+sands sandy saner sappy saris sassy sated sates satin satyr saucy sauna saute saved saver saves
+savor savoy savvy sawed saxes scabs scald scale scalp scaly scamp scams scans scant scare scarf
+scars scary scene scent scion scoff scold scoot scope score scorn scour scout scowl scows scram
+scrap scree screw scrod scrub scrum scuba scuds scuff scums seals seams seamy sears seats sects
+sedan seder sedge seeds seedy seeks seems seeps seers seize sells semis sends sense sepal sepia
+serfs serge serif serum serve setup seven sever sewed sewer shack shade shady shaft shake shaky
+shale shall shalt shame shams shank shape shard shark sharp shave shawl sheaf shear sheds sheen
+sheer sheet sheik shelf shied shier shies shift shill shims shins shiny ships shire shirk shirt
+shoal shock shoed shoes shone shook shoos shoot shops shorn short shots shout shove shown shows
+showy shred shrew shrub shrug shuck shuns shunt shush shuts shyly sided sides sidle siege sieve
+sifts sighs sight sigma signs silks silky sills silly silos silts silty since sines sinew singe
+sings sinks sinus sired siren sires sissy sitar sited sites sixth sixty sized sizes skate skein
+skews skids skied skier skies skiff skill skimp skims skins skips skirt skits skulk skull skunk
+slabs slack slain slake slams slang slant slaps slash slate slats slave slaws slays sleds sleek
+sleep sleet slept slick slide slier slily slime slims slimy sling slink slips slits slobs sloes
+slogs sloop slope slops slosh sloth slots slows slugs slump slums slung slunk slurp slurs slush
+slyly smack small smart smash smear smell smelt smirk smite smith smock smogs smoke smoky smote
+snags snaky snaps snare snarl sneak sneer snide sniff snipe snips snobs snoop snore snort snout
+snows snowy snubs snuck snuff soaks soaps soapy soars sober socks sodas sofas soggy soils solar
+soled soles solid solos solve sonar songs sonic sonny sooth sooty soppy sorer sores sorry sorta
+sorts souls sound soups soupy sours souse south sowed sower space spade spank spans spare spark
+spars spasm spate spats spawn speak spear speck specs speed spell spelt spend spent sperm spews
+spicy spied spiel spies spike spiky spill spilt spine spins spiny spire spite spits splat splay
+split spoil spoke spoof spook spool spoor spore sport spots spout sprat spray spree sprig spuds
+spume spurn spurs spurt squab squad squat squib squid stabs stack staff stage stags staid stain
+stair stake stale stalk stall stand stank stare stark stars start stash state stats stave stays
+stead steak steal steed steel steep steer stein stela stele stems stent steps stern stews sties
+stile still stilt sting stink stint stirs stoat stock stoic stoke stole stomp stony stood stool
+stoop stops store stork story stout stows strap stray strep strew strip strop strum strut stubs
+stuck studs study stuff stump stung stunk stuns stunt style suave sucks suede suing suite suits
+sulks sulky sully sumps sunny sunup super surer surfs surge surly sushi swabs swain swami swamp
+swang swank swans swaps sward swath swats sways swear sweat sweep swell swept swift swigs swill
+swims swine swing swipe swirl swish swoon swoop sword swore sworn swung sylph syncs synod tabby
+taboo tacit tacks tacky tacos taffy tails taint taken taker takes tales talks tally talon tamed
+tamer tames tamps tango tangs tangy tanks taped taper tapes tapir tardy tared tares tarns taros
+tarot tarps tarry tarts tased tasks tasty tatty taunt taupe tawny taxed taxes taxis teach teaks
+teals teams tears teary tease teats techs teddy teems teens teeny teeth tells telly tempo temps
+tempt tends tenet tenon tenor tense tenth tents tepee tepid terms terns terra terse tests testy
+tetra texts thane thank thaws theft their theme there these theta thick thief thigh thine thing
+think thins third thong thorn those three threw throb throe throw thrum thuds thugs thumb thump
+thyme tiara tibia ticks tidal tided tides tiers tiffs tight tilde tiled tiles tills tilts timed
+timer times timid tined tines tinge tings tinny tints tipsy tired tires titan tithe title toads
+today toddy toffs tofus togas toils token tolls tombs tomes tonal toned toner tones tongs tonic
+tonne tools tooth toots topaz topic torch torso torte torts torus total toted totem totes touch
+tough tours touts towed towns toxic toxin toyed trace track tract trade trait tramp trams trans
+traps trash trawl trays tread trees treks trend tress triad trial tribe trice trick tried tries
+trike trill trims trine trios tripe trips trite troll troop trope trots trout trove truce truck
+truer truly trump trunk truss trust truth tsars tubas tubby tuber tubes tucks tufts tulle tummy
+tumor tunas tuned tuner tunes tunic turbo turfs turns tusks tutor tutus tuxes twain twang tweak
+tweed tween tweet twerp twice twigs twill twine twins twirl twist twits twixt tying tykes typed
+types typos tyres udder ulcer ultra umber umbra unapt unarm unary unbar uncap uncle uncut under
+undid undue unfed unfit unify union unite units unity unlit unmet unpin unset untie until unwed
+unzip upend upper upset urban urged urges urine usage users usher using usual usurp utter vague
+vales valet valid valor value valve vamps vanes vapid vapor vases vault veals veers vegan veils
+veins venal vends venom vents venue verbs verge verse verve vests vexed vexes vials vibes vicar
+vices video views vigil vigor viler villa vined vines vinyl viola viols viper viral virus visas
+vises visit visor vista vital vivid vixen vocal vodka vogue voice voids voila voles volts vomit
+voted voter votes vouch vowed vowel vying wacky waded wader wades wafer wafts waged wager wages
+waifs wails waist waits waive waked waken wakes walks walls waltz wands waned wanes wanly wanna
+wants wards wares warms warns warps warts warty washy wasps waste watch watts waved waver waves
+waxed waxen waxes weals weans wears weary weave wedge weeds weedy weeks weeps weepy weigh weird
+weirs welds wells welsh welts wends whack wharf whelk where whets wheys which whiff while whims
+whine whiny whips whirl whirs whist white whits whole whoop whorl whose wicks widen wider widow
+width wield wight wiles wills wilts wimps wimpy wince winch winds windy wined wines wings winks
+wiped wiper wipes wired wires wiser wisps wispy witch witty wives woken wolfs woman women wonky
+woods woody wooed wooer woofs wools wooly woozy words wordy works world worms wormy worry worse
+worst worth would wound woven wowed wrack wraps wrath wreak wreck wrens wrest wrier wring wrist
+write writs wrong wrote wrung wryly yacht yanks yards yarns yawls yawns yearn years yeast yells
+yelps yeses yetis yield yodel yogas yogis yoked yokes yolks young yours youth yowls yucca yucky
+yummy yurts zeals zebra zeros zests zesty zetas zilch zincs zings zippy zonal zoned zones zooms
 
 abased abases abated abates abbeys abbots abhors abided abides ablest abodes aborts absent abused
 abuses accept access aching acorns across acting action active actors actual adages adapts adders
@@ -558,67 +561,67 @@ scrubs scrums scuffs sealed search seared season seated second secret secure sed
 seeing seemed seeped seized seizes seldom select selves senate sender sensed senses sepals serene
 serifs sermon serums served server serves settle setups severe severs sewers sewing shacks shaded
 shades shadow shafts shakes shales shamed shames shanks shaped shapes shards shared shares sharks
-shaved shaves shawls shears sheets sheiks shells shiest shifts shined shines shires shirks shirts
-shiver shoals shocks shooed shoots shored shores shorts shouts shoved shovel shoves showed shower
-shreds shrewd shrews shrubs shrugs shucks shunts shying sicker siding sidled sidles sieges sieved
-sieves sifted sighed sights sigmas signal signed silent silver simmer simple simply sinews singed
-singer singes sinned sipped sirens siring sister sitars siting sixths sizing sizzle skated skates
-skeins skewed skiers skiffs skiing skills skimps skirts skulks skulls skunks slacks slaked slakes
-slants slated slates slaved slaves sleeps sleepy sleets sliced slices slides sliest slimes slings
-slinks slogan sloops sloped slopes sloths slowed slower slowly slumps slurps smacks smarts smears
-smells smelts smiled smiles smirks smites smiths smocks smoked smokes smooth snacks snails snaked
-snakes snared snares snarls snatch sneaks sneers sneeze sniffs sniped snipes snoops snored snores
-snorts snouts snowed snuffs soaked soaped soared sobbed social socked socket soften softer softly
-soiled solemn solved solves sonars soothe sopped sorest sorted sounds source soured sourer soused
-souses sowers sowing spaced spaces spades spanks spared spares sparks sparse spasms spates spawns
-speaks spears specks speech speeds spells spends spewed spiced spices spider spiked spikes spills
-spines spires spirit spited spites splash splays splits spoils spokes sponge spoofs spooks spools
-spoons spoors spores sports spouts sprain sprats sprays spread sprees sprigs spring sprout spurns
-spurts spying squads square squash squats squeak squids stable stacks staffs staged stages stains
-stairs staked stakes staler stalks stalls stamps stance stands starch stared stares starts starve
-stated states static statue status staved staves stayed steads steady steaks steals steams steamy
-steeds steels steeps steers steins sterns stewed sticks sticky stiles stills stilts stings stinks
-stints stitch stoats stocks stoics stoked stokes stolen stoles stomps stoned stones stools stoops
-stored stores storks storms stormy stouts stoves stowed strain strand straps straws strays streak
-stream street strews strict stride strike string stripe strips strive stroke stroll strong strums
-struts studio stuffs stumps stunts stupid sturdy styled styles subbed subtle sucked sudden suedes
-suffer sugars sugary suited suites sulked summed summer sunned sunset supped supper supply surest
-surfed surged surges swains swamis swamps swarms swaths swayed swears sweats sweeps sweets swells
-swifts swills swings swiped swipes swirls switch swoons swoops swords symbol synced synods syrups
-system tabled tables tablet taboos tacked tagged tailed tailor taints takers taking talent talked
-taller talons tamers tamest taming tamped tangle tangos tanked tanned tanner tapers taping tapirs
-tapped target tarots tarred tarter tasked tasted tastes taught taunts tauter taxied taxing teamed
-teapot teased teases teeing teemed temple tempos tempts tenant tended tender tenets tennis tenons
-tenors tensed tenser tenses tented tenths tepees terror tested tester tetras texted thanks thawed
-thefts themes theory thighs things thinks thirds thirst thirty thongs thorns though thread throat
-throbs throes throne thrown throws thumbs thumps thymes tiaras tibias ticked ticket tickle tidied
-tidier tidies tiding tigers tildes tiling tilled tilted timber timers timing tinged tinges tinier
-tinker tinned tinted tipped tiring titans tithes titled titles toasts toeing toffee toiled toilet
-tokens tolled tomato toners tongue tonics toning tonnes tooled tooted topics topped torsos tortes
-tossed tosses totals totems toting toured touted toward towels towers towing toxins toying traced
-traces tracks tracts traded trader trades trails trains traits tramps trance travel trawls treads
-treats treaty trench trends triads trials tribes tricks tricky trikes trills tripes tripod trolls
-troops tropes trouts troves truces trucks truest trumps trunks trusts truths trying tubers tucked
-tugged tulips tumble tumors tuners tunics tuning tunnel turbos turned turnip turtle tutors twangs
-tweaks tweeds tweets twelve twenty twined twines twirls twists typing udders uglier ulcers unable
-uncles undoes undone unfold unions unique united unites unkind unless unlike unload unlock unpack
-unpins unreal unrest unsafe unseen untied unties untold unveil unzips update upends upsets upward
-urgent urging usable usages useful ushers usurps utters vacant valets valley valors valued values
-valves vapors varied varies vaster vaults veered vegans veiled velvet vended venoms vented venues
-verged verges verify verses vessel vested vetoed vetoes vetted vexing vicars victim videos viewed
-vigils vilest villas vinyls violas violin vipers visits visors vistas visual vixens vocals vodkas
-voiced voices voided volume voters voting vowels vowing wadded waders wading wafers waffle wafted
-wagers wagged waging wagons wailed waists waited waiter waived waives wakens waking walked walled
-wallet walnut wander waning wanted warded warier warmed warmer warned warped warred washed washes
-wasted wastes waters wavers waving waxing weaker wealth weaned weapon weasel weaved weaves wedded
-wedged wedges weeded weighs weight welded welled wended wetted wetter whales wharfs wheats wheels
-whelks whiffs whined whines whirls whisks whiter whites whoops whorls wicked widely widens widest
-widows widths wields wiggle wilder wilier willed willow wilted winced winces winded window winged
-wining winked winner winter wipers wiping wiring wisdom wisest wished wishes within wizard wolfed
-wolves wonder wooden wooing worded worked worker worlds wormed worthy wounds wowing wraths wreaks
-wreath wrecks wrests wriest wrings wrists writer writes wrongs yachts yanked yapped yawned yearns
-yeasts yelled yellow yelped yields yipped yodels yoking youths yowled yuccas zapped zebras zinged
-zipped zoning zoomed
+shaved shaves shawls shears sheets sheiks shells shiest shifts shills shined shines shires shirks
+shirts shiver shoals shocks shooed shoots shored shores shorts shouts shoved shovel shoves showed
+shower shreds shrewd shrews shrubs shrugs shucks shunts shying sicker siding sidled sidles sieges
+sieved sieves sifted sighed sights sigmas signal signed silent silver simmer simple simply sinews
+singed singer singes sinned sipped sirens siring sister sitars siting sixths sizing sizzle skated
+skates skeins skewed skiers skiffs skiing skills skimps skirts skulks skulls skunks slacks slaked
+slakes slants slated slates slaved slaves sleeps sleepy sleets sliced slices slides sliest slimes
+slings slinks slogan sloops sloped slopes sloths slowed slower slowly slumps slurps smacks smarts
+smears smells smelts smiled smiles smirks smites smiths smocks smoked smokes smooth snacks snails
+snaked snakes snared snares snarls snatch sneaks sneers sneeze sniffs sniped snipes snoops snored
+snores snorts snouts snowed snuffs soaked soaped soared sobbed social socked socket soften softer
+softly soiled solemn solved solves sonars soothe sopped sorest sorted sounds source soured sourer
+soused souses sowers sowing spaced spaces spades spanks spared spares sparks sparse spasms spates
+spawns speaks spears specks speech speeds spells spends spewed spiced spices spider spiked spikes
+spills spines spires spirit spited spites splash splays splits spoils spokes sponge spoofs spooks
+spools spoons spoors spores sports spouts sprain sprats sprays spread sprees sprigs spring sprout
+spurns spurts spying squads square squash squats squeak squids stable stacks staffs staged stages
+stains stairs staked stakes staler stalks stalls stamps stance stands starch stared stares starts
+starve stated states static statue status staved staves stayed steads steady steaks steals steams
+steamy steeds steels steeps steers steins stents sterns stewed sticks sticky stiles stills stilts
+stings stinks stints stitch stoats stocks stoics stoked stokes stolen stoles stomps stoned stones
+stools stoops stored stores storks storms stormy stouts stoves stowed strain strand straps straws
+strays streak stream street strews strict stride strike string stripe strips strive stroke stroll
+strong strums struts studio stuffs stumps stunts stupid sturdy styled styles subbed subtle sucked
+sudden suedes suffer sugars sugary suited suites sulked summed summer sunned sunset supped supper
+supply surest surfed surged surges swains swamis swamps swarms swaths swayed swears sweats sweeps
+sweets swells swifts swills swings swiped swipes swirls switch swoons swoops swords symbol synced
+synods syrups system tabled tables tablet taboos tacked tagged tailed tailor taints takers taking
+talent talked taller talons tamers tamest taming tamped tangle tangos tanked tanned tanner tapers
+taping tapirs tapped target tarots tarred tarter tasked tasted tastes taught taunts tauter taxied
+taxing teamed teapot teased teases teeing teemed temple tempos tempts tenant tended tender tenets
+tennis tenons tenors tensed tenser tenses tented tenths tepees terror tested tester tetras texted
+thanks thawed thefts themes theory thighs things thinks thirds thirst thirty thongs thorns though
+thread throat throbs throes throne thrown throws thumbs thumps thymes tiaras tibias ticked ticket
+tickle tidied tidier tidies tiding tigers tildes tiling tilled tilted timber timers timing tinged
+tinges tinier tinker tinned tinted tipped tiring titans tithes titled titles toasts toeing toffee
+toiled toilet tokens tolled tomato toners tongue tonics toning tonnes tooled tooted topics topped
+torsos tortes tossed tosses totals totems toting toured touted toward towels towers towing toxins
+toying traced traces tracks tracts traded trader trades trails trains traits tramps trance travel
+trawls treads treats treaty trench trends triads trials tribes tricks tricky trikes trills tripes
+tripod trolls troops tropes trouts troves truces trucks truest trumps trunks trusts truths trying
+tubers tucked tugged tulips tumble tumors tuners tunics tuning tunnel turbos turned turnip turtle
+tutors twangs tweaks tweeds tweets twelve twenty twined twines twirls twists typing udders uglier
+ulcers unable uncles undoes undone unfold unions unique united unites unkind unless unlike unload
+unlock unpack unpins unreal unrest unsafe unseen untied unties untold unveil unzips update upends
+upsets upward urgent urging usable usages useful ushers usurps utters vacant valets valley valors
+valued values valves vapors varied varies vaster vaults veered vegans veiled velvet vended venoms
+vented venues verged verges verify verses vessel vested vetoed vetoes vetted vexing vicars victim
+videos viewed vigils vilest villas vinyls violas violin vipers visits visors vistas visual vixens
+vocals vodkas voiced voices voided volume voters voting vowels vowing wadded waders wading wafers
+waffle wafted wagers wagged waging wagons wailed waists waited waiter waived waives wakens waking
+walked walled wallet walnut wander waning wanted warded warier warmed warmer warned warped warred
+washed washes wasted wastes waters wavers waving waxing weaker wealth weaned weapon weasel weaved
+weaves wedded wedged wedges weeded weighs weight welded welled wended wetted wetter whales wharfs
+wheats wheels whelks whiffs whined whines whirls whisks whiter whites whoops whorls wicked widely
+widens widest widows widths wields wiggle wilder wilier willed willow wilted winced winces winded
+window winged wining winked winner winter wipers wiping wiring wisdom wisest wished wishes within
+wizard wolfed wolves wonder wooden wooing worded worked worker worlds wormed worthy wounds wowing
+wraths wreaks wreath wrecks wrests wriest wrings wrists writer writes wrongs yachts yanked yapped
+yawned yearns yeasts yelled yellow yelped yields yipped yodels yoking youths yowled yuccas zapped
+zebras zinged zipped zoning zoomed
 
 abashed abashes abasing abating abetted abiding aborted abusing abutted abysses accepts actions
 adapted admired admires adopted adoring adorned advised advises affects affixed affixes agonies
