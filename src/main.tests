@@ -2,6 +2,7 @@
 import sockets { FakeSignals }
 import system { FakeEnv, FakeLog, FakeStdin, FakeStdout }
 import unix { FakeTerminal }
+import extra/tui
 
 with Env = FakeEnv.new(),
   Log = FakeLog.new(),
@@ -34,4 +35,21 @@ test "the terminal is put back after SIGTERM" {
 test "it says so if there's no terminal" {
   Terminal.attached = false
   expect main() == 1 and Log.lines.any(line => line.contains("can't use the terminal"))
+}
+
+test "--level and --seed choose the ring" {
+  run_as_written()
+  Env.arguments = ["--level", "9", "--seed", "5"]
+  Stdin.after(1s, "\x11")
+  expect main() == 0
+
+  var screen = tui.Pane.new(80, 24, 0)
+  _ = screen.push(Stdout.out.cut_bytes("\x1b[?1049l").0)
+  expect screen.frame(0).text().contains("Level 9")
+  expect screen.frame(0).text().contains("0 of 23 fed")
+}
+
+test "a level that's out of range is refused" {
+  Env.arguments = ["--level", each("0", "10")]
+  expect main() == 2
 }

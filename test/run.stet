@@ -1,18 +1,34 @@
 // Types into the built program, PROGRAM, on a terminal of its own, and checks what it draws.
-//
-// Keep this to starting, a key or two and quitting. Test whole screens with a ui.Session.
+// It follows the hints from the first level to past the hardest.
 import exec
 import net
 import settings
 import tasks
 import extra/tui
 
-// Plays the program's output on `screen`, which is a terminal emulator, until that shows `text`.
-fn wait_for(terminal: net.Conn, edit screen: tui.Pane, text: Str) {
-  while not screen.frame(0).text().contains(text) {
+// Plays the program's output on `screen`, which is a terminal emulator, until that shows one of
+// the texts.
+fn wait_for(terminal: net.Conn, edit screen: tui.Pane, texts: [Str]) {
+  while not texts.any(text => screen.frame(0).text().contains(text)) {
     output = tasks.limit_waits(10s, () => terminal.next()) catch _ { none }
-    _ = screen.push(output else panic("it didn't show {text}, but {screen.frame(0).text()}"))
+    _ = screen.push(output else panic("it didn't show {texts}, but {screen.frame(0).text()}"))
   }
+}
+
+fn win_by_hints(terminal: net.Conn, edit screen: tui.Pane) {
+  won = "Every ant is fed!"
+
+  // No ring has room for more than ten words.
+  for _ in 0..10 {
+    // The z shows when the keys before it have been handled.
+    wait_for(terminal, edit screen, ["> _"])
+    terminal.add("??\rz".bytes)
+    wait_for(terminal, edit screen, ["> Z_", won])
+    if screen.frame(0).text().contains(won) { return }
+    terminal.add("\x7f".bytes)
+  }
+
+  panic("the hints didn't win {screen.frame(0).text()}")
 }
 
 fn main() {
@@ -25,11 +41,15 @@ fn main() {
     input_permit: exec.any_input(),
   }
 
-  // To pass arguments, write "{program} ARG" in place of `program`.
   :started(child) = exec.start(program, options) else panic("it didn't start")
   terminal = Exec.stream(child, :input) else panic("it has no terminal")
   var screen = tui.Pane.new(80, 24, 0)
-  wait_for(terminal, edit screen, "Ants Around the Syrup")
+  for level in 1..=12 {
+    wait_for(terminal, edit screen, ["Level {level}"])
+    win_by_hints(terminal, edit screen)
+    terminal.add("\r".bytes)
+  }
+
   terminal.add("\x11".bytes)
 
   // Read to the end, since it can't end while the terminal's buffer is full.
