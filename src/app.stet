@@ -138,6 +138,11 @@ fn App.refusal(self, lexicon: Lexicon) -> Notice? {
 }
 
 pub fn App.undo(edit self) {
+  spec meals = old @game.meals
+  claim if meals.last() is some(meal) {
+    @game.ants == meal.before and @game.meals == meals[..meals.size - 1]
+  }
+
   @clear_word()
   if @game.undo() { @hint = none } else { @notice = :nothing_to_undo }
 }
