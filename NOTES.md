@@ -12,3 +12,14 @@
 5. Undo gives me back exactly the ring that I had.
 6. A hint never leads me into a dead end, and never says I'm stuck when I'm not.
 7. I win when every ant is fed, and not before.
+
+## Other rules
+- A word that's refused is cleared, and the screen says why.
+- Level 1 avoids traps. Every third level looks for a word that appears twice and is safe in only
+  one place, and the others look for a long word that strands ants.
+- Ctrl-N stays on the same level unless the ring was won, and can't be undone.
+- Hints and undo cost nothing. A hint prefers a way out that uses only familiar words.
+- The game doesn't point out a dead end until the player asks for a hint, or no word is left.
+- Of two copies of a word, the one that's offered first is the hinted one, if there is one. That
+  order is otherwise no clue to which is safe.
+- The keys still work in a window that's too small to show the ring.
