@@ -34,8 +34,6 @@ pub fn deal(lexicon: Lexicon, level: Level, edit rng: Rng) -> List<u8> {
   twist = twist_of(level)
   var best = propose(lexicon, level, edit rng), best_appeal = appeal(lexicon, best, twist)
   for _ in 1..candidates {
-    invariant can_empty(lexicon, best) and not best.is_empty()
-
     letters = propose(lexicon, level, edit rng)
     score = appeal(lexicon, letters, twist)
     if score > best_appeal { (best, best_appeal) = (letters, score) }

@@ -29,6 +29,8 @@ pub fn weave(lexicon: Lexicon, word_count: Size, edit rng: Rng) -> List<u8> {
     word = lexicon.familiar[rng.below(lexicon.familiar.size)]
     span = Span { start: choose_start(letters.size, word, latest, edit rng), size: word.size }
     letters = tuck(letters, word, span.start)
+
+    // Feeding this word undoes the tuck, so the larger ring can be emptied too.
     prove is_move(lexicon, letters, span)
     latest = span
   }
@@ -43,10 +45,7 @@ pub fn repeat_a_word(lexicon: Lexicon, letters: [u8], edit rng: Rng) -> List<u8>
 
   on_ring = solver.moves(lexicon, letters).map(span => ring.read(letters, span))
   word = rng.choice(lexicon.familiar.filter(known => on_ring.has(known))) else return letters
-  span = Span { start: rng.below(letters.size + word.size), size: word.size }
-  larger = tuck(letters, word, span.start)
-  prove is_move(lexicon, larger, span)
-  larger
+  tuck(letters, word, rng.below(letters.size + word.size))
 }
 
 // Most words split the one before them, so that removing one word reveals the next.

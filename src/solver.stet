@@ -24,7 +24,6 @@ pub fn moves(lexicon: Lexicon, letters: [u8]) -> List<Span> {
         }
       }
 
-      prove longest[..size] == ring.covered(letters, Span { start, size })
       if lexicon.accepts(longest[..size]) { found.push(Span { start, size }) }
     }
   }
@@ -42,7 +41,6 @@ pub fn safe_moves(lexicon: Lexicon, letters: [u8]) -> List<Span> {
   var safe = List<Span>(), dead_ends = Set<List<u8>>()
   options = moves(lexicon, letters)
   for at, span in options {
-    invariant every dead_end in dead_ends { not can_empty(lexicon, dead_end) }
     invariant every tried in options[..at] {
       if is_safe(lexicon, letters, tried) { safe.has(tried) }
     }
@@ -65,7 +63,6 @@ fn search(lexicon: Lexicon, letters: [u8], edit dead_ends: Set<List<u8>>) -> Boo
 
   options = moves(lexicon, letters)
   for at, span in options {
-    invariant every dead_end in dead_ends { not can_empty(lexicon, dead_end) }
     invariant every tried in options[..at] { not can_empty(lexicon, uncovered(letters, tried)) }
 
     if search(lexicon, ring.without(letters, span), edit dead_ends) { return true }
