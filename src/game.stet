@@ -41,6 +41,9 @@ pub fn Game.feed(edit self, lexicon: Lexicon, span: Span) -> Bool {
   claim result == is_move(lexicon, (old self).letters(), span)
   claim if result { @ants == uncovered(old @ants, span) } else { self == old self }
   claim @dealt == old @dealt
+  claim if result {
+    every at, ant in old @ants { @ants.has(ant) == not span.covers(at, (old @ants).size) }
+  }
 
   if not span.fits(@ants.size) { return false }
   word = ring.read(@letters(), span)

@@ -9,6 +9,10 @@ pub data Span { start: Size, size: Size }
 pub fn Span.fits(self, ring_size: Size) -> Bool { @start < ring_size and 1 <= @size <= ring_size }
 
 pub fn Span.covers(self, at: Size, ring_size: Size) -> Bool {
+  claim if @fits(ring_size) and at < ring_size {
+    result == (@start <= at < @start + @size or at + ring_size < @start + @size)
+  }
+
   (at - @start).floor_mod(ring_size) < @size
 }
 

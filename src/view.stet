@@ -97,10 +97,28 @@ fn draw_ants(edit frame: Frame, stage: Stage, walked: Duration) {
 }
 
 fn look(app: App, places: [ring.Span], at: Size) -> Look {
+  require at < app.game.ants.size
+
+  spec size = app.game.ants.size
+  claim (result is :selected) == (app.selected is some(span) and span.covers(at, size))
+  claim if result is :hinted { app.hint is some(span) and span.start == at }
+
   count = app.game.ants.size
   if app.selected is some(span) and span.covers(at, count) { return :selected }
   if places.any(span => span.covers(at, count)) { return :spelled }
   if app.hint?.start == some(at) { :hinted } else { :hungry }
+}
+
+// If Enter feeds a chosen copy, the ants that leave are exactly those that were marked as chosen.
+pub fn marked_ants_leave(app: App, lexicon: Lexicon, at: Size) -> Bool {
+  require app.selected is not none and at < app.game.ants.size
+
+  claim result
+
+  is_marked = look(app, app.places(), at) is :selected
+  var after = app
+  after.submit(lexicon)
+  after.game == app.game or is_marked == not after.game.ants.has(app.game.ants[at])
 }
 
 fn draw_score(edit frame: Frame, top: Int, app: App) {

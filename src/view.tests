@@ -1,14 +1,16 @@
 // A Session runs the view with no terminal.
-import ./fixtures { is_same_ring, lexicon, read_clockwise }
+import ./fixtures { is_same_ring, lexicon, read_clockwise, read_marks }
 
 const undo = "\x15"
 const new_ring = "\x0e"
 const left = "\x1b[D"
 
+fn next_frame(edit session: ui.Session, edit stage: Stage) -> Frame {
+  session.render((edit provider) => with ui.View = edit provider { show(edit stage, lexicon()) })
+}
+
 fn snapshot(edit session: ui.Session, edit stage: Stage) -> Text {
-  session
-    .render((edit provider) => with ui.View = edit provider { show(edit stage, lexicon()) })
-    .text()
+  next_frame(edit session, edit stage).text()
 }
 
 // Handles the keys that were sent, and returns the screen once the ants have stopped walking.
@@ -25,10 +27,15 @@ fn screen_after(letters: Str, keys: Str, size: (Int, Int) = (80, 24)) -> Text {
   render(edit session, edit stage)
 }
 
-fn shows_ring(screen: Str, letters: [u8]) -> Bool {
-  picture = screen.lines()[1..=scene.min_rows].map(line => line.pad_end(80))
-  is_same_ring(read_clockwise(picture), letters)
+fn picture(screen: Str) -> List<Text> {
+  screen.lines()[1..=scene.min_rows].map(line => line.pad_end(80))
 }
+
+fn shows_ring(screen: Str, letters: [u8]) -> Bool {
+  is_same_ring(read_clockwise(picture(screen)), letters)
+}
+
+fn shows_marks(screen: Str, ants: Str) -> Bool { is_same_ring(read_marks(picture(screen)), ants) }
 
 test "the ants light up as a word is typed, in either case" {
   screen = screen_after("docatg", "cAx\x7f")
@@ -56,6 +63,15 @@ test "a word that appears twice asks which one" {
   expect screen.contains("<C>") and screen.contains("[C]")
   expect shows_ring(screen_after("catxcaty", "cat\r\r"), "xcaty")
   expect shows_ring(screen_after("catxcaty", "cat\r{each("\t", left)}\r"), "catxy")
+}
+
+test "the copy that's marked is the one that leaves, even across the end of the list" {
+  (keys, marks, rest) = each(
+    ("cat\r", "[a][t](d)(o)(g)<c><a><t>(a)(s)(h)[c]", "atdogashc"),
+    ("cat\r\t", "<a><t>(d)(o)(g)[c][a][t](a)(s)(h)<c>", "dogcatash"),
+  )
+  expect shows_marks(screen_after("atdogcatashc", keys), marks)
+  expect shows_ring(screen_after("atdogcatashc", "{keys}\r"), rest)
 }
 
 test "the screen says what went wrong" {
@@ -112,6 +128,31 @@ test "fed ants walk away, and then the screen rests" {
   expect session.next_timeout() is not none
   expect shows_ring(render(edit session, edit stage), "dog")
   expect session.next_timeout() is none
+}
+
+// Where the letters in reverse video are, which are the chosen ants and the full ones.
+fn reversed_letters(frame: Frame) -> List<(Int, Int)> {
+  var cells = List<(Int, Int)>()
+  for row, runs in frame.runs() {
+    var column = 0
+    for run in runs {
+      for cell in run.text.chars {
+        if run.style.reverse and cell is 'A'..='Z' { cells.push((column, row)) }
+        column += 1
+      }
+    }
+  }
+
+  cells
+}
+
+test "the ants that walk away set out from where the marked ones stood" {
+  var stage = Stage { app: App.with_ring("atdogcatashc") }, session = ui.Session.new((80, 24))
+  session.send_keys(each("cat\r", "cat\r\t"))
+  _ = render(edit session, edit stage)
+  marked = reversed_letters(next_frame(edit session, edit stage))
+  session.send_keys("\r")
+  expect marked.size == 3 and reversed_letters(next_frame(edit session, edit stage)) == marked
 }
 
 test "the full ants parade after a win" {
