@@ -28,6 +28,16 @@ pub type App {
 }
   claim if @selected is some(span) { spells(@game.letters(), span, @typed) }
 
+  // Of the copies of a word, the one that's offered first is the hinted one.
+  claim every method {
+    if old @selected is none
+        and @selected is not none
+        and @hint is some(span)
+        and spells(@game.letters(), span, @typed) {
+      @selected == @hint
+    }
+  }
+
 pub fn App.new(lexicon: Lexicon, level: Level, take rng: Rng) -> App {
   claim can_empty(lexicon, result.game.letters()) and not result.game.is_won()
 
@@ -64,16 +74,28 @@ pub fn App.clear_word(edit self) { (@selected, @notice, @typed) = (none, none, [
 
 // Selects the next place of the typed word, clockwise or back.
 pub fn App.select_next(edit self, is_clockwise: Bool) {
-  claim @game == old @game
+  spec copies = (old self).places()
+  claim @game == old @game and @typed == old @typed
+
+  // It goes round the copies in turn, so the player can reach any of them.
+  claim if copies.size > 1 { @selected is not none }
+  claim every at, span in copies {
+    if old @selected == some(span) {
+      @selected == some(copies[(at + if is_clockwise { 1 } else { -1 }).floor_mod(copies.size)])
+    }
+  }
 
   places = @places()
   if places.size < 2 { return }
-  next = match places.find_where(span => some(span) == @selected) {
-    some(at) => (at + if is_clockwise { 1 } else { places.size - 1 }) % places.size
-    none => 0
+  @selected = match places.find_where(span => some(span) == @selected) {
+    some(at) => places[(at + if is_clockwise { 1 } else { places.size - 1 }) % places.size]
+    none => @first_offer(places)
   }
+}
 
-  @selected = places[next]
+// The hint's own mark is hidden once its word is typed, so offering another copy would mislead.
+fn App.first_offer(self, places: [Span]) -> Span {
+  places.first_where(place => some(place) == @hint) else places[0]
 }
 
 // Feeds the typed word. If it appears more than once and none is selected, this only selects one.
@@ -117,7 +139,7 @@ pub fn App.submit(edit self, lexicon: Lexicon) {
 
   places = @places()
   if @selected is none and places.size > 1 {
-    @selected = places.first_where(place => some(place) == @hint) else places[0]
+    @selected = @first_offer(places)
     return
   }
 

@@ -83,6 +83,15 @@ test "of two copies, the hinted one is offered first" {
   expect app.selected?.start == 4
 }
 
+test "Tab and the arrows offer the hinted copy first too" {
+  twins = Lexicon.new("ant antsy", "")
+  var app = App.with_ring("antsanty")
+  app.ask_for_hint(twins)
+  for letter in "ant".bytes { app.type_letter(letter) }
+  app.select_next(is_clockwise: each(true, false))
+  expect app.selected?.start == 4
+}
+
 test "at a dead end, a hint says how far to go back" {
   var app = App.with_ring("dogacatshdog")
   app.enter("dog")

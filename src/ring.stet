@@ -71,7 +71,9 @@ pub fn find(letters: [u8], word: [u8]) -> List<Span> {
     if spells(letters, span, word) { result.has(span) }
   }
 
-  claim every i in 1..result.size { result[i - 1].start < result[i].start }
+  claim every i in 0..result.size {
+    every j in i + 1..result.size { result[i].start < result[j].start }
+  }
 
   var found = List<Span>()
   for start in 0..letters.size {
