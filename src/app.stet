@@ -18,6 +18,7 @@ pub type Notice =
   | dead_end(Size)  // this many words have to be undone
 
 pub type App {
+  pub readonly lexicon: Frozen<Lexicon>,  // shared, since the App is copied for each key
   pub readonly level: Level,
   pub readonly game: Game,
   pub readonly typed: List<u8> = [],
@@ -27,6 +28,9 @@ pub type App {
   rng: Rng,
 }
   claim if @selected is some(span) { spells(@game.letters(), span, @typed) }
+
+  // Rings are dealt, played and hinted with the same words.
+  claim every method { identical(@lexicon, old @lexicon) }
 
   // Of the copies of a word, the one that's offered first is the hinted one.
   claim every method {
@@ -38,22 +42,27 @@ pub type App {
     }
   }
 
-pub fn App.new(lexicon: Lexicon, level: Level, take rng: Rng) -> App {
+pub fn App.new(lexicon: Frozen<Lexicon>, level: Level, take rng: Rng) -> App {
   claim can_empty(lexicon, result.game.letters()) and not result.game.is_won()
 
   letters = levels.deal(lexicon, level, edit rng)
-  App.with_ring(letters, level, rng)
+  App.with_ring(lexicon, letters, level, rng)
 }
 
-pub fn App.with_ring(letters: [u8], level: Level = 1, take rng: Rng = random.new(0)) -> App {
-  App { level, game: Game.new(letters), rng }
+pub fn App.with_ring(
+  lexicon: Frozen<Lexicon>,
+  letters: [u8],
+  level: Level = 1,
+  take rng: Rng = random.new(0),
+) -> App {
+  App { lexicon, level, game: Game.new(letters), rng }
 }
 
 // Deals another ring, which is a level higher if this one was emptied.
-pub fn App.deal(edit self, lexicon: Lexicon) {
-  claim can_empty(lexicon, @game.letters()) and not @game.is_won()
+pub fn App.deal(edit self) {
+  claim can_empty(@lexicon, @game.letters()) and not @game.is_won()
 
-  self = App.new(lexicon, if @game.is_won() { @level + 1 } else { @level }, @rng)
+  self = App.new(@lexicon, if @game.is_won() { @level + 1 } else { @level }, @rng)
 }
 
 // Where the typed letters read on the ring.
@@ -99,21 +108,21 @@ fn App.first_offer(self, places: [Span]) -> Span {
 }
 
 // Feeds the typed word. If it appears more than once and none is selected, this only selects one.
-pub fn App.submit(edit self, lexicon: Lexicon) {
+pub fn App.submit(edit self) {
   spec letters = (old @game).letters()
   spec word = old @typed
 
   // Either nothing changes, or the ants that leave spell the typed word.
   claim @game == old @game or any span: Span {
     spells(letters, span, word)
-      and is_move(lexicon, letters, span)
+      and is_move(@lexicon, letters, span)
       and @game.ants == uncovered(old @game.ants, span)
   }
 
   // A word leaves if it's the selected copy, or the only one.
   claim every span: Span {
     if spells(letters, span, word)
-        and is_move(lexicon, letters, span)
+        and is_move(@lexicon, letters, span)
         and (old @selected == some(span) or every other: Span {
           if spells(letters, other, word) { other == span }
         }) {
@@ -131,7 +140,7 @@ pub fn App.submit(edit self, lexicon: Lexicon) {
   }
 
   if @typed.is_empty() { return }
-  if @refusal(lexicon) is some(reason) {
+  if @refusal() is some(reason) {
     @clear_word()
     @notice = reason
     return
@@ -146,16 +155,16 @@ pub fn App.submit(edit self, lexicon: Lexicon) {
   span = @selected else places[0]
   @clear_word()
   @hint = none
-  if not @game.feed(lexicon, span) { panic("an accepted word wasn't fed") }
-  if not @game.is_won() and solver.moves(lexicon, @game.letters()).is_empty() {
+  if not @game.feed(@lexicon, span) { panic("an accepted word wasn't fed") }
+  if not @game.is_won() and solver.moves(@lexicon, @game.letters()).is_empty() {
     @notice = :no_words_left
   }
 }
 
-fn App.refusal(self, lexicon: Lexicon) -> Notice? {
+fn App.refusal(self) -> Notice? {
   if @typed.size < words.shortest { return :too_short }
   if @places().is_empty() { return :not_on_ring }
-  if not lexicon.accepts(@typed) { return :not_a_word(@typed) }
+  if not @lexicon.accepts(@typed) { return :not_a_word(@typed) }
   none
 }
 
@@ -170,20 +179,21 @@ pub fn App.undo(edit self) {
 }
 
 // The first request marks where a word begins. The second types it, ready for Enter.
-pub fn App.ask_for_hint(edit self, lexicon: Lexicon) {
+pub fn App.ask_for_hint(edit self) {
   claim @game == old @game
-  claim @game.is_won() or (@notice is some(:dead_end(_))) == not can_empty(lexicon, @game.letters())
+  claim @game.is_won()
+    or (@notice is some(:dead_end(_))) == not can_empty(@lexicon, @game.letters())
   claim @game.is_won()
     or @notice is some(:dead_end(_))
     or (@hint is some(span)
-      and is_safe(lexicon, @game.letters(), span)
+      and is_safe(@lexicon, @game.letters(), span)
       and (@selected is none or @selected == @hint))
 
   if @game.is_won() { return }
   @clear_word()
   letters = @game.letters()
-  span = solver.hint(lexicon, letters) else {
-    @notice = :dead_end(undos_to_recover(lexicon, @game))
+  span = solver.hint(@lexicon, letters) else {
+    @notice = :dead_end(undos_to_recover(@lexicon, @game))
     return
   }
 

@@ -2,24 +2,24 @@ import ./fixtures { lexicon }
 
 fn App.enter(edit self, word: Str) {
   for letter in word.bytes { @type_letter(letter) }
-  @submit(lexicon())
+  @submit()
 }
 
 fn App.seats(self) -> List<Int> { @game.ants.map(ant => ant.seat) }
 
 test "typing each word empties the ring, and the next ring is a level higher" {
-  var app = App.with_ring("docatg")
+  var app = App.with_ring(lexicon(), "docatg")
   app.enter("cat")
   expect app.game.letters() == "dog".bytes and app.typed.is_empty() and app.notice is none
   app.enter("dog")
   expect app.game.is_won()
-  app.deal(lexicon())
+  app.deal()
   expect app.level == 2 and not app.game.is_won() and app.game.meals.is_empty()
 }
 
 test "giving up on a ring stays on its level" {
-  var app = App.with_ring("docatg")
-  app.deal(lexicon())
+  var app = App.with_ring(lexicon(), "docatg")
+  app.deal()
   expect app.level == 1
 }
 
@@ -30,32 +30,32 @@ test "a word that's refused says why, and feeds nobody" {
     ("tac", Notice.not_on_ring),
     ("oca", Notice.not_a_word(copy "oca".bytes)),
   )
-  var app = App.with_ring("docatg")
+  var app = App.with_ring(lexicon(), "docatg")
   app.enter(word)
   expect app.notice == some(reason) and app.game == Game.new("docatg") and app.typed.is_empty()
 }
 
 test "the player chooses between the copies of a word" {
-  var app = App.with_ring("catxcatycatz")
+  var app = App.with_ring(lexicon(), "catxcatycatz")
   app.enter("cat")
   expect app.game.meals.is_empty() and app.selected?.start == 0
   app.select_next(is_clockwise: false)
   expect app.selected?.start == 8
   app.select_next(is_clockwise: true)
   app.select_next(is_clockwise: true)
-  app.submit(lexicon())
+  app.submit()
   expect app.seats() == [0, 1, 2, 3, 7, 8, 9, 10, 11]
 }
 
 test "editing the word drops the selection" {
-  var app = App.with_ring("catscat")
+  var app = App.with_ring(lexicon(), "catscat")
   app.enter("cat")
   app.enter("s")
   expect app.seats() == [4, 5, 6]
 }
 
 test "stranded ants are pointed out, and undo rescues them" {
-  var app = App.with_ring("acatsh")
+  var app = App.with_ring(lexicon(), "acatsh")
   app.enter("cats")
   expect app.notice == :no_words_left
   app.undo()
@@ -65,45 +65,45 @@ test "stranded ants are pointed out, and undo rescues them" {
 }
 
 test "a hint marks a word, and a second one types it" {
-  var app = App.with_ring("acatsh")
-  app.ask_for_hint(lexicon())
+  var app = App.with_ring(lexicon(), "acatsh")
+  app.ask_for_hint()
   expect app.hint == Span { start: 1, size: 3 } and app.typed.is_empty()
-  app.ask_for_hint(lexicon())
+  app.ask_for_hint()
   expect app.typed == "cat".bytes and app.game.meals.is_empty()
-  app.submit(lexicon())
+  app.submit()
   expect app.game.letters() == "ash".bytes and app.hint is none
 }
 
 test "of two copies, the hinted one is offered first" {
-  twins = Lexicon.new("ant antsy", "")
-  var app = App.with_ring("antsanty")
-  app.ask_for_hint(twins)
+  twins = Frozen.of(Lexicon.new("ant antsy", ""))
+  var app = App.with_ring(twins, "antsanty")
+  app.ask_for_hint()
   for letter in "ant".bytes { app.type_letter(letter) }
-  app.submit(twins)
+  app.submit()
   expect app.selected?.start == 4
 }
 
 test "Tab and the arrows offer the hinted copy first too" {
-  twins = Lexicon.new("ant antsy", "")
-  var app = App.with_ring("antsanty")
-  app.ask_for_hint(twins)
+  twins = Frozen.of(Lexicon.new("ant antsy", ""))
+  var app = App.with_ring(twins, "antsanty")
+  app.ask_for_hint()
   for letter in "ant".bytes { app.type_letter(letter) }
   app.select_next(is_clockwise: each(true, false))
   expect app.selected?.start == 4
 }
 
 test "at a dead end, a hint says how far to go back" {
-  var app = App.with_ring("dogacatshdog")
+  var app = App.with_ring(lexicon(), "dogacatshdog")
   app.enter("dog")
-  app.submit(lexicon())
+  app.submit()
   app.enter("cats")
   app.enter("dog")
-  app.ask_for_hint(lexicon())
+  app.ask_for_hint()
   expect app.notice == :dead_end(2)
   app.undo()
-  app.ask_for_hint(lexicon())
+  app.ask_for_hint()
   expect app.notice == :dead_end(1)
   app.undo()
-  app.ask_for_hint(lexicon())
+  app.ask_for_hint()
   expect app.notice is none and app.hint is not none
 }

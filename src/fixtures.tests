@@ -1,6 +1,6 @@
 import ./words { Lexicon }
 
-pub fn lexicon() -> Lexicon { Lexicon.new("cat dog ash", "cats") }
+pub fn lexicon() -> Frozen<Lexicon> { Frozen.of(Lexicon.new("cat dog ash", "cats")) }
 
 // Reads the ants in a picture as a player would, clockwise around its middle. Each is a letter in
 // the brackets that it's drawn with, as in "(d)[o]<g>".

@@ -9,7 +9,7 @@ import terminal
 import extra/term_ui as ui
 import ./app { App }
 import ./view
-import ./words { Lexicon }
+import ./words
 
 // Rings get no harder after this.
 type StartingLevel = Int where 1 <= it <= 9
@@ -26,11 +26,11 @@ Options is cli.Cli
 const time_to_stop = 5s
 
 // Takes over the terminal, runs the view until it ends, and then puts the terminal back.
-fn run_on_screen(edit stage: view.Stage, lexicon: Lexicon) -> ui.Ending {
+fn run_on_screen(edit stage: view.Stage) -> ui.Ending {
   (ending, received) = terminal.full_screen(time_to_stop, screen => with ScreenIo = screen.io() {
     options = ui.Options { uses_mouse: false }
     ui.run(edit stage, options, (edit draft, edit provider) => with ui.View = edit provider {
-      view.show(edit draft, lexicon)
+      view.show(edit draft)
     })
   })
 
@@ -41,10 +41,10 @@ fn run_on_screen(edit stage: view.Stage, lexicon: Lexicon) -> ui.Ending {
 
 fn main() -> u8 {
   options = cli.read<Options>("ants") catch e { return cli.report(e) }
-  lexicon = words.built_in()
+  lexicon = Frozen.of(words.built_in())
   seed = options.seed else Random.below(Int.max_value())
   var stage = view.Stage { app: App.new(lexicon, options.level, random.new(seed)) }
-  ending = run_on_screen(edit stage, lexicon) catch e {
+  ending = run_on_screen(edit stage) catch e {
     return io.report(1, "ants: can't use the terminal: {e}")
   }
 

@@ -5,7 +5,7 @@ import ./app { App, Notice }
 import ./game { Ant }
 import ./ring
 import ./scene { Look, amber, capitals }
-import ./words { Lexicon }
+import ./words
 
 // The ring, with a title above it, four rows below it and the list of fed words to one side.
 const min_columns = scene.min_columns + 17
@@ -22,10 +22,10 @@ const frame_time = 40ms
 // The game, and the ring that the ants are walking from. Keys never wait for a walk to end.
 pub data Stage { app: App, walk_from: List<Ant> = [], walk_start: Duration = 0s }
 
-pub fn show(edit stage: Stage, lexicon: Lexicon) {
+pub fn show(edit stage: Stage) {
   ui.on_event(event => {
     before = stage.app.game
-    is_handled = handle(edit stage.app, lexicon, event)
+    is_handled = handle(edit stage.app, event)
     if stage.app.game != before {
       stage.walk_from = if stage.app.game.dealt == before.dealt { before.ants } else { [] }
       stage.walk_start = ui.elapsed()
@@ -42,21 +42,21 @@ pub fn show(edit stage: Stage, lexicon: Lexicon) {
 
 // Letters are all taken for spelling, so the commands are on other keys. Returns false for a key
 // that does nothing here.
-fn handle(edit app: App, lexicon: Lexicon, event: Event) -> Bool {
+fn handle(edit app: App, event: Event) -> Bool {
   match event {
     :key(:char(letter), :plain) if letter is 'a'..='z' | 'A'..='Z' => {
       app.type_letter(u8(Int(letter)).lower_ascii())
     }
     :key(:enter | :char(' '), :plain) => {
-      if app.game.is_won() { app.deal(lexicon) } else { app.submit(lexicon) }
+      if app.game.is_won() { app.deal() } else { app.submit() }
     }
     :key(:backspace, _) => app.erase_letter()
     :key(:escape, _) => app.clear_word()
     :key(:tab | :right | :down, :plain) => app.select_next(is_clockwise: true)
     :key(:tab, :shift) | :key(:left | :up, :plain) => app.select_next(is_clockwise: false)
-    :key(:char('?'), :plain) => app.ask_for_hint(lexicon)
+    :key(:char('?'), :plain) => app.ask_for_hint()
     :key(:char('u'), :ctrl) => app.undo()
-    :key(:char('n'), :ctrl) => app.deal(lexicon)
+    :key(:char('n'), :ctrl) => app.deal()
     :key(:char('q'), :ctrl) => ui.quit()
     else => return false
   }
@@ -110,14 +110,14 @@ fn look(app: App, places: [ring.Span], at: Size) -> Look {
 }
 
 // If Enter feeds a chosen copy, the ants that leave are exactly those that were marked as chosen.
-pub fn marked_ants_leave(app: App, lexicon: Lexicon, at: Size) -> Bool {
+pub fn marked_ants_leave(app: App, at: Size) -> Bool {
   require app.selected is not none and at < app.game.ants.size
 
   claim result
 
   is_marked = look(app, app.places(), at) is :selected
   var after = app
-  after.submit(lexicon)
+  after.submit()
   after.game == app.game or is_marked == not after.game.ants.has(app.game.ants[at])
 }
 

@@ -6,7 +6,7 @@ const new_ring = "\x0e"
 const left = "\x1b[D"
 
 fn next_frame(edit session: ui.Session, edit stage: Stage) -> Frame {
-  session.render((edit provider) => with ui.View = edit provider { show(edit stage, lexicon()) })
+  session.render((edit provider) => with ui.View = edit provider { show(edit stage) })
 }
 
 fn snapshot(edit session: ui.Session, edit stage: Stage) -> Text {
@@ -22,7 +22,8 @@ fn render(edit session: ui.Session, edit stage: Stage) -> Text {
 
 // Returns the text on the screen after these keys are typed.
 fn screen_after(letters: Str, keys: Str, size: (Int, Int) = (80, 24)) -> Text {
-  var stage = Stage { app: App.with_ring(letters) }, session = ui.Session.new(size)
+  var stage = Stage { app: App.with_ring(lexicon(), letters) }
+  var session = ui.Session.new(size)
   session.send_keys(keys)
   render(edit session, edit stage)
 }
@@ -101,7 +102,8 @@ test "? gives a nudge, then the word, or the way back" {
 
 test "whatever was pressed, undo and the hints still win the ring" (presses: List<u8>) {
   keys = ["cat", "cats", "dog", "ash", "x", "\r", "\r", "\t", left, "\x7f", "?", undo]
-  var stage = Stage { app: App.with_ring("dacatshogcat") }, session = ui.Session.new((80, 24))
+  var stage = Stage { app: App.with_ring(lexicon(), "dacatshogcat") }
+  var session = ui.Session.new((80, 24))
   for press in presses.first_items(30) {
     session.send_keys(keys[press % keys.size])
     screen = render(edit session, edit stage)
@@ -121,7 +123,8 @@ test "whatever was pressed, undo and the hints still win the ring" (presses: Lis
 }
 
 test "fed ants walk away, and then the screen rests" {
-  var stage = Stage { app: App.with_ring("docatg") }, session = ui.Session.new((80, 24))
+  var stage = Stage { app: App.with_ring(lexicon(), "docatg") }
+  var session = ui.Session.new((80, 24))
   _ = render(edit session, edit stage)
   session.send_keys("cat\r")
   expect shows_ring(snapshot(edit session, edit stage), "docatg")
@@ -147,7 +150,8 @@ fn reversed_letters(frame: Frame) -> List<(Int, Int)> {
 }
 
 test "the ants that walk away set out from where the marked ones stood" {
-  var stage = Stage { app: App.with_ring("atdogcatashc") }, session = ui.Session.new((80, 24))
+  var stage = Stage { app: App.with_ring(lexicon(), "atdogcatashc") }
+  var session = ui.Session.new((80, 24))
   session.send_keys(each("cat\r", "cat\r\t"))
   _ = render(edit session, edit stage)
   marked = reversed_letters(next_frame(edit session, edit stage))
@@ -156,7 +160,8 @@ test "the ants that walk away set out from where the marked ones stood" {
 }
 
 test "the full ants parade after a win" {
-  var stage = Stage { app: App.with_ring("docatg") }, session = ui.Session.new((80, 24))
+  var stage = Stage { app: App.with_ring(lexicon(), "docatg") }
+  var session = ui.Session.new((80, 24))
   session.send_keys("cat\rdog\r")
   expect render(edit session, edit stage).contains("6 of 6 fed")
   session.advance(1s)
