@@ -29,6 +29,22 @@ pub type App {
 }
   claim if @selected is some(span) { spells(@game.letters(), span, @typed) }
 
+  // For as long as a hint shows, its word leaves a ring that can be emptied.
+  claim if @hint is some(span) { is_safe(@lexicon, @game.letters(), span) }
+
+  // Whenever the player is told that they're stuck, they are.
+  claim if @notice is some(:dead_end(_) | :no_words_left) {
+    not can_empty(@lexicon, @game.letters())
+  }
+
+  // Only asking gives a hint, and it lasts just until the ring changes.
+  claim every pub method except [ask_for_hint, deal] {
+    @hint == if @game == old @game { old @hint } else { none }
+  }
+
+  // Typing, choosing and asking for a hint move no ant.
+  claim every method except [submit, undo, deal] { @game == old @game }
+
   // Rings are dealt, played and hinted with the same words.
   claim every method { identical(@lexicon, old @lexicon) }
 
@@ -61,6 +77,7 @@ pub fn App.with_ring(
 // Deals another ring, which is a level higher if this one was emptied.
 pub fn App.deal(edit self) {
   claim can_empty(@lexicon, @game.letters()) and not @game.is_won()
+  claim @hint is none
 
   self = App.new(@lexicon, if @game.is_won() { @level + 1 } else { @level }, @rng)
 }
@@ -84,7 +101,7 @@ pub fn App.clear_word(edit self) { (@selected, @notice, @typed) = (none, none, [
 // Selects the next place of the typed word, clockwise or back.
 pub fn App.select_next(edit self, is_clockwise: Bool) {
   spec copies = (old self).places()
-  claim @game == old @game and @typed == old @typed
+  claim @typed == old @typed
 
   // It goes round the copies in turn, so the player can reach any of them.
   claim if copies.size > 1 { @selected is not none }
@@ -180,7 +197,6 @@ pub fn App.undo(edit self) {
 
 // The first request marks where a word begins. The second types it, ready for Enter.
 pub fn App.ask_for_hint(edit self) {
-  claim @game == old @game
   claim @game.is_won()
     or (@notice is some(:dead_end(_))) == not can_empty(@lexicon, @game.letters())
   claim @game.is_won()

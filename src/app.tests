@@ -74,6 +74,18 @@ test "a hint marks a word, and a second one types it" {
   expect app.game.letters() == "ash".bytes and app.hint is none
 }
 
+test "a hint lasts through typing, and goes when the ring changes" {
+  var app = App.with_ring(lexicon(), "dogacatsh")
+  app.enter("dog")
+  app.ask_for_hint()
+  app.enter("xyz")
+  app.type_letter('c')
+  app.erase_letter()
+  expect app.hint == Span { start: 1, size: 3 }
+  app.undo()
+  expect app.hint is none
+}
+
 test "of two copies, the hinted one is offered first" {
   twins = Frozen.of(Lexicon.new("ant antsy", ""))
   var app = App.with_ring(twins, "antsanty")
