@@ -29,6 +29,12 @@ pub type App {
 }
   claim if @selected is some(span) { spells(@game.letters(), span, @typed) }
 
+  // Ants only leave in listed words.
+  claim every meal in @game.meals { @lexicon.accepted.has(meal.word) }
+
+  // A level is only passed by dealing after a win.
+  claim every method except [deal] { @level == old @level }
+
   // For as long as a hint shows, its word leaves a ring that can be emptied.
   claim if @hint is some(span) { is_safe(@lexicon, @game.letters(), span) }
 
@@ -78,6 +84,7 @@ pub fn App.with_ring(
 pub fn App.deal(edit self) {
   claim can_empty(@lexicon, @game.letters()) and not @game.is_won()
   claim @hint is none
+  claim @level == old @level + if (old @game.ants).is_empty() { 1 } else { 0 }
 
   self = App.new(@lexicon, if @game.is_won() { @level + 1 } else { @level }, @rng)
 }

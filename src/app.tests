@@ -17,6 +17,15 @@ test "typing each word empties the ring, and the next ring is a level higher" {
   expect app.level == 2 and not app.game.is_won() and app.game.meals.is_empty()
 }
 
+test "one hungry ant is enough to stay on the level" {
+  var app = App.with_ring(lexicon(), "dogcats")
+  app.enter("dog")
+  app.enter("cat")
+  expect app.seats() == [6] and not app.game.is_won()
+  app.deal()
+  expect app.level == 1
+}
+
 test "giving up on a ring stays on its level" {
   var app = App.with_ring(lexicon(), "docatg")
   app.deal()

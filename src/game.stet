@@ -1,5 +1,5 @@
 // One ring as it's played: who is still hungry, and the moves that can be undone.
-import ./ring { Span, uncovered }
+import ./ring { Span, covered, uncovered }
 import ./rules { is_move }
 import ./words { Lexicon }
 
@@ -18,6 +18,12 @@ pub type Game {
   claim keeps_order(@dealt, @ants)
   claim every meal in @meals { keeps_order(@dealt, meal.before) }
 
+  // Every ant is hungry or left in a word, and that was so before each word too.
+  claim @ants.size + fed_count(@meals) == @dealt.size
+  claim every at, meal in @meals { meal.before.size + fed_count(@meals[..at]) == @dealt.size }
+
+pub spec fn fed_count(meals: [Meal]) -> Int { meals.sum(meal => meal.word.size) }
+
 spec fn keeps_order(dealt: [u8], ants: [Ant]) -> Bool {
   (every ant in ants { ant.seat < dealt.size and ant.letter == dealt[ant.seat] })
     and every i in 0..ants.size {
@@ -32,15 +38,34 @@ pub fn Game.new(dealt: [u8]) -> Game {
   Game { dealt, ants, meals: [] }
 }
 
-pub fn Game.letters(self) -> List<u8> { @ants.map(ant => ant.letter) }
+pub fn Game.letters(self) -> List<u8> {
+  claim result.size == @ants.size
+  claim every at, ant in @ants { result[at] == @dealt[ant.seat] }
 
-pub fn Game.is_won(self) -> Bool { @ants.is_empty() }
+  @ants.map(ant => ant.letter)
+}
+
+pub fn Game.is_won(self) -> Bool {
+  claim result == (@ants.size == 0)
+
+  // Nobody wins until as many ants have left in words as were dealt.
+  claim result == (fed_count(@meals) == @dealt.size)
+
+  @ants.is_empty()
+}
 
 // Sends the ants in the span away. Returns false if they don't spell a word.
 pub fn Game.feed(edit self, lexicon: Lexicon, span: Span) -> Bool {
   claim result == is_move(lexicon, (old self).letters(), span)
   claim if result { @ants == uncovered(old @ants, span) } else { self == old self }
   claim @dealt == old @dealt
+  claim if result {
+    @meals.last() is some(meal)
+      and meal.word == covered((old self).letters(), span)
+      and meal.before == old @ants
+      and @meals == old @meals + [meal]
+  }
+
   claim if result {
     every at, ant in old @ants { @ants.has(ant) == not span.covers(at, (old @ants).size) }
   }

@@ -16,6 +16,8 @@ const dim = Style { dim: true }
 const warning = Style { color: :red }
 const golden = Style { color: amber, bold: true }
 
+const victory = "Every ant is fed!"
+
 const walk_time = 600ms
 const frame_time = 40ms
 
@@ -142,7 +144,9 @@ fn put_centered(edit frame: Frame, row: Int, runs: [Run]) {
 }
 
 fn prompt(app: App) -> List<Run> {
-  if app.game.is_won() { return [Run { text: "Every ant is fed!", style: golden }] }
+  claim result.any(run => run.text == victory) == app.game.ants.is_empty()
+
+  if app.game.is_won() { return [Run { text: victory, style: golden }] }
   style = if app.places().is_empty() { warning } else { Look.spelled.style }
   [
     Run { text: "> ", style: dim },
