@@ -43,6 +43,9 @@ pub type App {
     not can_empty(@lexicon, @game.letters())
   }
 
+  // Undoing as many words as a hint says gets out of the dead end, and undoing fewer doesn't.
+  claim if @notice is some(:dead_end(count)) { is_way_back(@lexicon, @game, count) }
+
   // Only asking gives a hint, and it lasts just until the ring changes.
   claim every pub method except [ask_for_hint, deal] {
     @hint == if @game == old @game { old @hint } else { none }
@@ -63,6 +66,12 @@ pub type App {
       @selected == @hint
     }
   }
+
+spec fn is_way_back(lexicon: Lexicon, game: Game, count: Int) -> Bool {
+  1 <= count <= game.meals.size
+    and can_empty(lexicon, game.after_undoing(count))
+    and every fewer in 0..count { not can_empty(lexicon, game.after_undoing(fewer)) }
+}
 
 pub fn App.new(lexicon: Frozen<Lexicon>, level: Level, take rng: Rng) -> App {
   claim can_empty(lexicon, result.game.letters()) and not result.game.is_won()
@@ -225,6 +234,10 @@ pub fn App.ask_for_hint(edit self) {
 }
 
 fn undos_to_recover(lexicon: Lexicon, game: Game) -> Size {
+  proved require not can_empty(lexicon, game.letters())
+
+  claim is_way_back(lexicon, game, result)
+
   last_chance = game.meals.find_last_where(meal => {
     solver.hint(lexicon, meal.before.map(ant => ant.letter)) is not none
   })

@@ -22,6 +22,9 @@ pub type Game {
   claim @ants.size + fed_count(@meals) == @dealt.size
   claim every at, meal in @meals { meal.before.size + fed_count(@meals[..at]) == @dealt.size }
 
+  // A word only ever leaves a ring that has ants.
+  claim every meal in @meals { meal.before.size > 0 }
+
 pub spec fn fed_count(meals: [Meal]) -> Int { meals.sum(meal => meal.word.size) }
 
 spec fn keeps_order(dealt: [u8], ants: [Ant]) -> Bool {
@@ -52,6 +55,12 @@ pub fn Game.is_won(self) -> Bool {
   claim result == (fed_count(@meals) == @dealt.size)
 
   @ants.is_empty()
+}
+
+// The ring that undoing this many words would give.
+pub spec fn Game.after_undoing(self, count: Int) -> [u8] {
+  ants = if 1 <= count <= @meals.size { @meals[@meals.size - count].before } else { @ants }
+  ants.map(ant => ant.letter)
 }
 
 // Sends the ants in the span away. Returns false if they don't spell a word.
