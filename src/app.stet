@@ -29,6 +29,9 @@ pub type App {
 }
   claim if @selected is some(span) { spells(@game.letters(), span, @typed) }
 
+  // However a ring came to be played, it had ants and could be emptied.
+  claim @game.dealt.size > 0 and can_empty(@lexicon, @game.dealt)
+
   // Ants only leave in listed words.
   claim every meal in @game.meals { @lexicon.accepted.has(meal.word) }
 
@@ -86,6 +89,8 @@ pub fn App.with_ring(
   level: Level = 1,
   take rng: Rng = random.new(0),
 ) -> App {
+  proved require letters.size > 0 and can_empty(lexicon, letters)
+
   App { lexicon, level, game: Game.new(letters), rng }
 }
 
@@ -145,6 +150,8 @@ pub fn App.submit(edit self) {
   spec letters = (old @game).letters()
   spec word = old @typed
 
+  claim never panics
+
   // Either nothing changes, or the ants that leave spell the typed word.
   claim @game == old @game or any span: Span {
     spells(letters, span, word)
@@ -203,6 +210,7 @@ fn App.refusal(self) -> Notice? {
 
 pub fn App.undo(edit self) {
   spec meals = old @game.meals
+  claim never panics
   claim if meals.last() is some(meal) {
     @game.ants == meal.before and @game.meals == meals[..meals.size - 1]
   }
@@ -213,6 +221,7 @@ pub fn App.undo(edit self) {
 
 // The first request marks where a word begins. The second types it, ready for Enter.
 pub fn App.ask_for_hint(edit self) {
+  claim never panics except ["deep recursion"]  // The search goes one call deeper for each word.
   claim @game.is_won()
     or (@notice is some(:dead_end(_))) == not can_empty(@lexicon, @game.letters())
   claim @game.is_won()
@@ -234,7 +243,7 @@ pub fn App.ask_for_hint(edit self) {
 }
 
 fn undos_to_recover(lexicon: Lexicon, game: Game) -> Size {
-  proved require not can_empty(lexicon, game.letters())
+  proved require can_empty(lexicon, game.dealt) and not can_empty(lexicon, game.letters())
 
   claim is_way_back(lexicon, game, result)
 

@@ -45,7 +45,7 @@ test "a word that's refused says why, and feeds nobody" {
 }
 
 test "the player chooses between the copies of a word" {
-  var app = App.with_ring(lexicon(), "catxcatycatz")
+  var app = App.with_ring(Frozen.of(Lexicon.new("cat xyz", "")), "catxcatycatz")
   app.enter("cat")
   expect app.game.meals.is_empty() and app.selected?.start == 0
   app.select_next(is_clockwise: false)

@@ -22,6 +22,9 @@ pub type Game {
   claim @ants.size + fed_count(@meals) == @dealt.size
   claim every at, meal in @meals { meal.before.size + fed_count(@meals[..at]) == @dealt.size }
 
+  // Undoing every word gives the ring that was dealt.
+  claim @after_undoing(@meals.size) == @dealt
+
   // A word only ever leaves a ring that has ants.
   claim every meal in @meals { meal.before.size > 0 }
 
@@ -35,7 +38,7 @@ spec fn keeps_order(dealt: [u8], ants: [Ant]) -> Bool {
 }
 
 pub fn Game.new(dealt: [u8]) -> Game {
-  claim result.letters() == dealt and result.meals.is_empty()
+  claim result.letters() == dealt and result.dealt == dealt and result.meals.is_empty()
 
   ants = List.filled_by(dealt.size, seat => Ant { seat, letter: dealt[seat] })
   Game { dealt, ants, meals: [] }

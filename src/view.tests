@@ -59,11 +59,11 @@ test "the last word wins, and Enter goes on to the next level" {
 }
 
 test "a word that appears twice asks which one" {
-  screen = screen_after("catxcaty", "cat\r")
-  expect screen.contains("Which one leaves? This is 1 of 2.") and shows_ring(screen, "catxcaty")
+  screen = screen_after("catdogcatash", "cat\r")
+  expect screen.contains("Which one leaves? This is 1 of 2.") and shows_ring(screen, "catdogcatash")
   expect screen.contains("<C>") and screen.contains("[C]")
-  expect shows_ring(screen_after("catxcaty", "cat\r\r"), "xcaty")
-  expect shows_ring(screen_after("catxcaty", "cat\r{each("\t", left)}\r"), "catxy")
+  expect shows_ring(screen_after("catdogcatash", "cat\r\r"), "dogcatash")
+  expect shows_ring(screen_after("catdogcatash", "cat\r{each("\t", left)}\r"), "catdogash")
 }
 
 test "the copy that's marked is the one that leaves, even across the end of the list" {
