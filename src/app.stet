@@ -41,6 +41,9 @@ pub type App {
   // For as long as a hint shows, its word leaves a ring that can be emptied.
   claim if @hint is some(span) { is_safe(@lexicon, @game.letters(), span) }
 
+  // It's the same word each time that the player asks.
+  claim @hint is none or @hint == solver.hint(@lexicon, @game.letters())
+
   // Whenever the player is told that they're stuck, they are.
   claim if @notice is some(:dead_end(_) | :no_words_left) {
     not can_empty(@lexicon, @game.letters())
@@ -107,12 +110,16 @@ pub fn App.deal(edit self) {
 pub fn App.places(self) -> List<Span> { ring.find(@game.letters(), @typed) }
 
 pub fn App.type_letter(edit self, letter: u8) {
+  claim @typed == if @game.is_won() { old @typed } else { old @typed + [letter] }
+
   if @game.is_won() { return }
   (@selected, @notice) = (none, none)
   @typed.push(letter)
 }
 
 pub fn App.erase_letter(edit self) {
+  claim @typed == (old @typed)[..max((old @typed).size - 1, 0)]
+
   (@selected, @notice) = (none, none)
   _ = @typed.pop()
 }
@@ -170,6 +177,21 @@ pub fn App.submit(edit self) {
     }
   }
 
+  // A word that leaves adds one step to the history, which holds the ring as it was.
+  claim @game == old @game
+    or (@game.meals.last() is some(meal)
+      and meal.word == word
+      and meal.before == old @game.ants
+      and @game.meals == old @game.meals + [meal]
+      and @game.dealt == old @game.dealt)
+
+  // If a listed word is on the ring, Enter feeds it or offers a copy.
+  claim every span: Span {
+    if spells(letters, span, word) and is_move(@lexicon, letters, span) {
+      @game != old @game or (@typed == word and @selected is not none)
+    }
+  }
+
   // The game never chooses between two copies.
   claim every one: Span {
     every other: Span {
@@ -215,6 +237,9 @@ pub fn App.undo(edit self) {
     @game.ants == meal.before and @game.meals == meals[..meals.size - 1]
   }
 
+  claim if meals.is_empty() { @game == old @game }
+  claim @game.dealt == old @game.dealt
+
   @clear_word()
   if @game.undo() { @hint = none } else { @notice = :nothing_to_undo }
 }
@@ -229,6 +254,9 @@ pub fn App.ask_for_hint(edit self) {
     or (@hint is some(span)
       and is_safe(@lexicon, @game.letters(), span)
       and (@selected is none or @selected == @hint))
+
+  // Asking again spells the word that was marked.
+  claim if old @hint is not none { @hint == old @hint and @selected == @hint }
 
   if @game.is_won() { return }
   @clear_word()

@@ -44,6 +44,19 @@ test "a word that's refused says why, and feeds nobody" {
   expect app.notice == some(reason) and app.game == Game.new("docatg") and app.typed.is_empty()
 }
 
+test "every built-in word is fed, even across the end of the list" {
+  set_time_limit(120s)
+  built_in = Frozen.of(words.built_in())
+  for at, word in built_in.accepted.keys() {
+    turn = at % word.size
+    var app = App.with_ring(built_in, word[turn..] + word[..turn])
+    for letter in word { app.type_letter(letter) }
+    app.submit()
+    if app.places().size > 1 { app.submit() }  // "mama" reads from two places
+    expect app.game.is_won()
+  }
+}
+
 test "the player chooses between the copies of a word" {
   var app = App.with_ring(Frozen.of(Lexicon.new("cat xyz", "")), "catxcatycatz")
   app.enter("cat")

@@ -12,12 +12,15 @@ pub type Lexicon { pub readonly familiar: List<Word>, pub readonly accepted: Set
 
 // Each text has words with white space between them.
 pub fn Lexicon.new(familiar_text: [u8], other_text: [u8]) -> Lexicon {
+  claim every word: List<u8> {
+    result.accepted.has(word)
+      == (parse(familiar_text) + parse(other_text)).any(listed => listed == word)
+  }
+
   familiar = parse(familiar_text)
   if familiar.is_empty() { panic("there are no words to build puzzles from") }
 
-  var accepted = set_of(familiar)
-  for word in parse(other_text) { accepted.add(word) }
-  Lexicon { familiar, accepted }
+  Lexicon { familiar, accepted: set_of(familiar + parse(other_text)) }
 }
 
 pub fn Lexicon.familiar_only(self) -> Lexicon {
@@ -29,6 +32,8 @@ pub fn Lexicon.accepts(self, letters: [u8]) -> Bool {
 }
 
 fn set_of(words: [Word]) -> Set<List<u8>> {
+  claim every word: List<u8> { result.has(word) == words.any(listed => listed == word) }
+
   var set = Set<List<u8>>()
   for word in words { set.add(word) }
   set

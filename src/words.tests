@@ -7,6 +7,13 @@ test "familiar words, rarer ones and their endings are all accepted" {
   for word in ["", "at", "syrpu", "ANT"] { expect not lexicon.accepts(word) }
 }
 
+test "the lists are split at white space, and nothing else is accepted" {
+  lexicon = Lexicon.new(" cat\ndog\n", "cats  stranded")
+  expect lexicon.familiar.map(word => word.utf8_lossy()) == ["cat", "dog"]
+  expect lexicon.accepted.keys().map(word => word.utf8_lossy()).sorted()
+    == ["cat", "cats", "dog", "stranded"]
+}
+
 test "every listed word can be typed, and is listed once" {
   lexicon = built_in()
   expect lexicon.accepted.all(word => word.all(letter => letter is 'a'..='z'))
