@@ -41,9 +41,6 @@ pub type App {
   // For as long as a hint shows, its word leaves a ring that can be emptied.
   claim if @hint is some(span) { is_safe(@lexicon, @game.letters(), span) }
 
-  // It's the same word each time that the player asks.
-  claim @hint is none or @hint == solver.hint(@lexicon, @game.letters())
-
   // Whenever the player is told that they're stuck, they are.
   claim if @notice is some(:dead_end(_) | :no_words_left) {
     not can_empty(@lexicon, @game.letters())
@@ -261,13 +258,13 @@ pub fn App.ask_for_hint(edit self) {
   if @game.is_won() { return }
   @clear_word()
   letters = @game.letters()
-  span = solver.hint(@lexicon, letters) else {
-    @notice = :dead_end(undos_to_recover(@lexicon, @game))
+  if @hint is some(span) {
+    (@typed, @selected) = (ring.read(letters, span), span)
     return
   }
 
-  if @hint == some(span) { (@typed, @selected) = (ring.read(letters, span), span) }
-  @hint = span
+  @hint = solver.hint(@lexicon, letters)
+  if @hint is none { @notice = :dead_end(undos_to_recover(@lexicon, @game)) }
 }
 
 fn undos_to_recover(lexicon: Lexicon, game: Game) -> Size {

@@ -54,6 +54,7 @@ pub fn safe_moves(lexicon: Lexicon, letters: [u8]) -> List<Span> {
 // Many orders of the same words lead to one ring, so the search remembers those that it gave up on.
 fn search(lexicon: Lexicon, letters: [u8], edit dead_ends: Set<List<u8>>) -> Bool {
   proved require every dead_end in dead_ends { not can_empty(lexicon, dead_end) }
+  decreases letters.size
 
   claim result == can_empty(lexicon, letters)
   claim every dead_end in dead_ends { not can_empty(lexicon, dead_end) }
@@ -76,6 +77,7 @@ fn search(lexicon: Lexicon, letters: [u8], edit dead_ends: Set<List<u8>>) -> Boo
 pub fn hint(lexicon: Lexicon, letters: [u8]) -> Span? {
   claim if result is some(span) { is_safe(lexicon, letters, span) }
   claim if result is none { letters.is_empty() or not can_empty(lexicon, letters) }
+  claim terminates
 
   // A way out that needs no rare words is one that the player can carry on along.
   familiar = safe_moves(lexicon.familiar_only(), letters)
