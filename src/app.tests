@@ -32,6 +32,22 @@ test "giving up on a ring stays on its level" {
   expect app.level == 1
 }
 
+test "each deal carries on from the seed, whatever is played between" {
+  set_time_limit(120s)
+  (built_in, seed) = (Frozen.of(words.built_in()), each(1, 2))
+  var rng = random.new(seed), app = App.new(built_in, 1, random.new(seed))
+  var seen = List<List<u8>>()
+  for _ in 0..3 {
+    expect app.game.dealt == levels.deal(built_in, 1, edit rng) and not seen.has(app.game.dealt)
+    seen.push(app.game.dealt)
+    app.ask_for_hint()
+    app.ask_for_hint()
+    app.submit()
+    app.undo()
+    app.deal()
+  }
+}
+
 test "a word that's refused says why, and feeds nobody" {
   (word, reason) = each(
     ("at", Notice.too_short),

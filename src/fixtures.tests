@@ -1,6 +1,12 @@
+import ./scene
 import ./words { Lexicon }
 
 pub fn lexicon() -> Frozen<Lexicon> { Frozen.of(Lexicon.new("cat dog ash", "cats")) }
+
+// The part of an 80 by 24 screen that has the ants.
+pub fn picture(screen: Str) -> List<Text> {
+  screen.lines()[1..=scene.min_rows].map(line => line.pad_end(80))
+}
 
 // Reads the ants in a picture as a player would, clockwise around its middle. Each is a letter in
 // the brackets that it's drawn with, as in "(d)[o]<g>".

@@ -3,6 +3,7 @@ import sockets { FakeSignals }
 import system { FakeEnv, FakeLog, FakeStdin, FakeStdout }
 import unix { FakeTerminal }
 import extra/tui
+import ./fixtures { is_same_ring, picture, read_clockwise }
 
 with Env = FakeEnv.new(),
   Log = FakeLog.new(),
@@ -37,16 +38,41 @@ test "it says so if there's no terminal" {
   expect main() == 1 and Log.lines.any(line => line.contains("can't use the terminal"))
 }
 
-test "--level and --seed choose the ring" {
-  run_as_written()
-  Env.arguments = ["--level", "9", "--seed", "5"]
-  Stdin.after(1s, "\x11")
+// Runs the game, types the keys, and returns what's on the screen when it's quit.
+fn last_screen(keys: Str) -> Text {
+  Stdout.out = []
+  Stdin.after(1s, keys)
+  Stdin.after(2s, "\x11")
   expect main() == 0
 
   var screen = tui.Pane.new(80, 24, 0)
   _ = screen.push(Stdout.out.cut_bytes("\x1b[?1049l").0)
-  expect screen.frame(0).text().contains("Level 9")
-  expect screen.frame(0).text().contains("0 of 23 fed")
+  screen.frame(0).text()
+}
+
+fn ring_on(screen: Str) -> List<u8> { read_clockwise(picture(screen)) }
+
+test "--level and --seed choose the ring" {
+  run_as_written()
+  Env.arguments = ["--level", "9", "--seed", "5"]
+  screen = last_screen("x")
+  expect screen.contains("Level 9") and screen.contains("0 of 23 fed")
+}
+
+test "--seed also chooses the ring that Ctrl-N deals" {
+  run_as_written()
+  seed = each(5, 6)
+  Env.arguments = ["--seed", "{seed}"]
+  var app = App.new(Frozen.of(words.built_in()), 1, random.new(seed))
+  app.deal()
+  expect is_same_ring(ring_on(last_screen("\x0e")), app.game.dealt)
+}
+
+test "without --seed, each game has other rings" {
+  run_as_written()
+  first = ring_on(last_screen("x"))
+  second = ring_on(last_screen("x"))
+  expect first.size >= 6 and second.size >= 6 and not is_same_ring(first, second)
 }
 
 test "a level that's out of range is refused" {

@@ -1,5 +1,6 @@
 // A Session runs the view with no terminal.
-import ./fixtures { is_same_ring, lexicon, read_clockwise, read_marks }
+import random
+import ./fixtures { is_same_ring, lexicon, picture, read_clockwise, read_marks }
 
 const undo = "\x15"
 const new_ring = "\x0e"
@@ -28,10 +29,6 @@ fn screen_after(letters: Str, keys: Str, size: (Int, Int) = (80, 24)) -> Text {
   render(edit session, edit stage)
 }
 
-fn picture(screen: Str) -> List<Text> {
-  screen.lines()[1..=scene.min_rows].map(line => line.pad_end(80))
-}
-
 fn shows_ring(screen: Str, letters: [u8]) -> Bool {
   is_same_ring(read_clockwise(picture(screen)), letters)
 }
@@ -56,6 +53,32 @@ test "the last word wins, and Enter goes on to the next level" {
   expect screen_after("docatg", "cat dog\r").contains("Every ant is fed!")
   expect screen_after("docatg", "cat\rdog\r\r").contains("Level 2")
   expect screen_after("docatg", "cat\r{new_ring}").contains("0 of 6 fed")
+}
+
+test "Ctrl-N deals a ring at the same level, which can't be undone" {
+  var stage = Stage { app: App.with_ring(lexicon(), "docatg", level: 2) }
+  var session = ui.Session.new((80, 24))
+  session.send_keys("{each("", "cat\r", "?", "??", "ca")}{new_ring}")
+  screen = render(edit session, edit stage)
+  fresh = App.new(lexicon(), 2, random.new(0))
+  expect stage.app.game == fresh.game and fresh.game.dealt.size == 9
+  expect shows_ring(screen, fresh.game.dealt) and screen.contains("Level 2")
+  expect screen.contains("> _") and screen.contains("Type a word")
+
+  session.send_keys(undo)
+  expect render(edit session, edit stage).contains("nothing to undo")
+  expect stage.app.game == fresh.game
+}
+
+test "after a win, Enter, Space and Ctrl-N all go up one level" {
+  screen = screen_after("docatg", "cat\rdog\r{each("\r", " ", new_ring)}")
+  expect screen.contains("Level 2") and screen.contains("0 of 9 fed")
+}
+
+test "every letter can be typed" {
+  alphabet = "abcdefghijklmnopqrstuvwxyz"
+  screen = screen_after("docatg", each(alphabet, alphabet.upper_ascii()))
+  expect screen.contains("> ABCDEFGHIJKLMNOPQRSTUVWXYZ_")
 }
 
 test "a word that appears twice asks which one" {
