@@ -1,6 +1,8 @@
 // A Session runs the view with no terminal.
 import random
 import ./fixtures { is_same_ring, lexicon, picture, read_clockwise, read_marks }
+import ./model { Model }
+import ./words { Lexicon }
 
 const undo = "\x15"
 const new_ring = "\x0e"
@@ -190,4 +192,105 @@ test "the full ants parade after a win" {
   session.advance(1s)
   first = snapshot(edit session, edit stage)
   expect shows_ring(first, "docatg") and render(edit session, edit stage) != first
+}
+
+// The real game and the model, which are given the same keys.
+type Pair { stage: Stage, session: ui.Session, plain: Model }
+
+fn Pair.new(letters: [u8]) -> Pair {
+  app = App.with_ring(Frozen.of(Lexicon.new(model.familiar, model.rare)), letters)
+  Pair { stage: Stage { app }, session: ui.Session.new((80, 24)), plain: Model { ring: letters } }
+}
+
+fn Pair.press(edit self, key: Str) {
+  @session.send_keys(key)
+  screen = render(edit @session, edit @stage)
+  (app, typed) = (@stage.app, copy @plain.typed)
+  match key {
+    "\r" | " " => if @plain.ring.is_empty() { @plain.deal(app.game.dealt) } else { @plain.enter() }
+    "\x7f" => @plain.retype(typed.first_items(max(typed.size - 1, 0)))
+    "\x1b" => @plain.retype([])
+    "\t" | "\x1b[C" | "\x1b[B" => @plain.choose(1)       // Tab, right and down
+    "\x1b[Z" | "\x1b[D" | "\x1b[A" => @plain.choose(-1)  // Shift-Tab, left and up
+    "?" => @plain.ask_for_hint(app.hint.map(span => (span.start, span.size)))
+    "\x15" => @plain.undo()
+    "\x0e" => @plain.deal(app.game.dealt)
+    "7" | "\x01" => {}
+    else => @plain.retype(typed + key.bytes)
+  }
+
+  lines = screen.lines().map(line => line.trim())
+  expect lines[0].ends_with(" {@plain.score()}") and lines[1].starts_with("Level {@plain.level}")
+  for at, word in @plain.fed { expect lines[1 + at].ends_with(word) }
+  expect lines[21] == @plain.prompt() and lines[22] == @plain.message()
+  if @plain.ring.is_empty() {
+    @session.advance(1s)  // All the ants come back for the parade.
+    expect shows_ring(snapshot(edit @session, edit @stage), @plain.earlier[0])
+  } else {
+    expect shows_marks(screen, @plain.marks())
+  }
+}
+
+// Some take several keys, so that a short run gets as far as a win or a dead end.
+const turns: List<List<Str>> = [
+  ["ant", "\r"],
+  ["ant", "\r", "\r"],
+  ["pan", "\r"],
+  ["tea", " "],
+  ["pant", "\r"],
+  ["?", "?", "\r"],
+  ["ant"],
+  ["a"],
+  ["nte"],
+  ["\r"],
+  [" "],
+  ["\x7f"],
+  ["\x1b"],
+  ["?"],
+  ["?"],
+  [undo],
+  [undo],
+  ["7"],
+  ["\x01"],
+  ["\t"],
+  ["\x1b[C"],
+  ["\x1b[B"],
+  ["\x1b[Z"],
+  [left],
+  ["\x1b[A"],
+  [new_ring],
+]
+
+// It has ANT three times, and only the one that overlaps PAN and TEA strands anyone.
+const three_ants = "antpanteaant"
+
+test "the screen agrees with a plain model after each key" (turn: u8, choices: [u8; 16]) {
+  set_time_limit(120s)
+  start = turn % three_ants.size
+  var pair = Pair.new(three_ants[start..] + three_ants[..start])
+  for choice in choices {
+    for key in turns[choice % turns.size] { pair.press(key) }
+  }
+}
+
+test "the screen agrees with the model for every key on each kind of screen" {
+  set_time_limit(120s)
+  opening = each(
+    "",
+    "?",
+    "ant \r",
+    "? ant",
+    "? ?",
+    "ant \r {left} \r ?",
+    "pant \r ?",
+    "pant \r ant \r \r ant \r ?",
+    "pant \r ant \r \r ant \r",
+    "? ? \r ? ? \r ? ? \r ? ? \r",
+  )
+  var pair = Pair.new("nteaantantpa")
+  for key in opening.split(' ') {
+    if not key.is_empty() { pair.press(key) }
+  }
+
+  for key in turns[each(0..turns.size)] { pair.press(key) }
 }
