@@ -3,9 +3,9 @@ import ./words { Lexicon }
 
 pub fn lexicon() -> Frozen<Lexicon> { Frozen.of(Lexicon.new("cat dog ash", "cats")) }
 
-// The part of an 80 by 24 screen that has the ants.
-pub fn picture(screen: Str) -> List<Text> {
-  screen.lines()[1..=scene.min_rows].map(line => line.pad_end(80))
+// The part of a screen of 24 rows that has the ants.
+pub fn picture(screen: Str, columns: Size = 80) -> List<Text> {
+  screen.lines()[1..=scene.min_rows].map(line => line.pad_end(columns))
 }
 
 // Reads the ants in a picture as a player would, clockwise around its middle. Each is a letter in

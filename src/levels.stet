@@ -2,7 +2,7 @@
 import random { Rng }
 import ./puzzle
 import ./ring { Span }
-import ./rules { can_empty }
+import ./rules { can_empty, has_short_words }
 import ./solver
 import ./words { Lexicon }
 
@@ -28,8 +28,12 @@ fn twist_of(level: Level) -> Twist {
 
 const candidates = 300
 
+// The picture is tested for rings up to this size.
+pub const most_ants = 30
+
 pub fn deal(lexicon: Lexicon, level: Level, edit rng: Rng) -> List<u8> {
   claim can_empty(lexicon, result) and not result.is_empty()
+  claim if has_short_words(lexicon) { result.size <= most_ants }
 
   twist = twist_of(level)
   var best = propose(lexicon, level, edit rng), best_appeal = appeal(lexicon, best, twist)

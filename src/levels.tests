@@ -19,6 +19,12 @@ test "the hints empty every level's ring" {
   expect letters.is_empty()
 }
 
+test "rings grow from two words to six" {
+  only_cat = Lexicon.new("cat", "")
+  (level, count) = each((1, 2), (2, 3), (3, 3), (4, 4), (5, 4), (6, 5), (7, 5), (8, 6), (9, 6))
+  expect dealt(only_cat, level, 0).size == 3 * count
+}
+
 test "the first level has no trap to begin with" {
   lexicon = words.built_in()
   expect traps(lexicon, dealt(lexicon, 1, each(0..5))).is_empty()

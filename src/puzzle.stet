@@ -1,7 +1,7 @@
 // Builds rings by tucking words inside one another, which is the game played backward.
 import random { Rng }
 import ./ring { Span, covered, uncovered }
-import ./rules { can_empty, is_move }
+import ./rules { can_empty, has_short_words, is_move }
 import ./solver
 import ./words { Lexicon, Word }
 
@@ -21,10 +21,12 @@ fn tuck(letters: [u8], word: Word, start: Size) -> List<u8> {
 pub fn weave(lexicon: Lexicon, word_count: Size, edit rng: Rng) -> List<u8> {
   claim can_empty(lexicon, result)
   claim result.size >= 3 * word_count
+  claim if has_short_words(lexicon) { result.size <= 5 * word_count }
 
   var letters = List<u8>(), latest: Span? = none
   for done in 0..word_count {
     invariant can_empty(lexicon, letters) and letters.size >= 3 * done
+    invariant if has_short_words(lexicon) { letters.size <= 5 * done }
 
     word = lexicon.familiar[rng.below(lexicon.familiar.size)]
     span = Span { start: choose_start(letters.size, word, latest, edit rng), size: word.size }
@@ -42,6 +44,7 @@ pub fn weave(lexicon: Lexicon, word_count: Size, edit rng: Rng) -> List<u8> {
 pub fn repeat_a_word(lexicon: Lexicon, letters: [u8], edit rng: Rng) -> List<u8> {
   claim if can_empty(lexicon, letters) { can_empty(lexicon, result) }
   claim result.size >= letters.size
+  claim if has_short_words(lexicon) { result.size <= letters.size + 5 }
 
   on_ring = solver.moves(lexicon, letters).map(span => ring.read(letters, span))
   word = rng.choice(lexicon.familiar.filter(known => on_ring.has(known))) else return letters

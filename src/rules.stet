@@ -23,3 +23,8 @@ pub spec fn can_empty(lexicon: Lexicon, letters: [u8]) -> Bool {
 pub spec fn is_safe(lexicon: Lexicon, letters: [u8], span: Span) -> Bool {
   is_move(lexicon, letters, span) and can_empty(lexicon, uncovered(letters, span))
 }
+
+// No word that rings are built from has more than five letters.
+pub spec fn has_short_words(lexicon: Lexicon) -> Bool {
+  every word in lexicon.familiar { word.size <= 5 }
+}

@@ -1,8 +1,11 @@
 import ./fixtures { is_same_ring, read_clockwise }
 import ./game { Game }
+import ./levels
 
 // This is as long as six words can be.
 const largest_ring = "abcdefghijklmnopqrstuvwxyzabcd"
+
+expect largest_ring.size == levels.most_ants
 
 fn picture(ants: [Ant], seat_count: Size) -> List<Text> {
   var frame = Frame.new((min_columns, min_rows))

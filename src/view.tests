@@ -113,6 +113,29 @@ test "a small window says how much room it needs" {
   expect screen_after("docatg", "", each((64, 24), (300, 100))).contains("(D)")
 }
 
+test "the keys still work in a window that's too small" {
+  var stage = Stage { app: App.with_ring(lexicon(), "docatg") }, session = ui.Session.new((20, 5))
+  session.send_keys("cat\r")
+  _ = render(edit session, edit stage)
+  session.resize((80, 24))
+  expect shows_ring(render(edit session, edit stage), "dog")
+}
+
+test "in the smallest window, nothing hides an ant as the largest ring is emptied" {
+  (word, count) = each(("cat", 10), ("stranded", 3))
+  letters = word.repeat(count).pad_end(30, 'x')
+  var stage = Stage { app: App.with_ring(Frozen.of(Lexicon.new(word, "xxxxxx")), letters) }
+  var session = ui.Session.new((64, 24))
+  for _ in 0..count {
+    ants = picture(render(edit session, edit stage), columns: 64)
+    expect is_same_ring(read_clockwise(ants), stage.app.game.letters())
+    has_copies = ring.find(stage.app.game.letters(), word).size > 1
+    session.send_keys(if has_copies { "{word}\r\r" } else { "{word}\r" })
+  }
+
+  expect render(edit session, edit stage).contains("{count * word.size} of 30 fed")
+}
+
 test "the end of a very long word stays in sight" {
   expect screen_after("docatg", "{"x".repeat(200)}end").contains("XEND_")
 }

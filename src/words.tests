@@ -14,6 +14,10 @@ test "the lists are split at white space, and nothing else is accepted" {
     == ["cat", "cats", "dog", "stranded"]
 }
 
+test "rings are built from short words, so that they fit on the screen" {
+  expect built_in().familiar.all(word => word.size <= 5)
+}
+
 test "every listed word can be typed, and is listed once" {
   lexicon = built_in()
   expect lexicon.accepted.all(word => word.all(letter => letter is 'a'..='z'))
