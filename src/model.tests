@@ -169,3 +169,9 @@ pub fn Model.message(self) -> Text {
   (start, size) = @hint else return "Type a word that reads clockwise."
   "Try {size} letters from \{{capitals([@ring[start]])}}. Press ? again for the word."
 }
+
+pub fn Model.key_help(self) -> Text {
+  if @ring.is_empty() { return "Enter next ring  ^U undo  ^Q quit" }
+  if @chosen is not none and @copies().size > 1 { return "Tab ← → choose  Enter feed  Esc cancel" }
+  "Enter feed  ? hint  ^U undo  ^N new ring  ^Q quit"
+}

@@ -57,6 +57,14 @@ test "the last word wins, and Enter goes on to the next level" {
   expect screen_after("docatg", "cat\r{new_ring}").contains("0 of 6 fed")
 }
 
+test "with one ant left, nothing on the screen says that it's won" {
+  var stage = Stage { app: App.with_ring(lexicon(), "dogcats") }, session = ui.Session.new((80, 24))
+  session.send_keys("dog\rcat\r{each("", "\r", " ")}\x1b")
+  screen = render(edit session, edit stage)
+  expect shows_marks(screen, "(s)") and screen.contains("6 of 7 fed") and screen.contains("Level 1")
+  expect screen.contains("> _") and not screen.contains("next ring")
+}
+
 test "Ctrl-N deals a ring at the same level, which can't be undone" {
   var stage = Stage { app: App.with_ring(lexicon(), "docatg", level: 2) }
   var session = ui.Session.new((80, 24))
@@ -148,6 +156,12 @@ test "? gives a nudge, then the word, or the way back" {
   expect screen_after("acatsh", "cats\r?").contains("Undo 1 word with")
 }
 
+test "a hint says how long its word is, even across the end of the list" {
+  screen = screen_after("tsca", "?")
+  expect screen.contains("Try 4 letters from \{C}.") and shows_marks(screen, "(t)(s)\{c}(a)")
+  expect shows_marks(screen_after("tsca", "??"), "<t><s><c><a>")
+}
+
 test "whatever was pressed, undo and the hints still win the ring" (presses: List<u8>) {
   keys = ["cat", "cats", "dog", "ash", "x", "\r", "\r", "\t", left, "\x7f", "?", undo]
   var stage = Stage { app: App.with_ring(lexicon(), "dacatshogcat") }
@@ -207,6 +221,13 @@ test "the ants that walk away set out from where the marked ones stood" {
   expect marked.size == 3 and reversed_letters(next_frame(edit session, edit stage)) == marked
 }
 
+test "the ants of a ring that's given up don't walk away as if they were fed" {
+  var stage = Stage { app: App.with_ring(lexicon(), "cats") }, session = ui.Session.new((80, 24))
+  _ = render(edit session, edit stage)
+  session.send_keys(new_ring)
+  expect reversed_letters(next_frame(edit session, edit stage)).is_empty()
+}
+
 test "the full ants parade after a win" {
   var stage = Stage { app: App.with_ring(lexicon(), "docatg") }
   var session = ui.Session.new((80, 24))
@@ -246,6 +267,7 @@ fn Pair.press(edit self, key: Str) {
   expect lines[0].ends_with(" {@plain.score()}") and lines[1].starts_with("Level {@plain.level}")
   for at, word in @plain.fed { expect lines[1 + at].ends_with(word) }
   expect lines[21] == @plain.prompt() and lines[22] == @plain.message()
+  expect lines[23] == @plain.key_help()
   if @plain.ring.is_empty() {
     @session.advance(1s)  // All the ants come back for the parade.
     expect shows_ring(snapshot(edit @session, edit @stage), @plain.earlier[0])
