@@ -25,6 +25,7 @@ pub fn weave(lexicon: Lexicon, word_count: Size, edit rng: Rng) -> List<u8> {
 
   var letters = List<u8>(), latest: Span? = none
   for done in 0..word_count {
+    // The ring can be emptied at every stage, and not just the last.
     invariant can_empty(lexicon, letters) and letters.size >= 3 * done
     invariant if has_short_words(lexicon) { letters.size <= 5 * done }
 

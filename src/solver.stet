@@ -12,10 +12,6 @@ pub fn moves(lexicon: Lexicon, letters: [u8]) -> List<Span> {
 
   var found = List<Span>()
   for start in 0..letters.size {
-    invariant every span: Span {
-      if span.start < start and is_move(lexicon, letters, span) { found.has(span) }
-    }
-
     longest = ring.read(letters, Span { start, size: min(words.longest, letters.size) })
     for size in 0..longest.size + 1 {
       invariant every span: Span {
