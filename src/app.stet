@@ -60,6 +60,9 @@ pub type App {
   // Rings are dealt, played and hinted with the same words.
   claim every method { identical(@lexicon, old @lexicon) }
 
+  // Any other command drops the choice, so none is left over from another word or ring.
+  claim every method except [select_next, submit, ask_for_hint] { @selected is none }
+
   // Of the copies of a word, the one that's offered first is the hinted one.
   claim every method {
     if old @selected is none
