@@ -20,6 +20,7 @@
 - Ctrl-N stays on the same level unless the ring was won, and can't be undone.
 - Hints and undo cost nothing. A hint prefers a way out that uses only familiar words.
 - The game doesn't point out a dead end until the player asks for a hint, or no word is left.
-- Of two copies of a word, the one that's offered first is the hinted one, if there is one. That
-  order is otherwise no clue to which is safe.
+- A hint lasts until the ring changes.
+- Of two copies of a word, the one that Enter, Tab or an arrow offers first is the hinted one, if
+  there is one. That order is otherwise no clue to which is safe.
 - The keys still work in a window that's too small to show the ring.

@@ -31,16 +31,45 @@ too. The lists aren't a whole dictionary, and are thinnest above five letters.
 
 ## What's proved
 
-- Every ring that's dealt has ants, and can be emptied with words from the lists.
-- Feeding a word removes just its ants, and the rest keep their order and their letters.
-- Enter feeds a listed word that reads clockwise, if it appears once or a copy is selected. It never
-  feeds anything else, and feeds nothing while a word appears twice and neither is selected.
-- Undoing a word restores the ring and its history exactly.
-- A hinted word always leaves a ring that can be emptied. A hint reports a dead end if the ring can't
-  be emptied, and only then.
+These follow the numbered rules in NOTES.md, and hold after any series of commands.
+
+1. Every ring that's dealt has ants, and can be emptied with words from the lists. It has at most 30
+   ants, as long as no familiar word has more than five letters, which a test checks.
+2. Feeding a word removes just its ants, and the rest keep their order and their letters. Typing,
+   choosing a copy and asking for a hint move no ant.
+3. Enter feeds a listed word that reads clockwise, if it appears once or a copy is selected. It
+   never feeds anything else. Splitting the lists' text into words is only tested.
+4. While a word appears twice and neither is selected, Enter feeds nothing and offers a copy: the
+   hinted one, if there is one. Tab goes round all the copies. If a copy is selected and a word
+   leaves, the ants that leave are exactly those that were given the "chosen" mark. Drawing each
+   mark on its ant is only tested.
+5. Undoing a word restores the ring and its history exactly, and undoing them all gives the ring
+   that was dealt.
+6. Asking for a hint gives one if the ring has ants and can be emptied, and reports a dead end if it
+   can't. For as long as a hint lasts, its word leaves a ring that can be emptied. It goes when the
+   ring changes, and asking again selects that same word. You're only told that you're stuck when
+   you are. Undoing as many words as a hint says gets you out, and undoing fewer doesn't.
+7. The prompt says "Every ant is fed!" when no ant is left on the ring, and only then. Ants only
+   leave in listed words. A new ring is one level higher after a win, and otherwise on the same
+   level.
+
+Enter, undo and hints don't panic, unless a hint's search runs out of stack. That search always
+ends, and goes one call deeper for each word.
 
 ## What's only tested
 
-The keys, the drawing, winning and going up a level, loading the word lists, and the number of words
-that a hint says to undo. So is the choice of rings: a level is the best of 300 tries, so its decoy
-or repeated word is very likely but not certain.
+Apart from the marks and the prompt above, the proofs stop at the commands in src/app.stet.
+
+- Which key runs which command, and what's drawn: the ants and their marks, the messages with their
+  numbers, and the score. After each key, tests compare the screen with a plain model of the game,
+  src/model.tests.
+- That Ctrl-N deals a different ring, that `--seed` decides each ring, and that games without it
+  differ.
+- The choice of rings. A level is the best of 300 tries, so its decoy or repeated word is very
+  likely but not certain.
+- That a hint prefers familiar words.
+- Loading the word lists. A test feeds every word in them. That no word is too short or too long is
+  also checked each time that the game starts.
+- The animations, small windows, quitting and putting the terminal back.
+
+Nothing checks the colors, or that the listed words are good English.
