@@ -4,7 +4,7 @@ import random { Rng }
 import ./game { Game }
 import ./levels { Level }
 import ./ring { Span, spells, uncovered }
-import ./rules { can_empty, is_move, is_safe }
+import ./rules { can_empty, has_short_words, is_move, is_safe }
 import ./solver
 import ./words { Lexicon }
 
@@ -81,6 +81,7 @@ spec fn is_way_back(lexicon: Lexicon, game: Game, count: Int) -> Bool {
 
 pub fn App.new(lexicon: Frozen<Lexicon>, level: Level, take rng: Rng) -> App {
   claim can_empty(lexicon, result.game.letters()) and not result.game.is_won()
+  claim if has_short_words(lexicon) { result.game.ants.size <= levels.most_ants }
 
   letters = levels.deal(lexicon, level, edit rng)
   App.with_ring(lexicon, letters, level, rng)
@@ -100,6 +101,7 @@ pub fn App.with_ring(
 // Deals another ring, which is a level higher if this one was emptied.
 pub fn App.deal(edit self) {
   claim can_empty(@lexicon, @game.letters()) and not @game.is_won()
+  claim if has_short_words(@lexicon) { @game.ants.size <= levels.most_ants }
   claim @hint is none
   claim @level == old @level + if (old @game.ants).is_empty() { 1 } else { 0 }
 
