@@ -157,3 +157,20 @@ test "at a dead end, a hint says how far to go back" {
   app.ask_for_hint()
   expect app.notice is none and app.hint is not none
 }
+
+test "the copy that's offered first is no likelier to be the safe one" {
+  set_time_limit(120s)
+  built_in = Frozen.of(words.built_in())
+  var safe_offers = 0
+  for seed in 0..300 {
+    var app = App.new(built_in, 3, random.new(seed))
+    letters = app.game.letters()
+    safe = solver.safe_moves(built_in, letters)
+    safe_words = safe.map(span => ring.read(letters, span))
+    twin = safe_words.first_where(word => ring.find(letters, word).any(span => not safe.has(span)))
+    app.enter((twin else panic("no word is safe in only one place")).utf8_lossy())
+    if app.selected is some(span) and safe.has(span) { safe_offers += 1 }
+  }
+
+  expect 120 <= safe_offers <= 180
+}
