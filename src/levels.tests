@@ -43,3 +43,17 @@ test "every third level has a word twice, and it matters which one leaves" {
   safe = solver.safe_moves(lexicon, letters).map(span => ring.read(letters, span))
   expect traps(lexicon, letters).any(span => safe.has(ring.read(letters, span)))
 }
+
+test "where an ant stands is no clue to whether a safe word begins there" {
+  set_time_limit(120s)
+
+  // With words of one size, all of a level's rings have the same seats.
+  (lexicon, level) = (Lexicon.new("ant pan tea", ""), each(1, 2, 3))
+  var starts = List.filled(3 * word_count(level), 0)
+  for seed in 0..450 {
+    for span in solver.safe_moves(lexicon, dealt(lexicon, level, seed)) { starts[span.start] += 1 }
+  }
+
+  fair = starts.sum() / starts.size
+  for count in starts { expect fair / 2 <= count <= fair * 3 / 2 }
+}
