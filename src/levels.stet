@@ -43,7 +43,7 @@ pub fn deal(lexicon: Lexicon, level: Level, edit rng: Rng) -> List<u8> {
     if score > best_appeal { (best, best_appeal) = (letters, score) }
   }
 
-  best
+  puzzle.spin(lexicon, best, edit rng)
 }
 
 fn propose(lexicon: Lexicon, level: Level, edit rng: Rng) -> List<u8> {

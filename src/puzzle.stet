@@ -3,6 +3,7 @@ import random { Rng }
 import ./ring { Span, covered, uncovered }
 import ./rules { can_empty, has_short_words, is_move }
 import ./solver
+import ./turning
 import ./words { Lexicon, Word }
 
 // Returns a larger ring in which the word reads clockwise from `start`.
@@ -50,6 +51,19 @@ pub fn repeat_a_word(lexicon: Lexicon, letters: [u8], edit rng: Rng) -> List<u8>
   on_ring = solver.moves(lexicon, letters).map(span => ring.read(letters, span))
   word = rng.choice(lexicon.familiar.filter(known => on_ring.has(known))) else return letters
   tuck(letters, word, rng.below(letters.size + word.size))
+}
+
+// Turns the ring at random. Tucked words seldom cross the end of the list, so a word's place in the
+// list would otherwise be a clue to whether it's safe.
+pub fn spin(lexicon: Lexicon, letters: [u8], edit rng: Rng) -> List<u8> {
+  require not letters.is_empty()
+
+  claim if can_empty(lexicon, letters) { can_empty(lexicon, result) }
+  claim result.size == letters.size
+
+  first = rng.below(letters.size)
+  proof if can_empty(lexicon, letters) { turning.can_still_empty(lexicon, letters, first) }
+  letters[first..] + letters[..first]
 }
 
 // Most words split the one before them, so that removing one word reveals the next.

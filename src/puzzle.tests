@@ -1,3 +1,4 @@
+import ./fixtures { is_same_ring }
 import ./words
 
 test "a word is tucked in anywhere, even across the end of the list" {
@@ -24,4 +25,9 @@ test "only a familiar word that's on the ring is repeated" (seed: u32) {
   var rng = random.new(seed)
   expect repeat_a_word(lexicon, "cats", edit rng).sorted() == "aaccstt".bytes
   expect repeat_a_word(lexicon, "xyz", edit rng) == "xyz".bytes
+}
+
+test "a spin keeps the ants in their order" (seed: u32) {
+  var rng = random.new(seed)
+  expect is_same_ring(spin(Lexicon.new("cat dog", ""), "docatg", edit rng), "docatg")
 }
