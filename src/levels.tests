@@ -30,6 +30,14 @@ test "the first level has no trap to begin with" {
   expect traps(lexicon, dealt(lexicon, 1, each(0..5))).is_empty()
 }
 
+test "the first level has no trap for the second word either" {
+  lexicon = words.built_in()
+  letters = dealt(lexicon, 1, each(0..20))
+  for span in solver.moves(lexicon, letters) {
+    expect traps(lexicon, ring.without(letters, span)).is_empty()
+  }
+}
+
 test "later levels have a long word that strands ants" {
   set_time_limit(120s)
   lexicon = words.built_in()
