@@ -25,17 +25,15 @@ test "rings grow from two words to six" {
   expect dealt(only_cat, level, 0).size == 3 * count
 }
 
-test "the first level has no trap to begin with" {
-  lexicon = words.built_in()
-  expect traps(lexicon, dealt(lexicon, 1, each(0..5))).is_empty()
+fn always_wins(lexicon: Lexicon, letters: [u8]) -> Bool {
+  options = solver.moves(lexicon, letters)
+  if options.is_empty() { return letters.is_empty() }
+  options.all(span => always_wins(lexicon, ring.without(letters, span)))
 }
 
-test "the first level has no trap for the second word either" {
+test "on the first level, any series of words feeds every ant" {
   lexicon = words.built_in()
-  letters = dealt(lexicon, 1, each(0..20))
-  for span in solver.moves(lexicon, letters) {
-    expect traps(lexicon, ring.without(letters, span)).is_empty()
-  }
+  for seed in 0..200 { expect always_wins(lexicon, dealt(lexicon, 1, seed)) }
 }
 
 test "later levels have a long word that strands ants" {
