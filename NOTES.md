@@ -15,8 +15,9 @@
 
 ## Other rules
 - A word that's refused is cleared, and the screen says why.
-- Level 1 avoids traps. Every third level looks for a word that appears twice and is safe in only
-  one place, and the others look for a long word that strands ants.
+- Level 1 avoids traps, from the first word to the last. Every third level looks for a word that
+  appears twice and is safe in only one place, and the others look for a long word that strands
+  ants.
 - Ctrl-N stays on the same level unless the ring was won, and can't be undone.
 - Hints and undo cost nothing. A hint prefers a way out that uses only familiar words.
 - The game doesn't point out a dead end until the player asks for a hint, or no word is left.

@@ -10,7 +10,7 @@ pub type Level = Int where it >= 1
 
 // What a level's ring is chosen for.
 type Twist =
-  | gentle  // few words that strand anyone
+  | gentle  // few words that strand anyone, at any stage
   | decoy   // a tempting word that does
   | twins   // a word that appears twice, and is safe in only one place
 
@@ -59,12 +59,19 @@ fn appeal(lexicon: Lexicon, letters: [u8], twist: Twist) -> (Int, Int) {
   safe = solver.safe_moves(lexicon, letters)
   traps = solver.moves(lexicon, letters).filter(span => not safe.has(span))
   strength = match twist {
-    :gentle => -traps.size
+    :gentle => -trap_count(lexicon, letters)
     :decoy => traps.map(trap => temptation(lexicon, ring.read(letters, trap))).max() else 0
     :twins => if traps.any(trap => has_twin(letters, trap, safe)) { 1 } else { 0 }
   }
 
   (strength, -safe.size)
+}
+
+// Counts the words that strand someone, on this ring and on those that safe words lead to.
+fn trap_count(lexicon: Lexicon, letters: [u8]) -> Int {
+  safe = solver.safe_moves(lexicon, letters)
+  later = safe.sum(span => trap_count(lexicon, ring.without(letters, span)))
+  solver.moves(lexicon, letters).size - safe.size + later
 }
 
 // A player sees long, familiar words first.
