@@ -68,6 +68,16 @@ test "--seed also chooses the ring that Ctrl-N deals" {
   expect is_same_ring(ring_on(last_screen("\x0e")), app.game.dealt)
 }
 
+test "friends with one seed get the same next level, though one gave up on a ring" {
+  run_as_written()
+  Env.arguments = ["--seed", "42"]
+  win = "??\r??\r\r"
+  mine = last_screen(win)
+  theirs = last_screen("\x0e{win}")
+  expect mine.contains("Level 2") and theirs.contains("Level 2")
+  expect is_same_ring(ring_on(mine), ring_on(theirs))
+}
+
 test "without --seed, each game has other rings" {
   run_as_written()
   first = ring_on(last_screen("x"))
