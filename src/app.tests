@@ -48,6 +48,31 @@ test "each deal carries on from the seed, whatever is played between" {
   }
 }
 
+fn App.win(edit self) {
+  while not @game.is_won() {
+    @ask_for_hint()
+    @ask_for_hint()
+    @submit()
+  }
+}
+
+type Round = won | given_up | won_and_undone
+
+test "a level's rings follow from the seed, however it's reached" (seed: Int, rounds: [Round; 4]) {
+  set_time_limit(120s)
+  var app = App.new(lexicon(), 1, random.new(seed)), given_up = 0
+  for round in rounds {
+    if round is not :given_up { app.win() }
+    if round is :won_and_undone { app.undo() }
+    app.deal()
+    given_up = if round is :won { 0 } else { given_up + 1 }
+
+    var friend = App.new(lexicon(), app.level, random.new(seed))
+    for _ in 0..given_up { friend.deal() }
+    expect app.game == friend.game
+  }
+}
+
 test "a word that's refused says why, and feeds nobody" {
   (word, reason) = each(
     ("at", Notice.too_short),
