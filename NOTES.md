@@ -19,6 +19,8 @@
   appears twice and is safe in only one place, and the others look for a long word that strands
   ants.
 - Ctrl-N stays on the same level unless the ring was won, and can't be undone.
+- With one seed, each level has its own series of rings, however it's reached. Ctrl-N moves along
+  that series, and changes no other level's.
 - Hints and undo cost nothing. A hint prefers a way out that uses only familiar words.
 - The game doesn't point out a dead end until the player asks for a hint, or no word is left.
 - A hint lasts until the ring changes.

@@ -1,6 +1,6 @@
 // A sitting at the game: the ring, the word being typed, and what each command does to them. This
 // module knows nothing about the screen.
-import random { Rng }
+import random
 import ./game { Game }
 import ./levels { Level }
 import ./ring { Span, spells, uncovered }
@@ -25,7 +25,8 @@ pub type App {
   pub readonly selected: Span? = none,  // the copy of the typed word that Enter would feed
   pub readonly hint: Span? = none,      // lasts until the ring changes
   pub readonly notice: Notice? = none,
-  rng: Rng,
+  seed: Int,
+  given_up: Int,  // how many rings the player has given up on at this level
 }
   claim if @selected is some(span) { spells(@game.letters(), span, @typed) }
 
@@ -79,23 +80,26 @@ spec fn is_way_back(lexicon: Lexicon, game: Game, count: Int) -> Bool {
     and every fewer in 0..count { not can_empty(lexicon, game.after_undoing(fewer)) }
 }
 
-pub fn App.new(lexicon: Frozen<Lexicon>, level: Level, take rng: Rng) -> App {
+// Each ring has a generator of its own, so nothing that was played before can change it.
+pub fn App.new(lexicon: Frozen<Lexicon>, level: Level, seed: Int, given_up: Int = 0) -> App {
   claim can_empty(lexicon, result.game.letters()) and not result.game.is_won()
   claim if has_short_words(lexicon) { result.game.ants.size <= levels.most_ants }
 
+  var level_rng = random.stream(seed, level), rng = random.stream(level_rng.next(), given_up)
   letters = levels.deal(lexicon, level, edit rng)
-  App.with_ring(lexicon, letters, level, rng)
+  App.with_ring(lexicon, letters, level, seed, given_up)
 }
 
 pub fn App.with_ring(
   lexicon: Frozen<Lexicon>,
   letters: [u8],
   level: Level = 1,
-  take rng: Rng = random.new(0),
+  seed: Int = 0,
+  given_up: Int = 0,
 ) -> App {
   proved require letters.size > 0 and can_empty(lexicon, letters)
 
-  App { lexicon, level, game: Game.new(letters), rng }
+  App { lexicon, level, game: Game.new(letters), seed, given_up }
 }
 
 // Deals another ring, which is a level higher if this one was emptied.
@@ -105,7 +109,8 @@ pub fn App.deal(edit self) {
   claim @hint is none
   claim @level == old @level + if (old @game.ants).is_empty() { 1 } else { 0 }
 
-  self = App.new(@lexicon, if @game.is_won() { @level + 1 } else { @level }, @rng)
+  (level, given_up) = if @game.is_won() { (@level + 1, 0) } else { (@level, @given_up + 1) }
+  self = App.new(@lexicon, level, @seed, given_up)
 }
 
 // Where the typed letters read on the ring.

@@ -35,10 +35,10 @@ test "giving up on a ring stays on its level" {
 test "each deal carries on from the seed, whatever is played between" {
   set_time_limit(120s)
   (built_in, seed) = (Frozen.of(words.built_in()), each(1, 2))
-  var rng = random.new(seed), app = App.new(built_in, 1, random.new(seed))
+  var app = App.new(built_in, 1, seed)
   var seen = List<List<u8>>()
-  for _ in 0..3 {
-    expect app.game.dealt == levels.deal(built_in, 1, edit rng) and not seen.has(app.game.dealt)
+  for given_up in 0..3 {
+    expect app.game == App.new(built_in, 1, seed, given_up).game and not seen.has(app.game.dealt)
     seen.push(app.game.dealt)
     app.ask_for_hint()
     app.ask_for_hint()
@@ -60,14 +60,14 @@ type Round = won | given_up | won_and_undone
 
 test "a level's rings follow from the seed, however it's reached" (seed: Int, rounds: [Round; 4]) {
   set_time_limit(120s)
-  var app = App.new(lexicon(), 1, random.new(seed)), given_up = 0
+  var app = App.new(lexicon(), 1, seed), given_up = 0
   for round in rounds {
     if round is not :given_up { app.win() }
     if round is :won_and_undone { app.undo() }
     app.deal()
     given_up = if round is :won { 0 } else { given_up + 1 }
 
-    var friend = App.new(lexicon(), app.level, random.new(seed))
+    var friend = App.new(lexicon(), app.level, seed)
     for _ in 0..given_up { friend.deal() }
     expect app.game == friend.game
   }
@@ -188,7 +188,7 @@ test "the copy that's offered first is no likelier to be the safe one" {
   built_in = Frozen.of(words.built_in())
   var safe_offers = 0
   for seed in 0..300 {
-    var app = App.new(built_in, 3, random.new(seed))
+    var app = App.new(built_in, 3, seed)
     letters = app.game.letters()
     safe = solver.safe_moves(built_in, letters)
     safe_words = safe.map(span => ring.read(letters, span))

@@ -3,7 +3,6 @@
 // Ants Around the Syrup, a word puzzle on a shrinking ring of letters.
 import cli
 import io
-import random
 import screen_io { ScreenIo }
 import terminal
 import extra/term_ui as ui
@@ -43,7 +42,7 @@ fn main() -> u8 {
   options = cli.read<Options>("ants") catch e { return cli.report(e) }
   lexicon = Frozen.of(words.built_in())
   seed = options.seed else Random.below(Int.max_value())
-  var stage = view.Stage { app: App.new(lexicon, options.level, random.new(seed)) }
+  var stage = view.Stage { app: App.new(lexicon, options.level, seed) }
   ending = run_on_screen(edit stage) catch e {
     return io.report(1, "ants: can't use the terminal: {e}")
   }

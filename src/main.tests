@@ -56,14 +56,14 @@ test "--level and --seed choose the ring" {
   run_as_written()
   Env.arguments = ["--level", "9", "--seed", "5"]
   screen = last_screen("x")
-  expect screen.contains("Level 9") and screen.contains("0 of 23 fed")
+  expect screen.contains("Level 9") and screen.contains("0 of 25 fed")
 }
 
 test "--seed also chooses the ring that Ctrl-N deals" {
   run_as_written()
   seed = each(5, 6)
   Env.arguments = ["--seed", "{seed}"]
-  var app = App.new(Frozen.of(words.built_in()), 1, random.new(seed))
+  var app = App.new(Frozen.of(words.built_in()), 1, seed)
   app.deal()
   expect is_same_ring(ring_on(last_screen("\x0e")), app.game.dealt)
 }

@@ -1,5 +1,4 @@
 // A Session runs the view with no terminal.
-import random
 import ./fixtures { is_same_ring, lexicon, picture, read_clockwise, read_marks }
 import ./model { Model }
 import ./words { Lexicon }
@@ -70,7 +69,7 @@ test "Ctrl-N deals a ring at the same level, which can't be undone" {
   var session = ui.Session.new((80, 24))
   session.send_keys("{each("", "cat\r", "?", "??", "ca")}{new_ring}")
   screen = render(edit session, edit stage)
-  fresh = App.new(lexicon(), 2, random.new(0))
+  fresh = App.new(lexicon(), 2, seed: 0, given_up: 1)
   expect stage.app.game == fresh.game and fresh.game.dealt.size == 9
   expect shows_ring(screen, fresh.game.dealt) and screen.contains("Level 2")
   expect screen.contains("> _") and screen.contains("Type a word")
