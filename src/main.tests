@@ -85,6 +85,11 @@ test "without --seed, each game has other rings" {
   expect first.size >= 6 and second.size >= 6 and not is_same_ring(first, second)
 }
 
+test "Esc erases the word even if the next one is typed at once" {
+  run_as_written()
+  expect last_screen("xyz\x1bcat").contains("> CAT_")
+}
+
 test "a level that's out of range is refused" {
   Env.arguments = ["--level", each("0", "10")]
   expect main() == 2
