@@ -27,7 +27,8 @@ const time_to_stop = 5s
 // Takes over the terminal, runs the view until it ends, and then puts the terminal back.
 fn run_on_screen(edit stage: view.Stage) -> ui.Ending {
   (ending, received) = terminal.full_screen(time_to_stop, screen => with ScreenIo = screen.io() {
-    options = ui.Options { uses_mouse: false }
+    // No command uses Alt, so Esc with a key close behind it is read as two keys.
+    options = ui.Options { uses_mouse: false, uses_alt: false }
     ui.run(edit stage, options, (edit draft, edit provider) => with ui.View = edit provider {
       view.show(edit draft)
     })
