@@ -90,6 +90,10 @@ test "every letter can be typed" {
   expect screen.contains("> ABCDEFGHIJKLMNOPQRSTUVWXYZ_")
 }
 
+test "Backspace works where it's sent as Ctrl-H, and Enter as a line feed" {
+  expect screen_after("docatg", "catx\x08\n").contains("3 of 6 fed")
+}
+
 test "a word that appears twice asks which one" {
   screen = screen_after("catdogcatash", "cat\r")
   expect screen.contains("Which one leaves? This is 1 of 2.") and shows_ring(screen, "catdogcatash")
