@@ -90,6 +90,23 @@ test "every letter can be typed" {
   expect screen.contains("> ABCDEFGHIJKLMNOPQRSTUVWXYZ_")
 }
 
+test "a key does the same however the terminal sends it" {
+  (usual, other) = each(
+    ("\x7f", "\x08"),  // Backspace
+    ("\r", "\n"),      // Enter, on the keypad under tmux
+    ("\r", "\x1bOM"),  // This and the rest are sent in application mode.
+    ("\x1b[A", "\x1bOA"),
+    ("\x1b[B", "\x1bOB"),
+    ("\x1b[C", "\x1bOC"),
+    ("\x1b[D", "\x1bOD"),
+  )
+
+  // With a copy of the word on offer, each of these keys changes the screen.
+  (letters, keys) = ("catdogcatashcat", "cat\r")
+  screen = screen_after(letters, "{keys}{other}")
+  expect screen == screen_after(letters, "{keys}{usual}") and screen != screen_after(letters, keys)
+}
+
 test "Backspace works where it's sent as Ctrl-H, and Enter as a line feed" {
   expect screen_after("docatg", "catx\x08\n").contains("3 of 6 fed")
 }
