@@ -26,5 +26,6 @@
 - A hint lasts until the ring changes.
 - Of two copies of a word, the one that Enter, Tab or an arrow offers first is the hinted one, if
   there is one. That order is otherwise no clue to which is safe.
-- Alt with a letter counts as Esc and then that letter, since a terminal sends them alike.
+- Ctrl-H counts as Backspace, Ctrl-J as Enter, and Alt with a letter as Esc and then that letter,
+  since terminals may send them alike.
 - The keys still work in a window that's too small to show the ring.

@@ -42,17 +42,17 @@ pub fn show(edit stage: Stage) {
   ui.canvas((edit frame) => draw(edit frame, stage, walked))
 }
 
-// Letters are all taken for spelling, so the commands are on other keys. Returns false for a key
-// that does nothing here.
+// Letters are all taken for spelling, so the commands are on other keys. Some terminals send
+// Enter as Ctrl-J, or Backspace as Ctrl-H. Returns false for a key that does nothing here.
 fn handle(edit app: App, event: Event) -> Bool {
   match event {
     :key(:char(letter), :plain) if letter is 'a'..='z' | 'A'..='Z' => {
       app.type_letter(u8(Int(letter)).lower_ascii())
     }
-    :key(:enter | :char(' '), :plain) => {
+    :key(:enter | :char(' '), :plain) | :key(:char('j'), :ctrl) => {
       if app.game.is_won() { app.deal() } else { app.submit() }
     }
-    :key(:backspace, _) => app.erase_letter()
+    :key(:backspace, _) | :key(:char('h'), :ctrl) => app.erase_letter()
     :key(:escape, _) => app.clear_word()
     :key(:tab | :right | :down, :plain) => app.select_next(is_clockwise: true)
     :key(:tab, :shift) | :key(:left | :up, :plain) => app.select_next(is_clockwise: false)
