@@ -114,7 +114,11 @@ pub fn App.deal(edit self) {
 }
 
 // Where the typed letters read on the ring.
-pub fn App.places(self) -> List<Span> { ring.find(@game.letters(), @typed) }
+pub fn App.places(self) -> List<Span> {
+  claim every span: Span { result.has(span) == spells(@game.letters(), span, @typed) }
+
+  ring.find(@game.letters(), @typed)
+}
 
 pub fn App.type_letter(edit self, letter: u8) {
   claim @typed == if @game.is_won() { old @typed } else { old @typed + [letter] }
