@@ -3,6 +3,10 @@
 ## Open questions
 - SPEC.md says "any word". The game takes that to mean any word of 3 to 8 letters in its built-in
   list. Two-letter words would mop up most stranded ants, so they don't count. Should they?
+- The list lacks many everyday words of six letters or more, such as RESTORE, NOTABLE and SLIGHT.
+  Now and then one reads on a ring and is refused, as RESTORE is with `--level 3 --seed 768`. Should
+  a full dictionary replace src/words/other.txt? If so, which, and should it leave out rude words?
+  Today's list has a few, such as CRAP.
 
 ## Rules that must always hold
 1. Every ring that I'm dealt can be emptied completely.
@@ -25,7 +29,8 @@
 - The game doesn't point out a dead end until the player asks for a hint, or no word is left.
 - A hint lasts until the ring changes.
 - Of two copies of a word, the one that Enter, Tab or an arrow offers first is the hinted one, if
-  there is one. That order is otherwise no clue to which is safe.
+  there is one. Otherwise the first is the safe one about half the time.
 - Ctrl-H counts as Backspace, Ctrl-J as Enter, and Alt with a letter as Esc and then that letter,
   since terminals may send them alike.
+- Text that the terminal marks as pasted is ignored.
 - The keys still work in a window that's too small to show the ring.

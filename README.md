@@ -63,10 +63,12 @@ Apart from the marks and the prompt above, the proofs stop at the commands in sr
 - Which key runs which command, and what's drawn: the ants and their marks, the messages with their
   numbers, and the score. After each key, tests compare the screen with a plain model of the game,
   src/model.tests.
-- That Ctrl-N deals a different ring, that `--seed` decides each ring, and that games without it
-  differ.
+- That Ctrl-N deals a different ring, that a seed gives a level the same rings however it's reached,
+  and that games without a seed differ.
 - The choice of rings. A level is the best of 300 tries, so its decoy or repeated word is very
-  likely but not certain.
+  likely but not certain, and so is level 1's lack of traps.
+- That the order of two copies says little about which is safe. The first was safe in 54% of 3,000
+  rings.
 - That a hint prefers familiar words.
 - Loading the word lists. A test feeds every word in them. That no word is too short or too long is
   also checked each time that the game starts.
