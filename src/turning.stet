@@ -20,7 +20,6 @@ pub proof fn can_still_empty(lexicon: Lexicon, letters: [u8], first: Size) {
   } by {
     span_turns_with_ring(letters, span, first)
     can_still_empty(lexicon, uncovered(letters, span), kept_before(span, first, letters.size))
-    prove is_safe(lexicon, turned(letters, first), moved(span, first, letters.size))
   }
 }
 
