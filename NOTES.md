@@ -1,8 +1,6 @@
 # Notes
 
 ## Open questions
-- SPEC.md says "any word". The game takes that to mean any word of 3 to 8 letters in its built-in
-  list. Two-letter words would mop up most stranded ants, so they don't count. Should they?
 - The list lacks many everyday words of six letters or more, such as RESTORE, NOTABLE and SLIGHT.
   Now and then one reads on a ring and is refused, as RESTORE is with `--level 3 --seed 768`. Should
   a full dictionary replace src/words/other.txt? If so, which, and should it leave out rude words?
@@ -11,7 +9,8 @@
 ## Rules that must always hold
 1. Every ring that I'm dealt can be emptied completely.
 2. When a word leaves, only its ants go, and the rest stay in the same order.
-3. Any word that reads clockwise is accepted, wherever on the ring it starts, and nothing else is.
+3. A word is 3 to 8 letters from the built-in list. Any word that reads clockwise is accepted,
+   wherever on the ring it starts, and nothing else is.
 4. When my word appears twice, I choose which one leaves.
 5. Undo gives me back exactly the ring that I had.
 6. A hint never leads me into a dead end, and never says I'm stuck when I'm not.

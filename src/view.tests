@@ -24,8 +24,16 @@ fn render(edit session: ui.Session, edit stage: Stage) -> Text {
 
 // Returns the text on the screen after these keys are typed.
 fn screen_after(letters: Str, keys: Str, size: (Int, Int) = (80, 24)) -> Text {
-  var stage = Stage { app: App.with_ring(lexicon(), letters) }
-  var session = ui.Session.new(size)
+  play(App.with_ring(lexicon(), letters), keys, size)
+}
+
+// The same, with the words that the real game knows.
+fn built_in_screen_after(letters: Str, keys: Str) -> Text {
+  play(App.with_ring(Frozen.of(words.built_in()), letters), keys, (80, 24))
+}
+
+fn play(take app: App, keys: Str, size: (Int, Int)) -> Text {
+  var stage = Stage { app }, session = ui.Session.new(size)
   session.send_keys(keys)
   render(edit session, edit stage)
 }
@@ -134,6 +142,12 @@ test "the screen says what went wrong" {
   expect screen_after("docatg", "oca\r").contains("don't know OCA")
   expect screen_after("docatg", undo).contains("nothing to undo")
   expect screen_after("acatsh", "cats\r").contains("No words are left for 2 hungry ants.")
+}
+
+test "a word of two letters doesn't count" {
+  screen = built_in_screen_after("docatg", "at\r")
+  expect screen.contains("A word needs at least 3 letters.") and screen.contains("0 of 6 fed")
+  expect shows_ring(screen, "docatg")
 }
 
 test "a small window says how much room it needs" {
