@@ -150,6 +150,24 @@ test "a word of two letters doesn't count" {
   expect shows_ring(screen, "docatg")
 }
 
+test "a swear word is refused like any unknown word, and isn't a way out" {
+  (letters, keys) = ("mlgpcralduneemonbicoastor", "dune\rstorm\rlemon\rcoal\rbig\r")
+  expect shows_ring(built_in_screen_after(letters, keys), "crap")
+
+  refused = built_in_screen_after(letters, "{keys}crap\r")
+  expect refused.contains("The ants don't know CRAP.") and refused.contains("21 of 25 fed")
+  expect shows_ring(refused, "crap")
+
+  hinted = built_in_screen_after(letters, "{keys}crap\r{each("?", "??")}")
+  expect hinted.contains("This ring can't be emptied now.") and hinted.contains("> _")
+}
+
+test "a harmless word is fed, though a rude one inside it isn't" {
+  refused = built_in_screen_after("grass", "ass\r")
+  expect refused.contains("The ants don't know ASS.") and shows_ring(refused, "grass")
+  expect built_in_screen_after("grass", "ass\rgrass\r").contains("Every ant is fed!")
+}
+
 test "a small window says how much room it needs" {
   expect screen_after("docatg", "", each((63, 24), (80, 23))).contains("need 64 by 24")
   expect screen_after("docatg", "", each((64, 24), (300, 100))).contains("(D)")
