@@ -1,0 +1,70 @@
+// The slurs and swear words that the word lists must never have. They're only here, in a test, so
+// that the built game doesn't hold them.
+import ./words
+
+const swear_words = """
+  arse arsehole ass asshat asshole asswipe badass ballsack bastard batshit bellend bitch blowjob
+  bollock bollocks boner boob bugger bullcrap bullshit butthead butthole clit cock crap cum cunt
+  dammit damn damnable damnably damnit dick dickhead dildo dipshit douche dumbass effing fanny fart
+  fatass feck frigging fuck fuckwit goddam goddamn handjob hardass hell horny jackass jackoff
+  jerkoff jism jizz kickass knobhead minge nutsack pecker piss prick pussy schlong schmuck shag shat
+  shit shite shitface shithead shithole shitload smartass tit tosser turd twat wank wiseass
+  """
+
+const slurs = """
+  abo beaner bimbo bint chinaman chinamen chink coolie coon cretin cripple dago darkie darky dyke
+  eskimo fag faggot floozy gimp gipsy golliwog gook gringo gyp gypsy harlot homo honkey
+  honky hooker hussy injun jap jew jigaboo kaffir kike kraut lesbo lezzie midget mong mongol mulatto
+  negress negro negroid nigga nigger octoroon paki pikey polack poof poofter quadroon queer raghead
+  redneck redskin retard sambo shemale sissy skank slag slut spastic spaz spic spick spik squaw tard
+  tranny welsh wench wetback whitey whore wog wop yid
+  """
+
+// These only look like one of those words with an ending.
+const harmless = """
+  cocked cocker cockier cockiest cockily cocking cocky hellish japed japes japing monger mongers
+  pricked pricking prickly shaggier shaggiest shaggy spiced spices spicier spiciest spicily spicing
+  spicy spiked spikes spikier spikiest spiking spiky tardier tardiest tardily tardy titter titters
+  """
+
+const endings: List<Str> = [
+  "s", "es", "ed", "er", "ers", "est", "ing", "y", "ie", "ies", "ier", "iest", "ily", "ish", "ly",
+]
+
+// The word with each ending, by each rule of spelling, whether or not English has that form.
+fn forms(word: Str) -> List<Text> {
+  (most, last) = (word[..word.size - 1], word[word.size - 1..])
+  var stems: List<Text> = [word, word + last]
+  if last == "e" { stems.push(most) }
+  if last == "y" { stems.push(most + "i") }
+
+  var all: List<Text> = [word]
+  for stem in stems { all.extend(endings.map(ending => stem + ending)) }
+  all
+}
+
+fn rude_words() -> List<Text> {
+  all = "{swear_words} {slurs}".words().list().flat_map(word => forms(word))
+  all.filter(form => not harmless.words().has(form))
+}
+
+test "a rude word's forms are rude too" {
+  rude = rude_words()
+  for word in "crap craps crapped crappy asses damning sissies whoring chinks".words() {
+    expect rude.has(word)
+  }
+}
+
+// The claims show that only accepted words are fed, hinted or needed to empty a ring, and that the
+// familiar words are among them.
+test "neither list has a slur or a swear word, in any form" {
+  lexicon = words.built_in()
+  expect rude_words().filter(word => lexicon.accepts(word)).join(" ") == ""
+}
+
+test "harmless words stay, though they have a rude one inside" {
+  lexicon = words.built_in()
+  for word in "scrap scraps grass class assist hello shell dammed spicy title spoof".words() {
+    expect lexicon.accepts(word)
+  }
+}
