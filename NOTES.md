@@ -1,10 +1,13 @@
 # Notes
 
 ## Open questions
-- The list lacks many everyday words of six letters or more, such as RESTORE, NOTABLE and SLIGHT.
-  Now and then one reads on a ring and is refused, as RESTORE is with `--level 3 --seed 768`. Should
-  a full dictionary replace src/words/other.txt? If so, which, and should it leave out rude words?
-  Today's list has a few, such as CRAP.
+- Where does "any like them" end? Like CHINK and ASS, a word is out if it's well known as a slur or
+  a swear word, even if it has a harmless sense too. So HELL, PRICK, SHAG, HORNY, GIMP, POOF, QUEER
+  and WELSH are out. Plain insults (IDIOT, MORON), mild words (DARN, BUTT), the plain words for sex
+  and the body, and words that are nearly always harmless (SPADE, PANSY) are in. To move the line,
+  change src/rude.tests and the list together.
+- Letters from harmless words can still spell a rude one on a ring, by chance or as SCRAP does. The
+  game never points to it, and only repeats it if it's typed. Should such rings not be dealt?
 
 ## Rules that must always hold
 1. Every ring that I'm dealt can be emptied completely.
@@ -15,6 +18,8 @@
 5. Undo gives me back exactly the ring that I had.
 6. A hint never leads me into a dead end, and never says I'm stuck when I'm not.
 7. I win when every ant is fed, and not before.
+8. The game never accepts or suggests a slur or a swear word. It's refused like any unknown word,
+   and no hint or dealt ring relies on one. Harmless words that contain one, such as SCRAP, count.
 
 ## Other rules
 - A word that's refused is cleared, and the screen says why.

@@ -72,6 +72,9 @@ Apart from the marks and the prompt above, the proofs stop at the commands in sr
 - That a hint prefers familiar words.
 - Loading the word lists. A test feeds every word in them. That no word is too short or too long is
   also checked each time that the game starts.
+- Rule 8, that no slur or swear word is accepted or hinted. It's proved that only listed words are.
+  A test checks both lists against the rude words in src/rude.tests, with their endings, so it
+  would miss one that isn't named there.
 - The animations, small windows, quitting and putting the terminal back.
 
 Nothing checks the colors, or that the listed words are good English.

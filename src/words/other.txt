@@ -1,5 +1,5 @@
 abs ace act add ado ads aft age ago aha ahh aid ail aim air alb ale all alp alt amp and any app apt
-arc are ark ask asp ass ate auk awe awl awn axe aye ays baa bad bah bam ban bar bay beg bet bib bid
+arc are ark ask asp ate auk awe awl awn axe aye ays baa bad bah bam ban bar bay beg bet bib bid
 big bit biz boa bob bod bog boo bop bot boy bra bro brr bum bur but buy bye cad cam caw cay cis cob
 cod cog col con coo cop cos cot cox coy coz cry cud cue cur cut dab dad dam des did die dim din dis
 doc doe don dos dry dub dud due dug duh dun duo dye ebb eek ego eke elk ell ems emu ens eon era ere
@@ -36,8 +36,8 @@ cafe call calm came cams cans cant caps carb carp cars case cash cask cast cate 
 cell cent cess chad chap char chef chic chit chow chug chum ciao cite clad clan clef clod clog clot
 cloy clue coax cobs coda code cods coed cogs coho coif coil coir coke cola cols colt coma come comp
 conk cons cony cool coop coos coot cope cops copy core cork corm cost cote cots coup cove cowl cows
-cozy crag cram crap craw cred crew crib croc crud crux cubs cuds cued cues cuff cull cult cups curb
-curd cure curl curs curt cusp cuss cute cuts cyan cyst czar dabs dace dads daft dais dale dame damn
+cozy crag cram craw cred crew crib croc crud crux cubs cuds cued cues cuff cull cult cups curb
+curd cure curl curs curt cusp cuss cute cuts cyan cyst czar dabs dace dads daft dais dale dame
 damp dams dang dank dare dark darn dash data daub days daze dead deaf deal dean dear debt deck deed
 deem deep deft defy deli dell demo dens dent deny dews dewy dhow dial dibs dice dido died dies diet
 digs dike dill dims ding dink dins dint dips dire dirk disc disk diss diva dock docs dodo doer does
@@ -53,12 +53,12 @@ fist fits five fizz flab flak flan flap flat flaw flax flay fled flee flew flex 
 flop flow flub flue flux foal fobs foci foes fogs fogy foil fold folk fond font fool fops ford fore
 form foul four fowl foxy frat fray free fret from fuel full fume fund funk furl furs fury fuse fuss
 fuzz gabs gaff gaga gags gain gait gala gale gall gals gamp gang gaol gape gaps garb gars gash gasp
-gave gawk gaze gear geek geez gels gems gene gent germ gets gibe gigs gild gill gilt gimp gins gird
+gave gawk gaze gear geek geez gels gems gene gent germ gets gibe gigs gild gill gilt gins gird
 girl gist give glad glee glen glib glob glum glut gnat gnaw gnus goad goal gobs gods goes golf gone
 gong good goof goon goop gore gory gosh goth gout gown grab grad gram gran gray grew grey grid grim
 grip grit grog grub gulf gull gulp gums gunk guns guru gush gust guts guys gyms gyro hack haft hags
 hake hale half hall halo halt hams hang hard hark harm hart hash hasp hate hath hats haul have hawk
-haws haze hazy head heal heap hear heck heed heel heft heir held hell helm help hemp hems hens herd
+haws haze hazy head heal heap hear heck heed heel heft heir held helm help hemp hems hens herd
 here hero hers hewn hews hick hide high hike hilt hind hint hips hire hiss hist hits hoar hoax hobo
 hobs hock hods hoed hoes hogs hold holt holy hone honk hood hoof hoop hoot hops host hour hove howl
 hows hubs hued hues huff huge hugs hula hulk hull hump hums hung hunk hunt hurl hurt hush husk huts
@@ -88,7 +88,7 @@ pack pact pads paid pain pair pale pall pals pane pang pans pant papa paps pard 
 past pate pats pave pawn paws pays peal pean peas peat peck pecs peed peek peep peer pees pegs pelt
 pens pent peon perk perm pert peso pest pets pews phew pick pics pied pier pies pigs pike pile pill
 ping pins pint pips pita pith pits pity play plea plod plop plot plow ploy plug plus pods poem poet
-poke poky pole poll polo pols pomp pone pong poof pooh poor pope pops pore pork port pose posh post
+poke poky pole poll polo pols pomp pone pong pooh poor pope pops pore pork port pose posh post
 posy pots pout pram pray prep prey prig prim prod prof prom prop pros prow pubs puce puck puff pugs
 puke pull pulp puma pump punk puns punt puny pupa pups pure purl purr push puss puts putt pyre quad
 quay quid quip quit quiz rack racy raft rage rags raid rail raja rale ramp rams rand rang rank rant
@@ -99,7 +99,7 @@ rood rook room rosy rota rote rots rout roux rove rows rubs ruby rude rued rues 
 rump rums rune rung runs runt ruse rush rusk rust ruts ryes sack sacs safe saga sago sags said sake
 sale same sane sang sank sans saps sard sari sash sass sate save sawn saws says scab scam scan scar
 scat scow scud scum seam sear seas sect seek seem seen seep seer sees self sell semi send sent sere
-serf seta sets sett sewn sews shad shag shah sham shed shew shim shin shiv shod shoo shot show shun
+serf seta sets sett sewn sews shad shah sham shed shew shim shin shiv shod shoo shot show shun
 shut sick side sift sigh sign sild silk sill silo silt sims sine sink sins sips sire sirs site sits
 size skew skid skim skin skip skis skit skua slab slam slap slat slaw slay sled slew slid slim slip
 slit slob sloe slog slop slot slum slur smog smug smut snag snap snip snit snob snot snub snug soak
@@ -134,7 +134,7 @@ alone along aloof aloud alpha altar alter altos alums amass amaze amber amble am
 amity among amped ample amply amuse angel anger angle angry angst anime anion anise ankle annex
 annoy annul anode antes antic antsy anvil aorta apace apart aphid aping apply apses aptly arbor
 arced ardor areas arena argue arias arise armed armor aroma arose array arrow arson ascot ashen
-ashes aside asked askew aspen assay asses asset aster atlas atoll atoms atone attic audio audit
+ashes aside asked askew aspen assay asset aster atlas atoll atoms atone attic audio audit
 auger aunts aural auras autos avail avast avert avian avoid avows await awake award aware awash
 awful awing awoke axial axing axiom axles azure baaed babes backs badge badly bagel baggy bails
 baits baize baked baker bakes baled baler bales balks balls balms balmy balsa banal bands banes
@@ -160,7 +160,7 @@ canny canoe canon cants caped caper capes carat carbs cards cared carer cares ca
 carry carts carve cased cases casks caste casts catch cater catty cause caved caver caves cawed
 cease cedar ceded cedes cello cells cents chafe chaff chain chalk champ chant chaos chaps chard
 chars chart chary chase chasm chats cheap cheat check cheek cheep cheer chefs chess chews chewy
-chick chide chief child chili chill chime chimp china chink chins chips chirp chits chive choir
+chick chide chief child chili chill chime chimp china chins chips chirp chits chive choir
 choke chomp chops chord chore chose chows chuck chugs chums chunk churn chute cigar cinch circa
 cited cites civet civic civil clack claim clamp clams clang clank clans claps clash clasp class
 claws clays clear cleat clefs cleft clerk click cliff climb clime cling clink clips cloak clods
@@ -174,7 +174,7 @@ creak credo creed creel creep crepe crept cress crest crews cribs crick cried cr
 crimp croak crock crocs crone crony crook croon crops cross croup crowd crows crude cruel cruet
 crush crypt cubed cubes cubic cubit cuffs cuing culls cults cumin curbs curds cured cures curio
 curls curly curry curse curve curvy cushy cusps cuter cycle cynic cysts czars daddy daily dairy
-dales dally dames damns damps dandy dared dares darns darts dated dater dates datum daubs daunt
+dales dally dames damps dandy dared dares darns darts dated dater dates datum daubs daunt
 dawns dazed dazes deals dealt deans dears death debit debts debug debut decal decay decks decor
 decoy decry deeds deems defer deice deign deity delay delis dells delta delve demon demos demur
 denim dense dents depot depth derby desks deter devil dials diary diced dices dicey didst diets
@@ -221,11 +221,11 @@ gulfs gulls gully gulps gumbo gummy guppy gurus gusto gusts gusty gutsy habit ha
 hails hairs hairy hakes halls halos halts halve hammy hands handy hangs haply happy hardy hared
 harem hares harks harms harps harpy harry harsh harts hasps haste hasty hatch hated hater hates
 hauls haunt haven havoc hawks hazed hazel hazes heads heady heals heaps heard hears heath heats
-heave heavy heeds heels hefts hefty heirs heist helix hello hells helms helps hemps hence henna
+heave heavy heeds heels hefts hefty heirs heist helix hello helms helps hemps hence henna
 herbs herds heron hertz hewed hexed hexes hicks hider hides highs hiked hiker hikes hills hilly
 hilts hinds hinge hints hippo hired hires hitch hives hoard hoary hobby hobos hocks hoist hokey
 holds holed holes holly homed homer homes homey honed hones honks honor hoods hoofs hooks hoops
-hoots hoped hoper hopes horde horns horny hosed hoses hosts hotel hound hours hovel hover howdy
+hoots hoped hoper hopes horde horns hosed hoses hosts hotel hound hours hovel hover howdy
 howls huffs huffy huger hulas hulks hulls human humid humor humph humps humus hunch hunks hunts
 hurls hurry hurts husks husky hutch hydra hyena hymns hyped hyper hypes icier icily icing icons
 ideal ideas idiom idiot idled idler idles idols idyll igloo ileum image imams imbue impel imply
@@ -282,12 +282,12 @@ pixie pizza place plaid plain plait plane plank plans plays plaza plead pleas pl
 plies plods plops plots plows ploys pluck plugs plumb plume plump plums plunk plush poach podia
 poems poets point poise poked poker pokes polar poled poles polio polka polls polos polyp ponds
 pooch pools popes poppy porch pored pores porks porky ports posed poser poses posse posts potty
-pouch pound pours pouts power prams prank prate prawn prays preen preps press preys price prick
+pouch pound pours pouts power prams prank prate prawn prays preen preps press preys price
 pride pried pries prigs prime primo primp print prior prise prism privy prize probe prods profs
 promo proms prone prong proof props prose prosy proud prove prowl prows proxy prude prune psalm
 pubic pucks pudgy puffs puffy puked pukes pulls pulps pulpy pulse pumas pumps punch punks punts
 pupae pupas pupil puppy puree purer purge purls purrs purse pushy putts putty pylon pyres quack
-quads quaff quail quake quark quart quash quasi quays queer quell query quest queue quick quiet
+quads quaff quail quake quark quart quash quasi quays quell query quest queue quick quiet
 quill quilt quips quirk quite quits quota quote quoth rabbi rabid raced racer races racks radar
 radii radio rafts raged rages raids rails rains rainy raise rajah rajas raked rakes rally ramps
 ranch range rangy ranks rants rapid rarer rasps raspy rated rater rates ratio ratty raved ravel
@@ -314,7 +314,7 @@ sheer sheet sheik shelf shied shier shies shift shill shims shins shiny ships sh
 shoal shock shoed shoes shone shook shoos shoot shops shorn short shots shout shove shown shows
 showy shred shrew shrub shrug shuck shuns shunt shush shuts shyly sided sides sidle siege sieve
 sifts sighs sight sigma signs silks silky sills silly silos silts silty since sines sinew singe
-sings sinks sinus sired siren sires sissy sitar sited sites sixth sixty sized sizes skate skein
+sings sinks sinus sired siren sires sitar sited sites sixth sixty sized sizes skate skein
 skews skids skied skier skies skiff skill skimp skims skins skips skirt skits skulk skull skunk
 slabs slack slain slake slams slang slant slaps slash slate slats slave slaws slays sleds sleek
 sleep sleet slept slick slide slier slily slime slims slimy sling slink slips slits slobs sloes
@@ -364,7 +364,7 @@ voted voter votes vouch vowed vowel vying wacky waded wader wades wafer wafts wa
 waifs wails waist waits waive waked waken wakes walks walls waltz wands waned wanes wanly wanna
 wants wards wares warms warns warps warts warty washy wasps waste watch watts waved waver waves
 waxed waxen waxes weals weans wears weary weave wedge weeds weedy weeks weeps weepy weigh weird
-weirs welds wells welsh welts wends whack wharf whelk where whets wheys which whiff while whims
+weirs welds wells welts wends whack wharf whelk where whets wheys which whiff while whims
 whine whiny whips whirl whirs whist white whits whole whoop whorl whose wicks widen wider widow
 width wield wight wiles wills wilts wimps wimpy wince winch winds windy wined wines wings winks
 wiped wiper wipes wired wires wiser wisps wispy witch witty wives woken wolfs woman women wonky
@@ -423,7 +423,7 @@ cradle crafts cramps craned cranes cranks crated crater crates craved craves cra
 creaks creams creamy create credit credos creeds creeks creels creeps crepes crests crimes crimps
 crisps crispy croaks crones crooks croons crowds crowed crowns cruder cruets crumbs crusts crusty
 crying crypts cubing cubits cuddle cuffed culled cupped curbed curing curios curled cursed curses
-curved curves cussed cusses custom cutest cycled cycles cynics dabbed dammed damned damped damper
+curved curves cussed cusses custom cutest cycled cycles cynics dabbed dammed damped damper
 danced dancer dances danger dangle daring darker darned darted dashed dashes dating daubed daunts
 dawned dazing deadly deafer dealer dearer deaths debate debits debugs debuts decals decays decide
 decked decode decors decoys deemed deeper defeat defers defied defies define defter degree deigns
@@ -531,7 +531,7 @@ please pleats pliers plowed plucks plumbs plumes plumps plunks plying pocket poi
 poison pokers poking policy poling polish polite polkas polled pollen polyps ponies pooled poorer
 popped poring ported posers posing posses posted poster potato potion potted pounce pounds poured
 pouted powder powers praise prance pranks prated prates prawns prayed preach preens prefix pretty
-preyed priced prices pricks prided prides priest primed primes primps prince prints priors prised
+preyed priced prices prided prides priest primed primes primps prince prints priors prised
 prises prisms prison prized prizes probed probes promos prompt prongs proofs proper proses proved
 proves prowls pruned prunes prying psalms public puddle puffed puking pulled pulped pulsed pulses
 pumped punted pupils pureed purees purest purged purges purled purple purred pursed purses pushed
@@ -661,7 +661,7 @@ cramped craning cranked crashed crashes craters crating craving crawled crayons 
 created creates credits cresses crested crimped crisper croaked cronies crooned cropped crossed
 crosses crowded crowing crowned crudest crushed crushes cuddled cuddles cuffing culling cupping
 curbing curling curries cursing curving cussing customs cutting cycling dabbing daddies dairies
-daisies dallied dallies damming damning dampest damping dancers dancing dandies dangers dangled
+daisies dallied dallies damming dampest damping dancers dancing dandies dangers dangled
 dangles darkest darning darting dashing daubing daunted dawning deafest dealers dealing dearest
 debates debited decayed decided decides decking decoded decodes decried decries deeming deepest
 defeats defined defines deftest defying degrees deigned deities delayed deleted deletes delving
