@@ -150,6 +150,30 @@ test "a word of two letters doesn't count" {
   expect shows_ring(screen, "docatg")
 }
 
+test "an everyday long word is fed, and undo brings it back" {
+  (letters, word, rest, score) = each(
+    ("torestchdores", "restore", "stchdo", "7 of 13 fed"),
+    ("onmelwhtdchinotableisk", "notable", "onmelwhtdchiisk", "7 of 22 fed"),
+  )
+  screen = built_in_screen_after(letters, "{word}\r")
+  expect screen.contains(score) and shows_ring(screen, rest)
+  expect shows_ring(built_in_screen_after(letters, "{word}\r{undo}"), letters)
+}
+
+test "an everyday long word is fed, even if it strands an ant" {
+  (letters, keys) = ("dbreawhisharekearth", "share\rhike\rwar\r")
+  expect shows_ring(built_in_screen_after(letters, keys), "thdbrea")
+
+  screen = built_in_screen_after(letters, "{keys}breath\r")
+  expect screen.contains("18 of 19 fed") and shows_ring(screen, "d")
+  expect screen.contains("No words are left for 1 hungry ant.")
+}
+
+test "a compound is fed whole, or a part at a time" {
+  screen = built_in_screen_after("bowrain", each("rainbow\r", "rain\rbow\r"))
+  expect screen.contains("Every ant is fed!")
+}
+
 test "a swear word is refused like any unknown word, and isn't a way out" {
   (letters, keys) = ("mlgpcralduneemonbicoastor", "dune\rstorm\rlemon\rcoal\rbig\r")
   expect shows_ring(built_in_screen_after(letters, keys), "crap")

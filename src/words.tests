@@ -7,6 +7,16 @@ test "familiar words, rarer ones and their endings are all accepted" {
   for word in ["", "at", "syrpu", "ANT"] { expect not lexicon.accepts(word) }
 }
 
+test "the words that a player found missing are accepted" {
+  reported = """
+    restore notable breath weather slight sprawl loosen threat stretch prefer because teacher
+    morning brother promise together rainbow pancake teacup oatmeal beehive oral
+    """
+
+  lexicon = built_in()
+  expect reported.words().filter(word => not lexicon.accepts(word)).join(" ") == ""
+}
+
 test "the lists are split at white space, and nothing else is accepted" {
   lexicon = Lexicon.new(" cat\ndog\n", "cats  stranded")
   expect lexicon.familiar.map(word => word.utf8_lossy()) == ["cat", "dog"]
