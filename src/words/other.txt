@@ -1,5 +1,5 @@
-abs ace act add ado ads aft age ago aha ahh aid ail aim air alb ale all alp alt amp and any app apt
-arc are ark ask asp ate auk awe awl awn axe aye ays
+aah abs ace act add ado ads aft age ago aha ahh aid ail aim air alb ale all alp alt amp and any app
+apt arc are ark ask asp ate auk awe awl awn axe aye ays
 baa bad bah bam ban bar bay beg bet bib bid big bit biz boa bob bod bog boo bop bot boy bra bro brr
 bum bur but buy bye
 cad cam caw cay cis cob cod cog col con coo cop cos cot cox coy coz cry cud cue cur cut
@@ -32,25 +32,25 @@ wad wag wan war was way wed wee who why wit woe wok won woo wow wry
 yak yap yas yay yea yen yep yer yes yet yew yin yip yon you yuk yum yup
 zap zed zen zip zit
 
-abed abet able ably abut aced aces ache achy acme acne acre acts adds aeon aero afar agar aged ages
-agog ague ahem ahoy aide aids ails aims airs airy ajar akin alas alee alef ales alga alit ally alms
-aloe alps also alto alum amen amid ammo amok amps anew anil anon ante anti ants aped apes apex apps
-apse arcs area aria arid arks arms army arts arty ashy asks asps atom atop auks aunt aura auto avid
-avow away awed awes awls awry axed axes axis axle axon ayes
-baas babe baby bade bags bail bait bald bale balk balm bane bang bans barb bard bare bark barm bars
-base bash bask bass bast bate bats bawd bawl bays beau beck beds been beep beer bees begs bene bent
-berg berm best beta bets bevy bias bibs bide bids bier bile bilk bill bind bins bits blab blah bled
-blew blip blob bloc blog blot blow blur boar boas bobs bode bods body bogs bold bole boll bolt bomb
-bond bong bony boom boon boor boos bops bore born bort boss both bots bout bows boxy boys bozo brad
-brae brag bran bras brat bray bred bree brew brie brig brim brio bros brow brut buck buds buff bugs
-bulb bulk bull bump bums bung bunk buns bunt buoy burg burl burn burp burr burs bury bush busk bust
-busy butt buys buzz byes byte
+abed abet able ably abut aced aces ache achy acme acne acre acts adds adze aeon aero afar agar aged
+ages agog ague ahem ahoy aide aids ails aims airs airy ajar akin alas alee alef ales alga alit ally
+alms aloe alps also alto alum amen amid ammo amok amps anew anil anon ante anti ants anus aped apes
+apex apps apse aqua arcs area aria arid arks arms army arts arty ashy asks asps atom atop auks aunt
+aura auto aver avid avow away awed awes awls awry axed axes axis axle axon ayes
+baas babe baby bade bags bail bait bald bale balk balm bane bang bans barb bard bare barf bark barm
+bars base bash bask bass bast bate bats bawd bawl bays beau beck beds been beep beer bees begs bene
+bent berg berm best beta bets bevy bias bibs bide bids bier bile bilk bill bind bins bits blab blah
+bled blew blip blob bloc blog blot blow blur boar boas bobs bode bods body bogs bold bole boll bolt
+bomb bond bong bonk bony boom boon boor boos bops bore born bort boss both bots bout bows boxy boys
+bozo brad brae brag bran bras brat bray bred bree brew brie brig brim brio bros brow brut buck buds
+buff bugs bulb bulk bull bump bums bung bunk buns bunt buoy burg burl burn burp burr burs bury bush
+busk bust busy butt buys buzz byes byte
 cabs cads cafe call calm came cams cans cant caps carb carp cars case cash cask cast cate cats caws
-cays cede cell cent cess chad chap char chef chic chit chow chug chum ciao cite clad clan clef clod
-clog clot cloy clue coax cobs coda code cods coed cogs coho coif coil coir coke cola cols colt coma
-come comp conk cons cony cool coop coos coot cope cops copy core cork corm cost cote cots coup cove
-cowl cows cozy crag cram craw cred crew crib croc crud crux cubs cuds cued cues cuff cull cult cups
-curb curd cure curl curs curt cusp cuss cute cuts cyan cyst czar
+cays cede cell cent cess chad chai chap char chef chez chia chic chit chow chug chum ciao cite clad
+clan clef clod clog clop clot cloy clue coax cobs coda code cods coed cogs coho coif coil coir coke
+cola cols colt coma come comp conk cons cony cool coop coos coot cope cops copy core cork corm cost
+cosy cote cots coup cove cowl cows cozy crag cram craw cred crew crib croc crud crux cubs cuds cued
+cues cuff cull cult cups curb curd cure curl curs curt cusp cuss cute cuts cyan cyst czar
 dabs dace dads daft dais dale dame damp dams dang dank dare dark darn dash data daub days daze dead
 deaf deal dean dear debt deck deed deem deep deft defy deli dell demo dens dent deny dews dewy dhow
 dial dibs dice dido died dies diet digs dike dill dims ding dink dins dint dips dire dirk disc disk
@@ -149,56 +149,62 @@ yaks yams yank yaps yare yawl yawn yeah yell yelp yens yeti yews yips yoga yogi 
 yuan yuck yule yurt
 zany zaps zeal zeds zero zest zeta zinc zine zing zips ziti zits zone zoom zoos
 
-abase abash abate abbey abbot abets abhor abide abler abode abort about above abuse abuts abyss
-ached aches acids acing acmes acres acrid acted actor acute adage adapt added adder adept adieu
-admit adobe adopt adore adorn adult aegis affix afire afoot afoul after again agape agate agave
-agent agile aging aglow agony agree ahead aided aides ailed aimed aired aisle alarm album alder
-alert algae alias alibi alien align alike alive allay alley allot allow alloy aloes aloft aloha
-alone along aloof aloud alpha altar alter altos alums amass amaze amber amble amend amino amiss
-amity among amped ample amply amuse angel anger angle angry angst anime anion anise ankle annex
-annoy annul anode antes antic antsy anvil aorta apace apart aphid aping apply apses aptly arbor
-arced ardor areas arena argue arias arise armed armor aroma arose array arrow arson ascot ashen
-ashes aside asked askew aspen assay asset aster atlas atoll atoms atone attic audio audit auger
-aunts aural auras autos avail avast avert avian avoid avows await awake award aware awash awful
-awing awoke axial axing axiom axles azure
+aback abase abash abate abbey abbot abeam abets abhor abide abler abode abort about above abuse
+abuts abuzz abyss ached aches achoo acids acing acmes acres acrid acted actor acute adage adapt
+added adder addle adept adieu admit adobe adopt adore adorn adult adzes aegis aeons aerie affix
+afire afoot afore afoul after again agape agate agave agent agile aging aglow agony agree ahead
+aided aides ailed aimed aired aisle alack alarm album alder alert algae algal alias alibi alien
+align alike alive allay alley allot allow alloy aloes aloft aloha alone along aloof aloud alpha
+altar alter altos alums amass amaze amber ambit amble amend amino amiss amity among amour amped
+ample amply amuse angel anger angle angry angst anime anion anise ankle annex annoy annul anode
+antes antic antsy anvil aorta apace apart aphid aping apish apply apses apter aptly arbor arced
+ardor areas arena argon argue arias arise armed armor aroma arose array arrow arson artsy ascot
+ashen ashes aside asked askew aspen aspic assay asset aster astir atlas atoll atoms atone atria
+attic audio audit auger aught augur aunts aunty aural auras autos avail avast avers avert avian
+avoid avows await awake award aware awash awful awing awoke axial axing axiom axles azure
 baaed babes backs badge badly bagel baggy bails baits baize baked baker bakes baled baler bales
-balks balls balms balmy balsa banal bands banes bangs banjo banks barbs bards bared barer bares
-barge barks barns baron basal based baser bases basic basin basis basks baste batch bated bathe
-baths baton batty bawdy bawls bayed bayou beads beady beaks beams beans bears beast beats beaus
-beaut becks beefs beefy beeps beers beets befit began begat beget begin begot begun being belch
-belie belle bells belly below belts bench bends beret bergs berms berth beryl beset betas bevel
-bezel bible bided bides biers bigot biked biker bikes bilge bilks bills binds binge bingo biome
-biota birds birth bison biter bites bitty blabs black blade blame bland blank blare blase blast
-blaze bleak bleat bleed bleep blend bless blest blimp blind blink blips bliss blitz bloat blobs
-block blocs blogs bloke blond blood blots blown blows blued bluer blues bluff blunt blurb blurs
-blurt blush boars boast boats boded bodes boggy bogus boils boles bolls bolts bombs bonds boned
-bones bongo bongs bonus booed books booms boons boors boost booth boots booze borax bored borer
-bores borne bosom bossy botch bough bound bouts bowed bowel bower bowls boxed boxer boxes brace
-brads brags braid brain brake brand brans brash brass brats brave bravo brawl brawn brays break
-bream breed brews briar bribe bride brief bries brigs brims brine bring brink briny brisk broad
-broil broke brood broth brown brows brunt brute bucks buddy budge buffs buggy bugle build built
-bulbs bulge bulks bulky bulls bully bumps bumpy bunch bungs bunks bunny bunts buoys burgs burly
-burns burnt burps burro burrs burst buses bushy busks busts butch butte butts buyer bytes
-cabal cable cacao cache cacti caddy cadet cadre cafes caged cages cagey cairn caked cakes calls
-calms calve cameo camps campy canal caned caner canes canny canoe canon cants caped caper capes
-carat carbs cards cared carer cares cargo carol carps carry carts carve cased cases casks caste
-casts catch cater catty cause caved caver caves cawed cease cedar ceded cedes cello cells cents
-chafe chaff chain chalk champ chant chaos chaps chard chars chart chary chase chasm chats cheap
-cheat check cheek cheep cheer chefs chess chews chewy chick chide chief child chili chill chime
-chimp china chins chips chirp chits chive choir choke chomp chops chord chore chose chows chuck
-chugs chums chunk churn chute cigar cinch circa cited cites civet civic civil clack claim clamp
-clams clang clank clans claps clash clasp class claws clays clear cleat clefs cleft clerk click
-cliff climb clime cling clink clips cloak clods clogs clone close cloth clots clout clove clown
-cloys clubs cluck clued clues clump clung clunk coach coals coats cobra codas coded coder codes
-coeds coils coins cokes colas colds colon color colts comas combo combs comes comet comfy comic
-comma conch condo coned cones conga conic cooed cooks cools coops coots coped copes cords cored
-cores corgi corks corms corns corny corps costs cotes couch cough could count coupe coups court
-coven cover coves covet cowed cower cowls coxes coyer coyly crabs crack craft crags cramp crams
-crank crash crass crate crave craws craze crazy creak credo creed creel creep crepe crept cress
-crest crews cribs crick cried crier cries crime crimp croak crock crocs crone crony crook croon
-crops cross croup crowd crows crude cruel cruet crush crypt cubed cubes cubic cubit cuffs cuing
-culls cults cumin curbs curds cured cures curio curls curly curry curse curve curvy cushy cusps
-cuter cycle cynic cysts czars
+balks balls balms balmy balsa banal bands bandy banes bangs banjo banks barbs bards bared barer
+bares barfs barge barks barmy barns baron basal based baser bases basic basin basis basks baste
+batch bated bathe baths batik baton batty bawdy bawls bayed bayou beads beady beaks beams beans
+bears beast beats beaus beaut beaux becks beech beefs beefy beeps beers beets befit began begat
+beget begin begot begun beige being belay belch belie belle bells belly below belts bench bends
+bendy beret bergs berms berth beryl beset bests betas bevel bezel bible bicep biddy bided bides
+bidet biers bight bigot biked biker bikes bilge bilks bills billy binds binge bingo biome biota
+biped birds birth bison biter bites bitty blabs black blade blame bland blank blare blase blast
+blaze bleak bleat bleed bleep blend bless blest blimp blind bling blink blips bliss blitz bloat
+blobs block blocs blogs bloke blond blood blots blown blows blowy blued bluer blues bluff blunt
+blurb blurs blurt blush boars boast boats bobby boded bodes bogey boggy bogie bogus boils boing
+boles bolls bolts bombs bonds boned bones bongo bongs bonks bonny bonus booed books booms boons
+boors boost booth boots booty booze boozy borax bored borer bores borne boron bosom bossy bosun
+botch bough bound bouts bowed bowel bower bowls boxed boxer boxes brace brads braes brags braid
+brain brake brand brans brash brass brats brave bravo brawl brawn brays break bream breed brews
+briar bribe bride brief brier bries brigs brims brine bring brink briny brisk broad broil broke
+brood broth brown brows bruin brunt brute bucks buddy budge buffs buggy bugle build built bulbs
+bulge bulks bulky bulls bully bumps bumpy bunch bungs bunks bunny bunts buoys burgs burka burly
+burns burnt burps burqa burro burrs burst bused buses bushy busks busts butch butte butts buxom
+buyer bylaw bytes byway
+cabal cabby cable cacao cache cacti caddy cadet cadge cadre cafes caged cages cagey cairn caked
+cakes calls calms calve calyx cameo camps campy canal caned caner canes canny canoe canon canto
+cants caped caper capes carat carbs cards cared carer cares cargo carob carol carps carry carts
+carve cased cases casks caste casts catch cater catty caulk cause caved caver caves cavil cawed
+cease cedar ceded cedes celeb cello cells cents chafe chaff chain chalk champ chant chaos chaps
+chard chars chart chary chase chasm chats cheap cheat check cheek cheep cheer chefs chemo chess
+chews chewy chick chide chief child chili chill chime chimp china chino chins chips chirp chits
+chive chock choir choke chomp chops chord chore chose chows chuck chuff chugs chump chums chunk
+churl churn chute cigar cilia cinch circa cited cites civet civic civil clack claim clamp clams
+clang clank clans claps clash clasp class claws clays clear cleat clefs cleft clerk click cliff
+climb clime cling clink clips cloak clods clogs clomp clone clops close cloth clots clout clove
+clown cloys clubs cluck clued clues clump clung clunk coach coals coats cobra cocky codas coded
+coder codes codex coeds coifs coils coins cokes colas colds colic colon color colts comas combo
+combs comer comes comet comfy comic comma conch condo coned cones conga conic conks cooed cooks
+cools coops coots coped copes copse cords cored cores corgi corks corms corns corny corps costs
+cotes couch cough could count coupe coups court coven cover coves covet covey cowed cower cowls
+coxed coxes coyer coyly crabs crack craft crags cramp crams crank crash crass crate crave craws
+craze crazy creak credo creed creel creep creme crepe crept cress crest crews cribs crick cried
+crier cries crime crimp croak crock crocs croft crone crony crook croon crops cross croup crowd
+crows crude cruel cruet crush crypt cubby cubed cubes cubic cubit cuffs cuing culls cults cumin
+cupid cuppa curbs curds cured cures curio curls curly curry curse curve curvy cushy cusps cuter
+cutie cutup cycle cynic cysts czars
 daddy daily dairy dales dally dames damps dandy dared dares darns darts dated dater dates datum
 daubs daunt dawns dazed dazes deals dealt deans dears death debit debts debug debut decal decay
 decks decor decoy decry deeds deems defer deice deign deity delay delis dells delta delve demon
@@ -407,57 +413,110 @@ yacht yanks yards yarns yawls yawns yearn years yeast yells yelps yeses yetis yi
 yogis yoked yokes yolks young yours youth yowls yucca yucky yummy yurts
 zeals zebra zeros zests zesty zetas zilch zincs zings zippy zonal zoned zones zooms
 
-abased abases abated abates abbeys abbots abhors abided abides ablest abodes aborts absent abused
-abuses accept access aching acorns across acting action active actors actual adages adapts adders
-adding admire admits adopts adored adores adorns adults advise affect afraid agates agaves agents
-agreed agrees aiding ailing aiming airier airing aisles alarms albums alders alerts alibis aliens
-aligns allays alleys allied allies allots allows alloys almond almost altars alters always amazed
-amazes ambers ambled ambles amends aminos amount amping amused amuses anchor angels angers angled
-angles animal animes anions anises ankles annoys annual annuls anodes answer antics anvils anyway
-aortas aphids appear apples aprons arbors arched arches arcing ardors arenas argued argues arises
-arming armors aromas around arrays arrest arrive arrows arsons artist ascots ashore asking asleep
-aspect aspens assays assert assets assist assume assure asters atolls atoned atones attach attack
-attend attics audios audits augers author autumn avails avenue averts avoids avowed awaits awaked
-awakes awards axioms
-baaing babies backed bacons badger badges bagels bagged bailed baited bakers baking balder baling
-balked balled balsas banana banded banged banjos banked banker banned banner barest barged barges
-baring barked barley barons barred barrel basest bashed bashes basils basing basins basked basket
-basted bastes bathed bathes batons batted batter battle bawled baying bayous beacon beaded beamed
-beards beasts beaver became become bedded beeped beetle befits before begets begged begins behave
-behind belied belies belles belong belted berets berths beryls besets beside better bevels beyond
-bezels biased biases bibles biding bigger bikers biking bilked billed binary binged binges bingos
-biomes births biting bitter blades blamed blames blanks blared blares blasts blazed blazes bleats
-bleeds bleeps blends blimps blinds blinks bloats blocks blokes blonds bloods blooms bluest bluffs
-blunts blurbs blurts boards boasts boated bobbed bodies boding boiled bolder bolted bombed bonded
-bongos boning bonnet booing booked boomed boosts booted booths bopped border borers boring borrow
-bossed bosses bother bottle bottom boughs bounce bounds bowels bowers bowing bowled boxers boxing
-braced braces braids brains braked brakes branch brands braved braver braves brawls brayed breads
-breaks breams breeds breeze brewed briars bribed bribes bricks brides bridge briefs bright brines
-brings brinks broils broken broods brooks brooms broths browns browse brutes bubble bucked bucket
-budded budged budges buffed buffer bugged bugles builds bulged bulges bulked bummed bumped bundle
-bunked bunted buoyed buried buries burned burped burros bursts bushes busied busier busies busked
-busted butted butter buttes button buyers buying buzzed buzzes
-cabals cabins cabled cables cacaos cached caches cadets cadres caging cairns caking called caller
-calmed calmer calves camels cameos camera camped canals cancer candid candle caning canned cannot
-canoes canons canopy canvas capers capped carats carded career carers caress cargos caring carols
-carped carpet carrot carted carton carved carves cashed cashes casing castes castle casual caters
-cattle caught caused causes caving cawing ceased ceases cedars ceding cellar cellos center cereal
-chafed chafes chains chairs chalks champs chance change chants charge charms charts chased chases
-chasms cheats checks cheeks cheeps cheers cheese cherry chests chewed chicks chided chides chiefs
-chilis chills chimed chimes chimps chinas chirps chives choice choirs choked chokes chomps choose
-chords chores chorus chosen chucks chunks church churns chutes ciders cigars cinema circle circus
-cities citing civets claims clamps clangs clanks clasps clause clawed cleans clears cleats clefts
-clerks clever clicks client cliffs climbs climes clings clinks cloaks clocks cloned clones closed
-closer closes closet cloths clouds clouts clover cloves clowns cloyed clucks cluing clumps coasts
-coated coaxed coaxes cobras cocoas coders coding coffee coiled coined colder collar colons colony
-colors column combed combos comets comics coming commas common comply condos congas conned convey
-cooing cooked cookie cooled cooler copied copies coping copped corals corgis coring corked corner
-costly cotton coughs counts coupes course courts cousin covens covers covets cowers cowing coyest
-cozier cracks cradle crafts cramps craned cranes cranks crated crater crates craved craves crawls
-crayon crazes creaks creams creamy create credit credos creeds creeks creels creeps crepes crests
-crimes crimps crisps crispy croaks crones crooks croons crowds crowed crowns cruder cruets crumbs
-crusts crusty crying crypts cubing cubits cuddle cuffed culled cupped curbed curing curios curled
-cursed curses curved curves cussed cusses custom cutest cycled cycles cynics
+abacus abased abases abated abates abbess abbeys abbots abduct abhors abided abides abject abjure
+ablaze ablest abloom aboard abodes aborts abound abrade abroad abrupt abseil absent absorb absurd
+abused abuser abuses acacia accede accent accept access accord accost accrue accuse acetic achier
+aching acidic acidly acorns acquit across acting action active actors actual acuity acumen acuter
+adages adagio adapts adders addict adding addled addles adhere adjoin adjust admire admits adopts
+adored adores adorns adrift adroit adults advent adverb advert advice advise aerate aerial aeries
+affair affect affirm afford afghan afield aflame afloat afraid agates agaves ageing ageism agency
+agenda agents aghast agleam agreed agrees aiding ailing aiming airbag airbed airier airily airing
+airman airmen airway aisles akimbo alarms albeit albino albums alcove alders alerts alibis aliens
+alight aligns alkali allays allege alleys allied allies allots allows alloys allude allure almond
+almost alpaca alpine altars alters alumna alumni always amazed amazes ambers ambled ambles ambush
+amends amidst aminos amoeba amoral amount amours ampere amping ampler amulet amused amuses analog
+anchor anemia anemic angels angers angina angled angler angles angora animal animes anions anises
+ankles anklet annals anneal annoys annual annuls anodes anoint anorak answer anthem antics antler
+anuses anvils anyhow anyone anyway aortas aortic apathy aphids apiary apiece aplomb apogee appall
+appeal appear append apples applet aprons aptest arable arbors arbour arcade arcana arcane arched
+archer arches archly arcing arctic ardent ardors ardour arenas argued argues argyle aright arisen
+arises armada armful arming armlet armors armory armour armpit aromas around arouse arrant arrays
+arrest arrive arrows arroyo arsons artery artful artier artist ascend ascent ascots ashier ashore
+ashram asking aslant asleep aspect aspens aspire assail assays assent assert assess assets assign
+assist assort assume assure astern asters asthma astral astray astute asylum atolls atomic atonal
+atoned atones atrium attach attack attain attend attest attics attire attune auburn audios audits
+augers augurs augury august auntie aurora author autism autumn avails avatar avenge avenue averse
+averts aviary avidly avoids avowal avowed awaits awaked awaken awakes awards awhile awning awoken
+axioms azalea
+baaing babble babied babies baboon backed backer backup bacons baddie badger badges baffle bagels
+bagful bagged bailed bailey baited bakers bakery baking balder baling balked ballad balled ballet
+ballot balsam balsas bamboo banana banded bandit banged banger bangle banish banjos banked banker
+banned banner bantam banter banyan baobab barbed barber barely barest barfed barged bargee barges
+baring barium barked barker barley barman barmen barons barony barred barrel barren barrow barter
+basalt basest bashed bashes basics basils basing basins basked basket basset basted bastes bathed
+bather bathes bathos batiks batman batons batted batten batter battle bauble bawled baying bayous
+bazaar beacon beaded beagle beaked beaker beamed beanie beards bearer beasts beaten beater beauty
+beaver becalm became beckon become bedbug bedded bedeck bedlam bedpan beefed beeped beeper beetle
+befall befell befits before befoul begets beggar begged begins begone behalf behave behead beheld
+behest behind behold beings belays belfry belied belief belies belles bellow belong belted beluga
+bemoan bemuse bender benign berate bereft berets berths beryls besets beside bested bestir bestow
+betcha betide betray better bevels bewail beware beyond bezels biased biases bibbed bibles bicarb
+biceps bicker bidden bidder bidets biding bigamy bigger biggie bights bigwig bikers biking bikini
+bilked billed billet billow binary binder binged binges bingos binned biomes bionic biopic biopsy
+biotic bipeds birder birdie births bisect bishop bisque bistro biting bitmap bitten bitter blabed
+blacks blades blamed blames blanch blanks blared blares blasts blazed blazer blazes blazon bleach
+bleary bleats bleeds bleeps blends blight blimey blimps blinds blinks blithe bloats blobby blocks
+blocky blokes blonde blonds bloods bloody blooms blotch blotto blouse blower blowup blowzy bluest
+bluesy bluffs bluing bluish blunts blurbs blurry blurts boards boasts boated boater bobbed bobbin
+bobble bobcat bodega bodice bodied bodies bodily boding bodkin boffin bogeys bogged boggle bogies
+boiled boiler bolder boldly bolero bolted bombed bomber bonbon bonded bonged bongos bonier boning
+bonked bonnet bonsai boogie booing booked bookie boomed boomer boosts booted bootee booths bootie
+boozed boozer boozes bopped border borers boring borrow bossed bosses bosuns botany bother bottle
+bottom boughs bought bounce bouncy bounds bounty bovine bowels bowers bowing bowled bowler bowman
+bowmen bowtie boxcar boxers boxful boxier boxing boyish braced bracer braces braids brains brainy
+braise braked brakes branch brands brandy brassy bratty braved braver braves bravos brawls brawny
+brayed brazen breach breads breaks breams breast breath breech breeds breeze breezy brewed brewer
+briars bribed bribes bricks bridal brides bridge bridle briefs briers bright brined brines brings
+brinks broach brogue broils broken broker bronco bronze brooch broods broody brooks brooms broths
+browns browse bruins bruise brunch brutal brutes bubble bubbly bucked bucket buckle budded budged
+budges budget budgie buffed buffer buffet bugged bugled bugler bugles builds bulged bulges bulgur
+bulked bullet bumble bummed bummer bumped bumper bundle bunged bungee bungle bunion bunked bunker
+bunkum bunted buoyed burble burden bureau burger burgle burial buried buries burkas burlap burned
+burner burped burqas burros burrow bursar bursts busboy bushel bushes busied busier busies busily
+busing busked busker bussed busses busted buster bustle butane butler butted butter buttes button
+buyers buying buyout buzzed buzzer buzzes bygone bylaws byline bypass byways byword
+cabals cabana cabbed cabbie cabins cabled cables cacaos cached caches cackle cactus caddie cadets
+cadged cadger cadges cadres caftan cagier cagily caging caiman cairns cajole caking calico caliph
+called caller callow callus calmed calmer calmly calved calves camber camels cameos camera camped
+camper campus canals canape canard canary cancel cancer candid candle candor canine caning canned
+cannon cannot canoed canoes canola canons canopy canter cantor cantos canvas canyon capers caplet
+capped captor carafe carats carbon carded cardio careen career carers caress cargos caring carnal
+carols carpal carped carpet carrot carted cartel carter carton carved carver carves cashed cashes
+cashew casing casino casket caster castes castle castor casual catchy caters catgut catkin catnap
+catnip catsup cattle caucus caudal caught caulks causal caused causes caveat cavern caviar cavils
+caving cavity cavort cawing ceased ceases cedars ceding celebs celery cellar cellos cement censer
+censor census center centre cereal cerise cervix chafed chafes chains chairs chaise chalet chalks
+chalky champs chance chancy change chants chapel charge charms charts chased chaser chases chasms
+chaste chatty cheats checks cheeks cheeky cheeps cheers cheery cheese cheesy cheque cherry cherub
+chests chewed chicks chided chides chiefs chilis chilli chills chilly chimed chimes chimps chinas
+chinos chintz chirps chirpy chisel chives chocks choice choirs choked choker chokes chomps choose
+choosy choppy choral chords chores chorus chosen chrome chubby chucks chuffs chummy chumps chunks
+chunky church churls churns churro chutes cicada ciders cigars cinder cinema cipher circle circus
+cirrus cities citing citron citrus civets civics clacks claims clammy clamor clamps clangs clanks
+claret clasps classy clause clawed cleans clears cleats cleave clefts clench clergy cleric clerks
+clever cliche clicks client cliffs climax climbs climes clinch clings clingy clinic clinks clique
+cloaks cloche clocks clomps cloned clones closed closer closes closet clothe cloths clouds cloudy
+clouts cloven clover cloves clowns cloyed clucks cluing clumps clumpy clumsy clunks clunky clutch
+coarse coasts coated coaxed coaxes cobalt cobble cobras cobweb coccyx cocked cockle cocoas cocoon
+coddle coders codger codify coding coerce coffee coffer coffin cogent cognac cohere cohort cohost
+coiled coined colder coldly collar collie colons colony colors colour column combat combed combos
+comedy comely comers comets comics coming commas commit common compel comply concur condom condor
+condos confer congas conked conker conman conmen conned consul convex convey convoy cooing cooked
+cooker cookie cooled cooler coolly cooper cootie copied copier copies coping copped copper copses
+copter corals cordon corgis coring corked corker cornea corner cornet corona corpse corpus corral
+corset cortex cosier cosign cosily cosine cosmic cosmos cosset costar costly cotton cougar coughs
+counts county coupes couple coupon course courts cousin covens covers covert covets coveys coward
+cowboy cowers cowing cowpat cowpox cowrie coxing coyest coyote cozied cozier cozies cozily crabby
+cracks cradle crafts crafty craggy cramps craned cranes cranks cranky cranny crated crater crates
+cravat craved craven craves crawls crawly crayon crazed crazes creaks creaky creams creamy crease
+create creche credit credos creeds creeks creels creeps creepy cremes creole crepes crests crewed
+cricks crimes crimps cringe crises crisis crisps crispy critic croaks croaky crocks crocus crofts
+crones crooks croons crotch crouch crowds crowed crowns cruddy cruder cruets cruise crumbs crummy
+crunch crusts crusty crutch crying crypto crypts cubing cubism cubist cubits cuboid cuckoo cuddle
+cuddly cudgel cueing cuffed culled cupful cupids cupola cupped curate curbed curdle curfew curing
+curios curled curler curlew cursed curses cursor curter curtly curtsy curved curves cuspid cussed
+cusses custom cutely cutest cutesy cuties cutlet cutoff cutout cutter cutups cyborg cycled cycles
+cyclic cygnet cymbal cynics cypher cystic
 dabbed dammed damped damper danced dancer dances danger dangle daring darker darned darted dashed
 dashes dating daubed daunts dawned dazing deadly deafer dealer dearer deaths debate debits debugs
 debuts decals decays decide decked decode decors decoys deemed deeper defeat defers defied defies
@@ -667,44 +726,172 @@ yachts yanked yapped yawned yearns yeasts yelled yellow yelped yields yipped yod
 yowled yuccas
 zapped zebras zinged zipped zoning zoomed
 
-abashed abashes abasing abating abetted abiding aborted abusing abutted abysses accepts actions
-adapted admired admires adopted adoring adorned advised advises affects affixed affixes agonies
-airiest alarmed alerted aliases aligned allayed allowed allying almonds altered amassed amasses
-amazing ambling amended amounts amusing anchors angered angling animals annexed annexes annoyed
-answers anthill appears applied applies arching arguing arising arrayed arrests arrived arrives
-artists aspects assayed asserts assists assumed assumes assured assures atlases atoning attacks
-attends audited authors autumns availed avenues averted avoided avowing awaited awaking awarded
-backing badgers bagging bailing baiting baldest balking balling bananas banding banging bankers
-banking banners banning barging barking barleys barrels barring bashing baskets basking basting
-batches bathing batters batting battled battles bawling beached beaches beacons beading beaming
-bearing beating beavers bedding beeping beetles begging behaved behaves belched belches bellies
-belongs belting belying benches bending berries berthed betting biasing bidding biggest bilking
-billing binding binging birches blabbed blacker blaming blaring blasted blazing bleated bleeped
-blended blessed blesses blinded blinked bloated blocked blogged bloomed blotted blowing bluffed
-blunted blurred blurted blushed blushes boarded boasted boating bobbing boiling boldest bolting
-bombing bonding bonnets bonuses booking booming boosted booting bopping borders borrows bossing
-botched botches bothers bottles bottoms bounced bounces bounded bowling bracing bragged braided
-braking branded brasses bravest braving brawled braying breathe breezes brewing bribing bridges
-briefed briefer brimmed broader broiled brooded browned browsed browses brushed brushes bubbles
-buckets bucking buddies budding budging buffers buffing buggies bugging bulging bulking bullied
-bullies bumming bumping bunched bunches bundles bunking bunnies bunting buoying burning burping
-burying busiest busking busting busying butters butting buttons buzzing
-cabling caching caddies callers calling calmest calming cameras camping cancers candies candles
-canning capered capping carding careers carpets carping carried carries carrots carting cartons
-carving cashing casting castles catches catered causing ceasing cellars centers cereals chafing
-chained chaired chalked chances changed changes chanted charged charges charmed charred charted
-chasing chatted cheaper cheated checked cheeped cheered cheeses chewing chiding chilled chiming
-chipped chirped choices choking chomped chopped chucked chugged churned cinches cinemas circles
-claimed clamped clanged clanked clapped clashed clashes clasped classes clauses clawing cleaned
-cleaner cleared clearer clicked clients climbed clinked clipped cloaked clocked clogged cloning
-closest closets closing clotted clouded clovers clowned cloying clubbed clucked clumped coached
-coaches coasted coating coaxing coffees coiling coining coldest collars colored columns combing
-conches conning conveys cookies cooking coolest cooling copping copying corking corners costing
-cottons couches coughed counted courses courted cousins covered coveted cowered coziest cracked
-cradles crafted crammed cramped craning cranked crashed crashes craters crating craving crawled
-crayons creaked creamed created creates credits cresses crested crimped crisper croaked cronies
-crooned cropped crossed crosses crowded crowing crowned crudest crushed crushes cuddled cuddles
-cuffing culling cupping curbing curling curries cursing curving cussing customs cutting cycling
+abalone abandon abashed abashes abasing abating abdomen abducts abetted abiding ability abjured
+abjures abolish aborted abounds abraded abrades abreast abridge abscess abscond abseils absence
+absents absolve absorbs abstain abusers abusing abusive abutted abysmal abysses acacias academy
+acceded accedes accents accepts acclaim accords accosts account accrual accrued accrues accused
+accuser accuses acerbic acetate acetone achiest achieve acidity acolyte acquire acquits acreage
+acrobat acronym acrylic actions actress actuary actuate acutely acutest adamant adapted adapter
+adaptor addenda addicts addling address adeptly adhered adheres adjoins adjourn adjudge adjunct
+adjusts admiral admired admirer admires adopted adoring adorned adrenal adulate advance advents
+adverbs adverse adverts advised adviser advises advisor aerated aerates aerials aerobic aerosol
+affable affably affairs affects affirms affixed affixes afflict affords affront afghans ageless
+agendas agility agitate agonies agonise agonize aground aileron ailment aimless airbags airbase
+airbeds aircrew airdrop airfare airflow airhead airiest airings airless airlift airline airlock
+airmail airplay airport airship airsick airtime airwave airways alarmed albinos albumen alchemy
+alcohol alcoves alerted alertly alfalfa algebra aliases alights aligned alimony alkalis allayed
+alleged alleges allegro allergy allowed alluded alludes allured allures allying almanac almonds
+aloofly alpacas already alright altered alumnae alumnus amalgam amassed amasses amateur amazing
+ambient ambling amended amenity amiable amiably ammonia amnesia amnesty amoebae amoebas amoebic
+amongst amorous amounts amperes amphora amplest amplify amputee amulets amusing anaemia anaemic
+anagram analogs analogy analyse analyst analyze anarchy anatomy anchors anchovy ancient anemone
+angelic angered anglers angling angrier angrily anguish angular animals animate aniseed anklets
+anneals annexed annexes annoyed annuity anodyne anoints anomaly anoraks another answers antacid
+antenna anthems anthill anthrax antigen antique antiwar antlers antonym antsier anxiety anxious
+anybody anymore anytime aphasia aplenty apogees apology apostle appalls apparel appeals appears
+appease appends applaud applets applied applies appoint apprise approve apricot apropos aptness
+aquaria aquatic aquifer arbiter arbours arcades archaic archers archery arching archive archway
+arduous arguing aridity arising armadas armband armfuls armhole armlets armload armored armorer
+armoury armpits armrest arousal aroused arouses arraign arrange arrayed arrears arrests arrival
+arrived arrives arsenal arsenic article artiest artisan artiste artists artless artwork arugula
+ascends ascents ascetic ascribe aseptic asexual ashamed ashiest ashrams ashtray asinine askance
+asocial aspects asphalt aspired aspires aspirin assails assault assayed assents asserts assigns
+assists assorts assuage assumed assumes assured assures astound astride asunder asylums atheism
+atheist athlete athwart atlases atomize atoning atriums atrophy attache attacks attains attempt
+attends attests attired attires attract attuned attunes auction audible audibly audited auditor
+augment augured aunties auroras austere authors autopsy autumns availed avarice avatars avenged
+avenger avenges avenues average averred averted aviator avocado avoided avowals avowing awaited
+awakens awaking awarded awesome awfully awkward awnings axolotl azaleas azimuth
+babbled babbler babbles baboons babying babyish babysat babysit bacilli backers backhoe backing
+backlit backlog backpay backups baddies badgers badness baffled baffles bagfuls baggage baggier
+bagging bagpipe baileys bailiff bailing bailout baiting baklava balance balcony baldest baleful
+balking ballads ballast ballets balling balloon ballots balmier baloney balsams bamboos bananas
+bandage bandana bandied bandies banding bandits bangers banging bangles bankers banking banners
+banning banquet banshee bantams banters banyans baobabs baptise baptism baptize barbell barbers
+barbing barcode barfing bargain bargees barging barista barkeep barkers barking barleys barmaid
+barmier baronet baroque barrack barrage barrels barrier barring barroom barrows barters bashful
+bashing baskets basking basmati bassets bassist bassoon basting bastion batched batches bathers
+bathing bathmat bathtub batsman batsmen battens batters battery battier batting battled battles
+baubles bauxite bawdier bawdily bawling bayonet bazaars bazooka beached beaches beacons beadier
+beading beagles beakers beaming beanbag beanies bearded bearers bearing bearish beastly beaters
+beatify beating beatnik beavers becalms because beckons becomes bedbugs bedding bedecks bedevil
+bedpans bedpost bedrock bedroll bedroom bedside bedsore bedtime beeches beefier beefing beehive
+beeline beepers beeping beeswax beetles befalls befouls beggars begging begonia beguile behaved
+behaves beheads behinds beholds behoove belabor belated belayed belched belches beliefs believe
+bellboy bellhop bellied bellies bellows belongs beloved belting beltway belugas belying bemoans
+bemused bemuses benched benches benders bendier bending beneath benefit benzene bequest berated
+berates bereave berried berries berserk berthed beseech besides besiege bespeak bespoke bestial
+besting bestirs bestows betoken betrays betroth betters betting between betwixt beveled bewails
+bewared bewares bewitch biasing bibbing bickers bicycle bidders biddies bidding biggest biggies
+biggish bighorn bigness bigoted bigotry bigwigs bikinis bilious bilking billets billies billing
+billion billows binders binding binging binning biofuel biology biomass bionics biopics biotech
+bipedal biplane bipolar birches birders birdies birding birthed biscuit bisects bishops bismuth
+bisques bistros bitmaps bittern bitters bittier bitumen bivalve bivouac bizarre blabbed blabber
+blabing blacked blacken blacker blackly bladder blaming blander blandly blanked blanker blanket
+blankly blaring blarney blasted blaster blatant blather blazers blazing blazons bleaker bleakly
+bleated bleeder bleeped blemish blended blender blessed blesses blights blinded blinder blindly
+blinked blinker blipped blister blither blitzed blitzes bloated blobbed blocked blocker blogged
+blogger blonder blondes bloomed bloomer blooper blossom blotchy blotted blotter blouses blowers
+blowfly blowgun blowing blowout blowups blueish bluejay bluffed bluffer blunder blunted blunter
+bluntly blurred blurted blushed blusher blushes bluster boarded boarder boasted boaster boaters
+boating boatman boatmen bobbies bobbing bobbins bobbled bobbles bobcats bobsled bobtail bodegas
+bodices bodkins boffins boggier bogging boggled boggles boilers boiling boldest boleros bollard
+bologna bolster bolting bombard bombast bombers bombing bonanza bonbons bondage bonding bonfire
+bonging boniest bonkers bonking bonnets bonnier bonsais bonuses boogied boogies bookend bookies
+booking bookish booklet boombox boomers booming boorish boosted booster bootees booties booting
+bootleg boozers boozier boozing bopping borders boredom borough borrows borscht bossier bossily
+bossing botanic botched botches bothers bottled bottler bottles bottoms boudoir boulder bounced
+bouncer bounces bounded bounder bouquet bourbon bovines bowlegs bowlers bowlful bowline bowling
+bowties boxcars boxfuls boxiest boxwood boycott boyhood bracers bracing bracken bracket bragged
+braided braille braised braises braking bramble branded brasher brashly brasses bravado bravely
+bravery bravest braving bravura brawled brawler braying brazier breaded breadth breaker breakup
+breasts breathe breaths breathy breeder breezes brevity brewers brewery brewing bribery bribing
+bricked bridged bridges bridled bridles briefed briefer briefly brigade brigand brimful brimmed
+brindle brinier brining brioche brisker brisket briskly bristle bristly brittle broaden broader
+broadly brocade brogues broiled broiler brokers bromide bromine bronchi broncos bronzed bronzes
+brooded brooked brothel brother brought browned browner brownie browsed browser browses bruised
+bruiser bruises brushed brushes brusque brutish bubbled bubbles bubonic buckets buckeye bucking
+buckled buckler buckles bucolic buddies budding budgets budgies budging buffalo buffers buffets
+buffing buffoon bugbear buggier buggies bugging buglers bugling builder buildup bulbous bulging
+bulimia bulimic bulkier bulking bulldog bullets bullied bullies bullion bullish bullock bullpen
+bulrush bulwark bumbled bumbles bummers bumming bumpers bumpier bumping bumpkin bunched bunches
+bundled bundles bungees bunging bungled bungler bungles bunions bunkbed bunkers bunking bunnies
+bunting buoyant buoying burbled burbles burdens burdock bureaus burgeon burgers burgher burglar
+burgled burgles burials burlier burners burning burnish burnout burping burrito burrows bursars
+bursary burying busboys bushels bushier busiest buskers busking busload bussing busters busting
+bustled bustles busying butcher butlers butters buttery butting buttock buttons buyable buyouts
+buzzard buzzers buzzing bygones bylines bywords
+cabanas cabaret cabbage cabbies cabbing cabinet cabling caboose caching cackled cackles cadaver
+caddied caddies cadence cadenza cadgers cadging caftans cageyer cagiest cagoule cahoots caimans
+cajoled cajoles calcify calcium caldron caliber calibre calicos caliper caliphs callers calling
+callous calmest calming caloric calorie calumny calving calypso calyxes cambers cameras campers
+camphor campier camping canapes canards canasta cancels cancers candied candies candles candour
+canines cannery cannier cannily canning cannons cantata canteen canters cantors canvass canyons
+capable capably capered capital capitol caplets capping caprice capsize capstan capsule captain
+caption captive captors capture carafes caramel caravan caraway carbide carbine carbons carcass
+cardiac carding careens careers careful carfare cargoes caribou carjack carload carnage caroled
+caroler carotid carouse carpets carping carpool carport carried carrier carries carrion carrots
+carsick cartels carters carting cartons cartoon carvers carving carwash cascade cashbox cashews
+cashier cashing casings casinos caskets cassava cassock casters casting castles castoff castors
+catalog catarrh catbird catcall catcher catches catered caterer catfish cathode catkins catlike
+catnaps catsuit cattail cattier cattily catwalk caulked causing caustic caution cavalry caveats
+caveman cavemen caverns cavorts cayenne ceasing cedilla ceiling cellars cellist cements censers
+censors censure centaur centers centime central centred centres centric century ceramic cereals
+certain certify cesspit chafing chagrin chained chaired chaises chalets chalice chalked chamber
+chamois chanced chancel chancer chances changed changes channel chanted chaotic chapels chaplet
+chapped chapter charade charged charger charges chariot charity charmed charmer charred charted
+charter chasers chasing chassis chasten chaster chateau chatted chattel chatter cheapen cheaper
+cheaply cheated cheater checked checker checkup cheddar cheeped cheered cheerer cheerio cheeses
+cheetah chemise chemist cheques cherish cherubs chervil chevron chewier chewing chicken chicory
+chiding chiefly chiffon chigger chilies chilled chiller chillis chimera chiming chimney chinned
+chintzy chinwag chipped chipper chipset chirped chisels chocked choices chokers choking cholera
+chomped chomper chooser chooses chopped chopper chorale chorizo chortle chowder chronic chucked
+chuckle chuffed chugged chummed churned churros chutney cicadas cinched cinches cinders cinemas
+ciphers circled circles circlet circuit cistern citadel citizen citrons civilly civvies clacked
+claimed clamber clammed clamors clamour clamped clanged clanger clanked clapped clapper clarets
+clarify clarion clarity clashed clashes clasped classed classes classic clatter clauses clawing
+cleaned cleaner cleanly cleanse cleanup cleared clearer clearly cleaved cleaver cleaves clement
+clerics clerked cliched cliches clicked clicker clients climate climbed climber clinics clinked
+clinker clipped clipper cliques cloaked clobber cloches clocked clogged clomped cloning clopped
+closely closest closets closeup closing closure clothed clothes clotted clouded clouted clovers
+clowned cloying clubbed clucked clumped clunked clunker cluster clutter coached coaches coarsen
+coarser coastal coasted coaster coating coaxial coaxing cobbled cobbler cobbles cobwebs cocaine
+cochlea cockier cockily cocking cockles cockney cockpit coconut cocoons coddled coddles codeine
+codfish codgers codicil coerced coerces coexist coffees coffers coffins cogency cognacs cognate
+cohabit cohered coheres cohorts cohosts coifing coiling coinage coining coldest colicky collage
+collard collars collate collect college collide collier collies colloid collude cologne colonel
+colored colossi colours coltish columns combats combine combing combust comfier comfort comical
+command commend comment commits commode commons commune commute compact company compare compass
+compels compete compile complex compose compost compote compute comrade concave conceal concede
+concept concern concert conches concise concoct concord concurs concuss condemn condoms condone
+condors conduct conduit confers confess confide confine confirm conform confuse congeal congest
+conical conifer conjoin conjure conkers conking connect conning connive connote conquer consent
+consign consist console consort consuls consult consume contact contain contend content contest
+context contort contour control convene convent convert conveys convict convoys cookers cookery
+cookies cooking cookout coolant coolers coolest cooling coopers cooties copiers copilot copious
+coppers coppery coppice copping copters copycat copying copyist cordial cordons corkers corking
+corncob corneas corners cornets cornice cornier cornrow corolla coronas coroner coronet corpora
+corpses corrals correct corrode corrupt corsage corsair corsets cortege cosiest cosigns cosines
+cossets costars costing costume coterie cottage cottons cottony couched couches cougars coughed
+council counsel counted counter country coupled couples couplet coupons courage courier courses
+courted courtly cousins couture covered coverup coveted cowards cowbell cowbird cowboys cowered
+cowgirl cowhand cowherd cowhide cowlick cowling cowpats cowpoke cowries cowshed cowslip coyness
+coyotes coziest cozying crabbed cracked cracker crackle crackly cradled cradles crafted crafter
+crammed cramped cranial craning cranium cranked crashed crashes crasser crassly craters crating
+cravats craving crawdad crawled crawler crayons crazier crazily creaked creamed creamer creased
+creases created creates creator creches credits creeper cremate creoles cresses crested crevice
+crewcut crewing crewman crewmen cribbed cricked cricket crimped crimson cringed cringes crinkle
+crinkly crisped crisper crisply critics critter croaked crochet crofter cronies crooked crooned
+crooner cropped cropper croquet crossed crosser crosses crossly crouton crowbar crowded crowing
+crowned crucial crucify crudely crudest crudity crueler cruelly cruelty cruised cruiser cruises
+cruller crumbed crumble crumbly crumpet crumple crunchy crusade crushed crusher crushes crusted
+crybaby cryptic crystal cubbies cubical cubicle cubists cuboids cuckoos cuddled cuddles cudgels
+cuffing cuisine culling culprit cultist culture culvert cumulus cunning cupcake cupfuls cupolas
+cupping curable curated curates curator curbing curdled curdles curfews curious curlers curlews
+curlier curling currant current curried curries cursing cursive cursors cursory curtail curtain
+curtest curtsey curvier curving cushier cushion cuspids cussing custard custody customs cutaway
+cutback cuticle cutlass cutlery cutlets cutoffs cutouts cutters cutting cyanide cyborgs cycling
+cyclist cyclone cyclops cygnets cymbals cynical cyphers cypress czarina czarist
 dabbing daddies dairies daisies dallied dallies damming dampest damping dancers dancing dandies
 dangers dangled dangles darkest darning darting dashing daubing daunted dawning deafest dealers
 dealing dearest debates debited decayed decided decides decking decoded decodes decried decries
@@ -870,26 +1057,185 @@ worming worried worries wounded wrapped wreaked wreaths wrecked wrested writers 
 yanking yapping yawning yearned yelling yelping yielded yipping yodeled younger yowling
 zapping zinging zipping zooming
 
-abashing abetting abhorred aborting abutting accepted adapting admiring admitted adopting adorning
-advising affected affixing agreeing alarming alerting aligning allaying allotted allowing altering
-amassing amending angering annexing annoying annulled appeared applying arraying arrested arriving
-assaying asserted assisted assuming assuring attached attaches attacked attended auditing availing
-averting avoiding awaiting awarding
-battling beaching befitted behaving belching belonged berthing blabbing blackest blasting bleating
-bleeding bleeping blending blessing blinding blinking bloating blocking blogging blooming blotting
-bluffing blunting blurring blurting blushing boarding boasting boosting borrowed botching bothered
-bouncing bounding bragging braiding branches branding brawling breaking breathed breathes breeding
-briefest briefing brimming bringing broadest broiling brooding browning browsing brushing building
-bullying bunching bursting
-canopies canvases capering caressed caresses carrying catching catering chaining chairing chalking
-changing chanting charging charming charring charting chatting cheapest cheating checking cheeping
-cheering cherries chilling chipping chirping chomping chopping choruses chucking chugging churches
-churning circuses claiming clamping clanging clanking clapping clashing clasping cleanest cleaning
-clearest clearing clicking climbing clinging clinking clipping cloaking clocking clogging clotting
-clouding clowning clubbing clucking clumping coaching coasting colonies coloring complied complies
-conveyed coughing counting courting covering coveting cowering cracking crafting cramming cramping
-cranking crashing crawling creaking creaming creating creeping cresting crimping crispest croaking
-crooning cropping crossing crowding crowning crushing cuddling
+aardvark abacuses abalones abandons abashing abbesses abdicate abdomens abducted abetting abeyance
+abhorred abjectly abjuring abnormal aborting abortion abortive abounded abrading abrasion abrasive
+abridged abridges abruptly absconds abseiled absences absented absentee absently absinthe absolute
+absolved absolves absorbed abstains abstract absurdly abundant abutment abutting academia academic
+acceding accented accepted accessed accesses accident acclaims accolade accorded accosted accounts
+accredit accruals accruing accuracy accurate accursed accusers accusing accustom acetates achieved
+achiever achieves acolytes acoustic acquaint acquired acquires acrimony acrobats acronyms acrylics
+actioned activate actively activism activist activity actually actuated actuates adapters adapting
+adaptive adaptors addicted addition additive adenoids adequate adherent adhering adhesive adjacent
+adjoined adjourns adjudged adjudges adjuncts adjusted admirals admirers admiring admitted admonish
+adopting adoption adoptive adorable adorably adorning adroitly adultery advanced advances advisers
+advising advisors advisory advocacy advocate aerating aerobics aerosols aesthete affected affinity
+affirmed affixing afflicts affluent afforded affronts aflutter agencies agitated agitates agitator
+agnostic agonised agonises agonized agonizes agrarian agreeing ailerons ailments airbases airborne
+airbrush aircraft aircrews airdrops airfares airfield airflows airheads airiness airlifts airliner
+airlines airlocks airplane airports airships airspace airstrip airtight airwaves alacrity alarming
+alarmist albacore alcohols alderman aldermen alerting alfresco algebras alienate alighted aligning
+alkaline allaying alleging allegory alleluia allergen allergic alleyway alliance allocate allotted
+allowing allspice alluding alluring allusion allusive alluvial almanacs almighty alphabet altering
+although altitude altruism altruist aluminum amalgams amassing amateurs ambiance ambience ambition
+ambrosia ambushed ambushes amenable amending amethyst amicable amicably amnesiac amniotic amounted
+amphoras amputate amputees anaconda anagrams analogue analysed analyses analysis analysts analytic
+analyzed analyzes anarchic anathema anatomic ancestor ancestry anchored ancients anecdote anemones
+aneurysm angering angriest animated animates animator annealed annexing annotate announce annoying
+annually annulled anointed anointer anorexia anorexic answered antacids anteater antelope antennae
+antennas anterior anteroom antibody antidote antigens antihero antimony antiques antonyms antsiest
+anyplace anything anywhere aperitif aperture aphorism apiaries apoplexy apostasy apostate apostles
+appalled apparent appealed appeared appeased appeases appended appendix appetite applauds applause
+applique applying appoints apposite appraise apprised apprises approach approval approved approves
+apricots aptitude aquarium aqueduct aquifers aquiline arachnid arbiters arboreal archived archives
+archways ardently arguable arguably argument armature armbands armchair armholes armloads armorers
+armories armoring armoured armrests aromatic arousing arpeggio arraigns arranged arranges arraying
+arrested arrester arrivals arriving arrogant arsenals arsonist artefact arterial arteries artfully
+articles artifact artisans artistes artistic artistry artworks asbestos ascended ascetics ascribed
+ascribes ashtrays aspirant aspiring aspirins assailed assassin assaults assaying assemble assembly
+assented asserted assessed assesses assessor assigned assisted assorted assuaged assuages assuming
+assuring asterisk asteroid astonish astounds astutely atheists athletes athletic atomized atomizer
+atomizes atrocity attached attaches attacked attacker attained attempts attended attendee attested
+attiring attitude attorney attracts attuning atypical auctions audacity audience auditing audition
+auditors auditory augments auguring auspices authored autistic autocrat automate autonomy autumnal
+availing avengers avenging averaged averages averring aversion averting aviaries aviation aviators
+avocados avoiding avowedly awaiting awakened awarding axolotls
+babblers babbling babysits bachelor bacillus backache backbite backbone backdate backdoor backdrop
+backfire backhand backhoes backlash backless backlogs backpack backrest backroom backseat backside
+backstop backtalk backward backyard bacteria badgered badlands badmouth baffling baggiest bagpipes
+baguette bailiffs bailouts bakeries balanced balances ballasts ballgame balloons balloted ballpark
+ballroom balmiest balsamic banality bandaged bandages bandanas bandanna bandings bandying banished
+banishes banister bankbook banknote bankroll bankrupt banquets banshees bantered baptised baptises
+baptisms baptized baptizes barbaric barbecue barbells barcodes barefoot bargains baristas baritone
+barkeeps barmaids barmiest barnacle barnyard baroness baronets baronies barracks barraged barrages
+barrette barriers barrooms barstool bartered baseball baseline basement basilica bassinet bassists
+bassoons bastions batching bathmats bathrobe bathroom bathtubs battened battered battiest battling
+bawdiest bayonets bazookas beaching beaconed beadiest beadwork beanbags beanpole bearable bearably
+bearding bearings bearskin beatific beatings beatniks beauties beautify becalmed beckoned becoming
+bedazzle bedcover bedecked bedevils bedposts bedrocks bedrolls bedrooms bedsheet bedsides bedsores
+bedstead bedtimes beechnut beefiest beehives beelines beetroot befallen befitted befouled befriend
+befuddle beggared beggarly beginner begonias begotten begrudge beguiled beguiles behaving behavior
+beheaded behemoth beholden beholder behooved behooves belabors belaying belching belfries believed
+believer believes belittle bellboys bellhops bellowed bellyful bellying belonged beloveds beltways
+bemoaned bemusing benching bendiest benefits benignly bequeath bequests berating bereaved bereaves
+beriberi berthing besieged besieges besmirch besotted besought bespeaks bespoken bestowed betokens
+betrayed betroths bettered beveling beverage bewailed bewaring bewilder biannual biathlon biblical
+bickered bicuspid bicycled bicycles biddable biennial bifocals bigamist bighorns billeted billfold
+billiard billions billowed binaries bindings biofuels biopsies biplanes birdbath birdcage birdlike
+birdseed birdsong birthday birthing biscotti biscuits bisected bisexual bitingly bitterly bitterns
+bittiest bivalves bivouacs biweekly blabbers blabbing blackens blackest blacking blackish blackout
+blacktop bladders blanched blanches blandest blankest blankets blanking blasters blasting blathers
+blazoned bleached bleacher bleaches bleakest blearier bleating bleeders bleeding bleeping blenders
+blending blessing blighted blinders blindest blinding blinkers blinking blipping blissful blisters
+blithely blithest blitzing blizzard bloating blobbing blockade blockage blockers blocking bloggers
+blogging blondest bloodied bloodier bloodies bloomers blooming bloopers blossoms blotched blotches
+blotters blotting blowguns blowhard blowhole blowouts blowpipe bludgeon bluebell bluebird bluegill
+bluejays blueness bluffers bluffing blunders bluntest blunting blurrier blurring blurting blushers
+blushing blusters blustery boarders boarding boasters boastful boasting boatload boatyard bobbling
+bobsleds bobtails bodiless bodysuit bodywork bogeyman boggiest boggling bohemian boldface boldness
+bollards bolsters bolthole bombards bonanzas bondsman bonehead boneless bonfires bonniest boogying
+bookable bookcase bookends bookings booklets bookmark bookshop bookworm boosters boosting bootlace
+bootlegs bootless booziest bordered borehole boringly boroughs borrowed borrower bossiest botanist
+botching bothered bottlers bottling bottomed botulism boudoirs bouffant bouillon boulders bouncers
+bouncier bouncing boundary bounders bounding bounties bouquets bourbons boutique bowlfuls bowlines
+boxwoods boycotts boyhoods boyishly bracelet brackets brackish braggart bragging braiding brainiac
+brainier braising brambles branched branches brandies branding brandish brashest brassier brattier
+brawlers brawling brawnier brazenly braziers breached breaches breadbox breading breadths breakage
+breakers breaking breakout breakups breathed breather breathes breeches breeders breeding breezier
+brethren brickbat bricking bridging bridling briefest briefing brigades brigands brighten brighter
+brightly brimming brindled bringing briniest brioches briskest briskets bristled bristles britches
+broached broaches broadens broadest brocaded brocades broccoli brochure broilers broiling brokenly
+brokered bronzing brooches brooding brooking brothels brothers browbeat brownest brownies browning
+brownish brownout browsers browsing bruisers bruising brunched brunches brunette brushing brutally
+bubblier bubbling bucketed buckeyes bucklers buckling buckshot buckskin budgeted buffalos buffered
+buffeted buffoons bugbears buggiest builders building buildups bulkhead bulkiest bulldogs bulldoze
+bulletin bullfrog bullhorn bullocks bullpens bullring bullseye bullying bulwarks bumbling bumpiest
+bumpkins bunching bundling bungalow bunglers bungling bunkbeds buntings buoyancy burbling burdened
+burgeons burghers burglars burglary burgling burgundy burliest burnable burnouts burritos burrowed
+bursting bushiest business busloads bustling busybody busyness butchers buttered buttocks buttoned
+buttress buzzards buzzword bypassed bypasses
+cabarets cabbages cabinets cabooses cackling cactuses cadavers caddying cadences cadenzas caffeine
+cageyest cagoules cajoling calamari calamine calamity calculus caldrons calendar calfskin calibers
+calibres calipers calluses calmness calories calypsos cambered camellia camisole campaign campfire
+campiest campsite campuses canaries canceled candidly candying canister cannabis cannibal canniest
+canoeing canoeist canonize canopies cantatas canteens cantered canticle canvases capacity capering
+capitals capitols caprices capsized capsizes capstans capstone capsules captains captions captives
+captured captures capybara caramels carapace caravans carbides carbines carbolic carbonic cardamom
+cardigan cardinal careened careered carefree careless caressed caresses careworn carfares caribous
+carjacks carloads carnival carolers caroling carolled carotene caroused carousel carouses carpeted
+carpools carports carriage carriers carryall carrying carryout cartload cartoons carvings cascaded
+cascades casebook caseload casement casework cashiers cashless cashmere cassavas cassette cassocks
+castanet castaway castings castoffs castrate casually casualty catacomb catalogs catalyst catalyze
+catapult cataract catbirds catcalls catchers catchier catching category caterers catering catheter
+cathodes catholic catsuits cattails cattiest catwalks caucuses cauldron caulking causeway cautions
+cautious cavalier cavilled cavities cavorted cedillas ceilings celibacy celibate cellists cellular
+cemented cemetery censored censured censures censuses centaurs centered centimes centring centrist
+ceramics cerebral cerebrum ceremony cerulean cervical cesarean cesspits cesspool chagrins chaining
+chairing chairman chairmen chalices chalkier chalking chambers champion chancels chancers chancier
+chancing changing channels chanting chaplain chaplets chapping chapters charades charcoal chargers
+charging chariots charisma charmers charming charring charters charting chastely chastens chastest
+chastise chastity chasuble chateaus chatroom chattels chatters chattier chattily chatting cheapens
+cheapest cheaters cheating checkers checking checkout checkups cheddars cheekier cheekily cheeping
+cheerers cheerful cheerier cheerily cheering cheesier cheetahs chemical chemises chemists chenille
+cherries cherubic cherubim chestnut chevrons chewable chewiest chickens chickpea chiggers childish
+children chillers chillier chillies chilling chimeras chimneys chinless chinning chipmunk chippers
+chipping chipsets chirpier chirping chiseled chivalry chloride chlorine chocking choirboy choleric
+chompers chomping choosers choosier choosing choppers choppier chopping chorales chortled chortles
+chorused choruses chowders christen chromium chubbier chucking chuckled chuckles chuffing chugging
+chummier chumming chunkier churches churlish churning chutneys chutzpah cilantro cinching cinnamon
+ciphered circlets circling circuits circular circuses cisterns citadels citation citizens citruses
+civilian civility civilize clacking claimant claiming clambake clambers clammier clamming clamored
+clamours clamping clangers clanging clanking clappers clapping clarinet clashing clasping classics
+classier classify classing clatters cleaners cleanest cleaning cleansed cleanser cleanses cleanups
+clearest clearing cleavage cleavers cleaving clematis clemency clenched clenches clerical clerking
+cleverer cleverly clickers clicking climates climatic climaxed climaxes climbers climbing clinched
+clincher clinches clingier clinging clinical clinkers clinking clippers clipping cliquish cloaking
+clobbers clocking clogging cloister clomping clopping closeout closeted closeups closures clothier
+clothing clotting cloudier clouding cloudlet clouting clowning clubbing clubroom clucking clueless
+clumpier clumping clumsier clumsily clunkers clunkier clunking clusters clutched clutches clutters
+coaching coalesce coalface coalmine coarsely coarsens coarsest coasters coasting coatings coatrack
+coattail coauthor cobblers cobbling cockatoo cockerel cockeyed cockiest cockneys cockpits cocksure
+cocktail coconuts cocooned coddling codebook codeword codicils codified codifies coercing coexists
+cogently cogitate cognates cogwheel cohabits coherent cohering cohesion cohesive coiffure coinages
+coincide colander coldness coleslaw coliseum collagen collages collapse collards collared collated
+collates collects colleges collided collides colliers colliery colloids colluded colludes colognes
+colonels colonial colonies colonist colonize colorant colorful coloring colossal colossus coloured
+comatose combated combined combines combusts comeback comedian comedies comedown comelier comfiest
+comforts commando commands commence commends comments commerce commodes commoner commonly communal
+communed communes commuted commuter commutes compacts compadre compared compares competed competes
+compiled compiler compiles complain complete complied complies composed composer composes composts
+compotes compound compress comprise computed computer computes comrades conceals conceded concedes
+conceive concepts concerns concerto concerts conclave conclude concocts concords concrete condemns
+condense condoned condones conducts conduits confetti confided confides confined confines confirms
+conflate conflict conforms confound confront confused confuses congeals congests congress conifers
+conjoins conjugal conjured conjurer conjures conjuror connects connived connives connoted connotes
+conquers conquest consents conserve consider consigns consists consoled consoles consorts conspire
+constant construe consults consumed consumer consumes contacts contains contempt contends contents
+contests contexts continue contorts contours contract contrary contrast contrite contrive controls
+convened convenes convents converge converse converts conveyed convicts convince convulse cookbook
+cookouts cookware coolants coolness copilots coppices copybook copycats copyists cordials cordless
+cordoned corduroy corncobs cornered cornices corniest cornmeal cornrows corollas coronary coroners
+coronets corporal corrects corridor corroded corrodes corrupts corsages corsairs corteges cortexes
+cortical cosigned cosiness cosmetic cosseted costlier costumed costumes coteries cottager cottages
+cottoned couching coughing councils counsels counters countess counties counting couplets coupling
+couriers courtesy courtier courting couscous covenant coverage coverall covering coverlet covertly
+coverups coveting covetous cowardly cowbells cowbirds cowering cowgirls cowhands cowherds cowhides
+cowlicks cowlings coworker cowpokes cowsheds cowslips coxswain coziness crabbier crabbing crackers
+cracking crackled crackles crackpot cradling crafters craftier craftily crafting craggier cramming
+cramping craniums crankier cranking crannies crashing crassest cratered cravings crawdads crawfish
+crawlers crawling crayfish crayoned craziest creakier creaking creamers creamery creamier creaming
+creasing creating creation creative creators creature credence credible credibly credited creditor
+creepers creepier creepily creeping cremated cremates creosote crescent cresting crevasse crevices
+crewcuts cribbage cribbing crickets cricking criminal crimping cringing crinkled crinkles crispest
+crispier crisping criteria critical critique critters croakier croaking crochets crockery crocuses
+crofters crooking crooners crooning croppers cropping crossbar crossbow crossest crossing crotches
+crotchet crouched crouches croupier croutons crowbars crowding crowning crucible crucifix cruelest
+crueller cruisers cruising crullers crumbing crumbled crumbles crummier crumpets crumpled crumples
+crunched crunches crusaded crusader crusades crushers crushing crustier crusting crutches cryonics
+crystals cubicles cucumber cuddlier cuddling cufflink cuisines culinary culottes culpable culprits
+cultists cultivar cultural cultured cultures culverts cupboard cupcakes cupidity curating curative
+curators curbside curdling curlicue curliest currants currency currents currying curtails curtains
+curtness curtseys curtsied curtsies curviest cushiest cushions custards customer cutaways cutbacks
+cuteness cuticles cuttings cyclamen cyclical cyclists cyclones cyclonic cylinder cynicism czarinas
 dallying dangling daunting debiting debugged decaying deciding decoding decrying deferred defining
 deigning delaying deleting demanded demurred departed depended deployed deriving desiring detected
 deterred detested devoured differed directed dirtying ditching dividing doubling doubting drafting
