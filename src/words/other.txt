@@ -4,7 +4,7 @@ baa bad bah bam ban bar bay beg bet bib bid big bit biz boa bob bod bog boo bop 
 bum bur but buy bye
 cad cam caw cay cis cob cod cog col con coo cop cos cot cox coy coz cry cud cue cur cut
 dab dad dam des did die dim din dis doc doe don dos dry dub dud due dug duh dun duo dye
-ebb eek ego eke elk ell ems emu ens eon era ere erg err ers eta eve ewe eye
+ebb eek ego eke elk ell ems emu ens eon era ere erg err ers eta eve ewe eww eye
 fab fad far fat fax fed fee fen few fey fez fib fie fir fit fix flu fob foe fop for fro fry
 gab gag gal gap gar gas gay gee gel get gig gin gnu gob god goo got gun gut guy gym
 had hag hah ham has haw hem hep her hew hex hey hid hie him hip his hit hmm hob hod hoe hot how hub
@@ -55,18 +55,18 @@ dabs dace dads daft dais dale dame damp dams dang dank dare dark darn dash data 
 deaf deal dean dear debt deck deed deem deep deft defy deli dell demo dens dent deny dews dewy dhow
 dial dibs dice dido died dies diet digs dike dill dims ding dink dins dint dips dire dirk disc disk
 diss diva dock docs dodo doer does doff doge dogs dole doll dolt dome done dong dons doom dope dork
-dorm dory dose dote doth dots dour down doze drab drag dram drat draw dray dree drew drib drub drug
-dual dubs duct dude duds duel dues duet duff duke dull duly dumb dump dung dunk duos dupe duty dyad
-dyed dyer dyes dyne
-each earl earn ears ease easy eats eave ebbs echo ecru eddy edge edgy edit eels egad eggs egos eked
-ekes elks ells elms else emir emit emus ends envy eons epic eras ergo ergs erne errs erst eses espy
-etas etch euro even ever eves evil ewer ewes exam exit expo eyed eyes
-fact fade fads fail fain fair fake fall fame fane fang fans fare fast fate fats faun faux fawn faze
-fear feat feds feel fees feet fell felt fend fens fess fest feta fete feud fiat fibs fief fife figs
-file fill film find fine fink fins firm firs fist fits five fizz flab flak flan flap flat flaw flax
-flay fled flee flew flex flip flit floe flog flop flow flub flue flux foal fobs foci foes fogs fogy
-foil fold folk fond font fool fops ford fore form foul four fowl foxy frat fray free fret from fuel
-full fume fund funk furl furs fury fuse fuss fuzz
+dorm dory dose doss dost dote doth dots dour down doze drab drag dram drat draw dray dree drew drib
+drub drug dual dubs duct dude duds duel dues duet duff duke dull duly dumb dump dung dunk duns duos
+dupe duty dyad dyed dyer dyes dyne
+each earl earn ears ease easy eats eave ebbs echo ecru eddy edge edgy edit eels egad eggs eggy egos
+eked ekes elan elks ells elms else emir emit emus ends envy eons epee epic eras ergo ergs erne errs
+erst eses espy etas etch euro even ever eves evil ewer ewes exam exes exit expo eyed eyes
+fact fade fads fail fain fair fake fall fame fane fang fans fare fast fate fats faun faux fave fawn
+faze fear feat feds feel fees feet fell felt fend fens fess fest feta fete feud fiat fibs fief fife
+figs file fill film find fine fink fins firm firs fist fits five fizz flab flak flan flap flat flaw
+flax flay fled flee flew flex flip flit floe flog flop flow flub flue flux foal fobs foci foes fogs
+fogy foil fold folk fond font fool fops ford fore form foul four fowl foxy frat fray free fret from
+fuel full fume fund funk furl furs fury fuse fuss futz fuzz
 gabs gaff gaga gags gain gait gala gale gall gals gamp gang gaol gape gaps garb gars gash gasp gave
 gawk gaze gear geek geez gels gems gene gent germ gets gibe gigs gild gill gilt gins gird girl gist
 give glad glee glen glib glob glum glut gnat gnaw gnus goad goal gobs gods goes golf gone gong good
@@ -205,39 +205,44 @@ crier cries crime crimp croak crock crocs croft crone crony crook croon crops cr
 crows crude cruel cruet crush crypt cubby cubed cubes cubic cubit cuffs cuing culls cults cumin
 cupid cuppa curbs curds cured cures curio curls curly curry curse curve curvy cushy cusps cuter
 cutie cutup cycle cynic cysts czars
-daddy daily dairy dales dally dames damps dandy dared dares darns darts dated dater dates datum
-daubs daunt dawns dazed dazes deals dealt deans dears death debit debts debug debut decal decay
-decks decor decoy decry deeds deems defer deice deign deity delay delis dells delta delve demon
-demos demur denim dense dents depot depth derby desks deter devil dials diary diced dices dicey
-didst diets digit dikes dills dilly dimes dimly dined diner dines dingo dings dingy dinky diode
-direr dirge dirks dirty disco discs disks ditch ditto ditty divan divas dived diver dives divot
-dizzy docks dodge dodgy dodos doers doffs dogma doily doing doled doles dolls dolly dolts domes
-donor donut dooms doors doped dopes dopey dorks dorms dosed doses doted doter dotes dotty doubt
-dough douse doves dowdy dowel dower downs downy dowry dowse dozed dozen dozer dozes drabs draft
-drags drain drake drama drams drank drape drawl drawn draws drays dread dregs dress dried drier
-dries drift drill drips drive droid droll drone drool droop drops dross drove drown drubs drugs
-druid drums drunk dryad dryer dryly ducks ducts dudes duels duets dukes dulls dully dummy dumps
-dumpy dunce dunes dunks duped dupes dusks dusky dusts dusty duvet dwarf dwell dwelt dying
-eager earls early earns eased easel eases eaten eater eaves ebbed ebony eclat edged edges edict
-edits eerie egged egret eider eight eject eking elate elbow elder elect elegy elfin elide elite
-elope elude elven elves email embed ember emcee emirs emits emote empty enact ended endow enemy
-enjoy ennui enrol ensue enter entry envoy epics epoch equal equip erase erect erode erred error
-erupt essay ester ether ethic ethos euros evade event every evict evoke exact exalt exams excel
-exert exile exist exits expel expos extol extra exude exult eying
-fable faced faces facet facts faded fades fails faint fairs fairy faith faked faker fakes falls
-false fancy fangs fared fares farms fasts fatal fates fatty fault fauna fauns favor fawns faxed
-faxes fazed fazes fears feats feeds feels feign feint fells felon femur fends feral ferns ferry
-fests fetal fetas fetch fetes fetid feuds fever fewer fiats fiber fibre fiefs fiend fiery fifes
-fifth fifty fight filch filed files filet fills filly films filmy filth final finch finds fined
-finer fines finks fired fires firms first fishy fists fives fixed fixes fizzy fjord flags flail
-flair flake flaky flank flans flaps flare flash flask flats flaws flays fleas fleck flees fleet
-flesh flick flier flies fling flint flips flirt flits flock floes flogs flood floor flops flora
-floss flout flown flows flues fluff fluid fluke flume flung flunk flush flute flyer foals foams
-foamy focal focus foggy foils foist folds folio folks folly fonts foods fools foray force fords
-forge forgo forks forms forte forth forts forty forum fouls found fount fours fowls foxed foxes
-foyer frail frame franc frank frats fraud frays freak freed freer frees fresh frets friar fried
-fries frill frisk fritz frizz frock frogs frond front froth frown froze fuels fugue fully fumed
-fumes funds fungi funks funky funny furls furry furze fused fuses fussy fuzzy
+daddy daffy daily dairy dales dally dames damps dandy dared dares darns darts dated dater dates
+datum daubs daunt dawns dazed dazes deals dealt deans dears death debar debit debts debug debut
+decaf decal decay decks decor decoy decry deeds deems defer defog deice deify deign deism deist
+deity delay delis dells delta delve demon demos demur denim dense dents depot depth derby desks
+deter detox deuce devil dhoti dials diary diced dices dicey didst diets digit dikes dills dilly
+dimes dimly dinar dined diner dines dingo dings dingy dinky dints diode dippy direr dirge dirks
+dirty disco discs disks ditch ditto ditty ditzy divan divas dived diver dives divot divvy dizzy
+docks dodge dodgy dodos doers doffs doggy dogma doily doing doled doles dolls dolly dolts domed
+domes donor donut dooms doors doozy doped doper dopes dopey dorks dorky dorms dosed doses doted
+doter dotes dotty doubt dough doula douse doves dowdy dowel dower downs downy dowry dowse dozed
+dozen dozer dozes drabs draft drags drain drake drama drams drank drape drawl drawn draws drays
+dread dregs dress dried drier dries drift drill drily drips drive droid droll drone drool droop
+drops dross drove drown drubs drugs druid drums drunk drupe dryad dryer dryly ducal ducat duchy
+ducks ducky ducts dudes duels duets dukes dulls dully dummy dumps dumpy dunce dunes dunks dunno
+duped dupes dusks dusky dusts dusty duvet dwarf dweeb dwell dwelt dying
+eager earls early earns eased easel eases eaten eater eaves ebbed ebony ebook eclat edema edged
+edges edict edify edits eerie egged egret eider eight eject eking elate elbow elder elect elegy
+elfin elide elite elope elude elven elves email embed ember emcee emend emery emirs emits emoji
+emote empty enact ended endow enema enemy enjoy ennui enrol ensue enter entry envoy epees epics
+epoch epoxy equal equip erase erect ergot erode erred error erupt essay ester ether ethic ethos
+ethyl etude euros evade evens event every evict evils evoke ewers exact exalt exams excel exert
+exile exist exits expat expel expos extol extra exude exult eying eyrie
+fable faced faces facet facts faddy faded fades fails faint fairs fairy faith faked faker fakes
+fakir falls false fancy fangs farce fared fares farms fasts fatal fated fates fatty fault fauna
+fauns faves favor fawns faxed faxes fazed fazes fears feats fecal feces feeds feels feign feint
+fella fells felon femur fends feral ferns ferry fests fetal fetas fetch feted fetes fetid fetus
+feuds fever fewer fiats fiber fibre ficus fiefs fiend fiery fifes fifth fifty fight filch filed
+filer files filet fills filly films filmy filth final finch finds fined finer fines finks finny
+fiord fired fires firms first firth fishy fists fitly fiver fives fixed fixer fixes fizzy fjord
+flack flags flail flair flake flaky flank flans flaps flare flash flask flats flaws flays fleas
+fleck flees fleet flesh flick flier flies fling flint flips flirt flits flock floes flogs flood
+floor flops flora floss flout flown flows flubs flues fluff fluid fluke fluky flume flung flunk
+flush flute flyby flyer foals foams foamy focal focus fogey foggy foils foist folds folio folks
+folly fonts foods fools foray force fords forge forgo forks forms forte forth forts forty forum
+fouls found fount fours fowls foxed foxes foyer frail frame franc frank frats fraud frays freak
+freed freer frees fresh frets friar fried fries frill frisk fritz frizz frock frogs frond front
+froth frown froze frump fryer fuels fugue fully fumed fumes funds fungi funks funky funny furls
+furor furry furze fused fuses fussy fusty futon fuzzy
 gable gaffe gaffs gaily gains gaits galas gales galls gamed gamer games gamey gamma gamut gangs
 gaols gaped gapes gases gasps gassy gated gates gator gaudy gauge gaunt gauze gavel gawks gawky
 gazed gazer gazes gears gecko geeks geese genes genie genre gents genus germs ghost ghoul giant
@@ -453,28 +458,28 @@ bemoan bemuse bender benign berate bereft berets berths beryls besets beside bes
 betcha betide betray better bevels bewail beware beyond bezels biased biases bibbed bibles bicarb
 biceps bicker bidden bidder bidets biding bigamy bigger biggie bights bigwig bikers biking bikini
 bilked billed billet billow binary binder binged binges bingos binned biomes bionic biopic biopsy
-biotic bipeds birder birdie births bisect bishop bisque bistro biting bitmap bitten bitter blabed
-blacks blades blamed blames blanch blanks blared blares blasts blazed blazer blazes blazon bleach
-bleary bleats bleeds bleeps blends blight blimey blimps blinds blinks blithe bloats blobby blocks
-blocky blokes blonde blonds bloods bloody blooms blotch blotto blouse blower blowup blowzy bluest
-bluesy bluffs bluing bluish blunts blurbs blurry blurts boards boasts boated boater bobbed bobbin
-bobble bobcat bodega bodice bodied bodies bodily boding bodkin boffin bogeys bogged boggle bogies
-boiled boiler bolder boldly bolero bolted bombed bomber bonbon bonded bonged bongos bonier boning
-bonked bonnet bonsai boogie booing booked bookie boomed boomer boosts booted bootee booths bootie
-boozed boozer boozes bopped border borers boring borrow bossed bosses bosuns botany bother bottle
-bottom boughs bought bounce bouncy bounds bounty bovine bowels bowers bowing bowled bowler bowman
-bowmen bowtie boxcar boxers boxful boxier boxing boyish braced bracer braces braids brains brainy
-braise braked brakes branch brands brandy brassy bratty braved braver braves bravos brawls brawny
-brayed brazen breach breads breaks breams breast breath breech breeds breeze breezy brewed brewer
-briars bribed bribes bricks bridal brides bridge bridle briefs briers bright brined brines brings
-brinks broach brogue broils broken broker bronco bronze brooch broods broody brooks brooms broths
-browns browse bruins bruise brunch brutal brutes bubble bubbly bucked bucket buckle budded budged
-budges budget budgie buffed buffer buffet bugged bugled bugler bugles builds bulged bulges bulgur
-bulked bullet bumble bummed bummer bumped bumper bundle bunged bungee bungle bunion bunked bunker
-bunkum bunted buoyed burble burden bureau burger burgle burial buried buries burkas burlap burned
-burner burped burqas burros burrow bursar bursts busboy bushel bushes busied busier busies busily
-busing busked busker bussed busses busted buster bustle butane butler butted butter buttes button
-buyers buying buyout buzzed buzzer buzzes bygone bylaws byline bypass byways byword
+biotic bipeds birder birdie births bisect bishop bisque bistro biting bitmap bitten bitter blacks
+blades blamed blames blanch blanks blared blares blasts blazed blazer blazes blazon bleach bleary
+bleats bleeds bleeps blends blight blimey blimps blinds blinks blithe bloats blobby blocks blocky
+blokes blonde blonds bloods bloody blooms blotch blotto blouse blower blowup blowzy bluest bluesy
+bluffs bluing bluish blunts blurbs blurry blurts boards boasts boated boater bobbed bobbin bobble
+bobcat bodega bodice bodied bodies bodily boding bodkin boffin bogeys bogged boggle bogies boiled
+boiler bolder boldly bolero bolted bombed bomber bonbon bonded bonged bongos bonier boning bonked
+bonnet bonsai boogie booing booked bookie boomed boomer boosts booted bootee booths bootie boozed
+boozer boozes bopped border borers boring borrow bossed bosses bosuns botany bother bottle bottom
+boughs bought bounce bouncy bounds bounty bovine bowels bowers bowing bowled bowler bowman bowmen
+bowtie boxcar boxers boxful boxier boxing boyish braced bracer braces braids brains brainy braise
+braked brakes branch brands brandy brassy bratty braved braver braves bravos brawls brawny brayed
+brazen breach breads breaks breams breast breath breech breeds breeze breezy brewed brewer briars
+bribed bribes bricks bridal brides bridge bridle briefs briers bright brined brines brings brinks
+broach brogue broils broken broker bronco bronze brooch broods broody brooks brooms broths browns
+browse bruins bruise brunch brutal brutes bubble bubbly bucked bucket buckle budded budged budges
+budget budgie buffed buffer buffet bugged bugled bugler bugles builds bulged bulges bulgur bulked
+bullet bumble bummed bummer bumped bumper bundle bunged bungee bungle bunion bunked bunker bunkum
+bunted buoyed burble burden bureau burger burgle burial buried buries burkas burlap burned burner
+burped burqas burros burrow bursar bursts busboy bushel bushes busied busier busies busily busing
+busked busker bussed busses busted buster bustle butane butler butted butter buttes button buyers
+buying buyout buzzed buzzer buzzes bygone bylaws byline bypass byways byword
 cabals cabana cabbed cabbie cabins cabled cables cacaos cached caches cackle cactus caddie cadets
 cadged cadger cadges cadres caftan cagier cagily caging caiman cairns cajole caking calico caliph
 called caller callow callus calmed calmer calmly calved calves camber camels cameos camera camped
@@ -517,41 +522,76 @@ cuddly cudgel cueing cuffed culled cupful cupids cupola cupped curate curbed cur
 curios curled curler curlew cursed curses cursor curter curtly curtsy curved curves cuspid cussed
 cusses custom cutely cutest cutesy cuties cutlet cutoff cutout cutter cutups cyborg cycled cycles
 cyclic cygnet cymbal cynics cypher cystic
-dabbed dammed damped damper danced dancer dances danger dangle daring darker darned darted dashed
-dashes dating daubed daunts dawned dazing deadly deafer dealer dearer deaths debate debits debugs
-debuts decals decays decide decked decode decors decoys deemed deeper defeat defers defied defies
-define defter degree deigns delays delete deltas delved delves demand demons demurs denied denies
-denims denser dental dented depart depend deploy depots depths derive desert design desire detail
-detect deters detest device devils devour dialed dicing dieted differ digits dimmed dimmer diners
-dinged dingos dining dinned dinner diodes dipped direct direst dirges discos dished dishes divans
-divers divide divine diving divots docked doctor dodged dodges doffed dogged dogmas doling dollar
-domain donkey donned donors donuts doomed doping dosing doting dotted double doubts doughs doused
-douses dowels downed dowsed dowses dozens dozing drafts dragon drains drakes dramas draped drapes
-drawls dreads dreams driers driest drifts drills drinks driver drives droids droned drones drools
-droops droves drowns druids drunks dryads dryers drying dubbed ducked dueled dulled duller dumber
-dumped dunces dunked duping during dusted duties duvets dwarfs dwells dyeing
-eagles earned earths earthy easels easier easily easing eaters eating ebbing echoed echoes eddies
-edging edible edicts edited editor effect effort egging egrets eiders eights eighty either ejects
-elated elates elbows elders elects eleven elided elides elites eloped elopes eluded eludes emails
-embeds embers emcees emoted emotes empire enable enacts ending endows endure engage engine enjoys
-enough enrols ensued ensues ensure enters entire entity envied envies envoys epochs equals equips
-erased erases erects eroded erodes erring errors erupts escape essays estate esters etched etches
-ethers ethics evaded evades events evicts evoked evokes exacts exalts exceed excels except excess
-excite exerts exiled exiles exists exited expand expect expels expert extend extent extols extras
-exuded exudes exults eyeing
-fables fabric facets facing factor fading failed faints fairer fairly faiths fakers faking fallen
-family famous fanned faring farmed farmer fasted fasten faster father fatter faults favors fawned
-faxing fazing feared feasts feeble feigns feints felled fellow felons female femurs fenced fences
-fended feuded fevers fibbed fibers fibres fields fiends fierce fifths fights figure filets filing
-filled filmed filter finals finest finger fining finish finite firing firmed firmer fished fishes
-fitted fitter fixing fizzed fizzes fjords flails flairs flaked flakes flamed flames flanks flared
-flares flasks flayed flecks fleets flexed flexes flicks fliers flings flints flirts floats flocks
-floods floors floral flours flouts flowed flower fluffs fluffy fluids flukes flumes flunks flutes
-flyers flying foamed fogged foiled foists folded folder folios follow fonder fooled forays forbid
-forced forces forded forest forged forges forget forgot forked formal format formed former fortes
-forums fouled fouler founds founts foxing foyers framed frames francs frauds frayed freaks freely
-freest friars friend frills frisks frocks fronds fronts frosts frosty froths frowns frozen fruits
-frying fudged fudges fueled fugues fuller fuming funded furies furled fusing fussed fusses future
+dabbed dabble daemon dafter dagger dahlia dainty daises damage damask dammed damped dampen damper
+damply damsel damson danced dancer dances dander danger dangle danker dapper dapple daring darken
+darker darkly darned darted dashed dasher dashes dating dative daubed daunts dawdle dawned daybed
+dazing dazzle deacon deaden deadly deafen deafer dealer dearer dearie dearly dearth deaths debars
+debase debate debits debris debtor debugs debunk debuts decade decals decamp decant decays deceit
+decent decide decked decode decors decoys decree deduce deduct deeded deemed deepen deeper deeply
+deface defame defeat defect defend defers defied defies defile define defogs deform defray defter
+deftly defuse degree deiced deicer deices deigns deists deject delays delete deltas delude deluge
+deluxe delved delves demand demean demise demoed demons demote demure demurs denial denied denier
+denies denims denote denser dental dented denude depart depend depict deploy deport depose depots
+depths depute deputy derail deride derive dermal dermis descry desert design desire desist despot
+detach detail detain detect deters detest detour deuces device devils devise devoid devote devour
+devout dewier dewlap diadem dialed dialog diaper diatom dibble dicier dicing dictum diesel dieted
+dieter differ digest digger digits dilate dilute dimmed dimmer dimple dimwit dinars diners dinged
+dinghy dingos dining dinned dinner diodes dipped dipper direct direly direst dirges disarm discos
+dished dishes dismal dismay disown dispel dissed disses distal distil disuse dither divans divers
+divert divest divide divine diving divots docent docile docked docker docket doctor dodder doddle
+dodged dodgem dodger dodges doffed dogged doggie dogleg dogmas doings doling dollar dollop dolmen
+domain domino donate dongle donkey donned donors donuts doodad doodle doomed dopers dopier doping
+dormer dorsal dosage dosing dossed dosses dotage doting dotted double doubly doubts doughs doughy
+doulas dourer dourly doused douses dovish dowels downed downer dowsed dowser dowses dozens dozing
+drably drafts drafty draggy dragon drains drakes dramas draped draper drapes drawer drawls dreads
+dreams dreamt dreamy dreary dredge drench dressy driers driest drifts drills drinks drippy drivel
+driven driver drives droids drolly droned drones drools droops droopy dropsy drover droves drowns
+drowse drowsy drudge druids drunks drupes dryads dryers drying dubbed ducats ducked ducted dueled
+duffel duffer duffle dugout dulcet dulled duller dumber dumbly dumped dunces dunked dunned duping
+duplex duress during dusted duster duties duvets dwarfs dweebs dwells dyeing dynamo
+eagles eaglet earbud earful earned earner earths earthy earwax earwig easels easier easily easing
+eaters eatery eating ebbing ebooks echoed echoes eclair eczema eddied eddies edgier edgily edging
+edible edicts edited editor eerier eerily efface effect effete effigy effort effuse eggcup egging
+eggnog egoism egoist egress egrets eiders eighth eights eighty either ejects elapse elated elates
+elbows elders eldest elects eleven elfish elicit elided elides elites elixir eloped elopes eluded
+eludes elvish emails embalm embark embeds embers emblem embody emboss embryo emceed emcees emends
+emerge emetic emigre emojis emoted emotes empire employ enable enacts enamel enamor encamp encase
+encode encore endear ending endive endows endure enemas energy enfold engage engine engulf enigma
+enjoin enjoys enlist enmesh enmity enough enrage enrich enroll enrols ensign ensued ensues ensure
+entail enters entice entire entity entomb entrap entree envied envies envoys enzyme epochs eponym
+equals equate equine equips equity erased eraser erases erects ermine eroded erodes erotic errand
+errant errata erring errors ersatz erupts escape eschew escort escrow espied espies esprit essays
+estate esteem esters etched etches ethers ethics ethnic etudes euchre eulogy eunuch eureka evaded
+evader evades evened evenly events evicts eviler evilly evince evoked evokes evolve exacts exalts
+exceed excels except excess excise excite excuse exempt exerts exhale exhort exhume exiled exiles
+exists exited exodus exotic expand expats expect expels expend expert expire expiry export expose
+extant extend extent extols extort extras exuded exudes exults eyeful eyeing eyelet eyelid eyries
+fabled fables fabric facade facets facial facile facing factor fading faeces faerie failed faints
+fairer fairly faiths fajita fakers fakery faking fakirs falcon fallen fallow falser falter family
+famine famish famous fanboy fandom fanned farces farina faring farmed farmer farrow fascia fasted
+fasten faster father fathom fatten fatter faucet faults faulty favors favour fawned faxing fazing
+fealty feared feasts fecund fedora feeble feebly feeder feeler feigns feints feisty feline fellas
+felled fellow felons felony felted female femurs fenced fencer fences fended fender fennel ferret
+ferric fervid fervor fessed fesses fester feting fetish fetter feudal feuded fevers fewest fezzes
+fiance fiasco fibbed fibber fibers fibres fibula fickle fiddle fiddly fidget fields fiends fierce
+fiesta fifths fights figure filers filets filial filing filled filler fillet fillip filmed filmic
+filter filthy finale finals finder finely finery finest finger finial fining finish finite finned
+fiords firing firmed firmer firmly firths fiscal fished fisher fishes fitful fitted fitter fivers
+fixate fixers fixing fixity fizzed fizzes fizzle fjords flabby flacks flagon flails flairs flaked
+flakes flambe flamed flames flange flanks flared flares flashy flasks flatly flaunt flavor flawed
+flaxen flayed flecks fledge fleece fleecy fleets fleshy flexed flexes flicks fliers flight flimsy
+flinch flings flints flinty flirts flirty floats flocks floods floors floppy floral floret florid
+florin flossy flours floury flouts flowed flower fluent fluffs fluffy fluids flukes flumes flunks
+flurry fluted flutes flyers flying flyway foaled foamed fobbed fodder foetal foetus fogeys fogged
+foible foiled foists folded folder folios folksy follow foment fonder fondle fondly fondue foodie
+fooled footed footer forage forays forbid forced forces forded forego forest forged forger forges
+forget forgos forgot forked formal format formed former fortes forums fossil foster fought fouled
+fouler foully founds founts fourth foxier foxing foyers fracas framed framer frames francs franks
+frauds frayed freaks freaky freely freest freeze frenzy fresco friars friary fridge friend frieze
+frigid frills frilly fringe frisks frisky frizzy frocks frolic fronds fronts frosts frosty froths
+frothy frowns frozen frugal fruits fruity frumps frumpy fryers frying fudged fudges fueled fugues
+fulfil fuller fumble fuming funded funder fungal fungus funked funnel furies furled furore furors
+furred furrow fusing fusion fussed fusses futile futons future fuzzes
 gabbed gables gaffes gagged gained galled gamers gaming gammas gamuts gaping garden garlic gashed
 gashes gasped gather gating gators gauged gauges gauzes gavels gawked gazing geared geckos gelled
 genies genius genres gentle gently ghosts ghouls giants gifted giggle gilded ginger girded girths
@@ -787,40 +827,40 @@ biggish bighorn bigness bigoted bigotry bigwigs bikinis bilious bilking billets 
 billion billows binders binding binging binning biofuel biology biomass bionics biopics biotech
 bipedal biplane bipolar birches birders birdies birding birthed biscuit bisects bishops bismuth
 bisques bistros bitmaps bittern bitters bittier bitumen bivalve bivouac bizarre blabbed blabber
-blabing blacked blacken blacker blackly bladder blaming blander blandly blanked blanker blanket
-blankly blaring blarney blasted blaster blatant blather blazers blazing blazons bleaker bleakly
-bleated bleeder bleeped blemish blended blender blessed blesses blights blinded blinder blindly
-blinked blinker blipped blister blither blitzed blitzes bloated blobbed blocked blocker blogged
-blogger blonder blondes bloomed bloomer blooper blossom blotchy blotted blotter blouses blowers
-blowfly blowgun blowing blowout blowups blueish bluejay bluffed bluffer blunder blunted blunter
-bluntly blurred blurted blushed blusher blushes bluster boarded boarder boasted boaster boaters
-boating boatman boatmen bobbies bobbing bobbins bobbled bobbles bobcats bobsled bobtail bodegas
-bodices bodkins boffins boggier bogging boggled boggles boilers boiling boldest boleros bollard
-bologna bolster bolting bombard bombast bombers bombing bonanza bonbons bondage bonding bonfire
-bonging boniest bonkers bonking bonnets bonnier bonsais bonuses boogied boogies bookend bookies
-booking bookish booklet boombox boomers booming boorish boosted booster bootees booties booting
-bootleg boozers boozier boozing bopping borders boredom borough borrows borscht bossier bossily
-bossing botanic botched botches bothers bottled bottler bottles bottoms boudoir boulder bounced
-bouncer bounces bounded bounder bouquet bourbon bovines bowlegs bowlers bowlful bowline bowling
-bowties boxcars boxfuls boxiest boxwood boycott boyhood bracers bracing bracken bracket bragged
-braided braille braised braises braking bramble branded brasher brashly brasses bravado bravely
-bravery bravest braving bravura brawled brawler braying brazier breaded breadth breaker breakup
-breasts breathe breaths breathy breeder breezes brevity brewers brewery brewing bribery bribing
-bricked bridged bridges bridled bridles briefed briefer briefly brigade brigand brimful brimmed
-brindle brinier brining brioche brisker brisket briskly bristle bristly brittle broaden broader
-broadly brocade brogues broiled broiler brokers bromide bromine bronchi broncos bronzed bronzes
-brooded brooked brothel brother brought browned browner brownie browsed browser browses bruised
-bruiser bruises brushed brushes brusque brutish bubbled bubbles bubonic buckets buckeye bucking
-buckled buckler buckles bucolic buddies budding budgets budgies budging buffalo buffers buffets
-buffing buffoon bugbear buggier buggies bugging buglers bugling builder buildup bulbous bulging
-bulimia bulimic bulkier bulking bulldog bullets bullied bullies bullion bullish bullock bullpen
-bulrush bulwark bumbled bumbles bummers bumming bumpers bumpier bumping bumpkin bunched bunches
-bundled bundles bungees bunging bungled bungler bungles bunions bunkbed bunkers bunking bunnies
-bunting buoyant buoying burbled burbles burdens burdock bureaus burgeon burgers burgher burglar
-burgled burgles burials burlier burners burning burnish burnout burping burrito burrows bursars
-bursary burying busboys bushels bushier busiest buskers busking busload bussing busters busting
-bustled bustles busying butcher butlers butters buttery butting buttock buttons buyable buyouts
-buzzard buzzers buzzing bygones bylines bywords
+blacked blacken blacker blackly bladder blaming blander blandly blanked blanker blanket blankly
+blaring blarney blasted blaster blatant blather blazers blazing blazons bleaker bleakly bleated
+bleeder bleeped blemish blended blender blessed blesses blights blinded blinder blindly blinked
+blinker blipped blister blither blitzed blitzes bloated blobbed blocked blocker blogged blogger
+blonder blondes bloomed bloomer blooper blossom blotchy blotted blotter blouses blowers blowfly
+blowgun blowing blowout blowups blueish bluejay bluffed bluffer blunder blunted blunter bluntly
+blurred blurted blushed blusher blushes bluster boarded boarder boasted boaster boaters boating
+boatman boatmen bobbies bobbing bobbins bobbled bobbles bobcats bobsled bobtail bodegas bodices
+bodkins boffins boggier bogging boggled boggles boilers boiling boldest boleros bollard bologna
+bolster bolting bombard bombast bombers bombing bonanza bonbons bondage bonding bonfire bonging
+boniest bonkers bonking bonnets bonnier bonsais bonuses boogied boogies bookend bookies booking
+bookish booklet boombox boomers booming boorish boosted booster bootees booties booting bootleg
+boozers boozier boozing bopping borders boredom borough borrows borscht bossier bossily bossing
+botanic botched botches bothers bottled bottler bottles bottoms boudoir boulder bounced bouncer
+bounces bounded bounder bouquet bourbon bovines bowlegs bowlers bowlful bowline bowling bowties
+boxcars boxfuls boxiest boxwood boycott boyhood bracers bracing bracken bracket bragged braided
+braille braised braises braking bramble branded brasher brashly brasses bravado bravely bravery
+bravest braving bravura brawled brawler braying brazier breaded breadth breaker breakup breasts
+breathe breaths breathy breeder breezes brevity brewers brewery brewing bribery bribing bricked
+bridged bridges bridled bridles briefed briefer briefly brigade brigand brimful brimmed brindle
+brinier brining brioche brisker brisket briskly bristle bristly brittle broaden broader broadly
+brocade brogues broiled broiler brokers bromide bromine bronchi broncos bronzed bronzes brooded
+brooked brothel brother brought browned browner brownie browsed browser browses bruised bruiser
+bruises brushed brushes brusque brutish bubbled bubbles bubonic buckets buckeye bucking buckled
+buckler buckles bucolic buddies budding budgets budgies budging buffalo buffers buffets buffing
+buffoon bugbear buggier buggies bugging buglers bugling builder buildup bulbous bulging bulimia
+bulimic bulkier bulking bulldog bullets bullied bullies bullion bullish bullock bullpen bulrush
+bulwark bumbled bumbles bummers bumming bumpers bumpier bumping bumpkin bunched bunches bundled
+bundles bungees bunging bungled bungler bungles bunions bunkbed bunkers bunking bunnies bunting
+buoyant buoying burbled burbles burdens burdock bureaus burgeon burgers burgher burglar burgled
+burgles burials burlier burners burning burnish burnout burping burrito burrows bursars bursary
+burying busboys bushels bushier busiest buskers busking busload bussing busters busting bustled
+bustles busying butcher butlers butters buttery butting buttock buttons buyable buyouts buzzard
+buzzers buzzing bygones bylines bywords
 cabanas cabaret cabbage cabbies cabbing cabinet cabling caboose caching cackled cackles cadaver
 caddied caddies cadence cadenza cadgers cadging caftans cageyer cagiest cagoule cahoots caimans
 cajoled cajoles calcify calcium caldron caliber calibre calicos caliper caliphs callers calling
@@ -892,35 +932,121 @@ curlier curling currant current curried curries cursing cursive cursors cursory 
 curtest curtsey curvier curving cushier cushion cuspids cussing custard custody customs cutaway
 cutback cuticle cutlass cutlery cutlets cutoffs cutouts cutters cutting cyanide cyborgs cycling
 cyclist cyclone cyclops cygnets cymbals cynical cyphers cypress czarina czarist
-dabbing daddies dairies daisies dallied dallies damming dampest damping dancers dancing dandies
-dangers dangled dangles darkest darning darting dashing daubing daunted dawning deafest dealers
-dealing dearest debates debited decayed decided decides decking decoded decodes decried decries
-deeming deepest defeats defined defines deftest defying degrees deigned deities delayed deleted
-deletes delving demands densest denting denying departs depends deploys derbies derived derives
-deserts designs desired desires details detects detests devices devours dialing diaries dieting
-differs digging dimmest dimming dinging dinners dinning dipping directs dirtied dirties dishing
-ditched ditches ditties divided divides docking doctors dodging doffing dogging doilies dollars
-dollies domains donkeys donning dooming dotting doubled doubles doubted dousing downing dowries
-dowsing drafted dragged dragons drained draping drawing drawled dreaded dreamed dressed dresses
-drifted drilled dripped drivers driving droning drooled drooped dropped drowned drubbed drugged
-drummed dubbing ducking dueling dullest dulling dumbest dummies dumping dunking dusting dwarfed
-earlier earning easiest echoing editing editors effects efforts ejected elating elbowed elected
-elegies eliding eloping eluding emailed emitted emoting empires emptied empties enabled enables
-enacted endowed endured endures enemies engaged engages engines enjoyed ensuing ensured ensures
-entered entries envying equaled erasing erected eroding erupted escaped escapes estates etching
-evading evicted evoking exacted exalted exceeds excited excites exerted exiling existed exiting
-expands expects experts extends exuding exulted
-fabrics factors failing fainted fainter fairest fairies falling fancied fancies fanning farmers
-farming fastens fastest fasting fathers fattest faulted favored fawning fearing feasted feeding
-feeling feigned felling fellows fencing fending ferried ferries fetched fetches feuding fibbing
-fielded figures filched filches fillies filling filming filters finches finding fingers firmest
-firming fishing fittest fitting fizzing flagged flailed flaking flaming flanked flapped flaring
-flashed flashes flatter flaying fleeing flexing flicked flipped flirted flitted floated flocked
-flogged flooded floored flopped flossed flosses floured flouted flowers flowing fluffed flunked
-flushed flushes foaming focused focuses fogging foiling foisted folders folding follies follows
-fondest fooling forcing fording forests forging forking formats forming foulest fouling founded
-framing fraying freeing fresher fretted friends frisked fronted frosted frothed frowned fudging
-fueling fullest funding furling fussing
+dabbing dabbled dabbler dabbles daddies daemons daffier daftest daggers dahlias dairies daisies
+dallied dallies damaged damages damasks damming dampens dampers dampest damping damsels damsons
+dancers dancing dandier dandies dangers dangled dangles dankest dappled dapples daresay darkens
+darkest darkish darling darning darting dashers dashing daubing daunted dauphin dawdled dawdles
+dawning daybeds daycare daylong daytime dazedly dazzled dazzles deacons deadens deadpan deafens
+deafest dealers dealing deanery dearest dearies deathly debacle debased debases debated debater
+debates debauch debited debrief debtors debunks debuted decades decamps decants decayed decease
+deceits deceive decency decibel decided decider decides decimal decking declaim declare decline
+decoded decoder decodes decorum decoyed decreed decrees decried decries deduced deduces deducts
+deeding deeming deepens deepest defaced defacer defaces defamed defames default defeats defects
+defence defends defense defiant deficit defiled defiles defined defines deflate deflect deforms
+defraud defrays defrock defrost deftest defunct defused defuses defying degrade degrees deicers
+deicing deified deifies deigned deities dejects delayed deleted deletes delight delimit deliver
+delouse deluded deludes deluged deluges delving demands demeans demerit demigod demises demoing
+demonic demoted demotes denials denizen denoted denotes densely densest density dentine denting
+dentist denture denuded denudes denying departs depends depicts deplane deplete deplore deploys
+deports deposed deposes deposit deprave depress deprive deputed deputes derails derange derbies
+derided derides derived derives derrick dervish descale descant descend descent deserts deserve
+designs desired desires desists desktop despair despise despite despoil despots dessert destine
+destiny destroy details detains detects detente detests detours detoxed detoxes detract devalue
+develop deviant deviate devices deviled devilry devious devised devises devolve devoted devotee
+devotes devours dewdrop dewiest dewlaps diadems diagram dialect dialing dialled dialogs diamond
+diapers diaries diarist diatoms dibbled dibbles diciest dickens dictate diction dictums diehard
+diesels dietary dieters dieting differs diffuse digests diggers digging dignify dignity digress
+dilated dilates dilemma diluted dilutes dimmers dimmest dimming dimness dimpled dimples dimwits
+dinette dingier dinging dingoes dinkier dinners dinning diocese diorama dioxide diploma dippers
+dippier dipping directs dirtied dirtier dirties dirtily disable disarms disavow disband discard
+discern discord discuss disdain disease disgust dishing dishpan dishrag dislike dismays dismiss
+disobey disowns dispels display dispose dispute disrobe disrupt dissect dissent dissing distaff
+distant distend distill distils distort disturb disused ditched ditches dithers ditties ditzier
+diurnal diverge diverse diverts divests divided divider divides divined diviner divines divisor
+divorce divulge divvied divvies dizzied dizzier dizzies dizzily docents dockers dockets docking
+doctors dodders doddery doddles dodgems dodgers dodgier dodging doeskin doffing dogfish doggies
+dogging doggone doglegs dogsled dogwood doilies doleful dollars dollies dollops dolmens dolphin
+doltish domains dominos donated donates dongles donkeys donning doodads doodled doodler doodles
+dooming doorman doormat doormen doorway doozies dopiest dorkier dormant dormers dormice dosages
+dossier dossing dottier dotting doubled doubles doublet doubted doubter doughty dourest dousing
+dowager dowdier downers downier downing dowries dowsers dowsing drabber drachma drafted draftee
+drafter dragged dragnet dragons dragoon drained drainer drapers drapery draping drastic dratted
+draught drawers drawing drawled dreaded dreamed dreamer dredged dredger dredges dreidel dressed
+dresser dresses dribble drifted drifter drilled driller drinker dripped drivels drivers driving
+drizzle drizzly droller droning drooled drooped droplet dropout dropped dropper drought drovers
+drowned drowsed drowses drubbed drudged drudges drugged drummed drummer drunken drunker dryness
+drywall dualism duality dubbing dubious duchess duchies ducking ductile ducting dudgeon dueling
+duelist duelled duffels duffers duffles dugouts dukedom dullard dullest dulling dumbest dummies
+dumpier dumping dungeon dunking dunning durable durably duskier dustbin dusters dustier dusting
+dustman dustmen dustpan duteous dutiful dwarfed dwarves dweller dwindle dynamic dynamos dynasty
+eagerly eaglets earache earbuds eardrum earfuls earldom earlier earlobe earmark earmuff earners
+earnest earning earplug earring earshot earthed earthen earthly earwigs earworm easiest eastern
+eatable echoing eclairs eclipse ecology economy ecstasy edamame eddying edgiest edgings edibles
+edifice edified edifies editing edition editors educate eeriest effaced effaces effects efforts
+effused effuses eggcups egghead eggnogs egoists egotism egotist eighths ejected ejector elapsed
+elapses elastic elating elation elbowed elderly elected elector elegant elegiac elegies elegist
+element elevate elevens elicits eliding elision elitism elitist elixirs ellipse eloping eluding
+elusive emailed emailer emanate embalms embargo embarks embassy emblems embrace embroil embryos
+emended emerald emerged emerges emetics emigres eminent emirate emitted emitter emoting emotion
+emotive empathy emperor empires employs empower empress emptied emptier empties emptily emulate
+enabled enabler enables enacted enamels enamors encamps encased encases enchant enclave enclose
+encoded encoder encodes encored encores encrust encrypt endears endemic endgame endives endless
+endmost endnote endorse endowed endured endures endways enemies enfolds enforce engaged engages
+engines engorge engrave engross engulfs enhance enigmas enjoins enjoyed enlarge enlists enliven
+ennoble enquire enquiry enraged enrages enrolls ensigns enslave ensnare ensuing ensured ensures
+entails entered enthuse enticed entices entitle entombs entrant entraps entreat entrees entries
+entropy entrust entwine envelop envious envying enzymes epaulet epicure epigram episode epistle
+epitaph epithet epitome epochal eponyms epoxies equable equably equaled equally equated equates
+equator equinox erasers erasing erasure erected erectly ermines eroding erosion erotica errands
+erratic erratum erudite erupted escaped escapee escapes eschews escorts escrows espouse espying
+esquire essayed essence estates esteems estuary etching eternal ethanol ethical evacuee evaders
+evading evasion evasive evening evicted evident evilest evinced evinces evoking evolved evolves
+exacted exactly exalted examine example exceeds excepts excerpt excised excises excited excites
+exclaim exclude excreta excrete excused excuses execute exempts exerted exhaled exhales exhaust
+exhibit exhorts exhumed exhumes exigent exiling existed exiting exotics expands expanse expects
+expends expense experts expiate expired expires explain explode exploit explore exports exposed
+exposes expound express expunge extends extinct extorts extract extreme extrude exuding exulted
+eyeball eyebrow eyefuls eyelash eyeless eyelets eyelids eyesore eyewash eyewear
+fabrics facades faceted facials facings faction factoid factors factory factual faculty faddish
+failing failure fainted fainter faintly fairest fairies fairway fajitas falafel falcons fallacy
+falling fallout falsely falsest falsify falsity falters famines fanatic fanboys fancied fancier
+fancies fancily fanfare fanning fantail fantasy fanzine faraway farmers farming farrier farther
+fascias fascism fascist fashion fastens fastest fasting fatally fateful fathead fathers fathoms
+fatigue fatless fatness fattens fattest fattier fatuous faucets faulted favored favours fawning
+fearful fearing feasted feather feature febrile federal fedoras feebler feedbag feeders feeding
+feedlot feelers feeling feigned feinted felines felling fellows femoral fencers fencing fenders
+fending ferment ferrets ferried ferries ferrous ferrule fertile fervent fervour fessing festers
+festive festoon fetched fetches fetlock fetters fetuses feuding fevered fiancee fiances fiascos
+fibbers fibbing fibroid fibrous fibulas fickler fiction ficuses fiddled fiddler fiddles fidgets
+fidgety fiefdom fielded fielder fiercer fierier fiestas fifteen fifties fighter figment figured
+figures filbert filched filches filings fillers fillets fillies filling fillips filmier filming
+filters finagle finales finally finance finches finders finding finesse fingers finials finicky
+finning firearm firebox firebug firefly firelit fireman firemen firings firmest firming firstly
+fishers fishery fishier fishing fishnet fissile fission fissure fistful fitment fitness fitters
+fittest fitting fixable fixated fixates fixedly fixings fixture fizzier fizzing fizzled fizzles
+flaccid flagged flagons flailed flakier flaking flaming flanges flanked flannel flapped flapper
+flaring flashed flasher flashes flatbed flatcar flatten flatter flattop flaunts flavors flavour
+flawing flaying fleabag fleapit flecked fledged fledges fleeced fleeces fleeing fleeted fleshed
+fleshes flexing flicked flicker flights flighty flipped flipper flirted flitted floated floater
+flocked flogged flooded floored flopped florets florins florist flossed flosses flotsam flounce
+floured flouted flowers flowery flowing flubbed fluency fluffed fluidly flukier flummox flunked
+flushed flushes fluster fluting flutist flutter flyaway flybies flyleaf flyover flytrap flyways
+foaling foamier foaming fobbing focused focuses foggier fogging foghorn foibles foiling foisted
+folders folding foliage follies follows foments fondant fondest fondled fondles fondues foodies
+foolery fooling foolish footage footers footing footman footmen footpad footsie footway foppish
+foraged forager forages forbade forbear forbids forbore forceps forcing fording forearm foregos
+foreign foreleg foreman foremen forepaw foresaw foresee forests forever forfeit forgave forgers
+forgery forgets forging forgive forgoes forgone forkful forking forlorn formats forming formula
+forsake forsook forties fortify fortune forward forwent fossils fosters foulest fouling founded
+founder foundry fourths foxhole foxiest foxtail foxtrot fractal fragile frailer frailty framers
+framing franked franker frankly frantic fraying frazzle freaked freckle freckly freebie freedom
+freeing freeman freemen freesia freeway freezer freezes freight frescos freshen fresher freshly
+fretful fretsaw fretted friable fridges friends friezes frigate frilled fringed fringes frisked
+frisson fritter frizzed frizzes frizzle frogman frogmen frolics frontal fronted frosted frothed
+frowned fruited fuchsia fudging fueling fuelled fulcrum fulfill fulfils fullers fullest fulsome
+fumbled fumbles funders funding funeral funfair funkier funking funnels funnier funnies funnily
+furball furbish furious furling furlong furnace furnish furores furrier furring furrows further
+furtive fusions fussier fussily fussing fusspot fustier futures fuzzier fuzzily fuzzing
 gabbing gagging gaining galling gardens gashing gasping gathers gauging gawking gearing gelling
 getting gifting giggled giggles gilding gingers girding gladder glaring glasses glazing gleamed
 gleaned gliding glinted gloated glories glossed glosses glowing gnashed gnashes gnawing goading
@@ -1236,20 +1362,148 @@ cultists cultivar cultural cultured cultures culverts cupboard cupcakes cupidity
 curators curbside curdling curlicue curliest currants currency currents currying curtails curtains
 curtness curtseys curtsied curtsies curviest cushiest cushions custards customer cutaways cutbacks
 cuteness cuticles cuttings cyclamen cyclical cyclists cyclones cyclonic cylinder cynicism czarinas
-dallying dangling daunting debiting debugged decaying deciding decoding decrying deferred defining
-deigning delaying deleting demanded demurred departed depended deployed deriving desiring detected
-deterred detested devoured differed directed dirtying ditching dividing doubling doubting drafting
-dragging draining drawling dreading dreaming dressing drifting drilling drinking dripping drooling
-drooping dropping drowning drubbing drugging drumming dwarfing dwelling
-earliest ejecting elbowing electing emailing embedded emitting emptying enabling enacting endowing
-enduring engaging enjoying enrolled ensuring entering entities equaling equipped erecting erupting
-escaping evicting exacting exalting exceeded excelled exciting exerting existing expanded expected
-expelled extended extolled exulting
-faintest fainting families fancying fastened faulting favoring feasting feigning ferrying fetching
-fielding fighting filching finished finishes flagging flailing flanking flapping flashing flattest
-flicking flinging flipping flirting flitting floating flocking flogging flooding flooring flopping
-flossing flouring flouting fluffing flunking flushing focusing foisting followed founding freshest
-fretting frisking fronting frosting frothing frowning
+dabblers dabbling daffiest daffodil daintier daintily daiquiri dallying damaging dampened dampness
+dandiest dandruff dangling dapperer dappling daringly darkened darkness darkroom darlings database
+dateline daughter daunting dauphins dawdling daybreak daydream daylight daytimes dazzling deadbeat
+deadbolt deadened deadlier deadline deadlock deadwood deafened deafness deathbed debacles debarred
+debasing debaters debating debiting debonair debriefs debugged debugger debunked debuting decadent
+decamped decanted decanter decaying deceased deceases decedent deceived deceiver deceives decently
+decibels deciders deciding decimals decipher decision decisive deckhand declaims declared declares
+declined declines decoders decoding decorate decorous decouple decoying decrease decrepit decrying
+dedicate deducing deducted deepened deepness deerskin defacers defacing defaming defaults defeated
+defecate defected defector defences defended defender defenses deferral deferred defiance deficits
+defiling defining definite deflated deflates deflects defogged defogger deforest deformed defrauds
+defrayed defrocks defrosts deftness defusing degraded degrades deifying deigning dejected delaying
+delegate deleting deletion delicacy delicate delights delimits delirium delivers delivery deloused
+delouses deluding deluging delusion delusive demanded demeaned demeanor demented dementia demerits
+demigods demijohn democrat demolish demonize demoting demotion demurely demurred denizens denoting
+denounce dentists dentures denuding departed depended depicted deplaned deplanes depleted depletes
+deplored deplores deployed deponent deported deposing deposits depraved depraves deprived deprives
+deputies deputing deputize derailed deranged deranges derelict deriding derision derisive derisory
+deriving derricks derriere descaled descales descants descends descents describe descried descries
+deserted deserter deserved deserves designed designer desiring desirous desisted desktops desolate
+despairs despised despises despoils despotic desserts destined destines destroys detached detaches
+detailed detained detainee detected detector deterred detested dethrone detonate detoured detoxing
+detracts detritus devalued devalues develops deviance deviants deviated deviates deviling devilish
+devising devolved devolves devotees devoting devotion devoured devoutly dewdrops dewiness dextrose
+diabetes diabetic diabolic diagnose diagonal diagrams dialects dialling dialogue dialysis diameter
+diamonds diapered diarists diarrhea diaspora diatribe dibbling dictated dictates dictator didactic
+diehards dietetic differed diffract diffused diffuses digested digitize dilating dilemmas diligent
+diluting dilution diminish dimpling dinettes dinghies dingiest dinkiest dinosaur dioceses dioramas
+dioxides diplomas diplomat dippiest dipstick directed directly director dirtiest dirtying disabled
+disables disabuse disagree disallow disarmed disarray disaster disavows disbands disburse discards
+discerns disciple disclaim disclose discolor discords discount discover discreet discrete disdains
+diseased diseases disgorge disgrace disguise disgusts dishevel dishonor dishpans dishrags dishware
+disjoint diskette disliked dislikes dislodge disloyal dismally dismayed dismount disobeys disorder
+disowned dispatch dispense disperse displace displays disposal disposed disposes disprove disputed
+disputes disquiet disrobed disrobes disrupts dissects dissents dissolve dissuade distance distaste
+distends distills distinct distorts distract distress district distrust disturbs disunity ditching
+dithered ditherer ditziest diuretic diverged diverges diverted divested dividend dividers dividing
+divinely diviners divining divinity division divisive divisors divorced divorcee divorces divulged
+divulges divvying dizziest dizzying docilely docility docketed dockside dockyard doctoral doctored
+doctrine document doddered dodgiest dogfight doggedly doggerel doghouse dogmatic dogsbody dogsleds
+dogwoods doldrums dolloped dolomite dolorous dolphins domestic domicile dominant dominate dominion
+dominoes donating donation doodlers doodling doomsday doorbell doorjamb doorknob doormats doornail
+doorpost doorstep doorstop doorways dopamine dorkiest dormancy dormouse dossiers dottiest doublets
+doubling doubloon doubters doubtful doubting doughier doughnut dovecote dovetail dowagers dowdiest
+downbeat downcast downfall downhill downiest download downplay downpour downside downsize downtime
+downtown downturn downward downwind drabbest drabness drachmas draftees drafters draftier drafting
+dragging dragnets dragoons drainage drainers draining dramatic draughts draughty drawback drawings
+drawling dreadful dreading dreamers dreamier dreamily dreaming drearier drearily dredgers dredging
+dreidels drenched drenches dressers dressier dressing dribbled dribbler dribbles drifters drifting
+drillers drilling drinkers drinking drippier dripping driveled driveway drizzled drizzles drollest
+drooling droopier drooping droplets dropouts droppers dropping droughts drowning drowsier drowsily
+drowsing drubbing drudgery drudging drugging druggist drumbeat drummers drumming drumroll drunkard
+drunkest drywalls duckbill duckling duckpond duckweed duelists duelling dukedoms dulcimer dullards
+dullness dumbbell dumbness dumpiest dumpling dumpster dungaree dungeons dunghill duodenal duodenum
+duplexes duration duskiest dustbins dustiest dustpans dwarfing dwarfish dwarfism dwellers dwelling
+dwindled dwindles dynamics dynamite dynastic dyslexia dyslexic dystopia
+earaches eardrums earldoms earliest earlobes earmarks earmuffs earnings earphone earpiece earplugs
+earrings earthier earthing earworms easement easiness easterly eastward eateries eclectic eclipsed
+eclipses economic ecstatic edgeways edgewise edginess edifices edifying editions educated educates
+educator eeriness effacing effected efficacy effigies effluent effusing effusion eggheads eggplant
+eggshell egotists eighteen eighties ejecting ejection ejectors elapsing elastics elbowing electing
+election elective electors electric electron elegance elegists elements elephant elevated elevates
+elevator eleventh elicited eligible elisions elitists ellipses ellipsis elliptic elongate eloquent
+emailers emailing emanated emanates embalmed embarked embattle embedded embezzle embitter emblazon
+embodied embodies embolden embolism embossed embosses embraced embraces embroils emceeing emending
+emeralds emergent emerging emeritus emigrant emigrate eminence emirates emissary emission emitters
+emitting emoticon emotions empathic emperors emphases emphasis emphatic employed employee employer
+emporium empowers emptiest emptying emulated emulates emulator emulsify emulsion enablers enabling
+enacting enameled enamored encamped encasing enchants encircle enclaves enclosed encloses encoders
+encoding encoring encroach encrusts encrypts encumber endanger endeared endeavor endgames endnotes
+endorsed endorser endorses endowing endpoint enduring energies energize enervate enfeeble enfolded
+enforced enforcer enforces engaging engender engineer engorged engorges engraved engraver engraves
+engulfed enhanced enhances enjoined enjoying enlarged enlarges enlisted enlivens enmeshed enmeshes
+enmities ennobled ennobles enormity enormous enquired enquires enraging enriched enriches enrolled
+enrollee ensconce ensemble enshrine enshroud enslaved enslaves ensnared ensnares ensuring entailed
+entangle entering enthrall enthrone enthused enthuses enticing entirely entirety entities entitled
+entitles entombed entrails entrance entrants entreats entreaty entrench entrusts entryway entwined
+entwines envelope envelops enviable enviably environs envisage envision epaulets epicures epidemic
+epidural epigrams epigraph epilepsy epilogue epiphany episodes episodic epistles epitaphs epithets
+epitomes equaling equality equalize equalled equating equation equators equipped equities erasures
+erecting erection erosions erupting eruption escalate escapade escapees escaping escapism escapist
+escargot eschewed escorted esoteric especial espoused espouses espresso essaying essayist essences
+esteemed estimate estrange estrogen etchings eternity ethereal ethicist etiology eugenics eulogies
+eulogize eunuches euphoria euphoric evacuate evacuees evaluate evasions evenings evenness evensong
+eventful eventide eventual evermore everyday everyman everyone evicting eviction evidence evildoer
+evincing evolving exacting exalting examined examiner examines examples excavate exceeded excelled
+excepted excerpts excesses exchange excising exciting exclaims excluded excludes excreted excretes
+excusing executed executes executor exemplar exempted exercise exerting exertion exhaling exhausts
+exhibits exhorted exhuming exigency existing exorcise exorcism exorcist expanded expanses expected
+expedite expelled expended expenses expertly expiated expiates expiring explains explicit exploded
+explodes exploits explored explorer explores exponent exported exporter exposing exposure expounds
+expunged expunges extended extender exterior external extolled extorted extracts extremes extruded
+extrudes exulting eyeballs eyebrows eyeglass eyeliner eyepatch eyepiece eyesight eyesores eyeteeth
+eyetooth
+fabulous faceless facelift facility factions factious factoids factored failings failures faintest
+fainting fairness fairways faithful fakeries falafels falconer fallback fallible falsetto faltered
+familial familiar families famished famishes famously fanatics fanciers fanciest fanciful fancying
+fandango fanfares fanlight fantails fanzines farcical farewell farmhand farmland farmyard farriers
+farthest farthing fascists fashions fastball fastened fastener fatalism fatalist fatality fatheads
+fatherly fathomed fatigued fatigues fattened fattiest faultily faulting favoring favorite favoured
+fearless fearsome feasible feasibly feasting feathers feathery featured features feckless federate
+feeblest feedback feedbags feedlots feelings feigning feinting feistier feldspar felicity felonies
+feminine feminism feminist ferments ferocity ferreted ferrules ferrying ferryman ferrymen festered
+festival festoons fetching fetishes fetlocks fettered feverish fiancees fiascoes fibrosis ficklest
+fictions fiddlers fiddling fidelity fidgeted fiefdoms fielders fielding fiendish fiercely fiercest
+fieriest fifteens fiftieth fiftyish fighters fighting figments figurine figuring filament filberts
+filching filigree filleted fillings filmiest filtered filthier finagled finagles finalist finality
+finalize financed finances findings fineness fineries finessed finesses fingered finished finisher
+finishes finitely firearms fireball firebird firebomb firebugs fireplug fireside firetrap firewall
+firewood firework firmness firmware fiscally fishbone fishbowl fishcake fishhook fishiest fishnets
+fishpond fishtail fishwife fissured fissures fistfuls fitfully fitments fittings fivefold fixating
+fixation fixative fixtures fizziest fizzling flabbier flagging flagpole flagrant flagship flailing
+flakiest flamenco flamingo flanking flannels flapjack flappers flapping flashers flashier flashily
+flashing flatbeds flatboat flatcars flatfeet flatfish flatfoot flatiron flatland flatmate flatness
+flattens flatters flattery flattest flattops flatware flatworm flaunted flautist flavored flavours
+flawless flaxseed fleabags fleabite fleapits flecking fledging fleecier fleecing fleeting fleshier
+fleshing flexible flexibly flextime flickers flicking flimflam flimsier flimsily flinched flinches
+flinging flintier flippant flippers flipping flipside flirtier flirting flitting floaters floating
+flocking flogging flooding floodway flooring floppier flopping florists flossier flossing flotilla
+flounced flounces flounder flouring flourish flouting flowered flubbing fluently fluffier fluffing
+fluidity flukiest flunking fluoride fluorine flurried flurries flushing flusters flutists flutters
+flyblown flyleafs flyovers flypaper flytraps flywheel foamiest focusing foetuses foggiest foghorns
+foisting folklore folksier folksong follicle followed follower fomented fondants fondling fondness
+football footfall foothill foothold footings footless footnote footpads footpath footrace footrest
+footsore footstep footways footwear footwork foragers foraging forbears forceful forcible forcibly
+forearms forebear forebode forecast forefeet forefoot foregone forehand forehead forelegs forelock
+foremast foremost forename forenoon forensic forepaws foreplay foresail foreseen foresees foreskin
+forester forestry foretell foretold forewarn forewent foreword forfeits forgiven forgives forgoing
+forkfuls forklift formally formerly formless formulae formulas forsaken forsakes forsooth forswear
+forswore forsworn fortieth fortress fortunes forwards fostered foulness founders founding fountain
+fourfold foursome fourteen fourthly foxglove foxholes foxhound foxtails foxtrots fracases fracking
+fractals fraction fracture fragment fragrant frailest frankest franking frazzled frazzles freakier
+freaking freakish freckled freckles freebies freeborn freedman freedmen freedoms freeform freehand
+freehold freeload freesias freeware freeways freezers freezing freights frenetic frenzied frenzies
+frequent frescoed frescoes freshens freshest freshman freshmen fretsaws fretting fretwork friaries
+friction friendly frigates frighten frigidly frillier frilling fringing frippery friskier friskily
+frisking frittata fritters frizzier frizzing frizzled frizzles frontage frontier fronting frostier
+frostily frosting frothier frothing froufrou frowning fructose frugally fruitful fruitier fruiting
+fruition frumpier fuchsias fuelling fugitive fulcrums fulfills fullback fullness fumbling fumigate
+function funerals funereal funfairs funkiest funneled funniest furballs furlongs furlough furnaces
+furriers furriest furrowed furthers furthest fuselage fusilier fussiest fusspots fustiest futilely
+futility futurist fuzziest
 gathered geniuses giggling gladdest gleaming gleaning glinting gloating glossing gnashing grabbing
 grafting grandest granting grasping greatest greenest greeting grieving grilling grimmest grinding
 grinning gripping gritting groaning grooming grouping grouting growling grunting guarding guessing
