@@ -95,16 +95,17 @@ lord lore lorn lose loss lost loth lots loud lour lout love lows luau luck luge 
 lunt lure lurk lush lust lute lyes lynx lyre
 mace macs made mage magi maid maim main make male mall mama mana mans many maps mark mars mart mash
 mask mass mast mate math mats maul maws mayo maze mead mean meek meet mega meld meme memo mend menu
-meow mere mesa mesh mess mete mewl mews mica mics mien mild mile mils mime mind mini mink minx mire
-miso miss mite mitt moan moat mobs mock mode mods mojo mold molt moms monk mono mood moor moos moot
-mope mops more morn most mote move mown mows much muck muds muff mugs mule mull mums murk muse mush
-musk muss must mute mutt myna myth
-naan nabs nags nape naps nard nary nave navy neap near neat neck need neon nerd ness nets news newt
-next nibs nice nick nigh nine nips nits nock node nods none nook noon nope norm nosy noun nova nubs
-nude nuke null numb nuns nuts
+meow mere mesa mesh mess mete mewl mews mica mics mien miff mike mild mile mils mime mind mini mink
+minx mire miso miss mite mitt moan moat mobs mock mode mods mojo mold molt moms monk mono mood moor
+moos moot mope mops more morn mosh most mote move mown mows much muck muds muff mugs mule mull mums
+murk muse mush musk muss must mute mutt myna myth
+naan nabs nags nana nape naps nard nary nave navy nays neap near neat neck need neon nerd ness nets
+news newt next nibs nice nick nigh nine nips nits nock node nods none nook noon nope norm nosh nosy
+noun nova nubs nude nuke null numb nuns nuts
 oafs oaks oars oast oath oats obey oboe odds odes odor ogee ogle ogre ohms oils oily oink okay okra
-olde oleo olio omen omit once ones only onto onus onyx oops ooze oozy opal open opts opus orbs orca
-orcs ores orts oryx orzo ouch ours oust outs ouzo oval over ovum owed owes owls owns oxen
+olde oleo olio omen omit once ones only onto onus onyx oohs oops ooze oozy opal open opts opus oral
+orbs orca orcs ores orgy orts oryx orzo ouch ours oust outs ouzo oval over ovum owed owes owls owns
+oxen
 pace pack pact pads paid pain pair pale pall pals pane pang pans pant papa paps pard pare pars part
 pass past pate pats pave pawn paws pays peal pean peas peat peck pecs peed peek peep peer pees pegs
 pelt pens pent peon perk perm pert peso pest pets pews phew pick pics pied pier pies pigs pike pile
@@ -295,29 +296,33 @@ loons loony loops loopy loose loots loped lopes lords lorry loser loses lotto lo
 louts loved lover loves lowed lower lowly loyal lucid lucks lucky lucre lulls lumen lumps lumpy
 lunar lunge lungs lupin lurch lured lures lurid lurks lusts lusty lutes lying lymph lynch lyres
 lyric
-macaw maces macho macro madam madly mafia mages magic magma maids mails maims mains maize major
-maker makes males malls malts malty mamas mamba mambo maned manes manga mange mangy mania manic
-manly manna manor manse mares marks marry marsh marts masks mason masts match mated mater mates
-matey maths matte mauls mauve maxim maybe mayor mazes meads meals mealy means meant meats meaty
-medal media medic meets melds melee melts memes memos mends menus meows mercy merge merit merry
-mesas messy metal meted meter metes metre metro mewed mewls micro midge midst might miles milks
-milky mills mimed mimeo mimes mimic mince minds mined miner mines minim minis minks minor mints
-minty minus mired mires mirth miser mists misty miter mites mitts mixed mixer mixes moans moats
-mocha mocks modal model modem modes mogul moist molar molds moldy moles molts mommy money monks
-month mooch moods moody mooed moons moors moose moped mopes moral moray morel mores moron morph
-mossy motel motes moths motif motor motto mould mound mount mourn mousy mouth moved mover moves
-movie mowed mower mucks mucky mucus muddy muffs muggy mulch mules mulls mummy munch mural murky
-mused muses mushy music musks musky musty muted muter mutes mutts myrrh myths
-nacho nadir nails naive naked named names nanny napes nasal nasty natal natty naval navel naves
-nears neath necks needs needy neons nerds nerdy nerve nervy nests never newer newly newts nicer
-niche nicks niece nifty nines ninja ninth nippy noble nobly nodal nodes noise noisy nomad nonce
-nooks noons noose norms north nosed noses nosey notch noted noter notes nouns novas novel nudes
-nudge nuked nukes numbs nurse nutty nylon nymph
-oaken oared oases oasis oasts oaten oater oaths obese obeys oboes occur ochre octal octet odder
-oddly odors odour offal offer often ogled ogler ogles ogres oiled oiler oinks okays okras olden
-older oldie omega omens omits onset oomph oozed oozes opals opens opera opine opted optic orbit
-order organ oriel osier other ought ounce ousts outdo outer ovals ovary ovens overt ovine ovoid
-owing owned owner oxide ozone
+macaw maces macho macro madam madly mafia mages magic magma magus maids mails maims mains maize
+major maker makes males malls malts malty mamas mamba mambo maned manes manga mange mangy mania
+manic manly manna manor manse manta mares marks marry marsh marts masks mason masts match mated
+mater mates matey maths matte matzo mauls mauve maxim maybe mayor mazes meads meals mealy means
+meant meats meaty medal media medic meets melds melee melts memes memos mends menus meows mercy
+merge merit merry mesas messy metal meted meter metes metre metro mewed mewls mezzo miaow micro
+midge midst miffs might mikes miles milks milky mills mimed mimeo mimes mimic mince minds mined
+miner mines minim minis minks minor mints minty minus mired mires mirth misdo miser missy mists
+misty miter mites mitre mitts mixed mixer mixes mixup moans moats mocha mocks modal model modem
+modes mogul moist molar molds moldy moles molts momma mommy money monks month mooch moods moody
+mooed moons moors moose moots moped mopes mopey moral moray morel mores moron morph mosey mossy
+motel motes motet moths motif motor motto mould moult mound mount mourn mousy mouth moved mover
+moves movie mowed mower moxie mucks mucky mucus muddy muffs muggy mulch mules mulls mummy mumps
+munch mural murky mused muses mushy music musks musky musty muted muter mutes mutts mynah myrrh
+myths
+nabob nacho nacre nadir nails naive naked named names nanas nanny napes nappy nasal nasty natal
+natty naval navel naves nears neath necks needs needy neigh neons nerds nerdy nerve nervy nests
+never newel newer newly newsy newts nexus nicer niche nicks niece nifty nines ninja ninny ninth
+nippy nixed nixes noble nobly nocks nodal nodes nohow noise noisy nomad nonce nooks noons noose
+norms north nosed noses nosey notch noted noter notes nouns novas novel nubby nudes nudge nuked
+nukes nulls numbs nurse nutty nylon nymph
+oaken oared oases oasis oasts oaten oater oaths obese obeys oboes occur ocher ochre octal octet
+odder oddly odium odors odour offal offed offer often ogled ogler ogles ogres oiled oiler oinks
+okapi okays okras olden older oldie omega omens omits onset oohed oomph oozed oozes opals opens
+opera opine opium opted optic orals orate orbit order organ oriel osier other ought ounce ousts
+outdo outed outer ovals ovary ovate ovens overt ovine ovoid ovule owing owlet owned owner oxbow
+oxide ozone
 paced pacer paces packs pacts paddy padre paean pagan paged pager pages pails pains pairs paled
 paler pales palls palms palsy panda paned panel panes pangs panic pansy pants papal papas parch
 pared pares parka parks parry parse parts passe paste pasts pasty patch pated pater pates paths
@@ -688,27 +693,51 @@ looker lookup loomed looped loosed loosen looser looses looted looter loping lop
 losers losing losses lotion louder loudly lounge loused louses louver lovely lovers loving lowers
 lowest lowing lucked lugged lulled lumbar lumber lummox lumped lunacy lunged lunges lupine lupins
 luring lurked lurker lusher lushly lusted luster lustre luxury lyceum lychee lynxes lyrics
-macaws macros madams madder magics magmas magnet mailed maimed mainly majors makers making malted
-mambas mambos manage mangos manias manned manner manors manses mantle manual maples mapped marble
-marine marked marker market marred mashed mashes masked masons massed masses master mating matted
-matter mature mauled mayors meadow meaner medals medics medium meeker melded melees mellow melons
-melted member memory mended mental mentor meowed merely merged merges merits meshed meshes messed
-messes metals meters method meting metres metros mewing mewled middle midges mighty milder milked
-milled mimics miming minced minces minded miners mingle minims mining minors minted minute miring
-mirror misers missed misses misted miters mitten mixers mixing moaned mobbed mochas mocked models
-modems modern modest modify module moguls molars molded molted moment moneys monkey months mooing
-mooned moored moping mopped morals morays morels morons morphs mortal mosses mostly motels mother
-motifs motors mottos moulds mounds mounts mourns mouths movers movies moving mowers mowing mucked
-muffed muffin mugged mulled murals museum mushed mushes musing mussed musses mutest muting mutter
-nabbed nachos nadirs nagged nailed naming napped narrow nation native nature navels navies nearby
-neared nearer nearly neater neatly nectar needed needle nerves nested nestle netted newest nibble
-nicely nicest niches nicked nieces nights ninety ninjas ninths nipped nobles nobody nodded noises
-nomads noodle nooses normal nosing notice notify noting notion novels nudged nudges nuking numbed
-number nursed nurses nylons nymphs
-oaters obeyed object obtain occurs oceans ochres octets oddest odours offers office oglers ogling
-oilers oilier oiling oinked okayed oldest olives omegas onions onsets oozing opened opener operas
-opined opines opting option orange orbits orders organs oriels orient origin ornate osiers others
-otters ounces ousted output owners owning oxides oyster ozones
+macaws macros madame madams madcap madden madder madman madmen maggot magics magmas magnet magnum
+magpie maiden mailed mailer maimed mainly majors makers makeup making malady malice malign mallet
+mallow malted mambas mambos mammal mammon manage manful manger mangle mangos maniac manias manila
+manned manner manors manses mantas mantel mantis mantle mantra manual manure maples mapped maraca
+maraud marble margin marina marine marked marker market markup marlin marmot maroon marred marrow
+marshy marten martin martyr marvel mascot mashed masher mashes masked masons masque massed masses
+massif master mastic mating matrix matron matted matter mature matzah matzos mauled maxima mayday
+mayfly mayhem mayors meadow meager meagre meaner meanie meanly measly medals meddle medial median
+medics medium medley meeker meekly melded melees mellow melody melons melted member memoir memory
+menace mended mender menial menses mental mentor meowed merely merest merged merger merges merino
+merits merlin merlot merman mermen meshed meshes messed messes metals meteor meters method methyl
+meting metres metric metros mettle mewing mewled mezzos miaows miasma micron micros midair midday
+midden middle midges midway miffed mighty milady milder mildew mildly milieu milked milled miller
+millet milord mimics miming mimosa minced minces minded miners mingle minima minims mining minion
+minnow minors minted minuet minute minxes mirage miring mirror miscue misers misery misfit mishap
+mislay misled missal missed misses missus misted mister misuse miters mitres mitten mixers mixing
+mixups moaned mobbed mobile mochas mocked mocker mockup models modems modern modest modify modish
+module moguls mohair molars molded molder molest molted molten moment mommas moneys monger monies
+monkey months mooing mooned moored mooted moping mopped morale morals morass morays morbid morels
+morgue morons morose morphs morrow morsel mortal mortar mosaic moseys moshed moshes mosque mosses
+mostly motels motets mother motifs motile motion motive motley motors mottle mottos moulds mouldy
+moults mounds mounts mourns moused mouser mouses mousse mouths mouthy movers movies moving mowers
+mowing mucked mucous muddle muesli muffed muffin muffle mugful mugged mugger mulish mullah mulled
+mullet mumble mummer murals murder murmur muscat muscle museum mushed mushes musing musket muskox
+muslin mussed mussel musses muster mutant mutate mutely mutest muting mutiny mutter mutton mutual
+muumuu muzzle mynahs myopia myopic myriad myrtle myself mystic mythic
+nabbed nabobs nachos nadirs nagged nailed naiver namely naming napalm napkin napped narrow nasals
+nation native natter nature naught nausea navels navies nearby neared nearer nearly neaten neater
+neatly nebula necked nectar needed needle negate neighs nephew nerved nerves nested nestle nether
+netted nettle neural neuron neuter newbie newels newest newish newton niacin nibble nicely nicest
+nicety niches nicked nickel nieces niggle niggly nights nimble nimbly nimbus ninety ninjas ninths
+nipped nipper nipple nitric nitwit nixing nobler nobles nobody nocked nodded nodule noggin noises
+nomads nonfat noodle nooses normal noshed noshes nosier nosily nosing notary notate notice notify
+noting notion nougat nought novels novice nozzle nuance nubile nuclei nudged nudges nudism nudist
+nudity nugget nuking numbed number numbly nursed nurses nutmeg nutter nuzzle nylons nymphs
+oafish oaters obeyed object oblate oblige oblong oboist obsess obtain obtuse occult occupy occurs
+oceans ocelot ochres octane octave octets octopi ocular oddest oddity odious odours offcut offend
+offers office offing offset oglers ogling oilcan oilers oilier oiling oinked okapis okayed oldest
+oldish olives omegas omelet onions online onrush onsets onside onsite onward oodles oohing oolong
+oozier oozing opaque opened opener openly operas opiate opined opines oppose optics optima opting
+option opuses oracle orally orange orated orates orator orbits orchid ordain ordeal orders ordure
+organs orgasm orgies oriels orient origin oriole ornate ornery orphan osiers osprey ossify others
+otters ounces ousted ouster outage outbid outcry outdid outfit outfox outgun outing outlaw outlay
+outlet output outran outrun outset outwit overdo overly ovules owlets owlish owners owning oxbows
+oxcart oxford oxides oxtail oxygen oyster ozones
 pacers pacing packed packet padded padres paeans pagans pagers paging pained paints paired palace
 palest paling palmed pandas panels panics panned panted pantry papers parade parent paring parkas
 parked parrot parsed parses parted passed passes pastas pasted pastes pastor pastry patent patios
@@ -1231,19 +1260,78 @@ loyally loyalty lozenge lucidly luckier luckily lucking luggage lugging lullaby 
 lumbers lumpier lumping lumpish lunatic lunched lunches lungful lunging lupines lurched lurches
 luridly lurkers lurking lushest lustful lustier lustily lusting lyceums lychees lynched lynches
 lyrical
-maddest magnets mailing maiming malting managed manages manners manning mantles mapping marbles
-marched marches markers markets marking married marries marring marshes mashing masking massing
-masters matched matches matters matting mauling meadows meanest meaning meekest meeting melding
-melting members mending mentors meowing mercies merging merited meshing messing methods mewling
-mildest milking milling mincing minding mingled mingles minting minutes mirrors missing misting
-mittens moaning mobbing mocking modeled modules molding molting moments mommies monkeys mooched
-mooches mooning mooring mopping morphed mothers moulded mounted mourned mouthed mucking muffing
-muffins mugging mulched mulches mulling mummies munched munches museums mushing mussing mutters
-nabbing nagging nailing nannies napping nations natives natures nearest nearing neatest nectars
-needing needles nesting nestled nestles netting nibbled nibbles nicking nipping nodding noodles
-notches noticed notices notions nudging numbers numbing nursing
-obeying objects obtains offered offices oiliest oinking okaying omitted openers opening opining
-options oranges orbited ordered orients origins ousting outputs oysters
+macabre macadam macaque machete machine macrame maddens maddest madness maestro magenta maggots
+magical magnate magnets magnify magnums magpies mahjong maidens mailbag mailbox mailers mailing
+mailman mailmen maiming majesty majored majorly makeups malaise malaria maligns mallard mallets
+mallows malting mammals mammary mammoth manacle managed manager manages manatee mandala mandate
+mangers mangier mangled mangles mangoes manhole manhood manhunt maniacs manikin mankind manlier
+manlike manmade manners manning mansion mantels mantled mantles mantras manuals manured manures
+mapping maracas marauds marbled marbles marched marches margins marimba marinas mariner marital
+markers markets marking markups marlins marmots maroons marquee marquis married marries marring
+marrows marshal marshes martens martial martini martins martyrs marvels mascara mascots mashers
+mashing masking masonic masonry masques massage masseur massifs massing massive masters mastery
+mastiff matador matched matches matchup matinee matrons matters matting mattock matured matures
+maudlin mauling maunder mawkish maximal maximum mayoral maypole meadows mealier meander meanest
+meanies meaning measles measure meatier meddled meddles medians mediate medical mediums medleys
+medulla meekest meerkat meeting megabit megaton melange melanin melding mellows melodic melting
+members memento memoirs menaced menaces menders mending menfolk menials menorah menthol mention
+mentors meowing mercies mercury mergers merging merinos merited merlins merlots mermaid merrier
+merrily meshing message messiah messier messily messing meteors metered methane methods metrics
+mewling miasmas microbe microns middens midland midlife midline midmost midriff midsize midterm
+midtown midways midweek midwife midyear migrant mildest mildews mildewy mileage milieus militia
+milkier milking milkman milkmen millers millets milling million mimicry mimosas minaret mincing
+mindful minding mindset mineral mingled mingles minibar minibus minicab minimal minimum minions
+minivan minnows minored minster mintier minting minuets minuses minutes minutia miracle mirages
+mirrors miscast miscues misdeed misdial miserly misfile misfire misfits mishaps mishear mislaid
+mislays mislead misname misread misrule missals missile missing mission missive misstep mistake
+misters mistier mistily mistime misting mistook mistral misused misuses mitered mitosis mittens
+mitzvah mixture moaning mobbing mobiles mobster mockers mockery mocking mockups modeled modeler
+moderns modesty modicum modular modules modulus moisten moister moistly molders moldier molding
+molests mollify mollusc mollusk molting moments mommies monarch moneyed mongers mongrel moniker
+monitor monkeys monkish monocle monomer monsoon monster montage monthly mooched moocher mooches
+moodier moodily mooning moonlit moorhen mooring mooting mopping morally mordant morgues morning
+moronic morphed morsels mortals mortars mortify mortise mosaics moseyed moshing mosques mossier
+mothers motions motives motored mottled mottles mottoes moulded moulder moulted mounded mounted
+mourned mourner mousers mousier mousing mousses mouthed movable muckier mucking mudbank muddied
+muddier muddies muddled muddles mudflap mudflat mudpack mudroom muezzin muffing muffins muffled
+muffler muffles mugfuls muggers muggier mugging mugshot mulched mulches mullahs mullets mulling
+mullion mumbled mumbler mumbles mummers mummies mummify munched munches mundane murders murkier
+murkily murmurs muscats muscled muscles museums mushier mushing musical musings muskets muskier
+muskrat mussels mussing mustang mustard musters mustier mutable mutagen mutants mutated mutates
+mutters muumuus muzzled muzzles myriads myrtles mystery mystics mystify
+nabbing nagging nailing naively naivest naivete naivety nakedly nametag nannies nanobot naphtha
+napkins nappies napping narrate narrows narwhal nasally nascent nastier nastily nations natives
+natters nattier nattily natural natures naughty nearest nearing neatens neatest nebulae nebular
+nebulas necking necktie nectars needful needier needing needled needles negated negates neglect
+neighed nemeses nemesis neonate nephews nerdier nerdish nervier nerving nervous nesting nestled
+nestles netball nethers netizen netting nettled nettles network neurons neuters neutral neutron
+newbies newborn newness newsboy newsier newsman newsmen newtons nibbled nibbler nibbles nickels
+nicking niftier niftily niggled niggles nightie nightly nimbler ninepin ninnies nippers nippier
+nipping nipples nirvana nitpick nitrate nitrite nitrous nitwits noblest nocking nodding nodules
+noggins noisier noisily noisome nomadic nominal nominee nonagon nonplus nonskid nonslip nonstop
+nonuser nonzero noodles noonday nosebag nosegay noshing nosiest nostril nostrum notable notably
+notated notates notches notepad noticed notices notions nougats noughts nourish novella novelty
+novices nowhere noxious nozzles nuanced nuances nuclear nucleic nucleus nudging nudists nuggets
+nullify numbers numbest numbing numeral numeric nunnery nuptial nursery nursing nurture nutcase
+nutmegs nutters nuttier nuzzled nuzzles
+oarlock oarsman oarsmen oatcake oatmeal obelisk obesity obeying objects obliged obliges oblique
+oblongs obloquy oboists obscene obscure observe obtains obtrude obverse obviate obvious ocarina
+occlude oceanic ocelots octagon octaves octopus oculist oddball oddment oddness odorous odyssey
+offbeat offcuts offence offends offense offered offhand officer offices offline offload offsets
+offside offsite oftener ogreish oilcans oiliest oilseed oilskin oinking okaying oldster omelets
+ominous omitted omnibus oneness onerous oneself onetime ongoing onshore onstage onwards ooziest
+opacity opaline openers opening operand operate opiates opining opinion opossum opposed opposes
+oppress optical optimal optimum options opulent oracles oranges orangey orating oration orators
+oratory orbital orbited orbiter orchard orchids ordains ordeals ordered orderly ordinal oregano
+organdy organic organza orgasms orients orifice origins orioles orphans osmosis osmotic ospreys
+ostrich ottoman ourself ousters ousting outages outback outbids outcast outcome outcrop outdate
+outdoes outdone outdoor outdraw outdrew outface outfall outfits outflow outgrew outgrow outguns
+outings outland outlast outlaws outlays outlets outlier outline outlive outlook outpace outplay
+outpost outputs outrage outrank outride outrode outruns outsell outsets outside outsize outsold
+outstay outtake outvote outward outwear outwits outwore outworn ovarian ovation overact overage
+overall overate overawe overbid overdid overdue overeat overfed overfly overjoy overlap overlay
+overlie overpay overran overrun oversaw oversee overtax overtly overtop overuse ovulate oxblood
+oxcarts oxfords oxidant oxidize oxtails oysters
 packets packing paddies padding paining painted pairing palaces palming panning pansies panting
 papered paraded parades parched parches parents parking parried parries parrots parsing partied
 parties parting passing pasting pastors patched patches patents patrons patties patting pausing
@@ -1785,10 +1873,92 @@ loveless lovelier lovelorn loveseat lovesick lovingly lowering lowlands lowliest
 loyalist lozenges lucidity luckiest luckless lukewarm lumbered luminary luminous lummoxes lumpiest
 lunatics lunchbox luncheon lunching lungfish lurching luscious lushness lustiest lustrous luxuries
 lynching lyricism lyricist
-managing marching marrying matching memories meriting mimicked mingling modeling modified modifies
-mooching morphing moulding mounting mourning mouthing mulching munching muttered
-nestling nibbling noticing notified notifies
-obtained occurred offering omitting orbiting ordering oriented
+macaques macaroni macaroon machetes machined machines machismo mackerel maddened madhouse madrigal
+maestros magazine magician magnates magnesia magnetic magnolia maharaja mahogany maidenly mailbags
+mailings mainland mainline mainmast mainsail mainstay maintain majestic majoring majority makeover
+maladies malarial malarkey maleness maligned malinger mallards maltreat mammoths manacled manacles
+managers managing manatees mandalas mandarin mandated mandates mandible mandolin mandrake mandrill
+maneuver manfully mangiest mangling mangrove manholes manhunts maniacal manicure manifest manifold
+manikins manliest mannered mannerly manorial manpower mansions mantises mantling manually manuring
+mapmaker marathon marauded marauder marbling marching marginal marigold marimbas marinade marinara
+marinate mariners maritime marjoram markdown markedly marketed markings marksman marksmen marmoset
+marooned marquees marquess marriage marrying marshals marshier martinis martyred marveled marzipan
+mascaras massacre massaged massages masseurs masseuse mastered masterly masthead mastiffs mastodon
+matadors matchbox matching matchups material maternal matinees matrices matrixes matronly mattered
+mattocks mattress maturely maturing maturity maunders maverick maximize maximums mayflies mayoress
+maypoles meagerly mealiest mealtime mealworm meanders meanings meanness meantime measlier measured
+measures meatball meatiest meatless meatloaf mechanic medalist meddling mediated mediates mediator
+medicate medicine medieval mediocre meditate meekness meerkats meetings megabits megabyte megalith
+megastar megatons megawatt melanges melanoma mellowed mellower melodies meltdown membrane mementos
+memorial memories memorize menacing meniscus menorahs menswear mentally mentions mentored merchant
+merciful meridian meringue meriting mermaids merriest mesmeric mesquite messaged messages messiahs
+messiest metallic metaphor meteoric metering methanol methinks metrical microbes middling midfield
+midlands midlines midnight midpoint midriffs midships midterms midtowns midweeks midwives mightier
+mightily migraine migrants mildewed mildness mileages milepost militant military militias milkiest
+milkmaid milkweed milliner millions millpond millrace mimicked minarets mindless mindsets minerals
+mingling minibars minicabs minimize minimums minister ministry minivans minoring minority minsters
+minstrel mintiest minutely minutiae miracles mirrored mirthful misapply miscasts miscount misdeeds
+misdials misdoing miseries misfiled misfiles misfired misfires misguide misheard mishears mishmash
+misjudge mislabel misleads mismatch misnamed misnames misnomer misogyny misplace misprint misquote
+misreads misruled misrules missiles missions missives misspeak misspell misspelt misspend misspent
+misspoke misstate missteps mistaken mistakes mistiest mistimed mistimes mistreat mistress mistrial
+mistrust misusing mitering mitigate mixtures mnemonic mobility mobilize mobsters moccasin modelers
+modeling modelled moderate modestly modified modifier modifies modulate moistens moistest moisture
+molasses moldered moldiest moldings molecule molehill moleskin molested molluscs mollusks momentum
+monarchy monastic monetary monetize mongoose mongrels monikers monitors monkeyed monocles monogamy
+monogram monolith monomers monopoly monorail monotone monotony monoxide monsoons monsters montages
+monument moochers mooching moodiest moonbeam moonless moonrise moonwalk moorhens moorings moorland
+moralist morality moralize morasses morbidly moreover moribund mornings morosely morpheme morphine
+morphing mortally mortared mortgage mortuary moseying mosquito mossiest mothball mothered motherly
+motioned motivate motorcar motoring motorist motorway mottling moulders mouldier moulding moulting
+mounding mountain mounting mourners mournful mourning mousepad mousiest mouthful mouthier mouthing
+moveable movement mucilage muckiest mudbanks muddiest muddling muddying mudflaps mudflats mudguard
+mudpacks mudrooms mudslide muezzins mufflers muffling muggiest muggings mugshots mulberry mulching
+mullions multiple multiply mumblers mumbling munchies munching munchkin munition muralist murdered
+murderer murkiest murmured muscling muscular mushiest mushroom musicals musician muskiest muskrats
+mustache mustangs mustards mustered mustiest mutagens mutating mutation muteness mutilate mutineer
+mutinied mutinies mutinous muttered mutually muzzling mystical mystique mythical
+nameless namesake nametags nanobots narcissi narcotic narrated narrates narrator narrowed narrower
+narrowly narwhals nastiest national natively nativity nattered nattiest naturals naturist nauseate
+nauseous nautical nautilus navigate naysayer nearness nearside neatened neatness nebulous neckband
+necklace neckline neckties neediest needless needling negating negation negative neglects negligee
+neighbor neighing neonatal neonates neophyte nepotism nerdiest nerviest nestling netballs netizens
+nettling networks neuronal neuroses neurosis neurotic neutered neutrals neutrino neutrons newborns
+newcomer newfound newlywed newsboys newscast newsiest newsreel newsroom nibblers nibbling niceness
+niceties nickname nicotine niftiest niggling nightcap nighties nightjar nihilism nihilist nimblest
+ninefold ninepins nineteen nineties nippiest nitpicks nitrates nitrites nitrogen nobility nobleman
+noblemen nobodies nocturne noisiest nominate nominees nonagons nondairy nonempty nonesuch nonevent
+nonfatal nonhuman nonsense nonstick nontoxic nonunion nonusers noondays noontide noontime normalcy
+normally northern nosebags nosedive nosegays nosiness nostrils nostrums notables notaries notarize
+notating notation notebook notepads noticing notified notifies notional novelist novellas nowadays
+nuisance numbered numbness numeracy numerals numerate numerous numskull nuptials nurtured nurtures
+nutcases nuthatch nutrient nutshell nuttiest nuzzling
+oarlocks oatcakes obduracy obdurate obedient obelisks obituary objected objector oblation obligate
+obliging oblivion obscured obscurer obscures observed observer observes obsessed obsesses obsidian
+obsolete obstacle obstruct obtained obtruded obtrudes obtusely obverses obviated obviates ocarinas
+occasion occluded occludes occupant occupied occupier occupies occurred octagons oculists oddballs
+oddities oddments odiously odometer odorless odysseys offences offended offender offenses offering
+officers official offloads offprint offshoot offshore offstage oilcloth oilfield oiliness oilskins
+ointment oldsters oleander oligarch omelette omission omitting omnivore onlooker onrushes opaquely
+openings openness openwork operable operands operated operates operatic operator operetta opinions
+opossums opponent opposing opposite optician optimism optimist optimize optimums optional optioned
+opulence oracular orations oratorio orbitals orbiters orbiting orchards ordained ordering ordinals
+ordinary ordnance organics organise organism organist organize oriented orifices original ornament
+ornately orphaned orthodox ossified ossifies ottomans outbacks outboard outbound outbreak outburst
+outcasts outclass outcomes outcries outcrops outdated outdoing outdoors outdraws outfaced outfaces
+outfalls outfield outflank outflows outfoxed outfoxes outgoing outgrown outgrows outhouse outlasts
+outlawed outliers outlined outlines outlived outlives outlooks outlying outmatch outmoded outpaced
+outpaces outplays outposts outraged outrages outranks outreach outrider outrides outright outscore
+outsells outshine outshone outshout outsider outsides outsized outsmart outspend outspent outstays
+outstrip outtakes outvoted outvotes outwards outwears outweigh ovations ovenware overacts overalls
+overarch overawed overawes overbids overbite overbook overcame overcast overcoat overcome overcook
+overdoes overdone overdose overdraw overdrew overeats overfeed overfill overflow overfull overgrew
+overgrow overhang overhaul overhead overhear overheat overkill overlaid overlain overland overlaps
+overlays overlies overload overlong overlook overlord overmuch overpaid overpass overpays overplay
+overrate override overripe overrode overrule overruns overseas overseen overseer oversees oversell
+overshot oversize oversold overstay overstep overtake overtime overtire overtone overtook overtops
+overture overturn overused overuses overview overwork ovulated ovulates oxidants oxidized oxidizes
+oxymoron
 painting panicked pantries papering parading parching parrying partying pastries patching pedaling
 perching piloting pinching pitching pivoting plainest plaiting planning planters planting pleading
 pleasing pleating plodding plopping plotting plucking plugging plumbing plumping plunking poaching
