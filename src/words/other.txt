@@ -108,11 +108,12 @@ orbs orca orcs ores orgy orts oryx orzo ouch ours oust outs ouzo oval over ovum 
 oxen
 pace pack pact pads paid pain pair pale pall pals pane pang pans pant papa paps pard pare pars part
 pass past pate pats pave pawn paws pays peal pean peas peat peck pecs peed peek peep peer pees pegs
-pelt pens pent peon perk perm pert peso pest pets pews phew pick pics pied pier pies pigs pike pile
-pill ping pins pint pips pita pith pits pity play plea plod plop plot plow ploy plug plus pods poem
-poet poke poky pole poll polo pols pomp pone pong pooh poor pope pops pore pork port pose posh post
-posy pots pout pram pray prep prey prig prim prod prof prom prop pros prow pubs puce puck puff pugs
-puke pull pulp puma pump punk puns punt puny pupa pups pure purl purr push puss puts putt pyre
+pelt pens pent peon peps perk perm pert peso pest pets pews phew pick pics pied pier pies pigs pike
+pile pill ping pins pint pips pita pith pits pity play plea plod plop plot plow ploy plug plus pods
+poem poet poke poky pole poll polo pols pomp pone pong pooh poop poor poos pope pops pore pork port
+pose posh post posy pots pout pram pray prep prey prig prim prod prof prom prop pros prow psst pubs
+puce puck puff pugs puke pull pulp puma pump punk puns punt puny pupa pups pure purl purr push puss
+puts putt pyre
 quad quay quid quip quit quiz
 rack racy raft rage rags raid rail raja rale ramp rams rand rang rank rant raps rapt rare rash rasp
 rate rath rats rave rays raze real ream reap rear redo reds reef reek reel refs rein rely rend rent
@@ -303,14 +304,13 @@ mater mates matey maths matte matzo mauls mauve maxim maybe mayor mazes meads me
 meant meats meaty medal media medic meets melds melee melts memes memos mends menus meows mercy
 merge merit merry mesas messy metal meted meter metes metre metro mewed mewls mezzo miaow micro
 midge midst miffs might mikes miles milks milky mills mimed mimeo mimes mimic mince minds mined
-miner mines minim minis minks minor mints minty minus mired mires mirth misdo miser missy mists
-misty miter mites mitre mitts mixed mixer mixes mixup moans moats mocha mocks modal model modem
-modes mogul moist molar molds moldy moles molts momma mommy money monks month mooch moods moody
-mooed moons moors moose moots moped mopes mopey moral moray morel mores moron morph mosey mossy
-motel motes motet moths motif motor motto mould moult mound mount mourn mousy mouth moved mover
-moves movie mowed mower moxie mucks mucky mucus muddy muffs muggy mulch mules mulls mummy mumps
-munch mural murky mused muses mushy music musks musky musty muted muter mutes mutts mynah myrrh
-myths
+miner mines minim minis minks minor mints minty minus mired mires mirth miser missy mists misty
+miter mites mitre mitts mixed mixer mixes mixup moans moats mocha mocks modal model modem modes
+mogul moist molar molds moldy moles molts momma mommy money monks month mooch moods moody mooed
+moons moors moose moots moped mopes mopey moral moray morel mores moron morph mosey mossy motel
+motes motet moths motif motor motto mould moult mound mount mourn mousy mouth moved mover moves
+movie mowed mower moxie mucks mucky mucus muddy muffs muggy mulch mules mulls mummy mumps munch
+mural murky mused muses mushy music musks musky musty muted muter mutes mutts mynah myrrh myths
 nabob nacho nacre nadir nails naive naked named names nanas nanny napes nappy nasal nasty natal
 natty naval navel naves nears neath necks needs needy neigh neons nerds nerdy nerve nervy nests
 never newel newer newly newsy newts nexus nicer niche nicks niece nifty nines ninja ninny ninth
@@ -324,24 +324,26 @@ opera opine opium opted optic orals orate orbit order organ oriel osier other ou
 outdo outed outer ovals ovary ovate ovens overt ovine ovoid ovule owing owlet owned owner oxbow
 oxide ozone
 paced pacer paces packs pacts paddy padre paean pagan paged pager pages pails pains pairs paled
-paler pales palls palms palsy panda paned panel panes pangs panic pansy pants papal papas parch
-pared pares parka parks parry parse parts passe paste pasts pasty patch pated pater pates paths
-patio patsy patty pause paved paves pawed pawns payee payer peace peaks peaky peals pears peats
-peaty pecks pedal peeks peels peeps peers peeve pelts penal pence penny peons peony peppy perch
-peril perks perky perms pesky pesos pesto pests petty phase phial phone phony photo picks picky
-piece piers piety piggy pikes pilaf piled piles pills pilot pinch pined pines piney pings pinks
-pinky pinto pints pious piped piper pipes pique pitas pitch piths pithy piton pivot pixel pixie
-pizza place plaid plain plait plane plank plans plays plaza plead pleas pleat plied plier plies
-plods plops plots plows ploys pluck plugs plumb plume plump plums plunk plush poach podia poems
-poets point poise poked poker pokes polar poled poles polio polka polls polos polyp ponds pooch
-pools popes poppy porch pored pores porks porky ports posed poser poses posse posts potty pouch
-pound pours pouts power prams prank prate prawn prays preen preps press preys price pride pried
-pries prigs prime primo primp print prior prise prism privy prize probe prods profs promo proms
-prone prong proof props prose prosy proud prove prowl prows proxy prude prune psalm pubic pucks
-pudgy puffs puffy puked pukes pulls pulps pulpy pulse pumas pumps punch punks punts pupae pupas
-pupil puppy puree purer purge purls purrs purse pushy putts putty pylon pyres
-quack quads quaff quail quake quark quart quash quasi quays quell query quest queue quick quiet
-quill quilt quips quirk quite quits quota quote quoth
+paler pales palls palms palsy panda paned panel panes pangs panic pansy pants panty papal papas
+parch pared pares parka parks parry parse parts pasha passe paste pasts pasty patch pated pater
+pates paths patio patsy patty pause paved paves pawed pawns payee payer peace peaks peaky peals
+pears peats peaty pecks pedal peeks peels peeps peers peeve pelts penal pence penis penny peons
+peony peppy perch peril perks perky perms pesky pesos pesto pests peter petty phase phial phish
+phlox phone phony photo phyla picks picky piece piers piety piggy pikes pilaf pilau piled piles
+pills pilot pinch pined pines piney pings pinks pinky pinto pints pinup pious piped piper pipes
+pipit pique pitas pitch piths pithy piton pivot pixel pixie pizza place plaid plain plait plane
+plank plans plays plaza plead pleas pleat plebe plebs plied plier plies plods plonk plops plots
+plows ploys pluck plugs plumb plume plump plums plunk plush poach podgy podia poems poets point
+poise poked poker pokes pokey polar poled poles polio polka polls polos polyp ponds pooch pooed
+pools poops popes poppy popup porch pored pores porks porky ports posed poser poses posit posse
+posts potty pouch pound pours pouts pouty power poxes prams prank prate prawn prays preen preps
+press preys price pride pried pries prigs prime primo primp prims print prior prise prism privy
+prize probe prods profs promo proms prone prong proof props prose prosy proud prove prowl prows
+proxy prude prune psalm pshaw psych pubic pucks pudgy puffs puffy puked pukes pulls pulps pulpy
+pulse pumas pumps punch punks punts pupae pupal pupas pupil puppy puree purer purge purls purrs
+purse pushy putts putty pylon pyres
+quack quads quaff quail quake qualm quark quart quash quasi quays quell query quest queue quick
+quiet quiff quill quilt quips quirk quite quits quoit quota quote quoth
 rabbi rabid raced racer races racks radar radii radio rafts raged rages raids rails rains rainy
 raise rajah rajas raked rakes rally ramps ranch range rangy ranks rants rapid rarer rasps raspy
 rated rater rates ratio ratty raved ravel raver raves rawer rayon razed razes razor reach react
@@ -738,26 +740,45 @@ organs orgasm orgies oriels orient origin oriole ornate ornery orphan osiers osp
 otters ounces ousted ouster outage outbid outcry outdid outfit outfox outgun outing outlaw outlay
 outlet output outran outrun outset outwit overdo overly ovules owlets owlish owners owning oxbows
 oxcart oxford oxides oxtail oxygen oyster ozones
-pacers pacing packed packet padded padres paeans pagans pagers paging pained paints paired palace
-palest paling palmed pandas panels panics panned panted pantry papers parade parent paring parkas
-parked parrot parsed parses parted passed passes pastas pasted pastes pastor pastry patent patios
-patron patted paused pauses paving pawing pawned payees payers paying peaces peaked pealed peanut
-pearls pebble pecans pecked pedals peeked peeled peeped peered peeved peeves pegged pelted pencil
-penned people pepper perils period perked permit person pestos petals petted phased phases phials
-phoned phones photos phrase pianos picked pickle picnic pieced pieces pigeon pilafs piling pillow
-pilots pinged pining pinker pinned pintos pipers piping piqued piques pirate pitied pities pitons
-pitted pivots pixels pixies pizzas placed places plaids plains plaits planed planes planet planks
-plants plated plates played player plazas pleads please pleats pliers plowed plucks plumbs plumes
-plumps plunks plying pocket points poised poises poison pokers poking policy poling polish polite
-polkas polled pollen polyps ponies pooled poorer popped poring ported posers posing posses posted
-poster potato potion potted pounce pounds poured pouted powder powers praise prance pranks prated
-prates prawns prayed preach preens prefix pretty preyed priced prices prided prides priest primed
-primes primps prince prints priors prised prises prisms prison prized prizes probed probes promos
-prompt prongs proofs proper proses proved proves prowls pruned prunes prying psalms public puddle
-puffed puking pulled pulped pulsed pulses pumped punted pupils pureed purees purest purged purges
-purled purple purred pursed purses pushed pushes putted puzzle pylons
-quacks quaffs quails quaked quakes quarks quarts queens quells quests queued queues quills quilts
-quirks quotas quoted quotes
+pacers pacify pacing packed packer packet padded paddle padres paeans paella pagans pagers paging
+pagoda pained paints paired palace palate palest paling palish palled pallet pallid pallor palmed
+paltry pampas pamper panama pandas pander panels panics panini panned panted pantry papacy papaya
+papers papery papyri parade parcel pardon parent pariah paring parish parity parkas parked parlay
+parley parlor parody parole parrot parsec parsed parser parses parson parted partly passed passes
+pastas pasted pastel pastes pastor pastry patchy patent pathos patina patios patois patrol patron
+patted patter paunch pauper paused pauses paving pawing pawned pawpaw payday payees payers paying
+payoff payola payout peaces peachy peahen peaked pealed peanut peapod pearls pearly pebble pebbly
+pecans pecked pectin pedals pedant peddle pedlar peeing peeked peeled peeler peeped peeper peered
+peeved peeves peewee pegged pellet pelted pelvic pelvis pencil penile penned penpal penury people
+pepped pepper pepsin peptic perils period perish perked permed permit person perter pertly peruse
+pester pestle pestos petals peters petite petrel petrol petted pewter phased phases phials phlegm
+phobia phobic phoned phones phoney phonic phooey photon photos phrase phylum pianos piazza pickax
+picked picker picket pickle pickup picnic piddle pidgin pieced pieces pierce piffle pigeon pigged
+piglet pigpen pigsty pilafs pileup pilfer piling pillar pillow pilots pimple pimply pinata pincer
+pineal pinged pining pinion pinked pinker pinkie pinned pintos pinups pipers piping pipits pipped
+pippin piqued piques piracy pirate pistil pistol piston pitied pities pitons pitted pivots pixels
+pixies pizazz pizzas placed places placid plague plaice plaids plains plaits planar planed planer
+planes planet planks plants plaque plasma plated plates played player plazas pleads please pleats
+plebes pledge plenty plenum pliant pliers plight plinth plonks plough plover plowed plucks plucky
+plugin plumbs plumed plumes plumps plunge plunks plural pluses plushy plying pocked pocket podded
+podium poetic poetry pogrom points pointy poised poises poison pokers pokier poking police policy
+poling polish polite polity polkas polled pollen polyps pomade pommel pompom poncho ponder ponies
+poodle pooing pooled pooped poorer poorly popgun poplar popped popper poppet popups poring porker
+porous portal ported porter portly posers poseur posher posing posits posses possum postal posted
+poster potash potato potent potful potion potpie potted potter pounce pounds poured pouted powder
+powers powwow praise prance pranks prated prates prawns prayed prayer preach preens prefab prefer
+prefix prelim prenup prepay preppy preset presto pretty prewar preyed priced prices pricey prided
+prides priest primal primed primer primes primly primps prince prints priors priory prised prises
+prisms prison prissy privet prized prizes probed probes profit prolix promos prompt prongs proofs
+propel proper proses proton proved proven proves prowls prudes pruned pruner prunes prying psalms
+pseudo psyche public pucker puddle pueblo puffed puffer puffin puking pulled puller pullet pulley
+pulped pulpit pulsar pulsed pulses pumice pummel pumped punchy pundit punier punish punned punnet
+punted punter pupate pupils pupped puppet pureed purees purely purest purged purges purify purism
+purist purity purled purple purred pursed purser purses pursue purvey pushed pusher pushes pushup
+putrid putsch putted putter puzzle pylons pyrite python
+quacks quaffs quails quaint quaked quakes qualms quanta quarks quarry quarto quarts quartz quasar
+quaver queasy queens quells quench quests queued queues quiche quiets quiffs quills quilts quince
+quinoa quirks quirky quiver quizes quoits quokka quorum quotas quoted quotes
 rabbis rabbit racers racing racked radars radios radius rafted rafter raging raided railed rained
 raised raises raisin rajahs raking rammed ramped rancid random ranged ranger ranges ranked ranted
 rapids rapped rarely rarest rashes rasped raters rather rating ratios ratted rattle ravels ravens
@@ -1332,24 +1353,73 @@ outstay outtake outvote outward outwear outwits outwore outworn ovarian ovation 
 overall overate overawe overbid overdid overdue overeat overfed overfly overjoy overlap overlay
 overlie overpay overran overrun oversaw oversee overtax overtly overtop overuse ovulate oxblood
 oxcarts oxfords oxidant oxidize oxtails oysters
-packets packing paddies padding paining painted pairing palaces palming panning pansies panting
-papered paraded parades parched parches parents parking parried parries parrots parsing partied
-parties parting passing pasting pastors patched patches patents patrons patties patting pausing
-pawning peaches peaking pealing peanuts pebbles pecking pedaled peeking peeling peeping peering
-peeving pegging pelting pencils pennies penning peonies peppers perched perches periods perking
-permits persons petting phasing phoning phrases picking pickles picnics piecing pigeons piggies
-pillows piloted pinched pinches pinging pinkest pinning piquing pirates pitched pitches pitting
-pitying pivoted placing plainer plaited planets planing planned planted planter plating players
-playing pleaded pleased pleases pleated plodded plopped plotted plowing plucked plugged plumbed
-plumped plunked poached poaches pockets pointed poising poisons pollens polling pooches pooling
-poorest poppies popping porches porting posters posting potions potting pouches pounced pounces
-pounded pouring pouting powders powered praised praises pranced prances prating praying preened
-prepped pressed presses preying pricing pricked priding priests priming primped princes printed
-prising prisons prizing probing prodded propped prouder proving prowled proxies pruning puddles
-puffing pulling pulping pulsing pumping punched punches punting puppies purging purling purring
-pursing pushing putties putting puzzles
-quacked quaffed quailed quaking quashed quashes quelled queried queries queuing quicker quieter
-quilted quipped quoting
+pacific package packers packets packing paddies padding paddled paddler paddles paddock padlock
+paellas pageant pageboy pagodas pailful painful paining painted painter pairing paisley pajamas
+palaces palatal palates palaver palette pallets palling palming palmist palpate palsied pampers
+panacea panache panamas pancake panders paneled panicky paninis pannier panning panoply pansies
+panther panties panting papayas papered papilla paprika papyrus parable paraded parades paradox
+paragon parapet parasol parboil parcels parched parches pardons parents parfait pariahs parings
+parking parkour parkway parlays parleys parlors parlour parlous paroled parolee paroles parquet
+parried parries parrots parsecs parsers parsing parsley parsnip parsons partake partial partied
+parties parting partner partook partway passage passing passion passive passkey pastels pastier
+pastime pasting pastors pasture patched patches patella patents pathway patient patinas patriot
+patrols patrons pattern patters patties patting paucity paunchy paupers pausing pawning pawpaws
+payable payback paydays payload payment payoffs payouts payroll payslip peaches peacock peafowl
+peahens peaking pealing peanuts peapods pearled peasant pebbled pebbles peccary pecking pedaled
+pedants peddled peddler peddles pedlars peeking peelers peeling peepers peeping peerage peeress
+peering peeving peevish peewees pegging pelican pellets pelting penalty penance pencils pendant
+penguin penises pennant pennies penning penpals pension pensive peonies peopled peoples peppers
+peppery peppier pepping peptide percent perched perches perfect perfidy perform perfume pergola
+perhaps perigee periods perjure perjury perkier perkily perking perming permits permute perplex
+persist persona persons pertain pertest perturb perusal perused peruses pervade pervert peskier
+pesters pestles petered petrels petrify pettier pettily petting pettish petunia phalanx phallic
+phallus phantom pharaoh pharynx phasing phished phishes phobias phoenix phoneme phoneys phonics
+phonier phonies phoning photons phrasal phrases physics pianist piazzas piccolo pickaxe pickers
+pickets pickier picking pickled pickles pickups picnics picture piddled piddles pidgins piebald
+piecing pierced pierces pigeons piggery piggies pigging piggish piglets pigment pigpens pigskin
+pigtail pileups pilfers pilgrim pillage pillars pillbox pillion pillory pillows piloted pimento
+pimpled pimples pinatas pinball pincers pinched pinches pinging pinhead pinhole pinions pinkest
+pinkeye pinkies pinking pinkish pinning pioneer piously pipette pipping pippins piquant piquing
+piranha pirated pirates piscine pistils pistols pistons pitched pitcher pitches piteous pitfall
+pithead pithier pitiful pitting pitying pivotal pivoted pizzazz placard placate placebo placing
+plagued plagues plainer plainly plaited planers planets planing planked planned planner planted
+planter plaques plasmas plaster plastic plateau plating platoon platter plaudit playboy players
+playful playing playoff playpen pleaded pleased pleases pleated pledged pledges plenary pliable
+pliancy plights plinths plodded plodder plonked plopped plosive plotted plotter ploughs plovers
+plowboy plowing plowman plowmen plucked plugged plugins plumage plumbed plumber pluming plummet
+plumped plumper plumply plunder plunged plunger plunges plunked plurals plusher plusses plywood
+poached poacher poaches pockets podcast podgier podiums poetess poetics pogroms pointed pointer
+poising poisons pokiest poleaxe polecat polemic polenta policed polices politer politic pollens
+polling pollock pollute polygon polymer pomades pommels pompoms pompous ponchos ponders pontiff
+pontoon pooches poodles pooling pooping poorest popcorn popguns poplars popover poppers poppets
+poppies popping popular porches porcine porkers porkier portage portals portend portent porters
+portico porting portion portray poseurs poshest posited possess possums postage postbag postbox
+posters posting postman postmen posture postwar potable potency potfuls potherb pothole potions
+potluck potpies potshot pottage potters pottery potting pouches poultry pounced pounces pounded
+pounder pouring poutier pouting poverty powders powdery powered powwows prairie praised praises
+praline pranced prances pranked prating prattle prayers praying preachy precede precept precise
+precook predate predict preempt preened prefabs preface prefect prefers pregame preheat prelate
+prelims preload prelude premier premise premium prenups prepaid prepare prepays prepped preppie
+prequel presage present presets preside pressed presser presses presume preteen pretend preterm
+pretext pretzel prevail prevent preview prewash preying pricier pricing pricked prickle prickly
+priding priests primacy primary primate primers priming primmer primped princes printed printer
+prising prisons privacy private privets prizing probate probing probity problem proceed process
+proctor procure prodded prodigy produce product profane profess proffer profile profits profuse
+progeny program project prolong promise promote prompts pronged pronoun proofed propane propels
+prophet propose propped prorate prosaic prosody prosper protean protect protege protein protest
+protons prouder proudly proverb provide proving proviso provoke provost prowess prowled prowler
+proxies prudent prudery prudish pruners pruning psalter psyched psyches psychic puberty publish
+puckers puckish pudding puddled puddles pudgier pueblos puerile puffers puffier puffing puffins
+pullers pullets pulleys pulling pullout pulpier pulping pulpits pulsars pulsate pulsing pummels
+pumping pumpkin punched puncher punches pundits pungent puniest punnets punning punster punters
+punting pupated pupates puppets puppies pupping purging purists puritan purling purloin purples
+purport purpose purring pursers pursing pursued pursuer pursues pursuit purveys purview pushers
+pushier pushing pushpin pushups pustule putrefy putters putties putting puzzled puzzler puzzles
+pyjamas pyramid pyrites pyrrhic pythons
+quacked quaffed quailed quaking qualify quality quantum quarrel quarter quartet quasars quashed
+quashes quavers quavery queened queenly quelled queried queries quested queuing quibble quiches
+quicken quicker quickie quickly quieted quieten quieter quietly quietus quilted quinces quinine
+quintet quipped quitter quivers quivery quizzed quizzes quokkas quorums quoting
 rabbits racking rafters rafting raiding railing raining raising raisins rallied rallies ramming
 ramping ranches rangers ranging ranking ranting rapping rasping ratting rattles raveled reached
 reaches reacted readers reading reaming reaping rearing reasons rebuses recipes records reddest
@@ -1959,13 +2029,76 @@ overrate override overripe overrode overrule overruns overseas overseen overseer
 overshot oversize oversold overstay overstep overtake overtime overtire overtone overtook overtops
 overture overturn overused overuses overview overwork ovulated ovulates oxidants oxidized oxidizes
 oxymoron
-painting panicked pantries papering parading parching parrying partying pastries patching pedaling
-perching piloting pinching pitching pivoting plainest plaiting planning planters planting pleading
-pleasing pleating plodding plopping plotting plucking plugging plumbing plumping plunking poaching
-pointing policies polished polishes pouncing pounding powering praising prancing preached preaches
-preening prefixes prepping pressing pricking primping printing prodding propping proudest prowling
-punching pureeing
-quacking quaffing quailing quashing quelling querying quickest quietest quilting quipping quitting
+pacified pacifier pacifies pacifism pacifist packaged packages paddlers paddling paddocks padlocks
+paganism pageants pageboys pailfuls painless painters painting pairings palatial palavers paleness
+palettes palisade palliate palmetto palmists palomino palpable palpably palpated palpates paltrier
+pampered pamphlet panaceas pancaked pancakes pancreas pandemic pandered paneling panelist panelled
+panicked panniers panorama panthers pantries pantsuit papacies paperboy papering parables parabola
+paradigm parading paradise paraffin paragons parakeet parallax parallel paralyse paralyze paramour
+paranoia paranoid parapets parasite parasols parboils parceled parching pardoned parental parented
+parfaits parishes parkland parkways parlance parlayed parleyed parlours parmesan parodied parodies
+parolees paroling parquets parroted parrying parsnips partaken partakes particle partings partisan
+partners partying passable passably passages passbook passcode passerby passions passives passkeys
+passport password pastiche pastiest pastille pastimes pastoral pastrami pastries pastured pastures
+patchier patchily patching patented patently paternal pathetic pathless pathogen pathways patience
+patients patriots pattered patterns paunches pavement pavilion pawnshop paybacks paycheck payloads
+payments payphone payrolls payslips peaceful peachier peacocks peafowls pearlier peasants pebblier
+pectoral peculiar pedagogy pedaling pedalled pedantic pedantry peddlers peddling pedestal pedicure
+pedigree pediment peekaboo peelings peephole peerages peerless pegboard pelicans pelvises pemmican
+penalize penances penchant penciled pendants pendulum penguins penitent penknife penlight pennants
+penology pensions pentacle pentagon peopling peppered peppiest peptides perceive percents perching
+perfects perforce performs perfumed perfumer perfumes pergolas perilous periodic perished perishes
+perjured perjurer perjures perkiest permeate permuted permutes peroxide persists personae personal
+personas perspire persuade pertains perturbs perusing pervaded pervades perverse perverts peskiest
+pestered petering petition pettiest petulant petunias phantasm phantoms pharaohs pharmacy pheasant
+phishing phonemes phonetic phoniest phrasing physical physique pianists piccolos pickaxes picketed
+pickiest pickings pickling pictured pictures piddling piecrust piercing pigments pigskins pigsties
+pigtails pilaster pilchard pilfered pilgrims pillaged pillages pillions pillowed piloting pimentos
+pimplier pinafore pinballs pinching pinecone pinewood pinheads pinholes pinioned pinnacle pinochle
+pinpoint pinprick pinwheel pioneers pipeline pipettes piquancy piranhas pirating pitchers pitching
+pitfalls pitheads pithiest pitiable pitiless pittance pivoting pizzeria placards placated placates
+placebos placemat placenta placidly plaguing plainest plaiting plangent planking plankton planners
+planning plantain planters planting plasters plastics plateaus plateful platelet platform platinum
+platonic platoons platters platypus plaudits playable playbill playbook playboys playdate playlist
+playmate playoffs playpens playroom playtime pleading pleasant pleasing pleasure pleating plebeian
+plectrum pledging pleurisy plighted plodders plodding plonking plopping plotters plotting ploughed
+plowboys pluckier pluckily plucking plugging plughole plumbers plumbing plummets plumpest plumping
+plunders plungers plunging plunking plushest poachers poaching pocketed pockmark podcasts podgiest
+poetical poignant pointers pointier pointing poisoned polarity polarize poleaxes polecats polemics
+polestar policies policing polished polisher polishes politely politest politics polities pollocks
+pollster polluted pollutes polygamy polyglot polygons polymath polymers pondered pondweed pontiffs
+pontoons ponytail poolroom poolside poorness popinjay popovers populace populate populism populist
+populous porkiest porosity porpoise porridge portable portends portents porthole porticos portions
+portlier portrait portrays poshness positing position positive possible possibly postbags postcard
+postcode postdate postings postmark postpone postured postures potatoes potently potherbs potholes
+potlucks potshots pottered poultice pouncing poundage pounders pounding poutiest powdered powerful
+powering practice practise prairies praising pralines prancing pranking pratfall prattled prattles
+preached preacher preaches preamble preceded precedes precepts precinct precious preclude predated
+predates predator predicts preempts preening prefaced prefaces prefects prefixed prefixes pregnant
+preheats prejudge prelates preloads preludes premiere premiers premises premiums prenatal prepared
+prepares preppies prepping prequels presaged presages presence presents preserve presided presides
+pressers pressing pressman pressure prestige presumed presumes preteens pretence pretends pretense
+pretexts prettier prettify prettily pretzels prevails prevents previews previous priciest pricking
+prickled prickles prideful priestly priggish primates primeval primmest primness primping primrose
+princely princess printers printing printout prioress priories priority prisoner prissier pristine
+privates probable probably problems proceeds proclaim proctors procured procures prodding prodigal
+produced producer produces products profaned profanes proffers profiled profiles profited profound
+programs progress prohibit projects prolific prologue prolongs promised promises promoted promoter
+promotes prompted promptly pronouns proofing properly property prophecy prophesy prophets proposal
+proposed proposer proposes propound propping prorated prospect prospers prostate protects proteges
+proteins protests protocol protozoa protract protrude proudest provable proverbs provided provider
+provides province provisos provoked provokes provosts prowlers prowling proximal prudence prurient
+psalters psaltery psychics psyching publican publicly puckered puddings puddling pudgiest puffball
+puffiest pugilist pullouts pullover pulpiest pulsated pulsates pummeled pumpkins punchers punchier
+punching punctual puncture pungency punished punishes punitive punsters pupating puppetry purblind
+purchase purebred pureeing pureness purified purifier purifies puritans purloins purplish purports
+purposed purposes pursuers pursuing pursuits purveyed purveyor purviews pushcart pushiest pushover
+pushpins pussycat pustules putative puttered puzzlers puzzling pyramids
+quackery quacking quadrant quaffing quagmire quailing quainter quaintly quandary quantify quantity
+quarrels quarried quarries quarters quartets quartile quashing quatrain quavered quayside queasier
+queasily queening quelling quenched quencher quenches querying questing question quibbled quibbles
+quickens quickest quickies quietens quietest quieting quietude quilting quintets quipping quirkier
+quirkily quisling quitters quitting quivered quixotic quizzing quotable quotient
 rallying raveling reaching reacting rebelled rebutted recapped recurred reducing referred refitted
 regarded reigning rejected relating relaxing relaying relishes remained reminded remitted remixing
 removing renaming rendered renewing repaired repaying repeated repelled replying reported rescuing
