@@ -123,15 +123,15 @@ rote rots rout roux rove rows rubs ruby rude rued rues ruff rugs ruin rule rump 
 runt ruse rush rusk rust ruts ryes
 sack sacs safe saga sago sags said sake sale same sane sang sank sans saps sard sari sash sass sate
 save sawn saws says scab scam scan scar scat scow scud scum seam sear seas sect seek seem seen seep
-seer sees self sell semi send sent sere serf seta sets sett sewn sews shad shah sham shed shew shim
-shin shiv shod shoo shot show shun shut sick side sift sigh sign sild silk sill silo silt sims sine
-sink sins sips sire sirs site sits size skew skid skim skin skip skis skit skua slab slam slap slat
-slaw slay sled slew slid slim slip slit slob sloe slog slop slot slum slur smog smug smut snag snap
-snip snit snob snot snub snug soak soar sobs sods sofa soft sold sole solo some sons soon soot sops
-sora sore sort sots soul sown sows soya soys spam span spar spas spat spay spec sped spew spin spit
-spiv spot spry spud spun spur stab stag stat stay stoa stop stow stub stud stun subs such suck suds
-sued sues suet suit sulk sumo sump sums sung sunk suns sups sure surf swab swag swam swap swat sway
-swig swum sync
+seer sees self sell semi send sent sere serf seta sets sett sewn sews sexy shad shah sham shed shew
+shim shin shiv shod shoo shot show shun shut sick side sift sigh sign sild silk sill silo silt sims
+sine sink sins sips sire sirs site sits size skew skid skim skin skip skis skit skua slab slam slap
+slat slaw slay sled slew slid slim slip slit slob sloe slog slop slot slum slur smog smug smut snag
+snap snip snit snob snot snub snug soak soar sobs sods sofa soft sold sole solo some sons soon soot
+sops sora sore sort sots soul sown sows soya soys spam span spar spas spat spay spec sped spew spin
+spit spiv spot spry spud spun spur stab stag stat stay stoa stop stow stub stud stun stye subs such
+suck suds sued sues suet suit sulk sumo sump sums sung sunk suns sups sure surf swab swag swam swap
+swat sway swig swum sync
 tabs tack taco tact tads tael tags tain take talc talk tall tame tamp tams tang tank tans tape taps
 tare tarn taro tarp tars task tats taus taut taxi teak teal tear teas teat tech teed teem teen tees
 tell temp tend tens term tern test text than that thaw thee them then they thin this thou thru thud
@@ -344,55 +344,56 @@ pulse pumas pumps punch punks punts pupae pupal pupas pupil puppy puree purer pu
 purse pushy putts putty pylon pyres
 quack quads quaff quail quake qualm quark quart quash quasi quays quell query quest queue quick
 quiet quiff quill quilt quips quirk quite quits quoit quota quote quoth
-rabbi rabid raced racer races racks radar radii radio rafts raged rages raids rails rains rainy
-raise rajah rajas raked rakes rally ramps ranch range rangy ranks rants rapid rarer rasps raspy
-rated rater rates ratio ratty raved ravel raver raves rawer rayon razed razes razor reach react
-reads ready realm reals reams reaps rearm rears rebar rebel rebus rebut recap recur recut redid
-redly reeds reedy reefs reeks reels refer refit regal rehab reign reins relax relay relic relit
-remit remix renal rends renew rents repay repel reply reran rerun resat reset resin resit rests
-retie retro retry reuse revel revue rheas rhino rhyme riced ricer rices ricks rider rides ridge
-ridgy riffs rifle rifts right rigid rigor riled riles rills rimes rinds rings rinks rinse riots
-ripen riper risen riser rises risks risky rites ritzy rival rived rives rivet roach roads roams
-roans roars robed robes robot rocks rocky rodeo rogue roils roles rolls romps roofs rooks rooms
-roomy roost roots roped roper ropes ropey roses rotas rotor rouge rough round rouse route routs
-roved rover roves rowan rowdy rowed rower royal ruble ruddy ruder ruffs rugby ruing ruins ruled
-ruler rules rumba rummy rumor rumps runes rungs runic runny runts rupee rural ruses rusks rusts
-rusty
+rabbi rabid raced racer races racks radar radii radio radon rafts raged rages raids rails rains
+rainy raise rajah rajas raked rakes rally ramen ramps ranch range rangy ranks rants rapid rarer
+rasps raspy rated rater rates ratio ratty raved ravel raver raves rawer rawly rayon razed razes
+razor reach react reads ready realm reals reams reaps rearm rears rebar rebel rebus rebut recap
+recur recut redid redly redux reeds reedy reefs reeks reels refer refit regal rehab reign reins
+relax relay relic relit remap remit remix renal rends renew rents repay repel reply repot reran
+rerun resat reset resin resit rests retie retro retry reuse revel revue rheas rhino rhyme riced
+ricer rices ricks rider rides ridge ridgy riffs rifle rifts right rigid rigor riled riles rills
+rimes rinds rings rinks rinse riots ripen riper risen riser rises risks risky rites ritzy rival
+rived rives rivet roach roads roams roans roars robed robes robot rocks rocky rodeo rogue roils
+roles rolls romps rondo roofs rooks rooms roomy roost roots roped roper ropes ropey roses rosin
+rotas rotor rouge rough round rouse roust route routs roved rover roves rowan rowdy rowed rower
+royal ruble ruddy ruder ruffs rugby ruing ruins ruled ruler rules rumba rummy rumor rumps runes
+rungs runic runny runts runty rupee rural ruses rusks rusts rusty
 saber sable sabre sacks sadly safer safes sagas sager sages sails saint sakes sales sally salon
 salsa salts salty salve salvo samba sands sandy saner sappy saris sassy sated sates satin satyr
-saucy sauna saute saved saver saves savor savoy savvy sawed saxes scabs scald scale scalp scaly
-scamp scams scans scant scare scarf scars scary scene scent scion scoff scold scoot scope score
-scorn scour scout scowl scows scram scrap scree screw scrod scrub scrum scuba scuds scuff scums
-seals seams seamy sears seats sects sedan seder sedge seeds seedy seeks seems seeps seers seize
-sells semis sends sense sepal sepia serfs serge serif serum serve setup seven sever sewed sewer
-shack shade shady shaft shake shaky shale shall shalt shame shams shank shape shard shark sharp
-shave shawl sheaf shear sheds sheen sheer sheet sheik shelf shied shier shies shift shill shims
-shins shiny ships shire shirk shirt shoal shock shoed shoes shone shook shoos shoot shops shorn
-short shots shout shove shown shows showy shred shrew shrub shrug shuck shuns shunt shush shuts
-shyly sided sides sidle siege sieve sifts sighs sight sigma signs silks silky sills silly silos
-silts silty since sines sinew singe sings sinks sinus sired siren sires sitar sited sites sixth
-sixty sized sizes skate skein skews skids skied skier skies skiff skill skimp skims skins skips
-skirt skits skulk skull skunk slabs slack slain slake slams slang slant slaps slash slate slats
-slave slaws slays sleds sleek sleep sleet slept slick slide slier slily slime slims slimy sling
-slink slips slits slobs sloes slogs sloop slope slops slosh sloth slots slows slugs slump slums
-slung slunk slurp slurs slush slyly smack small smart smash smear smell smelt smirk smite smith
-smock smogs smoke smoky smote snags snaky snaps snare snarl sneak sneer snide sniff snipe snips
-snobs snoop snore snort snout snows snowy snubs snuck snuff soaks soaps soapy soars sober socks
-sodas sofas soggy soils solar soled soles solid solos solve sonar songs sonic sonny sooth sooty
-soppy sorer sores sorry sorta sorts souls sound soups soupy sours souse south sowed sower space
-spade spank spans spare spark spars spasm spate spats spawn speak spear speck specs speed spell
+saucy sauna saute saved saver saves savor savoy savvy sawed saxes scabs scads scald scale scalp
+scaly scamp scams scans scant scare scarf scars scary scats scene scent scion scoff scold scoot
+scope score scorn scour scout scowl scows scram scrap scree screw scrod scrub scrum scuba scuds
+scuff scull scums seals seams seamy sears seats sects sedan seder sedge seeds seedy seeks seems
+seeps seers segue seize sells semen semis sends senor sense sepal sepia serfs serge serif serum
+serve servo setup seven sever sewed sewer sexes shack shade shady shaft shake shaky shale shall
+shalt shame shams shank shape shard shark sharp shave shawl sheaf shear sheds sheen sheer sheet
+sheik shelf shied shier shies shift shill shims shins shiny ships shire shirk shirt shivs shoal
+shock shoed shoes shone shook shoos shoot shops shorn short shots shout shove shown shows showy
+shred shrew shrub shrug shuck shuns shunt shush shuts shyly sided sides sidle siege sieve sifts
+sighs sight sigil sigma signs silks silky sills silly silos silts silty since sines sinew singe
+sings sinks sinus sired siren sires sisal sitar sited sites sixth sixty sized sizes skate skeet
+skein skews skids skied skier skies skiff skill skimp skims skins skint skips skirt skits skulk
+skull skunk slabs slack slain slake slams slang slant slaps slash slate slats slave slaws slays
+sleds sleek sleep sleet slept slick slide slier slily slime slims slimy sling slink slips slits
+slobs sloes slogs sloop slope slops slosh sloth slots slows slugs slump slums slung slunk slurp
+slurs slush slyly smack small smart smash smear smell smelt smirk smite smith smock smogs smoke
+smoky smote snafu snags snaky snaps snare snarl sneak sneer snide sniff snipe snips snobs snoop
+snore snort snout snows snowy snubs snuck snuff soaks soaps soapy soars sober socks sodas sofas
+softy soggy soils solar soled soles solid solos solve sonar songs sonic sonny sooth sooty soppy
+sorer sores sorry sorta sorts souls sound soups soupy sours souse south sowed sower space spade
+spams spank spans spare spark spars spasm spate spats spawn speak spear speck specs speed spell
 spelt spend spent sperm spews spicy spied spiel spies spike spiky spill spilt spine spins spiny
 spire spite spits splat splay split spoil spoke spoof spook spool spoor spore sport spots spout
 sprat spray spree sprig spuds spume spurn spurs spurt squab squad squat squib squid stabs stack
-staff stage stags staid stain stair stake stale stalk stall stand stank stare stark stars start
-stash state stats stave stays stead steak steal steed steel steep steer stein stela stele stems
-stent steps stern stews sties stile still stilt sting stink stint stirs stoat stock stoic stoke
-stole stomp stony stood stool stoop stops store stork story stout stows strap stray strep strew
-strip strop strum strut stubs stuck studs study stuff stump stung stunk stuns stunt style suave
-sucks suede suing suite suits sulks sulky sully sumps sunny sunup super surer surfs surge surly
-sushi swabs swain swami swamp swang swank swans swaps sward swath swats sways swear sweat sweep
-swell swept swift swigs swill swims swine swing swipe swirl swish swoon swoop sword swore sworn
-swung sylph syncs synod
+staff stage stags staid stain stair stake stale stalk stall stand stank staph stare stark stars
+start stash state stats stave stays stead steak steal steed steel steep steer stein stela stele
+stems stent steps stern stews sties stiff stile still stilt sting stink stint stirs stoat stock
+stoic stoke stole stomp stony stood stool stoop stops store stork story stout stows strap stray
+strep strew strip strop strum strut stubs stuck studs study stuff stump stung stunk stuns stunt
+styes style suave sucks sudsy suede suing suite suits sulks sulky sully sumac sumps sunny sunup
+super surer surfs surge surly sushi swabs swain swami swamp swang swank swans swaps sward swath
+swats sways swear sweat swede sweep swell swept swift swigs swill swims swine swing swipe swirl
+swish swoon swoop sword swore sworn swung sylph syncs synod
 tabby taboo tacit tacks tacky tacos taffy tails taint taken taker takes tales talks tally talon
 tamed tamer tames tamps tango tangs tangy tanks taped taper tapes tapir tardy tared tares tarns
 taros tarot tarps tarry tarts tased tasks tasty tatty taunt taupe tawny taxed taxes taxis teach
@@ -779,59 +780,103 @@ putrid putsch putted putter puzzle pylons pyrite python
 quacks quaffs quails quaint quaked quakes qualms quanta quarks quarry quarto quarts quartz quasar
 quaver queasy queens quells quench quests queued queues quiche quiets quiffs quills quilts quince
 quinoa quirks quirky quiver quizes quoits quokka quorum quotas quoted quotes
-rabbis rabbit racers racing racked radars radios radius rafted rafter raging raided railed rained
-raised raises raisin rajahs raking rammed ramped rancid random ranged ranger ranges ranked ranted
-rapids rapped rarely rarest rashes rasped raters rather rating ratios ratted rattle ravels ravens
-raving rawest rayons razing razors reacts reader really realms reamed reaped reared reason rebels
-rebuts recaps recent recipe record recurs redder redoes reduce reeked reeled refers refits regard
-region reigns reined reject relate relays relics relied relies relish remain remind remits remote
-remove rename render renews rental rented repair repays repeat repels report reruns rescue resent
-resets resign resins resist resold resort rested result resume retain retire retold retort retros
-return reused reuses reveal revels revere review revise revues revved reward rewind rhinos rhymed
-rhymes ribbed ribbon richer riddle riders ridges riding rifled rifles rigged rights riling rimmed
-rinsed rinses rioted ripens ripest ripped risers rising risked rivals rivers rivets roamed roared
-roasts robbed robing robins robots robust rocked rocket rodeos rogues roiled rolled romped roofed
-roomed roosts rooted roping rosier rotors rotted rotten rouges rounds roused rouses routed routes
-rovers roving rowans rowers rowing royals rubbed rubber rubies rubles rudest ruined rulers ruling
-rumbas rumors runner rupees rushed rushes rusted rustic
-sabers sables sabres sacked sacred sadder saddle safely safest safety sagged sailed sailor saints
-salads salmon salons salsas salted salute salved salves salvos sambas sample sandal sanded sanest
-sanity sapped sashes sassed sasses sating satins satyrs sauced saucer sauces saunas sauted sautes
-savers saving savors sawing saying scalds scaled scales scalps scamps scarce scared scares scarfs
-scenes scents scheme school scions scoffs scolds scones scoops scoots scopes scorch scored scores
-scorns scours scouts scowls scrams scrape scraps scream screen screes screws script scrubs scrums
-scuffs sealed search seared season seated second secret secure sedans sedges seeded seeing seemed
-seeped seized seizes seldom select selves senate sender sensed senses sepals serene serifs sermon
-serums served server serves settle setups severe severs sewers sewing shacks shaded shades shadow
-shafts shakes shales shamed shames shanks shaped shapes shards shared shares sharks shaved shaves
-shawls shears sheets sheiks shells shiest shifts shills shined shines shires shirks shirts shiver
-shoals shocks shooed shoots shored shores shorts shouts shoved shovel shoves showed shower shreds
-shrewd shrews shrubs shrugs shucks shunts shying sicker siding sidled sidles sieges sieved sieves
-sifted sighed sights sigmas signal signed silent silver simmer simple simply sinews singed singer
-singes sinned sipped sirens siring sister sitars siting sixths sizing sizzle skated skates skeins
-skewed skiers skiffs skiing skills skimps skirts skulks skulls skunks slacks slaked slakes slants
-slated slates slaved slaves sleeps sleepy sleets sliced slices slides sliest slimes slings slinks
-slogan sloops sloped slopes sloths slowed slower slowly slumps slurps smacks smarts smears smells
-smelts smiled smiles smirks smites smiths smocks smoked smokes smooth snacks snails snaked snakes
-snared snares snarls snatch sneaks sneers sneeze sniffs sniped snipes snoops snored snores snorts
-snouts snowed snuffs soaked soaped soared sobbed social socked socket soften softer softly soiled
-solemn solved solves sonars soothe sopped sorest sorted sounds source soured sourer soused souses
-sowers sowing spaced spaces spades spanks spared spares sparks sparse spasms spates spawns speaks
-spears specks speech speeds spells spends spewed spiced spices spider spiked spikes spills spines
-spires spirit spited spites splash splays splits spoils spokes sponge spoofs spooks spools spoons
-spoors spores sports spouts sprain sprats sprays spread sprees sprigs spring sprout spurns spurts
-spying squads square squash squats squeak squids stable stacks staffs staged stages stains stairs
-staked stakes staler stalks stalls stamps stance stands starch stared stares starts starve stated
-states static statue status staved staves stayed steads steady steaks steals steams steamy steeds
-steels steeps steers steins stents sterns stewed sticks sticky stiles stills stilts stings stinks
-stints stitch stoats stocks stoics stoked stokes stolen stoles stomps stoned stones stools stoops
-stored stores storks storms stormy stouts stoves stowed strain strand straps straws strays streak
-stream street strews strict stride strike string stripe strips strive stroke stroll strong strums
-struts studio stuffs stumps stunts stupid sturdy styled styles subbed subtle sucked sudden suedes
-suffer sugars sugary suited suites sulked summed summer sunned sunset supped supper supply surest
-surfed surged surges swains swamis swamps swarms swaths swayed swears sweats sweeps sweets swells
-swifts swills swings swiped swipes swirls switch swoons swoops swords symbol synced synods syrups
-system
+rabbis rabbit rabble rabies racers racial racier racily racing racism racist racked racket radars
+radial radios radish radium radius raffia raffle rafted rafter ragbag ragged raging ragout ragtag
+raided raider railed rained raised raiser raises raisin rajahs raking rakish ramble rammed ramped
+ramrod rancid rancor random ranged ranger ranges ranked rankle rankly ransom ranted rapids rapier
+rapine rapist rapped rapper raptly raptor rarely rarest raring rarity rascal rasher rashes rashly
+rasped ratbag raters rather ratify rating ration ratios rattan ratted rattle rattly ravage ravels
+ravens ravine raving ravish rawest rayons razing razors reacts reader realer really realms realty
+reamed reamer reaped reaper reared rearms reason rebate rebels rebind reboot reborn rebuff rebuke
+rebuts recall recant recaps recast recede recent recess recipe recite reckon recoil record recoup
+rectal rector rectum recurs recuse redact redcap redden redder redeem redial redoes redone redraw
+redrew reduce reecho reefed reeked reeled refers refill refine refits reflex refold reform refuel
+refuge refund refuse refute regain regale regard regent reggae regime region regret regrew regrow
+rehabs rehash reheat rehire rehome reigns reined reject rejoin relate relays relent relics relied
+relief relies relish relive reload remade remain remake remand remaps remark remedy remind remiss
+remits remold remote remove rename render renege renews renown rental rented renter reopen repack
+repaid repair repast repave repays repeal repeat repels repent repine replay report repose repost
+repots repute reread reruns resale rescue reseal reseed resell resend resent resets reside resign
+resins resist resize resold resort rested result resume retail retain retake retell retest retied
+reties retina retire retold retook retool retort retros retune return retype reused reuses revamp
+reveal revels reverb revere revert review revile revise revive revoke revolt revues revved reward
+rewash rewind rewire reword rework rezone rhinos rhymed rhymes rhythm ribald ribbed ribbon richer
+riches richly ridden riddle riders ridged ridges riding riffed riffle rifled rifles rigged rigger
+rights rigors rigour riling rimmed ringed ringer rinsed rinses rioted rioter ripely ripens ripest
+ripoff ripped ripper ripple risers rising risked risque ritual rivals rivers rivets roamed roamer
+roared roasts robbed robber robing robins robots robust rocked rocker rocket rodent rodeos rogues
+roiled rolled roller romped romper rondos roofed roofer rookie roomed roomer roosts rooted roping
+rosary rosier rosily roster rotary rotate rotors rotted rotten rotter rotund rouged rouges roughs
+rounds roused rouses rousts routed router routes rovers roving rowans rowers rowing royals rubbed
+rubber rubble rubies rubles rubric ruched ruckus rudder rudely rudest rueful ruffle rugged rugger
+ruined rulers ruling rumbas rumble rumors rumour rumple rumpus runnel runner runoff runway rupees
+rushed rusher rushes russet rusted rustic rustle rutted
+sabers sables sabres sachet sacked sacral sacred sacrum sadden sadder saddle sadism sadist safari
+safely safest safety sagely sagged sailed sailor saints salads salami salary saline saliva sallow
+salmon salons saloon salsas salted salute salved salver salves salvos sambas samosa sampan sample
+sandal sanded sander sanely sanest sanity sapped sapper sarong sashay sashes sassed sasses sating
+satins satiny satire satyrs sauced saucer sauces saunas sauted sautes savage savant savers saving
+savior savors savory savour sawfly sawing sawyer saying scabby scalds scaled scales scalps scampi
+scamps scanty scarab scarce scared scares scarfs scenes scenic scents schema scheme schism school
+scions scoffs scolds scones scoops scoots scoped scopes scorch scored scorer scores scorns scotch
+scours scouts scowls scrams scrape scraps scrawl scream screed screen screes screws screwy scribe
+scrimp script scroll scrubs scruff scrums scuffs sculls sculpt scummy scurry scurvy scythe seabed
+seadog sealed sealer seaman seamed seamen seance search seared season seated seaway secant secede
+second secret sector secure sedans sedate sedges seduce seeded seeing seeker seemed seemly seeped
+seesaw seethe segued segues seized seizes seldom select selfie seller selves senate sender senile
+senior senora sensed senses sensor sentry sepals sepsis septet septic septum sequel sequin serape
+seraph serene serial series serifs sermon serums served server serves servos sesame settee setter
+settle setups sevens severe severs sewage sewers sewing sexier sexily sexism sexist sextet sexton
+sexual shabby shacks shaded shades shadow shafts shaggy shaken shaker shakes shales shalom shaman
+shamed shames shandy shanks shanty shaped shapes shards shared sharer shares sharks shaved shaver
+shaves shawls shears sheath sheers sheets sheikh sheiks shekel shells shelve sherry shield shiest
+shifts shifty shills shimmy shined shiner shines shires shirks shirts shiver shoals shocks shoddy
+shogun shooed shoots shored shores shorts shouts shouty shoved shovel shoves showed shower shrank
+shreds shrewd shrews shriek shrift shrike shrill shrimp shrine shrink shroud shrubs shrugs shrunk
+shtick shucks shunts shying sicken sicker sickle sickly siding sidled sidles sieges sierra siesta
+sieved sieves sifted sifter sighed sights sigils sigmas signal signed signer signet silage silent
+silica silken silted silver simian simile simmer simper simple simply sinews sinewy sinful singed
+singer singes single singly sinker sinned sinner siphon sipped sirens siring sirree sister sitars
+sitcom siting sitter sixths sizing sizzle skated skater skates skeins sketch skewed skewer skiers
+skiffs skiing skills skimps skimpy skinny skirts skivvy skulks skulls skunks skyway slacks slaked
+slakes slalom slangy slants slated slates slaved slaver slaves slayer sleaze sleazy sledge sleeps
+sleepy sleets sleety sleeve sleigh sleuth sliced slicer slices slicks slider slides sliest slight
+slimed slimes slings slinks slinky sliver slogan sloops sloped slopes sloppy sloths slouch slough
+sloven slowed slower slowly sludge sludgy sluice slummy slumps slurps slurry slushy smacks smarmy
+smarts smears smeary smells smelly smelts smidge smiled smiles smiley smirch smirks smites smiths
+smithy smocks smoggy smoked smoker smokes smooch smooth smudge smudgy smugly smutty snacks snafus
+snails snaked snakes snappy snared snares snarky snarls snarly snatch snazzy sneaks sneaky sneers
+sneeze snider sniffs sniffy sniped sniper snipes snippy snitch snivel snobby snoops snooty snooze
+snored snorer snores snorts snotty snouts snowed snuffs snugly soaked soaped soared sobbed soccer
+social socked socket sodded sodden sodium soften softer softie softly soiled soiree solace solder
+solely solemn solids soloed solved solver solves somber sombre sonars sonata sonnet sooner soothe
+sopped sorbet sordid sorely sorest sorrel sorrow sorted sorter sortie sounds source soured sourer
+sourly soused souses soviet sowers sowing spaced spacer spaces spacey spades spanks spared sparer
+spares sparks sparky sparse spasms spated spates spawns speaks spears specie specks speech speeds
+speedy spells spends spewed sphere sphinx spiced spices spider spiffy spigot spiked spikes spills
+spinal spines spinet spiral spires spirit spited spites splash splays spleen splice splint splits
+splosh spoils spoilt spoken spokes sponge spongy spoofs spooks spooky spools spoons spoors spores
+sports sporty spotty spouse spouts sprain sprang sprats sprawl sprays spread sprees sprier sprigs
+spring sprint sprite spritz sprout spruce sprung spryly spurns spurts sputum spying squads squall
+square squash squats squawk squeak squeal squids squint squire squirm squirt squish stable stably
+stacks staffs staged stages stains stairs staked stakes staler stalks stalls stamen stamps stance
+stanch stands stanza staple starch stared stares starry starts starve stasis stated states static
+statue status staved staves stayed steads steady steaks steals steams steamy steeds steels steely
+steeps steers steins stench stents stereo sterns stewed sticks sticky stiffs stifle stigma stiles
+stills stilts stings stingy stinks stinky stints stitch stoats stocks stocky stodgy stoics stoked
+stoker stokes stolen stoles stolid stomps stoned stones stooge stools stoops stored stores storey
+storks storms stormy stouts stoves stowed strafe strain strait strand straps strata straws strays
+streak stream street stress strewn strews strict stride strife strike string stripe strips strive
+strobe strode stroke stroll strong strops strove struck strums strung struts stubby stucco studio
+stuffs stuffy stumps stumpy stunts stupid stupor sturdy styled styles stylus stymie subbed subdue
+sublet submit suborn subset subtle subtly suburb subway succor sucked sucker suckle sudden suedes
+suffer suffix sugars sugary suited suites suitor sulfur sulked sullen sultan sultry sumacs summed
+summer summit summon sunbed sundae sunder sundry sunhat sunken sunlit sunned sunset suntan superb
+supine supped supper supple supply surely surest surety surfed surfer surged surges surtax survey
+suture svelte swains swamis swamps swampy swanky swarms swatch swathe swaths swayed swears sweats
+sweaty swedes sweeps sweets swells swerve swifts swills swings swiped swipes swirls swirly swishy
+switch swivel swoons swoops swoosh swords sylphs sylvan symbol synced synods syntax syphon syrups
+syrupy system
 tabled tables tablet taboos tacked tagged tailed tailor taints takers taking talent talked taller
 talons tamers tamest taming tamped tangle tangos tanked tanned tanner tapers taping tapirs tapped
 target tarots tarred tarter tasked tasted tastes taught taunts tauter taxied taxing teamed teapot
@@ -1420,48 +1465,160 @@ quacked quaffed quailed quaking qualify quality quantum quarrel quarter quartet 
 quashes quavers quavery queened queenly quelled queried queries quested queuing quibble quiches
 quicken quicker quickie quickly quieted quieten quieter quietly quietus quilted quinces quinine
 quintet quipped quitter quivers quivery quizzed quizzes quokkas quorums quoting
-rabbits racking rafters rafting raiding railing raining raising raisins rallied rallies ramming
-ramping ranches rangers ranging ranking ranting rapping rasping ratting rattles raveled reached
-reaches reacted readers reading reaming reaping rearing reasons rebuses recipes records reddest
-reduced reduces reeking reeling regards regions reigned reining rejects related relates relaxed
-relaxes relayed relying remains reminds remixed remixes removed removes renamed renames renders
-rending renewed renting repairs repeats replied replies reports rescued rescues resents resigns
-resists resorts resting results resumed resumes retains retired retires retorts retried retries
-returns reusing reveals reveled revered reveres reviews revised revises revving rewards rewinds
-rhyming ribbing ribbons richest ridding riddles rifling rigging rimming ringing rinsing rioting
-ripened ripping risking rivaled riveted roaches roaming roaring roasted robbing rockets rocking
-roiling rolling romping roofing rooming roosted rooting rosiest rotting rougher rounded rounder
-rousing routing rubbers rubbing ruining runners running rushing rusting
-sacking saddest saddles sagging sailing sailors salmons salting saluted salutes salving samples
-sandals sanding sapping sassing saucers saucing savored scalded scaling scalped scammed scanned
-scaring scarred scented schemes schools scoffed scolded scooped scooted scoring scorned scoured
-scouted scowled scraped scrapes screams screens screwed scripts scudded scuffed sealing searing
-seasons seating secrets secured secures seeding seeking seeming seeping seizing selects selling
-senates senders sending sensing sermons servers serving setting settled settles severed shading
-shadows shaking shaming shaping sharing sharper shaving sheared shelled shifted shining shipped
-shirked shivers shocked shoeing shooing shopped shoring shorted shorter shouted shovels shoving
-showers showing shucked shunned shunted shushed shushes sickest sidling sieving sifting sighing
-sighted signals signing silvers simmers singers singing sinking sinning sinuses sipping sisters
-sitting sizzled sizzles skating skewing skidded skimmed skimped skinned skipped skirted skulked
-slacked slaking slammed slanted slapped slashed slashes slating slaving slaying slicing sliding
-slimmed slimmer slipped slogans slogged sloping slopped sloshed sloshes slotted slowest slowing
-slugged slumped slurped slurred smacked smaller smarted smarter smashed smashes smeared smelled
-smelted smiling smirked smiting smoking snacked snagged snaking snapped snaring snarled sneaked
-sneered sneezed sneezes sniffed sniping snipped snooped snoring snorted snowing snubbed snuffed
-soaking soaping soaring sobbing sockets socking softens softest soiling solving soothed soothes
-sopping sorting sounded sources sourest souring sousing spacing spanked spanned sparing sparked
-sparred spawned speared spelled spewing spicing spiders spiking spilled spirits spiting splayed
-spoiled sponges spooked spooled spooned sported spotted spouted sprains sprayed spreads springs
-sprouts spurned spurred spurted squares squeaks stabbed stables stacked staffed staging stained
-staking stalest stalked stalled stamped stances staring starred started starved starves stashed
-stashes stating statues staving staying steamed steeled steeped steeper steered stemmed stepped
-sterner stewing stilled stiller stirred stocked stoking stomped stoning stooped stopped stories
-storing stormed stouter stowing strains strands strange strayed streaks streams streets strewed
-strides strikes strings stripes strives strokes strolls stubbed studied studies studios stuffed
-stumped stunned stunted styling subbing sucking suffers sugared suiting sulking sullied sullies
-summers summing sunning sunsets suppers supping surfing surging swabbed swamped swapped swarmed
-swatted swaying sweeter swelled swigged swilled swiping swirled swished swishes swooned swooped
-symbols syncing systems
+rabbits rabbles rabidly raccoon racecar raceway raciest racists rackets racking racquet radials
+radiant radiate radical raffish raffled raffles rafters rafting ragbags ragdoll raggedy ragging
+ragouts ragtime ragweed raiders raiding railcar railing railway raiment rainbow rainier raining
+raisers raising raisins rallied rallies rambled rambler rambles ramekin ramming rampage rampant
+rampart ramping ramrods ranched rancher ranches rancour rangers rangier ranging ranking rankled
+rankles ransack ransoms ranting rapidly rapiers rapists rappers rapping rapport raptors rapture
+rarebit rascals rashers raspier rasping ratbags ratchet ratings rations ratlike rattier ratting
+rattler rattles rattrap raucous raunchy ravaged ravages raveled ravines ravioli rawhide rawness
+reached reaches reacted reactor readers readied readier readies readily reading readmit readout
+reagent realest realign realise realism realist reality realize realtor reamers reaming reapers
+reaping reapply rearing rearmed reasons rebated rebates rebinds rebirth reboots rebound rebrand
+rebuffs rebuild rebuilt rebuked rebukes rebuses recalls recants recasts receded recedes receipt
+receive recency recheck recipes recital recited recites reckons reclaim recline recluse recoils
+recolor records recount recoups recover recruit rectify rectors rectory rectums recused recuses
+recycle redacts redbird redcaps redcoat reddens reddest reddish redeems redhead redials redness
+redoing redoubt redound redraft redrawn redraws redress reduced reducer reduces redwood reedier
+reefing reeking reelect reeling reenact reenter reentry referee refills refined refiner refines
+reflect refocus refolds reforms refract refrain reframe refresh refried refuels refugee refuges
+refunds refusal refused refuses refuted refutes regains regaled regales regalia regally regards
+regatta regency regents regimen regimes regions regress regrets regroup regrown regrows regular
+reheats rehired rehires rehomed rehomes rehouse reigned reining reissue rejects rejoice rejoins
+relapse related relates relaxed relaxes relayed relearn release relents reliant reliefs relieve
+relight relived relives reloads relying remains remakes remands remarks remarry rematch reminds
+remixed remixes remnant remodel remolds remorse remoter remotes remount removal removed remover
+removes renamed renames renders rending reneged reneges renewal renewed renters renting reopens
+reorder repacks repaint repairs repasts repaved repaves repeals repeats repents repined repines
+replace replant replays replete replica replied replies reports reposed reposes reposts repress
+reprint reprise reprove reptile repulse reputed reputes request requiem require requite rereads
+reroute resales rescind rescued rescuer rescues reseals reseeds resells resends resents reserve
+reshape resided resides residue resigns resists resized resizes resolve resorts resound respect
+respire respite respond restart restate restful resting restive restock restore restyle results
+resumed resumes retails retains retaken retakes retells retests rethink retinal retinas retinue
+retired retiree retires retools retorts retouch retrace retract retrain retread retreat retrial
+retried retries retuned retunes returns retweet retying retyped retypes reunify reunion reunite
+reusing revalue revamps reveals reveled reveler revelry revenge revenue reverbs revered reveres
+reverie reverse reverts reviews reviled reviles revised revises revisit revival revived revives
+revoked revokes revolts revolve revving rewards rewinds rewired rewires rewords reworks rewound
+rewoven rewrite rewrote rezoned rezones rhizome rhombus rhubarb rhyming rhythms ribbing ribbons
+ribcage richest rickets rickety ricotta ridding riddled riddler riddles ridging riffing riffled
+riffles rifling riggers rigging righted rightly rigidly rigours rimless rimming ringers ringing
+ringlet rinsing rioters rioting riotous ripcord ripened ripoffs riposte rippers ripping rippled
+ripples riptide risible riskier riskily risking risotto rissole rituals ritzier rivaled rivalry
+riveted riveter riviera rivulet roaches roadbed roadway roamers roaming roaring roasted roaster
+robbers robbery robbing robotic rockers rockery rockets rockier rocking rodents roebuck roguery
+roguish roiling roister rollers rollick rolling romaine romance rompers romping roofers roofing
+rooftop rookery rookies roomers roomful roomier rooming roosted rooster rooting rootlet ropeway
+roseate rosebud rosehip rosette rosiest rosters rostrum rotated rotates rotator rotters rotting
+rotunda roughed roughen rougher roughly rouging roulade rounded roundel rounder roundly roundup
+rousing rousted routers routine routing rowboat rowdier rowdily royally royalty rubbers rubbery
+rubbing rubbish rubella rubrics rudders ruddier ruffian ruffled ruffles ruining ruinous rulings
+rumbled rumbles rummage rumored rumours rumpled rumples runaway rundown runnels runners runnier
+running runoffs runtime runways rupture rurally rushers rushing russets rustics rustier rusting
+rustled rustler rustles rutting
+sabbath sachets sackful sacking saddens saddest saddled saddler saddles sadists sadness safaris
+saffron sagging sailing sailors sainted saintly salable salamis salient sallied sallies salmons
+saloons saltbox saltier saltine salting saltpan saluted salutes salvage salvers salving samosas
+samovar sampans sampled sampler samples samurai sanctum sandals sandbag sandbar sandbox sanders
+sandfly sandier sanding sandlot sandman sandmen sandpit sangria sapient sapling sappers sappier
+sapping sarcasm sarcoma sardine sarongs sashays sashimi sassier sassing satanic satchel satiate
+satiety satires satiric satisfy satsuma saucers saucier saucily saucing saunter sausage sauteed
+savaged savages savanna savants savings saviors saviour savored savours savoury savvier sawbuck
+sawdust sawfish sawmill sawyers sayings scabbed scabies scalded scalier scaling scallop scalped
+scalpel scalper scammed scammer scamper scandal scanned scanner scapula scarabs scarcer scarfed
+scarier scarify scarily scaring scarlet scarper scarred scarves scatter scenery scented scepter
+sceptic sceptre schemas schemed schemer schemes scherzo schisms scholar schools sciatic science
+scissor scoffed scolded scooped scooted scooter scoping scorers scoring scorned scoured scourer
+scourge scouted scowled scraped scraper scrapes scrappy scratch scrawls scrawly scrawny screams
+screech screeds screens screwed scribal scribed scribes scrimps scripts scrolls scrotum scrubby
+scruffs scruffy scrunch scruple scudded scuffed scuffle sculled sculler sculpts scupper scuttle
+scythed scythes seabeds seabird seadogs seafood seagull sealant sealers sealing seamier seaming
+seances seaport searing seasick seaside seasons seating seawall seaward seaways seaweed seceded
+secedes seclude seconds secrecy secrete secrets section sectors secular secured secures sedated
+sedates seduced seducer seduces seedbed seedier seeding seedpod seekers seeking seeming seepage
+seeping seesaws seethed seethes segment seguing seismic seizing seizure selects selfies selfish
+sellers selling sellout selvage seminal seminar senates senator senders sending sendoff seniors
+senoras sensing sensors sensory sensual sequels sequins sequoia serapes seraphs serfdom serials
+serious sermons serpent serried servant servers service servile serving sesames session setback
+settees setters setting settled settler settles seventh seventy several severed severer sexiest
+sexists sexless sextant sextets sextons shackle shadier shading shadows shadowy shafted shakers
+shakeup shakier shakily shaking shallot shallow shamans shamble shaming shammed shampoo shapely
+shaping sharers sharing sharpen sharper sharply shatter shavers shaving sheared shearer sheathe
+sheaths sheaves shebang sheered sheerer sheeted sheikhs shekels shellac shelled shelter shelved
+shelves sherbet sheriff shiatsu shields shifted shifter shilled shimmer shindig shiners shingle
+shinier shining shipped shipper shirked shirker shivers shivery shocked shocker shoebox shoeing
+shoguns shoofly shooing shooter shopped shopper shoring shorted shorten shorter shortie shortly
+shotgun shouted shovels shoving showbiz showers showery showier showily showing showman showmen
+showoff shrieks shrikes shrills shrilly shrimps shrines shrinks shrivel shrouds shrubby shucked
+shudder shuffle shunned shunted shushed shushes shuteye shutoff shutout shutter shuttle shyness
+sibling sickbay sickbed sickens sickest sickles sidearm sidebar sidecar sidings sidling sierras
+siestas sieving sifters sifting sighing sighted signage signals signers signets signify signing
+silence silicon silkier silkily sillier silting silvers silvery simians similar similes simmers
+simpers simpler simplex sincere singers singing singled singles singlet sinkers sinking sinless
+sinners sinning sinuous sinuses siphons sipping sirloin sirocco sisters sitcoms sitters sitting
+situate sixfold sixteen sixties sizable sizzled sizzler sizzles skaters skating skeptic sketchy
+skewers skewing skidded skilful skilled skillet skimmed skimmer skimped skinned skipped skipper
+skirted skitter skittle skulked skydive skylark skyline skyward skyways slacked slacken slacker
+slackly slaking slaloms slammed slammer slander slanted slapped slashed slasher slashes slather
+slating slatted slavers slavery slaving slavish slayers slaying sledded sledder sledged sledges
+sleeker sleekly sleeper sleeted sleeved sleeves sleighs sleight slender sleuths slicers slicing
+slicked slicker slickly sliders sliding slimier sliming slimmed slimmer slipped slipper slipway
+slither slitted slivers slobber slogans slogged sloping slopped sloshed sloshes slotted slouchy
+sloughs slowest slowing slugged slugger sluiced sluices slumber slummed slumped slurped slurred
+slyness smacked smaller smarted smarten smarter smartly smashed smasher smashes smeared smelled
+smelted smelter smidgen smileys smiling smirked smiting smitten smokers smokier smoking smolder
+smooths smother smudged smudges smugger smuggle snacked snaffle snagged snakier snaking snapped
+snapper snaring snarled sneaked sneaker sneered sneezed sneezer sneezes snicker snidely snidest
+sniffed sniffer sniffle snifter snigger snipers sniping snipped snippet snivels snooker snooped
+snooper snoozed snoozes snorers snoring snorkel snorted snowcap snowier snowing snowman snowmen
+snubbed snuffed snuffle snugger snuggle soaking soapbox soapier soaping soaring sobbing soberer
+soberly society sockets socking softens softest softies soggier soggily soiling soirees sojourn
+solaced solaces solders soldier solicit solidly soloing soloist soluble solvent solvers solving
+somatic someday somehow someone someway sonatas sonnets soonest soothed soothes sootier sophist
+soppier sopping soprano sorbets sorcery sorghum sorrels sorrier sorrily sorrows sorters sorties
+sorting souffle soulful sounded sounder soundly soupcon soupier sources sourest souring sousing
+soviets soybean spacers spacing spammed spammer spandex spangle spaniel spanked spanned spanner
+sparely sparest sparing sparked sparkle sparkly sparred sparrow sparser spartan spatial spating
+spatter spatula spawned speaker speared special species specify speckle specter spectra spectre
+speeder speedup spelled speller spender spewing spheres spicier spicily spicing spiders spidery
+spigots spikier spiking spilled spinach spindle spindly spinets spinier spinner spinney spinoff
+spirals spirits spiting spittle splashy splayed spleens spliced splicer splices splints splotch
+splurge spoiled spoiler sponged sponger sponges sponsor spoofed spooked spooled spooned sported
+spotlit spotted spotter spousal spouses spouted sprains sprawls sprayed sprayer spreads spriest
+springs springy sprints sprites sprouts spruced spruces spurned spurred spurted sputter spyware
+squalid squalls squally squalor squared squares squashy squawks squeaks squeaky squeals squeeze
+squelch squints squired squires squirms squirmy squirts squishy stabbed stabled stabler stables
+stacked stadium staffed staffer stagger staging staidly stained staking stalest stalked stalker
+stalled stamens stamina stammer stamped stamper stances standby standup stanzas stapled stapler
+staples starchy stardom staring starker starkly starlet starlit starred started starter startle
+startup starved starves stashed stashes stately stating station statues stature statute staunch
+staving staying stealth steamed steamer steeled steeped steeper steeple steeply steered stellar
+stemmed stencil stepdad stepmom stepped stepper stepson stereos sterile sterner sternly sternum
+steroid steward stewing stewpot sticker stickup stiffed stiffen stiffer stiffly stifled stifles
+stigmas stilled stiller stilted stimuli stinger stinker stinted stipend stipple stirred stirrer
+stirrup stocked stoical stokers stoking stomach stomped stonier stonily stoning stooges stooped
+stopgap stopped stopper storage storeys storied stories storing stormed stouter stoutly stowage
+stowing strafed strafes strains straits strands strange strappy stratum stratus strayed streaks
+streaky streams streets stretch strewed strides striker strikes strings stringy striped stripes
+strived striven strives strobed strobes stroked strokes strolls strophe strudel stubbed stubble
+stubbly stuccos studded student studied studies studios stuffed stumble stumped stumper stunned
+stunner stunted stupefy stupors stutter styling stylish stylist stylize stymied stymies styptic
+suavely suavity subbing subdued subdues subhead subject sublets sublime submenu submits suborns
+subplot subsets subside subsidy subsist subsoil subsume subtext subtler subtype subunit suburbs
+subvert subways subzero succeed success succors succumb suckers sucking suckled suckles sucrose
+suction sudsier suffers suffice suffuse sugared suggest suicide suiting suitors sulfate sulfide
+sulkier sulkily sulking sullied sullies sulphur sultana sultans summary summers summery summing
+summits summons sunbeam sunbeds sunbelt sunburn sundaes sundeck sunders sundial sundown sunfish
+sunhats sunlamp sunless sunnier sunnily sunning sunrise sunroof sunroom sunsets sunspot suntans
+suntrap suppers supping suppler support suppose supreme surcoat surface surfeit surfers surfing
+surgeon surgery surging surlier surmise surname surpass surplus surreal surveys survive suspect
+suspend sustain sutured sutures swabbed swaddle swagger swallow swamped swanned swapped swarmed
+swarthy swathed swathes swatted swatter swaying sweater sweeper sweeten sweeter sweetie sweetly
+swelled swelter swerved swerves swifter swiftly swigged swilled swimmer swindle swinger swinish
+swiping swirled swished swishes swivels swollen swooned swooped syllabi symbols symptom synapse
+syncing synergy synonym syphons syringe systems
 tabbies tablets tabling tacking tagging tailing tailors tainted talents talking tallest tallied
 tallies tamping tangled tangles tanking tannest tanning tapered tapping targets tarried tarries
 tarring tartest tasking tasting taunted tautest taxiing teaches teaming teapots tearing teasing
@@ -2099,33 +2256,188 @@ quarrels quarried quarries quarters quartets quartile quashing quatrain quavered
 queasily queening quelling quenched quencher quenches querying questing question quibbled quibbles
 quickens quickest quickies quietens quietest quieting quietude quilting quintets quipping quirkier
 quirkily quisling quitters quitting quivered quixotic quizzing quotable quotient
-rallying raveling reaching reacting rebelled rebutted recapped recurred reducing referred refitted
-regarded reigning rejected relating relaxing relaying relishes remained reminded remitted remixing
-removing renaming rendered renewing repaired repaying repeated repelled replying reported rescuing
-resented resigned resisted resuming retained retiring retorted retrying returned revealed reveling
-revering revising rewarded rewinded ripening rivaling riveting roasting roosting roughest roundest
-rounding
-saluting sauteing savoring scalding scalping scamming scanning scarring scenting scoffing scolding
-scooping scooting scorched scorches scorning scouring scouting scowling scrammed scraping scrapped
-screamed screwing scrubbed scudding scuffing searched searches securing selected settling severing
-sharpest shearing shedding shelling shifting shipping shirking shivered shocking shooting shopping
-shortest shorting shouting shredded shrugged shucking shunning shunting shushing shutting sighting
-simmered singeing sizzling skidding skimming skimping skinning skipping skirting skulking slacking
-slamming slanting slapping slashing sleeping slimmest slimming slinging slinking slipping slitting
-slogging slopping sloshing slotting slugging slumping slurping slurring smacking smallest smartest
-smarting smashing smearing smelling smelting smirking snacking snagging snapping snarling snatched
-snatches sneaking sneering sneezing sniffing snipping snooping snorting snubbing snuffing softened
-soothing sounding spanking spanning sparking sparring spawning speaking spearing speeding spelling
-spending spilling spinning spitting splashed splashes splaying spoiling spooking spooling spooning
-sporting spotting spouting sprained spraying spurning spurring spurting squashed squashes squatted
-squeaked stabbing stacking staffing staining stalking stalling stamping standing starched starches
-starring starting starving stashing stealing steaming steeling steepest steeping steering stemming
-stepping sternest sticking stillest stilling stinging stinking stirring stitches stocking stomping
-stooping stopping storming stoutest strained stranded strapped straying strewing striking stripped
-striving strolled strummed strutted stubbing studying stuffing stumping stunning stunting suffered
-sugaring sullying supplied supplies swabbing swamping swapping swarming swatting swearing sweating
-sweeping sweetest swelling swigging swilling swimming swinging swirling swishing switches swooning
-swooping
+raccoons racecars raceways racially raciness racquets radially radiance radiated radiates radiator
+radicals radishes raffling ragdolls raggedly ragweeds railcars railings railroad railways rainbows
+raincoat raindrop rainfall rainiest rainless rakishly rallying ramblers rambling ramekins rampaged
+rampages ramparts ranchers ranching randomly rangiest rankings rankling rankness ransacks ransomed
+rapacity rapidity raptures rarebits rarefied rareness rarities rascally rashness raspiest ratchets
+ratified ratifies rational rationed rattiest rattlers rattraps ravaging raveling ravenous ravished
+ravishes reaching reacting reaction reactive reactors readable readiest readings readjust readmits
+readouts readying reaffirm reagents realigns realised realises realists realized realizes realtors
+reappear rearming rearmost rearview rearward reasoned reassert reassess reassign reassure reattach
+reawaken rebating rebelled rebirths rebooted rebounds rebrands rebuffed rebuilds rebuking rebuttal
+rebutted recalled recanted recapped receding receipts received receiver receives recently receptor
+recessed recesses recharge rechecks recitals reciting reckless reckoned reclaims reclined recliner
+reclines recluses recoiled recolors recorder recounts recouped recourse recovers recovery recreate
+recruits recurred recusing recycled recycles redacted redbirds redcoats reddened redeemed redeemer
+redefine redesign redheads redialed redirect redolent redouble redoubts redounds redrafts redshift
+reducers reducing redwoods reechoed reediest reelects reenacts reenters refereed referees referral
+referred refilled refiners refinery refining refinish refitted reflects reflexes refolded reforest
+reformed reformer refracts refrains reframed reframes refugees refunded refusals refusing refuting
+regained regaling regarded regattas regicide regimens regiment regional register registry regroups
+regrowth regulars regulate rehabbed rehashed rehashes rehearse reheated rehiring rehoming rehoused
+rehouses reigning reignite reindeer reinvent reinvest reissued reissues rejected rejoiced rejoices
+rejoined rekindle relapsed relapses relating relation relative relaunch relaxing relaying relearns
+released releases relegate relented relevant reliable reliably reliance relieved relieves relights
+religion relished relishes reliving reloaded relocate remained remaking remanded remapped remarked
+remedial remedied remedies remember reminded reminder remitted remixing remnants remodels remolded
+remotely remotest remounts removals removers removing renaming rendered renegade reneging renewals
+renewing renounce renovate renowned rentable renumber reoccupy reopened reorders reorient repacked
+repaints repaired repartee repaving repaying repealed repeated repeater repelled repented rephrase
+repining replaced replaces replants replayed replicas replying reported reporter reposing reposted
+repotted reprieve reprints reprisal reprised reprises reproach reproved reproves reptiles republic
+repulsed repulses reputing requests requiems required requires requited requites rerouted reroutes
+rescinds rescuers rescuing resealed research reseeded resemble resented reserved reserves resettle
+reshaped reshapes resident residing residual residues resigned resinous resisted resistor resizing
+resolute resolved resolves resonant resonate resorted resounds resource respects respired respires
+respites responds response restarts restated restates restless restocks restored restores restrain
+restrict restroom restyled restyles resubmit resulted resuming resupply retailed retailer retained
+retainer retaking retested rethinks reticent retinues retirees retiring retooled retorted retraced
+retraces retracts retrains retreads retreats retrench retrials retrieve retrofit retrying retuning
+returned retweets retyping reunions reunited reunites reusable revalued revalues revamped revealed
+reveille revelers reveling revenged revenges revenues reverend reverent reveries revering reversal
+reversed reverses reverted reviewed reviewer reviling revising revision revisits revivals reviving
+revoking revolted revolved revolver revolves rewarded rewashed rewashes rewinded rewiring reworded
+reworked rewrites rezoning rhapsody rheostat rhetoric rhizomes rhythmic ribaldry ribcages richness
+rickshaw ricochet riddance riddlers riddling ridicule riffling riffraff rightful righting rightist
+rigidity rigorous ringlets ringside ringtone ringworm ripcords ripeness ripening ripostes rippling
+riptides riskiest risottos rissoles ritually ritziest rivaling riverbed riveters riveting rivieras
+rivulets roadbeds roadkill roadshow roadside roadster roadways roadwork roasters roasting robotics
+robustly rocketed rocketry rockfall rockiest roebucks roisters rollback rollicks rollover romanced
+romances romantic roofless rooftops roomfuls roomiest roommate roosters roosting rootless rootlets
+rosaries rosebuds rosebush rosehips rosemary rosettes rosewood rosiness rostrums rotaries rotating
+rotation rotators rotundas roughage roughens roughest roughing roulades roulette roundels roundest
+rounding roundish roundups rousting routines rowboats rowdiest royalist rubbings rucksack ruckuses
+ruddiest rudeness rudiment ruefully ruffians ruffling ruggedly rulebook rumbling ruminant ruminate
+rummaged rummages rumoring rumoured rumpling rumpuses runabout runaways rundowns runniest ruptured
+ruptures rustiest rustlers rustling rutabaga ruthless
+sabbaths sabotage saboteur sackfuls sacredly sacristy saddened saddlers saddling sadistic sagacity
+sailboat sailfish sailings salaried salaries saleable saleroom salesman salesmen salience salinity
+salivary salivate sallying saltiest saltines saltless saltpans salutary saluting salvaged salvages
+sameness samovars samplers sampling sanctify sanction sanctity sanctums sandbags sandbank sandbars
+sandhill sandiest sandlots sandpits sandwich sanguine sanitary sanitize saplings sapphire sappiest
+sardines sardonic sashayed sassiest satanism satchels satiated satiates satirist satirize satsumas
+saturate saucepan sauciest saunters sausages sauteing savagely savagery savaging savannah savannas
+saviours savories savoring savoured savviest sawbucks sawflies sawhorse sawmills scabbard scabbier
+scabbing scaffold scalding scaliest scallion scallops scalpels scalpers scalping scammers scamming
+scampers scandals scanners scanning scansion scantier scantily scapulas scarcely scarcest scarcity
+scarfing scariest scarpers scarring scathing scatters scavenge scenario scenting scepters sceptics
+sceptres schedule schemata schemers scheming scherzos schmaltz schmooze schnapps scholars schooled
+schooner sciatica sciences scimitar scissors scoffing scofflaw scolding scoopful scooping scooters
+scooting scorched scorcher scorches scornful scorning scorpion scotched scotches scourers scourged
+scourges scouring scouting scowling scrabble scramble scrammed scrapers scraping scrapped scratchy
+scrawled screamed screamer screened screwier screwing scribble scribing scrimped scripted scrolled
+scrounge scrubbed scrubber scruples scrutiny scudding scuffing scuffled scuffles scullers scullery
+sculling scullion sculpted sculptor scummier scuppers scurried scurries scuttled scuttles scything
+seabirds seaboard seaborne seacoast seafarer seafloor seafront seagoing seagrass seagulls seahorse
+sealable sealants sealskin seamiest seamless seaplane seaports searched searcher searches seascape
+seashell seashore seasides seasonal seasoned seatbelt seawalls seawards seawater seaweeds seceding
+secluded secludes seconded secreted secretes secretly sections securely securing security sedately
+sedating sedative sediment sedition seducers seducing sedulous seedbeds seedcake seediest seedless
+seedling seedpods seemlier seesawed seething segments seizures selected selector selenium selfless
+selfsame sellouts semantic semester seminars seminary semitone semolina senators sendoffs senility
+sensible sensibly sensuous sentence sentient sentinel sentries separate sequence sequoias seraphic
+seraphim serenade serenely serenity sergeant serially serpents serrated servants serviced services
+servings sessions setbacks settings settlers settling sevenths severely severest severing severity
+sewerage sextants sexually shabbier shabbily shackled shackles shadiest shadowed shafting shaggier
+shakable shakeups shakiest shallots shallows shambled shambles shameful shamming shampoos shamrock
+shandies shanghai shanties sharpens sharpest shatters shavings shearers shearing sheathed sheathes
+shebangs shedding sheepdog sheepish sheerest sheering sheeting shelling shelters shelving shepherd
+sherbets sheriffs sherries shielded shifters shiftier shiftily shifting shiitake shilling shimmers
+shimmery shimmied shimmies shinbone shindigs shingled shingles shiniest shipload shipmate shipment
+shippers shipping shipyard shirkers shirking shivered shockers shocking shoddier shoddily shoehorn
+shoelace shoeless shoetree shooters shooting shootout shoplift shoppers shopping shortage shortcut
+shortens shortest shorties shorting shortish shotguns shoulder shouting shoveled showboat showcase
+showdown showered showgirl showiest showings showoffs showroom showtime shrapnel shredded shredder
+shrewder shrewdly shrewish shrieked shrilled shriller shrimped shrivels shrouded shrugged shrunken
+shucking shudders shuffled shuffler shuffles shunning shunting shushing shutdown shutoffs shutouts
+shutters shutting shuttled shuttles sibilant siblings sickbays sickbeds sickened sicklier sickness
+sickroom sidearms sidebars sideburn sidecars sidekick sideline sidelong sidereal sideshow sidestep
+sidewalk sidewall sideways sighting sightsee signaled signings signpost silenced silencer silences
+silently silicate silicone silkiest silkworm silliest silvered simmered simpered simplest simplify
+simulate sinecure sinfully singable singeing singlets singling singsong singular sinister sinkable
+sinkhole siphoned sirloins siroccos sisterly sittings situated situates sixpence sixteens sixtieth
+sizeable sizzlers sizzling skeletal skeleton skeptics sketched sketcher sketches skewered skidding
+skillets skillful skillset skimmers skimming skimpier skimpily skimping skincare skinhead skinless
+skinnier skinning skippers skipping skirmish skirting skitters skittish skittles skivvies skulking
+skullcap skydived skydiver skydives skylarks skylight skylines skywards slackens slackers slackest
+slacking slammers slamming slanders slangier slanting slapdash slapping slashers slashing slathers
+slavered sleazier sledders sledding sledging sleekest sleepers sleepier sleepily sleeping sleeting
+sleights sleuthed slickers slickest slicking slighter slightly slimiest slimmers slimmest slimming
+slimness slinging slinkier slinking slipknot slippage slippers slippery slipping slipshod slipways
+slithers slithery slitting slobbers slobbery slogging sloppier sloppily slopping sloshing slothful
+slotting slouched slouches sloughed slovenly slowdown slowness slowpoke sludgier sluggard sluggers
+slugging sluggish sluicing slumbers slumlord slumming slumping slurping slurries slurring slushier
+smacking smallest smallish smallpox smarmier smartens smartest smarting smashers smashing smearing
+smellier smelling smelters smelting smidgens smirched smirches smirking smithies smoggier smokiest
+smolders smooched smooches smoothed smoother smoothie smoothly smothers smoulder smudgier smudging
+smuggest smuggled smuggler smuggles smugness smuttier snackbar snacking snaffled snaffles snagging
+snakiest snappers snappier snappily snapping snappish snapshot snarkier snarling snatched snatches
+snazzier sneakers sneakier sneakily sneaking sneering sneezers sneezing snickers sniffers sniffier
+sniffing sniffled sniffles snifters sniggers snippets snippier snipping snitched snitches snobbery
+snobbier snobbish snookers snoopers snooping snootier snootily snoozing snorkels snorting snottier
+snowball snowbank snowbird snowcaps snowdrop snowfall snowiest snowline snowmelt snowplow snowshoe
+snowsuit snubbing snuffbox snuffing snuffled snuffles snuggest snuggled snuggles snugness soapiest
+soapsuds soberest sobriety sociable sociably socially societal softball softened softener softness
+software softwood soggiest sojourns solacing solarium soldered soldiers solemnly solenoid solicits
+solidify solidity solitary solitude soloists solstice solution solvable solvency solvents somberly
+sombrero somebody sometime somewhat songbird songbook songster sonorous soothing sootiest sophists
+soppiest sopranos sorcerer sordidly soreness sorority sorriest sorrowed souffles soulless soulmate
+soundest sounding soupcons soupiest sourness sourpuss southern southpaw souvenir soybeans spacebar
+spaceman spacemen spacious spadeful spammers spamming spangled spangles spaniels spanking spanners
+spanning sparking sparkled sparkler sparkles sparring sparrows sparsely sparsest sparsity spatters
+spatulas spawning speakers speaking spearing specials specific specimen specious speckled speckles
+spectate specters spectral spectres spectrum speeches speeders speedier speedily speeding speedups
+speedway spellers spelling spenders spending spheroid sphinxes spiciest spiffier spikiest spillage
+spilling spillway spindles spiniest spinners spinneys spinning spinoffs spinster spiraled spirally
+spirited spitball spiteful spitfire spitting spittoon splashed splashes splatter splaying splendid
+splendor splicers splicing splinted splinter splitter sploshed sploshes splotchy splurged splurges
+splutter spoilage spoilers spoiling spongers spongier sponging sponsors spoofing spookier spookily
+spooking spooling spoonful spooning sporadic sportier sporting sportive spotless spotters spottier
+spotting spouting sprained sprawled sprayers spraying spreader sprinkle sprinted sprinter spritzed
+spritzer spritzes sprocket sprouted sprucing spurious spurning spurring spurting sputters spyglass
+squabble squadron squalled squander squarely squaring squarish squashed squashes squatted squatter
+squawked squeaked squealed squealer squeegee squeezed squeezer squeezes squiggle squinted squiring
+squirmed squirrel squirted squished squishes stabbing stablers stabling staccato stacking stadiums
+staffers staffing staggers stagnant stagnate staining stairway stalkers stalking stalling stallion
+stalwart stammers stampede stampers stamping stanched stanches standard standing standoff standout
+standups staplers stapling starched starches stardust starfish starkest starless starlets starling
+starrier starring starship starters starting startled startles startups starving stashing stations
+statuary statures statuses statutes steadied steadier steadies steadily stealing stealthy steamers
+steamier steaming steelier steeling steepest steeping steeples steerage steering stemming stemware
+stenches stencils stepdads stepmoms steppers stepping stepsons stepwise sterling sternest sternums
+steroids stewards stewpots stickers stickier stickily sticking stickler stickups stiffens stiffest
+stiffing stifling stigmata stiletto stillest stilling stimulus stingers stingier stingily stinging
+stingray stinkers stinkier stinking stinting stipends stippled stipples stirrers stirring stirrups
+stitched stitches stockade stockier stocking stockist stockpot stodgier stoicism stolidly stomping
+stoniest stooping stopcock stopgaps stopover stoppage stoppers stopping storable stormier storming
+stoutest stovetop stowaway straddle strafing straggle straggly straight strained strainer stranded
+stranger strangle strapped strategy straying streaked streaker streamed streamer strength stressed
+stresses stretchy strewing striated stricken stricter strictly stridden strident striding strikers
+striking stringer striping stripped stripper striving strobing stroking strolled stroller stronger
+strongly stropped strudels struggle strummed strutted stubbier stubbing stubborn studding students
+studious studying stuffier stuffily stuffing stultify stumbled stumbler stumbles stumpers stumpier
+stumping stunners stunning stunting stuntman stuntmen stupider stupidly sturdier sturdily sturgeon
+stutters stylists stylized stylizes styluses stymying subduing subgroup subheads subhuman subjects
+sublease sublimes submenus submerge suborned subplots subpoena subsided subsides subsists subsoils
+subsonic subsumed subsumes subtexts subtitle subtlest subtlety subtotal subtract subtypes subunits
+suburban suburbia subverts succeeds succinct succored succumbs suchlike suckered suckling suctions
+suddenly sudsiest suffered sufferer sufficed suffices suffixes suffrage suffused suffuses sugaring
+suggests suicidal suicides suitable suitably suitcase sulfates sulfides sulfuric sulkiest sullenly
+sullying sultanas sultrier summered summoned sunbaked sunbathe sunbeams sunbelts sunblock sunburns
+sunburnt sunburst sundecks sundered sundials sundowns sundress sundries sunlamps sunlight sunniest
+sunrises sunroofs sunrooms sunshade sunshine sunspots suntraps superbly superego superior superman
+supermen supplant supplest supplied supplier supplies supports supposed supposes suppress surcoats
+surefire sureness sureties surfaced surfaces surfeits surgeons surgical surliest surmised surmises
+surmount surnames surplice surprise surround surtaxes surveyed surveyor survival survived survives
+survivor suspects suspends suspense sustains suturing swabbing swaddled swaddles swaggers swallows
+swampier swamping swankier swanning swapping swarming swatches swathing swatters swatting swayback
+swearing sweaters sweatier sweating sweepers sweeping sweetens sweetest sweeties sweetish swelling
+swelters swerving swiftest swigging swilling swimmers swimming swimsuit swimwear swindled swindler
+swindles swingers swinging swirling swishing switched switches swooning swooping swooshed swooshes
+sybarite sycamore syllabic syllable syllabus symbolic symmetry sympathy symphony symposia symptoms
+synapses synaptic syndrome synonyms synopses synopsis syphilis syphoned syringed syringes systemic
+systolic
 tainting tallying tangling tapering tarrying taunting teaching tempting thanking theories thickest
 thinking thinnest thinning throbbed throwing thudding thumbing thumping tickling tightest toasting
 totaling touching toughest towering tracking trailing training tramping trapping trashing traveled
