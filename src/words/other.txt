@@ -29,7 +29,7 @@ try tsk tug tun tut tux two
 ugh ump ups urb urn use
 vac vat veg vet vex via vie vim vow
 wad wag wan war was way wed wee who why wit woe wok won woo wow wry
-yak yap yas yay yea yen yep yer yes yet yew yin yip yon you yuk yum yup
+yak yap yas yay yea yen yep yer yes yet yew yin yip yon you yow yuk yum yup
 zap zed zen zip zit
 
 abed abet able ably abut aced aces ache achy acme acne acre acts adds adze aeon aero afar agar aged
@@ -133,24 +133,25 @@ spit spiv spot spry spud spun spur stab stag stat stay stoa stop stow stub stud 
 suck suds sued sues suet suit sulk sumo sump sums sung sunk suns sups sure surf swab swag swam swap
 swat sway swig swum sync
 tabs tack taco tact tads tael tags tain take talc talk tall tame tamp tams tang tank tans tape taps
-tare tarn taro tarp tars task tats taus taut taxi teak teal tear teas teat tech teed teem teen tees
-tell temp tend tens term tern test text than that thaw thee them then they thin this thou thru thud
-thug thus tick tics tidy tied tier ties tiff tiki till tilt tine ting tink tins tint tiny tips tire
-tiro toed toes toff tofu toga togs toil told toll tomb tome toms tone tong tons tony took tool toot
-tope topi tops tore tori torn tors tort toss tote tots tour tout tows toys tram trek tret trig trim
-trio trod trot troy true tsar tsks tuba tube tubs tuck tuft tugs tune tuns turf turn tusk tutu twas
-twee twin twit twos tyke type typo tyre
-ugly ulna unco undo unit unto upon urea urge urns used user uses
-vail vain vale vamp vane vans vary vast vats veal veer veil vein vela vend vent verb vert very vest
-veto vets vial vibe vice vied vies view vile vino viol visa vise vita void vole volt vote vows
+tare tarn taro tarp tars tase task tats taus taut taxi teak teal tear teas teat tech teed teem teen
+tees tell temp tend tens term tern test text than that thaw thee them then they thin this thou thru
+thud thug thus tick tics tidy tied tier ties tiff tiki till tilt tine ting tink tins tint tiny tips
+tire tiro toed toes toff tofu toga togs toil told toll tomb tome toms tone tong tons tony took tool
+toot tope topi tops tore tori torn tors tort toss tote tots tour tout tows toys tram trek tret trig
+trim trio trod trot troy true tsar tsks tuba tube tubs tuck tuft tugs tune tuns turf turn tush tusk
+tuts tutu twas twee twin twit twos tyke type typo tyre tyro tzar
+ugly ulna unco undo unit unto upon urea urge uric urns used user uses
+vail vain vale vamp vane vans vape vary vast vats veal veer veil vein vela vend vent verb vert very
+vest veto vets vial vibe vice vied vies view vile vino viol visa vise vita viva vlog void vole volt
+vote vows
 wade wadi wads waft wage wags waif wail wait wake wand wane want ward ware warn warp wars wart wary
 wash watt wavy waxy ways weak weal wean wear webs weds week weep weft weir weld well welt wend went
-wept were wert wets wham what whee when whet whew whey whim whip whir whit whiz whoa whom whys wick
-wide wife wigs wild wile will wilt wily wimp wine wink wins wipe wire wiry wise wisp wist with wits
-woes woke woks wold womb wont woof woos wore work worn wort wove wows wrap wren writ
+wept were wert wets wham what whee when whet whew whey whim whip whir whit whiz whoa whom whop whys
+wick wide wife wigs wild wile will wilt wily wimp wine wink wins wipe wire wiry wise wisp wist with
+wits woad woes woke woks wold womb wont woof woos wore work worn wort wove wows wrap wren writ
 yaks yams yank yaps yare yawl yawn yeah yell yelp yens yeti yews yips yoga yogi yoke yore your yowl
 yuan yuck yule yurt
-zany zaps zeal zeds zero zest zeta zinc zine zing zips ziti zits zone zoom zoos
+zany zaps zeal zebu zeds zero zest zeta zinc zine zing zips ziti zits zone zoom zoos
 
 aback abase abash abate abbey abbot abeam abets abhor abide abler abode abort about above abuse
 abuts abuzz abyss ached aches achoo acids acing acmes acres acrid acted actor acute adage adapt
@@ -394,45 +395,50 @@ styes style suave sucks sudsy suede suing suite suits sulks sulky sully sumac su
 super surer surfs surge surly sushi swabs swain swami swamp swang swank swans swaps sward swath
 swats sways swear sweat swede sweep swell swept swift swigs swill swims swine swing swipe swirl
 swish swoon swoop sword swore sworn swung sylph syncs synod
-tabby taboo tacit tacks tacky tacos taffy tails taint taken taker takes tales talks tally talon
-tamed tamer tames tamps tango tangs tangy tanks taped taper tapes tapir tardy tared tares tarns
-taros tarot tarps tarry tarts tased tasks tasty tatty taunt taupe tawny taxed taxes taxis teach
-teaks teals teams tears teary tease teats techs teddy teems teens teeny teeth tells telly tempo
-temps tempt tends tenet tenon tenor tense tenth tents tepee tepid terms terns terra terse tests
-testy tetra texts thane thank thaws theft their theme there these theta thick thief thigh thine
-thing think thins third thong thorn those three threw throb throe throw thrum thuds thugs thumb
-thump thyme tiara tibia ticks tidal tided tides tiers tiffs tight tilde tiled tiles tills tilts
-timed timer times timid tined tines tinge tings tinny tints tipsy tired tires titan tithe title
-toads today toddy toffs tofus togas toils token tolls tombs tomes tonal toned toner tones tongs
-tonic tonne tools tooth toots topaz topic torch torso torte torts torus total toted totem totes
-touch tough tours touts towed towns toxic toxin toyed trace track tract trade trait tramp trams
-trans traps trash trawl trays tread trees treks trend tress triad trial tribe trice trick tried
-tries trike trill trims trine trios tripe trips trite troll troop trope trots trout trove truce
-truck truer truly trump trunk truss trust truth tsars tubas tubby tuber tubes tucks tufts tulle
+tabby taboo tacit tacks tacky tacos taffy taiga tails taint taken taker takes tales talks tally
+talon tamed tamer tames tamps tango tangs tangy tanks tansy tapas taped taper tapes tapir tardy
+tared tares tarns taros tarot tarps tarry tarts tased tases tasks tasty tater tatty taunt taupe
+tawny taxed taxes taxis teach teaks teals teams tears teary tease teats techs teddy teems teens
+teeny teeth telex tells telly tempo temps tempt tends tenet tenon tenor tense tenth tents tepee
+tepid terms terns terra terry terse tests testy tetra texts thane thank thaws theft their theme
+there these theta thick thief thigh thine thing think thins third thong thorn those three threw
+throb throe throw thrum thuds thugs thumb thump thyme tiara tibia ticks tidal tided tides tiers
+tiffs tight tikis tilde tiled tiler tiles tills tilts timed timer times timid tined tines tinge
+tings tinny tints tipsy tired tires titan tithe title tizzy toads toady today toddy toffs tofus
+togas toils token tolls tombs tomes tonal toned toner tones tongs tonic tonne tools tooth toots
+topaz topic toque torch torso torte torts torus total toted totem totes touch tough tours touts
+towed towns toxic toxin toyed trace track tract trade trait tramp trams trans traps trash trawl
+trays tread treed trees treks trend tress triad trial tribe trice trick tried tries trike trill
+trims trine trios tripe trips trite troll troop trope troth trots trout trove truce truck truer
+truly trump trunk truss trust truth tryst tsars tubal tubas tubby tuber tubes tucks tufts tulle
 tummy tumor tunas tuned tuner tunes tunic turbo turfs turns tusks tutor tutus tuxes twain twang
 tweak tweed tween tweet twerp twice twigs twill twine twins twirl twist twits twixt tying tykes
-typed types typos tyres
-udder ulcer ultra umber umbra unapt unarm unary unbar uncap uncle uncut under undid undue unfed
-unfit unify union unite units unity unlit unmet unpin unset untie until unwed unzip upend upper
-upset urban urged urges urine usage users usher using usual usurp utter
-vague vales valet valid valor value valve vamps vanes vapid vapor vases vault veals veers vegan
-veils veins venal vends venom vents venue verbs verge verse verve vests vexed vexes vials vibes
-vicar vices video views vigil vigor viler villa vined vines vinyl viola viols viper viral virus
-visas vises visit visor vista vital vivid vixen vocal vodka vogue voice voids voila voles volts
-vomit voted voter votes vouch vowed vowel vying
+typed types typos tyres tyros tzars
+udder ulcer ultra umami umber umbra unapt unarm unary unban unbar unbox uncap uncle uncut under
+undid undue unfed unfit unify union unite units unity unlit unmet unpin unset untie until unwed
+unzip upend upped upper upset urban urged urges urine usage users usher using usual usurp usury
+uteri utter uvula
+vague vales valet valid valor value valve vamps vanes vaped vapes vapid vapor vases vault vaunt
+veals veers vegan veils veins veiny venal vends venom vents venue verbs verge verse verve vests
+vetch vexed vexes vials viand vibed vibes vicar vices video views vigil vigor viler villa vined
+vines vinyl viola viols viper viral vireo virus visas vises visit visor vista vital vivid vixen
+vlogs vocal vodka vogue voice voids voila voile voles volts vomit voted voter votes vouch vowed
+vowel vroom vulva vying
 wacky waded wader wades wafer wafts waged wager wages waifs wails waist waits waive waked waken
 wakes walks walls waltz wands waned wanes wanly wanna wants wards wares warms warns warps warts
 warty washy wasps waste watch watts waved waver waves waxed waxen waxes weals weans wears weary
-weave wedge weeds weedy weeks weeps weepy weigh weird weirs welds wells welts wends whack wharf
-whelk where whets wheys which whiff while whims whine whiny whips whirl whirs whist white whits
-whole whoop whorl whose wicks widen wider widow width wield wight wiles wills wilts wimps wimpy
-wince winch winds windy wined wines wings winks wiped wiper wipes wired wires wiser wisps wispy
-witch witty wives woken wolfs woman women wonky woods woody wooed wooer woofs wools wooly woozy
-words wordy works world worms wormy worry worse worst worth would wound woven wowed wrack wraps
-wrath wreak wreck wrens wrest wrier wring wrist write writs wrong wrote wrung wryly
-yacht yanks yards yarns yawls yawns yearn years yeast yells yelps yeses yetis yield yodel yogas
-yogis yoked yokes yolks young yours youth yowls yucca yucky yummy yurts
-zeals zebra zeros zests zesty zetas zilch zincs zings zippy zonal zoned zones zooms
+weave wedge weeds weedy weeks weeps weepy weigh weird weirs welds wells welly welts wends wetly
+whack whams wharf whelk whelp where whets wheys which whiff while whims whine whiny whips whirl
+whirs whist white whits whizz whole whoop whops whorl whose wicks widen wider widow width wield
+wight wiles wills wilts wimps wimpy wince winch winds windy wined wines wings winks wiped wiper
+wipes wired wires wised wiser wises wisps wispy witch witty wives woken wolds wolfs woman women
+wonky woods woody wooed wooer woofs wools wooly woozy words wordy works world worms wormy worry
+worse worst worth would wound woven wowed wrack wraps wrath wreak wreck wrens wrest wrier wring
+wrist write writs wrong wrote wrung wryer wryly
+xenon xylem
+yacht yanks yappy yards yarns yawls yawns yearn years yeast yells yelps yeses yetis yield yikes
+yodel yogas yogic yogis yoked yokel yokes yolks young yours youth yowls yucca yucky yummy yurts
+zeals zebra zebus zeros zests zesty zetas zilch zincs zings zingy zippy zonal zoned zones zooms
 
 abacus abased abases abated abates abbess abbeys abbots abduct abhors abided abides abject abjure
 ablaze ablest abloom aboard abodes aborts abound abrade abroad abrupt abseil absent absorb absurd
@@ -877,42 +883,79 @@ suture svelte swains swamis swamps swampy swanky swarms swatch swathe swaths swa
 sweaty swedes sweeps sweets swells swerve swifts swills swings swiped swipes swirls swirly swishy
 switch swivel swoons swoops swoosh swords sylphs sylvan symbol synced synods syntax syphon syrups
 syrupy system
-tabled tables tablet taboos tacked tagged tailed tailor taints takers taking talent talked taller
-talons tamers tamest taming tamped tangle tangos tanked tanned tanner tapers taping tapirs tapped
-target tarots tarred tarter tasked tasted tastes taught taunts tauter taxied taxing teamed teapot
-teased teases teeing teemed temple tempos tempts tenant tended tender tenets tennis tenons tenors
-tensed tenser tenses tented tenths tepees terror tested tester tetras texted thanks thawed thefts
-themes theory thighs things thinks thirds thirst thirty thongs thorns though thread throat throbs
-throes throne thrown throws thumbs thumps thymes tiaras tibias ticked ticket tickle tidied tidier
-tidies tiding tigers tildes tiling tilled tilted timber timers timing tinged tinges tinier tinker
-tinned tinted tipped tiring titans tithes titled titles toasts toeing toffee toiled toilet tokens
-tolled tomato toners tongue tonics toning tonnes tooled tooted topics topped torsos tortes tossed
-tosses totals totems toting toured touted toward towels towers towing toxins toying traced traces
-tracks tracts traded trader trades trails trains traits tramps trance travel trawls treads treats
-treaty trench trends triads trials tribes tricks tricky trikes trills tripes tripod trolls troops
-tropes trouts troves truces trucks truest trumps trunks trusts truths trying tubers tucked tugged
-tulips tumble tumors tuners tunics tuning tunnel turbos turned turnip turtle tutors twangs tweaks
-tweeds tweets twelve twenty twined twines twirls twists typing
-udders uglier ulcers unable uncles undoes undone unfold unions unique united unites unkind unless
-unlike unload unlock unpack unpins unreal unrest unsafe unseen untied unties untold unveil unzips
-update upends upsets upward urgent urging usable usages useful ushers usurps utters
-vacant valets valley valors valued values valves vapors varied varies vaster vaults veered vegans
-veiled velvet vended venoms vented venues verged verges verify verses vessel vested vetoed vetoes
-vetted vexing vicars victim videos viewed vigils vilest villas vinyls violas violin vipers visits
-visors vistas visual vixens vocals vodkas voiced voices voided volume voters voting vowels vowing
-wadded waders wading wafers waffle wafted wagers wagged waging wagons wailed waists waited waiter
-waived waives wakens waking walked walled wallet walnut wander waning wanted warded warier warmed
-warmer warned warped warred washed washes wasted wastes waters wavers waving waxing weaker wealth
-weaned weapon weasel weaved weaves wedded wedged wedges weeded weighs weight welded welled wended
-wetted wetter whales wharfs wheats wheels whelks whiffs whined whines whirls whisks whiter whites
-whoops whorls wicked widely widens widest widows widths wields wiggle wilder wilier willed willow
-wilted winced winces winded window winged wining winked winner winter wipers wiping wiring wisdom
-wisest wished wishes within wizard wolfed wolves wonder wooden wooing worded worked worker worlds
-wormed worthy wounds wowing wraths wreaks wreath wrecks wrests wriest wrings wrists writer writes
-wrongs
-yachts yanked yapped yawned yearns yeasts yelled yellow yelped yields yipped yodels yoking youths
-yowled yuccas
-zapped zebras zinged zipped zoning zoomed
+tabbed tabled tables tablet taboos tacked tackle tactic tagged tahini tailed tailor taints takers
+taking talcum talent talked talker talkie taller tallow talons tamale tamely tamers tamest taming
+tamped tamper tampon tandem tangle tangos tanked tanker tanned tanner tannin tapers taping tapirs
+tapped tappet target tariff tarmac tarots tarpon tarred tartan tartar tarter tartly tasing tasked
+tassel tasted taster tastes taters tatter tattle tattoo taught taunts tauten tauter tautly tavern
+tawdry taxied taxing teabag teacup teamed teapot teased teasel teaser teases techie techno tedium
+teeing teemed teensy teepee teeter teethe teller tempeh temper temple tempos tempts tenant tended
+tender tendon tenets tenner tennis tenons tenors tenpin tensed tenser tenses tented tenths tenure
+tepees terror terser tested tester testes testis tetchy tether tetras texted thanks thatch thawed
+thefts theirs theism theist themed themes thence theory theses thesis thieve thighs things thingy
+thinks thinly thirds thirst thirty thongs thorax thorns thorny though thrall thrash thread threat
+thresh thrice thrift thrill thrive throat throbs throes throne throng thrown throws thrums thrush
+thrust thumbs thumps thusly thwack thwart thymes thymus tiaras tibial tibias ticked ticker ticket
+tickle tidbit tiddly tidied tidier tidies tidily tiding tiered tigers tights tildes tilers tiling
+tilled tiller tilted timber timbre timely timers timing tinder tinged tinges tingle tingly tinier
+tinker tinkle tinned tinpot tinsel tinted tipped tipper tipple tiptoe tiptop tirade tiring tissue
+titans titbit tithed tithes titled titles titter toasts toasty toddle toecap toeing toffee toggle
+toiled toiler toilet tokens tolled tomato tomboy tomcat toners tongue tonics toning tonnes tonsil
+tooled tooted toothy tootle topics topped topper topple toques torpid torpor torque torrid torsos
+tortes tossed tosses tossup totals totems toting totted totter toucan touche touchy toupee toured
+tousle touted toward towbar towels towers towing townie toxins toybox toying traced tracer traces
+tracks tracts traded trader trades tragic trails trains traits tramps trance trashy trauma travel
+trawls treads treats treaty treble tremor trench trends trendy triads triage trials tribal tribes
+tricks tricky trifle trikes trilby trills trimly tripes triple tripod triter trivet trivia troika
+trolls troops tropes trophy tropic trough troupe trouts troves trowel truant truces trucks trudge
+truest truism trumps trunks trusts trusty truths trying tryout trysts tsetse tubers tubful tubing
+tucked tucker tuffet tufted tugged tulips tumble tumors tumour tumult tundra tuners tuneup tunics
+tuning tunnel turban turbid turbos turbot tureen turfed turgid turkey turned turner turnip turnup
+turret turtle tushes tusker tussle tutors tutted tuxedo twangs twangy tweaks tweeds tweedy tweens
+tweets tweeze twelve twenty twiggy twilit twined twines twinge twirls twirly twists twisty twitch
+tycoon typhus typify typing typist tyrant
+udders uglier ulcers umlaut umpire unable unarms unbans unbars unbend unbent unbind unbolt unborn
+uncaps unclad uncles unclip unclog uncoil uncool uncork uncurl undead undies undock undoes undone
+unduly undyed unease uneasy uneven unfair unfelt unfold unfurl unhand unholy unhook unhurt unions
+unique unisex unison united unites unjust unkind unlace unless unlike unlink unload unlock unmade
+unmake unmask unmoor unmown unmute unpack unpaid unpick unpins unplug unread unreal unreel unrest
+unripe unroll unruly unsafe unsaid unseal unseat unseen unsent unshed unshod unsnap unsold unstop
+unsung unsure untidy untied unties untold untrod untrue unused unveil unwary unwell unwind unwise
+unworn unwrap unzips upbeat update upends upheld uphill uphold upkeep upland uplift uplink upload
+upmost uppers upping uppity uproar uproot upsets upshot upside uptake uptick uptime uptown upturn
+upward upwind urbane urchin urgent urging urinal usable usably usages useful ushers usurer usurps
+uterus utmost utopia utters uvulas
+vacant vacate vacuum vagary vagina vaguer vainer vainly valets valise valley valors valour valued
+valuer values valves vamped vandal vanish vanity vaping vapors vapour varied varies vassal vaster
+vastly vaults vaunts vector veered vegans veggie veiled veined vellum velour velvet vended vendor
+veneer venial venoms venous vented venues verbal verged verger verges verify verily verity vermin
+vernal versed verses versus vertex vesper vessel vestal vested vestry vetoed vetoes vetted vexing
+viable viably viands vibing vicars victim victor vicuna videos viewed viewer vigils vigour vilely
+vilest vilify villas vinyls violas violet violin vipers virago vireos virgin virile virtue visage
+viscid vision visits visors vistas visual vitals vivify vixens vizier vocals vodkas voiced voices
+voided volley volume vomits voodoo vortex votary voters voting votive vowels vowing voyage voyeur
+vulgar vulvas
+wadded waddle waders wading wafers waffle wafted wagers wagged waggle waggon waging wagons wailed
+waists waited waiter waived waiver waives wakens waking walked walker walled wallet wallop wallow
+walnut walrus wander wangle waning wanted wanton wapiti warble warded warden warder warier warily
+warmed warmer warmly warmth warmup warned warped warred warren wasabi washed washer washes wasted
+wastes waters watery wattle wavers wavier waving waxier waxing waylay weaken weaker weakly wealth
+weaned weapon wearer weasel weaved weaver weaves webbed webcam weblog wedded wedged wedges weeded
+weeder weekly weensy weeper weevil weighs weight weirdo welded welder welled wellie welter wended
+wetted wetter whacks whaled whaler whales whammy wharfs wheats wheels wheeze wheezy whelks whelps
+whence wherry whiffs whilst whimsy whined whiner whines whinge whinny whirls whisks whisky whiten
+whiter whites whizes wholly whoops whoosh whorls wicked wicker wicket widely widens widest widget
+widows widths wields wiener wifely wigged wiggle wiggly wigwam wilder wildly wilful wilier willed
+willow wilted wimple winced winces winded winder window windup winery winged winger wining winked
+winkle winner winnow winter wintry wipers wiping wirier wiring wisdom wisely wisest wished wisher
+wishes wising witchy withal wither within wizard wobble wobbly woeful wolfed wolves wombat wonder
+wonted wonton wooded wooden woodsy woofed woofer wooing woolen woolly worded worked worker workup
+worlds wormed worsen worthy wounds wowing wracks wraith wrasse wraths wreaks wreath wrecks wrench
+wrests wretch wriest wrings wrists writer writes writhe wrongs wryest wyvern
+yachts yakked yammer yanked yapped yarrow yawned yearly yearns yeasts yeasty yelled yellow yelped
+yeoman yeomen yields yipped yippee yodels yogurt yokels yoking yonder youths yowled yuccas yuppie
+zanier zapped zapper zealot zebras zenith zephyr zeroed zeroes zeroth zested zigzag zinged zinger
+zinnia zipped zipper zither zodiac zombie zoning zonked zoomed zounds zygote
 
 abalone abandon abashed abashes abasing abating abdomen abducts abetted abiding ability abjured
 abjures abolish aborted abounds abraded abrades abreast abridge abscess abscond abseils absence
@@ -1619,33 +1662,121 @@ swarthy swathed swathes swatted swatter swaying sweater sweeper sweeten sweeter 
 swelled swelter swerved swerves swifter swiftly swigged swilled swimmer swindle swinger swinish
 swiping swirled swished swishes swivels swollen swooned swooped syllabi symbols symptom synapse
 syncing synergy synonym syphons syringe systems
-tabbies tablets tabling tacking tagging tailing tailors tainted talents talking tallest tallied
-tallies tamping tangled tangles tanking tannest tanning tapered tapping targets tarried tarries
-tarring tartest tasking tasting taunted tautest taxiing teaches teaming teapots tearing teasing
-teddies teeming telling temples tempted tenants tending tensest tensing tenting terrors testers
-testing texting thanked thawing thicker thinned thinner threads throats thrones thudded thumbed
-thumped tickets ticking tickled tickles tidiest tidying tighter tilling tilting timbers tinging
-tiniest tinkers tinning tinting tipping titling toasted toddies toffees toilets toiling tolling
-tongues tooling tooting topazes topping torches tossing totaled touched touches tougher touring
-touting towered tracing tracked traders trading trailed trained tramped trances trapped trashed
-trashes travels trawled treated trekked trended tricked trilled trimmed trimmer tripods tripped
-trolled trooped trotted trumped trussed trusses trusted tucking tugging tumbled tumbles tummies
-tunnels turning turnips turtles tutored twanged tweaked tweeted twining twirled twisted
-ugliest unfolds unified unifies uniting unloads unlocks unpacks untying unveils updated updates
-upended ushered usurped uttered
-valleys valuing varying vastest vaulted veering veiling velvets vending venting verging vessels
-vesting vetoing vetting victims viewing violins viruses visited voicing voiding volumes vouched
-vouches
-wadding waffles wafting wagered wagging wailing waiters waiting waiving wakened walking wallets
-walling walnuts waltzed waltzes wanders wanting warding wariest warmest warming warning warping
-warring washing wasting watched watches watered wavered weakest weaning weapons wearied wearies
-wearing weasels weaving wedding wedging weeding weeping weighed welding welling wending wettest
-wetting wheeled whetted whining whipped whirled whirred whisked whitest whooped widened wielded
-wiggled wiggles wildest wiliest willing willows wilting winches wincing winding windows winging
-winking winners winning winters wishing witches wizards wolfing wonders wording workers working
-worming worried worries wounded wrapped wreaked wreaths wrecked wrested writers writing wronged
-yanking yapping yawning yearned yelling yelping yielded yipping yodeled younger yowling
-zapping zinging zipping zooming
+tabbies tabbing tableau tablets tabling tabloid tabular tacitly tackier tacking tackled tackler
+tackles tactful tactics tactile tadpole taffeta tagging tagline tailing tailors tainted takeoff
+takeout takings talents talkers talkies talking tallest tallied tallies tallish tamales tampers
+tamping tampons tanager tandems tangelo tangent tangier tangled tangles tangoed tangoes tankard
+tankers tankful tanking tannery tannest tanning tannins tantrum tapered tapioca tappets tapping
+taproom taproot tardier tardily targets tariffs tarmacs tarnish tarpons tarried tarries tarring
+tartans tartare tartest tartlet tasking tassels tasters tastier tastily tasting tatters tattier
+tattled tattler tattles tattoos taunted tautens tautest taverns tawnier taxable taxicab taxiing
+taxiway teabags teacake teacher teaches teacups teaming teapots tearful teargas tearier tearing
+tearoom teasels teasers teashop teasing teatime techies teddies tedious teeming teenage teenier
+teepees teeters teethed teether teethes telexed telexes tellers telling tempera tempers tempest
+temples tempted tempter tempura tenable tenancy tenants tenders tending tendons tendril tenfold
+tenners tenpins tensely tensest tensile tensing tension tenting tenuous tenured tenures tepidly
+tequila termini termite terrace terrain terrier terrify terrine terrors tersely tersest testate
+testers testier testify testily testing tetanus tethers textile texting textual texture thanked
+thawing theater theatre theists theming theorem therapy thereby therein thereof thereon thereto
+thermal thermos thicken thicker thicket thickly thieved thieves thimble thinker thinned thinner
+thirdly thirsts thirsty thistle thought thralls threads threats thrifts thrifty thrills thrived
+thrives throats throaty thrones throngs through thrower thrusts thruway thudded thumbed thumped
+thunder thwacks thwarts thyroid thyself tickers tickets ticking tickled tickler tickles tidbits
+tidiest tidings tidying tiering tighten tighter tightly tigress tilapia tillage tillers tilling
+tilting timbers timbres timeout timidly timings timothy timpani tinfoil tinging tingled tingles
+tiniest tinkers tinkled tinkles tinnier tinning tinting tinware tippers tipping tippled tippler
+tipples tipsier tipsily tipster tiptoed tiptoes tirades tiredly tissues titanic titbits tithing
+titling titters titular toadied toadies toasted toaster toastie tobacco toddies toddled toddler
+toddles toecaps toehold toenail toffees toggled toggles toilers toilets toiling tolling tollway
+tombola tomboys tomcats tonally tongued tongues tonight tonnage tonsils tonsure toolbar toolbox
+tooling toolkit toothed tooting tootled tootles tootsie topazes topcoat topiary topical topknot
+topless topmast topmost toppers topping toppled topples topsail topside topsoil topspin torched
+torches torment tornado torpedo torqued torques torrent torsion torture tossing tossups totaled
+totally totemic totters tottery totting toucans touched touches toughen tougher toughie toughly
+toupees touring tourism tourist tourney tousled tousles touting towards towbars toweled towered
+towhead towline townies towpath towrope toyshop tracers tracery trachea tracing tracked tracker
+tractor traders trading traffic tragedy trailed trailer trained trainee trainer traipse traitor
+tramcar tramped trample tramway trances tranche transit transom trapeze trapped trapper trashed
+trashes traumas travail travels trawled trawler treacle treacly treadle treason treated trebled
+trebles treetop trefoil trekked trekker trellis tremble trembly tremolo tremors trended trestle
+triages trialed tribune tribute triceps tricked trickle trident trifled trifles trigger trilled
+trilogy trimmed trimmer trinity trinket tripled triples triplet tripods tripped tripper trireme
+trisect tritely tritest tritium triumph trivets trivial trodden troikas trolled trolley trooped
+trooper tropics trotted trotter trouble troughs trounce trouper troupes trouser trowels truancy
+truants trucked trucker trudged trudges truffle truisms trumped trumpet trundle trussed trusses
+trusted trustee tryouts tsarina tsunami tubbier tubfuls tubings tubular tuckers tucking tuffets
+tufting tugboat tugging tuition tumbled tumbler tumbles tummies tumours tumults tundras tuneful
+tuneups tunnels turbans turbine turbots tureens turfing turkeys turmoil turners turning turnips
+turnkey turnoff turnout turnups turrets turtles tuskers tussled tussles tussock tutored tutting
+tuxedos twaddle twanged tweaked tweeted tweeter tweezed tweezer tweezes twelfth twelves twiddle
+twiddly twigged twinged twinges twining twinkle twinkly twinned twinset twirled twirler twisted
+twister twitchy twitter twofold twosome tycoons typeset typhoid typhoon typical typists tyranny
+tyrants
+ugliest ukulele ululate umbrage umlauts umpired umpires umpteen unaided unaired unalike unarmed
+unasked unaware unbaked unbends unbinds unblock unbolts unbound unbowed unboxed unboxes unbuilt
+unburnt uncaged uncanny uncared unchain uncheck uncivil unclasp unclean unclear unclips uncloak
+unclogs uncoils uncorks uncouth uncover uncross uncured uncurls undated undergo undocks undoing
+undrawn undress undying unearth uneaten unequal unfazed unfixed unfolds unfound unfroze unfunny
+unfurls unfussy unglued ungodly unguent unhands unhappy unheard unhinge unhitch unhooks unhorse
+unicorn unified unifier unifies uniform unitary uniting unkempt unknown unlaced unlaces unladen
+unlatch unlearn unleash unlined unlinks unlived unloads unlocks unloved unlucky unmakes unmanly
+unmasks unmixed unmoors unmount unmoved unmuted unmutes unnamed unnerve unnoted unowned unpacks
+unpaved unpicks unplugs unquote unrated unravel unready unreels unrolls unruled unsaved unscrew
+unseals unseats unsnaps unsnarl unsound unspent unstick unstops unstrap unstuck unswept untaken
+untamed untaxed untimed untried untruth untuned untwist untying untyped unusual unveils unwinds
+unwired unwound unwoven unwraps upbeats upbraid upchuck upcycle updated updates updraft upended
+upfield upfront upgrade upholds uplands uplifts uplinks uploads upright upriver uproars uproots
+upscale upshots upsides upstage upstart upstate upsurge upswing uptakes uptempo upticks uptight
+upturns upwards uranium urchins urethra urgency urinals urinary urinate urology useless ushered
+usually usurers usurped usurper utensil uterine utilise utility utilize utopian utopias uttered
+utterly
+vacancy vacated vacates vaccine vacuity vacuous vacuums vaginal vaginas vagrant vaguely vaguest
+vainest valance valence valency valiant validly valises valleys valuers valuing vamoose vamping
+vampire vandals vanilla vantage vapours variant variety various varmint varnish varsity varying
+vassals vastest vaulted vaulter vaunted vectors veering vegetal veggies vehicle veiling veinier
+veining velours velvets velvety venally vending vendors veneers venison venting ventral venture
+veranda verbena verbose verdant verdict verdure vergers verging versify versing version vertigo
+vesicle vespers vessels vestige vesting vetches veteran vetoing vetting viaduct vibrant vibrate
+vibrato viceroy vicious victims victors victory victual vicunas videoed viewers viewing village
+villain vinegar vintage vintner violate violets violins violist viragos virally virgins virtual
+virtues viruses visages viscera viscose viscous visible visibly visions visited visitor visuals
+vitally vitamin vitiate vitrify vitriol vividly viziers vlogger vocally voicing voiding volcano
+volleys voltage voluble volubly volumes vomited vouched voucher vouches voyaged voyager voyages
+voyeurs vulpine vulture
+wackier wackily wadding waddled waddler waddles waffled waffles wafting wagered wagging waggish
+waggled waggles waggons wagoner wagtail wailing waiters waiting waivers waiving wakeful wakened
+walkers walking walkout walkway wallaby wallets walleye walling wallops wallows walnuts waltzed
+waltzes wanders wangled wangles wannabe wanness wanting wapitis warbled warbler warbles wardens
+warders warding warfare warhead wariest warlike warlock warlord warmers warmest warming warmish
+warmups warning warpath warping warrant warrens warring warrior warship warthog wartier wartime
+washday washers washing washout washrag washtub waspish wassail wastage wasting wastrel watched
+watcher watches watered wattage wattles wavelet wavered waviest waxiest waxwing waxwork waybill
+waylaid waylays wayside wayward weakens weakest wealthy weaning weapons wearers wearied wearies
+wearily wearing weasels weather weavers weaving webbing webcams webcast webinar weblogs webpage
+website wedding wedging wedlock weeders weedier weeding weekday weekend weepers weepier weeping
+weevils weighed weights weighty weirder weirdos welcome welders welding welfare wellies welling
+welters wending western wetland wetness wetsuit wettest wetting whacked whalers whaling whammed
+wharves whatnot wheaten wheedle wheeled wheelie wheezed wheezes whelped whereas whereby wherein
+whereof whereon whether whetted whiffed whimper whiners whinged whinges whinier whining whipped
+whippet whirled whirred whisked whisker whiskey whisper whistle whitens whitest whither whiting
+whitish whittle whizzed whizzes whoever whooped whoopee whopped whopper wickers wickets widened
+widgeon widgets widowed widower wielded wielder wieners wigging wiggled wiggles wigwams wildcat
+wildest wiliest willful willing willows willowy wilting wimpier wimpish wimples winches wincing
+windbag winders windier winding windows windups wingers winging wingman wingmen wingnut wingtip
+winking winkles winners winning winnows winsome winters wintery wipeout wiretap wiriest wishers
+wishful wishing wispier wistful witches withers without witless witness wittier wittily witting
+wizards wizened wobbled wobbles wolfing wolfish womanly wombats wonders wonkier wontons woodcut
+woodier woodlot woodman woodmen woofers woofing woolens woollen woozier woozily wordier wording
+workbag workbox workday workers working workman workmen workout worktop workups worldly wormier
+worming worried worrier worries worsens worship worsted wounded wracked wraiths wrangle wrapped
+wrapper wrasses wreaked wreathe wreaths wrecked wrecker wrested wrestle wriggle wriggly wringer
+wrinkle wrinkly writers writhed writhes writing written wronged wrongly wrought wryness wyverns
+yachted yakking yammers yanking yappier yapping yardage yardarm yawning yearned yelling yellows
+yellowy yelping yeshiva yielded yipping yodeled yodeler yoghurt yogurts younger yowling yuckier
+yummier yuppies
+zaniest zappers zapping zealots zealous zeniths zephyrs zeroing zestful zestier zesting zigzags
+zillion zingers zingier zinging zinnias zipline zippers zippier zipping zithers zodiacs zombies
+zoology zooming zygotes
 
 aardvark abacuses abalones abandons abashing abbesses abdicate abdomens abducted abetting abeyance
 abhorred abjectly abjuring abnormal aborting abortion abortive abounded abrading abrasion abrasive
@@ -2438,16 +2569,126 @@ swindles swingers swinging swirling swishing switched switches swooning swooping
 sybarite sycamore syllabic syllable syllabus symbolic symmetry sympathy symphony symposia symptoms
 synapses synaptic syndrome synonyms synopses synopsis syphilis syphoned syringed syringes systemic
 systolic
-tainting tallying tangling tapering tarrying taunting teaching tempting thanking theories thickest
-thinking thinnest thinning throbbed throwing thudding thumbing thumping tickling tightest toasting
-totaling touching toughest towering tracking trailing training tramping trapping trashing traveled
-trawling treading treaties treating trekking trenches trending tricking trilling trimmest trimming
-tripping trolling trooping trotting trumping trussing trusting tumbling tutoring twanging tweaking
-tweeting twirling twisting
-unfolded unifying unloaded unlocked unpacked unpinned unveiled unzipped updating upending ushering
-usurping uttering
-vaulting verified verifies visiting vouching
-wagering wakening waltzing wandered watching watering wavering wearying weighing wheeling whetting
-whipping whirling whirring whisking whooping widening wielding wiggling wondered worrying wounding
-wrapping wreaking wrecking wresting wringing wronging
-yearning yielding yodeling youngest
+tableaus tableaux tabletop tabloids tabulate tackiest tacklers tackling tactical tactless tadpoles
+taglines tailback tailbone tailcoat tailgate tailless tailored tailpipe tailspin tailwind tainting
+takeaway takeoffs takeouts takeover talented talisman tallying tamarind tamarisk tameable tameness
+tampered tanagers tandoori tangelos tangents tangible tangibly tangiest tangling tangoing tankards
+tankfuls tantrums tapering tapestry tapeworm taprooms taproots tardiest targeted tarragon tarrying
+tartlets tartness tasseled tasteful tastiest tattered tattiest tattlers tattling tattooed taunting
+tautened tautness tawdrier tawniest taxation taxicabs taxiways taxonomy taxpayer teacakes teachers
+teaching teahouse teammate teamster teamwork teardrop teariest tearooms teashops teaspoon teatimes
+tectonic teenaged teenager teeniest teetered teethers teething teetotal telecast telegram televise
+telexing telltale temerity tempered tempests template temporal tempters tempting tenacity tendency
+tendered tenderer tenderly tendrils tenement tensions tentacle tenuring tequilas terabyte teriyaki
+terminal terminus termites terraced terraces terrains terrapin terrible terribly terriers terrific
+terrines tertiary testicle testiest tetchier tethered tetrapod textbook textiles textured textures
+thalamus thankful thanking thatched thatches theaters theatres theatric theistic thematic theology
+theorems theories theorist theorize thermals thespian thiamine thickens thickest thickets thickset
+thievery thieving thimbles thingies thinkers thinking thinners thinness thinnest thinning thirsted
+thirteen thirties thistles thoracic thoraxes thornier thorough thoughts thousand thrashed thrasher
+thrashes threaded threaten threshed thresher threshes thrilled thriller thriving throbbed thronged
+throttle throwers throwing thrummed thrushes thruster thruways thudding thuggery thuggish thumbing
+thumping thunders thundery thwacked thwarted thymuses thyroids ticketed ticklers tickling ticklish
+ticktock tideland tideline tidepool tidiness tiebreak tightens tightest tightwad timbered timeless
+timelier timeline timeouts timeworn timidest timidity timorous tincture tingling tinkered tinkerer
+tinkling tinniest tinplate tinsmith tipplers tippling tipsiest tipsters tiramisu tireless tiresome
+titanium titivate tittered toadying toasters toastier toasties toasting tobaccos toboggan toddlers
+toddling toeholds toenails together toggling toiletry toilsome tokenism tolerant tolerate tollgate
+tollways tomahawk tomatoes tombolas tomorrow tonality toneless tonguing tonnages tonsures toolbars
+toolkits toolshed toothier tootling tootsies topcoats topknots topmasts topnotch topology toppings
+toppling topsails topsides topsoils torching toreador torments tornados torpedos torquing torrents
+tortilla tortoise tortuous tortured torturer tortures totaling totality totalled tottered touchier
+touchily touching toughens toughest toughies tourists tourneys tousling toweling towelled towering
+towheads towlines township townsman townsmen towpaths towropes toxicity toyboxes toymaker toyshops
+tracheas tracings trackers tracking traction tractors tradable tradeoff traffics tragical trailers
+trailing trainees trainers training traipsed traipses traitors tramcars tramline tramping trampled
+tramples tramways tranches tranquil transact transept transfer transfix transits transmit transoms
+trapdoor trapezes trappers trapping trashcan trashier trashing travails traveled traveler traverse
+travesty trawlers trawling treading treadles treasure treaties treating treatise trebling treeless
+treelike treetops trefoils trekkers trekking trembled trembles tremolos trenched trencher trenches
+trendier trendily trending trespass trestles triangle tribally tribunal tribunes tributes trickery
+trickier trickily tricking trickled trickles tricolor tricycle tridents trifecta trifling triggers
+trilbies trilling trillion trimaran trimmest trimming trimness trinkets triplets tripling trippers
+tripping triptych tripwire triremes trisects triumphs trolleys trolling trombone troopers trooping
+trophies tropical trotters trotting troubled troubles trounced trounces troupers trousers troweled
+truckers trucking trudging trueness truffles trumpets trumping truncate trundled trundles trussing
+trustees trustful trustier trusting truthful tsarinas tsunamis tubbiest tubeless tubercle tuberous
+tuckered tugboats tuitions tumblers tumbling tuneless tungsten tunneled tuppence turbines turbojet
+turmeric turncoat turnings turnkeys turnoffs turnouts turnover turnpike tussling tussocks tutelage
+tutorial tutoring twanging tweaking tweedier tweeters tweeting tweezers tweezing twelfths twenties
+twiddled twiddles twiggier twigging twilight twinging twinkled twinkles twinning twinsets twirlers
+twirling twisters twistier twisting twitched twitches twitters twopence twosomes tympanum typecast
+typeface typesets typhoons typified typifies
+ubiquity ugliness ukuleles ulcerate ulterior ultimate ululated ululates umbrella umpiring unabated
+unafraid unarming unawares unbacked unbanned unbarred unbeaten unbelief unbiased unbidden unblocks
+unbolted unboxing unbroken unbuckle unburden unburied unburned unbutton uncalled uncapped uncaring
+uncashed uncaught unchains unchaste unchecks unclasps unclench uncloaks uncoiled uncombed uncommon
+uncooked uncorked uncouple uncovers unctuous uncurled undelete underage underarm underbid undercut
+underdog underfed underlay underlie underpay undersea undertow undimmed undoable undocked undoings
+undraped undreamt undulant undulate unearned unearths uneasily unedited unending unerring unevenly
+unfading unfairly unfasten unfenced unfetter unfilled unfitted unfolded unforced unformed unframed
+unfreeze unfrozen unfunded unfurled ungainly unglazed ungraded unguents unguided unhanded unharmed
+unhealed unheated unheeded unhinged unhinges unholier unhooked unhorsed unhorses unicorns unicycle
+unifiers uniforms unifying unionize uniquely universe unjustly unkinder unkindly unknowns unlacing
+unlawful unleaded unlearns unlikely unlinked unlisted unloaded unlocked unlovely unloving unmaking
+unmanned unmapped unmarked unmarred unmasked unmoored unmounts unmoving unmuting unneeded unnerved
+unnerves unopened unpacked unpadded unpaired unpeeled unpicked unpinned unplaced unplayed unplowed
+unposted unproved unproven unquoted unquotes unranked unravels unreeled unrolled unrulier unsaddle
+unsafely unsalted unsavory unscaled unscrews unsealed unseated unseeded unseeing unseemly unsettle
+unshaded unshaken unshaped unshared unshaved unshaven unsifted unsigned unsliced unsnarls unsocial
+unsoiled unsolved unsorted unsought unspoilt unspoken unstable unstated unsteady unsticks unstraps
+unstrung unsubtle unsuited unswayed untangle untapped untasted untaught untended untested untidier
+untidily untimely untiring untitled untoward untraced untruths unturned untwists unusable unvaried
+unveiled unviable unvoiced unwanted unwarily unwashed unweaned unwieldy unwisely unwonted unworthy
+unzipped upbraids upcharge upchucks upcoming upcycled upcycles updating updrafts upending upgraded
+upgrades upheaval upholder uplifted uploaded upmarket uppercut upraised uprights uprising uprooted
+upscaled upscales upstaged upstages upstairs upstarts upstream upstroke upsurges upswings upturned
+upwardly urbanely urbanite urbanity urbanize urethras urgently urinated urinates usefully username
+ushering usurious usurpers usurping utensils uteruses utilised utilises utilized utilizes utopians
+uttering
+vacantly vacating vacation vaccines vacuumed vagabond vagaries vagrancy vagrants valances valences
+valerian validate validity valorous valuable vamoosed vamooses vampires vanguard vanished vanishes
+vanities vanquish vantages vaporize vaporous variable variance variants varicose varmints vascular
+vastness vaulters vaulting vaunting veganism vegetate vehement vehicles veiniest velocity vendetta
+veneered venerate venereal vengeful venomous ventured ventures veracity verandah verandas verbally
+verbatim verbenas verbiage verdicts verified verifies verities vermouth versions vertebra vertical
+vertices vesicles vestiges vestment vestries veterans viaducts vibrancy vibrated vibrates vibrator
+vibratos vicarage viceroys vicinity victuals videoing viewings vigilant vignette vigorous vileness
+vilified vilifies villager villages villains villainy vinegars vinegary vineyard vintages vintners
+violated violates violator violists virginal virility virology virtuosi virtuoso virtuous virulent
+visceral viscount visiting visitors visually vitality vitamins vitiated vitiates vitreous vivacity
+vivarium vivified vivifies vloggers vocalist vocalize vocation volatile volcanic volcanos volition
+volleyed voltages vomiting voracity vortexes vortices votaries vouchers vouching voyagers voyaging
+vulgarly vultures
+wackiest waddlers waddling waffling wagering waggling wagoners wagtails wainscot waitlist waitress
+wakening walkable walkouts walkover walkways walleyes walloped wallowed walruses waltzing wandered
+wanderer wangling wannabes wantonly warblers warbling wardrobe wardroom warheads warhorse wariness
+warlocks warlords warmness warnings warpaths warplane warrants warranty warriors warships warthogs
+wartiest washable washbowl washdays washouts washrags washroom washtubs wassails wasteful wastrels
+watchdog watchers watchful watching watchman watchmen waterbed waterier watering waterway wavelets
+wavelike wavering waviness waxwings waxworks waybills wayfarer waysides weakened weakling weakness
+weaponry wearable wearying weaseled weathers webcasts webinars webpages websites weddings weediest
+weekdays weekends weeklies weepiest weighing weighted weirdest welcomed welcomes wellness weltered
+werewolf westerly westerns westward wetlands wetsuits whacking whammies whamming whatever whatnots
+wheedled wheedles wheelies wheeling wheezier wheezily wheezing whelping whenever wherever whetting
+whiffing whimpers whinging whiniest whinnied whinnies whipcord whiplash whippets whipping whirling
+whirring whiskers whiskery whiskeys whiskies whisking whispers whispery whistled whistler whistles
+whitecap whitened whitener whiteout whitings whittled whittles whizzing whodunit whomever whooping
+whoopsie whooshed whooshes whoppers whopping wickedly wideness widening widgeons widowers widowing
+wielders wielding wigglier wiggling wildcard wildcats wildfire wildfowl wildlife wildness wilfully
+wiliness wimpiest windbags windfall windiest windings windlass windless windmill windpipe windsock
+windward wineries wineskin wingless wingnuts wingspan wingtips winnable winnings winnowed wintered
+wintrier wipeouts wireless wiretaps wishbone wispiest wisteria witchery witching withdraw withdrew
+withered withheld withhold wittiest wizardly wizardry wobblier wobbling woefully wondered wondrous
+wonkiest woodbine woodchip woodcock woodcuts woodenly woodiest woodland woodlark woodlice woodlots
+woodpile woodruff woodshed woodsier woodsman woodsmen woodwind woodwork woodworm woodyard woollens
+woollier woollies wooziest wordiest wordings wordless wordplay workable workaday workbags workbook
+workdays workflow workings workload workmate workouts workroom workshop worktops workweek wormhole
+wormiest wormwood worriers worrying worsened worships worthier worthies worthily wounding wracking
+wrangled wrangler wrangles wrappers wrapping wrathful wreaking wreathed wreathes wreckers wrecking
+wrenched wrenches wresting wrestled wrestler wrestles wretched wretches wriggled wriggler wriggles
+wringers wringing wrinkled wrinkles writhing writings wrongful wronging
+yachting yammered yappiest yardages yardarms yarmulke yearbook yearling yearlong yearning yeastier
+yellowed yellower yeomanry yeshivas yielding yodelers yodeling yoghurts youngest youngish yourself
+youthful yuckiest yuletide yummiest
+zaniness zeppelin zestiest zillions zingiest ziplines zippered zippiest zodiacal zoonotic zucchini
