@@ -104,7 +104,7 @@ const compounds = """
   """
 
 test "ordinary compounds are known, with their plurals" {
-  uncounted = ["legroom", "sawdust", "tiptop", "firewood", "sunlight", "daylight", "catnip"]
+  uncounted = ["catnip", "legroom", "popcorn", "sawdust", "tiptop"]
   plurals = compounds.words().filter(word => not uncounted.has(word)).map(word => with_s(word))
   expect unknown(compounds.words().list()) == "" and unknown(plurals) == ""
 }

@@ -23,8 +23,9 @@ const slurs = """
 // These only look like one of those words with an ending.
 const harmless = """
   cocked cocker cockier cockiest cockily cocking cocky hellish japed japes japing monger mongers
-  pricked pricking prickly shaggier shaggiest shaggy spiced spices spicier spiciest spicily spicing
-  spicy spiked spikes spikier spikiest spiking spiky tardier tardiest tardily tardy titter titters
+  pricked pricking prickly shaggier shaggiest shaggy shatter shatters spiced spices spicier spiciest
+  spicily spicing spicy spiked spikes spikier spikiest spiking spiky tardier tardiest tardily tardy
+  titter titters
   """
 
 const endings: List<Str> = [
