@@ -1,5 +1,5 @@
-// Samples of everyday English, which the game has to know. They were written without looking at
-// the lists, so if one word here is missing, others like it probably are too.
+// Samples of everyday English, which the game has to know. They weren't picked from the lists, so
+// if one word here is missing, others like it probably are too.
 import ./words
 
 // The words that are the right size for the game, but that it doesn't know.
@@ -34,6 +34,19 @@ const prose = """
 
 test "the words of ordinary prose are known" {
   expect unknown(prose.lower_ascii().split_in(ascii_set(" \n,.")).list()) == ""
+}
+
+// These are so common that it's easy to assume that they're listed.
+test "the words that hold sentences together are known" {
+  common = """
+    across against almost already although always among another anyone anything around because
+    before behind beneath besides between beyond cannot could despite during either enough everyone
+    except herself himself however indeed inside instead itself might myself neither nobody nothing
+    nowhere outside perhaps rather several should someone therein though through toward unless
+    whatever whenever whereas whether within without would yourself
+    """
+
+  expect unknown(common.words().list()) == ""
 }
 
 const nouns = """

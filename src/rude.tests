@@ -3,10 +3,10 @@
 import ./words
 
 const swear_words = """
-  arse arsehole ass asshat asshole asswipe badass ballsack bastard batshit bellend bitch blowjob
-  bollock bollocks boner boob bugger bullcrap bullshit butthead butthole clit cock crap cum cunt
-  dammit damn damnable damnably damnit dick dickhead dildo dipshit douche dumbass effing fanny fart
-  fatass feck frigging fuck fuckwit goddam goddamn handjob hardass hell horny jackass jackoff
+  arse arsehole ass asshat asshole asswipe badass ballsack bastard batshit bellend bitch bloody
+  blowjob bollock bollocks boner boob bugger bullcrap bullshit butthead butthole clit cock crap cum
+  cunt dammit damn damnable damnably damnit dick dickhead dildo dipshit douche dumbass effing fanny
+  fart fatass feck frigging fuck fuckwit goddam goddamn handjob hardass hell horny jackass jackoff
   jerkoff jism jizz kickass knobhead minge nutsack pecker piss prick pussy schlong schmuck shag shat
   shit shite shitface shithead shithole shitload smartass tit tosser turd twat wank wiseass
   """
@@ -22,10 +22,10 @@ const slurs = """
 
 // These only look like one of those words with an ending.
 const harmless = """
-  cocked cocker cockier cockiest cockily cocking cocky hellish japed japes japing monger mongers
-  pricked pricking prickly shaggier shaggiest shaggy shatter shatters spiced spices spicier spiciest
-  spicily spicing spicy spiked spikes spikier spikiest spiking spiky tardier tardiest tardily tardy
-  titter titters
+  bloodied bloodier bloodies bloodiest bloodily cocked cocker cockier cockiest cockily cocking cocky
+  hellish japed japes japing monger mongers pricked pricking prickly shaggier shaggiest shaggy
+  shatter shatters spiced spices spicier spiciest spicily spicing spicy spiked spikes spikier
+  spikiest spiking spiky tardier tardiest tardily tardy titter titters
   """
 
 const endings: List<Str> = [
