@@ -49,6 +49,15 @@ test "the words that hold sentences together are known" {
   expect unknown(common.words().list()) == ""
 }
 
+test "words that are seldom used, but that every reader knows, are known" {
+  seldom = """
+    balding baseless chitchat discus floodlit folktale malware mopeds origami peckish posies pronto
+    squiggly stripy thither vexation wearier wreckage
+    """
+
+  expect unknown(seldom.words().list()) == ""
+}
+
 const nouns = """
   accident airport alphabet antelope apricot athlete balcony balloon bandage bargain battery bicycle
   blanket blossom bracelet bruise cabbage cabinet canyon carriage ceiling century chapter chimney
