@@ -3,9 +3,11 @@
 ## Open questions
 - Where does "any like them" end? Like CHINK and ASS, a word is out if it's well known as a slur or
   a swear word, even if it has a harmless sense too. So HELL, PRICK, SHAG, HORNY, GIMP, POOF, QUEER
-  and WELSH are out. Plain insults (IDIOT, MORON), mild words (DARN, BUTT), the plain words for sex
-  and the body, and words that are nearly always harmless (SPADE, PANSY) are in. To move the line,
-  change src/rude.tests and the list together.
+  and WELSH are out. Plain insults (IDIOT, MORON), mild words (DARN, BUTT) and words that are nearly
+  always harmless (SPADE, PANSY, PRICKED) are in. To move the line, change src/rude.tests and the
+  list together.
+- An adult knows the explicit sexual words, such as ORGY, but a hint could spell one for a child.
+  So they're left out, while milder ones, such as SEX and SPERM, are in. Is that right?
 - Letters from harmless words can still spell a rude one on a ring, by chance or as SCRAP does. The
   game never points to it, and only repeats it if it's typed. Should such rings not be dealt?
 

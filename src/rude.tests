@@ -6,25 +6,33 @@ const swear_words = """
   arse arsehole ass asshat asshole asswipe badass ballsack bastard batshit bellend bitch bloody
   blowjob bollock bollocks boner boob bugger bullcrap bullshit butthead butthole clit cock crap cum
   cunt dammit damn damnable damnably damnit dick dickhead dildo dipshit douche dumbass effing fanny
-  fart fatass feck frigging fuck fuckwit goddam goddamn handjob hardass hell horny jackass jackoff
-  jerkoff jism jizz kickass knobhead minge nutsack pecker piss prick pussy schlong schmuck shag shat
-  shit shite shitface shithead shithole shitload smartass tit tosser turd twat wank wiseass
+  fart fatass feck frigging fuck fuckwit goddam goddamn handjob hardass hell hooters horny jackass
+  jackoff jerkoff jism jizz kickass knobhead minge nutsack pecker piss prick pussy schlong schmuck
+  shag shat shit shite shitface shithead shithole shitload smartass tit tosser turd twat wank
+  wiseass
   """
 
 const slurs = """
   abo beaner bimbo bint chinaman chinamen chink coolie coon cretin cripple dago darkie darky dyke
-  eskimo fag faggot floozy gimp gipsy golliwog gook gringo gyp gypsy harlot homo honkey
-  honky hooker hussy injun jap jew jigaboo kaffir kike kraut lesbo lezzie midget mong mongol mulatto
-  negress negro negroid nigga nigger octoroon paki pikey polack poof poofter quadroon queer raghead
-  redneck redskin retard sambo shemale sissy skank slag slut spastic spaz spic spick spik squaw tard
-  tranny welsh wench wetback whitey whore wog wop yid
+  eskimo fag faggot floozy gimp gipsy golliwog gook greaser gringo gyp gypsy harlot homo honkey
+  honky hooker hussy imbecile injun jap jew jigaboo kaffir kike kraut lesbo lezzie loony midget mong
+  mongol mulatto negress negro negroid nigga nigger nutcase nutter octoroon paki pikey polack poof
+  poofter quadroon queer raghead redneck redskin retard sambo shemale sissy skank slag slut spastic
+  spaz spic spick spik squaw tard tranny welsh wench wetback whitey whore wog wop yid
+  """
+
+// These aren't swear words, but a hint shouldn't spell them for a child.
+const explicit = """
+  anus brothel condom erotic erotica fetish foreplay foreskin genital gonad incest libido molest
+  orgasm orgy penile penis phallic phallus porn porno rape rapist scrotum semen testes testicle
+  testis vagina vaginal vibrator voyeur vulva
   """
 
 // These only look like one of those words with an ending.
 const harmless = """
   bloodied bloodier bloodies bloodiest bloodily cocked cocker cockier cockiest cockily cocking cocky
-  hellish japed japes japing monger mongers pricked pricking prickly shaggier shaggiest shaggy
-  shatter shatters spiced spices spicier spiciest spicily spicing spicy spiked spikes spikier
+  hellish japed japes japing monger mongers pricked pricking prickly rapier raps shaggier shaggiest
+  shaggy shatter shatters spiced spices spicier spiciest spicily spicing spicy spiked spikes spikier
   spikiest spiking spiky tardier tardiest tardily tardy titter titters
   """
 
@@ -45,7 +53,7 @@ fn forms(word: Str) -> List<Text> {
 }
 
 fn rude_words() -> List<Text> {
-  all = "{swear_words} {slurs}".words().list().flat_map(word => forms(word))
+  all = "{swear_words} {slurs} {explicit}".words().list().flat_map(word => forms(word))
   all.filter(form => not harmless.words().has(form))
 }
 
@@ -58,7 +66,7 @@ test "a rude word's forms are rude too" {
 
 // The claims show that only accepted words are fed, hinted or needed to empty a ring, and that the
 // familiar words are among them.
-test "neither list has a slur or a swear word, in any form" {
+test "neither list has a slur, a swear word or an explicit word, in any form" {
   lexicon = words.built_in()
   expect rude_words().filter(word => lexicon.accepts(word)).join(" ") == ""
 }

@@ -1301,18 +1301,18 @@ gorging gorgons goriest gorilla gosling gospels gossips gossipy gouache gougers 
 gourmet governs grabbed grabber gracing grackle graders grading gradual grafted grained grammar
 granary grandad grandee grander grandly grandma grandpa granges granite grannie granola granted
 grantee grantor granule graphed graphic grapple grasped grassed grasses graters gratify grating
-gravels gravely gravest gravies gravity grayest graying grayish grazers grazing greased greaser
-greases greater greatly greened greener greeted greeter gremlin grenade greyest greying greyish
-griddle grieved grieves griffin griffon grifted grifter grilled griller grilles grimace grimier
-griming grimmer grinder grinned gripers griping gripped gripper gristle gristly gritted grizzle
-grizzly groaned groaner grocers grocery grommet groomed groomer grooved grooves groping grossed
-grosser grosses grossly grottos grouchy grounds grouped grouper groupie groused grouses grouted
-grovels growers growing growled growler grownup growths grubbed grudged grudges gruffer gruffly
-grumble grunted guarded guessed guesser guesses guested guffaws guiding guilted guineas guitars
-gulches gullets gullies gulling gulping gumball gumboot gumdrop gumline gummier gummily gumming
-gumshoe gumtree gunboat gunfire gunners gunnery gunning gunplay gunship gunshot gunwale guppies
-gurgled gurgles gurneys gushers gushier gushing gussets gussied gussies gustier gustily gusting
-gutless gutsier gutters gutting guzzled guzzler guzzles gymnast gyrated gyrates
+gravels gravely gravest gravies gravity grayest graying grayish grazers grazing greased greases
+greater greatly greened greener greeted greeter gremlin grenade greyest greying greyish griddle
+grieved grieves griffin griffon grifted grifter grilled griller grilles grimace grimier griming
+grimmer grinder grinned gripers griping gripped gripper gristle gristly gritted grizzle grizzly
+groaned groaner grocers grocery grommet groomed groomer grooved grooves groping grossed grosser
+grosses grossly grottos grouchy grounds grouped grouper groupie groused grouses grouted grovels
+growers growing growled growler grownup growths grubbed grudged grudges gruffer gruffly grumble
+grunted guarded guessed guesser guesses guested guffaws guiding guilted guineas guitars gulches
+gullets gullies gulling gulping gumball gumboot gumdrop gumline gummier gummily gumming gumshoe
+gumtree gunboat gunfire gunners gunnery gunning gunplay gunship gunshot gunwale guppies gurgled
+gurgles gurneys gushers gushier gushing gussets gussied gussies gustier gustily gusting gutless
+gutsier gutters gutting guzzled guzzler guzzles gymnast gyrated gyrates
 habitat hackers hacking hackles hackney hacksaw haddock haggard haggled haggler haggles hailing
 haircut hairdos hairier hairnet hairpin halberd halcyon halfway halibut hallows hallway halogen
 halters halting halving halyard hamlets hammers hammier hamming hammock hampers hamster handbag
@@ -1337,15 +1337,15 @@ hoarder hoarier hoarser hoaxers hoaxing hobbies hobbits hobbled hobbles hobnail 
 hoedown hogback hogging hoggish hogtied hogties hogwash hoisted holdall holders holding holdout
 holdups holiday holiest hollers hollies hollows holster homages hombres homered homiest hominid
 homonym honchos honesty honeyed honking honored honoree honours hoodies hooding hoodlum hoofers
-hoofing hookahs hooking hookups hooping hooters hooting hoovers hopeful hoppers hopping horizon
-hormone hornets horning horrify horrors horsing hosanna hosiery hospice hostage hostels hostess
-hostile hosting hotbeds hotcake hotdogs hotfoot hothead hotkeys hotline hotness hotpots hotshot
-hotspot hottest hotwire hounded housing hovered however howlers howling hubbies hubbubs hubcaps
-huddled huddles huffier huffily huffing huggers hugging hulking hulling humanly humbled humbler
-humbles humbugs humdrum humerus humidor hummers humming hummock humored humours humping hunched
-hunches hundred hungers hunkers hunkier hunters hunting hurdled hurdler hurdles hurlers hurling
-hurrahs hurried hurries hurtful hurting hurtled hurtles husband hushing huskers huskier huskies
-huskily husking hustled hustler hustles hutches hybrids hydrant hydrate hygiene hymnals hyphens
+hoofing hookahs hooking hookups hooping hooting hoovers hopeful hoppers hopping horizon hormone
+hornets horning horrify horrors horsing hosanna hosiery hospice hostage hostels hostess hostile
+hosting hotbeds hotcake hotdogs hotfoot hothead hotkeys hotline hotness hotpots hotshot hotspot
+hottest hotwire hounded housing hovered however howlers howling hubbies hubbubs hubcaps huddled
+huddles huffier huffily huffing huggers hugging hulking hulling humanly humbled humbler humbles
+humbugs humdrum humerus humidor hummers humming hummock humored humours humping hunched hunches
+hundred hungers hunkers hunkier hunters hunting hurdled hurdler hurdles hurlers hurling hurrahs
+hurried hurries hurtful hurting hurtled hurtles husband hushing huskers huskier huskies huskily
+husking hustled hustler hustles hutches hybrids hydrant hydrate hygiene hymnals hyphens
 iceberg iceboat icecaps icefall icepack icepick icicles iciness ickiest ideally idiotic idolise
 idolize idyllic iffiest igneous ignited igniter ignites ignoble ignored ignores iguanas illegal
 illicit illness illogic imagery imagine imaging imbibed imbibes imbuing imitate immense immerse
@@ -2223,18 +2223,18 @@ goslings gossamer gossiped gourmand gourmets governed governor grabbers grabbing
 grackles gradient gradings graduate graffiti grafting grainier graining grammars grandads granddad
 grandees grandest grandeur grandkid grandmas grandpas grandson grannies grantees granting grantors
 granular granules graphics graphing graphite grappled grapples grasping grassier grassing grateful
-gratings gratuity graveled gravelly gravitas grayness greasers greasier greasily greasing greatest
-greedier greedily greenery greenest greening greenish greeters greeting gremlins grenades greyness
-griddles gridiron gridlock grieving grievous griffins griffons grifters grifting grillers grilling
-grimaced grimaces grimiest grimmest grimness grinches grinders grinding grinning grippers gripping
-grislier grittier gritting grizzled grizzles groaners groaning groggier groggily grommets groomers
-grooming groovier groovily grooving grossest grossing grottier grottoes grouched grouches grounded
-grounder groupers groupies grouping grousing grouting groveled growlers growling grownups grubbier
-grubbily grubbing grudging grueling gruesome gruffest grumbled grumbler grumbles grumpier grumpily
-grungier grunting guardian guarding guessers guessing guesting guffawed guidance guileful guiltier
-guiltily guilting gullible gumballs gumboots gumdrops gumlines gummiest gumption gumshoes gumtrees
-gunboats gunfight gunmetal gunpoint gunships gunshots gunsmith gunwales gurgling gushiest gussying
-gustiest gutsiest guttered guttural guzzlers guzzling gymkhana gymnasts gyrating gyration
+gratings gratuity graveled gravelly gravitas grayness greasier greasily greasing greatest greedier
+greedily greenery greenest greening greenish greeters greeting gremlins grenades greyness griddles
+gridiron gridlock grieving grievous griffins griffons grifters grifting grillers grilling grimaced
+grimaces grimiest grimmest grimness grinches grinders grinding grinning grippers gripping grislier
+grittier gritting grizzled grizzles groaners groaning groggier groggily grommets groomers grooming
+groovier groovily grooving grossest grossing grottier grottoes grouched grouches grounded grounder
+groupers groupies grouping grousing grouting groveled growlers growling grownups grubbier grubbily
+grubbing grudging grueling gruesome gruffest grumbled grumbler grumbles grumpier grumpily grungier
+grunting guardian guarding guessers guessing guesting guffawed guidance guileful guiltier guiltily
+guilting gullible gumballs gumboots gumdrops gumlines gummiest gumption gumshoes gumtrees gunboats
+gunfight gunmetal gunpoint gunships gunshots gunsmith gunwales gurgling gushiest gussying gustiest
+gutsiest guttered guttural guzzlers guzzling gymkhana gymnasts gyrating gyration
 habanero habitats habitual hacienda hacksaws haddocks hagglers haggling hairball hairband hairclip
 haircuts hairgrip hairiest hairless hairlike hairline hairnets hairpins halberds halfback halfpipe
 halftime halftone halibuts hallmark halloumi hallowed hallways halogens halyards hammered hammiest
@@ -2807,14 +2807,14 @@ variance variants varicose varietal varmints vascular vastness vaulters vaulting
 vegetate vehement vehicles veiniest velocity vendetta veneered venerate venereal vengeful venomous
 ventured ventures veracity verandah verandas verbally verbatim verbenas verbiage verboten verdicts
 verified verifier verifies verities vermouth versions vertebra vertical vertices vesicles vestiges
-vestment vestries veterans vexation viaducts vibrancy vibrated vibrates vibrator vibratos vicarage
-viceroys vicinity victuals videoing viewable viewings vigilant vignette vigorous vileness vilified
-vilifies villager villages villains villainy vindaloo vinegars vinegary vineyard vintages vintners
-violated violates violator violence violists virginal virility virology virtuosi virtuoso virtuous
-virulent visceral viscount visiting visitors visually vitality vitalize vitamins vitiated vitiates
-vitreous vivacity vivarium vivified vivifies vivisect vloggers vocalist vocalize vocation voicings
-volatile volcanic volcanos volition volleyed voltages vomiting voracity vortexes vortices votaries
-vouchers vouching voyagers voyaging vulgarly vultures
+vestment vestries veterans vexation viaducts vibrancy vibrated vibrates vibratos vicarage viceroys
+vicinity victuals videoing viewable viewings vigilant vignette vigorous vileness vilified vilifies
+villager villages villains villainy vindaloo vinegars vinegary vineyard vintages vintners violated
+violates violator violence violists virginal virility virology virtuosi virtuoso virtuous virulent
+visceral viscount visiting visitors visually vitality vitalize vitamins vitiated vitiates vitreous
+vivacity vivarium vivified vivifies vivisect vloggers vocalist vocalize vocation voicings volatile
+volcanic volcanos volition volleyed voltages vomiting voracity vortexes vortices votaries vouchers
+vouching voyagers voyaging vulgarly vultures
 wackiest waddlers waddling wafflers waffling wagering waggling wagoners wagtails wailings wainscot
 waitlist waitress wakening walkable walkouts walkover walkways walleyes walloped wallowed walruses
 waltzing wandered wanderer wangling wannabes wantonly warblers warbling wardrobe wardroom warheads
