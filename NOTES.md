@@ -10,6 +10,8 @@
   So they're left out, while milder ones, such as SEX and SPERM, are in. Is that right?
 - Letters from harmless words can still spell a rude one on a ring, by chance or as SCRAP does. The
   game never points to it, and only repeats it if it's typed. Should such rings not be dealt?
+- The list has a few abbreviations and oddities, such as TEL, SRI and ESES, which a hint may spell.
+  They stay because no harmless word that was accepted may be dropped. Should they go?
 
 ## Rules that must always hold
 1. Every ring that I'm dealt can be emptied completely.

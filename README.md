@@ -27,7 +27,8 @@ It needs a UTF-8 terminal of at least 64 columns by 24 rows. Nothing is saved.
 | Ctrl-Q or Ctrl-C | Quit |
 
 Puzzles are built from src/words/familiar.txt, and the words in src/words/other.txt are accepted
-too. The lists aren't a whole dictionary, and are thinnest above five letters.
+too. Together they have about 36,000 words, counting plurals and verb endings. They aren't a whole
+dictionary, so a rare word may be missing. Slurs and swear words are left out on purpose.
 
 ## What's proved
 
@@ -72,6 +73,8 @@ Apart from the marks and the prompt above, the proofs stop at the commands in sr
 - That a hint prefers familiar words.
 - Loading the word lists. A test feeds every word in them. That no word is too short or too long is
   also checked each time that the game starts.
+- That everyday words are listed. src/everyday.tests has samples of prose, nouns, verbs and
+  compounds.
 - Rule 8, that no slur or swear word is accepted or hinted. It's proved that only listed words are.
   A test checks both lists against the rude words in src/rude.tests, with their endings, so it
   would miss one that isn't named there.
