@@ -1,17 +1,11 @@
 # Notes
 
 ## Open questions
-- Where does "any like them" end? Like CHINK and ASS, a word is out if it's well known as a slur or
-  a swear word, even if it has a harmless sense too. So HELL, PRICK, SHAG, HORNY, GIMP, POOF, QUEER
-  and WELSH are out. Plain insults (IDIOT, MORON), mild words (DARN, BUTT) and words that are nearly
-  always harmless (SPADE, PANSY, PRICKED) are in. To move the line, change src/rude.tests and the
-  list together.
-- An adult knows the explicit sexual words, such as ORGY, but a hint could spell one for a child.
-  So they're left out, while milder ones, such as SEX and SPERM, are in. Is that right?
-- Letters from harmless words can still spell a rude one on a ring, by chance or as SCRAP does. The
-  game never points to it, and only repeats it if it's typed. Should such rings not be dealt?
-- The list has a few abbreviations and oddities, such as TEL, SRI and ESES, which a hint may spell.
-  They stay because no harmless word that was accepted may be dropped. Should they go?
+- After the word list changes, a saved hint's word may still be listed, but now strand some ants.
+  The ticket doesn't replace the ring for that, and rule 6 forbids showing the hint. So the ring and
+  its worth are kept, and just the hint goes. Should the ring be replaced instead?
+- A level's series never goes back, but two of its rings could be alike by chance, and the second
+  would be worth 3 stars. Skipping it would change a seed's rings, so it's dealt. Is that all right?
 
 ## Rules that must always hold
 1. Every ring that I'm dealt can be emptied completely.
@@ -24,16 +18,41 @@
 7. I win when every ant is fed, and not before.
 8. The game never accepts or suggests a slur or a swear word. It's refused like any unknown word,
    and no hint or dealt ring relies on one. Harmless words that contain one, such as SCRAP, count.
+9. However the game is stopped, I get back the journey that I last saw, unless it said "Not saved".
+10. A ring never regains a star, and a level's best never falls.
 
 ## Other rules
+- A word is out if it's well known as a slur or a swear word, even if it has a harmless sense too,
+  as HELL and WELSH do. Plain insults (IDIOT), mild words (DARN) and words that are nearly always
+  harmless (SPADE) are in. Explicit sexual words are out, and milder ones (SEX) are in.
+- A ring's letters may spell a rude word by chance. The game only repeats it if it's typed.
+- The list's few abbreviations and oddities, such as TEL, SRI and ESES, are accepted and hinted.
 - A word that's refused is cleared, and the screen says why.
 - Level 1 avoids traps, from the first word to the last. Every third level looks for a word that
   appears twice and is safe in only one place, and the others look for a long word that strands
   ants.
 - Ctrl-N stays on the same level unless the ring was won, and can't be undone.
-- With one seed, each level has its own series of rings, however it's reached. Ctrl-N moves along
-  that series, and changes no other level's.
-- Hints and undo cost nothing. A hint prefers a way out that uses only familiar words.
+- With one seed, each level has its own series of rings, however it's reached. Ctrl-N, the list and
+  Enter after a win all deal that level's next ring, and change no other level's series.
+- A ring starts out worth 3 stars. It's worth at most 2 once a word has been undone, or ? has marked
+  an ant or reported a dead end, and 1 once ? has spelled a word. Nothing else costs a star, not
+  even being told that no words are left.
+- Ctrl-R undoes every word at once, at the cost of an undo. Like Ctrl-U, it erases the typed word.
+- A win earns the ring's worth and opens the next level. Undoing the win takes back neither.
+- In the list of levels, Up and Left go to a lower level, Down and Right to a higher one, and they
+  stop at the ends. Space and Tab are the ring's keys, so they do nothing there.
+- Enter on the present level returns to its ring just as Esc does, unless that ring is won. Any
+  other choice gives the ring up.
+- Without --level or --seed, each change to the journey is saved before it's shown. With either,
+  nothing is read or written, and every level up to the first one played is open.
+- A word that ? has spelled counts as half typed, so after a restart only its first ant is marked.
+- A journey that can't be read or created, is damaged or is in use is left alone, and the game exits
+  with 1. An empty file counts as damaged.
+- A saved ring is replaced by its level's next one if a fed or hinted word is no longer listed, or
+  if the dealt ring can no longer be emptied. The stars stay.
+- After a save fails, "Not saved" shows on every screen until a later change is saved. Typing and
+  quitting aren't changes, so they don't try again.
+- A hint prefers a way out that uses only familiar words.
 - The game doesn't point out a dead end until the player asks for a hint, or no word is left.
 - A hint lasts until the ring changes.
 - Of two copies of a word, the one that Enter, Tab or an arrow offers first is the hinted one, if
