@@ -1,7 +1,8 @@
 # Ants Around the Syrup
 
 A word puzzle for the terminal. Lettered ants stand around a drop of syrup. Type a word that reads
-clockwise, and those ants leave full while the others close the gap. Feed every ant to win.
+clockwise, as the arrow points, and those ants leave full while the others close the gap. Feed every
+ant to win.
 
 The words are tucked inside one another: in `D O C A T G`, feeding CAT brings DOG together. The
 obvious word may strand a few hungry letters, and when a word appears twice, it can matter which one

@@ -76,7 +76,14 @@ pub fn draw(edit frame: Frame, walk: Walk, look_of: fn(Size) -> Look) {
   }
 
   draw_syrup(edit frame, mix(drop_size(walk.from.size), drop_size(walk.to.size), walk.progress))
+  draw_arrow(edit frame, mix(radius(walk.from.size), radius(walk.to.size), walk.progress))
   draw_figures(edit frame, figures)
+}
+
+// Shows which way is clockwise, by bending round the ring's top left shoulder.
+fn draw_arrow(edit frame: Frame, ring_radius: F64) {
+  (column, row) = cell(frame, Spot { angle: -0.125, distance: ring_radius + 2.9 })
+  for down, line in ["╭──→", "│", "│"] { frame.put(column, row + down, line, Style { bold: true }) }
 }
 
 // After a win, the full ants come back and circle what's left of the drop.

@@ -31,3 +31,19 @@ test "the drop shrinks with the ring" {
   ants = Game.new(largest_ring).ants
   expect picture(ants[..6], 30).join("").count("█") < picture(ants[..12], 30).join("").count("█")
 }
+
+fn shows_arrow(lines: [Text]) -> Bool {
+  row = lines.find_where(line => line.contains("╭──→")) else return false
+  column = lines[row].char_list().find('╭') else return false
+
+  // Up the left side and then to the right is clockwise only above and left of the middle.
+  row < min_rows / 2
+    and column < min_columns / 2
+    and lines[row + 1..=row + 2].all(line => line.char_list()[column] == '│')
+}
+
+test "an arrow points clockwise, and no ant covers it, however the ring has shrunk" {
+  ants = Game.new(largest_ring).ants
+  size = each(1..=ants.size)
+  for first in 0..=ants.size - size { expect shows_arrow(picture(ants[first..first + size], 30)) }
+}
