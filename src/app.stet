@@ -8,6 +8,9 @@ import ./rules { can_empty, has_short_words, is_move, is_safe }
 import ./solver
 import ./words { Lexicon }
 
+// The stars that winning a ring would earn.
+pub type Worth = Int where 1 <= it <= 3
+
 // What the last command had to say.
 pub type Notice =
   | too_short
@@ -21,6 +24,7 @@ pub type App {
   pub readonly lexicon: Frozen<Lexicon>,  // shared, since the App is copied for each key
   pub readonly level: Level,
   pub readonly game: Game,
+  pub readonly worth: Worth = 3,
   pub readonly typed: List<u8> = [],
   pub readonly selected: Span? = none,  // the copy of the typed word that Enter would feed
   pub readonly hint: Span? = none,      // lasts until the ring changes
@@ -58,6 +62,15 @@ pub type App {
   // Typing, choosing and asking for a hint move no ant.
   claim every method except [submit, undo, deal] { @game == old @game }
 
+  // A ring never regains a star.
+  claim every method except [deal] { @worth <= old @worth }
+
+  // Only undoing and hints cost stars.
+  claim every method except [undo, ask_for_hint, deal] { @worth == old @worth }
+
+  // No hint is free.
+  claim if @hint is not none or @notice is some(:dead_end(_)) { @worth <= 2 }
+
   // Rings are dealt, played and hinted with the same words.
   claim every method { identical(@lexicon, old @lexicon) }
 
@@ -84,6 +97,7 @@ spec fn is_way_back(lexicon: Lexicon, game: Game, count: Int) -> Bool {
 pub fn App.new(lexicon: Frozen<Lexicon>, level: Level, seed: Int, given_up: Int = 0) -> App {
   claim can_empty(lexicon, result.game.letters()) and not result.game.is_won()
   claim if has_short_words(lexicon) { result.game.ants.size <= levels.most_ants }
+  claim result.worth == 3
 
   var level_rng = random.stream(seed, level), rng = random.stream(level_rng.next(), given_up)
   letters = levels.deal(lexicon, level, edit rng)
@@ -106,7 +120,7 @@ pub fn App.with_ring(
 pub fn App.deal(edit self) {
   claim can_empty(@lexicon, @game.letters()) and not @game.is_won()
   claim if has_short_words(@lexicon) { @game.ants.size <= levels.most_ants }
-  claim @hint is none
+  claim @hint is none and @worth == 3
   claim @level == old @level + if (old @game.ants).is_empty() { 1 } else { 0 }
 
   (level, given_up) = if @game.is_won() { (@level + 1, 0) } else { (@level, @given_up + 1) }
@@ -250,9 +264,10 @@ pub fn App.undo(edit self) {
 
   claim if meals.is_empty() { @game == old @game }
   claim @game.dealt == old @game.dealt
+  claim @worth == if meals.is_empty() { old @worth } else { min(old @worth, 2) }
 
   @clear_word()
-  if @game.undo() { @hint = none } else { @notice = :nothing_to_undo }
+  if @game.undo() { (@hint, @worth) = (none, min(@worth, 2)) } else { @notice = :nothing_to_undo }
 }
 
 // The first request marks where a word begins. The second types it, ready for Enter.
@@ -269,14 +284,21 @@ pub fn App.ask_for_hint(edit self) {
   // Asking again spells the word that was marked.
   claim if old @hint is not none { @hint == old @hint and @selected == @hint }
 
+  // Spelling a word leaves one star, and a mark or a dead end leaves at most two.
+  claim if @game.is_won() { identical(self, old self) }
+  claim if not @game.is_won() {
+    @worth == if @typed.is_empty() { min(old @worth, 2) } else { 1 }
+  }
+
   if @game.is_won() { return }
   @clear_word()
   letters = @game.letters()
   if @hint is some(span) {
-    (@typed, @selected) = (ring.read(letters, span), span)
+    (@typed, @selected, @worth) = (ring.read(letters, span), span, 1)
     return
   }
 
+  @worth = min(@worth, 2)
   @hint = solver.hint(@lexicon, letters)
   if @hint is none { @notice = :dead_end(undos_to_recover(@lexicon, @game)) }
 }

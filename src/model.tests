@@ -43,6 +43,8 @@ fn capitals(letters: [u8]) -> Text { letters.upper_ascii().utf8_lossy() }
 pub data Model {
   ring: List<u8>,
   level: Int = 1,
+  has_had_help: Bool = false,  // from an undo, a mark or the news of a dead end
+  was_spelled: Bool = false,
   earlier: List<List<u8>> = [],  // the ring before each word that has left
   fed: List<Text> = [],
   typed: List<u8> = [],
@@ -101,7 +103,7 @@ fn Model.refuse(edit self, reason: Str) {
 pub fn Model.undo(edit self) {
   @ring = @earlier.pop() else return @refuse("There's nothing to undo.")
   _ = @fed.pop()
-  @hint = none
+  (@hint, @has_had_help) = (none, true)
   @retype([])
 }
 
@@ -109,13 +111,14 @@ pub fn Model.undo(edit self) {
 pub fn Model.ask_for_hint(edit self, offered: (Int, Size)?) {
   if @ring.is_empty() { return }
   @retype([])
+  @has_had_help = true
   if not can_win(@ring) {
     var undos = 1
     while not can_win(@earlier[@earlier.size - undos]) { undos += 1 }
     count = undos.with_noun("word", "words")
     @notice = "This ring can't be emptied now. Undo {count} with Ctrl-U."
   } else if @hint is some((start, size)) {
-    (@typed, @chosen) = (word_at(@ring, start, size), start)
+    (@typed, @chosen, @was_spelled) = (word_at(@ring, start, size), start, true)
   } else {
     (start, size) = offered else panic("there was no hint")
     expect is_word(word_at(@ring, start, size)) and can_win(after_feeding(@ring, start, size))
@@ -147,6 +150,14 @@ pub fn Model.marks(self) -> Text {
 
   marks
 }
+
+fn Model.worth(self) -> Int {
+  if @was_spelled { 1 } else if @has_had_help { 2 } else { 3 }
+}
+
+const star_texts = ["☆☆☆ 0 stars", "★☆☆ 1 star", "★★☆ 2 stars", "★★★ 3 stars"]
+
+pub fn Model.stars(self) -> Text { star_texts[@worth()] }
 
 pub fn Model.score(self) -> Text {
   dealt = @earlier.first()?.size else @ring.size

@@ -1,7 +1,7 @@
 // What the screen shows, and what each key does.
 import extra/term_ui as ui
 import extra/tui { Event, Frame, Run, Style }
-import ./app { App, Notice }
+import ./app { App, Notice, Worth }
 import ./game { Ant }
 import ./ring
 import ./scene { Look, amber, capitals }
@@ -127,6 +127,7 @@ fn draw_score(edit frame: Frame, top: Int, app: App) {
   margin = max((frame.columns - 80) / 2, 0) + 1
   frame.put(margin, top, "Ants Around the Syrup", golden)
   frame.put(margin, top + 1, "Level {app.level}", dim)
+  put_centered(edit frame, top, [Run { text: stars(app.worth), style: golden }])
 
   right = frame.columns - margin
   fed = app.game.dealt.size - app.game.ants.size
@@ -135,6 +136,11 @@ fn draw_score(edit frame: Frame, top: Int, app: App) {
   for at, meal in app.game.meals {
     frame.put(right - meal.word.size, top + 1 + at, capitals(meal.word), Style { color: amber })
   }
+}
+
+// The shapes and the number both work without color.
+fn stars(count: Worth) -> Text {
+  "{"★".repeat(count)}{"☆".repeat(3 - count)} {count.with_noun("star", "stars")}"
 }
 
 fn put_centered(edit frame: Frame, row: Int, runs: [Run]) {

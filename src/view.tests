@@ -54,7 +54,8 @@ test "the ants light up as a word is typed, in either case" {
 test "a word leaves the ring for the list, and undo brings it back" {
   screen = screen_after("docatg", "cat\r")
   expect shows_ring(screen, "dog") and screen.contains("3 of 6 fed") and screen.contains("CAT")
-  expect screen_after("docatg", "cat\r{undo}") == screen_after("docatg", "")
+  expect screen_after("docatg", "cat\r{undo}")
+    == screen_after("docatg", "").replace("★★★ 3", "★★☆ 2")
 }
 
 test "the last word wins, and Enter goes on to the next level" {
@@ -238,6 +239,37 @@ test "a hint says how long its word is, even across the end of the list" {
   expect shows_marks(screen_after("tsca", "??"), "<t><s><c><a>")
 }
 
+test "refused words and keys with nothing to do cost no star" {
+  idle = "tac\r\r\t\x7f{undo}"
+  expect screen_after("docatg", idle).contains("There's nothing to undo.")
+
+  won = screen_after("docatg", "{idle}cat\rdog\r")
+  expect won.contains("Every ant is fed!") and won.contains("★★★ 3 stars")
+  expect screen_after("docatg", "{idle}cat\rdog\r?") == won
+}
+
+test "a word that strands ants is free, but undoing it costs a star" {
+  stranded = built_in_screen_after("docatg", "doc\r")
+  expect shows_ring(stranded, "atg") and stranded.contains("★★★ 3 stars")
+  expect built_in_screen_after("docatg", "doc\r{undo}").contains("★★☆ 2 stars")
+
+  won = built_in_screen_after("docatg", "doc\r{undo}cat\rdog\r")
+  expect won.contains("Every ant is fed!") and won.contains("★★☆ 2 stars")
+}
+
+test "a mark or a dead end leaves two stars, and a spelled word leaves one" {
+  marked = built_in_screen_after("docatg", "?")
+  expect shows_marks(marked, "(d)(o)\{c}(a)(t)(g)") and marked.contains("★★☆ 2 stars")
+  expect screen_after("acatsh", "cats\r??").contains("★★☆ 2 stars")
+  expect screen_after("docatg", "?cat\r{undo}?cat\r?dog\r").contains("★★☆ 2 stars")
+
+  spelled = built_in_screen_after("docatg", "??")
+  expect spelled.contains("> CAT_") and spelled.contains("★☆☆ 1 star ")
+  expect screen_after("docatg", "??\x1b").contains("★☆☆ 1 star ")
+  expect screen_after("docatg", "??\r{undo}?").contains("★☆☆ 1 star ")
+  expect screen_after("docatg", "??{new_ring}").contains("★★★ 3 stars")
+}
+
 test "whatever was pressed, undo and the hints still win the ring" (presses: List<u8>) {
   keys = ["cat", "cats", "dog", "ash", "x", "\r", "\r", "\t", left, "\x7f", "?", undo]
   var stage = Stage { app: App.with_ring(lexicon(), "dacatshogcat") }
@@ -341,6 +373,7 @@ fn Pair.press(edit self, key: Str) {
 
   lines = screen.lines().map(line => line.trim())
   expect lines[0].ends_with(" {@plain.score()}") and lines[1].starts_with("Level {@plain.level}")
+  expect lines[0].contains(" {@plain.stars()} ")
   for at, word in @plain.fed { expect lines[1 + at].ends_with(word) }
   expect lines[21] == @plain.prompt() and lines[22] == @plain.message()
   expect lines[23] == @plain.key_help()
