@@ -24,6 +24,7 @@ It needs a UTF-8 terminal of at least 64 columns by 24 rows. Nothing is saved.
 | Tab or the arrows | Choose between the copies of a word that appears twice |
 | ? | Mark where a good word begins, and again to spell it. At a dead end, say how far to undo. |
 | Ctrl-U | Undo a word |
+| Ctrl-R | Restart the ring, by undoing every word |
 | Ctrl-N | Deal a new ring |
 | Ctrl-Q or Ctrl-C | Quit |
 

@@ -60,13 +60,13 @@ pub type App {
   }
 
   // Typing, choosing and asking for a hint move no ant.
-  claim every method except [submit, undo, deal] { @game == old @game }
+  claim every method except [submit, undo, restart, deal] { @game == old @game }
 
   // A ring never regains a star.
   claim every method except [deal] { @worth <= old @worth }
 
   // Only undoing and hints cost stars.
-  claim every method except [undo, ask_for_hint, deal] { @worth == old @worth }
+  claim every method except [undo, restart, ask_for_hint, deal] { @worth == old @worth }
 
   // No hint is free.
   claim if @hint is not none or @notice is some(:dead_end(_)) { @worth <= 2 }
@@ -268,6 +268,19 @@ pub fn App.undo(edit self) {
 
   @clear_word()
   if @game.undo() { (@hint, @worth) = (none, min(@worth, 2)) } else { @notice = :nothing_to_undo }
+}
+
+// Undoes every word at once, and costs what one undo does.
+pub fn App.restart(edit self) {
+  spec meals = old @game.meals
+  claim @game.letters() == old @game.dealt and @game.meals.is_empty()
+  claim if meals.is_empty() { @game == old @game }
+  claim @game.dealt == old @game.dealt
+  claim @worth == if meals.is_empty() { old @worth } else { min(old @worth, 2) }
+
+  has_fed = not @game.meals.is_empty()
+  @undo()
+  if has_fed { @game = Game.new(@game.dealt) }
 }
 
 // The first request marks where a word begins. The second types it, ready for Enter.

@@ -107,6 +107,11 @@ pub fn Model.undo(edit self) {
   @retype([])
 }
 
+pub fn Model.restart(edit self) {
+  @undo()
+  while not @earlier.is_empty() { @undo() }
+}
+
 // Any safe word will do as a hint, so this takes the one that the game offered, and checks it.
 pub fn Model.ask_for_hint(edit self, offered: (Int, Size)?) {
   if @ring.is_empty() { return }
@@ -182,7 +187,7 @@ pub fn Model.message(self) -> Text {
 }
 
 pub fn Model.key_help(self) -> Text {
-  if @ring.is_empty() { return "Enter next ring  ^U undo  ^Q quit" }
+  if @ring.is_empty() { return "Enter next ring  ^U undo  ^R restart" }
   if @chosen is not none and @copies().size > 1 { return "Tab ← → choose  Enter feed  Esc cancel" }
-  "Enter feed  ? hint  ^U undo  ^N new ring  ^Q quit"
+  "Enter feed  ? hint  ^U undo  ^R restart"
 }

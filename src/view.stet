@@ -58,6 +58,7 @@ fn handle(edit app: App, event: Event) -> Bool {
     :key(:tab, :shift) | :key(:left | :up, :plain) => app.select_next(is_clockwise: false)
     :key(:char('?'), :plain) => app.ask_for_hint()
     :key(:char('u'), :ctrl) => app.undo()
+    :key(:char('r'), :ctrl) => app.restart()
     :key(:char('n'), :ctrl) => app.deal()
     :key(:char('q'), :ctrl) => ui.quit()
     else => return false
@@ -81,9 +82,10 @@ fn draw(edit frame: Frame, stage: Stage, walked: Duration) {
   frame.put_frame(0, top + 1, picture)
   draw_score(edit frame, top, app)
 
-  put_centered(edit frame, top + min_rows - 3, prompt(app))
-  put_centered(edit frame, top + min_rows - 2, [message(app)])
-  put_centered(edit frame, top + min_rows - 1, key_help(app))
+  put_centered(edit frame, top + min_rows - 4, prompt(app))
+  put_centered(edit frame, top + min_rows - 3, [message(app)])
+  put_centered(edit frame, top + min_rows - 2, key_help(ring_keys(app)))
+  put_centered(edit frame, top + min_rows - 1, key_help([("^N", "new ring"), ("^Q", "quit")]))
 }
 
 fn draw_ants(edit frame: Frame, stage: Stage, walked: Duration) {
@@ -193,15 +195,17 @@ fn describe(notice: Notice, app: App) -> Run {
   Run { text, style: warning }
 }
 
-fn key_help(app: App) -> List<Run> {
-  keys: List<(Str, Str)> = if app.game.is_won() {
-    [("Enter", "next ring"), ("^U", "undo"), ("^Q", "quit")]
+fn ring_keys(app: App) -> List<(Text, Text)> {
+  if app.game.is_won() {
+    [("Enter", "next ring"), ("^U", "undo"), ("^R", "restart")]
   } else if app.selected is not none and app.places().size > 1 {
     [("Tab ← →", "choose"), ("Enter", "feed"), ("Esc", "cancel")]
   } else {
-    [("Enter", "feed"), ("?", "hint"), ("^U", "undo"), ("^N", "new ring"), ("^Q", "quit")]
+    [("Enter", "feed"), ("?", "hint"), ("^U", "undo"), ("^R", "restart")]
   }
+}
 
+fn key_help(keys: [(Text, Text)]) -> List<Run> {
   var runs = List<Run>()
   for (key, action) in keys {
     runs.push(Run { text: " {key} " })

@@ -4,6 +4,7 @@ import ./model { Model }
 import ./words { Lexicon }
 
 const undo = "\x15"
+const restart = "\x12"
 const new_ring = "\x0e"
 const left = "\x1b[D"
 
@@ -240,7 +241,7 @@ test "a hint says how long its word is, even across the end of the list" {
 }
 
 test "refused words and keys with nothing to do cost no star" {
-  idle = "tac\r\r\t\x7f{undo}"
+  idle = "tac\r\r\t\x7f{each(undo, restart)}"
   expect screen_after("docatg", idle).contains("There's nothing to undo.")
 
   won = screen_after("docatg", "{idle}cat\rdog\r")
@@ -255,6 +256,14 @@ test "a word that strands ants is free, but undoing it costs a star" {
 
   won = built_in_screen_after("docatg", "doc\r{undo}cat\rdog\r")
   expect won.contains("Every ant is fed!") and won.contains("★★☆ 2 stars")
+}
+
+test "Ctrl-R undoes every word at once, for the cost of one undo" {
+  letters = "dbreawhisharekearth"
+  screen = built_in_screen_after(letters, "share\rhike\rwar\r{restart}")
+  expect shows_ring(screen, letters) and screen.contains("0 of 19 fed")
+  expect screen == built_in_screen_after(letters, "").replace("★★★ 3", "★★☆ 2")
+  expect screen_after("docatg", "??\x1bcat\r{restart}").contains("★☆☆ 1 star ")
 }
 
 test "a mark or a dead end leaves two stars, and a spelled word leaves one" {
@@ -366,6 +375,7 @@ fn Pair.press(edit self, key: Str) {
     "\x1b[Z" | "\x1b[D" | "\x1b[A" => @plain.choose(-1)  // Shift-Tab, left and up
     "?" => @plain.ask_for_hint(app.hint.map(span => (span.start, span.size)))
     "\x15" => @plain.undo()
+    "\x12" => @plain.restart()
     "\x0e" => @plain.deal(app.game.dealt)
     "7" | "\x01" => {}
     else => @plain.retype(typed + key.bytes)
@@ -375,8 +385,8 @@ fn Pair.press(edit self, key: Str) {
   expect lines[0].ends_with(" {@plain.score()}") and lines[1].starts_with("Level {@plain.level}")
   expect lines[0].contains(" {@plain.stars()} ")
   for at, word in @plain.fed { expect lines[1 + at].ends_with(word) }
-  expect lines[21] == @plain.prompt() and lines[22] == @plain.message()
-  expect lines[23] == @plain.key_help()
+  expect lines[20] == @plain.prompt() and lines[21] == @plain.message()
+  expect lines[22] == @plain.key_help() and lines[23] == "^N new ring  ^Q quit"
   if @plain.ring.is_empty() {
     @session.advance(1s)  // All the ants come back for the parade.
     expect shows_ring(snapshot(edit @session, edit @stage), @plain.earlier[0])
@@ -404,6 +414,7 @@ const turns: List<List<Str>> = [
   ["?"],
   [undo],
   [undo],
+  [restart],
   ["7"],
   ["\x01"],
   ["\t"],
