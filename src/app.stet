@@ -1,8 +1,8 @@
 // A sitting at the game: the ring, the word being typed, and what each command does to them. This
 // module knows nothing about the screen.
-import random
 import ./game { Game }
 import ./levels { Level }
+import ./progress { Progress, keeps_gains }
 import ./ring { Span, spells, uncovered }
 import ./rules { can_empty, has_short_words, is_move, is_safe }
 import ./solver
@@ -22,6 +22,7 @@ pub type Notice =
 
 pub type App {
   pub readonly lexicon: Frozen<Lexicon>,  // shared, since the App is copied for each key
+  pub readonly progress: Progress,
   pub readonly level: Level,
   pub readonly game: Game,
   pub readonly worth: Worth = 3,
@@ -29,8 +30,6 @@ pub type App {
   pub readonly selected: Span? = none,  // the copy of the typed word that Enter would feed
   pub readonly hint: Span? = none,      // lasts until the ring changes
   pub readonly notice: Notice? = none,
-  seed: Int,
-  given_up: Int,  // how many rings the player has given up on at this level
 }
   claim if @selected is some(span) { spells(@game.letters(), span, @typed) }
 
@@ -65,6 +64,17 @@ pub type App {
   // A ring never regains a star.
   claim every method except [deal] { @worth <= old @worth }
 
+  // A level's best never falls, no level closes and no series goes back.
+  claim every method { keeps_gains(old @progress, @progress) }
+
+  // The level is open. Once its ring is won, so is the next, and the stars have been counted.
+  claim @level <= @progress.highest_open()
+  claim if @game.ants.is_empty() {
+    @level < @progress.highest_open() and @progress.standing(@level).best >= @worth
+  }
+
+  claim every method except [submit, deal] { @progress == old @progress }
+
   // Only undoing and hints cost stars.
   claim every method except [undo, restart, ask_for_hint, deal] { @worth == old @worth }
 
@@ -93,27 +103,35 @@ spec fn is_way_back(lexicon: Lexicon, game: Game, count: Int) -> Bool {
     and every fewer in 0..count { not can_empty(lexicon, game.after_undoing(fewer)) }
 }
 
-// Each ring has a generator of its own, so nothing that was played before can change it.
-pub fn App.new(lexicon: Frozen<Lexicon>, level: Level, seed: Int, given_up: Int = 0) -> App {
+// Every level up to this one is open.
+pub fn App.new(lexicon: Frozen<Lexicon>, level: Level, seed: Int) -> App {
   claim can_empty(lexicon, result.game.letters()) and not result.game.is_won()
   claim if has_short_words(lexicon) { result.game.ants.size <= levels.most_ants }
   claim result.worth == 3
 
-  var level_rng = random.stream(seed, level), rng = random.stream(level_rng.next(), given_up)
-  letters = levels.deal(lexicon, level, edit rng)
-  App.with_ring(lexicon, letters, level, seed, given_up)
+  App.on_next_ring(lexicon, Progress.new(seed, level), level)
 }
 
+// The letters take the place of the first ring in the level's series.
 pub fn App.with_ring(
   lexicon: Frozen<Lexicon>,
   letters: [u8],
   level: Level = 1,
   seed: Int = 0,
-  given_up: Int = 0,
 ) -> App {
   proved require letters.size > 0 and can_empty(lexicon, letters)
 
-  App { lexicon, level, game: Game.new(letters), seed, given_up }
+  var so_far = Progress.new(seed, level)
+  _ = so_far.advance(level)
+  App { lexicon, progress: so_far, level, game: Game.new(letters) }
+}
+
+fn App.on_next_ring(lexicon: Frozen<Lexicon>, take so_far: Progress, level: Level) -> App {
+  require level <= so_far.highest_open()
+
+  place = so_far.advance(level)
+  game = Game.new(levels.in_series(lexicon, so_far.seed, level, place))
+  App { lexicon, progress: so_far, level, game }
 }
 
 // Deals another ring, which is a level higher if this one was emptied.
@@ -123,8 +141,7 @@ pub fn App.deal(edit self) {
   claim @hint is none and @worth == 3
   claim @level == old @level + if (old @game.ants).is_empty() { 1 } else { 0 }
 
-  (level, given_up) = if @game.is_won() { (@level + 1, 0) } else { (@level, @given_up + 1) }
-  self = App.new(@lexicon, level, @seed, given_up)
+  self = App.on_next_ring(@lexicon, @progress, if @game.is_won() { @level + 1 } else { @level })
 }
 
 // Where the typed letters read on the ring.
@@ -243,7 +260,9 @@ pub fn App.submit(edit self) {
   @clear_word()
   @hint = none
   if not @game.feed(@lexicon, span) { panic("an accepted word wasn't fed") }
-  if not @game.is_won() and solver.moves(@lexicon, @game.letters()).is_empty() {
+  if @game.is_won() {
+    @progress.record_win(@level, @worth)
+  } else if solver.moves(@lexicon, @game.letters()).is_empty() {
     @notice = :no_words_left
   }
 }

@@ -38,7 +38,8 @@ test "each deal carries on from the seed, whatever is played between" {
   var app = App.new(built_in, 1, seed)
   var seen = List<List<u8>>()
   for given_up in 0..3 {
-    expect app.game == App.new(built_in, 1, seed, given_up).game and not seen.has(app.game.dealt)
+    expect app.game == Game.new(levels.in_series(built_in, seed, 1, given_up))
+    expect not seen.has(app.game.dealt)
     seen.push(app.game.dealt)
     app.ask_for_hint()
     app.ask_for_hint()
@@ -71,6 +72,36 @@ test "a level's rings follow from the seed, however it's reached" (seed: Int, ro
     for _ in 0..given_up { friend.deal() }
     expect app.game == friend.game
   }
+}
+
+test "a seed deals the rings that it dealt before there were stars" {
+  built_in = Frozen.of(words.built_in())
+  expect App.new(built_in, 1, 42).game.dealt == "unchoapsl".bytes
+
+  var app = App.new(built_in, 6, 42)
+  expect app.game.dealt == "rowarowestincochrsug".bytes
+  app.deal()
+  expect app.game.dealt == "nphogituhogbftuseeca".bytes
+  app.win()
+  app.deal()
+  expect app.game.dealt == "sgrhgoosgreenailneoseas".bytes
+}
+
+fn App.bests(self) -> List<Int> { @progress.standings.map(standing => standing.best) }
+
+test "a win earns the ring's worth and opens the next level, and undoing it takes back neither" {
+  var app = App.with_ring(lexicon(), "docatg")
+  app.enter("cat")
+  expect app.bests() == [0]
+  app.enter("dog")
+  expect app.bests() == [3, 0]
+  app.undo()
+  expect app.bests() == [3, 0]
+  app.enter("dog")
+  expect app.worth == 2 and app.bests() == [3, 0]
+  app.deal()
+  app.win()
+  expect app.bests() == [3, 1, 0]
 }
 
 test "a word that's refused says why, and feeds nobody" {

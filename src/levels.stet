@@ -31,6 +31,16 @@ const candidates = 300
 // The picture is tested for rings up to this size.
 pub const most_ants = 30
 
+// The ring at this place in a level's series. Each ring has a generator of its own, so nothing that
+// was played before can change it.
+pub fn in_series(lexicon: Lexicon, seed: Int, level: Level, place: Size) -> List<u8> {
+  claim can_empty(lexicon, result) and not result.is_empty()
+  claim if has_short_words(lexicon) { result.size <= most_ants }
+
+  var level_rng = random.stream(seed, level), rng = random.stream(level_rng.next(), place)
+  deal(lexicon, level, edit rng)
+}
+
 pub fn deal(lexicon: Lexicon, level: Level, edit rng: Rng) -> List<u8> {
   claim can_empty(lexicon, result) and not result.is_empty()
   claim if has_short_words(lexicon) { result.size <= most_ants }

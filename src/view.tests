@@ -1,5 +1,7 @@
 // A Session runs the view with no terminal.
 import ./fixtures { is_same_ring, lexicon, picture, read_clockwise, read_marks }
+import ./game { Game }
+import ./levels
 import ./model { Model }
 import ./words { Lexicon }
 
@@ -79,14 +81,14 @@ test "Ctrl-N deals a ring at the same level, which can't be undone" {
   var session = ui.Session.new((80, 24))
   session.send_keys("{each("", "cat\r", "?", "??", "ca")}{new_ring}")
   screen = render(edit session, edit stage)
-  fresh = App.new(lexicon(), 2, seed: 0, given_up: 1)
-  expect stage.app.game == fresh.game and fresh.game.dealt.size == 9
-  expect shows_ring(screen, fresh.game.dealt) and screen.contains("Level 2")
+  fresh = Game.new(levels.in_series(lexicon(), seed: 0, level: 2, place: 1))
+  expect stage.app.game == fresh and fresh.dealt.size == 9
+  expect shows_ring(screen, fresh.dealt) and screen.contains("Level 2")
   expect screen.contains("> _") and screen.contains("Type a word")
 
   session.send_keys(undo)
   expect render(edit session, edit stage).contains("nothing to undo")
-  expect stage.app.game == fresh.game
+  expect stage.app.game == fresh
 }
 
 test "after a win, Enter, Space and Ctrl-N all go up one level" {
