@@ -26,6 +26,7 @@ It needs a UTF-8 terminal of at least 64 columns by 24 rows. Nothing is saved.
 | Ctrl-U | Undo a word |
 | Ctrl-R | Restart the ring, by undoing every word |
 | Ctrl-N | Deal a new ring |
+| Ctrl-P | List the open levels and their best stars. The arrows choose, Enter plays and Esc goes back. |
 | Ctrl-Q or Ctrl-C | Quit |
 
 Puzzles are built from src/words/familiar.txt, and the words in src/words/other.txt are accepted

@@ -39,8 +39,8 @@ pub type App {
   // Ants only leave in listed words.
   claim every meal in @game.meals { @lexicon.accepted.has(meal.word) }
 
-  // A level is only passed by dealing after a win.
-  claim every method except [deal] { @level == old @level }
+  // A level is only left by dealing after a win, or by choosing another that's open.
+  claim every method except [deal, choose_level] { @level == old @level }
 
   // For as long as a hint shows, its word leaves a ring that can be emptied.
   claim if @hint is some(span) { is_safe(@lexicon, @game.letters(), span) }
@@ -54,15 +54,15 @@ pub type App {
   claim if @notice is some(:dead_end(count)) { is_way_back(@lexicon, @game, count) }
 
   // Only asking gives a hint, and it lasts just until the ring changes.
-  claim every pub method except [ask_for_hint, deal] {
+  claim every pub method except [ask_for_hint, deal, choose_level] {
     @hint == if @game == old @game { old @hint } else { none }
   }
 
   // Typing, choosing and asking for a hint move no ant.
-  claim every method except [submit, undo, restart, deal] { @game == old @game }
+  claim every method except [submit, undo, restart, deal, choose_level] { @game == old @game }
 
   // A ring never regains a star.
-  claim every method except [deal] { @worth <= old @worth }
+  claim every method except [deal, choose_level] { @worth <= old @worth }
 
   // A level's best never falls, no level closes and no series goes back.
   claim every method { keeps_gains(old @progress, @progress) }
@@ -73,10 +73,12 @@ pub type App {
     @level < @progress.highest_open() and @progress.standing(@level).best >= @worth
   }
 
-  claim every method except [submit, deal] { @progress == old @progress }
+  claim every method except [submit, deal, choose_level] { @progress == old @progress }
 
   // Only undoing and hints cost stars.
-  claim every method except [undo, restart, ask_for_hint, deal] { @worth == old @worth }
+  claim every method except [undo, restart, ask_for_hint, deal, choose_level] {
+    @worth == old @worth
+  }
 
   // No hint is free.
   claim if @hint is not none or @notice is some(:dead_end(_)) { @worth <= 2 }
@@ -85,7 +87,7 @@ pub type App {
   claim every method { identical(@lexicon, old @lexicon) }
 
   // Any other command drops the choice, so none is left over from another word or ring.
-  claim every method except [select_next, submit, ask_for_hint] { @selected is none }
+  claim every method except [select_next, submit, ask_for_hint, choose_level] { @selected is none }
 
   // Of the copies of a word, the one that's offered first is the hinted one.
   claim every method {
@@ -142,6 +144,20 @@ pub fn App.deal(edit self) {
   claim @level == old @level + if (old @game.ants).is_empty() { 1 } else { 0 }
 
   self = App.on_next_ring(@lexicon, @progress, if @game.is_won() { @level + 1 } else { @level })
+}
+
+// Returns to the ring if it's this level's and isn't won. Otherwise deals this level's next ring.
+pub fn App.choose_level(edit self, level: Level) {
+  require level <= @progress.highest_open()
+
+  claim @level == level
+  claim if level == old @level and not (old @game).is_won() {
+    identical(self, old self)
+  } else {
+    identical(self, App.on_next_ring(@lexicon, old @progress, level))
+  }
+
+  if level != @level or @game.is_won() { self = App.on_next_ring(@lexicon, @progress, level) }
 }
 
 // Where the typed letters read on the ring.

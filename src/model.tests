@@ -43,6 +43,8 @@ fn capitals(letters: [u8]) -> Text { letters.upper_ascii().utf8_lossy() }
 pub data Model {
   ring: List<u8>,
   level: Int = 1,
+  bests: List<Int> = [0],      // for each level that's open
+  cursor: Int? = none,         // while the list is open
   has_had_help: Bool = false,  // from an undo, a mark or the news of a dead end
   was_spelled: Bool = false,
   earlier: List<List<u8>> = [],  // the ring before each word that has left
@@ -89,6 +91,11 @@ pub fn Model.enter(edit self) {
   @fed.push(capitals(word))
   (@ring, @hint) = (after_feeding(@ring, @chosen else copies[0], word.size), none)
   @retype([])
+  if @ring.is_empty() {
+    if @worth() > @bests[@level - 1] { @bests[@level - 1] = @worth() }
+    @bests.grow_to(@level + 1, 0)
+  }
+
   if not @ring.is_empty() and next_rings(@ring).is_empty() {
     hungry = @ring.size.with_noun("hungry ant", "hungry ants")
     @notice = "No words are left for {hungry}. Undo with Ctrl-U."
@@ -133,8 +140,29 @@ pub fn Model.ask_for_hint(edit self, offered: (Int, Size)?) {
 
 // Any ring that can be emptied will do, too.
 pub fn Model.deal(edit self, dealt: [u8]) {
+  @start(dealt, if @ring.is_empty() { @level + 1 } else { @level })
+}
+
+fn Model.start(edit self, dealt: [u8], level: Int) {
   expect not dealt.is_empty() and can_win(dealt)
-  self = Model { ring: dealt, level: if @ring.is_empty() { @level + 1 } else { @level } }
+  self = Model { ring: dealt, level, bests: @bests }
+}
+
+pub fn Model.move_cursor(edit self, to: Int) {
+  if 1 <= to <= @bests.size { @cursor = to }
+}
+
+pub fn Model.play(edit self, level: Int, dealt: [u8]) {
+  @cursor = none
+  is_return = level == @level and not @ring.is_empty()
+  if not is_return { @start(dealt, level) }
+}
+
+// The rows of a list that's too short to scroll.
+pub fn Model.list(self) -> List<Text> {
+  List.filled_by(@bests.size, at => {
+    "{if @cursor == at + 1 { "> " } else { "" }}Level {at + 1}  {star_texts[@bests[at]]}"
+  })
 }
 
 // The ants, as `read_marks` would read them.

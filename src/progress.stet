@@ -30,6 +30,8 @@ pub fn Progress.standing(self, level: Level) -> Standing {
   if level <= @standings.size { @standings[level - 1] } else { Standing {} }
 }
 
+pub fn Progress.total_stars(self) -> Int { @standings.sum(standing => standing.best) }
+
 // Counts one more ring of the level's series as dealt, and returns its place in that series.
 pub fn Progress.advance(edit self, level: Level) -> Size {
   require level <= @highest_open()

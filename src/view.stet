@@ -1,8 +1,10 @@
 // What the screen shows, and what each key does.
 import extra/term_ui as ui
 import extra/tui { Event, Frame, Run, Style }
-import ./app { App, Notice, Worth }
+import ./app { App, Notice }
 import ./game { Ant }
+import ./levels { Level }
+import ./progress { Progress, Stars }
 import ./ring
 import ./scene { Look, amber, capitals }
 import ./words
@@ -10,6 +12,9 @@ import ./words
 // The ring, with a title above it, four rows below it and the list of fed words to one side.
 const min_columns = scene.min_columns + 17
 const min_rows = scene.min_rows + 5
+
+// The list shows this many levels at a time.
+const listed_levels = min_rows - 7
 
 const plain = Style {}
 const dim = Style { dim: true }
@@ -22,12 +27,17 @@ const walk_time = 600ms
 const frame_time = 40ms
 
 // The game, and the ring that the ants are walking from. Keys never wait for a walk to end.
-pub data Stage { app: App, walk_from: List<Ant> = [], walk_start: Duration = 0s }
+pub data Stage {
+  app: App,
+  walk_from: List<Ant> = [],
+  walk_start: Duration = 0s,
+  cursor: Level? = none,  // while the list is open, the level that Enter would play
+}
 
 pub fn show(edit stage: Stage) {
   ui.on_event(event => {
     before = stage.app.game
-    is_handled = handle(edit stage.app, event)
+    is_handled = handle(edit stage, event)
     if stage.app.game != before {
       stage.walk_from = if stage.app.game.dealt == before.dealt { before.ants } else { [] }
       stage.walk_start = ui.elapsed()
@@ -44,7 +54,35 @@ pub fn show(edit stage: Stage) {
 
 // Letters are all taken for spelling, so the commands are on other keys. Some terminals send
 // Enter as Ctrl-J, or Backspace as Ctrl-H. Returns false for a key that does nothing here.
-fn handle(edit app: App, event: Event) -> Bool {
+fn handle(edit stage: Stage, event: Event) -> Bool {
+  match (event, stage.cursor) {
+    (:key(:char('q'), :ctrl), _) => ui.quit()
+    (_, some(cursor)) => return handle_in_list(edit stage, cursor, event)
+    (:key(:char('p'), :ctrl), none) => stage.cursor = stage.app.level
+    else => return handle_on_ring(edit stage.app, event)
+  }
+
+  true
+}
+
+fn handle_in_list(edit stage: Stage, cursor: Level, event: Event) -> Bool {
+  match event {
+    :key(:up | :left, :plain) => if cursor > 1 { stage.cursor = cursor - 1 }
+    :key(:down | :right, :plain) => {
+      if cursor < stage.app.progress.highest_open() { stage.cursor = cursor + 1 }
+    }
+    :key(:enter, :plain) | :key(:char('j'), :ctrl) => {
+      stage.app.choose_level(cursor)
+      stage.cursor = none
+    }
+    :key(:escape, _) => stage.cursor = none
+    else => return false
+  }
+
+  true
+}
+
+fn handle_on_ring(edit app: App, event: Event) -> Bool {
   match event {
     :key(:char(letter), :plain) if letter is 'a'..='z' | 'A'..='Z' => {
       app.type_letter(u8(Int(letter)).lower_ascii())
@@ -60,7 +98,6 @@ fn handle(edit app: App, event: Event) -> Bool {
     :key(:char('u'), :ctrl) => app.undo()
     :key(:char('r'), :ctrl) => app.restart()
     :key(:char('n'), :ctrl) => app.deal()
-    :key(:char('q'), :ctrl) => ui.quit()
     else => return false
   }
 
@@ -68,7 +105,6 @@ fn handle(edit app: App, event: Event) -> Bool {
 }
 
 fn draw(edit frame: Frame, stage: Stage, walked: Duration) {
-  app = stage.app
   if frame.columns < min_columns or frame.rows < min_rows {
     frame.put(0, 0, "The ants need {min_columns} by {min_rows}.", plain)
     frame.put(0, 1, "Please enlarge the window.", plain)
@@ -77,6 +113,47 @@ fn draw(edit frame: Frame, stage: Stage, walked: Duration) {
 
   // In a tall window, the game keeps together in the middle.
   top = (frame.rows - min_rows) / 2
+  match stage.cursor {
+    some(cursor) => draw_list(edit frame, top, stage.app.progress, cursor)
+    none => draw_ring(edit frame, top, stage, walked)
+  }
+
+  frame.put(margin(frame), top, "Ants Around the Syrup", golden)
+}
+
+fn margin(frame: Frame) -> Int { max((frame.columns - 80) / 2, 0) + 1 }
+
+fn draw_list(edit frame: Frame, top: Int, so_far: Progress, cursor: Level) {
+  total = "Total: {so_far.total_stars().with_noun("star", "stars")}"
+  frame.put(frame.columns - margin(frame) - total.size, top, total, plain)
+  put_centered(edit frame, top + 2, [Run { text: "Choose a level" }])
+
+  // A long list scrolls to keep the cursor in the middle.
+  highest = so_far.highest_open()
+  first = max(min(cursor - listed_levels / 2, highest - listed_levels + 1), 1)
+  last = min(first + listed_levels - 1, highest)
+  for level in first..=last {
+    number = "{level}".pad_start("{highest}".size)
+    best = stars(so_far.standing(level).best)
+    row = "{if level == cursor { ">" } else { " " }} Level {number}  {best}"
+    style = if level == cursor { golden } else { plain }
+    frame.put(frame.columns / 2 - 12, top + 4 + level - first, row, style)
+  }
+
+  if first > 1 {
+    put_centered(edit frame, top + 3, [Run { text: "↑ more", style: dim }])
+  }
+
+  if last < highest {
+    put_centered(edit frame, top + 4 + listed_levels, [Run { text: "↓ more", style: dim }])
+  }
+
+  keys = key_help([("↑ ↓", "choose"), ("Enter", "play"), ("Esc", "back"), ("^Q", "quit")])
+  put_centered(edit frame, top + min_rows - 1, keys)
+}
+
+fn draw_ring(edit frame: Frame, top: Int, stage: Stage, walked: Duration) {
+  app = stage.app
   var picture = Frame.new((frame.columns, scene.min_rows))
   draw_ants(edit picture, stage, walked)
   frame.put_frame(0, top + 1, picture)
@@ -85,7 +162,8 @@ fn draw(edit frame: Frame, stage: Stage, walked: Duration) {
   put_centered(edit frame, top + min_rows - 4, prompt(app))
   put_centered(edit frame, top + min_rows - 3, [message(app)])
   put_centered(edit frame, top + min_rows - 2, key_help(ring_keys(app)))
-  put_centered(edit frame, top + min_rows - 1, key_help([("^N", "new ring"), ("^Q", "quit")]))
+  other_keys = key_help([("^N", "new ring"), ("^P", "levels"), ("^Q", "quit")])
+  put_centered(edit frame, top + min_rows - 1, other_keys)
 }
 
 fn draw_ants(edit frame: Frame, stage: Stage, walked: Duration) {
@@ -126,12 +204,10 @@ pub fn marked_ants_leave(app: App, at: Size) -> Bool {
 }
 
 fn draw_score(edit frame: Frame, top: Int, app: App) {
-  margin = max((frame.columns - 80) / 2, 0) + 1
-  frame.put(margin, top, "Ants Around the Syrup", golden)
-  frame.put(margin, top + 1, "Level {app.level}", dim)
+  frame.put(margin(frame), top + 1, "Level {app.level}", dim)
   put_centered(edit frame, top, [Run { text: stars(app.worth), style: golden }])
 
-  right = frame.columns - margin
+  right = frame.columns - margin(frame)
   fed = app.game.dealt.size - app.game.ants.size
   score = "{fed} of {app.game.dealt.size} fed"
   frame.put(right - score.size, top, score, plain)
@@ -141,7 +217,7 @@ fn draw_score(edit frame: Frame, top: Int, app: App) {
 }
 
 // The shapes and the number both work without color.
-fn stars(count: Worth) -> Text {
+fn stars(count: Stars) -> Text {
   "{"★".repeat(count)}{"☆".repeat(3 - count)} {count.with_noun("star", "stars")}"
 }
 

@@ -8,6 +8,9 @@ import ./words { Lexicon }
 const undo = "\x15"
 const restart = "\x12"
 const new_ring = "\x0e"
+const list = "\x10"
+const up = "\x1b[A"
+const down = "\x1b[B"
 const left = "\x1b[D"
 
 fn next_frame(edit session: ui.Session, edit stage: Stage) -> Frame {
@@ -281,6 +284,58 @@ test "a mark or a dead end leaves two stars, and a spelled word leaves one" {
   expect screen_after("docatg", "??{new_ring}").contains("★★★ 3 stars")
 }
 
+fn listed(screen: Str) -> List<Text> {
+  screen.lines().filter(line => line.contains("Level ")).map(line => "{line.trim()}")
+}
+
+test "the list starts on the present level, and the ring's keys do nothing there" {
+  app = App.new(Frozen.of(words.built_in()), 6, 42)
+  screen = play(app, list, (64, 24))
+  expect listed(screen).size == 6 and listed(screen).all(row => row.ends_with("☆☆☆ 0 stars"))
+  expect listed(screen)[5].starts_with("> Level 6") and screen.contains("Total: 0 stars")
+
+  keys = "{each("", "row\r", "row\r?ar")}"
+  idle = "x?? \t\x7f{undo}{restart}{new_ring}{list}"
+  back = each("\r", "\n", "{up}\x1b")
+  expect play(app, "{keys}{list}{idle}{back}", (64, 24)) == play(app, keys, (64, 24))
+}
+
+test "each way to a level deals its next ring" {
+  win = "??\r??\r"
+  (keys, level, place) = each(
+    ("{list}{up}\r", 1, 0),
+    ("{list}{up}\r{list}{down}\r", 2, 1),
+    ("{list}{up}\r{new_ring}{list}{down}\r{list}{up}\r", 1, 2),
+    ("{new_ring}{list}{up}\r{win}\r", 2, 2),
+    ("{win}{list}\r", 2, 1),
+    ("{win}{list}{down}\r", 3, 0),
+    ("{win}{undo}{list}{down}\r", 3, 0),
+  )
+  var stage = Stage { app: App.with_ring(lexicon(), "docatg", level: 2) }
+  var session = ui.Session.new((80, 24))
+  session.send_keys(keys)
+  screen = render(edit session, edit stage)
+  expect stage.app.game == Game.new(levels.in_series(lexicon(), 0, level, place))
+  expect screen.contains("Level {level}") and screen.contains("★★★ 3 stars")
+}
+
+test "a long list scrolls, and shows the cursor wherever it is" {
+  level = each(1..=40)
+  keys = "{list}{up.repeat(50)}{down.repeat(level - 1)}"
+  screen = play(App.with_ring(lexicon(), "docatg", level: 40), keys, (64, 24))
+  rows = listed(screen)
+  expect rows.size == 17 and screen.contains("> Level {"{level}".pad_start(2)} ")
+  expect screen.contains("↑ more") == not rows[0].contains("Level  1 ")
+  expect screen.contains("↓ more") == not rows[16].contains("Level 40 ")
+}
+
+test "quitting works in the list" {
+  var stage = Stage { app: App.with_ring(lexicon(), "docatg") }, session = ui.Session.new((80, 24))
+  session.send_keys("{list}{each("\x11", "\x03")}")
+  _ = render(edit session, edit stage)
+  expect session.has_quit()
+}
+
 test "whatever was pressed, undo and the hints still win the ring" (presses: List<u8>) {
   keys = ["cat", "cats", "dog", "ash", "x", "\r", "\r", "\t", left, "\x7f", "?", undo]
   var stage = Stage { app: App.with_ring(lexicon(), "dacatshogcat") }
@@ -368,6 +423,27 @@ fn Pair.new(letters: [u8]) -> Pair {
 fn Pair.press(edit self, key: Str) {
   @session.send_keys(key)
   screen = render(edit @session, edit @stage)
+  if @plain.cursor is some(cursor) { @follow_in_list(key, cursor) } else { @follow_on_ring(key) }
+  if @plain.cursor is none { @compare_ring(screen) } else { @compare_list(screen) }
+}
+
+fn Pair.follow_in_list(edit self, key: Str, cursor: Int) {
+  match key {
+    "\r" => @plain.play(cursor, @stage.app.game.dealt)
+    "\x1b" => @plain.cursor = none
+    "\x1b[C" | "\x1b[B" => @plain.move_cursor(cursor + 1)
+    "\x1b[D" | "\x1b[A" => @plain.move_cursor(cursor - 1)
+    else => {}
+  }
+}
+
+fn Pair.compare_list(self, screen: Str) {
+  expect listed(screen) == @plain.list()
+  expect screen.contains("Total: {@plain.bests.sum()} star")
+  expect screen.contains("↑ ↓ choose  Enter play  Esc back  ^Q quit")
+}
+
+fn Pair.follow_on_ring(edit self, key: Str) {
   (app, typed) = (@stage.app, copy @plain.typed)
   match key {
     "\r" | " " => if @plain.ring.is_empty() { @plain.deal(app.game.dealt) } else { @plain.enter() }
@@ -379,16 +455,19 @@ fn Pair.press(edit self, key: Str) {
     "\x15" => @plain.undo()
     "\x12" => @plain.restart()
     "\x0e" => @plain.deal(app.game.dealt)
+    "\x10" => @plain.cursor = @plain.level
     "7" | "\x01" => {}
     else => @plain.retype(typed + key.bytes)
   }
+}
 
+fn Pair.compare_ring(edit self, screen: Str) {
   lines = screen.lines().map(line => line.trim())
   expect lines[0].ends_with(" {@plain.score()}") and lines[1].starts_with("Level {@plain.level}")
   expect lines[0].contains(" {@plain.stars()} ")
   for at, word in @plain.fed { expect lines[1 + at].ends_with(word) }
   expect lines[20] == @plain.prompt() and lines[21] == @plain.message()
-  expect lines[22] == @plain.key_help() and lines[23] == "^N new ring  ^Q quit"
+  expect lines[22] == @plain.key_help() and lines[23] == "^N new ring  ^P levels  ^Q quit"
   if @plain.ring.is_empty() {
     @session.advance(1s)  // All the ants come back for the parade.
     expect shows_ring(snapshot(edit @session, edit @stage), @plain.earlier[0])
@@ -426,6 +505,10 @@ const turns: List<List<Str>> = [
   [left],
   ["\x1b[A"],
   [new_ring],
+  [list, "\r"],
+  [list, up, "\r"],
+  [list, down, "\r"],
+  [list, "?", "\x1b"],
 ]
 
 // It has ANT three times, and only the one that overlaps PAN and TEA strands anyone.
@@ -453,6 +536,9 @@ test "the screen agrees with the model for every key on each kind of screen" {
     "pant \r ant \r \r ant \r ?",
     "pant \r ant \r \r ant \r",
     "? ? \r ? ? \r ? ? \r ? ? \r",
+    "? ? \r ant \r {list}",
+    "? ? \r ? ? \r ? ? \r ? ? \r {list}",
+    "? ? \r ? ? \r ? ? \r ? ? \r \r ? {list} {up}",
   )
   var pair = Pair.new("nteaantantpa")
   for key in opening.split(' ') {
