@@ -1,15 +1,13 @@
 // A sitting at the game: the ring, the word being typed, and what each command does to them. This
 // module knows nothing about the screen.
 import ./game { Game }
+import ./journey { Journey }
 import ./levels { Level }
-import ./progress { Progress, keeps_gains }
+import ./progress { Progress, Worth, keeps_gains }
 import ./ring { Span, spells, uncovered }
 import ./rules { can_empty, has_short_words, is_move, is_safe }
 import ./solver
 import ./words { Lexicon }
-
-// The stars that winning a ring would earn.
-pub type Worth = Int where 1 <= it <= 3
 
 // What the last command had to say.
 pub type Notice =
@@ -18,6 +16,7 @@ pub type Notice =
   | not_a_word(List<u8>)
   | nothing_to_undo
   | no_words_left
+  | ring_replaced
   | dead_end(Size)  // this many words have to be undone
 
 pub type App {
@@ -134,6 +133,54 @@ fn App.on_next_ring(lexicon: Frozen<Lexicon>, take so_far: Progress, level: Leve
   place = so_far.advance(level)
   game = Game.new(levels.in_series(lexicon, so_far.seed, level, place))
   App { lexicon, progress: so_far, level, game }
+}
+
+pub fn App.journey(self) -> Journey {
+  Journey { progress: @progress, level: @level, game: @game, worth: @worth, hint: @hint }
+}
+
+// Goes on with a journey, which may have been saved with another word list.
+pub fn App.resume(lexicon: Frozen<Lexicon>, saved: Journey) -> App {
+  claim keeps_gains(saved.progress, result.progress) and result.level == saved.level
+  claim if result.notice is some(:ring_replaced) {
+    result.worth == 3 and result.game.meals.is_empty()
+  } else {
+    result.game == saved.game and result.worth == saved.worth
+  }
+
+  if not still_fits(lexicon, saved) {
+    return App { ..App.on_next_ring(lexicon, saved.progress, saved.level), notice: :ring_replaced }
+  }
+
+  // The hinted word may strand ants, if a word that followed it has gone.
+  is_hint_safe =
+    saved.hint is some(span) and solver.safe_moves(lexicon, saved.game.letters()).has(span)
+  App {
+    lexicon,
+    progress: saved.progress,
+    level: saved.level,
+    game: saved.game,
+    worth: saved.worth,
+    hint: if is_hint_safe { saved.hint } else { none },
+  }
+}
+
+fn still_fits(lexicon: Lexicon, saved: Journey) -> Bool {
+  if saved.hint is some(span) and not lexicon.accepts(ring.read(saved.game.letters(), span)) {
+    return false
+  }
+
+  saved.game.meals.all(meal => lexicon.accepted.has(meal.word))
+    and solver.hint(lexicon, saved.game.dealt) is not none
+}
+
+// With the same word list, only the typed word and the message are lost between sittings.
+pub fn resumes_as_it_was(app: App) -> Bool {
+  claim result
+
+  resumed = App.resume(app.lexicon, app.journey())
+  (resumed.progress, resumed.level, resumed.game, resumed.worth, resumed.hint)
+    == (app.progress, app.level, app.game, app.worth, app.hint)
 }
 
 // Deals another ring, which is a level higher if this one was emptied.

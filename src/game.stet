@@ -1,4 +1,5 @@
 // One ring as it's played: who is still hungry, and the moves that can be undone.
+import bytes { Bytes }
 import ./ring { Span, covered, uncovered }
 import ./rules { is_move }
 import ./words { Lexicon }
@@ -15,11 +16,13 @@ pub type Game {
   pub readonly meals: List<Meal>,
 }
   // Whatever is fed or undone, no ant passes another or changes its letter.
+  // allow(slow-guard): a saved ring has a few dozen ants at most
   claim keeps_order(@dealt, @ants)
   claim every meal in @meals { keeps_order(@dealt, meal.before) }
 
   // Every ant is hungry or left in a word, and that was so before each word too.
   claim @ants.size + fed_count(@meals) == @dealt.size
+  // allow(slow-guard): a saved ring has a few dozen ants at most
   claim every at, meal in @meals { meal.before.size + fed_count(@meals[..at]) == @dealt.size }
 
   // Undoing every word gives the ring that was dealt.
@@ -27,6 +30,8 @@ pub type Game {
 
   // A word only ever leaves a ring that has ants.
   claim every meal in @meals { meal.before.size > 0 }
+
+pub Game is Bytes
 
 pub spec fn fed_count(meals: [Meal]) -> Int { meals.sum(meal => meal.word.size) }
 

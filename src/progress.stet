@@ -1,14 +1,20 @@
 // What lasts from one ring to the next: which levels are open, their best stars, and how far each
 // has got in its series of rings.
+import bytes { Bytes }
 import ./levels { Level }
 
 pub type Stars = Int where 0 <= it <= 3
+
+// The stars that winning a ring would earn.
+pub type Worth = Int where 1 <= it <= 3
 
 pub data Standing { best: Stars = 0, rings_dealt: Size = 0 }
 
 // There's a standing for each open level, from level 1 up.
 pub type Progress { pub readonly seed: Int, pub readonly standings: List<Standing> }
   claim every method { keeps_gains(old self, self) }
+
+pub Progress is Bytes
 
 // No level closes, no best falls and no series goes back.
 pub spec fn keeps_gains(before: Progress, after: Progress) -> Bool {

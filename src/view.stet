@@ -264,6 +264,7 @@ fn describe(notice: Notice, app: App) -> Run {
     :not_a_word(letters) => "The ants don't know {capitals(letters)}."
     :dead_end(count) =>
       "This ring can't be emptied now. Undo {count.with_noun("word", "words")} with Ctrl-U."
+    :ring_replaced => "The word list has changed, so your ring was replaced."
     :nothing_to_undo => "There's nothing to undo."
     :no_words_left => "No words are left for {app.game.ants.size.with_noun("hungry ant", "hungry ants")}. Undo with Ctrl-U."
   }
