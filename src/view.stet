@@ -3,6 +3,7 @@ import extra/term_ui as ui
 import extra/tui { Event, Frame, Run, Style }
 import ./app { App, Notice }
 import ./game { Ant }
+import ./journey { Journey }
 import ./levels { Level }
 import ./progress { Progress, Stars }
 import ./ring
@@ -31,10 +32,16 @@ pub data Stage {
   app: App,
   walk_from: List<Ant> = [],
   walk_start: Duration = 0s,
-  cursor: Level? = none,  // while the list is open, the level that Enter would play
+  cursor: Level? = none,          // while the list is open, the level that Enter would play
+  last_to_save: Journey? = none,  // the journey at the latest save, whether or not that worked
+  is_saved: Bool = true,
 }
 
-pub fn show(edit stage: Stage) {
+// Practice isn't saved, and so has no save that could fail.
+pub fn skip_saving(_journey: Journey) -> Bool { true }
+
+// `save` is given each change to the journey before that's drawn, and returns false if it failed.
+pub fn show(edit stage: Stage, save: fn(Journey) -> Bool = skip_saving) {
   ui.on_event(event => {
     before = stage.app.game
     is_handled = handle(edit stage, event)
@@ -45,6 +52,11 @@ pub fn show(edit stage: Stage) {
 
     is_handled
   })
+
+  latest = stage.app.journey()
+  if stage.last_to_save != latest {
+    (stage.is_saved, stage.last_to_save) = (save(latest), latest)
+  }
 
   // The timer's only job is to make the view run again while something moves.
   walked = ui.elapsed() - stage.walk_start
@@ -108,6 +120,7 @@ fn draw(edit frame: Frame, stage: Stage, walked: Duration) {
   if frame.columns < min_columns or frame.rows < min_rows {
     frame.put(0, 0, "The ants need {min_columns} by {min_rows}.", plain)
     frame.put(0, 1, "Please enlarge the window.", plain)
+    draw_save_warning(edit frame, 0, min(2, frame.rows - 1), stage)
     return
   }
 
@@ -119,6 +132,13 @@ fn draw(edit frame: Frame, stage: Stage, walked: Duration) {
   }
 
   frame.put(margin(frame), top, "Ants Around the Syrup", golden)
+  draw_save_warning(edit frame, margin(frame), top + 2, stage)
+}
+
+fn draw_save_warning(edit frame: Frame, column: Int, row: Int, stage: Stage) {
+  if not stage.is_saved {
+    frame.put(column, row, "Not saved", Style { ..warning, bold: true })
+  }
 }
 
 fn margin(frame: Frame) -> Int { max((frame.columns - 80) / 2, 0) + 1 }

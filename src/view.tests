@@ -336,6 +336,82 @@ test "quitting works in the list" {
   expect session.has_quit()
 }
 
+// A game whose saves are kept in a list, and fail while the disk is full.
+type Saving { stage: Stage, session: ui.Session, saves: List<Journey> = [], is_full: Bool = false }
+
+fn Saving.new(take app: App, size: (Int, Int) = (64, 24)) -> Saving {
+  Saving { stage: Stage { last_to_save: app.journey(), app }, session: ui.Session.new(size) }
+}
+
+fn Saving.press(edit self, keys: Str) -> Text {
+  @session.send_keys(keys)
+  frame = @session.render((edit provider) => with ui.View = edit provider {
+    show(edit @stage, latest => {
+      if not @is_full { @saves.push(latest) }
+      not @is_full
+    })
+  })
+
+  frame.text()
+}
+
+test "each change is saved once, and other keys save nothing" {
+  var game = Saving.new(App.with_ring(lexicon(), "docatg"))
+  _ = game.press("tac\r{undo}{restart}{list}\rca")
+  expect game.saves.is_empty()
+  _ = game.press("t\r??\r{undo}{restart}{new_ring}")
+  expect game.saves.map(saved => (saved.game.meals.size, saved.worth))
+    == [(1, 3), (1, 2), (1, 1), (2, 1), (1, 1), (0, 1), (0, 3)]
+}
+
+test "after a save fails, every screen says so until a later change is saved" {
+  var game = Saving.new(App.with_ring(lexicon(), "docatg"), each((64, 24), (20, 5), (9, 1)))
+  expect not game.press("cat\r{undo}").contains("Not saved")
+  game.is_full = true
+  expect game.press("cat\r").contains("Not saved") and game.stage.app.game.meals.size == 1
+  game.is_full = false
+  for key in ["x", "\r", list, "\x1b"] { expect game.press(key).contains("Not saved") }
+
+  // This goes back to the very journey that was last saved.
+  expect not game.press(undo).contains("Not saved")
+}
+
+test "whatever is pressed, the journey that's shown is saved, or the screen says that it isn't" (
+  steps: [(u8, Bool); 16],
+) {
+  set_time_limit(120s)
+  familiar = Frozen.of(Lexicon.new(model.familiar, model.rare))
+  var game = Saving.new(App.with_ring(familiar, three_ants))
+  game.saves.push(game.stage.app.journey())
+  for (choice, is_full) in steps {
+    game.is_full = is_full
+    screen = game.press(turns[choice % turns.size].join(""))
+    expect screen.contains("Not saved") or game.saves.last() == game.stage.app.journey()
+  }
+}
+
+test "everything fits the smallest window with 30 ants" {
+  letters = "cat".repeat(10)
+  var game = Saving.new(App.with_ring(lexicon(), letters, level: 100))
+  game.is_full = true
+  _ = game.press("?")
+  game.session.advance(walk_time)
+  screen = game.press("")
+  expect is_same_ring(read_clockwise(picture(screen, columns: 64)), letters)
+  for part in [
+    " Ants Around the Syrup ",
+    " ★★☆ 2 stars ",
+    " 0 of 30 fed",
+    " Level 100 ",
+    " Not saved ",
+    " ╭──→ ",
+    " Enter feed  ? hint  ^U undo  ^R restart",
+    " ^N new ring  ^P levels  ^Q quit",
+  ] {
+    expect screen.contains(part)
+  }
+}
+
 test "whatever was pressed, undo and the hints still win the ring" (presses: List<u8>) {
   keys = ["cat", "cats", "dog", "ash", "x", "\r", "\r", "\t", left, "\x7f", "?", undo]
   var stage = Stage { app: App.with_ring(lexicon(), "dacatshogcat") }
