@@ -11,10 +11,11 @@ leaves. Rings grow from two words at level 1 to six at level 8.
 ## Playing
 
     stet build
-    tmp/main
-    tmp/main --level 6 --seed 42    # start further on, with rings that a friend can play too
+    tmp/main                        # go on with your journey
+    tmp/main --save ann             # keep another player's journey in the file ann
+    tmp/main --level 6 --seed 42    # practice further on, with rings that a friend can play too
 
-It needs a UTF-8 terminal of at least 64 columns by 24 rows. Nothing is saved.
+It needs a UTF-8 terminal of at least 64 columns by 24 rows.
 
 | Key | What it does |
 |-|-|
@@ -32,6 +33,26 @@ It needs a UTF-8 terminal of at least 64 columns by 24 rows. Nothing is saved.
 Puzzles are built from src/words/familiar.txt, and the words in src/words/other.txt are accepted
 too. Together they have about 36,000 words, counting plurals and verb endings. They aren't a whole
 dictionary, so a rare word may be missing. Slurs and swear words are left out on purpose.
+
+## Stars
+
+A ring starts out worth 3 stars. It's worth at most 2 once you've undone a word, or ? has marked an
+ant or reported a dead end, and 1 once ? has spelled a word. A win earns the ring's worth and opens
+the next level, and each level keeps its best. Going back to a level deals its next ring, and not
+one that you've been shown.
+
+## Saving
+
+Your journey is in `~/.ants-journey`, or in the file that `--save` names. Each change is saved
+before it's shown, so you can stop the game in any way. Only a half-typed word, a message and the
+open list are lost. To start again from level 1, remove the file. The empty file beside it, whose
+name ends in `.lock`, is how a running game keeps others out, and it does no harm afterward.
+
+- `--level` or `--seed` is practice, which reads and writes no journey, and can't go with `--save`.
+- If the file can't be read or created, is damaged or is in use, the game says why, leaves it alone
+  and exits with 1.
+- If the saved ring no longer fits the word list, you keep your stars and get the level's next ring.
+- If a save fails, you can play on, and the screen says "Not saved" until a later change is saved.
 
 ## What's proved
 

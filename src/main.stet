@@ -4,20 +4,24 @@
 import cli
 import io
 import screen_io { ScreenIo }
+import settings
 import terminal
 import extra/term_ui as ui
 import ./app { App }
+import ./journey { Journey }
+import ./save_file
 import ./view
-import ./words
+import ./words { Lexicon }
 
 // Rings get no harder after this.
 type StartingLevel = Int where 1 <= it <= 9
 
-// A word puzzle on a shrinking ring of letters.
+// A word puzzle on a shrinking ring of letters. It goes on with your journey, unless you practice.
 data Options {
-  level: StartingLevel = 1,  // start at this level
-  seed: Int?,                // deal the same rings as any other game with this seed
-}
+  level: StartingLevel?,  // practice from this level, and save nothing
+  seed: Int?,  // practice on the same rings as any other game with this seed, and save nothing
+  save: cli.File?,  // keep the journey in this file, and not in ~/.ants-journey
+} where save is none or (level is none and seed is none), "--save can't go with --level or --seed"
 
 Options is cli.Cli
 
@@ -25,12 +29,12 @@ Options is cli.Cli
 const time_to_stop = 5s
 
 // Takes over the terminal, runs the view until it ends, and then puts the terminal back.
-fn run_on_screen(edit stage: view.Stage) -> ui.Ending {
+fn run_on_screen(edit stage: view.Stage, save: concurrent fn(Journey) -> Bool) -> ui.Ending {
   (ending, received) = terminal.full_screen(time_to_stop, screen => with ScreenIo = screen.io() {
     // No command uses Alt, so Esc with a key close behind it is read as two keys.
     options = ui.Options { uses_mouse: false, uses_alt: false }
     ui.run(edit stage, options, (edit draft, edit provider) => with ui.View = edit provider {
-      view.show(edit draft)
+      view.show(edit draft, save)
     })
   })
 
@@ -39,17 +43,50 @@ fn run_on_screen(edit stage: view.Stage) -> ui.Ending {
   ending
 }
 
-fn main() -> u8 {
-  options = cli.read<Options>("ants") catch e { return cli.report(e) }
-  lexicon = Frozen.of(words.built_in())
-  seed = options.seed else Random.below(Int.max_value())
-  var stage = view.Stage { app: App.new(lexicon, options.level, seed) }
-  ending = run_on_screen(edit stage) catch e {
+// Returns the exit code.
+fn play(take stage: view.Stage, save: concurrent fn(Journey) -> Bool) -> u8 {
+  ending = run_on_screen(edit stage, save) catch e {
     return io.report(1, "ants: can't use the terminal: {e}")
   }
 
   match ending {
     :quit => 0
     :interrupted => 130  // as a shell reports Ctrl-C
+  }
+}
+
+fn random_seed() -> Int { Random.below(Int.max_value()) }
+
+fn play_journey(lexicon: Frozen<Lexicon>, path: Path) -> u8 {
+  _lock = save_file.lock(path)
+  saved = save_file.read(path) else start_journey(lexicon, path)
+  play(view.Stage { app: App.resume(lexicon, saved), last_to_save: saved }, latest => {
+    save_file.write(path, latest) catch _ { return false }
+    true
+  })
+}
+
+fn start_journey(lexicon: Frozen<Lexicon>, path: Path) -> Journey {
+  fresh = App.new(lexicon, 1, random_seed()).journey()
+  save_file.write(path, fresh)
+  fresh
+}
+
+fn main() -> u8 {
+  options = cli.read<Options>("ants") catch e { return cli.report(e) }
+  lexicon = Frozen.of(words.built_in())
+  if options.level is not none or options.seed is not none {
+    app = App.new(lexicon, options.level else 1, options.seed else random_seed())
+    return play(view.Stage { app }, view.skip_saving)
+  }
+
+  path = options.save?.path()
+    else settings.path("HOME/.ants-journey")
+    else return io.report(1, "ants: can't find ~/.ants-journey, since HOME isn't set")
+  play_journey(lexicon, path) catch e {
+    match e {
+      save_file.Refusal(refusal) => io.report(1, "ants: {path.display()}: {refusal.reason}")
+      io.Error(error) => io.report(1, "ants: {io.error(path, error.reason)}")
+    }
   }
 }

@@ -1,11 +1,15 @@
 // These tests run the real main on a fake terminal. Time is simulated, so waiting takes no time.
+import file_details
 import sockets { FakeSignals }
-import system { FakeEnv, FakeLog, FakeStdin, FakeStdout }
+import system { FakeDisk, FakeEnv, FakeLog, FakeStdin, FakeStdout }
 import unix { FakeTerminal }
 import extra/tui
 import ./fixtures { is_same_ring, picture, read_clockwise }
 
-with Env = FakeEnv.new(),
+const home_journey = "/tmp/.ants-journey"
+
+with Env = FakeEnv { vars: Map.of_pairs([("HOME", "/tmp")]) },
+  Fs, Disk, FileInfo, FileControl = FakeDisk.new(),
   Log = FakeLog.new(),
   Signals = FakeSignals.new(),
   Stdin = FakeStdin { input: [], stays_open: true },
@@ -78,9 +82,11 @@ test "friends with one seed get the same next level, though one gave up on a rin
   expect is_same_ring(ring_on(mine), ring_on(theirs))
 }
 
-test "without --seed, each game has other rings" {
+test "without --seed, each practice and each new journey has other rings" {
   run_as_written()
+  if each(true, false) { Env.arguments = ["--level", "1"] }
   first = ring_on(last_screen("x"))
+  io.remove(home_journey)
   second = ring_on(last_screen("x"))
   expect first.size >= 6 and second.size >= 6 and not is_same_ring(first, second)
 }
@@ -93,4 +99,79 @@ test "Esc erases the word even if the next one is typed at once" {
 test "a level that's out of range is refused" {
   Env.arguments = ["--level", each("0", "10")]
   expect main() == 2
+}
+
+test "a new journey starts at level 1, in the home folder, and goes on with the same ring" {
+  run_as_written()
+  first = last_screen("")
+  expect first.contains("Level 1") and Fs.files.has(home_journey)
+  expect last_screen("") == first
+}
+
+test "--save keeps a journey of its own" {
+  run_as_written()
+  Env.arguments = ["--save", "ann"]
+  expect last_screen("?").contains("2 stars") and not Fs.files.has(home_journey)
+  Env.arguments = ["--save", "bob"]
+  expect last_screen("").contains("3 stars")
+  Env.arguments = ["--save", "ann"]
+  expect last_screen("").contains("2 stars")
+}
+
+test "practice reads and writes no journey" {
+  run_as_written()
+  Fs.files[home_journey] = copy "hello".bytes
+  Env.arguments =
+    each("--level 1", "--seed 42", "--level 6 --seed 42").words().map(word => "{word}")
+  expect last_screen("??\r").contains("1 star")
+  expect Fs.files.keys() == [home_journey] and Fs.files[home_journey] == "hello".bytes
+}
+
+test "--save can't go with practice" {
+  Env.arguments = [each("--seed", "--level"), "1", "--save", "ann"]
+  expect main() == 2 and Fs.files.is_empty()
+}
+
+fn expect_refusal(file: Str, reason: Str) {
+  Env.arguments = ["--save", file]
+  expect main() == 1 and Stdout.out.is_empty()
+  expect Log.lines is [line] and line.contains(file) and line.contains(reason)
+}
+
+fn some_journey() -> List<u8> {
+  journey.encode(App.with_ring(fixtures.lexicon(), "docatg").journey())
+}
+
+test "a damaged journey is refused, and left as it was" {
+  run_as_written()
+  whole = some_journey()
+  contents = each(copy "hello".bytes, [], copy whole[..whole.size / 2])
+  Fs.files["ann"] = contents
+  expect_refusal("ann", "damaged")
+  expect Fs.files["ann"] == contents
+}
+
+test "a journey that can't be read or created is refused" {
+  run_as_written()
+  Fs.files["ann"] = some_journey()
+  io.make_folders("folder")
+  (Fs.denied, Fs.free_bytes) = (["ann"], 0)
+  (file, reason) =
+    each(("ann", "denied"), ("bob", "full"), ("nowhere/bob", "no such"), ("folder", "a folder"))
+  expect_refusal(file, reason)
+  expect Fs.files["ann"] == some_journey() and not Fs.files.has("bob")
+}
+
+test "a journey that's in use is refused, by whatever name" {
+  run_as_written()
+  Fs.files["ann"] = some_journey()
+  file_details.make_symlink("ann", "link")
+  _lock = save_file.lock("ann")
+  expect_refusal(each("ann", "./ann", "link"), "another game")
+  expect Fs.files["ann"] == some_journey()
+}
+
+test "it says so if there's no home folder" {
+  Env.vars.clear()
+  expect main() == 1 and Log.lines is [line] and line.contains("HOME")
 }

@@ -38,6 +38,7 @@ fn main() {
     output: :terminal,
     rows: 24,
     columns: 80,
+    settings: [exec.EnvVar { name: "HOME", value: "." }],  // so that no real journey is touched
     input_permit: exec.any_input(),
   }
 
