@@ -1,7 +1,12 @@
+import ./app { App }
+import ./journey
 import ./scene
 import ./words { Lexicon }
 
 pub fn lexicon() -> Frozen<Lexicon> { Frozen.of(Lexicon.new("cat dog ash", "cats")) }
+
+// The file of a new journey on DOCATG, with seed 0.
+pub fn some_journey() -> List<u8> { journey.encode(App.with_ring(lexicon(), "docatg").journey()) }
 
 // The part of a screen of 24 rows that has the ants.
 pub fn picture(screen: Str, columns: Size = 80) -> List<Text> {
@@ -28,6 +33,8 @@ pub fn read_marks(picture: [Str]) -> Text {
 pub fn read_clockwise(picture: [Str]) -> List<u8> {
   read_marks(picture).bytes.filter(byte => byte.is_letter())
 }
+
+pub fn ring_on(screen: Str) -> List<u8> { read_clockwise(picture(screen)) }
 
 pub fn is_same_ring(one: [u8], other: [u8]) -> Bool {
   one.size == other.size and (one + one).contains(other)

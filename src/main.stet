@@ -72,7 +72,7 @@ fn start_journey(lexicon: Frozen<Lexicon>, path: Path) -> Journey {
   fresh
 }
 
-fn main() -> u8 {
+pub fn main() -> u8 {
   options = cli.read<Options>("ants") catch e { return cli.report(e) }
   lexicon = Frozen.of(words.built_in())
   if options.level is not none or options.seed is not none {

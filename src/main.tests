@@ -4,7 +4,7 @@ import sockets { FakeSignals }
 import system { FakeDisk, FakeEnv, FakeLog, FakeStdin, FakeStdout }
 import unix { FakeTerminal }
 import extra/tui
-import ./fixtures { is_same_ring, picture, read_clockwise }
+import ./fixtures { is_same_ring, ring_on, some_journey }
 
 const home_journey = "/tmp/.ants-journey"
 
@@ -53,8 +53,6 @@ fn last_screen(keys: Str) -> Text {
   _ = screen.push(Stdout.out.cut_bytes("\x1b[?1049l").0)
   screen.frame(0).text()
 }
-
-fn ring_on(screen: Str) -> List<u8> { read_clockwise(picture(screen)) }
 
 test "--level and --seed choose the ring" {
   run_as_written()
@@ -136,10 +134,6 @@ fn expect_refusal(file: Str, reason: Str) {
   Env.arguments = ["--save", file]
   expect main() == 1 and Stdout.out.is_empty()
   expect Log.lines is [line] and line.contains(file) and line.contains(reason)
-}
-
-fn some_journey() -> List<u8> {
-  journey.encode(App.with_ring(fixtures.lexicon(), "docatg").journey())
 }
 
 test "a damaged journey is refused, and left as it was" {

@@ -1,0 +1,191 @@
+// These run whole games on a simulated machine, where they can overlap, be killed and lose power.
+import extra/tui
+import server/scenarios {
+  HostProcess, power_loss, read_file_bytes, set_disk_fault, start_command, wait,
+}
+import ./fixtures { is_same_ring, picture, read_marks, ring_on, some_journey }
+import ./game { Game }
+import ./journey { Journey }
+import ./levels
+import ./main
+import ./progress { Progress }
+import ./words
+
+// Returns the screen once the ants have stopped walking.
+fn press(game: HostProcess, keys: Str) -> Text {
+  game.type_text(keys)
+  wait(1s)
+  screen_of(game)
+}
+
+fn screen_of(game: HostProcess) -> Text {
+  var screen = tui.Pane.new(80, 24, 0)
+  _ = screen.push(game.terminal_output().bytes.cut_bytes("\x1b[?1049l").0)
+  screen.frame(0).text()
+}
+
+fn start_game(file: Str = "ann") -> HostProcess {
+  game = start_command("--save {file}", has_terminal: true)
+  wait(1s)
+  game
+}
+
+fn with_journey(saved: [u8], story: fn()) {
+  scenarios.run(main.main, autostart: false, files: [("ann", saved)], story)
+}
+
+type Stop = quit | interrupt | hang_up | kill | power_cut
+
+fn stop(game: HostProcess, how: Stop) {
+  match how {
+    :quit => game.type_text("\x11")
+    :interrupt => game.type_text("\x03")
+    :hang_up => game.signal(:hup)
+    :kill => game.signal(:kill)
+    :power_cut => power_loss()
+  }
+
+  expect game.wait_for_exit(10s) is not none
+}
+
+test "however the game is stopped, all comes back but the half-typed word" with scenarios {
+  with_journey(some_journey(), () => {
+    first = start_game()
+    expect press(first, "cat\r?do").contains("> DO_")
+    stop(first, each(Stop.all))
+
+    second = start_game()
+    screen = screen_of(second)
+    expect is_same_ring(read_marks(picture(screen)), "\{d}(o)(g)") and screen.contains("> _")
+    expect screen.contains("3 of 6 fed") and screen.contains("2 stars")
+    expect is_same_ring(ring_on(press(second, "\x15")), "docatg")
+    stop(second, :quit)
+  })
+}
+
+test "starting again gives back no star" with scenarios {
+  with_journey(some_journey(), () => {
+    first = start_game()
+    expect press(first, "??\x1bcat\r\x12").contains("0 of 6 fed")
+    stop(first, :quit)
+    second = start_game()
+    expect screen_of(second).contains("★☆☆ 1 star")
+    stop(second, :quit)
+  })
+}
+
+test "bests and series go on alike, whether or not it's quit between steps" with scenarios {
+  set_time_limit(120s)
+  (built_in, quits) = (words.built_in(), each(false, true))
+  steps: List<(Str, List<Str>, (levels.Level, Size)?)> = [
+    ("cat\rdog\r", ["Every ant is fed!", "3 stars"], none),
+    ("\x15", ["3 of 6 fed", "2 stars"], none),
+    ("dog\r", ["Every ant is fed!", "2 stars"], none),
+    ("\r", ["Level 2", "3 stars"], (2, 0)),
+    ("\x10", ["Level 1  ★★★", "> Level 2  ☆☆☆", "Total: 3 stars"], none),
+    ("\x1b[A\r", ["Level 1", "3 stars"], (1, 1)),
+    ("??\r??\r", ["Every ant is fed!", "1 star"], none),
+    ("\x10", ["> Level 1  ★★★", "Total: 3 stars"], none),
+    ("\x1b[A\x1b", ["Every ant is fed!", "1 star"], none),
+    ("\r", ["Level 2", "3 stars"], (2, 1)),
+  ]
+  with_journey(some_journey(), () => {
+    var game = start_game()
+    for (keys, parts, dealt) in steps {
+      _ = press(game, keys)
+      if quits and keys != "\x10" {
+        stop(game, :quit)
+        game = start_game()
+      }
+
+      screen = screen_of(game)
+      for part in parts { expect screen.contains(part) }
+      if dealt is some((level, place)) {
+        expect is_same_ring(ring_on(screen), levels.in_series(built_in, 0, level, place))
+      }
+    }
+
+    stop(game, :quit)
+  })
+}
+
+test "a journey is in use until its game is killed, and another one isn't" with scenarios {
+  with_journey(some_journey(), () => {
+    first = start_game()
+    _ = press(first, "cat\r")  // A save mustn't let go of it.
+    before = read_file_bytes("ann")
+    expect start_game().exit_code() == 1 and read_file_bytes("ann") == before
+
+    other = start_game("bob")
+    expect press(other, "?").contains("2 stars") and press(first, "").contains("3 stars")
+    stop(first, :kill)
+    third = start_game()
+    expect screen_of(third).contains("3 of 6 fed")
+    for game in [other, third] { stop(game, :quit) }
+  })
+}
+
+test "of two games that start a new journey at once, just one plays" with scenarios {
+  set_time_limit(120s)
+  scenarios.run(main.main, autostart: false, () => {
+    games = simulate(only: [], () => {
+      started = List.filled_by(2, _ => start_command("--save ann", has_terminal: true))
+      wait(2s)
+      started
+    })
+
+    expect games.count(game => game.exit_code() == 1) == 1
+    stop(games.first_where(game => game.exit_code() is none) else panic("neither plays"), :quit)
+  })
+}
+
+test "play goes on while the disk fails, and the next save catches up" with scenarios {
+  with_journey(some_journey(), () => {
+    first = start_game()
+    set_disk_fault(each(:full, :error))
+    screen = press(first, "cat\r")
+    expect screen.contains("Not saved") and screen.contains("3 of 6 fed")
+    set_disk_fault(:ok)
+    screen_after = press(first, "?")
+    expect not screen_after.contains("Not saved")
+    stop(first, :power_cut)
+
+    second = start_game()
+    expect screen_of(second) == screen_after
+    stop(second, :quit)
+  })
+}
+
+test "whatever fails during a save, a change that was shown as saved comes back" with scenarios {
+  set_time_limit(120s)
+  with_journey(some_journey(), () => {
+    first = start_game()
+    seen = simulate(() => press(first, "cat\r"))
+    stop(first, :power_cut)
+
+    second = start_game()
+    screen = screen_of(second)
+    is_promised = seen.contains("3 of 6 fed") and not seen.contains("Not saved")
+    expect screen.contains("3 of 6 fed") or (screen.contains("0 of 6 fed") and not is_promised)
+    stop(second, :quit)
+  })
+}
+
+test "a replaced ring is announced, and saved before any key is pressed" with scenarios {
+  // XYZ stands for a word that has left the list.
+  var so_far = Progress.new(seed: 0, highest_open: 1)
+  so_far.record_win(1, 3)
+  _ = so_far.advance(2)
+  stale = Journey { progress: so_far, level: 2, game: Game.new("xyz"), worth: 1, hint: none }
+  next = levels.in_series(words.built_in(), 0, 2, place: 1)
+  with_journey(journey.encode(stale), () => {
+    for is_first in [true, false] {
+      game = start_game()
+      screen = screen_of(game)
+      expect screen.contains("your ring was replaced") == is_first
+      expect is_same_ring(ring_on(screen), next) and screen.contains("3 stars")
+      expect press(game, "\x10").contains("Level 1  ★★★")
+      stop(game, :kill)
+    }
+  })
+}
