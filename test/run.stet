@@ -1,5 +1,5 @@
 // Types into the built program, PROGRAM, on a terminal of its own, and checks what it draws.
-// It follows the hints from the first level to past the hardest.
+// It follows the hints from the first level to past the hardest, is killed, and goes on from there.
 import exec
 import net
 import settings
@@ -31,11 +31,12 @@ fn win_by_hints(terminal: net.Conn, edit screen: tui.Pane) {
   panic("the hints didn't win {screen.frame(0).text()}")
 }
 
-fn main() {
+fn start() -> exec.Child {
   program = settings.program("PROGRAM") else panic("PROGRAM isn't set")
   options = exec.Start {
     input: :terminal,
     output: :terminal,
+    error: :terminal,
     rows: 24,
     columns: 80,
     settings: [exec.EnvVar { name: "HOME", value: "." }],  // so that no real journey is touched
@@ -43,6 +44,27 @@ fn main() {
   }
 
   :started(child) = exec.start(program, options) else panic("it didn't start")
+  child
+}
+
+fn finish(child: exec.Child, terminal: net.Conn, exit_code: Int) {
+  // Read to the end, since it can't end while the terminal's buffer is full.
+  while tasks.limit_waits(10s, () => terminal.next()) is not none {}
+  if not (exec.wait_for_end(child) is :exited(code) and code == exit_code) {
+    panic("it didn't exit with {exit_code}")
+  }
+}
+
+fn expect_refusal() {
+  child = start()
+  terminal = Exec.stream(child, :input) else panic("it has no terminal")
+  var screen = tui.Pane.new(80, 24, 0)
+  wait_for(terminal, edit screen, [".ants-journey: another game is using it"])
+  finish(child, terminal, 1)
+}
+
+fn play_until_killed() {
+  child = start()
   terminal = Exec.stream(child, :input) else panic("it has no terminal")
   var screen = tui.Pane.new(80, 24, 0)
   for level in 1..=12 {
@@ -51,9 +73,23 @@ fn main() {
     terminal.add("\r".bytes)
   }
 
-  terminal.add("\x11".bytes)
+  wait_for(terminal, edit screen, ["Level 13"])
+  expect_refusal()
+  terminal.add("?".bytes)
+  wait_for(terminal, edit screen, ["2 stars"])
+  if Exec.signal(child, :kill, false) is not :done { panic("it couldn't be killed") }
+  _ = exec.wait_for_end(child)
+}
 
-  // Read to the end, since it can't end while the terminal's buffer is full.
-  while tasks.limit_waits(10s, () => terminal.next()) is not none {}
-  if not exec.wait_for_end(child) is :exited(0) { panic("it didn't end cleanly") }
+fn main() {
+  play_until_killed()
+
+  child = start()
+  terminal = Exec.stream(child, :input) else panic("it has no terminal")
+  var screen = tui.Pane.new(80, 24, 0)
+  for part in ["Level 13", "2 stars", "Press ? again"] { wait_for(terminal, edit screen, [part]) }
+  terminal.add("\x10".bytes)
+  wait_for(terminal, edit screen, ["Total: 12 stars"])
+  terminal.add("\x11".bytes)
+  finish(child, terminal, 0)
 }
