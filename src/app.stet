@@ -3,7 +3,7 @@
 import ./game { Game }
 import ./journey { Journey }
 import ./levels { Level }
-import ./progress { Progress, Worth, keeps_gains }
+import ./progress { Progress, Worth, is_one_ring_on, is_one_win_on, keeps_gains }
 import ./ring { Span, spells, uncovered }
 import ./rules { can_empty, has_short_words, is_move, is_safe }
 import ./solver
@@ -130,6 +130,11 @@ pub fn App.with_ring(
 fn App.on_next_ring(lexicon: Frozen<Lexicon>, take so_far: Progress, level: Level) -> App {
   require level <= so_far.highest_open()
 
+  spec unseen = (old so_far).standings[level - 1].rings_dealt
+  claim result.game.dealt == levels.in_series(lexicon, (old so_far).seed, level, unseen)
+  claim is_one_ring_on(old so_far, result.progress, level)
+  claim result.level == level and result.worth == 3 and result.game.meals.is_empty()
+
   place = so_far.advance(level)
   game = Game.new(levels.in_series(lexicon, so_far.seed, level, place))
   App { lexicon, progress: so_far, level, game }
@@ -143,9 +148,9 @@ pub fn App.journey(self) -> Journey {
 pub fn App.resume(lexicon: Frozen<Lexicon>, saved: Journey) -> App {
   claim keeps_gains(saved.progress, result.progress) and result.level == saved.level
   claim if result.notice is some(:ring_replaced) {
-    result.worth == 3 and result.game.meals.is_empty()
+    result.worth == 3 and is_one_ring_on(saved.progress, result.progress, saved.level)
   } else {
-    result.game == saved.game and result.worth == saved.worth
+    result.game == saved.game and result.worth == saved.worth and result.progress == saved.progress
   }
 
   if not still_fits(lexicon, saved) {
@@ -189,6 +194,7 @@ pub fn App.deal(edit self) {
   claim if has_short_words(@lexicon) { @game.ants.size <= levels.most_ants }
   claim @hint is none and @worth == 3
   claim @level == old @level + if (old @game.ants).is_empty() { 1 } else { 0 }
+  claim identical(self, App.on_next_ring(@lexicon, old @progress, @level))
 
   self = App.on_next_ring(@lexicon, @progress, if @game.is_won() { @level + 1 } else { @level })
 }
@@ -295,6 +301,13 @@ pub fn App.submit(edit self) {
     if spells(letters, span, word) and is_move(@lexicon, letters, span) {
       @game != old @game or (@typed == word and @selected is not none)
     }
+  }
+
+  // A win earns the ring's worth and opens the next level, and nothing else does.
+  claim if @game.ants.is_empty() and @game != old @game {
+    is_one_win_on(old @progress, @progress, @level, @worth)
+  } else {
+    @progress == old @progress
   }
 
   // The game never chooses between two copies.

@@ -58,6 +58,9 @@ fn play(take stage: view.Stage, save: concurrent fn(Journey) -> Bool) -> u8 {
 fn random_seed() -> Int { Random.below(Int.max_value()) }
 
 fn play_journey(lexicon: Frozen<Lexicon>, path: Path) -> u8 {
+  // A file that's in use, can't be read or is damaged is never written.
+  claim before save_file.write(_, _) { save_file.lock returned _ and save_file.read returned _ }
+
   _lock = save_file.lock(path)
   saved = save_file.read(path) else start_journey(lexicon, path)
   play(view.Stage { app: App.resume(lexicon, saved), last_to_save: saved }, latest => {
@@ -73,6 +76,8 @@ fn start_journey(lexicon: Frozen<Lexicon>, path: Path) -> Journey {
 }
 
 pub fn main() -> u8 {
+  claim never uses files except [play_journey]
+
   options = cli.read<Options>("ants") catch e { return cli.report(e) }
   lexicon = Frozen.of(words.built_in())
   if options.level is not none or options.seed is not none {

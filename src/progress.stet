@@ -26,6 +26,9 @@ pub spec fn keeps_gains(before: Progress, after: Progress) -> Bool {
 }
 
 pub fn Progress.new(seed: Int, highest_open: Level) -> Progress {
+  claim result.standings.size == highest_open
+  claim every fresh in result.standings { fresh.best == 0 and fresh.rings_dealt == 0 }
+
   Progress { seed, standings: List.filled(highest_open, Standing {}) }
 }
 
@@ -37,6 +40,24 @@ pub fn Progress.standing(self, level: Level) -> Standing {
 }
 
 pub fn Progress.total_stars(self) -> Int { @standings.sum(standing => standing.best) }
+
+// Just this level has had one more ring, and no stars have changed.
+pub spec fn is_one_ring_on(before: Progress, after: Progress, level: Int) -> Bool {
+  after.standings.size == before.standings.size and every at, was in before.standings {
+    after.standings[at].best == was.best
+      and after.standings[at].rings_dealt == was.rings_dealt + if at + 1 == level { 1 } else { 0 }
+  }
+}
+
+// Just this level's best has risen, if it was beaten, and just the next level has opened.
+pub spec fn is_one_win_on(before: Progress, after: Progress, level: Int, earned: Int) -> Bool {
+  after.standings.size == max(before.standings.size, level + 1)
+    and every at, now in after.standings {
+      was = before.standings.get(at) else Standing {}
+      now.rings_dealt == was.rings_dealt
+        and now.best == if at + 1 == level { max(was.best, earned) } else { was.best }
+    }
+}
 
 // Counts one more ring of the level's series as dealt, and returns its place in that series.
 pub fn Progress.advance(edit self, level: Level) -> Size {

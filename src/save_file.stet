@@ -24,6 +24,8 @@ pub fn lock(path: Path) -> io.Lock {
 
 // Returns none if there's no such file.
 pub fn read(path: Path) -> Journey? {
+  claim if succeeds and result is none { io.read failed io.Error { reason: :missing, .. } }
+
   saved = io.read(path) catch io.Error { reason: :missing, .. } { return none }
   journey.decode(saved) else fail Refusal.damaged
 }
