@@ -134,6 +134,7 @@ fn App.on_next_ring(lexicon: Frozen<Lexicon>, take so_far: Progress, level: Leve
   claim result.game.dealt == levels.in_series(lexicon, (old so_far).seed, level, unseen)
   claim is_one_ring_on(old so_far, result.progress, level)
   claim result.level == level and result.worth == 3 and result.game.meals.is_empty()
+  claim result.hint is none and result.selected is none
 
   place = so_far.advance(level)
   game = Game.new(levels.in_series(lexicon, so_far.seed, level, place))
