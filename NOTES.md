@@ -47,7 +47,8 @@
   nothing is read or written, and every level up to the first one played is open.
 - A word that ? has spelled counts as half typed, so after a restart only its first ant is marked.
 - A journey that can't be read or created, is damaged or is in use is left alone, and the game exits
-  with 1. An empty file counts as damaged.
+  with 1. An empty file counts as damaged. It's the same if the lock file beside it can't be made,
+  as in a read-only folder.
 - A saved ring is replaced by its level's next one if a fed or hinted word is no longer listed, or
   if the dealt ring can no longer be emptied. The stars stay.
 - After a save fails, "Not saved" shows on every screen until a later change is saved. Typing and

@@ -68,28 +68,41 @@ These follow the numbered rules in NOTES.md, and hold after any series of comman
    hinted one, if there is one. Tab goes round all the copies. If a copy is selected and a word
    leaves, the ants that leave are exactly those that were given the "chosen" mark. Drawing each
    mark on its ant is only tested.
-5. Undoing a word restores the ring and its history exactly, and undoing them all gives the ring
-   that was dealt.
+5. Undoing a word restores the ring and its history exactly, and undoing them all, or restarting,
+   gives the ring that was dealt.
 6. Asking for a hint gives one if the ring has ants and can be emptied, and reports a dead end if it
    can't. For as long as a hint lasts, its word leaves a ring that can be emptied. It goes when the
    ring changes, and asking again selects that same word. You're only told that you're stuck when
    you are. Undoing as many words as a hint says gets you out, and undoing fewer doesn't.
 7. The prompt says "Every ant is fed!" when no ant is left on the ring, and only then. Ants only
-   leave in listed words. A new ring is one level higher after a win, and otherwise on the same
-   level.
+   leave in listed words. Unless it's chosen from the list, a new ring is one level higher after a
+   win, and otherwise on the same level.
+8. This one is only tested. See below.
+9. A journey reads back from its bytes unchanged. With the same word list, going on from it gives
+   the same level, ring, history, hint, worth, bests and series. The file is only written once it's
+   been locked, and has been read or found missing. That each change reaches the disk before it's
+   shown is only tested.
+10. A ring starts at 3 stars and never regains one, and only undoing, restarting and hints cost any,
+    by the amounts under Stars. A level's best never falls, even when a saved ring is replaced. A
+    win raises just its level's best to the ring's worth, and opens just the next level. Each deal
+    takes the next ring in its level's series, and no series goes back.
 
 Enter, undo and hints don't panic, unless a hint's search runs out of stack. That search always
 ends, and goes one call deeper for each word.
 
 ## What's only tested
 
-Apart from the marks and the prompt above, the proofs stop at the commands in src/app.stet.
+Apart from the marks, the prompt and the file above, the proofs stop at the commands in src/app.stet.
 
 - Which key runs which command, and what's drawn: the ants and their marks, the messages with their
-  numbers, and the score. After each key, tests compare the screen with a plain model of the game,
-  src/model.tests.
+  numbers, the score, the stars and the list with its total. After each key, tests compare the
+  screen with a plain model of the game, src/model.tests.
+- That each change is saved before it's shown, or the screen says "Not saved", and that a second
+  game is kept out. src/sittings.tests kills games, cuts their power and fails their disk.
+- That a damaged file is noticed, which relies on a checksum, that a ring is replaced when a word
+  has gone, and that practice touches no file.
 - That Ctrl-N deals a different ring, that a seed gives a level the same rings however it's reached,
-  and that games without a seed differ.
+  and that games without a seed differ. Two rings in a series could still be alike by chance.
 - The choice of rings. A level is the best of 300 tries, so its decoy or repeated word is very
   likely but not certain, and so is level 1's lack of traps.
 - That the order of two copies says little about which is safe. The first was safe in 54% of 3,000
@@ -102,6 +115,6 @@ Apart from the marks and the prompt above, the proofs stop at the commands in sr
 - Rule 8, that no slur or swear word is accepted or hinted. It's proved that only listed words are.
   A test checks both lists against the rude words in src/rude.tests, with their endings, so it
   would miss one that isn't named there.
-- The animations, small windows, quitting and putting the terminal back.
+- The arrow, scrolling, the animations, small windows, quitting and putting the terminal back.
 
 Nothing checks the colors, or that the listed words are good English.
