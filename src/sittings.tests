@@ -1,7 +1,7 @@
 // These run whole games on a simulated machine, where they can overlap, be killed and lose power.
 import extra/tui
 import server/scenarios {
-  HostProcess, power_loss, read_file_bytes, set_disk_fault, start_command, wait,
+  HostProcess, becomes_true, power_loss, read_file_bytes, set_disk_fault, start_command, wait,
 }
 import ./fixtures { is_same_ring, picture, read_marks, ring_on, some_journey }
 import ./game { Game }
@@ -130,7 +130,12 @@ test "of two games that start a new journey at once, just one plays" with scenar
   scenarios.run(main.main, autostart: false, () => {
     games = simulate(only: [], () => {
       started = List.filled_by(2, _ => start_command("--save ann", has_terminal: true))
-      wait(2s)
+
+      // The simulation may start either one late.
+      expect becomes_true(1m, () => started.all(game => {
+        game.exit_code() is not none or screen_of(game).contains("Level 1")
+      }))
+
       started
     })
 
