@@ -27,7 +27,7 @@ It needs a UTF-8 terminal of at least 64 columns by 24 rows.
 | Ctrl-U | Undo a word |
 | Ctrl-R | Restart the ring, by undoing every word |
 | Ctrl-N | Deal a new ring |
-| Ctrl-P | List the open levels and their best stars. The arrows choose, Enter plays and Esc goes back. |
+| Ctrl-P | List the levels and their stars. The arrows choose, Enter plays and Esc goes back. |
 | Ctrl-Q or Ctrl-C | Quit |
 
 Puzzles are built from src/words/familiar.txt, and the words in src/words/other.txt are accepted
@@ -92,7 +92,8 @@ ends, and goes one call deeper for each word.
 
 ## What's only tested
 
-Apart from the marks, the prompt and the file above, the proofs stop at the commands in src/app.stet.
+Apart from the marks, the prompt and the file above, the proofs stop at the commands in
+src/app.stet.
 
 - Which key runs which command, and what's drawn: the ants and their marks, the messages with their
   numbers, the score, the stars and the list with its total. After each key, tests compare the
