@@ -1,14 +1,12 @@
 # Notes
 
 ## Open questions
-- After the word list changes, a saved hint's word may still be listed, but now strand some ants.
-  The ticket doesn't replace the ring for that, and rule 6 forbids showing the hint. So the ring and
-  its worth are kept, and just the hint goes. Should the ring be replaced instead?
-- A level's series never goes back, but two of its rings could be alike by chance, and the second
-  would be worth 3 stars. Skipping it would change a seed's rings, so it's dealt. Is that all right?
+- The ticket for --ring doesn't say what happens to letters that can't be emptied, as when a
+  spelling word isn't listed. Rule 1 forbids playing them, so the game says why and exits with 2.
+  Is that all right?
 
 ## Rules that must always hold
-1. Every ring that I'm dealt can be emptied completely.
+1. Every ring that I start on can be emptied completely, whether it's dealt or my own.
 2. When a word leaves, only its ants go, and the rest stay in the same order.
 3. A word is 3 to 8 letters from the built-in list. Any word that reads clockwise is accepted,
    wherever on the ring it starts, and nothing else is.
@@ -20,12 +18,15 @@
    and no hint or dealt ring relies on one. Harmless words that contain one, such as SCRAP, count.
 9. However the game is stopped, I get back the journey that I last saw, unless it said "Not saved".
 10. A ring never regains a star, and a level's best never falls.
+11. With --ring, the ring that I play has exactly the letters that I gave, in my order.
+12. Playing my own ring never touches my journey.
 
 ## Other rules
 - A word is out if it's well known as a slur or a swear word, even if it has a harmless sense too,
   as HELL and WELSH do. Plain insults (IDIOT), mild words (DARN) and words that are nearly always
   harmless (SPADE) are in. Explicit sexual words are out, and milder ones (SEX) are in.
-- A ring's letters may spell a rude word by chance. The game only repeats it if it's typed.
+- A ring's letters may spell a rude word, by chance or because I gave them. The game only repeats it
+  if it's typed.
 - The list's few abbreviations and oddities, such as TEL, SRI and ESES, are accepted and hinted.
 - A word that's refused is cleared, and the screen says why.
 - Level 1 avoids traps, from the first word to the last. Every third level looks for a word that
@@ -33,7 +34,12 @@
   ants.
 - Ctrl-N stays on the same level unless the ring was won, and can't be undone.
 - With one seed, each level has its own series of rings, however it's reached. Ctrl-N, the list and
-  Enter after a win all deal that level's next ring, and change no other level's series.
+  Enter after a win all deal that level's next ring, and change no other level's series. A ring that
+  comes again by chance is dealt, and is worth 3 stars.
+- --ring takes 3 to 30 of the letters A to Z, in either case, and puts the first at the top. They
+  stand in for the first ring of the level's series, and later rings are as they would have been.
+  Once I've left my ring for another, no key brings it back.
+- Letters that are refused aren't repeated in the message, and the game exits with 2.
 - A ring starts out worth 3 stars. It's worth at most 2 once a word has been undone, or ? has marked
   an ant or reported a dead end, and 1 once ? has spelled a word. Nothing else costs a star, not
   even being told that no words are left.
@@ -43,14 +49,16 @@
   stop at the ends. Space and Tab are the ring's keys, so they do nothing there.
 - Enter on the present level returns to its ring just as Esc does, unless that ring is won. Any
   other choice gives the ring up.
-- Without --level or --seed, each change to the journey is saved before it's shown. With either,
-  nothing is read or written, and every level up to the first one played is open.
+- Without --level, --seed or --ring, each change to the journey is saved before it's shown. With any
+  of them, nothing is read or written, and every level up to the first one played is open.
 - A word that ? has spelled counts as half typed, so after a restart only its first ant is marked.
 - A journey that can't be read or created, is damaged or is in use is left alone, and the game exits
   with 1. An empty file counts as damaged. It's the same if the lock file beside it can't be made,
   as in a read-only folder.
 - A saved ring is replaced by its level's next one if a fed or hinted word is no longer listed, or
   if the dealt ring can no longer be emptied. The stars stay.
+- A saved hint whose word is still listed, but would now strand ants, is dropped. Its ring and that
+  ring's worth are kept.
 - After a save fails, "Not saved" shows on every screen until a later change is saved. Typing and
   quitting aren't changes, so they don't try again.
 - A hint prefers a way out that uses only familiar words.
