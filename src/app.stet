@@ -127,6 +127,13 @@ pub fn App.with_ring(
   App { lexicon, progress: so_far, level, game: Game.new(letters) }
 }
 
+// Starts on letters that the player gave, in either case. Returns none if they can't be emptied.
+pub fn App.on_own_ring(lexicon: Frozen<Lexicon>, given: [u8], level: Level, seed: Int) -> App? {
+  letters = given.lower_ascii()
+  if solver.hint(lexicon, letters) is none { return none }
+  App.with_ring(lexicon, letters, level, seed)
+}
+
 fn App.on_next_ring(lexicon: Frozen<Lexicon>, take so_far: Progress, level: Level) -> App {
   require level <= so_far.highest_open()
 

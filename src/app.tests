@@ -1,4 +1,5 @@
 import ./fixtures { lexicon }
+import ./model
 
 fn App.enter(edit self, word: Str) {
   for letter in word.bytes { @type_letter(letter) }
@@ -59,13 +60,17 @@ fn App.win(edit self) {
 
 type Round = won | given_up | won_and_undone
 
+fn App.finish(edit self, round: Round) {
+  if round is not :given_up { @win() }
+  if round is :won_and_undone { @undo() }
+  @deal()
+}
+
 test "a level's rings follow from the seed, however it's reached" (seed: Int, rounds: [Round; 4]) {
   set_time_limit(120s)
   var app = App.new(lexicon(), 1, seed), given_up = 0
   for round in rounds {
-    if round is not :given_up { app.win() }
-    if round is :won_and_undone { app.undo() }
-    app.deal()
+    app.finish(round)
     given_up = if round is :won { 0 } else { given_up + 1 }
 
     var friend = App.new(lexicon(), app.level, seed)
@@ -229,4 +234,32 @@ test "the copy that's offered first is no likelier to be the safe one" {
   }
 
   expect 120 <= safe_offers <= 180
+}
+
+test "a player's ring is taken as given if the model can win it, and otherwise refused" (
+  tucks: [(u8, u8); 4],
+) {
+  pieces = ["ant", "PAN", "tEa", "pant", "", "a", "NT"]
+  var given = ""
+  for (piece, at) in tucks {
+    given.insert(at % (given.size + 1), pieces[piece % pieces.size])
+  }
+
+  letters = given.bytes.lower_ascii()
+  app = App.on_own_ring(Frozen.of(Lexicon.new(model.familiar, model.rare)), given, 1, 0)
+  expect (app is not none) == (not letters.is_empty() and model.can_win(letters))
+  if app is some(started) {
+    expect started.game.letters() == letters and started.worth == 3
+  }
+}
+
+test "the rings after a player's own are as they would have been" (seed: Int, rounds: [Round; 2]) {
+  set_time_limit(120s)
+  var own = App.on_own_ring(lexicon(), "docatg", 2, seed) else panic("it was refused")
+  var usual = App.new(lexicon(), 2, seed)
+  for round in rounds {
+    own.finish(round)
+    usual.finish(round)
+    expect own.journey() == usual.journey()
+  }
 }

@@ -34,7 +34,7 @@ fn next_rings(ring: [u8]) -> List<List<u8>> {
   rings
 }
 
-fn can_win(ring: [u8]) -> Bool {
+pub fn can_win(ring: [u8]) -> Bool {
   ring.is_empty() or next_rings(ring).any(next => can_win(next))
 }
 
