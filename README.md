@@ -14,6 +14,7 @@ leaves. Rings grow from two words at level 1 to six at level 8.
     tmp/main                        # go on with your journey
     tmp/main --save ann             # keep another player's journey in the file ann
     tmp/main --level 6 --seed 42    # practice further on, with rings that a friend can play too
+    tmp/main --ring docatg          # practice on a ring of your own
 
 It needs a UTF-8 terminal of at least 64 columns by 24 rows.
 
@@ -34,6 +35,21 @@ Puzzles are built from src/words/familiar.txt, and the words in src/words/other.
 too. Together they have about 36,000 words, counting plurals and verb endings. They aren't a whole
 dictionary, so a rare word may be missing. Slurs and swear words are left out on purpose.
 
+## Your own ring
+
+`--ring LETTERS` starts on a ring that a friend has sent you, or that you've made up. Give 3 to 30
+of the letters A to Z, in either case. They stand clockwise, with the first at the top. To make a
+ring from spelling words, run them together, or tuck one inside another:
+
+    tmp/main --ring rabecauseinbow    # BECAUSE, inside RAINBOW
+
+- It plays like any other ring, with the same words, and starts out worth 3 stars.
+- It's practice, so it leaves your journey alone.
+- It takes the place of the first ring of level 1, or of the level that `--level` names. Every later
+  ring is as it would have been, and `--seed` chooses those as usual.
+- If the letters aren't allowed, or can't all be fed with words that the game knows, it says why and
+  exits with 2.
+
 ## Stars
 
 A ring starts out worth 3 stars. It's worth at most 2 once you've undone a word, or ? has marked an
@@ -48,7 +64,8 @@ before it's shown, so you can stop the game in any way. Only a half-typed word, 
 open list are lost. To start again from level 1, remove the file. The empty file beside it, whose
 name ends in `.lock`, is how a running game keeps others out, and it does no harm afterward.
 
-- `--level` or `--seed` is practice, which reads and writes no journey, and can't go with `--save`.
+- `--level`, `--seed` or `--ring` is practice, which reads and writes no journey, and can't go with
+  `--save`.
 - If the file can't be read or created, is damaged or is in use, the game says why, leaves it alone
   and exits with 1.
 - If the saved ring no longer fits the word list, you keep your stars and get the level's next ring.

@@ -13,9 +13,8 @@ pub fn picture(screen: Str, columns: Size = 80) -> List<Text> {
   screen.lines()[1..=scene.min_rows].map(line => line.pad_end(columns))
 }
 
-// Reads the ants in a picture as a player would, clockwise around its middle. Each is a letter in
-// the brackets that it's drawn with, as in "(d)[o]<g>".
-pub fn read_marks(picture: [Str]) -> Text {
+// The ants in a picture, clockwise from the bottom, each with its angle from the top.
+fn find_ants(picture: [Str]) -> List<(F64, Text)> {
   var found = List<(F64, Text)>()
   for row, line in picture {
     cells = line.char_list()
@@ -27,7 +26,18 @@ pub fn read_marks(picture: [Str]) -> Text {
     }
   }
 
-  found.sorted_by(((angle, _)) => angle).map(((_, ant)) => ant).join("")
+  found.sorted_by(((angle, _)) => angle)
+}
+
+// Reads the ants in a picture as a player would, clockwise around its middle. Each is a letter in
+// the brackets that it's drawn with, as in "(d)[o]<g>".
+pub fn read_marks(picture: [Str]) -> Text { find_ants(picture).map(((_, ant)) => ant).join("") }
+
+// Reads the letters clockwise, from the ant that's straight above the middle.
+pub fn read_from_top(screen: Str, columns: Size = 80) -> Text {
+  ants = find_ants(picture(screen, columns))
+  top = ants.find_where(((angle, _)) => angle == 0.0) else panic("no ant is at the top")
+  (ants[top..] + ants[..top]).map(((_, ant)) => "{Char(ant.bytes[1])}").join("")
 }
 
 pub fn read_clockwise(picture: [Str]) -> List<u8> {

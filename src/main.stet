@@ -9,6 +9,7 @@ import terminal
 import extra/term_ui as ui
 import ./app { App }
 import ./journey { Journey }
+import ./levels
 import ./save_file
 import ./view
 import ./words { Lexicon }
@@ -16,14 +17,21 @@ import ./words { Lexicon }
 // Rings get no harder after this.
 type StartingLevel = Int where 1 <= it <= 9
 
+type Letters = Text
+  where it.bytes.all(byte => byte.is_letter()), "takes only the letters A to Z",
+    words.shortest <= it.size <= levels.most_ants, "needs 3 to 30 letters"
+
 // A word puzzle on a shrinking ring of letters. It goes on with your journey, unless you practice.
 data Options {
   level: StartingLevel?,  // practice from this level, and save nothing
   seed: Int?,  // practice on the same rings as any other game with this seed, and save nothing
+  ring: Letters?,  // practice on these 3 to 30 letters, clockwise from the top, and save nothing
   save: cli.File?,  // keep the journey in this file, and not in ~/.ants-journey
-} where save is none or (level is none and seed is none), "--save can't go with --level or --seed"
+}
+  where save is none or (level is none and seed is none), "--save can't go with --level or --seed",
+    save is none or ring is none, "--save can't go with --ring"
 
-Options is cli.Cli
+Options is cli.Cli { ring as "--ring LETTERS" }
 
 // How long the program has to finish after a signal such as SIGTERM.
 const time_to_stop = 5s
@@ -57,6 +65,17 @@ fn play(take stage: view.Stage, save: concurrent fn(Journey) -> Bool) -> u8 {
 
 fn random_seed() -> Int { Random.below(Int.max_value()) }
 
+fn practice(lexicon: Frozen<Lexicon>, options: Options) -> u8 {
+  (level, seed) = (options.level else 1, options.seed else random_seed())
+  app = match options.ring {
+    none => App.new(lexicon, level, seed)
+    some(given) => App.on_own_ring(lexicon, given, level, seed)
+      else return io.report(2, "ants: that ring can't be emptied with the words that the ants know")
+  }
+
+  play(view.Stage { app }, view.skip_saving)
+}
+
 fn play_journey(lexicon: Frozen<Lexicon>, path: Path) -> u8 {
   // A file that's in use, can't be read or is damaged is never written.
   claim before save_file.write(_, _) { save_file.lock returned _ and save_file.read returned _ }
@@ -80,9 +99,8 @@ pub fn main() -> u8 {
 
   options = cli.read<Options>("ants") catch e { return cli.report(e) }
   lexicon = Frozen.of(words.built_in())
-  if options.level is not none or options.seed is not none {
-    app = App.new(lexicon, options.level else 1, options.seed else random_seed())
-    return play(view.Stage { app }, view.skip_saving)
+  if options.level is not none or options.seed is not none or options.ring is not none {
+    return practice(lexicon, options)
   }
 
   path = options.save?.path()

@@ -4,7 +4,7 @@ import sockets { FakeSignals }
 import system { FakeDisk, FakeEnv, FakeLog, FakeStdin, FakeStdout }
 import unix { FakeTerminal }
 import extra/tui
-import ./fixtures { is_same_ring, ring_on, some_journey }
+import ./fixtures { is_same_ring, read_from_top, ring_on, some_journey }
 
 const home_journey = "/tmp/.ants-journey"
 
@@ -119,8 +119,9 @@ test "--save keeps a journey of its own" {
 test "practice reads and writes no journey" {
   run_as_written()
   Fs.files[home_journey] = copy "hello".bytes
-  Env.arguments =
-    each("--level 1", "--seed 42", "--level 6 --seed 42").words().map(word => "{word}")
+  Env.arguments = each("--level 1", "--seed 42", "--level 6 --seed 42", "--ring docatg")
+    .words()
+    .map(word => "{word}")
   expect last_screen("??\r").contains("1 star")
   expect Fs.files.keys() == [home_journey] and Fs.files[home_journey] == "hello".bytes
 }
@@ -168,4 +169,84 @@ test "a journey that's in use is refused, by whatever name" {
 test "it says so if there's no home folder" {
   Env.vars.clear()
   expect main() == 1 and Log.lines is [line] and line.contains("HOME")
+}
+
+fn screen_with(options: Str, keys: Str) -> Text {
+  Env.arguments = options.words().map(word => "{word}")
+  last_screen(keys)
+}
+
+test "--ring starts on those letters, and winning them opens level 2" {
+  run_as_written()
+  screen = screen_with("--ring docatg", "")
+  expect read_from_top(screen) == "docatg"
+  for part in ["Level 1", "0 of 6 fed", "★★★ 3 stars"] { expect screen.contains(part) }
+  expect screen_with("--ring docatg", "cat\rdog\r").contains("Every ant is fed!")
+
+  list = screen_with("--ring docatg", "cat\rdog\r\x10")
+  expect list.contains("Level 1  ★★★") and list.contains("Level 2  ☆☆☆")
+}
+
+test "--ring takes either case, a word reads across its top, and Ctrl-R gives it back" {
+  run_as_written()
+  expect read_from_top(screen_with("--ring ATGdoC", "")) == "atgdoc"
+  expect screen_with("--ring ATGdoC", "cat\rdog\r").contains("Every ant is fed!")
+
+  restarted = screen_with("--ring ATGdoC", "cat\rdog\r\x12")
+  expect read_from_top(restarted) == "atgdoc" and restarted.contains("★★☆ 2 stars")
+}
+
+test "a word that --ring has twice asks which one leaves" {
+  run_as_written()
+  screen = screen_with("--ring catcat", "cat\r")
+  expect screen.contains("Which one leaves?") and screen.contains("0 of 6 fed")
+}
+
+test "--ring takes the place of the first ring of its level and seed" {
+  run_as_written()
+  (keys, level, letters) = each(
+    ("", "Level 6", "docatg"),
+    ("\x0e", "Level 6", "nphogituhogbftuseeca"),
+    ("cat\rdog\r\r", "Level 7", "sgrhgoosgreenailneoseas"),
+  )
+  screen = screen_with("--ring docatg --level 6 --seed 42", keys)
+  expect screen.contains(level) and read_from_top(screen) == letters
+}
+
+test "the smallest and the largest --ring can be won" {
+  run_as_written()
+  animals = each("cat ", "cat dog hen pig cow fox owl bee ant elk ")
+  screen = screen_with("--ring {animals.replace(" ", "")}", animals.replace(" ", "\r"))
+  expect screen.contains("Every ant is fed!")
+}
+
+fn expect_usage_error(message: Str) {
+  expect main() == 2 and Stdout.out.is_empty() and Fs.files.is_empty()
+  expect Log.lines == [message]
+}
+
+test "--ring is refused unless it's 3 to 30 of the letters A to Z" {
+  (size, alphabet) = ("needs 3 to 30 letters", "takes only the letters A to Z")
+  (given, reason) = each(
+    ("", size),
+    ("at", size),
+    ("catdoghenpigcowfoxowlbeeantfrog", size),
+    ("do cat g", alphabet),
+    ("café", alphabet),
+    ("cat\ndog", alphabet),
+    ("cat5", alphabet),
+  )
+  Env.arguments = ["--ring", given]
+  expect_usage_error("ants: --ring: {reason} (see --help)")
+}
+
+test "a ring that can't be emptied is refused" {
+  // These have no word, an ant left over, a word that's too long and only a rude way out.
+  Env.arguments = ["--ring", each("xyz", "docatgq", "beautiful", "crap")]
+  expect_usage_error("ants: that ring can't be emptied with the words that the ants know")
+}
+
+test "--save can't go with --ring" {
+  Env.arguments = ["--ring", "docatg", "--save", "ann"]
+  expect_usage_error("ants: --save can't go with --ring (see --help)")
 }

@@ -125,6 +125,20 @@ test "a journey is in use until its game is killed, and another one isn't" with 
   })
 }
 
+test "a player's own ring is won while the journey is in use, and leaves it alone" with scenarios {
+  scenarios.run(main.main, autostart: false, settings: ["HOME=."], () => {
+    first = start_command("", has_terminal: true)
+    expect press(first, "?").contains("2 stars")
+    before = read_file_bytes(".ants-journey") else panic("there's no journey")
+
+    own = start_command("--ring docatg", has_terminal: true)
+    expect press(own, "cat\rdog\r").contains("Every ant is fed!")
+    expect press(own, "\r").contains("Level 2")
+    for game in [own, first] { stop(game, :quit) }
+    expect read_file_bytes(".ants-journey") == before
+  })
+}
+
 test "of two games that start a new journey at once, just one plays" with scenarios {
   set_time_limit(120s)
   scenarios.run(main.main, autostart: false, () => {

@@ -1,5 +1,5 @@
 // A Session runs the view with no terminal.
-import ./fixtures { is_same_ring, lexicon, picture, read_clockwise, read_marks }
+import ./fixtures { is_same_ring, lexicon, picture, read_clockwise, read_from_top, read_marks }
 import ./game { Game }
 import ./levels
 import ./model { Model }
@@ -225,6 +225,15 @@ test "in the smallest window, nothing hides an ant as the largest ring is emptie
   }
 
   expect render(edit session, edit stage).contains("{count * word.size} of 30 fed")
+}
+
+test "a player's ring of any size reads from the top, in the smallest window" {
+  size = each(3..=30)
+  letters = ["cat", "frog", "horse"][size % 3] + "doghenpigcowfoxowlbeeantelk"[..(size / 3 - 1) * 3]
+  animals = Frozen.of(Lexicon.new("cat frog horse dog hen pig cow fox owl bee ant elk", ""))
+  app = App.on_own_ring(animals, letters, 1, 0) else panic("it was refused")
+  screen = play(app, "", (64, 24))
+  expect read_from_top(screen, columns: 64) == letters and screen.contains("0 of {size} fed")
 }
 
 test "the end of a very long word stays in sight" {
