@@ -1,8 +1,8 @@
 // Types into the built program, PROGRAM, on a terminal of its own, and checks what it draws.
 // It follows the hints from the first level to past the hardest, is killed, and goes on from there.
+// It also plays the largest rings that --ring takes.
 import exec
 import net
-import settings
 import tasks
 import extra/tui
 
@@ -31,8 +31,13 @@ fn win_by_hints(terminal: net.Conn, edit screen: tui.Pane) {
   panic("the hints didn't win {screen.frame(0).text()}")
 }
 
-fn start() -> exec.Child {
-  program = settings.program("PROGRAM") else panic("PROGRAM isn't set")
+fn start(ring: Str? = none) -> exec.Child {
+  program = Env.get("PROGRAM") else panic("PROGRAM isn't set")
+  command: Command = match ring {
+    some(letters) => "{program} --ring {exec.any_argument(letters)}"
+    none => "{program}"
+  }
+
   options = exec.Start {
     input: :terminal,
     output: :terminal,
@@ -43,7 +48,7 @@ fn start() -> exec.Child {
     input_permit: exec.any_input(),
   }
 
-  :started(child) = exec.start(program, options) else panic("it didn't start")
+  :started(child) = exec.start(command, options) else panic("it didn't start")
   child
 }
 
@@ -55,12 +60,11 @@ fn finish(child: exec.Child, terminal: net.Conn, exit_code: Int) {
   }
 }
 
-fn expect_refusal() {
-  child = start()
+fn expect_refusal(child: exec.Child, reason: Str, exit_code: Int) {
   terminal = Exec.stream(child, :input) else panic("it has no terminal")
   var screen = tui.Pane.new(80, 24, 0)
-  wait_for(terminal, edit screen, [".ants-journey: another game is using it"])
-  finish(child, terminal, 1)
+  wait_for(terminal, edit screen, [reason])
+  finish(child, terminal, exit_code)
 }
 
 fn play_until_killed() {
@@ -74,14 +78,30 @@ fn play_until_killed() {
   }
 
   wait_for(terminal, edit screen, ["Level 13"])
-  expect_refusal()
+  expect_refusal(start(), ".ants-journey: another game is using it", 1)
   terminal.add("?".bytes)
   wait_for(terminal, edit screen, ["2 stars"])
   if Exec.signal(child, :kill, false) is not :done { panic("it couldn't be killed") }
   _ = exec.wait_for_end(child)
 }
 
+fn win_largest_ring(letters: Str) {
+  child = start(letters)
+  terminal = Exec.stream(child, :input) else panic("it has no terminal")
+  var screen = tui.Pane.new(80, 24, 0)
+  wait_for(terminal, edit screen, ["0 of 30 fed"])
+  win_by_hints(terminal, edit screen)
+  terminal.add("\x11".bytes)
+  finish(child, terminal, 0)
+}
+
 fn main() {
+  win_largest_ring("catdoghenpigcowfoxowlbeeantelk")
+
+  // These came from a search for the rings with the most dead ends. Each has over 50,000.
+  win_largest_ring("rspathrumpbrandcartspsirendtea")
+  expect_refusal(start("rtaretqwhopstareateddyespareta"), "can't be emptied", 2)
+
   play_until_killed()
 
   child = start()
