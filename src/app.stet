@@ -129,6 +129,15 @@ pub fn App.with_ring(
 
 // Starts on letters that the player gave, in either case. Returns none if they can't be emptied.
 pub fn App.on_own_ring(lexicon: Frozen<Lexicon>, given: [u8], level: Level, seed: Int) -> App? {
+  claim (result is not none) == (given.size > 0 and can_empty(lexicon, given.lower_ascii()))
+  claim if result is some(app) { app.game == Game.new(given.lower_ascii()) }
+  claim if result is some(app) { app.level == level and app.worth == 3 and app.hint is none }
+
+  // The words and each level's series stand as they would in any other practice.
+  claim if result is some(app) {
+    identical(app.lexicon, lexicon) and app.progress == App.new(lexicon, level, seed).progress
+  }
+
   letters = given.lower_ascii()
   if solver.hint(lexicon, letters) is none { return none }
   App.with_ring(lexicon, letters, level, seed)

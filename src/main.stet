@@ -97,6 +97,20 @@ fn start_journey(lexicon: Frozen<Lexicon>, path: Path) -> Journey {
 pub fn main() -> u8 {
   claim never uses files except [play_journey]
 
+  // So practice, on the player's own ring or any other, touches no file.
+  claim before play_journey(_, _) {
+    any cli.read<Options>(_, _, _, _, _) returned asked {
+      asked.ring is none and asked.level is none and asked.seed is none
+    }
+  }
+
+  // The ring that's played has exactly the letters that were given, in their order.
+  claim before play(stage, _) {
+    any cli.read<Options>(_, _, _, _, _) returned asked {
+      if asked.ring is some(given) { stage.app.game.letters() == given.bytes.lower_ascii() }
+    }
+  }
+
   options = cli.read<Options>("ants") catch e { return cli.report(e) }
   lexicon = Frozen.of(words.built_in())
   if options.level is not none or options.seed is not none or options.ring is not none {
