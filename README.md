@@ -75,8 +75,9 @@ name ends in `.lock`, is how a running game keeps others out, and it does no har
 
 These follow the numbered rules in NOTES.md, and hold after any series of commands.
 
-1. Every ring that's dealt has ants, and can be emptied with words from the lists. It has at most 30
-   ants, as long as no familiar word has more than five letters, which a test checks.
+1. Every ring that you start on, whether it's dealt or your own, has ants and can be emptied with
+   words from the lists. A dealt one has at most 30 ants, as long as no familiar word has more than
+   five letters, which a test checks.
 2. Feeding a word removes just its ants, and the rest keep their order and their letters. Typing,
    choosing a copy and asking for a hint move no ant.
 3. Enter feeds a listed word that reads clockwise, if it appears once or a copy is selected. It
@@ -86,7 +87,7 @@ These follow the numbered rules in NOTES.md, and hold after any series of comman
    leaves, the ants that leave are exactly those that were given the "chosen" mark. Drawing each
    mark on its ant is only tested.
 5. Undoing a word restores the ring and its history exactly, and undoing them all, or restarting,
-   gives the ring that was dealt.
+   gives the ring that you started on.
 6. Asking for a hint gives one if the ring has ants and can be emptied, and reports a dead end if it
    can't. For as long as a hint lasts, its word leaves a ring that can be emptied. It goes when the
    ring changes, and asking again selects that same word. You're only told that you're stuck when
@@ -103,22 +104,29 @@ These follow the numbered rules in NOTES.md, and hold after any series of comman
     by the amounts under Stars. A level's best never falls, even when a saved ring is replaced. A
     win raises just its level's best to the ring's worth, and opens just the next level. Each deal
     takes the next ring in its level's series, and no series goes back.
+11. With `--ring`, the game only ever starts on exactly the letters that were given, in their order,
+    whatever their case. The search that checks them turns down just the rings that can't be
+    emptied. Reading the command line, and drawing the first letter at the top, are only tested.
+12. With `--ring`, `--level` or `--seed`, the game reads, writes and locks no file.
 
 Enter, undo and hints don't panic, unless a hint's search runs out of stack. That search always
 ends, and goes one call deeper for each word.
 
 ## What's only tested
 
-Apart from the marks, the prompt and the file above, the proofs stop at the commands in
-src/app.stet.
+Apart from the marks, the prompt, the file and the starting ring above, the proofs stop at the
+commands in src/app.stet.
 
 - Which key runs which command, and what's drawn: the ants and their marks, the messages with their
   numbers, the score, the stars and the list with its total. After each key, tests compare the
   screen with a plain model of the game, src/model.tests.
 - That each change is saved before it's shown, or the screen says "Not saved", and that a second
   game is kept out. src/sittings.tests kills games, cuts their power and fails their disk.
-- That a damaged file is noticed, which relies on a checksum, that a ring is replaced when a word
-  has gone, and that practice touches no file.
+- That a damaged file is noticed, which relies on a checksum, and that a ring is replaced when a
+  word has gone.
+- That `--ring` takes just 3 to 30 letters, can't go with `--save`, and says why in one line when it
+  refuses. That a good ring does start, at the level asked for, and that the seed's usual rings
+  follow it.
 - That Ctrl-N deals a different ring, that a seed gives a level the same rings however it's reached,
   and that games without a seed differ. Two rings in a series could still be alike by chance.
 - The choice of rings. A level is the best of 300 tries, so its decoy or repeated word is very
