@@ -36,10 +36,8 @@
 - With one seed, each level has its own series of rings, however it's reached. Ctrl-N, the list and
   Enter after a win all deal that level's next ring, and change no other level's series. A ring that
   comes again by chance is dealt, and is worth 3 stars.
-- --ring takes 3 to 30 of the letters A to Z, in either case, and puts the first at the top. They
-  stand in for the first ring of the level's series, and later rings are as they would have been.
-  Once I've left my ring for another, no key brings it back.
-- Letters that are refused aren't repeated in the message, and the game exits with 2.
+- Once I've left my own ring for another, no key brings it back.
+- Letters that --ring refuses aren't repeated in the message.
 - A ring starts out worth 3 stars. It's worth at most 2 once a word has been undone, or ? has marked
   an ant or reported a dead end, and 1 once ? has spelled a word. Nothing else costs a star, not
   even being told that no words are left.
