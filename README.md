@@ -73,7 +73,8 @@ name ends in `.lock`, is how a running game keeps others out, and it does no har
 
 ## What's proved
 
-These follow the numbered rules in NOTES.md, and hold after any series of commands.
+These follow the numbered rules in NOTES.md. They hold whatever you do in one running game. Which
+key does what, what's drawn and what reaches the disk are only tested, unless a rule says more.
 
 1. Every ring that you start on, whether it's dealt or your own, has ants and can be emptied with
    words from the lists. A dealt one has at most 30 ants, as long as no familiar word has more than
@@ -83,50 +84,47 @@ These follow the numbered rules in NOTES.md, and hold after any series of comman
 3. Enter feeds a listed word that reads clockwise, if it appears once or a copy is selected. It
    never feeds anything else. Splitting the lists' text into words is only tested.
 4. While a word appears twice and neither is selected, Enter feeds nothing and offers a copy: the
-   hinted one, if there is one. Tab goes round all the copies. If a copy is selected and a word
-   leaves, the ants that leave are exactly those that were given the "chosen" mark. Drawing each
-   mark on its ant is only tested.
+   hinted one, if there is one. Tab goes round all the copies. When you feed the selected copy,
+   exactly the ants that are marked as selected leave.
 5. Undoing a word restores the ring and its history exactly, and undoing them all, or restarting,
    gives the ring that you started on.
-6. Asking for a hint gives one if the ring has ants and can be emptied, and reports a dead end if it
-   can't. For as long as a hint lasts, its word leaves a ring that can be emptied. It goes when the
-   ring changes, and asking again selects that same word. You're only told that you're stuck when
-   you are. Undoing as many words as a hint says gets you out, and undoing fewer doesn't.
+6. If the ring can still be emptied, a hint gives a word that keeps it so. The hint lasts until the
+   ring changes, and asking again selects the same word. At a dead end, a hint gives the fewest
+   words to undo to get out. You're only told that you're stuck when you are.
 7. The prompt says "Every ant is fed!" when no ant is left on the ring, and only then. Ants only
    leave in listed words. Unless it's chosen from the list, a new ring is one level higher after a
    win, and otherwise on the same level.
 8. This one is only tested. See below.
-9. A journey reads back from its bytes unchanged. With the same word list, going on from it gives
-   the same level, ring, history, hint, worth, bests and series. The file is only written once it's
-   been locked, and has been read or found missing. That each change reaches the disk before it's
-   shown is only tested.
-10. A ring starts at 3 stars and never regains one, and only undoing, restarting and hints cost any,
-    by the amounts under Stars. A level's best never falls, even when a saved ring is replaced. A
-    win raises just its level's best to the ring's worth, and opens just the next level. Each deal
-    takes the next ring in its level's series, and no series goes back.
+9. The saved form of a journey loses nothing. With the same word list, it gives back your level,
+   ring, fed words, hint, stars and place in each level's series of rings. The game never saves
+   until it has taken a lock, and has read the file or found it missing. That the lock keeps a
+   second game from overwriting your journey is only tested.
+10. A ring starts at 3 stars and never regains one. Only undoing, restarting and hints cost any, by
+    the amounts under Stars. The game never lowers a level's best, even when it replaces a saved
+    ring. A win counts toward its own level's best alone, and opens just the next level. Each level
+    deals from its own series of rings, in order, and never goes back in it.
 11. With `--ring`, the game only ever starts on exactly the letters that were given, in their order,
-    whatever their case. The search that checks them turns down just the rings that can't be
-    emptied. Reading the command line, and drawing the first letter at the top, are only tested.
+    whatever their case. It only finds that they can't be emptied when that's true. Reading the
+    command line is only tested.
 12. With `--ring`, `--level` or `--seed`, the game reads, writes and locks no file.
 
-Enter, undo and hints don't panic, unless a hint's search runs out of stack. That search always
-ends, and goes one call deeper for each word.
+Feeding a word, undoing one and finding a hint can't crash the game, unless the hint's search runs
+out of stack. That search always ends, and goes one call deeper for each word. That dealing a ring,
+drawing and saving don't crash is only tested.
 
 ## What's only tested
-
-Apart from the marks, the prompt, the file and the starting ring above, the proofs stop at the
-commands in src/app.stet.
 
 - Which key runs which command, and what's drawn: the ants and their marks, the messages with their
   numbers, the score, the stars and the list with its total. After each key, tests compare the
   screen with a plain model of the game, src/model.tests.
 - That each change is saved before it's shown, or the screen says "Not saved", and that a second
   game is kept out. src/sittings.tests kills games, cuts their power and fails their disk.
+  REVIEWS.md has cases in which a second game gets in.
 - That a damaged file is noticed, which relies on a checksum, and that a ring is replaced when a
   word has gone.
 - That `--ring` takes just 3 to 30 letters, can't go with `--save`, and says why in one line when it
-  refuses. That a good ring does start, at the level asked for, and that the seed's usual rings
-  follow it.
+  refuses. That a good ring does start, at the level asked for and with its first letter at the top,
+  and that the seed's usual rings follow it.
 - That Ctrl-N deals a different ring, that a seed gives a level the same rings however it's reached,
   and that games without a seed differ. Two rings in a series could still be alike by chance.
 - The choice of rings. A level is the best of 300 tries, so its decoy or repeated word is very
