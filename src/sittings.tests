@@ -1,7 +1,11 @@
 // These run whole games on a simulated machine, where they can overlap, be killed and lose power.
+import file_details
+import io
+import system
 import extra/tui
 import server/scenarios {
-  HostProcess, becomes_true, power_loss, read_file_bytes, set_disk_fault, start_command, wait,
+  HostProcess, becomes_true, main_host, power_loss, read_file_bytes, set_disk_fault, start_command,
+  wait,
 }
 import ./fixtures { is_same_ring, picture, read_marks, ring_on, some_journey }
 import ./game { Game }
@@ -206,5 +210,50 @@ test "a replaced ring is announced, and saved before any key is pressed" with sc
       expect press(game, "\x10").contains("Level 1  ★★★")
       stop(game, :kill)
     }
+  })
+}
+
+// Two words empty any ring of level 1, and the last Enter goes on to level 2.
+const win_by_hints = "??\r??\r\r"
+
+// Bob is on level 4, with 3 stars.
+fn bobs_journey() -> List<u8> {
+  var so_far = Progress.new(seed: 1, highest_open: 1)
+  for level in 1..=3 { so_far.record_win(level, 1) }
+  game = Game.new("catdog")
+  journey.encode(Journey { progress: so_far, level: 4, game, worth: 3, hint: none })
+}
+
+fn level_and_stars(file: Str) -> (Int, Int) {
+  saved = journey.decode(read_file_bytes(file) else []) else panic("{file} has no journey")
+  (saved.level, saved.progress.total_stars())
+}
+
+// As `ln -sfn` does.
+fn link(target: Str, name: Str) {
+  main_host().run_function(() => {
+    io.remove(system.any_path(name))
+    file_details.make_symlink(system.any_path(target), system.any_path(name))
+  })
+}
+
+test "a game keeps to its journey when a link is switched to another" with scenarios {
+  // Each has the option, the link, and what follows a player's name in the name of their file.
+  (option, name, rest) = each(
+    ("--save me", "me", ""),
+    ("--save me/journey", "me", "/journey"),
+    ("", ".ants-journey", ""),
+  )
+  (ann, bob) = ("ann{rest}", "bob{rest}")
+  files: List<(Str, [u8])> = [(ann, some_journey()), (bob, bobs_journey())]
+  scenarios.run(main.main, autostart: false, settings: ["HOME=."], files: files, () => {
+    link("ann", name)
+    game = start_command(option, has_terminal: true)
+    expect press(game, "").contains("0 of 6 fed")
+    link("bob", name)
+    expect press(game, win_by_hints).contains("Level 2")
+    stop(game, :quit)
+    expect not game.terminal_output().contains("Not saved")
+    expect read_file_bytes(bob) == bobs_journey() and level_and_stars(ann) == (2, 1)
   })
 }
