@@ -257,3 +257,19 @@ test "a game keeps to its journey when a link is switched to another" with scena
     expect read_file_bytes(bob) == bobs_journey() and level_and_stars(ann) == (2, 1)
   })
 }
+
+fn is_refused_as_in_use(game: HostProcess) -> Bool {
+  game.exit_code() == 1 and game.terminal_output().contains("another game is using it")
+}
+
+test "a journey that's started through a link is in use, by either name" with scenarios {
+  scenarios.run(main.main, autostart: false, () => {
+    link("real", "ann")
+    first = start_game("ann")
+    for name in ["ann", "real"] { expect is_refused_as_in_use(start_game(name)) }
+    expect press(first, win_by_hints).contains("Level 2")
+    stop(first, :quit)
+    expect main_host().run_function(() => file_details.link_target("ann")) == "real".bytes
+    expect level_and_stars("real") == (2, 1)
+  })
+}
