@@ -4,8 +4,8 @@ import io
 import system
 import extra/tui
 import server/scenarios {
-  HostProcess, becomes_true, main_host, power_loss, read_file_bytes, set_disk_fault, start_command,
-  wait,
+  HostProcess, becomes_true, main_host, power_loss, read_file_bytes, remove_file, set_disk_fault,
+  start_command, wait,
 }
 import ./fixtures { is_same_ring, picture, read_marks, ring_on, some_journey }
 import ./game { Game }
@@ -224,8 +224,12 @@ fn bobs_journey() -> List<u8> {
   journey.encode(Journey { progress: so_far, level: 4, game, worth: 3, hint: none })
 }
 
+fn saved_in(file: Str) -> Journey {
+  journey.decode(read_file_bytes(file) else []) else panic("{file} has no journey")
+}
+
 fn level_and_stars(file: Str) -> (Int, Int) {
-  saved = journey.decode(read_file_bytes(file) else []) else panic("{file} has no journey")
+  saved = saved_in(file)
   (saved.level, saved.progress.total_stars())
 }
 
@@ -271,5 +275,60 @@ test "a journey that's started through a link is in use, by either name" with sc
     stop(first, :quit)
     expect main_host().run_function(() => file_details.link_target("ann")) == "real".bytes
     expect level_and_stars("real") == (2, 1)
+  })
+}
+
+type Player = ann | bob
+
+fn Player.file(self) -> Text { "{@name}/journey" }
+
+// The ways to name a journey. All the links lead to one player's at a time.
+type Route = direct(Player) | linked_file | linked_folder | link_to_link
+
+// Something happens to the files, another game starts, and each running game makes a move.
+data Round { linked: Player, removed: Player?, route: Route, oldest_quits: Bool }
+
+// A running game, and the player whose journey it started on.
+data Sitting { game: HostProcess, player: Player }
+
+fn start_round(edit running: List<Sitting>, round: Round) {
+  if round.oldest_quits and not running.is_empty() { stop(running.remove(0).game, :quit) }
+  link(round.linked.file(), "mine")
+  link(round.linked.name, "me")
+  if round.removed is some(player) { remove_file(player.file()) }
+
+  (name, player): (Text, Player) = match round.route {
+    :direct(named) => (named.file(), named)
+    :linked_file => ("mine", round.linked)
+    :linked_folder => ("me/journey", round.linked)
+    :link_to_link => ("far", round.linked)
+  }
+
+  game = start_game(name)
+  expect is_refused_as_in_use(game) == running.any(other => other.player == player)
+  if game.exit_code() is none { running.push(Sitting { game, player }) }
+}
+
+fn expect_move_kept(sitting: Sitting) {
+  others = Player.all.filter(player => player != sitting.player)
+  before = others.map(player => read_file_bytes(player.file()))
+  screen = press(sitting.game, "\x0e")
+  expect others.map(player => read_file_bytes(player.file())) == before
+  expect not screen.contains("Not saved")
+  expect is_same_ring(saved_in(sitting.player.file()).game.dealt, ring_on(screen))
+}
+
+test "each journey has one game, which saves to it alone" (rounds: [Round; 4]) with scenarios {
+  set_time_limit(120s)
+  files: List<(Str, [u8])> = [("ann/journey", some_journey()), ("bob/journey", some_journey())]
+  scenarios.run(main.main, autostart: false, files: files, () => {
+    link("me/../mine", "far")
+    var running = List<Sitting>()
+    for round in rounds {
+      start_round(edit running, round)
+      for sitting in running { expect_move_kept(sitting) }
+    }
+
+    for sitting in running { stop(sitting.game, :quit) }
   })
 }
