@@ -68,6 +68,8 @@ name ends in `.lock`, is how a running game keeps others out, and it does no har
   `--save`.
 - If the file can't be read or created, is damaged or is in use, the game says why, leaves it alone
   and exits with 1.
+- If the path has links in it, the game keeps to the file that they led to when it started, even if
+  that wasn't there yet. A second game is kept out, whichever links it comes by.
 - If the saved ring no longer fits the word list, you keep your stars and get the level's next ring.
 - If a save fails, you can play on, and the screen says "Not saved" until a later change is saved.
 
@@ -118,8 +120,8 @@ drawing and saving don't crash is only tested.
   numbers, the score, the stars and the list with its total. After each key, tests compare the
   screen with a plain model of the game, src/model.tests.
 - That each change is saved before it's shown, or the screen says "Not saved", and that a second
-  game is kept out. src/sittings.tests kills games, cuts their power and fails their disk.
-  REVIEWS.md has cases in which a second game gets in.
+  game is kept out. src/sittings.tests kills games, cuts their power and fails their disk. It also
+  runs several at once, while links are switched.
 - That a damaged file is noticed, which relies on a checksum, and that a ring is replaced when a
   word has gone.
 - That `--ring` takes just 3 to 30 letters, can't go with `--save`, and says why in one line when it

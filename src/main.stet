@@ -10,7 +10,7 @@ import extra/term_ui as ui
 import ./app { App }
 import ./journey { Journey }
 import ./levels
-import ./save_file
+import ./save_file { SaveFile }
 import ./view
 import ./words { Lexicon }
 
@@ -78,19 +78,19 @@ fn practice(lexicon: Frozen<Lexicon>, options: Options) -> u8 {
 
 fn play_journey(lexicon: Frozen<Lexicon>, path: Path) -> u8 {
   // A file that's in use, can't be read or is damaged is never written.
-  claim before save_file.write(_, _) { save_file.lock returned _ and save_file.read returned _ }
+  claim before SaveFile.write(_, _) { save_file.lock returned _ and SaveFile.read returned _ }
 
-  _lock = save_file.lock(path)
-  saved = save_file.read(path) else start_journey(lexicon, path)
+  file = save_file.lock(path)
+  saved = file.read() else start_journey(lexicon, file)
   play(view.Stage { app: App.resume(lexicon, saved), last_to_save: saved }, latest => {
-    save_file.write(path, latest) catch _ { return false }
+    file.write(latest) catch _ { return false }
     true
   })
 }
 
-fn start_journey(lexicon: Frozen<Lexicon>, path: Path) -> Journey {
+fn start_journey(lexicon: Frozen<Lexicon>, file: SaveFile) -> Journey {
   fresh = App.new(lexicon, 1, random_seed()).journey()
-  save_file.write(path, fresh)
+  file.write(fresh)
   fresh
 }
 
