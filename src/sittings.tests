@@ -5,7 +5,7 @@ import system
 import extra/tui
 import server/scenarios {
   HostProcess, becomes_true, main_host, power_loss, read_file_bytes, remove_file, set_disk_fault,
-  start_command, wait,
+  start_command, wait, write_file,
 }
 import ./fixtures { is_same_ring, picture, read_marks, ring_on, some_journey }
 import ./game { Game }
@@ -330,5 +330,38 @@ test "each journey has one game, which saves to it alone" (rounds: [Round; 4]) w
     }
 
     for sitting in running { stop(sitting.game, :quit) }
+  })
+}
+
+test "a journey that's copied over mine during a game is left alone" with scenarios {
+  with_journey(some_journey(), () => {
+    game = start_game()
+    write_file("ann", bobs_journey())
+    expect press(game, "?").contains("Not saved")
+    won = press(game, "?\r??\r")
+    expect won.contains("Every ant is fed!") and won.contains("Not saved")
+    stop(game, :quit)
+    expect read_file_bytes("ann") == bobs_journey()
+  })
+}
+
+test "a journey that's removed during a game is made again" with scenarios {
+  with_journey(some_journey(), () => {
+    game = start_game()
+    remove_file("ann")
+    expect not press(game, "?").contains("Not saved") and saved_in("ann").worth == 2
+    stop(game, :quit)
+  })
+}
+
+test "a game that gets in once the lock file is removed wipes out no stars" with scenarios {
+  scenarios.run(main.main, autostart: false, () => {
+    first = start_game()
+    remove_file("ann.lock")
+    second = start_game()
+    expect press(first, win_by_hints).contains("Level 2")
+    expect press(second, "?").contains("Not saved")
+    for game in [first, second] { stop(game, :quit) }
+    expect level_and_stars("ann") == (2, 1)
   })
 }
