@@ -285,17 +285,35 @@ fn Player.file(self) -> Text { "{@name}/journey" }
 // The ways to name a journey. All the links lead to one player's at a time.
 type Route = direct(Player) | linked_file | linked_folder | link_to_link
 
-// Something happens to the files, another game starts, and each running game makes a move.
-data Round { linked: Player, removed: Player?, route: Route, oldest_quits: Bool }
+// What can be done to a player's files from outside the game.
+type Meddling = nothing | remove | remove_lock | restore_backup | copy_another
 
-// A running game, and the player whose journey it started on.
-data Sitting { game: HostProcess, player: Player }
+// Something happens to the files, another game starts, and each running game makes a move.
+data Round { linked: Player, meddling: Meddling, victim: Player, route: Route, oldest_quits: Bool }
+
+// A running game, the player whose journey it started on, and what it last read or saved there.
+data Sitting { game: HostProcess, player: Player, last_seen: List<u8>?, has_lock: Bool = true }
+
+fn meddle(edit running: List<Sitting>, how: Meddling, victim: Player) {
+  match how {
+    :nothing => {}
+    :remove => remove_file(victim.file())
+    :remove_lock => {
+      remove_file("{victim.file()}.lock")
+      for edit sitting in running {
+        if sitting.player == victim { sitting.has_lock = false }
+      }
+    }
+    :restore_backup => write_file(victim.file(), some_journey())
+    :copy_another => write_file(victim.file(), bobs_journey())
+  }
+}
 
 fn start_round(edit running: List<Sitting>, round: Round) {
   if round.oldest_quits and not running.is_empty() { stop(running.remove(0).game, :quit) }
   link(round.linked.file(), "mine")
   link(round.linked.name, "me")
-  if round.removed is some(player) { remove_file(player.file()) }
+  meddle(edit running, round.meddling, round.victim)
 
   (name, player): (Text, Player) = match round.route {
     :direct(named) => (named.file(), named)
@@ -305,20 +323,29 @@ fn start_round(edit running: List<Sitting>, round: Round) {
   }
 
   game = start_game(name)
-  expect is_refused_as_in_use(game) == running.any(other => other.player == player)
-  if game.exit_code() is none { running.push(Sitting { game, player }) }
+  expect is_refused_as_in_use(game)
+    == running.any(other => other.player == player and other.has_lock)
+  if game.exit_code() is none {
+    running.push(Sitting { game, player, last_seen: read_file_bytes(player.file()) })
+  }
 }
 
-fn expect_move_kept(sitting: Sitting) {
-  others = Player.all.filter(player => player != sitting.player)
-  before = others.map(player => read_file_bytes(player.file()))
+// The move is saved unless that would overwrite what this game hasn't seen, and then it says so.
+fn make_move(edit sitting: Sitting) {
+  file = sitting.player.file()
+  is_kept = read_file_bytes(file) is none or read_file_bytes(file) == sitting.last_seen
+  untouched = Player.all.filter(player => player != sitting.player or not is_kept)
+  before = untouched.map(player => read_file_bytes(player.file()))
   screen = press(sitting.game, "\x0e")
-  expect others.map(player => read_file_bytes(player.file())) == before
-  expect not screen.contains("Not saved")
-  expect is_same_ring(saved_in(sitting.player.file()).game.dealt, ring_on(screen))
+  expect untouched.map(player => read_file_bytes(player.file())) == before
+  expect screen.contains("Not saved") == not is_kept
+  if is_kept {
+    expect is_same_ring(saved_in(file).game.dealt, ring_on(screen))
+    sitting.last_seen = read_file_bytes(file)
+  }
 }
 
-test "each journey has one game, which saves to it alone" (rounds: [Round; 4]) with scenarios {
+test "a game overwrites only what it last read or saved" (rounds: [Round; 4]) with scenarios {
   set_time_limit(120s)
   files: List<(Str, [u8])> = [("ann/journey", some_journey()), ("bob/journey", some_journey())]
   scenarios.run(main.main, autostart: false, files: files, () => {
@@ -326,7 +353,7 @@ test "each journey has one game, which saves to it alone" (rounds: [Round; 4]) w
     var running = List<Sitting>()
     for round in rounds {
       start_round(edit running, round)
-      for sitting in running { expect_move_kept(sitting) }
+      for edit sitting in running { make_move(edit sitting) }
     }
 
     for sitting in running { stop(sitting.game, :quit) }
