@@ -20,6 +20,8 @@
 10. A ring never regains a star, and a level's best never falls.
 11. With --ring, the ring that I play has exactly the letters that I gave, in my order.
 12. Playing my own ring never touches my journey.
+13. My game never overwrites a journey other than the one that it last read or saved, and says "Not
+    saved" whenever my change isn't kept.
 
 ## Other rules
 - A word is out if it's well known as a slur or a swear word, even if it has a harmless sense too,
@@ -59,6 +61,10 @@
   ring's worth are kept.
 - After a save fails, "Not saved" shows on every screen until a later change is saved. Typing and
   quitting aren't changes, so they don't try again.
+- A file counts as unchanged if it has the same bytes, even if it was replaced or put back. If it, or
+  a folder above it, is swapped for a link during a game, the game says "Not saved".
+- If the lock file is removed, a second game can start. The first of them to save keeps the journey,
+  and the other says "Not saved".
 - A hint prefers a way out that uses only familiar words.
 - The game doesn't point out a dead end until the player asks for a hint, or no word is left.
 - A hint lasts until the ring changes.

@@ -72,6 +72,11 @@ name ends in `.lock`, is how a running game keeps others out, and it does no har
   that wasn't there yet. A second game is kept out, whichever links it comes by.
 - If the saved ring no longer fits the word list, you keep your stars and get the level's next ring.
 - If a save fails, you can play on, and the screen says "Not saved" until a later change is saved.
+- If the file no longer holds what this game last read or saved, as when a backup is copied over it,
+  the game leaves it alone and says "Not saved". Start it again to go on from what's in the file. A
+  file that has only been removed is made again.
+- The game checks the file just before it replaces it, so a change that another program makes at the
+  very moment of a save can be missed and overwritten. Quit before you restore a backup.
 
 ## What's proved
 
@@ -109,6 +114,9 @@ key does what, what's drawn and what reaches the disk are only tested, unless a 
     whatever their case. It only finds that they can't be emptied when that's true. Reading the
     command line is only tested.
 12. With `--ring`, `--level` or `--seed`, the game reads, writes and locks no file.
+13. Each save reads the file first, and only goes on if it's missing or is one that the game
+    remembers as its own. That it remembers just what it last read or saved, that it keeps to one
+    file and that it says "Not saved" are only tested.
 
 Feeding a word, undoing one and finding a hint can't crash the game, unless the hint's search runs
 out of stack. That search always ends, and goes one call deeper for each word. That dealing a ring,
@@ -121,7 +129,8 @@ drawing and saving don't crash is only tested.
   screen with a plain model of the game, src/model.tests.
 - That each change is saved before it's shown, or the screen says "Not saved", and that a second
   game is kept out. src/sittings.tests kills games, cuts their power and fails their disk. It also
-  runs several at once, while links are switched.
+  runs several at once, while links are switched, and journeys and lock files are replaced or
+  removed.
 - That a damaged file is noticed, which relies on a checksum, and that a ring is replaced when a
   word has gone.
 - That `--ring` takes just 3 to 30 letters, can't go with `--save`, and says why in one line when it

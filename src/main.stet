@@ -79,13 +79,16 @@ fn practice(lexicon: Frozen<Lexicon>, options: Options) -> u8 {
 fn play_journey(lexicon: Frozen<Lexicon>, path: Path) -> u8 {
   // A file that's in use, can't be read or is damaged is never written.
   claim before SaveFile.write(_, _) { save_file.lock returned _ and SaveFile.read returned _ }
+  claim never uses files except [files.read, io.lock, SaveFile.write]
 
   file = save_file.lock(path)
-  saved = file.read() else start_journey(lexicon, file)
-  play(view.Stage { app: App.resume(lexicon, saved), last_to_save: saved }, latest => {
-    file.write(latest) catch _ { return false }
-    true
-  })
+  with save_file.Own = save_file.Memory.new() {
+    saved = file.read() else start_journey(lexicon, file)
+    play(view.Stage { app: App.resume(lexicon, saved), last_to_save: saved }, latest => {
+      file.write(latest) catch _ { return false }
+      true
+    })
+  }
 }
 
 fn start_journey(lexicon: Frozen<Lexicon>, file: SaveFile) -> Journey {

@@ -106,6 +106,14 @@ test "a new journey starts at level 1, in the home folder, and goes on with the 
   expect last_screen("") == first
 }
 
+test "a new journey has the permissions of any new file" {
+  run_as_written()
+  _ = last_screen("")
+  io.save("other", "hello")
+  mode = file_details.metadata(home_journey, follow: false)?.mode
+  expect mode is not none and mode == file_details.metadata("other", follow: false)?.mode
+}
+
 test "--save keeps a journey of its own" {
   run_as_written()
   Env.arguments = ["--save", "ann"]

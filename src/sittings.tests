@@ -392,3 +392,50 @@ test "a game that gets in once the lock file is removed wipes out no stars" with
     expect level_and_stars("ann") == (2, 1)
   })
 }
+
+test "a game doesn't save through a link that takes the place of its file" with scenarios {
+  with_journey(some_journey(), () => {
+    game = start_game()
+    bobs = each(none, some(some_journey()), some(bobs_journey()))
+    if bobs is some(held) { write_file("bob", held) }
+    link("bob", "ann")
+    expect press(game, "?").contains("Not saved") and read_file_bytes("bob") == bobs
+    stop(game, :quit)
+  })
+}
+
+test "however far failed saves got, the game still knows the file for its own" with scenarios {
+  set_time_limit(120s)
+  with_journey(some_journey(), () => {
+    game = start_game()
+    for keys in ["?", "?"] {
+      set_disk_fault(:error_after(each(0..3)), optional: true)
+      _ = press(game, keys)
+    }
+
+    set_disk_fault(:ok)
+    expect not press(game, "\r").contains("Not saved") and saved_in("ann").game.meals.size == 1
+    stop(game, :quit)
+  })
+}
+
+test "of two games that save one journey at once, just one is told that it's kept" with scenarios {
+  set_time_limit(120s)
+  with_journey(some_journey(), () => {
+    first = start_game()
+    remove_file("ann.lock")
+    second = start_game()
+    simulate(only: [], () => {
+      first.type_text("cat\r")
+      second.type_text("?")
+      expect becomes_true(1m, () => {
+        screen_of(first).contains("3 of 6 fed") and screen_of(second).contains("2 stars")
+      })
+    })
+
+    is_firsts = saved_in("ann").game.meals.size == 1
+    expect screen_of(first).contains("Not saved") == not is_firsts
+    expect screen_of(second).contains("Not saved") == is_firsts
+    for game in [first, second] { stop(game, :quit) }
+  })
+}
