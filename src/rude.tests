@@ -1,5 +1,8 @@
 // The slurs and swear words that the word lists must never have. They're only here, in a test, so
 // that the built game doesn't hold them.
+import ./levels
+import ./ring
+import ./solver
 import ./words
 
 const swear_words = """
@@ -76,4 +79,21 @@ test "harmless words stay, though they have a rude one inside" {
   for word in "scrap scraps grass class assist hello shell dammed spicy title spoof".words() {
     expect lexicon.accepts(word)
   }
+}
+
+fn rude_words_on(letters: [u8]) -> List<Text> {
+  rude_words().filter(word => word.size <= letters.size and (letters + letters).contains(word))
+}
+
+test "a seed that would deal a rude word deals another ring, which the hints empty" {
+  set_time_limit(120s)
+  lexicon = words.built_in()
+
+  // These read SHIT, WHORE, COON, GRASS, and ASS across the top.
+  (level, seed) = each((2, 1331), (9, 949), (4, 443), (2, 6), (7, 42))
+  var letters = levels.in_series(lexicon, seed, level, place: 0)
+  expect rude_words_on(letters).join(" ") == ""
+  expect letters == levels.in_series(lexicon, seed, level, place: 0)
+  while solver.hint(lexicon, letters) is some(span) { letters = ring.without(letters, span) }
+  expect letters.is_empty()
 }
