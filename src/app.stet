@@ -5,6 +5,7 @@ import ./journey { Journey }
 import ./levels { Level }
 import ./progress { Progress, Worth, is_one_ring_on, is_one_win_on, keeps_gains }
 import ./ring { Span, spells, uncovered }
+import ./rude { is_clean }
 import ./rules { can_empty, has_short_words, is_move, is_safe }
 import ./solver
 import ./words { Lexicon }
@@ -82,6 +83,9 @@ pub type App {
   // No hint is free.
   claim if @hint is not none or @notice is some(:dead_end(_)) { @worth <= 2 }
 
+  // No command brings a ring that has a rude word on it.
+  claim every method { @game.dealt == old @game.dealt or is_clean(@game.dealt) }
+
   // Rings are dealt, played and hinted with the same words.
   claim every method { identical(@lexicon, old @lexicon) }
 
@@ -108,7 +112,7 @@ spec fn is_way_back(lexicon: Lexicon, game: Game, count: Int) -> Bool {
 pub fn App.new(lexicon: Frozen<Lexicon>, level: Level, seed: Int) -> App {
   claim can_empty(lexicon, result.game.letters()) and not result.game.is_won()
   claim if has_short_words(lexicon) { result.game.ants.size <= levels.most_ants }
-  claim result.worth == 3
+  claim result.worth == 3 and is_clean(result.game.dealt)
 
   App.on_next_ring(lexicon, Progress.new(seed, level), level)
 }
@@ -165,7 +169,9 @@ pub fn App.journey(self) -> Journey {
 pub fn App.resume(lexicon: Frozen<Lexicon>, saved: Journey) -> App {
   claim keeps_gains(saved.progress, result.progress) and result.level == saved.level
   claim if result.notice is some(:ring_replaced) {
-    result.worth == 3 and is_one_ring_on(saved.progress, result.progress, saved.level)
+    result.worth == 3
+      and is_one_ring_on(saved.progress, result.progress, saved.level)
+      and is_clean(result.game.dealt)
   } else {
     result.game == saved.game and result.worth == saved.worth and result.progress == saved.progress
   }

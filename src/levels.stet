@@ -2,6 +2,7 @@
 import random { Rng }
 import ./puzzle
 import ./ring { Span }
+import ./rude { is_clean }
 import ./rules { can_empty, has_short_words }
 import ./solver
 import ./words { Lexicon }
@@ -36,6 +37,7 @@ pub const most_ants = 30
 pub fn in_series(lexicon: Lexicon, seed: Int, level: Level, place: Size) -> List<u8> {
   claim can_empty(lexicon, result) and not result.is_empty()
   claim if has_short_words(lexicon) { result.size <= most_ants }
+  claim is_clean(result)
 
   var level_rng = random.stream(seed, level), rng = random.stream(level_rng.next(), place)
   deal(lexicon, level, edit rng)
@@ -44,6 +46,7 @@ pub fn in_series(lexicon: Lexicon, seed: Int, level: Level, place: Size) -> List
 pub fn deal(lexicon: Lexicon, level: Level, edit rng: Rng) -> List<u8> {
   claim can_empty(lexicon, result) and not result.is_empty()
   claim if has_short_words(lexicon) { result.size <= most_ants }
+  claim is_clean(result)
 
   twist = twist_of(level)
   var best = propose(lexicon, level, edit rng), best_appeal = appeal(lexicon, best, twist)

@@ -1,37 +1,8 @@
-// The slurs and swear words that the word lists must never have. They're only here, in a test, so
-// that the built game doesn't hold them.
 import ./levels
-import ./ring
 import ./solver
 import ./words
 
-const swear_words = """
-  arse arsehole ass asshat asshole asswipe badass ballsack bastard batshit bellend bitch bloody
-  blowjob bollock bollocks boner boob bugger bullcrap bullshit butthead butthole clit cock crap cum
-  cunt dammit damn damnable damnably damnit dick dickhead dildo dipshit douche dumbass effing fanny
-  fart fatass feck frigging fuck fuckwit goddam goddamn handjob hardass hell hooters horny jackass
-  jackoff jerkoff jism jizz kickass knobhead minge nutsack pecker piss prick pussy schlong schmuck
-  shag shat shit shite shitface shithead shithole shitload smartass tit tosser turd twat wank
-  wiseass
-  """
-
-const slurs = """
-  abo beaner bimbo bint chinaman chinamen chink coolie coon cretin cripple dago darkie darky dyke
-  eskimo fag faggot floozy gimp gipsy golliwog gook greaser gringo gyp gypsy harlot homo honkey
-  honky hooker hussy imbecile injun jap jew jigaboo kaffir kike kraut lesbo lezzie loony midget mong
-  mongol mulatto negress negro negroid nigga nigger nutcase nutter octoroon paki pikey polack poof
-  poofter quadroon queer raghead redneck redskin retard sambo shemale sissy skank slag slut spastic
-  spaz spic spick spik squaw tard tranny welsh wench wetback whitey whore wog wop yid
-  """
-
-// These aren't swear words, but a hint shouldn't spell them for a child.
-const explicit = """
-  anus brothel condom erotic erotica fetish foreplay foreskin genital gonad incest libido molest
-  orgasm orgy penile penis phallic phallus porn porno rape rapist scrotum semen testes testicle
-  testis vagina vaginal vibrator voyeur vulva
-  """
-
-// These only look like one of those words with an ending.
+// These only look like a rude word with an ending.
 const harmless = """
   bloodied bloodier bloodies bloodiest bloodily cocked cocker cockier cockiest cockily cocking cocky
   hellish japed japes japing monger mongers pricked pricking prickly rapier raps shaggier shaggiest
