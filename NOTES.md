@@ -22,13 +22,15 @@
 12. Playing my own ring never touches my journey.
 13. My game never overwrites a journey other than the one that it last read or saved, and says "Not
     saved" whenever my change isn't kept.
+14. No ring is dealt to me with a slur or a swear word on it, and every one can still be emptied.
 
 ## Other rules
 - A word is out if it's well known as a slur or a swear word, even if it has a harmless sense too,
   as HELL and WELSH do. Plain insults (IDIOT), mild words (DARN) and words that are nearly always
   harmless (SPADE) are in. Explicit sexual words are out, and milder ones (SEX) are in.
-- A ring's letters may spell a rude word, by chance or because I gave them. The game only repeats it
-  if it's typed.
+- A ring that would be dealt with one of those words on it, in a form that English has, gives its
+  place in the series to another ring for that level. No other ring changes.
+- If a ring does spell a rude word, as my own may, the game only repeats it if it's typed.
 - The list's few abbreviations and oddities, such as TEL, SRI and ESES, are accepted and hinted.
 - A word that's refused is cleared, and the screen says why.
 - Level 1 avoids traps, from the first word to the last. Every third level looks for a word that

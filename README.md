@@ -35,6 +35,10 @@ Puzzles are built from src/words/familiar.txt, and the words in src/words/other.
 too. Together they have about 36,000 words, counting plurals and verb endings. They aren't a whole
 dictionary, so a rare word may be missing. Slurs and swear words are left out on purpose.
 
+No ring is dealt with a slur, a swear word or an explicit word reading clockwise on it, even inside
+a harmless word. That covers the ring as it's dealt. Letters that meet after a word leaves may still
+spell one, and so may a ring that's given by `--ring`, or one that an earlier version saved.
+
 ## Your own ring
 
 `--ring LETTERS` starts on a ring that a friend has sent you, or that you've made up. Give 3 to 30
@@ -117,6 +121,9 @@ key does what, what's drawn and what reaches the disk are only tested, unless a 
 13. Each save reads the file first, and only goes on if it's missing or is one that the game
     remembers as its own. That it remembers just what it last read or saved, that it keeps to one
     file and that it says "Not saved" are only tested.
+14. No ring is dealt on which a word from src/rude.stet reads clockwise, from any ant. That's checked
+    for each ring, and another is dealt if it fails. That a clean one is soon found is only tested,
+    and so is splitting that file's lists into words. A word that isn't named there would be missed.
 
 Feeding a word, undoing one and finding a hint can't crash the game, unless the hint's search runs
 out of stack. That search always ends, and goes one call deeper for each word. That dealing a ring,
@@ -148,7 +155,7 @@ drawing and saving don't crash is only tested.
 - That everyday words are listed. src/everyday.tests has samples of prose, nouns, verbs and
   compounds.
 - Rule 8, that no slur or swear word is accepted or hinted. It's proved that only listed words are.
-  A test checks both lists against the rude words in src/rude.tests, with their endings, so it
+  A test checks both lists against the rude words in src/rude.stet, with their endings, so it
   would miss one that isn't named there.
 - The arrow, scrolling, the animations, small windows, quitting and putting the terminal back.
 

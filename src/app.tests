@@ -79,7 +79,7 @@ test "a level's rings follow from the seed, however it's reached" (seed: Int, ro
   }
 }
 
-test "a seed deals the rings that it dealt before there were stars" {
+test "a seed deals the same rings in every version" {
   built_in = Frozen.of(words.built_in())
   expect App.new(built_in, 1, 42).game.dealt == "unchoapsl".bytes
 
@@ -89,7 +89,20 @@ test "a seed deals the rings that it dealt before there were stars" {
   expect app.game.dealt == "nphogituhogbftuseeca".bytes
   app.win()
   app.deal()
-  expect app.game.dealt == "sgrhgoosgreenailneoseas".bytes
+  expect app.game.dealt == "tmumplbroochirrestones".bytes
+}
+
+test "a ring that's passed over changes no other in its series" {
+  var app = App.new(Frozen.of(words.built_in()), 2, 1331)
+  expect app.game.dealt == "sssenogralamp".bytes
+  app.deal()
+  expect app.game.dealt == "heepecanpfels".bytes
+}
+
+test "a ring that's already saved goes on, though it has a rude word" {
+  built_in = Frozen.of(words.built_in())
+  resumed = App.resume(built_in, App.with_ring(built_in, "awsalcograss", 2, 6).journey())
+  expect resumed.game.letters() == "awsalcograss".bytes and resumed.notice is none
 }
 
 fn App.bests(self) -> List<Int> { @progress.standings.map(standing => standing.best) }

@@ -48,6 +48,17 @@ pub fn deal(lexicon: Lexicon, level: Level, edit rng: Rng) -> List<u8> {
   claim if has_short_words(lexicon) { result.size <= most_ants }
   claim is_clean(result)
 
+  // About one ring in twenty is passed over.
+  loop {
+    letters = best_ring(lexicon, level, edit rng)
+    if not rude.is_on(letters) { return letters }
+  }
+}
+
+fn best_ring(lexicon: Lexicon, level: Level, edit rng: Rng) -> List<u8> {
+  claim can_empty(lexicon, result) and not result.is_empty()
+  claim if has_short_words(lexicon) { result.size <= most_ants }
+
   twist = twist_of(level)
   var best = propose(lexicon, level, edit rng), best_appeal = appeal(lexicon, best, twist)
   for _ in 1..candidates {

@@ -50,6 +50,18 @@ test "every third level has a word twice, and it matters which one leaves" {
   expect traps(lexicon, letters).any(span => safe.has(ring.read(letters, span)))
 }
 
+test "a ring that takes the place of a rude one has its level's twist" {
+  set_time_limit(120s)
+  lexicon = words.built_in()
+  for (level, seed) in [(2, 1331), (4, 443), (7, 42)] {
+    expect traps(lexicon, in_series(lexicon, seed, level, 0)).any(span => span.size >= 4)
+  }
+
+  letters = in_series(lexicon, 949, 9, 0)
+  safe = solver.safe_moves(lexicon, letters)
+  expect traps(lexicon, letters).any(span => has_twin(letters, span, safe))
+}
+
 test "where an ant stands is no clue to whether a safe word begins there" {
   set_time_limit(120s)
 

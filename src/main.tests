@@ -215,10 +215,15 @@ test "--ring takes the place of the first ring of its level and seed" {
   (keys, level, letters) = each(
     ("", "Level 6", "docatg"),
     ("\x0e", "Level 6", "nphogituhogbftuseeca"),
-    ("cat\rdog\r\r", "Level 7", "sgrhgoosgreenailneoseas"),
+    ("cat\rdog\r\r", "Level 7", "tmumplbroochirrestones"),
   )
   screen = screen_with("--ring docatg --level 6 --seed 42", keys)
   expect screen.contains(level) and read_from_top(screen) == letters
+}
+
+test "--ring may have a rude word inside a harmless one" {
+  run_as_written()
+  expect screen_with("--ring grass", "grass\r").contains("Every ant is fed!")
 }
 
 test "the smallest and the largest --ring can be won" {

@@ -42,3 +42,9 @@ pub spec fn is_clean(letters: [u8]) -> Bool {
     every span: Span { not spells(letters, span, word) }
   }
 }
+
+pub fn is_on(letters: [u8]) -> Bool {
+  claim result == not is_clean(letters)
+
+  listed.any(word => not ring.find(letters, word).is_empty())
+}

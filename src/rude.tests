@@ -68,3 +68,12 @@ test "a seed that would deal a rude word deals another ring, which the hints emp
   while solver.hint(lexicon, letters) is some(span) { letters = ring.without(letters, span) }
   expect letters.is_empty()
 }
+
+test "each rude word is found on a ring, wherever the ring's list ends" {
+  for word in "{swear_words} {slurs} {explicit} {respelled}".words() {
+    letters = "{word}x"
+    for first in 0..letters.size { expect is_on(letters[first..] + letters[..first]) }
+  }
+
+  expect is_on("grass") and not is_on("tihsx") and not is_on("docatg")
+}
