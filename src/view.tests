@@ -632,3 +632,14 @@ test "the screen agrees with the model for every key on each kind of screen" {
 
   for key in turns[each(0..turns.size)] { pair.press(key) }
 }
+
+test "every ant of a large ring has a head and a body" {
+  built_in = Frozen.of(words.built_in())
+  (app, count) = each(
+    (App.new(built_in, level: 8, seed: 0), 27),
+    (App.with_ring(built_in, "catdoghenpigcowfoxowlbeeantelk"), 30),
+  )
+  screen = play(app, "", (80, 24))
+  expect fixtures.ring_on(screen).size == count
+  expect screen.count("ö") == count and screen.count("ж") == count
+}
