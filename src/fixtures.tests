@@ -13,13 +13,17 @@ pub fn picture(screen: Str, columns: Size = 80) -> List<Text> {
   screen.lines()[1..=scene.min_rows].map(line => line.pad_end(columns))
 }
 
+fn is_ants_letter(cells: [Char], at: Size) -> Bool {
+  cells[at] is 'A'..='Z' and cells.get(at + 1) is some(')' | ']' | '}' | '>')
+}
+
 // The ants in a picture, clockwise from the bottom, each with its angle from the top.
 fn find_ants(picture: [Str]) -> List<(F64, Text)> {
   var found = List<(F64, Text)>()
   for row, line in picture {
     cells = line.char_list()
     for column, cell in cells {
-      if cell is 'A'..='Z' and cells.get(column + 1) is some(')' | ']' | '}' | '>') {
+      if is_ants_letter(cells, column) {
         angle = F64(column - cells.size / 2).atan2(F64((picture.size - 1) / 2 - row))
         found.push((angle, "{cells[column - 1]}{cell.lower_ascii()}{cells[column + 1]}"))
       }
@@ -48,4 +52,44 @@ pub fn ring_on(screen: Str) -> List<u8> { read_clockwise(picture(screen)) }
 
 pub fn is_same_ring(one: [u8], other: [u8]) -> Bool {
   one.size == other.size and (one + one).contains(other)
+}
+
+// A column and a row.
+type Cell = (Int, Int)
+
+fn cells_where(picture: [Str], is_wanted: fn([Char], Size) -> Bool) -> List<Cell> {
+  var found = List<Cell>()
+  for row, line in picture {
+    cells = line.char_list()
+    for column in 0..cells.size {
+      if is_wanted(cells, column) { found.push((column, row)) }
+    }
+  }
+
+  found
+}
+
+// Whether the parts pair off with the owners, each going to the one that looks nearest. A part has
+// to be at most a row from its owner, and `reach` columns.
+fn has_one_each(owners: [Cell], parts: [Cell], reach: Int) -> Bool {
+  var served = Set<Cell>()
+  for (column, row) in parts {
+    owner = owners.min_by(((x, y)) => F64(x - column).hypot(2.35 * F64(y - row))) else return false
+    if (owner.0 - column).abs() <= reach and (owner.1 - row).abs() <= 1 { served.add(owner) }
+  }
+
+  parts.size == owners.size and served.size == owners.size
+}
+
+// There are this many letters, each with its own body beside it and a head on that. No two ants run
+// together along a row.
+pub fn shows_whole_ants(picture: [Str], count: Size) -> Bool {
+  letters = cells_where(picture, (cells, at) => is_ants_letter(cells, at))
+  bodies = cells_where(picture, (cells, at) => cells[at] == 'ж')
+  heads = cells_where(picture, (cells, at) => cells[at] == 'ö')
+  stuck = ["жж", "öö", "жöж", "öжö", "ö(", ")ö", ")ж(", ")("]
+  letters.size == count
+    and has_one_each(letters, bodies, reach: 2)
+    and has_one_each(bodies, heads, reach: 1)
+    and not picture.any(line => stuck.any(pair => line.contains(pair)))
 }

@@ -1,4 +1,4 @@
-import ./fixtures { is_same_ring, read_clockwise }
+import ./fixtures { is_same_ring, read_clockwise, shows_whole_ants }
 import ./game { Game }
 import ./levels
 
@@ -6,6 +6,8 @@ import ./levels
 const largest_ring = "abcdefghijklmnopqrstuvwxyzabcd"
 
 expect largest_ring.size == levels.most_ants
+
+type Seat = Int where 0 <= it < 30
 
 fn picture(ants: [Ant], seat_count: Size) -> List<Text> {
   var frame = Frame.new((min_columns, min_rows))
@@ -25,6 +27,23 @@ test "a ring of any size shows every letter, in clockwise order" {
 test "so does what's left of one" (is_hungry: [Bool; 30]) {
   ants = Game.new(largest_ring).ants.filter(ant => is_hungry[ant.seat])
   expect shows_in_order(ants, largest_ring.size)
+}
+
+test "every ant is whole, whichever others have left" (gone: Set<Seat>) {
+  ants = Game.new(largest_ring).ants.filter(ant => not gone.has(ant.seat))
+  expect shows_whole_ants(picture(ants, largest_ring.size), ants.size)
+}
+
+test "every ant of a parade is whole, however far it has turned" {
+  set_time_limit(120s)
+  size = each(3..=largest_ring.size)
+
+  // The ants take a second to arrive, and 20 to go round.
+  for tick in 25..=525 {
+    var frame = Frame.new((min_columns, min_rows))
+    draw_parade(edit frame, largest_ring[..size], F64(tick) / 25.0)
+    expect shows_whole_ants(frame.text().lines(), size)
+  }
 }
 
 test "the drop shrinks with the ring" {

@@ -236,6 +236,12 @@ test "a player's ring of any size reads from the top, in the smallest window" {
   expect read_from_top(screen, columns: 64) == letters and screen.contains("0 of {size} fed")
 }
 
+test "every ant has its own head and body, on a ring of any size, in a small or a large window" {
+  size = each(3..=30)
+  app = App.with_ring(Frozen.of(Lexicon.new("aaa aaaa aaaaa", "")), "a".repeat(size))
+  expect fixtures.shows_whole_ants(play(app, "", each((64, 24), (120, 40))).lines(), size)
+}
+
 test "the end of a very long word stays in sight" {
   expect screen_after("docatg", "{"x".repeat(200)}end").contains("XEND_")
 }
