@@ -157,6 +157,7 @@ drawing and saving don't crash is only tested.
 - Rule 8, that no slur or swear word is accepted or hinted. It's proved that only listed words are.
   A test checks both lists against the rude words in src/rude.stet, with their endings, so it
   would miss one that isn't named there.
+- That each ant has its own head and body, on rings of every size and however they're turned.
 - The arrow, scrolling, the animations, small windows, quitting and putting the terminal back.
 
 Nothing checks the colors, or that the listed words are good English.

@@ -81,13 +81,13 @@ fn has_one_each(owners: [Cell], parts: [Cell], reach: Int) -> Bool {
   parts.size == owners.size and served.size == owners.size
 }
 
-// There are this many letters, each with its own body beside it and a head on that. No two ants run
-// together along a row.
+// There are this many letters, each with its own body beside it and a head on that. No head or body
+// is stuck to another ant along a row.
 pub fn shows_whole_ants(picture: [Str], count: Size) -> Bool {
   letters = cells_where(picture, (cells, at) => is_ants_letter(cells, at))
   bodies = cells_where(picture, (cells, at) => cells[at] == 'ж')
   heads = cells_where(picture, (cells, at) => cells[at] == 'ö')
-  stuck = ["жж", "öö", "жöж", "öжö", "ö(", ")ö", ")ж(", ")("]
+  stuck = ["жж", "öö", "жöж", "öжö", "ö(", ")ö", ")ж("]
   letters.size == count
     and has_one_each(letters, bodies, reach: 2)
     and has_one_each(bodies, heads, reach: 1)

@@ -27,6 +27,9 @@ pub table Look | open: Str | close: Str | style: Style {
   selected     | "<"       | ">"        | Style { bold: true, color: :green, reverse: true }
 }
 
+// A column and a row.
+type Cell = (Int, Int)
+
 data Spot { angle: F64, distance: F64 }
 
 // The ring shrinks as ants leave, so that they stay close together.
@@ -111,7 +114,7 @@ fn Spot.toward(self, goal: Spot, share: F64) -> Spot {
 
 // The letters go last, so that no head covers one.
 fn draw_figures(edit frame: Frame, figures: [Figure]) {
-  for figure in figures { draw_head(edit frame, figure.spot) }
+  draw_bodies(edit frame, figures.map(figure => figure.spot))
   for figure in figures {
     draw_letter(edit frame, figure.spot, figure.letter, figure.look)
   }
@@ -119,9 +122,9 @@ fn draw_figures(edit frame: Frame, figures: [Figure]) {
 
 fn nearest(x: F64) -> Int { x.round().to_int() else panic("a position isn't finite") }
 
-fn center(frame: Frame) -> (Int, Int) { (frame.columns / 2, (frame.rows - 1) / 2) }
+fn center(frame: Frame) -> Cell { (frame.columns / 2, (frame.rows - 1) / 2) }
 
-fn cell(frame: Frame, spot: Spot) -> (Int, Int) {
+fn cell(frame: Frame, spot: Spot) -> Cell {
   (column, row) = center(frame)
   across = (spot.angle * tau).sin() * spot.distance * columns_per_row
   up = (spot.angle * tau).cos() * spot.distance
@@ -140,11 +143,43 @@ const body_offsets = [
   ((1, 1), (2, 1)),
 ]
 
-fn draw_head(edit frame: Frame, spot: Spot) {
+// Which of those offsets points at the syrup.
+fn Spot.eighth(self) -> Int { nearest(@angle * 8.0).floor_mod(8) }
+
+fn draw_bodies(edit frame: Frame, places: [Spot]) {
+  // A slanted ant reaches into its neighbor's row, so those go last and give way.
+  ants = places.sorted_by(spot => spot.eighth() % 2)
+  var owners = Map<Cell, Size>()
+  for ant, spot in ants {
+    (column, row) = cell(frame, spot)
+    for across in -1..=1 { owners[(column + across, row)] = ant }
+  }
+
+  for ant, spot in ants {
+    (legs, head) = place_body(frame, spot, ant, owners)
+    for (part, glyph) in [(legs, "ж"), (head, "ö")] {
+      owners[part] = ant
+      frame.put(part.0, part.1, glyph, Style { color: brown })
+    }
+  }
+}
+
+// The cells for an ant's legs and head. It faces the syrup, or turns a little if it would otherwise
+// touch another ant. Ants that are walking past each other may have no room either way.
+fn place_body(frame: Frame, spot: Spot, ant: Size, owners: Map<Cell, Size>) -> (Cell, Cell) {
   (column, row) = cell(frame, spot)
-  (legs, head) = body_offsets[nearest(spot.angle * 8.0).floor_mod(8)]
-  frame.put(column + legs.0, row + legs.1, "ж", Style { color: brown })
-  frame.put(column + head.0, row + head.1, "ö", Style { color: brown })
+  choices = [0, 1, -1].map(turn => {
+    (legs, head) = body_offsets[(spot.eighth() + turn).floor_mod(8)]
+    ((column + legs.0, row + legs.1), (column + head.0, row + head.1))
+  })
+
+  choices.first_where(((legs, head)) => has_room(legs, ant, owners) and has_room(head, ant, owners))
+    else choices[0]
+}
+
+// No other ant is in the cell, or to either side of it.
+fn has_room(part: Cell, ant: Size, owners: Map<Cell, Size>) -> Bool {
+  [-1, 0, 1].all(across => (owners.get((part.0 + across, part.1)) else ant) == ant)
 }
 
 fn draw_letter(edit frame: Frame, spot: Spot, letter: u8, look: Look) {
