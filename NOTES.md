@@ -1,10 +1,5 @@
 # Notes
 
-## Open questions
-- The ticket for --ring doesn't say what happens to letters that can't be emptied, as when a
-  spelling word isn't listed. Rule 1 forbids playing them, so the game says why and exits with 2.
-  Is that all right?
-
 ## Rules that must always hold
 1. Every ring that I start on can be emptied completely, whether it's dealt or my own.
 2. When a word leaves, only its ants go, and the rest stay in the same order.
@@ -27,9 +22,10 @@
 ## Other rules
 - A word is out if it's well known as a slur or a swear word, even if it has a harmless sense too,
   as HELL and WELSH do. Plain insults (IDIOT), mild words (DARN) and words that are nearly always
-  harmless (SPADE) are in. Explicit sexual words are out, and milder ones (SEX) are in.
-- A ring that would be dealt with one of those words on it, in a form that English has, gives its
-  place in the series to another ring for that level. No other ring changes.
+  harmless (SPADE) are in. Explicit sexual words are out, and milder ones (SEX) are in. So are
+  ERECTION, BONDAGE, STRIPPER, SOD and HUN.
+- A ring that would be dealt with a word that's out, in any form that English has, gives its place
+  in the series to another ring for that level. No other ring changes.
 - If a ring does spell a rude word, as my own may, the game only repeats it if it's typed.
 - The list's few abbreviations and oddities, such as TEL, SRI and ESES, are accepted and hinted.
 - A word that's refused is cleared, and the screen says why.
@@ -41,7 +37,8 @@
   Enter after a win all deal that level's next ring, and change no other level's series. A ring that
   comes again by chance is dealt, and is worth 3 stars.
 - Once I've left my own ring for another, no key brings it back.
-- Letters that --ring refuses aren't repeated in the message.
+- Letters for --ring that can't be emptied are refused, with exit code 2. Letters that it refuses
+  aren't repeated in the message.
 - A ring starts out worth 3 stars. It's worth at most 2 once a word has been undone, or ? has marked
   an ant or reported a dead end, and 1 once ? has spelled a word. Nothing else costs a star, not
   even being told that no words are left.
@@ -74,5 +71,6 @@
   there is one. Otherwise the first is the safe one about half the time.
 - Ctrl-H counts as Backspace, Ctrl-J as Enter, and Alt with a letter as Esc and then that letter,
   since terminals may send them alike.
+- If Ctrl-N is held down, every repeat deals a ring, and later keys wait their turn.
 - Text that the terminal marks as pasted is ignored.
 - The keys still work in a window that's too small to show the ring.

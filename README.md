@@ -16,7 +16,8 @@ leaves. Rings grow from two words at level 1 to six at level 8.
     tmp/main --level 6 --seed 42    # practice further on, with rings that a friend can play too
     tmp/main --ring docatg          # practice on a ring of your own
 
-It needs a UTF-8 terminal of at least 64 columns by 24 rows.
+It needs a UTF-8 terminal of at least 64 columns by 24 rows. If the terminal is set to send Enter as
+CR and then LF, each press counts as two.
 
 | Key | What it does |
 |-|-|
@@ -47,6 +48,7 @@ ring from spelling words, run them together, or tuck one inside another:
 
     tmp/main --ring rabecauseinbow    # BECAUSE, inside RAINBOW
 
+- The days of the week, most months and words of over 8 letters aren't listed, so they can't be fed.
 - It plays like any other ring, with the same words, and starts out worth 3 stars.
 - It's practice, so it leaves your journey alone.
 - It takes the place of the first ring of level 1, or of the level that `--level` names. Every later
@@ -72,8 +74,8 @@ name ends in `.lock`, is how a running game keeps others out, and it does no har
   `--save`.
 - If the file can't be read or created, is damaged or is in use, the game says why, leaves it alone
   and exits with 1.
-- If the path has links in it, the game keeps to the file that they led to when it started, even if
-  that wasn't there yet. A second game is kept out, whichever links it comes by.
+- If the path has symbolic links in it, the game keeps to the file that they led to when it started,
+  even if that wasn't there yet. A second game is kept out, whichever of them it comes by.
 - If the saved ring no longer fits the word list, you keep your stars and get the level's next ring.
 - If a save fails, you can play on, and the screen says "Not saved" until a later change is saved.
 - If the file no longer holds what this game last read or saved, as when a backup is copied over it,

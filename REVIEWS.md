@@ -1,5 +1,7 @@
 # Reviews
 
+The bugs in the two reviews of 2027-01-07 have been fixed, and the owner has settled their questions.
+
 ## 2027-01-07, at 3940c6b
 
 ### Bug: a journey that's started through a link lets a second game in, and stars are lost

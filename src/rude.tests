@@ -45,6 +45,11 @@ test "neither list has a slur, a swear word or an explicit word, in any form" {
   expect rude_words().filter(word => lexicon.accepts(word)).join(" ") == ""
 }
 
+test "words that are near the line stay" {
+  lexicon = words.built_in()
+  for word in "erection bondage stripper sod hun".words() { expect lexicon.accepts(word) }
+}
+
 test "harmless words stay, though they have a rude one inside" {
   lexicon = words.built_in()
   for word in "scrap scraps grass class assist hello shell dammed spicy title spoof".words() {
