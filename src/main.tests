@@ -5,6 +5,7 @@ import system { FakeDisk, FakeEnv, FakeLog, FakeStdin, FakeStdout }
 import unix { FakeTerminal }
 import extra/tui
 import ./fixtures { is_same_ring, read_from_top, ring_on, some_journey }
+import ./keyboard { escape, interrupt, new_ring, open_list, quit, restart }
 
 const home_journey = "/tmp/.ants-journey"
 
@@ -19,14 +20,14 @@ with Env = FakeEnv { vars: Map.of_pairs([("HOME", "/tmp")]) },
 test "Ctrl-Q quits, and the terminal is put back" {
   // If the key were lost, the program would rightly keep running.
   run_as_written()
-  Stdin.after(1s, "\x11")
+  Stdin.after(1s, quit)
   expect main() == 0 and Terminal.mode is :normal
   expect Stdout.out.contains("Syrup")
 }
 
 test "Ctrl-C isn't a success" {
   run_as_written()
-  Stdin.after(1s, "\x03")
+  Stdin.after(1s, interrupt)
   expect main() == 130
 }
 
@@ -46,7 +47,7 @@ test "it says so if there's no terminal" {
 fn last_screen(keys: Str) -> Text {
   Stdout.out = []
   Stdin.after(1s, keys)
-  Stdin.after(2s, "\x11")
+  Stdin.after(2s, quit)
   expect main() == 0
 
   var screen = tui.Pane.new(80, 24, 0)
@@ -67,7 +68,7 @@ test "--seed also chooses the ring that Ctrl-N deals" {
   Env.arguments = ["--seed", "{seed}"]
   var app = App.new(Frozen.of(words.built_in()), 1, seed)
   app.deal()
-  expect is_same_ring(ring_on(last_screen("\x0e")), app.game.dealt)
+  expect is_same_ring(ring_on(last_screen(new_ring)), app.game.dealt)
 }
 
 test "friends with one seed get the same next level, though one gave up on a ring" {
@@ -75,7 +76,7 @@ test "friends with one seed get the same next level, though one gave up on a rin
   Env.arguments = ["--seed", "42"]
   win = "??\r??\r\r"
   mine = last_screen(win)
-  theirs = last_screen("\x0e{win}")
+  theirs = last_screen("{new_ring}{win}")
   expect mine.contains("Level 2") and theirs.contains("Level 2")
   expect is_same_ring(ring_on(mine), ring_on(theirs))
 }
@@ -91,7 +92,7 @@ test "without --seed, each practice and each new journey has other rings" {
 
 test "Esc erases the word even if the next one is typed at once" {
   run_as_written()
-  expect last_screen("xyz\x1bcat").contains("> CAT_")
+  expect last_screen("xyz{escape}cat").contains("> CAT_")
 }
 
 test "a level that's out of range is refused" {
@@ -191,7 +192,7 @@ test "--ring starts on those letters, and winning them opens level 2" {
   for part in ["Level 1", "0 of 6 fed", "★★★ 3 stars"] { expect screen.contains(part) }
   expect screen_with("--ring docatg", "cat\rdog\r").contains("Every ant is fed!")
 
-  list = screen_with("--ring docatg", "cat\rdog\r\x10")
+  list = screen_with("--ring docatg", "cat\rdog\r{open_list}")
   expect list.contains("Level 1  ★★★") and list.contains("Level 2  ☆☆☆")
 }
 
@@ -200,7 +201,7 @@ test "--ring takes either case, a word reads across its top, and Ctrl-R gives it
   expect read_from_top(screen_with("--ring ATGdoC", "")) == "atgdoc"
   expect screen_with("--ring ATGdoC", "cat\rdog\r").contains("Every ant is fed!")
 
-  restarted = screen_with("--ring ATGdoC", "cat\rdog\r\x12")
+  restarted = screen_with("--ring ATGdoC", "cat\rdog\r{restart}")
   expect read_from_top(restarted) == "atgdoc" and restarted.contains("★★☆ 2 stars")
 }
 
@@ -214,7 +215,7 @@ test "--ring takes the place of the first ring of its level and seed" {
   run_as_written()
   (keys, level, letters) = each(
     ("", "Level 6", "docatg"),
-    ("\x0e", "Level 6", "nphogituhogbftuseeca"),
+    (new_ring, "Level 6", "nphogituhogbftuseeca"),
     ("cat\rdog\r\r", "Level 7", "tmumplbroochirrestones"),
   )
   screen = screen_with("--ring docatg --level 6 --seed 42", keys)

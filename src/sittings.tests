@@ -10,6 +10,7 @@ import server/scenarios {
 import ./fixtures { is_same_ring, picture, read_marks, ring_on, some_journey }
 import ./game { Game }
 import ./journey { Journey }
+import ./keyboard { escape, interrupt, new_ring, open_list, quit, restart, undo, up }
 import ./levels
 import ./main
 import ./progress { Progress }
@@ -42,8 +43,8 @@ type Stop = quit | interrupt | hang_up | kill | power_cut
 
 fn stop(game: HostProcess, how: Stop) {
   match how {
-    :quit => game.type_text("\x11")
-    :interrupt => game.type_text("\x03")
+    :quit => game.type_text(quit)
+    :interrupt => game.type_text(interrupt)
     :hang_up => game.signal(:hup)
     :kill => game.signal(:kill)
     :power_cut => power_loss()
@@ -62,7 +63,7 @@ test "however the game is stopped, all comes back but the half-typed word" with 
     screen = screen_of(second)
     expect is_same_ring(read_marks(picture(screen)), "\{d}(o)(g)") and screen.contains("> _")
     expect screen.contains("3 of 6 fed") and screen.contains("2 stars")
-    expect is_same_ring(ring_on(press(second, "\x15")), "docatg")
+    expect is_same_ring(ring_on(press(second, undo)), "docatg")
     stop(second, :quit)
   })
 }
@@ -70,7 +71,7 @@ test "however the game is stopped, all comes back but the half-typed word" with 
 test "starting again gives back no star" with scenarios {
   with_journey(some_journey(), () => {
     first = start_game()
-    expect press(first, "??\x1bcat\r\x12").contains("0 of 6 fed")
+    expect press(first, "??{escape}cat\r{restart}").contains("0 of 6 fed")
     stop(first, :quit)
     second = start_game()
     expect screen_of(second).contains("★☆☆ 1 star")
@@ -83,21 +84,21 @@ test "bests and series go on alike, whether or not it's quit between steps" with
   (built_in, quits) = (words.built_in(), each(false, true))
   steps: List<(Str, List<Str>, (levels.Level, Size)?)> = [
     ("cat\rdog\r", ["Every ant is fed!", "3 stars"], none),
-    ("\x15", ["3 of 6 fed", "2 stars"], none),
+    (undo, ["3 of 6 fed", "2 stars"], none),
     ("dog\r", ["Every ant is fed!", "2 stars"], none),
     ("\r", ["Level 2", "3 stars"], (2, 0)),
-    ("\x10", ["Level 1  ★★★", "> Level 2  ☆☆☆", "Total: 3 stars"], none),
-    ("\x1b[A\r", ["Level 1", "3 stars"], (1, 1)),
+    (open_list, ["Level 1  ★★★", "> Level 2  ☆☆☆", "Total: 3 stars"], none),
+    ("{up}\r", ["Level 1", "3 stars"], (1, 1)),
     ("??\r??\r", ["Every ant is fed!", "1 star"], none),
-    ("\x10", ["> Level 1  ★★★", "Total: 3 stars"], none),
-    ("\x1b[A\x1b", ["Every ant is fed!", "1 star"], none),
+    (open_list, ["> Level 1  ★★★", "Total: 3 stars"], none),
+    ("{up}{escape}", ["Every ant is fed!", "1 star"], none),
     ("\r", ["Level 2", "3 stars"], (2, 1)),
   ]
   with_journey(some_journey(), () => {
     var game = start_game()
     for (keys, parts, dealt) in steps {
       _ = press(game, keys)
-      if quits and keys != "\x10" {
+      if quits and keys != open_list {
         stop(game, :quit)
         game = start_game()
       }
@@ -207,7 +208,7 @@ test "a replaced ring is announced, and saved before any key is pressed" with sc
       screen = screen_of(game)
       expect screen.contains("your ring was replaced") == is_first
       expect is_same_ring(ring_on(screen), next) and screen.contains("3 stars")
-      expect press(game, "\x10").contains("Level 1  ★★★")
+      expect press(game, open_list).contains("Level 1  ★★★")
       stop(game, :kill)
     }
   })
@@ -336,7 +337,7 @@ fn make_move(edit sitting: Sitting) {
   is_kept = read_file_bytes(file) is none or read_file_bytes(file) == sitting.last_seen
   untouched = Player.all.filter(player => player != sitting.player or not is_kept)
   before = untouched.map(player => read_file_bytes(player.file()))
-  screen = press(sitting.game, "\x0e")
+  screen = press(sitting.game, new_ring)
   expect untouched.map(player => read_file_bytes(player.file())) == before
   expect screen.contains("Not saved") == not is_kept
   if is_kept {

@@ -1,17 +1,13 @@
 // A Session runs the view with no terminal.
 import ./fixtures { is_same_ring, lexicon, picture, read_clockwise, read_from_top, read_marks }
 import ./game { Game }
+import ./keyboard {
+  backspace, ctrl_a, ctrl_h, down, escape, interrupt, left, new_ring, open_list, quit, restart,
+  right, shift_tab, undo, up,
+}
 import ./levels
 import ./model { Model }
 import ./words { Lexicon }
-
-const undo = "\x15"
-const restart = "\x12"
-const new_ring = "\x0e"
-const list = "\x10"
-const up = "\x1b[A"
-const down = "\x1b[B"
-const left = "\x1b[D"
 
 fn next_frame(edit session: ui.Session, edit stage: Stage) -> Frame {
   session.render((edit provider) => with ui.View = edit provider { show(edit stage) })
@@ -51,10 +47,10 @@ fn shows_ring(screen: Str, letters: [u8]) -> Bool {
 fn shows_marks(screen: Str, ants: Str) -> Bool { is_same_ring(read_marks(picture(screen)), ants) }
 
 test "the ants light up as a word is typed, in either case" {
-  screen = screen_after("docatg", "cAx\x7f")
+  screen = screen_after("docatg", "cAx{backspace}")
   expect screen.contains("[C]") and screen.contains("[A]") and screen.contains("(T)")
   expect screen.contains("> CA_")
-  expect screen_after("docatg", "ca\x1b").contains("> _")
+  expect screen_after("docatg", "ca{escape}").contains("> _")
 }
 
 test "a word leaves the ring for the list, and undo brings it back" {
@@ -73,7 +69,7 @@ test "the last word wins, and Enter goes on to the next level" {
 
 test "with one ant left, nothing on the screen says that it's won" {
   var stage = Stage { app: App.with_ring(lexicon(), "dogcats") }, session = ui.Session.new((80, 24))
-  session.send_keys("dog\rcat\r{each("", "\r", " ")}\x1b")
+  session.send_keys("dog\rcat\r{each("", "\r", " ")}{escape}")
   screen = render(edit session, edit stage)
   expect shows_marks(screen, "(s)") and screen.contains("6 of 7 fed") and screen.contains("Level 1")
   expect screen.contains("> _") and not screen.contains("next ring")
@@ -107,13 +103,13 @@ test "every letter can be typed" {
 
 test "a key does the same however the terminal sends it" {
   (usual, other) = each(
-    ("\x7f", "\x08"),  // Backspace
+    (backspace, ctrl_h),
     ("\r", "\n"),      // Enter, on the keypad under tmux
     ("\r", "\x1bOM"),  // This and the rest are sent in application mode.
-    ("\x1b[A", "\x1bOA"),
-    ("\x1b[B", "\x1bOB"),
-    ("\x1b[C", "\x1bOC"),
-    ("\x1b[D", "\x1bOD"),
+    (up, "\x1bOA"),
+    (down, "\x1bOB"),
+    (right, "\x1bOC"),
+    (left, "\x1bOD"),
   )
 
   // With a copy of the word on offer, each of these keys changes the screen.
@@ -123,7 +119,7 @@ test "a key does the same however the terminal sends it" {
 }
 
 test "Backspace works where it's sent as Ctrl-H, and Enter as a line feed" {
-  expect screen_after("docatg", "catx\x08\n").contains("3 of 6 fed")
+  expect screen_after("docatg", "catx{ctrl_h}\n").contains("3 of 6 fed")
 }
 
 test "a word that appears twice asks which one" {
@@ -261,7 +257,7 @@ test "a hint says how long its word is, even across the end of the list" {
 }
 
 test "refused words and keys with nothing to do cost no star" {
-  idle = "tac\r\r\t\x7f{each(undo, restart)}"
+  idle = "tac\r\r\t{backspace}{each(undo, restart)}"
   expect screen_after("docatg", idle).contains("There's nothing to undo.")
 
   won = screen_after("docatg", "{idle}cat\rdog\r")
@@ -283,7 +279,7 @@ test "Ctrl-R undoes every word at once, for the cost of one undo" {
   screen = built_in_screen_after(letters, "share\rhike\rwar\r{restart}")
   expect shows_ring(screen, letters) and screen.contains("0 of 19 fed")
   expect screen == built_in_screen_after(letters, "").replace("★★★ 3", "★★☆ 2")
-  expect screen_after("docatg", "??\x1bcat\r{restart}").contains("★☆☆ 1 star ")
+  expect screen_after("docatg", "??{escape}cat\r{restart}").contains("★☆☆ 1 star ")
 }
 
 test "a mark or a dead end leaves two stars, and a spelled word leaves one" {
@@ -294,7 +290,7 @@ test "a mark or a dead end leaves two stars, and a spelled word leaves one" {
 
   spelled = built_in_screen_after("docatg", "??")
   expect spelled.contains("> CAT_") and spelled.contains("★☆☆ 1 star ")
-  expect screen_after("docatg", "??\x1b").contains("★☆☆ 1 star ")
+  expect screen_after("docatg", "??{escape}").contains("★☆☆ 1 star ")
   expect screen_after("docatg", "??\r{undo}?").contains("★☆☆ 1 star ")
   expect screen_after("docatg", "??{new_ring}").contains("★★★ 3 stars")
 }
@@ -305,26 +301,26 @@ fn listed(screen: Str) -> List<Text> {
 
 test "the list starts on the present level, and the ring's keys do nothing there" {
   app = App.new(Frozen.of(words.built_in()), 6, 42)
-  screen = play(app, list, (64, 24))
+  screen = play(app, open_list, (64, 24))
   expect listed(screen).size == 6 and listed(screen).all(row => row.ends_with("☆☆☆ 0 stars"))
   expect listed(screen)[5].starts_with("> Level 6") and screen.contains("Total: 0 stars")
 
   keys = "{each("", "row\r", "row\r?ar")}"
-  idle = "x?? \t\x7f{undo}{restart}{new_ring}{list}"
-  back = each("\r", "\n", "{up}\x1b")
-  expect play(app, "{keys}{list}{idle}{back}", (64, 24)) == play(app, keys, (64, 24))
+  idle = "x?? \t{backspace}{undo}{restart}{new_ring}{open_list}"
+  back = each("\r", "\n", "{up}{escape}")
+  expect play(app, "{keys}{open_list}{idle}{back}", (64, 24)) == play(app, keys, (64, 24))
 }
 
 test "each way to a level deals its next ring" {
   win = "??\r??\r"
   (keys, level, place) = each(
-    ("{list}{up}\r", 1, 0),
-    ("{list}{up}\r{list}{down}\r", 2, 1),
-    ("{list}{up}\r{new_ring}{list}{down}\r{list}{up}\r", 1, 2),
-    ("{new_ring}{list}{up}\r{win}\r", 2, 2),
-    ("{win}{list}\r", 2, 1),
-    ("{win}{list}{down}\r", 3, 0),
-    ("{win}{undo}{list}{down}\r", 3, 0),
+    ("{open_list}{up}\r", 1, 0),
+    ("{open_list}{up}\r{open_list}{down}\r", 2, 1),
+    ("{open_list}{up}\r{new_ring}{open_list}{down}\r{open_list}{up}\r", 1, 2),
+    ("{new_ring}{open_list}{up}\r{win}\r", 2, 2),
+    ("{win}{open_list}\r", 2, 1),
+    ("{win}{open_list}{down}\r", 3, 0),
+    ("{win}{undo}{open_list}{down}\r", 3, 0),
   )
   var stage = Stage { app: App.with_ring(lexicon(), "docatg", level: 2) }
   var session = ui.Session.new((80, 24))
@@ -336,7 +332,7 @@ test "each way to a level deals its next ring" {
 
 test "a long list scrolls, and shows the cursor wherever it is" {
   level = each(1..=40)
-  keys = "{list}{up.repeat(50)}{down.repeat(level - 1)}"
+  keys = "{open_list}{up.repeat(50)}{down.repeat(level - 1)}"
   screen = play(App.with_ring(lexicon(), "docatg", level: 40), keys, (64, 24))
   rows = listed(screen)
   expect rows.size == 17 and screen.contains("> Level {"{level}".pad_start(2)} ")
@@ -346,7 +342,7 @@ test "a long list scrolls, and shows the cursor wherever it is" {
 
 test "quitting works in the list" {
   var stage = Stage { app: App.with_ring(lexicon(), "docatg") }, session = ui.Session.new((80, 24))
-  session.send_keys("{list}{each("\x11", "\x03")}")
+  session.send_keys("{open_list}{each(quit, interrupt)}")
   _ = render(edit session, edit stage)
   expect session.has_quit()
 }
@@ -372,7 +368,7 @@ fn Saving.press(edit self, keys: Str) -> Text {
 
 test "each change is saved once, and other keys save nothing" {
   var game = Saving.new(App.with_ring(lexicon(), "docatg"))
-  _ = game.press("tac\r{undo}{restart}{list}\rca")
+  _ = game.press("tac\r{undo}{restart}{open_list}\rca")
   expect game.saves.is_empty()
   _ = game.press("t\r??\r{undo}{restart}{new_ring}")
   expect game.saves.map(saved => (saved.game.meals.size, saved.worth))
@@ -385,7 +381,7 @@ test "after a save fails, every screen says so until a later change is saved" {
   game.is_full = true
   expect game.press("cat\r").contains("Not saved") and game.stage.app.game.meals.size == 1
   game.is_full = false
-  for key in ["x", "\r", list, "\x1b"] { expect game.press(key).contains("Not saved") }
+  for key in ["x", "\r", open_list, escape] { expect game.press(key).contains("Not saved") }
 
   // This goes back to the very journey that was last saved.
   expect not game.press(undo).contains("Not saved")
@@ -428,7 +424,7 @@ test "everything fits the smallest window with 30 ants" {
 }
 
 test "whatever was pressed, undo and the hints still win the ring" (presses: List<u8>) {
-  keys = ["cat", "cats", "dog", "ash", "x", "\r", "\r", "\t", left, "\x7f", "?", undo]
+  keys = ["cat", "cats", "dog", "ash", "x", "\r", "\r", "\t", left, backspace, "?", undo]
   var stage = Stage { app: App.with_ring(lexicon(), "dacatshogcat") }
   var session = ui.Session.new((80, 24))
   for press in presses.first_items(30) {
@@ -521,9 +517,9 @@ fn Pair.press(edit self, key: Str) {
 fn Pair.follow_in_list(edit self, key: Str, cursor: Int) {
   match key {
     "\r" => @plain.play(cursor, @stage.app.game.dealt)
-    "\x1b" => @plain.cursor = none
-    "\x1b[C" | "\x1b[B" => @plain.move_cursor(cursor + 1)
-    "\x1b[D" | "\x1b[A" => @plain.move_cursor(cursor - 1)
+    keyboard.escape => @plain.cursor = none
+    keyboard.right | keyboard.down => @plain.move_cursor(cursor + 1)
+    keyboard.left | keyboard.up => @plain.move_cursor(cursor - 1)
     else => {}
   }
 }
@@ -538,16 +534,16 @@ fn Pair.follow_on_ring(edit self, key: Str) {
   (app, typed) = (@stage.app, copy @plain.typed)
   match key {
     "\r" | " " => if @plain.ring.is_empty() { @plain.deal(app.game.dealt) } else { @plain.enter() }
-    "\x7f" => @plain.retype(typed.first_items(max(typed.size - 1, 0)))
-    "\x1b" => @plain.retype([])
-    "\t" | "\x1b[C" | "\x1b[B" => @plain.choose(1)       // Tab, right and down
-    "\x1b[Z" | "\x1b[D" | "\x1b[A" => @plain.choose(-1)  // Shift-Tab, left and up
+    keyboard.backspace => @plain.retype(typed.first_items(max(typed.size - 1, 0)))
+    keyboard.escape => @plain.retype([])
+    "\t" | keyboard.right | keyboard.down => @plain.choose(1)
+    keyboard.shift_tab | keyboard.left | keyboard.up => @plain.choose(-1)
     "?" => @plain.ask_for_hint(app.hint.map(span => (span.start, span.size)))
-    "\x15" => @plain.undo()
-    "\x12" => @plain.restart()
-    "\x0e" => @plain.deal(app.game.dealt)
-    "\x10" => @plain.cursor = @plain.level
-    "7" | "\x01" => {}
+    keyboard.undo => @plain.undo()
+    keyboard.restart => @plain.restart()
+    keyboard.new_ring => @plain.deal(app.game.dealt)
+    keyboard.open_list => @plain.cursor = @plain.level
+    "7" | keyboard.ctrl_a => {}
     else => @plain.retype(typed + key.bytes)
   }
 }
@@ -580,26 +576,26 @@ const turns: List<List<Str>> = [
   ["nte"],
   ["\r"],
   [" "],
-  ["\x7f"],
-  ["\x1b"],
+  [backspace],
+  [escape],
   ["?"],
   ["?"],
   [undo],
   [undo],
   [restart],
   ["7"],
-  ["\x01"],
+  [ctrl_a],
   ["\t"],
-  ["\x1b[C"],
-  ["\x1b[B"],
-  ["\x1b[Z"],
+  [right],
+  [down],
+  [shift_tab],
   [left],
-  ["\x1b[A"],
+  [up],
   [new_ring],
-  [list, "\r"],
-  [list, up, "\r"],
-  [list, down, "\r"],
-  [list, "?", "\x1b"],
+  [open_list, "\r"],
+  [open_list, up, "\r"],
+  [open_list, down, "\r"],
+  [open_list, "?", escape],
 ]
 
 // It has ANT three times, and only the one that overlaps PAN and TEA strands anyone.
@@ -627,9 +623,9 @@ test "the screen agrees with the model for every key on each kind of screen" {
     "pant \r ant \r \r ant \r ?",
     "pant \r ant \r \r ant \r",
     "? ? \r ? ? \r ? ? \r ? ? \r",
-    "? ? \r ant \r {list}",
-    "? ? \r ? ? \r ? ? \r ? ? \r {list}",
-    "? ? \r ? ? \r ? ? \r ? ? \r \r ? {list} {up}",
+    "? ? \r ant \r {open_list}",
+    "? ? \r ? ? \r ? ? \r ? ? \r {open_list}",
+    "? ? \r ? ? \r ? ? \r ? ? \r \r ? {open_list} {up}",
   )
   var pair = Pair.new("nteaantantpa")
   for key in opening.split(' ') {
