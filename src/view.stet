@@ -24,7 +24,7 @@ const golden = Style { color: amber, bold: true }
 
 const victory = "Every ant is fed!"
 
-const walk_time = 600ms
+pub const walk_time = 600ms
 const frame_time = 40ms
 
 // The game, and the ring that the ants are walking from. Keys never wait for a walk to end.

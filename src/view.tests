@@ -1,4 +1,4 @@
-// A Session runs the view with no terminal.
+import ./driver { Driver, built_in_screen_after, screen_after }
 import ./fixtures { is_same_ring, lexicon, picture, read_clockwise, read_from_top, read_marks }
 import ./game { Game }
 import ./keyboard {
@@ -8,37 +8,6 @@ import ./keyboard {
 import ./levels
 import ./model { Model }
 import ./words { Lexicon }
-
-fn next_frame(edit session: ui.Session, edit stage: Stage) -> Frame {
-  session.render((edit provider) => with ui.View = edit provider { show(edit stage) })
-}
-
-fn snapshot(edit session: ui.Session, edit stage: Stage) -> Text {
-  next_frame(edit session, edit stage).text()
-}
-
-// Handles the keys that were sent, and returns the screen once the ants have stopped walking.
-fn render(edit session: ui.Session, edit stage: Stage) -> Text {
-  _ = snapshot(edit session, edit stage)
-  session.advance(walk_time)
-  snapshot(edit session, edit stage)
-}
-
-// Returns the text on the screen after these keys are typed.
-fn screen_after(letters: Str, keys: Str, size: (Int, Int) = (80, 24)) -> Text {
-  play(App.with_ring(lexicon(), letters), keys, size)
-}
-
-// The same, with the words that the real game knows.
-fn built_in_screen_after(letters: Str, keys: Str) -> Text {
-  play(App.with_ring(Frozen.of(words.built_in()), letters), keys, (80, 24))
-}
-
-fn play(take app: App, keys: Str, size: (Int, Int)) -> Text {
-  var stage = Stage { app }, session = ui.Session.new(size)
-  session.send_keys(keys)
-  render(edit session, edit stage)
-}
 
 fn shows_ring(screen: Str, letters: [u8]) -> Bool {
   is_same_ring(read_clockwise(picture(screen)), letters)
@@ -68,26 +37,22 @@ test "the last word wins, and Enter goes on to the next level" {
 }
 
 test "with one ant left, nothing on the screen says that it's won" {
-  var stage = Stage { app: App.with_ring(lexicon(), "dogcats") }, session = ui.Session.new((80, 24))
-  session.send_keys("dog\rcat\r{each("", "\r", " ")}{escape}")
-  screen = render(edit session, edit stage)
+  var driver = Driver.on_ring("dogcats")
+  screen = driver.press("dog\rcat\r{each("", "\r", " ")}{escape}")
   expect shows_marks(screen, "(s)") and screen.contains("6 of 7 fed") and screen.contains("Level 1")
   expect screen.contains("> _") and not screen.contains("next ring")
 }
 
 test "Ctrl-N deals a ring at the same level, which can't be undone" {
-  var stage = Stage { app: App.with_ring(lexicon(), "docatg", level: 2) }
-  var session = ui.Session.new((80, 24))
-  session.send_keys("{each("", "cat\r", "?", "??", "ca")}{new_ring}")
-  screen = render(edit session, edit stage)
+  var driver = Driver.new(App.with_ring(lexicon(), "docatg", level: 2))
+  screen = driver.press("{each("", "cat\r", "?", "??", "ca")}{new_ring}")
   fresh = Game.new(levels.in_series(lexicon(), seed: 0, level: 2, place: 1))
-  expect stage.app.game == fresh and fresh.dealt.size == 9
+  expect driver.stage.app.game == fresh and fresh.dealt.size == 9
   expect shows_ring(screen, fresh.dealt) and screen.contains("Level 2")
   expect screen.contains("> _") and screen.contains("Type a word")
 
-  session.send_keys(undo)
-  expect render(edit session, edit stage).contains("nothing to undo")
-  expect stage.app.game == fresh
+  expect driver.press(undo).contains("nothing to undo")
+  expect driver.stage.app.game == fresh
 }
 
 test "after a win, Enter, Space and Ctrl-N all go up one level" {
@@ -201,26 +166,25 @@ test "a small window says how much room it needs" {
 }
 
 test "the keys still work in a window that's too small" {
-  var stage = Stage { app: App.with_ring(lexicon(), "docatg") }, session = ui.Session.new((20, 5))
-  session.send_keys("cat\r")
-  _ = render(edit session, edit stage)
-  session.resize((80, 24))
-  expect shows_ring(render(edit session, edit stage), "dog")
+  var driver = Driver.on_ring("docatg", (20, 5))
+  _ = driver.press("cat\r")
+  driver.session.resize((80, 24))
+  expect shows_ring(driver.press(""), "dog")
 }
 
 test "in the smallest window, nothing hides an ant as the largest ring is emptied" {
   (word, count) = each(("cat", 10), ("stranded", 3))
   letters = word.repeat(count).pad_end(30, 'x')
-  var stage = Stage { app: App.with_ring(Frozen.of(Lexicon.new(word, "xxxxxx")), letters) }
-  var session = ui.Session.new((64, 24))
+  var driver = Driver.new(App.with_ring(Frozen.of(Lexicon.new(word, "xxxxxx")), letters), (64, 24))
+  var screen = driver.press("")
   for _ in 0..count {
-    ants = picture(render(edit session, edit stage), columns: 64)
-    expect is_same_ring(read_clockwise(ants), stage.app.game.letters())
-    has_copies = ring.find(stage.app.game.letters(), word).size > 1
-    session.send_keys(if has_copies { "{word}\r\r" } else { "{word}\r" })
+    letters_left = driver.stage.app.game.letters()
+    expect is_same_ring(read_clockwise(picture(screen, columns: 64)), letters_left)
+    has_copies = ring.find(letters_left, word).size > 1
+    screen = driver.press(if has_copies { "{word}\r\r" } else { "{word}\r" })
   }
 
-  expect render(edit session, edit stage).contains("{count * word.size} of 30 fed")
+  expect screen.contains("{count * word.size} of 30 fed")
 }
 
 test "a player's ring of any size reads from the top, in the smallest window" {
@@ -228,14 +192,17 @@ test "a player's ring of any size reads from the top, in the smallest window" {
   letters = ["cat", "frog", "horse"][size % 3] + "doghenpigcowfoxowlbeeantelk"[..(size / 3 - 1) * 3]
   animals = Frozen.of(Lexicon.new("cat frog horse dog hen pig cow fox owl bee ant elk", ""))
   app = App.on_own_ring(animals, letters, 1, 0) else panic("it was refused")
-  screen = play(app, "", (64, 24))
+  screen = Driver.new(app, (64, 24)).press("")
   expect read_from_top(screen, columns: 64) == letters and screen.contains("0 of {size} fed")
 }
 
 test "every ant has its own head and body, on a ring of any size, in a small or a large window" {
   size = each(3..=30)
   app = App.with_ring(Frozen.of(Lexicon.new("aaa aaaa aaaaa", "")), "a".repeat(size))
-  expect fixtures.shows_whole_ants(play(app, "", each((64, 24), (120, 40))).lines(), size)
+  expect fixtures.shows_whole_ants(
+    Driver.new(app, each((64, 24), (120, 40))).press("").lines(),
+    size,
+  )
 }
 
 test "the end of a very long word stays in sight" {
@@ -301,14 +268,15 @@ fn listed(screen: Str) -> List<Text> {
 
 test "the list starts on the present level, and the ring's keys do nothing there" {
   app = App.new(Frozen.of(words.built_in()), 6, 42)
-  screen = play(app, open_list, (64, 24))
+  screen = Driver.new(app, (64, 24)).press(open_list)
   expect listed(screen).size == 6 and listed(screen).all(row => row.ends_with("☆☆☆ 0 stars"))
   expect listed(screen)[5].starts_with("> Level 6") and screen.contains("Total: 0 stars")
 
   keys = "{each("", "row\r", "row\r?ar")}"
   idle = "x?? \t{backspace}{undo}{restart}{new_ring}{open_list}"
   back = each("\r", "\n", "{up}{escape}")
-  expect play(app, "{keys}{open_list}{idle}{back}", (64, 24)) == play(app, keys, (64, 24))
+  expect Driver.new(app, (64, 24)).press("{keys}{open_list}{idle}{back}")
+    == Driver.new(app, (64, 24)).press(keys)
 }
 
 test "each way to a level deals its next ring" {
@@ -322,18 +290,16 @@ test "each way to a level deals its next ring" {
     ("{win}{open_list}{down}\r", 3, 0),
     ("{win}{undo}{open_list}{down}\r", 3, 0),
   )
-  var stage = Stage { app: App.with_ring(lexicon(), "docatg", level: 2) }
-  var session = ui.Session.new((80, 24))
-  session.send_keys(keys)
-  screen = render(edit session, edit stage)
-  expect stage.app.game == Game.new(levels.in_series(lexicon(), 0, level, place))
+  var driver = Driver.new(App.with_ring(lexicon(), "docatg", level: 2))
+  screen = driver.press(keys)
+  expect driver.stage.app.game == Game.new(levels.in_series(lexicon(), 0, level, place))
   expect screen.contains("Level {level}") and screen.contains("★★★ 3 stars")
 }
 
 test "a long list scrolls, and shows the cursor wherever it is" {
   level = each(1..=40)
   keys = "{open_list}{up.repeat(50)}{down.repeat(level - 1)}"
-  screen = play(App.with_ring(lexicon(), "docatg", level: 40), keys, (64, 24))
+  screen = Driver.new(App.with_ring(lexicon(), "docatg", level: 40), (64, 24)).press(keys)
   rows = listed(screen)
   expect rows.size == 17 and screen.contains("> Level {"{level}".pad_start(2)} ")
   expect screen.contains("↑ more") == not rows[0].contains("Level  1 ")
@@ -341,50 +307,33 @@ test "a long list scrolls, and shows the cursor wherever it is" {
 }
 
 test "quitting works in the list" {
-  var stage = Stage { app: App.with_ring(lexicon(), "docatg") }, session = ui.Session.new((80, 24))
-  session.send_keys("{open_list}{each(quit, interrupt)}")
-  _ = render(edit session, edit stage)
-  expect session.has_quit()
-}
-
-// A game whose saves are kept in a list, and fail while the disk is full.
-type Saving { stage: Stage, session: ui.Session, saves: List<Journey> = [], is_full: Bool = false }
-
-fn Saving.new(take app: App, size: (Int, Int) = (64, 24)) -> Saving {
-  Saving { stage: Stage { last_to_save: app.journey(), app }, session: ui.Session.new(size) }
-}
-
-fn Saving.press(edit self, keys: Str) -> Text {
-  @session.send_keys(keys)
-  frame = @session.render((edit provider) => with ui.View = edit provider {
-    show(edit @stage, latest => {
-      if not @is_full { @saves.push(latest) }
-      not @is_full
-    })
-  })
-
-  frame.text()
+  var driver = Driver.on_ring("docatg")
+  _ = driver.press("{open_list}{each(quit, interrupt)}")
+  expect driver.session.has_quit()
 }
 
 test "each change is saved once, and other keys save nothing" {
-  var game = Saving.new(App.with_ring(lexicon(), "docatg"))
-  _ = game.press("tac\r{undo}{restart}{open_list}\rca")
-  expect game.saves.is_empty()
-  _ = game.press("t\r??\r{undo}{restart}{new_ring}")
-  expect game.saves.map(saved => (saved.game.meals.size, saved.worth))
+  var driver = Driver.on_ring("docatg", (64, 24))
+  _ = driver.next_frame("tac\r{undo}{restart}{open_list}\rca")
+  expect driver.saves.is_empty()
+  _ = driver.next_frame("t\r??\r{undo}{restart}{new_ring}")
+  expect driver.saves.map(saved => (saved.game.meals.size, saved.worth))
     == [(1, 3), (1, 2), (1, 1), (2, 1), (1, 1), (0, 1), (0, 3)]
 }
 
 test "after a save fails, every screen says so until a later change is saved" {
-  var game = Saving.new(App.with_ring(lexicon(), "docatg"), each((64, 24), (20, 5), (9, 1)))
-  expect not game.press("cat\r{undo}").contains("Not saved")
-  game.is_full = true
-  expect game.press("cat\r").contains("Not saved") and game.stage.app.game.meals.size == 1
-  game.is_full = false
-  for key in ["x", "\r", open_list, escape] { expect game.press(key).contains("Not saved") }
+  var driver = Driver.on_ring("docatg", each((64, 24), (20, 5), (9, 1)))
+  expect not driver.next_frame("cat\r{undo}").text().contains("Not saved")
+  driver.is_disk_full = true
+  expect driver.next_frame("cat\r").text().contains("Not saved")
+    and driver.stage.app.game.meals.size == 1
+  driver.is_disk_full = false
+  for key in ["x", "\r", open_list, escape] {
+    expect driver.next_frame(key).text().contains("Not saved")
+  }
 
   // This goes back to the very journey that was last saved.
-  expect not game.press(undo).contains("Not saved")
+  expect not driver.next_frame(undo).text().contains("Not saved")
 }
 
 test "whatever is pressed, the journey that's shown is saved, or the screen says that it isn't" (
@@ -392,22 +341,20 @@ test "whatever is pressed, the journey that's shown is saved, or the screen says
 ) {
   set_time_limit(120s)
   familiar = Frozen.of(Lexicon.new(model.familiar, model.rare))
-  var game = Saving.new(App.with_ring(familiar, three_ants))
-  game.saves.push(game.stage.app.journey())
-  for (choice, is_full) in steps {
-    game.is_full = is_full
-    screen = game.press(turns[choice % turns.size].join(""))
-    expect screen.contains("Not saved") or game.saves.last() == game.stage.app.journey()
+  var driver = Driver.new(App.with_ring(familiar, three_ants), (64, 24))
+  driver.saves.push(driver.stage.app.journey())
+  for (choice, is_disk_full) in steps {
+    driver.is_disk_full = is_disk_full
+    screen = driver.next_frame(turns[choice % turns.size].join("")).text()
+    expect screen.contains("Not saved") or driver.saves.last() == driver.stage.app.journey()
   }
 }
 
 test "everything fits the smallest window with 30 ants" {
   letters = "cat".repeat(10)
-  var game = Saving.new(App.with_ring(lexicon(), letters, level: 100))
-  game.is_full = true
-  _ = game.press("?")
-  game.session.advance(walk_time)
-  screen = game.press("")
+  var driver = Driver.new(App.with_ring(lexicon(), letters, level: 100), (64, 24))
+  driver.is_disk_full = true
+  screen = driver.press("?")
   expect is_same_ring(read_clockwise(picture(screen, columns: 64)), letters)
   for part in [
     " Ants Around the Syrup ",
@@ -425,35 +372,29 @@ test "everything fits the smallest window with 30 ants" {
 
 test "whatever was pressed, undo and the hints still win the ring" (presses: List<u8>) {
   keys = ["cat", "cats", "dog", "ash", "x", "\r", "\r", "\t", left, backspace, "?", undo]
-  var stage = Stage { app: App.with_ring(lexicon(), "dacatshogcat") }
-  var session = ui.Session.new((80, 24))
+  var driver = Driver.on_ring("dacatshogcat")
   for press in presses.first_items(30) {
-    session.send_keys(keys[press % keys.size])
-    screen = render(edit session, edit stage)
-    expect screen.contains("Every ant is fed!") == stage.app.game.ants.is_empty()
-    if stage.app.game.is_won() { break }
-    expect shows_ring(screen, stage.app.game.letters())
+    screen = driver.press(keys[press % keys.size])
+    expect screen.contains("Every ant is fed!") == driver.stage.app.game.ants.is_empty()
+    if driver.stage.app.game.is_won() { break }
+    expect shows_ring(screen, driver.stage.app.game.letters())
   }
 
-  session.send_keys(undo.repeat(4))
-  expect shows_ring(render(edit session, edit stage), "dacatshogcat")
-  while not stage.app.game.is_won() {
-    fed = stage.app.game.meals.size
-    session.send_keys("??\r")
-    _ = render(edit session, edit stage)
-    expect stage.app.game.meals.size == fed + 1
+  expect shows_ring(driver.press(undo.repeat(4)), "dacatshogcat")
+  while not driver.stage.app.game.is_won() {
+    fed = driver.stage.app.game.meals.size
+    _ = driver.press("??\r")
+    expect driver.stage.app.game.meals.size == fed + 1
   }
 }
 
 test "fed ants walk away, and then the screen rests" {
-  var stage = Stage { app: App.with_ring(lexicon(), "docatg") }
-  var session = ui.Session.new((80, 24))
-  _ = render(edit session, edit stage)
-  session.send_keys("cat\r")
-  expect shows_ring(snapshot(edit session, edit stage), "docatg")
-  expect session.next_timeout() is not none
-  expect shows_ring(render(edit session, edit stage), "dog")
-  expect session.next_timeout() is none
+  var driver = Driver.on_ring("docatg")
+  _ = driver.press("")
+  expect shows_ring(driver.next_frame("cat\r").text(), "docatg")
+  expect driver.session.next_timeout() is not none
+  expect shows_ring(driver.press(""), "dog")
+  expect driver.session.next_timeout() is none
 }
 
 // Where the letters in reverse video are, which are the chosen ants and the full ones.
@@ -473,50 +414,42 @@ fn reversed_letters(frame: Frame) -> List<(Int, Int)> {
 }
 
 test "the ants that walk away set out from where the marked ones stood" {
-  var stage = Stage { app: App.with_ring(lexicon(), "atdogcatashc") }
-  var session = ui.Session.new((80, 24))
-  session.send_keys(each("cat\r", "cat\r\t"))
-  _ = render(edit session, edit stage)
-  marked = reversed_letters(next_frame(edit session, edit stage))
-  session.send_keys("\r")
-  expect marked.size == 3 and reversed_letters(next_frame(edit session, edit stage)) == marked
+  var driver = Driver.on_ring("atdogcatashc")
+  _ = driver.press(each("cat\r", "cat\r\t"))
+  marked = reversed_letters(driver.next_frame())
+  expect marked.size == 3 and reversed_letters(driver.next_frame("\r")) == marked
 }
 
 test "the ants of a ring that's given up don't walk away as if they were fed" {
-  var stage = Stage { app: App.with_ring(lexicon(), "cats") }, session = ui.Session.new((80, 24))
-  _ = render(edit session, edit stage)
-  session.send_keys(new_ring)
-  expect reversed_letters(next_frame(edit session, edit stage)).is_empty()
+  var driver = Driver.on_ring("cats")
+  _ = driver.press("")
+  expect reversed_letters(driver.next_frame(new_ring)).is_empty()
 }
 
 test "the full ants parade after a win" {
-  var stage = Stage { app: App.with_ring(lexicon(), "docatg") }
-  var session = ui.Session.new((80, 24))
-  session.send_keys("cat\rdog\r")
-  expect render(edit session, edit stage).contains("6 of 6 fed")
-  session.advance(1s)
-  first = snapshot(edit session, edit stage)
-  expect shows_ring(first, "docatg") and render(edit session, edit stage) != first
+  var driver = Driver.on_ring("docatg")
+  expect driver.press("cat\rdog\r").contains("6 of 6 fed")
+  first = driver.wait(1s)
+  expect shows_ring(first, "docatg") and driver.wait(walk_time) != first
 }
 
 // The real game and the model, which are given the same keys.
-type Pair { stage: Stage, session: ui.Session, plain: Model }
+type Pair { real: Driver, plain: Model }
 
 fn Pair.new(letters: [u8]) -> Pair {
   app = App.with_ring(Frozen.of(Lexicon.new(model.familiar, model.rare)), letters)
-  Pair { stage: Stage { app }, session: ui.Session.new((80, 24)), plain: Model { ring: letters } }
+  Pair { real: Driver.new(app), plain: Model { ring: letters } }
 }
 
 fn Pair.press(edit self, key: Str) {
-  @session.send_keys(key)
-  screen = render(edit @session, edit @stage)
+  screen = @real.press(key)
   if @plain.cursor is some(cursor) { @follow_in_list(key, cursor) } else { @follow_on_ring(key) }
   if @plain.cursor is none { @compare_ring(screen) } else { @compare_list(screen) }
 }
 
 fn Pair.follow_in_list(edit self, key: Str, cursor: Int) {
   match key {
-    "\r" => @plain.play(cursor, @stage.app.game.dealt)
+    "\r" => @plain.play(cursor, @real.stage.app.game.dealt)
     keyboard.escape => @plain.cursor = none
     keyboard.right | keyboard.down => @plain.move_cursor(cursor + 1)
     keyboard.left | keyboard.up => @plain.move_cursor(cursor - 1)
@@ -531,7 +464,7 @@ fn Pair.compare_list(self, screen: Str) {
 }
 
 fn Pair.follow_on_ring(edit self, key: Str) {
-  (app, typed) = (@stage.app, copy @plain.typed)
+  (app, typed) = (@real.stage.app, copy @plain.typed)
   match key {
     "\r" | " " => if @plain.ring.is_empty() { @plain.deal(app.game.dealt) } else { @plain.enter() }
     keyboard.backspace => @plain.retype(typed.first_items(max(typed.size - 1, 0)))
@@ -556,8 +489,8 @@ fn Pair.compare_ring(edit self, screen: Str) {
   expect lines[20] == @plain.prompt() and lines[21] == @plain.message()
   expect lines[22] == @plain.key_help() and lines[23] == "^N new ring  ^P levels  ^Q quit"
   if @plain.ring.is_empty() {
-    @session.advance(1s)  // All the ants come back for the parade.
-    expect shows_ring(snapshot(edit @session, edit @stage), @plain.earlier[0])
+    // All the ants come back for the parade.
+    expect shows_ring(@real.wait(1s), @plain.earlier[0])
   } else {
     expect shows_marks(screen, @plain.marks())
   }
@@ -641,7 +574,7 @@ test "every ant of a large ring has a head and a body" {
     (App.new(built_in, level: 8, seed: 0), 27),
     (App.with_ring(built_in, "catdoghenpigcowfoxowlbeeantelk"), 30),
   )
-  screen = play(app, "", (80, 24))
+  screen = Driver.new(app).press("")
   expect fixtures.ring_on(screen).size == count
   expect screen.count("ö") == count and screen.count("ж") == count
 }
