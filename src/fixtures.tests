@@ -54,6 +54,19 @@ pub fn is_same_ring(one: [u8], other: [u8]) -> Bool {
   one.size == other.size and (one + one).contains(other)
 }
 
+pub fn shows_ring(screen: Str, letters: [u8]) -> Bool {
+  is_same_ring(read_clockwise(picture(screen)), letters)
+}
+
+pub fn shows_marks(screen: Str, ants: Str) -> Bool {
+  is_same_ring(read_marks(picture(screen)), ants)
+}
+
+// The rows of the list of levels.
+pub fn level_rows(screen: Str) -> List<Text> {
+  screen.lines().filter(line => line.contains("Level ")).map(line => "{line.trim()}")
+}
+
 // A column and a row.
 type Cell = (Int, Int)
 
