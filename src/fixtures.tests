@@ -1,12 +1,32 @@
+import extra/tui
 import ./app { App }
 import ./journey
+import ./ring
 import ./scene
+import ./solver
 import ./words { Lexicon }
 
 pub fn lexicon() -> Frozen<Lexicon> { Frozen.of(Lexicon.new("cat dog ash", "cats")) }
 
 // The file of a new journey on DOCATG, with seed 0.
 pub fn some_journey() -> List<u8> { journey.encode(App.with_ring(lexicon(), "docatg").journey()) }
+
+// Feeds each word that's hinted, and returns the letters that are left.
+pub fn left_by_hints(known: Lexicon, dealt: [u8]) -> List<u8> {
+  var letters = copy dealt
+  while solver.hint(known, letters) is some(span) { letters = ring.without(letters, span) }
+  letters
+}
+
+// As the game ends, it sends this to put back what the terminal showed before.
+const leave_alternate_screen = "\x1b[?1049l"
+
+// The last screen that a game drew, given all that it sent to a terminal of 80 by 24.
+pub fn last_drawn(output: [u8]) -> Text {
+  var pane = tui.Pane.new(80, 24, 0)
+  _ = pane.push(output.cut_bytes(leave_alternate_screen).0)
+  pane.frame(0).text()
+}
 
 // The part of a screen of 24 rows that has the ants.
 pub fn picture(screen: Str, columns: Size = 80) -> List<Text> {

@@ -1,3 +1,4 @@
+import ./fixtures { left_by_hints }
 import ./words
 
 fn dealt(lexicon: Lexicon, level: Level, seed: Int) -> List<u8> {
@@ -13,10 +14,9 @@ fn traps(lexicon: Lexicon, letters: [u8]) -> List<Span> {
 test "the hints empty every level's ring" {
   set_time_limit(120s)
   lexicon = words.built_in()
-  var letters = dealt(lexicon, each(1, 2, 3, 4, 5, 6, 7, 8, 9, Int.max_value()), each(0..3))
+  letters = dealt(lexicon, each(1, 2, 3, 4, 5, 6, 7, 8, 9, Int.max_value()), each(0..3))
   expect 6 <= letters.size <= 30
-  while solver.hint(lexicon, letters) is some(span) { letters = ring.without(letters, span) }
-  expect letters.is_empty()
+  expect left_by_hints(lexicon, letters).is_empty()
 }
 
 test "rings grow from two words to six" {

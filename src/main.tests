@@ -3,8 +3,7 @@ import file_details
 import sockets { FakeSignals }
 import system { FakeDisk, FakeEnv, FakeLog, FakeStdin, FakeStdout }
 import unix { FakeTerminal }
-import extra/tui
-import ./fixtures { is_same_ring, read_from_top, ring_on, some_journey }
+import ./fixtures { is_same_ring, last_drawn, read_from_top, ring_on, some_journey }
 import ./keyboard { escape, interrupt, new_ring, open_list, quit, restart }
 
 const home_journey = "/tmp/.ants-journey"
@@ -49,10 +48,7 @@ fn last_screen(keys: Str) -> Text {
   Stdin.after(1s, keys)
   Stdin.after(2s, quit)
   expect main() == 0
-
-  var screen = tui.Pane.new(80, 24, 0)
-  _ = screen.push(Stdout.out.cut_bytes("\x1b[?1049l").0)
-  screen.frame(0).text()
+  last_drawn(Stdout.out)
 }
 
 test "--level and --seed choose the ring" {

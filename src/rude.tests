@@ -1,5 +1,5 @@
+import ./fixtures { left_by_hints }
 import ./levels
-import ./solver
 import ./words
 
 // These only look like a rude word with an ending.
@@ -67,11 +67,10 @@ test "a seed that would deal a rude word deals another ring, which the hints emp
 
   // These read SHIT, WHORE, COON, GRASS, and ASS across the top.
   (level, seed) = each((2, 1331), (9, 949), (4, 443), (2, 6), (7, 42))
-  var letters = levels.in_series(lexicon, seed, level, place: 0)
+  letters = levels.in_series(lexicon, seed, level, place: 0)
   expect rude_words_on(letters).join(" ") == ""
   expect letters == levels.in_series(lexicon, seed, level, place: 0)
-  while solver.hint(lexicon, letters) is some(span) { letters = ring.without(letters, span) }
-  expect letters.is_empty()
+  expect left_by_hints(lexicon, letters).is_empty()
 }
 
 test "each rude word is found on a ring, wherever the ring's list ends" {

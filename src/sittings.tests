@@ -2,12 +2,11 @@
 import file_details
 import io
 import system
-import extra/tui
 import server/scenarios {
   HostProcess, becomes_true, main_host, power_loss, read_file_bytes, remove_file, set_disk_fault,
   start_command, wait, write_file,
 }
-import ./fixtures { is_same_ring, picture, read_marks, ring_on, some_journey }
+import ./fixtures { is_same_ring, last_drawn, picture, read_marks, ring_on, some_journey }
 import ./game { Game }
 import ./journey { Journey }
 import ./keyboard { escape, interrupt, new_ring, open_list, quit, restart, undo, up }
@@ -23,11 +22,7 @@ fn press(game: HostProcess, keys: Str) -> Text {
   screen_of(game)
 }
 
-fn screen_of(game: HostProcess) -> Text {
-  var screen = tui.Pane.new(80, 24, 0)
-  _ = screen.push(game.terminal_output().bytes.cut_bytes("\x1b[?1049l").0)
-  screen.frame(0).text()
-}
+fn screen_of(game: HostProcess) -> Text { last_drawn(game.terminal_output()) }
 
 fn start_game(file: Str = "ann") -> HostProcess {
   game = start_command("--save {file}", has_terminal: true)

@@ -1,4 +1,5 @@
 import random
+import ./fixtures { left_by_hints }
 import ./puzzle
 
 fn hinted_word(lexicon: Lexicon, letters: Str) -> Text? {
@@ -32,7 +33,7 @@ test "a hint prefers familiar words, but uses a rare one if it has to" {
 
 test "following the hints empties a woven ring" (seed: u32) {
   lexicon = Lexicon.new("ant tan nap pant", "tap pan pat")
-  var rng = random.new(seed), letters = puzzle.weave(lexicon, 4, edit rng)
-  while hint(lexicon, letters) is some(span) { letters = ring.without(letters, span) }
-  expect letters.is_empty()
+  var rng = random.new(seed)
+  letters = puzzle.weave(lexicon, 4, edit rng)
+  expect left_by_hints(lexicon, letters).is_empty()
 }
