@@ -6,32 +6,18 @@ import net
 import tasks
 import extra/tui
 
-// Plays the program's output on `screen`, which is a terminal emulator, until that shows one of
-// the texts.
-fn wait_for(terminal: net.Conn, edit screen: tui.Pane, texts: [Str]) {
-  while not texts.any(text => screen.frame(0).text().contains(text)) {
-    output = tasks.limit_waits(10s, () => terminal.next()) catch _ { none }
-    _ = screen.push(output else panic("it didn't show {texts}, but {screen.frame(0).text()}"))
-  }
-}
+// A script can't import src/keyboard.tests.
+const backspace = "\x7f"
+const open_list = "\x10"  // Ctrl-P
+const quit = "\x11"       // Ctrl-Q
 
-fn win_by_hints(terminal: net.Conn, edit screen: tui.Pane) {
-  won = "Every ant is fed!"
+const columns = 80
+const rows = 24
 
-  // No ring has room for more than ten words.
-  for _ in 0..10 {
-    // The z shows when the keys before it have been handled.
-    wait_for(terminal, edit screen, ["> _"])
-    terminal.add("??\rz".bytes)
-    wait_for(terminal, edit screen, ["> Z_", won])
-    if screen.frame(0).text().contains(won) { return }
-    terminal.add("\x7f".bytes)
-  }
+// A running game, and a terminal emulator that has been given its output so far.
+type Game { child: exec.Child, pane: tui.Pane }
 
-  panic("the hints didn't win {screen.frame(0).text()}")
-}
-
-fn start(ring: Str? = none) -> exec.Child {
+fn Game.start(ring: Str? = none) -> Game {
   program = Env.get("PROGRAM") else panic("PROGRAM isn't set")
   command: Command = match ring {
     some(letters) => "{program} --ring {exec.any_argument(letters)}"
@@ -42,57 +28,101 @@ fn start(ring: Str? = none) -> exec.Child {
     input: :terminal,
     output: :terminal,
     error: :terminal,
-    rows: 24,
-    columns: 80,
+    rows,
+    columns,
     settings: [exec.EnvVar { name: "HOME", value: "." }],  // so that no real journey is touched
     input_permit: exec.any_input(),
   }
 
   :started(child) = exec.start(command, options) else panic("it didn't start")
-  child
+  Game { child, pane: tui.Pane.new(columns, rows, 0) }
 }
 
-fn finish(child: exec.Child, terminal: net.Conn, exit_code: Int) {
+fn Game.screen(self) -> Text { @pane.frame(0).text() }
+
+fn Game.use_terminal<T: Owned, E>(self, action: fn(net.Conn) -> T fails E) -> T {
+  terminal = Exec.stream(@child, :input) else panic("it has no terminal")
+  action(terminal)
+}
+
+fn Game.press(self, keys: Str) { @use_terminal(terminal => terminal.add(keys.bytes)) }
+
+// Returns none once the game has ended.
+fn Game.next_output(self) -> List<u8>? {
+  @use_terminal(terminal => tasks.limit_waits(10s, () => terminal.next()))
+}
+
+// Reads the game's output until the screen shows one of the texts.
+fn Game.wait_for(edit self, texts: [Str]) {
+  while not texts.any(text => @screen().contains(text)) {
+    output = @next_output() catch _ { none }
+    _ = @pane.push(output else panic("it didn't show {texts}, but {@screen()}"))
+  }
+}
+
+fn Game.win_by_hints(edit self) {
+  won = "Every ant is fed!"
+
+  // No ring has room for more than ten words.
+  for _ in 0..10 {
+    // The z shows when the keys before it have been handled.
+    @wait_for(["> _"])
+    @press("??\rz")
+    @wait_for(["> Z_", won])
+    if @screen().contains(won) { return }
+    @press(backspace)
+  }
+
+  panic("the hints didn't win {@screen()}")
+}
+
+fn Game.expect_exit(self, exit_code: Int) {
   // Read to the end, since it can't end while the terminal's buffer is full.
-  while tasks.limit_waits(10s, () => terminal.next()) is not none {}
-  if not (exec.wait_for_end(child) is :exited(code) and code == exit_code) {
+  while @next_output() is not none {}
+  if not (exec.wait_for_end(@child) is :exited(code) and code == exit_code) {
     panic("it didn't exit with {exit_code}")
   }
 }
 
-fn expect_refusal(child: exec.Child, reason: Str, exit_code: Int) {
-  terminal = Exec.stream(child, :input) else panic("it has no terminal")
-  var screen = tui.Pane.new(80, 24, 0)
-  wait_for(terminal, edit screen, [reason])
-  finish(child, terminal, exit_code)
+fn Game.quit(self) {
+  @press(quit)
+  @expect_exit(0)
 }
 
-fn play_until_killed() {
-  child = start()
-  terminal = Exec.stream(child, :input) else panic("it has no terminal")
-  var screen = tui.Pane.new(80, 24, 0)
-  for level in 1..=12 {
-    wait_for(terminal, edit screen, ["Level {level}"])
-    win_by_hints(terminal, edit screen)
-    terminal.add("\r".bytes)
-  }
-
-  wait_for(terminal, edit screen, ["Level 13"])
-  expect_refusal(start(), ".ants-journey: another game is using it", 1)
-  terminal.add("?".bytes)
-  wait_for(terminal, edit screen, ["2 stars"])
-  if Exec.signal(child, :kill, false) is not :done { panic("it couldn't be killed") }
-  _ = exec.wait_for_end(child)
+fn Game.expect_refusal(edit self, reason: Str, exit_code: Int) {
+  @wait_for([reason])
+  @expect_exit(exit_code)
 }
 
 fn win_largest_ring(letters: Str) {
-  child = start(letters)
-  terminal = Exec.stream(child, :input) else panic("it has no terminal")
-  var screen = tui.Pane.new(80, 24, 0)
-  wait_for(terminal, edit screen, ["0 of 30 fed"])
-  win_by_hints(terminal, edit screen)
-  terminal.add("\x11".bytes)
-  finish(child, terminal, 0)
+  var game = Game.start(letters)
+  game.wait_for(["0 of 30 fed"])
+  game.win_by_hints()
+  game.quit()
+}
+
+fn play_until_killed() {
+  var game = Game.start()
+  for level in 1..=12 {
+    game.wait_for(["Level {level}"])
+    game.win_by_hints()
+    game.press("\r")
+  }
+
+  game.wait_for(["Level 13"])
+  Game.start().expect_refusal(".ants-journey: another game is using it", 1)
+  game.press("?")
+  game.wait_for(["2 stars"])
+  if Exec.signal(game.child, :kill, false) is not :done { panic("it couldn't be killed") }
+  _ = exec.wait_for_end(game.child)
+}
+
+fn go_on_after_kill() {
+  var game = Game.start()
+  for part in ["Level 13", "2 stars", "Press ? again"] { game.wait_for([part]) }
+  game.press(open_list)
+  game.wait_for(["Total: 12 stars"])
+  game.quit()
 }
 
 fn main() {
@@ -100,16 +130,8 @@ fn main() {
 
   // These came from a search for the rings with the most dead ends. Each has over 50,000.
   win_largest_ring("rspathrumpbrandcartspsirendtea")
-  expect_refusal(start("rtaretqwhopstareateddyespareta"), "can't be emptied", 2)
+  Game.start("rtaretqwhopstareateddyespareta").expect_refusal("can't be emptied", 2)
 
   play_until_killed()
-
-  child = start()
-  terminal = Exec.stream(child, :input) else panic("it has no terminal")
-  var screen = tui.Pane.new(80, 24, 0)
-  for part in ["Level 13", "2 stars", "Press ? again"] { wait_for(terminal, edit screen, [part]) }
-  terminal.add("\x10".bytes)
-  wait_for(terminal, edit screen, ["Total: 12 stars"])
-  terminal.add("\x11".bytes)
-  finish(child, terminal, 0)
+  go_on_after_kill()
 }
