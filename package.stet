@@ -6,3 +6,9 @@ limits src/main.stet
   // --save may name a file anywhere, and no list can name the lock that's beside it.
   may edit anything
   only src/save_file may use files, system.any_path
+
+// The test script starts the built game, and renames a folder under it.
+limits test/run.stet
+  may run $PROGRAM *
+  may edit a, b
+  only test/run may use files

@@ -1,3 +1,4 @@
+import codec
 import ./app { App }
 import ./fixtures { lexicon }
 import ./words { Lexicon }
@@ -21,6 +22,22 @@ test "a journey goes on where it was, and its words can still be undone" {
   expect app.journey() == midway() and app.notice is none
   app.undo()
   expect app.game == Game.new("docatg") and app.worth == 2
+}
+
+// An earlier version of the built game saved this.
+const old_file = """
+  28610a4a8570427f66447c4e854e9582f461fcfa07050102828098e9eca2023814f83d010100011f2112b0737cd77845
+  8394141c745b77a10265837bc744636f6e65ae02380c39b500187201186d02186803186f041872051865061873071873
+  08186309186f0a186e0b18650c18740d186f4e726d686f72657373636f6e65746faa02380c39b500187201186d021868
+  03186f0418720518650618730718730c18740d186f
+  """
+
+test "a journey from an earlier version opens, and is saved as the same bytes" {
+  saved = codec.from_hex(old_file.replace("\n", "")) else panic("it isn't hex")
+  app = App.resume(Frozen.of(words.built_in()), decode(saved) else panic("it's damaged"))
+  expect app.level == 2 and app.worth == 1 and app.progress.total_stars() == 1
+  expect app.game.letters() == "rmhoressto".bytes and app.hint?.size == 5
+  expect encode(app.journey()) == saved
 }
 
 test "a journey that's cut short, added to or changed in any bit is damaged" {

@@ -17,3 +17,6 @@ pub const interrupt = "\x03"  // Ctrl-C
 
 pub const ctrl_a = "\x01"  // The game has no use for this one.
 pub const ctrl_h = "\x08"  // Some terminals send this for Backspace.
+
+// A terminal marks where pasted text begins and ends.
+pub fn paste(text: Str) -> Text { "\x1b[200~{text}\x1b[201~" }

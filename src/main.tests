@@ -4,7 +4,7 @@ import sockets { FakeSignals }
 import system { FakeDisk, FakeEnv, FakeLog, FakeStdin, FakeStdout }
 import unix { FakeTerminal }
 import ./fixtures { is_same_ring, last_drawn, read_from_top, ring_on, some_journey }
-import ./keyboard { escape, interrupt, new_ring, open_list, quit, restart }
+import ./keyboard { escape, interrupt, new_ring, open_list, paste, quit, restart }
 
 const home_journey = "/tmp/.ants-journey"
 
@@ -51,11 +51,27 @@ fn last_screen(keys: Str) -> Text {
   last_drawn(Stdout.out)
 }
 
+fn screen_with(options: Str, keys: Str) -> Text {
+  Env.arguments = options.words().map(word => "{word}")
+  last_screen(keys)
+}
+
 test "--level and --seed choose the ring" {
   run_as_written()
   Env.arguments = ["--level", "9", "--seed", "5"]
   screen = last_screen("x")
   expect screen.contains("Level 9") and screen.contains("0 of 25 fed")
+}
+
+test "--seed may be negative, or the largest Int" {
+  run_as_written()
+  (seed, letters) = each(("-1", "hbeeiptbees"), ("9223372036854775807", "pinlkpinbel"))
+  expect read_from_top(screen_with("--level 3 --seed {seed}", "")) == letters
+}
+
+test "a seed that's out of range is refused" {
+  Env.arguments = ["--seed", "9223372036854775808"]
+  expect main() == 2 and Log.lines is [line] and line.contains("--seed is out of range")
 }
 
 test "--seed also chooses the ring that Ctrl-N deals" {
@@ -162,6 +178,25 @@ test "a journey that can't be read or created is refused" {
   expect Fs.files["ann"] == some_journey() and not Fs.files.has("bob")
 }
 
+test "a pipe or a folder is refused, and gets no lock file" {
+  run_as_written()
+  file_details.make_pipe("pipe", 0o600)
+  io.make_folders("d")
+  (file, reason) = each(
+    ("pipe", "it's a pipe, a socket or a device that can't be used here"),
+    ("d", "it's a folder"),
+  )
+  expect_refusal(file, reason)
+  expect io.list_names(".") == ["d", "pipe"]
+}
+
+test "a path that names a missing folder isn't taken for a file" {
+  run_as_written()
+  io.make_folders("d")
+  expect_refusal(each("ann/", "d/ann/", "d/ann/.", "d/ann/.."), "no such")
+  expect Fs.files.is_empty()
+}
+
 test "a journey that's in use is refused, by whatever name" {
   run_as_written()
   Fs.files["ann"] = some_journey()
@@ -174,11 +209,6 @@ test "a journey that's in use is refused, by whatever name" {
 test "it says so if there's no home folder" {
   Env.vars.clear()
   expect main() == 1 and Log.lines is [line] and line.contains("HOME")
-}
-
-fn screen_with(options: Str, keys: Str) -> Text {
-  Env.arguments = options.words().map(word => "{word}")
-  last_screen(keys)
 }
 
 test "--ring starts on those letters, and winning them opens level 2" {
@@ -205,6 +235,37 @@ test "a word that --ring has twice asks which one leaves" {
   run_as_written()
   screen = screen_with("--ring catcat", "cat\r")
   expect screen.contains("Which one leaves?") and screen.contains("0 of 6 fed")
+}
+
+test "a word that's marked as pasted is ignored" {
+  run_as_written()
+  pasted = screen_with("--ring docatg", paste("cat\r"))
+  expect pasted.contains("> _") and pasted.contains("0 of 6 fed")
+  expect screen_with("--ring docatg", "cat\r").contains("3 of 6 fed")
+}
+
+test "CR and then LF count as two presses of Enter" {
+  run_as_written()
+  expect screen_with("--ring catcat", "cat\r\n").contains("3 of 6 fed")
+}
+
+test "Tab chooses between the copies of one letter, which is still too short to feed" {
+  run_as_written()
+  expect screen_with("--ring bobcat", "b\t").contains("Which one leaves? This is 1 of 2.")
+  refused = screen_with("--ring bobcat", "b\t\r")
+  expect refused.contains("A word needs at least 3 letters.") and refused.contains("> _")
+}
+
+test "the last --ring counts" {
+  run_as_written()
+  expect read_from_top(screen_with("--ring cat --ring dog", "")) == "dog"
+}
+
+test "--ring may spell a word that isn't listed, if shorter ones empty it" {
+  run_as_written()
+  expect screen_with("--ring sunday", "sunday\r").contains("The ants don't know SUNDAY.")
+  won = screen_with("--ring sunday", "sunday\rsun\rday\r")
+  expect won.contains("Every ant is fed!") and won.contains("★★★ 3 stars")
 }
 
 test "--ring takes the place of the first ring of its level and seed" {

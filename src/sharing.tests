@@ -1,5 +1,6 @@
 // How a game keeps its journey safe from other games, and from changes to its file.
 import file_details
+import io
 import server/scenarios {
   becomes_true, main_host, read_file_bytes, remove_file, start_command, write_file,
 }
@@ -147,6 +148,16 @@ test "a game doesn't save through a link that takes the place of its file" with 
   })
 }
 
+test "nor through one that takes the place of its folder" with scenarios {
+  on_machine([("a/ann", some_journey())], () => {
+    game = start_game("a/ann")
+    main_host().run_function(() => io.rename("a", "b"))
+    link("b", "a")
+    expect press(game, "?").contains("Not saved") and read_file_bytes("b/ann") == some_journey()
+    stop(game, :quit)
+  })
+}
+
 // Files that change during a game
 
 test "a journey that's copied over mine during a game is left alone" with scenarios {
@@ -158,6 +169,22 @@ test "a journey that's copied over mine during a game is left alone" with scenar
     expect won.contains("Every ant is fed!") and won.contains("Not saved")
     stop(game, :quit)
     expect read_file_bytes("ann") == bobs_journey()
+  })
+}
+
+test "saving goes on once my journey is put back" with scenarios {
+  on_machine([], () => {
+    first = start_game()
+    backup = read_file_bytes("ann") else panic("there's no journey")
+    write_file("ann", "hello")
+    expect press(first, "?").contains("Not saved") and read_file_bytes("ann") == "hello".bytes
+    write_file("ann", backup)
+    expect not press(first, "?").contains("Not saved")
+    stop(first, :quit)
+
+    second = start_game()
+    expect screen_of(second).contains("★☆☆ 1 star")
+    stop(second, :quit)
   })
 }
 

@@ -1,8 +1,10 @@
 // Types into the built program, PROGRAM, on a terminal of its own, and checks what it draws.
 // It follows the hints from the first level to past the hardest, is killed, and goes on from there.
-// It also plays the largest rings that --ring takes.
+// It also plays the largest rings that --ring takes, and renames a folder under a game.
 import exec
+import io
 import net
+import system
 import tasks
 import extra/tui
 
@@ -17,19 +19,16 @@ const rows = 24
 // A running game, and a terminal emulator that has been given its output so far.
 type Game { child: exec.Child, pane: tui.Pane }
 
-fn Game.start(ring: Str? = none) -> Game {
-  program = Env.get("PROGRAM") else panic("PROGRAM isn't set")
-  command: Command = match ring {
-    some(letters) => "{program} --ring {exec.any_argument(letters)}"
-    none => "{program}"
-  }
+fn program() -> system.Setting { Env.get("PROGRAM") else panic("PROGRAM isn't set") }
 
+fn Game.start(command: Command, folder: Path? = none) -> Game {
   options = exec.Start {
     input: :terminal,
     output: :terminal,
     error: :terminal,
     rows,
     columns,
+    folder,
     settings: [exec.EnvVar { name: "HOME", value: "." }],  // so that no real journey is touched
     input_permit: exec.any_input(),
   }
@@ -95,14 +94,14 @@ fn Game.expect_refusal(edit self, reason: Str, exit_code: Int) {
 }
 
 fn win_largest_ring(letters: Str) {
-  var game = Game.start(letters)
+  var game = Game.start("{program()} --ring {exec.any_argument(letters)}")
   game.wait_for(["0 of 30 fed"])
   game.win_by_hints()
   game.quit()
 }
 
 fn play_until_killed() {
-  var game = Game.start()
+  var game = Game.start("{program()}")
   for level in 1..=12 {
     game.wait_for(["Level {level}"])
     game.win_by_hints()
@@ -110,7 +109,7 @@ fn play_until_killed() {
   }
 
   game.wait_for(["Level 13"])
-  Game.start().expect_refusal(".ants-journey: another game is using it", 1)
+  Game.start("{program()}").expect_refusal(".ants-journey: another game is using it", 1)
   game.press("?")
   game.wait_for(["2 stars"])
   if Exec.signal(game.child, :kill, false) is not :done { panic("it couldn't be killed") }
@@ -118,11 +117,27 @@ fn play_until_killed() {
 }
 
 fn go_on_after_kill() {
-  var game = Game.start()
+  var game = Game.start("{program()}")
   for part in ["Level 13", "2 stars", "Press ? again"] { game.wait_for([part]) }
   game.press(open_list)
   game.wait_for(["Total: 12 stars"])
   game.quit()
+}
+
+fn rename_working_folder() {
+  io.make_folders("a")
+  var first = Game.start("{program()} --save ann", folder: "a")
+  first.wait_for(["3 stars"])
+  io.rename("a", "b")
+  first.press("?")
+  first.wait_for(["Press ? again"])
+  if first.screen().contains("Not saved") { panic("it didn't save in the renamed folder") }
+  first.quit()
+
+  var second = Game.start("{program()} --save ann", folder: "b")
+  second.wait_for(["2 stars"])
+  second.quit()
+  if io.exists("a") { panic("the old folder was made again") }
 }
 
 fn main() {
@@ -130,8 +145,10 @@ fn main() {
 
   // These came from a search for the rings with the most dead ends. Each has over 50,000.
   win_largest_ring("rspathrumpbrandcartspsirendtea")
-  Game.start("rtaretqwhopstareateddyespareta").expect_refusal("can't be emptied", 2)
+  Game.start("{program()} --ring rtaretqwhopstareateddyespareta")
+    .expect_refusal("can't be emptied", 2)
 
   play_until_killed()
   go_on_after_kill()
+  rename_working_folder()
 }
