@@ -10,7 +10,7 @@ import extra/term_ui as ui
 import ./app { App }
 import ./journey { Journey }
 import ./levels
-import ./save_file { SaveFile }
+import ./save_file
 import ./view
 import ./words { Lexicon }
 
@@ -78,23 +78,16 @@ fn practice(lexicon: Frozen<Lexicon>, options: Options) -> u8 {
 
 fn play_journey(lexicon: Frozen<Lexicon>, path: Path) -> u8 {
   // A file that's in use, can't be read or is damaged is never written.
-  claim before SaveFile.write(_, _) { save_file.lock returned _ and SaveFile.read returned _ }
-  claim never uses files except [files.read, io.lock, SaveFile.write]
+  claim before save_file.write(_, _) { save_file.lock returned _ and save_file.read returned _ }
+  claim never uses files except [files.read, io.lock, save_file.write]
 
-  file = save_file.lock(path)
-  with save_file.Own = save_file.Memory.new() {
-    saved = file.read() else start_journey(lexicon, file)
-    play(view.Stage { app: App.resume(lexicon, saved), last_to_save: saved }, latest => {
-      file.write(latest) catch _ { return false }
-      true
-    })
-  }
-}
-
-fn start_journey(lexicon: Frozen<Lexicon>, file: SaveFile) -> Journey {
-  fresh = App.new(lexicon, 1, random_seed()).journey()
-  file.write(fresh)
-  fresh
+  save_file.with_journey(
+    path,
+    new_journey: () => App.new(lexicon, 1, random_seed()).journey(),
+    play: (saved, save) => {
+      play(view.Stage { app: App.resume(lexicon, saved), last_to_save: saved }, save)
+    },
+  )
 }
 
 pub fn main() -> u8 {

@@ -201,8 +201,12 @@ test "a journey that's in use is refused, by whatever name" {
   run_as_written()
   Fs.files["ann"] = some_journey()
   file_details.make_symlink("ann", "link")
-  _lock = save_file.lock("ann")
-  expect_refusal(each("ann", "./ann", "link"), "another game")
+  save_file.with_journey(
+    "ann",
+    () => panic("it's missing"),
+    (_, _) => { expect_refusal(each("ann", "./ann", "link"), "another game") },
+  )
+
   expect Fs.files["ann"] == some_journey()
 }
 
