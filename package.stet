@@ -5,7 +5,7 @@ limits src/main.stet
   may run nothing
   // --save may name a file anywhere, and no list can name the lock that's beside it.
   may edit anything
-  only src/save_file may use files, system.any_path
+  only src/save_file may use files, system.any_path, system.Path.parent
 
 // The test script starts the built game, and renames a folder under it.
 limits test/run.stet

@@ -38,6 +38,8 @@ pub fn with_journey<T: Owned>(
   new_journey: fn() -> Journey,
   play: fn(Journey, concurrent fn(Journey) -> Bool) -> T,
 ) -> T {
+  refuse_non_file(given)
+
   // Links are followed just once, so switching one can't lead the game to another file.
   path = without_links(given)
   _lock = lock(path)
@@ -86,7 +88,8 @@ fn write(path: Path, latest: Journey) {
 }
 
 fn replace_if_known(path: Path, data: [u8]) {
-  // The file or a folder above it may have been swapped for a link.
+  // The file may have been swapped for anything, or a folder above it for a link.
+  refuse_non_file(path)
   if without_links(path).display() != path.display() { fail Refusal.changed }
   found = file_changes.snapshot(path)
   if found.bytes is some(held) and not Known.has(held) { fail Refusal.changed }
@@ -96,19 +99,30 @@ fn replace_if_known(path: Path, data: [u8]) {
   Known.confirm(data)
 }
 
-// The file that a path leads to now, which needn't be there yet.
-fn without_links(path: Path) -> Path {
+// A journey can't be kept in a folder, a pipe or a device.
+fn refuse_non_file(path: Path) {
   match io.stat(path)?.kind {
     none | some(:file) => {}
     some(:folder) => fail io.error(path, :is_folder)
     else => fail io.error(path, :not_file)
   }
+}
 
-  file = file_details.resolve_link(path).display()
-  (folder, some(name)) = file.cut_last('/') else return system.any_path(file)
-  real = "{io.real_path(system.any_path("{folder}/"))}/{name}"
+// The file that a path leads to now, which needn't be there yet.
+fn without_links(path: Path) -> Path {
+  file = file_details.resolve_link(path)
+  if file.display().ends_with("/") { return file }  // It names a folder, so using it will fail.
+  (some(folder), some(name)) = (file.parent(), file.name()) else return file
+  absolute = "{io.real_path(folder)}/{name}"
 
   // A relative path stays so if it can, since the working folder may be renamed during a game.
-  if file.starts_with("/") { return system.any_path(real) }
-  system.any_path(real.trim_prefix("{io.real_path(".")}/"))
+  is_relative = not file.display().starts_with("/")
+  system.any_path(if is_relative { relative_if_below(".", absolute) } else { absolute })
+}
+
+fn relative_if_below(folder: Path, absolute: Str) -> Text {
+  folder.relative_path_of(absolute) catch e {
+    if e is :unknown(reason) { fail io.error(folder, reason) }
+    absolute
+  }
 }
