@@ -31,63 +31,26 @@ pub type App {
   pub readonly hint: Span? = none,      // lasts until the ring changes
   pub readonly notice: Notice? = none,
 }
-  claim if @selected is some(span) { spells(@game.letters(), span, @typed) }
-
+  // The ring and its words
   // However a ring came to be played, it had ants and could be emptied.
   claim @game.dealt.size > 0 and can_empty(@lexicon, @game.dealt)
-
-  // Ants only leave in listed words.
-  claim every meal in @game.meals { @lexicon.accepted.has(meal.word) }
-
-  // A level is only left by dealing after a win, or by choosing another that's open.
-  claim every method except [deal, choose_level] { @level == old @level }
-
-  // For as long as a hint shows, its word leaves a ring that can be emptied.
-  claim if @hint is some(span) { is_safe(@lexicon, @game.letters(), span) }
-
-  // Whenever the player is told that they're stuck, they are.
-  claim if @notice is some(:dead_end(_) | :no_words_left) {
-    not can_empty(@lexicon, @game.letters())
-  }
-
-  // Undoing as many words as a hint says gets out of the dead end, and undoing fewer doesn't.
-  claim if @notice is some(:dead_end(count)) { is_way_back(@lexicon, @game, count) }
-
-  // Only asking gives a hint, and it lasts just until the ring changes.
-  claim every pub method except [ask_for_hint, deal, choose_level] {
-    @hint == if @game == old @game { old @hint } else { none }
-  }
-
-  // Typing, choosing and asking for a hint move no ant.
-  claim every method except [submit, undo, restart, deal, choose_level] { @game == old @game }
-
-  // A ring never regains a star.
-  claim every method except [deal, choose_level] { @worth <= old @worth }
-
-  // A level's best never falls, no level closes and no series goes back.
-  claim every method { keeps_gains(old @progress, @progress) }
-
-  // The level is open. Once its ring is won, so is the next, and the stars have been counted.
-  claim @level <= @progress.highest_open()
-  claim if @game.ants.is_empty() {
-    @level < @progress.highest_open() and @progress.standing(@level).best >= @worth
-  }
-
-  claim every method except [submit, deal, choose_level] { @progress == old @progress }
-
-  // Only undoing and hints cost stars.
-  claim every method except [undo, restart, ask_for_hint, deal, choose_level] {
-    @worth == old @worth
-  }
-
-  // No hint is free.
-  claim if @hint is not none or @notice is some(:dead_end(_)) { @worth <= 2 }
 
   // No command brings a ring that has a rude word on it.
   claim every method { @game.dealt == old @game.dealt or is_clean(@game.dealt) }
 
   // Rings are dealt, played and hinted with the same words.
   claim every method { identical(@lexicon, old @lexicon) }
+
+  // Ants only leave in listed words.
+  claim every meal in @game.meals { @lexicon.accepted.has(meal.word) }
+
+  // Typing, choosing and asking for a hint move no ant.
+  claim every method except [submit, undo, restart, deal, choose_level] { @game == old @game }
+
+  // Choosing between copies
+
+  // The selected ants spell the typed word.
+  claim if @selected is some(span) { spells(@game.letters(), span, @typed) }
 
   // Any other command drops the choice, so none is left over from another word or ring.
   claim every method except [select_next, submit, ask_for_hint, choose_level] { @selected is none }
@@ -102,11 +65,61 @@ pub type App {
     }
   }
 
+  // Hints
+
+  // Only asking gives a hint, and it lasts just until the ring changes.
+  claim every pub method except [ask_for_hint, deal, choose_level] {
+    @hint == if @game == old @game { old @hint } else { none }
+  }
+
+  // For as long as a hint shows, its word leaves a ring that can be emptied.
+  claim if @hint is some(span) { is_safe(@lexicon, @game.letters(), span) }
+
+  // Whenever the player is told that they're stuck, they are.
+  claim if @notice is some(:dead_end(_) | :no_words_left) {
+    not can_empty(@lexicon, @game.letters())
+  }
+
+  // Undoing as many words as a hint says gets out of the dead end, and undoing fewer doesn't.
+  claim if @notice is some(:dead_end(count)) { is_way_back(@lexicon, @game, count) }
+
+  // Stars
+
+  // A ring never regains a star.
+  claim every method except [deal, choose_level] { @worth <= old @worth }
+
+  // Only undoing and hints cost stars.
+  claim every method except [undo, restart, ask_for_hint, deal, choose_level] {
+    @worth == old @worth
+  }
+
+  // No hint is free.
+  claim if @hint is not none or @notice is some(:dead_end(_)) { @worth <= 2 }
+
+  // Levels
+
+  // A level is only left by dealing after a win, or by choosing another that's open.
+  claim every method except [deal, choose_level] { @level == old @level }
+
+  // The level is open. Once its ring is won, so is the next, and the stars have been counted.
+  claim @level <= @progress.highest_open()
+  claim if @game.ants.is_empty() {
+    @level < @progress.highest_open() and @progress.standing(@level).best >= @worth
+  }
+
+  // Only feeding a word or getting a new ring changes the levels' standings.
+  claim every method except [submit, deal, choose_level] { @progress == old @progress }
+
+  // A level's best never falls, no level closes and no series goes back.
+  claim every method { keeps_gains(old @progress, @progress) }
+
 spec fn is_way_back(lexicon: Lexicon, game: Game, count: Int) -> Bool {
   1 <= count <= game.meals.size
     and can_empty(lexicon, game.after_undoing(count))
     and every fewer in 0..count { not can_empty(lexicon, game.after_undoing(fewer)) }
 }
+
+// Starting a ring
 
 // Every level up to this one is open.
 pub fn App.new(lexicon: Frozen<Lexicon>, level: Level, seed: Int) -> App {
@@ -147,6 +160,31 @@ pub fn App.on_own_ring(lexicon: Frozen<Lexicon>, given: [u8], level: Level, seed
   App.with_ring(lexicon, letters, level, seed)
 }
 
+// Deals another ring, which is a level higher if this one was emptied.
+pub fn App.deal(edit self) {
+  claim can_empty(@lexicon, @game.letters()) and not @game.is_won()
+  claim if has_short_words(@lexicon) { @game.ants.size <= levels.most_ants }
+  claim @hint is none and @worth == 3
+  claim @level == old @level + if (old @game.ants).is_empty() { 1 } else { 0 }
+  claim identical(self, App.on_next_ring(@lexicon, old @progress, @level))
+
+  self = App.on_next_ring(@lexicon, @progress, if @game.is_won() { @level + 1 } else { @level })
+}
+
+// Returns to the ring if it's this level's and isn't won. Otherwise deals this level's next ring.
+pub fn App.choose_level(edit self, level: Level) {
+  require level <= @progress.highest_open()
+
+  claim @level == level
+  claim if level == old @level and not (old @game).is_won() {
+    identical(self, old self)
+  } else {
+    identical(self, App.on_next_ring(@lexicon, old @progress, level))
+  }
+
+  if level != @level or @game.is_won() { self = App.on_next_ring(@lexicon, @progress, level) }
+}
+
 fn App.on_next_ring(lexicon: Frozen<Lexicon>, take so_far: Progress, level: Level) -> App {
   require level <= so_far.highest_open()
 
@@ -160,6 +198,8 @@ fn App.on_next_ring(lexicon: Frozen<Lexicon>, take so_far: Progress, level: Leve
   game = Game.new(levels.in_series(lexicon, so_far.seed, level, place))
   App { lexicon, progress: so_far, level, game }
 }
+
+// Going on with a journey
 
 pub fn App.journey(self) -> Journey {
   Journey { progress: @progress, level: @level, game: @game, worth: @worth, hint: @hint }
@@ -203,6 +243,7 @@ fn still_fits(lexicon: Lexicon, saved: Journey) -> Bool {
 }
 
 // With the same word list, only the typed word and the message are lost between sittings.
+// Nothing calls this. It's here so that `stet prove` proves its claim.
 pub fn resumes_as_it_was(app: App) -> Bool {
   claim result
 
@@ -211,30 +252,7 @@ pub fn resumes_as_it_was(app: App) -> Bool {
     == (app.progress, app.level, app.game, app.worth, app.hint)
 }
 
-// Deals another ring, which is a level higher if this one was emptied.
-pub fn App.deal(edit self) {
-  claim can_empty(@lexicon, @game.letters()) and not @game.is_won()
-  claim if has_short_words(@lexicon) { @game.ants.size <= levels.most_ants }
-  claim @hint is none and @worth == 3
-  claim @level == old @level + if (old @game.ants).is_empty() { 1 } else { 0 }
-  claim identical(self, App.on_next_ring(@lexicon, old @progress, @level))
-
-  self = App.on_next_ring(@lexicon, @progress, if @game.is_won() { @level + 1 } else { @level })
-}
-
-// Returns to the ring if it's this level's and isn't won. Otherwise deals this level's next ring.
-pub fn App.choose_level(edit self, level: Level) {
-  require level <= @progress.highest_open()
-
-  claim @level == level
-  claim if level == old @level and not (old @game).is_won() {
-    identical(self, old self)
-  } else {
-    identical(self, App.on_next_ring(@lexicon, old @progress, level))
-  }
-
-  if level != @level or @game.is_won() { self = App.on_next_ring(@lexicon, @progress, level) }
-}
+// Spelling and feeding a word
 
 // Where the typed letters read on the ring.
 pub fn App.places(self) -> List<Span> {
@@ -373,6 +391,8 @@ fn App.refusal(self) -> Notice? {
   none
 }
 
+// Undoing
+
 pub fn App.undo(edit self) {
   spec meals = old @game.meals
   claim never panics
@@ -400,6 +420,8 @@ pub fn App.restart(edit self) {
   @undo()
   if has_fed { @game = Game.new(@game.dealt) }
 }
+
+// Hints
 
 // The first request marks where a word begins. The second types it, ready for Enter.
 pub fn App.ask_for_hint(edit self) {

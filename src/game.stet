@@ -106,6 +106,7 @@ pub fn Game.undo(edit self) -> Bool {
 }
 
 // Undo restores the whole game, including its history, so it works for any number of moves.
+// Nothing calls this. It's here so that `stet prove` proves its claim.
 pub fn undo_reverses_feed(game: Game, lexicon: Lexicon, span: Span) -> Bool {
   claim result
 

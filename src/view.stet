@@ -212,6 +212,7 @@ fn look(app: App, places: [ring.Span], at: Size) -> Look {
 }
 
 // If Enter feeds a chosen copy, the ants that leave are exactly those that were marked as chosen.
+// Nothing calls this. It's here so that `stet prove` proves its claim.
 pub fn marked_ants_leave(app: App, at: Size) -> Bool {
   require app.selected is not none and at < app.game.ants.size
 
