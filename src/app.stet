@@ -130,8 +130,9 @@ pub fn App.new(lexicon: Frozen<Lexicon>, level: Level, seed: Int) -> App {
   App.on_next_ring(lexicon, Progress.new(seed, level), level)
 }
 
-// The letters take the place of the first ring in the level's series.
-pub fn App.with_ring(
+// Starts on small letters that the caller knows can be emptied. They take the place of the first
+// ring in the level's series.
+pub fn App.on_solvable_ring(
   lexicon: Frozen<Lexicon>,
   letters: [u8],
   level: Level = 1,
@@ -144,8 +145,14 @@ pub fn App.with_ring(
   App { lexicon, progress: so_far, level, game: Game.new(letters) }
 }
 
-// Starts on letters that the player gave, in either case. Returns none if they can't be emptied.
-pub fn App.on_own_ring(lexicon: Frozen<Lexicon>, given: [u8], level: Level, seed: Int) -> App? {
+// The same, for any letters in either case, such as the player's own. Returns none if there are
+// none, or they can't be emptied.
+pub fn App.on_ring_if_solvable(
+  lexicon: Frozen<Lexicon>,
+  given: [u8],
+  level: Level,
+  seed: Int,
+) -> App? {
   claim (result is not none) == (given.size > 0 and can_empty(lexicon, given.lower_ascii()))
   claim if result is some(app) { app.game == Game.new(given.lower_ascii()) }
   claim if result is some(app) { app.level == level and app.worth == 3 and app.hint is none }
@@ -156,8 +163,8 @@ pub fn App.on_own_ring(lexicon: Frozen<Lexicon>, given: [u8], level: Level, seed
   }
 
   letters = given.lower_ascii()
-  if solver.hint(lexicon, letters) is none { return none }
-  App.with_ring(lexicon, letters, level, seed)
+  if letters.is_empty() or not solver.is_solvable(lexicon, letters) { return none }
+  App.on_solvable_ring(lexicon, letters, level, seed)
 }
 
 // Deals another ring, which is a level higher if this one was emptied.
@@ -239,7 +246,7 @@ fn still_fits(lexicon: Lexicon, saved: Journey) -> Bool {
   }
 
   saved.game.meals.all(meal => lexicon.accepted.has(meal.word))
-    and solver.hint(lexicon, saved.game.dealt) is not none
+    and solver.is_solvable(lexicon, saved.game.dealt)
 }
 
 // With the same word list, only the typed word and the message are lost between sittings.
@@ -462,7 +469,7 @@ fn undos_to_recover(lexicon: Lexicon, game: Game) -> Size {
   claim is_way_back(lexicon, game, result)
 
   last_chance = game.meals.find_last_where(meal => {
-    solver.hint(lexicon, meal.before.map(ant => ant.letter)) is not none
+    solver.is_solvable(lexicon, meal.before.map(ant => ant.letter))
   })
 
   game.meals.size - (last_chance else panic("the starting ring can't be emptied"))

@@ -9,7 +9,7 @@ fn App.enter(edit self, word: Str) {
 fn App.seats(self) -> List<Int> { @game.ants.map(ant => ant.seat) }
 
 test "typing each word empties the ring, and the next ring is a level higher" {
-  var app = App.with_ring(lexicon(), "docatg")
+  var app = App.on_solvable_ring(lexicon(), "docatg")
   app.enter("cat")
   expect app.game.letters() == "dog".bytes and app.typed.is_empty() and app.notice is none
   app.enter("dog")
@@ -19,7 +19,7 @@ test "typing each word empties the ring, and the next ring is a level higher" {
 }
 
 test "one hungry ant is enough to stay on the level" {
-  var app = App.with_ring(lexicon(), "dogcats")
+  var app = App.on_solvable_ring(lexicon(), "dogcats")
   app.enter("dog")
   app.enter("cat")
   expect app.seats() == [6] and not app.game.is_won()
@@ -28,7 +28,7 @@ test "one hungry ant is enough to stay on the level" {
 }
 
 test "giving up on a ring stays on its level" {
-  var app = App.with_ring(lexicon(), "docatg")
+  var app = App.on_solvable_ring(lexicon(), "docatg")
   app.deal()
   expect app.level == 1
 }
@@ -101,14 +101,14 @@ test "a ring that's passed over changes no other in its series" {
 
 test "a ring that's already saved goes on, though it has a rude word" {
   built_in = Frozen.of(words.built_in())
-  resumed = App.resume(built_in, App.with_ring(built_in, "awsalcograss", 2, 6).journey())
+  resumed = App.resume(built_in, App.on_solvable_ring(built_in, "awsalcograss", 2, 6).journey())
   expect resumed.game.letters() == "awsalcograss".bytes and resumed.notice is none
 }
 
 fn App.bests(self) -> List<Int> { @progress.standings.map(standing => standing.best) }
 
 test "a win earns the ring's worth and opens the next level, and undoing it takes back neither" {
-  var app = App.with_ring(lexicon(), "docatg")
+  var app = App.on_solvable_ring(lexicon(), "docatg")
   app.enter("cat")
   expect app.bests() == [0]
   app.enter("dog")
@@ -129,7 +129,7 @@ test "a word that's refused says why, and feeds nobody" {
     ("tac", Notice.not_on_ring),
     ("oca", Notice.not_a_word(copy "oca".bytes)),
   )
-  var app = App.with_ring(lexicon(), "docatg")
+  var app = App.on_solvable_ring(lexicon(), "docatg")
   app.enter(word)
   expect app.notice == some(reason) and app.game == Game.new("docatg") and app.typed.is_empty()
 }
@@ -139,7 +139,7 @@ test "every built-in word is fed, even across the end of the list" {
   built_in = Frozen.of(words.built_in())
   for at, word in built_in.accepted.keys() {
     turn = at % word.size
-    var app = App.with_ring(built_in, word[turn..] + word[..turn])
+    var app = App.on_solvable_ring(built_in, word[turn..] + word[..turn])
     for letter in word { app.type_letter(letter) }
     app.submit()
     if app.places().size > 1 { app.submit() }  // "mama" reads from two places
@@ -148,7 +148,7 @@ test "every built-in word is fed, even across the end of the list" {
 }
 
 test "the player chooses between the copies of a word" {
-  var app = App.with_ring(Frozen.of(Lexicon.new("cat xyz", "")), "catxcatycatz")
+  var app = App.on_solvable_ring(Frozen.of(Lexicon.new("cat xyz", "")), "catxcatycatz")
   app.enter("cat")
   expect app.game.meals.is_empty() and app.selected?.start == 0
   app.select_next(is_clockwise: false)
@@ -160,14 +160,14 @@ test "the player chooses between the copies of a word" {
 }
 
 test "editing the word drops the selection" {
-  var app = App.with_ring(lexicon(), "catscat")
+  var app = App.on_solvable_ring(lexicon(), "catscat")
   app.enter("cat")
   app.enter("s")
   expect app.seats() == [4, 5, 6]
 }
 
 test "stranded ants are pointed out, and undo rescues them" {
-  var app = App.with_ring(lexicon(), "acatsh")
+  var app = App.on_solvable_ring(lexicon(), "acatsh")
   app.enter("cats")
   expect app.notice == :no_words_left
   app.undo()
@@ -177,7 +177,7 @@ test "stranded ants are pointed out, and undo rescues them" {
 }
 
 test "a hint marks a word, and a second one types it" {
-  var app = App.with_ring(lexicon(), "acatsh")
+  var app = App.on_solvable_ring(lexicon(), "acatsh")
   app.ask_for_hint()
   expect app.hint == Span { start: 1, size: 3 } and app.typed.is_empty()
   app.ask_for_hint()
@@ -187,7 +187,7 @@ test "a hint marks a word, and a second one types it" {
 }
 
 test "a hint lasts through typing, and goes when the ring changes" {
-  var app = App.with_ring(lexicon(), "dogacatsh")
+  var app = App.on_solvable_ring(lexicon(), "dogacatsh")
   app.enter("dog")
   app.ask_for_hint()
   app.enter("xyz")
@@ -200,7 +200,7 @@ test "a hint lasts through typing, and goes when the ring changes" {
 
 test "of two copies, the hinted one is offered first" {
   twins = Frozen.of(Lexicon.new("ant antsy", ""))
-  var app = App.with_ring(twins, "antsanty")
+  var app = App.on_solvable_ring(twins, "antsanty")
   app.ask_for_hint()
   for letter in "ant".bytes { app.type_letter(letter) }
   app.submit()
@@ -209,7 +209,7 @@ test "of two copies, the hinted one is offered first" {
 
 test "Tab and the arrows offer the hinted copy first too" {
   twins = Frozen.of(Lexicon.new("ant antsy", ""))
-  var app = App.with_ring(twins, "antsanty")
+  var app = App.on_solvable_ring(twins, "antsanty")
   app.ask_for_hint()
   for letter in "ant".bytes { app.type_letter(letter) }
   app.select_next(is_clockwise: each(true, false))
@@ -217,7 +217,7 @@ test "Tab and the arrows offer the hinted copy first too" {
 }
 
 test "at a dead end, a hint says how far to go back" {
-  var app = App.with_ring(lexicon(), "dogacatshdog")
+  var app = App.on_solvable_ring(lexicon(), "dogacatshdog")
   app.enter("dog")
   app.submit()
   app.enter("cats")
@@ -259,7 +259,7 @@ test "a player's ring is taken as given if the model can win it, and otherwise r
   }
 
   letters = given.bytes.lower_ascii()
-  app = App.on_own_ring(Frozen.of(Lexicon.new(model.familiar, model.rare)), given, 1, 0)
+  app = App.on_ring_if_solvable(Frozen.of(Lexicon.new(model.familiar, model.rare)), given, 1, 0)
   expect (app is not none) == (not letters.is_empty() and model.can_win(letters))
   if app is some(started) {
     expect started.game.letters() == letters and started.worth == 3
@@ -268,7 +268,7 @@ test "a player's ring is taken as given if the model can win it, and otherwise r
 
 test "the rings after a player's own are as they would have been" (seed: Int, rounds: [Round; 2]) {
   set_time_limit(120s)
-  var own = App.on_own_ring(lexicon(), "docatg", 2, seed) else panic("it was refused")
+  var own = App.on_ring_if_solvable(lexicon(), "docatg", 2, seed) else panic("it was refused")
   var usual = App.new(lexicon(), 2, seed)
   for round in rounds {
     own.finish(round)

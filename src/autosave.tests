@@ -35,7 +35,7 @@ test "whatever is pressed, the journey that's shown is saved, or the screen says
 ) {
   set_time_limit(120s)
   familiar = Frozen.of(Lexicon.new(model.familiar, model.rare))
-  var driver = Driver.new(App.with_ring(familiar, three_ants), (64, 24))
+  var driver = Driver.new(App.on_solvable_ring(familiar, three_ants), (64, 24))
   driver.saves.push(driver.stage.app.journey())
   for (choice, is_disk_full) in steps {
     driver.is_disk_full = is_disk_full

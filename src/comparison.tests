@@ -50,7 +50,7 @@ pub const three_ants = "antpanteaant"
 type Pair { real: Driver, plain: Model }
 
 fn Pair.new(letters: [u8]) -> Pair {
-  app = App.with_ring(Frozen.of(Lexicon.new(model.familiar, model.rare)), letters)
+  app = App.on_solvable_ring(Frozen.of(Lexicon.new(model.familiar, model.rare)), letters)
   Pair { real: Driver.new(app), plain: Model { ring: letters } }
 }
 

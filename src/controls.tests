@@ -35,7 +35,7 @@ test "Backspace works where it's sent as Ctrl-H, and Enter as a line feed" {
 }
 
 test "Ctrl-N deals a ring at the same level, which can't be undone" {
-  var driver = Driver.new(App.with_ring(lexicon(), "docatg", level: 2))
+  var driver = Driver.new(App.on_solvable_ring(lexicon(), "docatg", level: 2))
   screen = driver.press("{each("", "cat\r", "?", "??", "ca")}{new_ring}")
   fresh = Game.new(levels.in_series(lexicon(), seed: 0, level: 2, place: 1))
   expect driver.stage.app.game == fresh and fresh.dealt.size == 9

@@ -21,7 +21,7 @@ pub fn Driver.new(take app: App, size: (Int, Int) = (80, 24)) -> Driver {
 
 // Starts on these letters, with the few words of `fixtures.lexicon`.
 pub fn Driver.on_ring(letters: Str, size: (Int, Int) = (80, 24)) -> Driver {
-  Driver.new(App.with_ring(lexicon(), letters), size)
+  Driver.new(App.on_solvable_ring(lexicon(), letters), size)
 }
 
 // Types the keys, and returns the very next frame, before any ant has moved.
@@ -53,5 +53,5 @@ pub fn screen_after(letters: Str, keys: Str, size: (Int, Int) = (80, 24)) -> Tex
 
 // The same, with the words that the real game knows.
 pub fn built_in_screen_after(letters: Str, keys: Str) -> Text {
-  Driver.new(App.with_ring(Frozen.of(words.built_in()), letters)).press(keys)
+  Driver.new(App.on_solvable_ring(Frozen.of(words.built_in()), letters)).press(keys)
 }

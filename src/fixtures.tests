@@ -9,7 +9,9 @@ import ./words { Lexicon }
 pub fn lexicon() -> Frozen<Lexicon> { Frozen.of(Lexicon.new("cat dog ash", "cats")) }
 
 // The file of a new journey on DOCATG, with seed 0.
-pub fn some_journey() -> List<u8> { journey.encode(App.with_ring(lexicon(), "docatg").journey()) }
+pub fn some_journey() -> List<u8> {
+  journey.encode(App.on_solvable_ring(lexicon(), "docatg").journey())
+}
 
 // Feeds each word that's hinted, and returns the letters that are left.
 pub fn left_by_hints(known: Lexicon, dealt: [u8]) -> List<u8> {

@@ -72,7 +72,7 @@ test "a ring that still fits is kept, even if it's now at a dead end" {
 }
 
 test "a hint that would now strand ants is dropped, and its cost isn't" {
-  var before = App.with_ring(lexicon(), "acatsh")
+  var before = App.on_solvable_ring(lexicon(), "acatsh")
   before.ask_for_hint()
   expect before.hint == Span { start: 1, size: 3 }
 

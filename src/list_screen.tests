@@ -31,7 +31,7 @@ test "each way to a level deals its next ring" {
     ("{win}{open_list}{down}\r", 3, 0),
     ("{win}{undo}{open_list}{down}\r", 3, 0),
   )
-  var driver = Driver.new(App.with_ring(lexicon(), "docatg", level: 2))
+  var driver = Driver.new(App.on_solvable_ring(lexicon(), "docatg", level: 2))
   screen = driver.press(keys)
   expect driver.stage.app.game == Game.new(levels.in_series(lexicon(), 0, level, place))
   expect screen.contains("Level {level}") and screen.contains("★★★ 3 stars")
@@ -40,7 +40,7 @@ test "each way to a level deals its next ring" {
 test "a long list scrolls, and shows the cursor wherever it is" {
   level = each(1..=40)
   keys = "{open_list}{up.repeat(50)}{down.repeat(level - 1)}"
-  screen = Driver.new(App.with_ring(lexicon(), "docatg", level: 40), (64, 24)).press(keys)
+  screen = Driver.new(App.on_solvable_ring(lexicon(), "docatg", level: 40), (64, 24)).press(keys)
   rows = level_rows(screen)
   expect rows.size == 17 and screen.contains("> Level {"{level}".pad_start(2)} ")
   expect screen.contains("↑ more") == not rows[0].contains("Level  1 ")

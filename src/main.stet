@@ -69,7 +69,7 @@ fn practice(lexicon: Frozen<Lexicon>, options: Options) -> u8 {
   (level, seed) = (options.level else 1, options.seed else random_seed())
   app = match options.ring {
     none => App.new(lexicon, level, seed)
-    some(given) => App.on_own_ring(lexicon, given, level, seed)
+    some(given) => App.on_ring_if_solvable(lexicon, given, level, seed)
       else return io.report(2, "ants: that ring can't be emptied with the words that the ants know")
   }
 

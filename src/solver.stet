@@ -47,6 +47,15 @@ pub fn safe_moves(lexicon: Lexicon, letters: [u8]) -> List<Span> {
   safe
 }
 
+// Whether some series of words feeds every ant.
+pub fn is_solvable(lexicon: Lexicon, letters: [u8]) -> Bool {
+  claim result == can_empty(lexicon, letters)
+  claim terminates
+
+  var dead_ends = Set<List<u8>>()
+  search(lexicon, letters, edit dead_ends)
+}
+
 // Many orders of the same words lead to one ring, so the search remembers those that it gave up on.
 fn search(lexicon: Lexicon, letters: [u8], edit dead_ends: Set<List<u8>>) -> Bool {
   proved require every dead_end in dead_ends { not can_empty(lexicon, dead_end) }

@@ -17,6 +17,12 @@ test "there's no hint for a dead end or an empty ring" {
   expect hint(Lexicon.new("cat", ""), each("", "ca", "catx", "catxyz")) is none
 }
 
+test "a ring is solvable if its words can feed every ant, even if it has none" {
+  lexicon = Lexicon.new("cat ash", "cats")
+  for letters in ["", "cat", "acatsh"] { expect is_solvable(lexicon, letters) }
+  for letters in ["ca", "catx", "catxyz"] { expect not is_solvable(lexicon, letters) }
+}
+
 test "only one of a word's two places may be safe" {
   // The other "ant" has the letters that "pan" and "tea" need.
   lexicon = Lexicon.new("ant pan tea", "")

@@ -12,7 +12,7 @@ test "a small window says how much room it needs" {
 
 test "everything fits the smallest window with 30 ants" {
   letters = "cat".repeat(10)
-  var driver = Driver.new(App.with_ring(lexicon(), letters, level: 100), (64, 24))
+  var driver = Driver.new(App.on_solvable_ring(lexicon(), letters, level: 100), (64, 24))
   driver.is_disk_full = true
   screen = driver.press("?")
   expect is_same_ring(read_clockwise(picture(screen, columns: 64)), letters)
@@ -33,7 +33,8 @@ test "everything fits the smallest window with 30 ants" {
 test "in the smallest window, nothing hides an ant as the largest ring is emptied" {
   (word, count) = each(("cat", 10), ("stranded", 3))
   letters = word.repeat(count).pad_end(30, 'x')
-  var driver = Driver.new(App.with_ring(Frozen.of(Lexicon.new(word, "xxxxxx")), letters), (64, 24))
+  var driver =
+    Driver.new(App.on_solvable_ring(Frozen.of(Lexicon.new(word, "xxxxxx")), letters), (64, 24))
   var screen = driver.press("")
   for _ in 0..count {
     letters_left = driver.stage.app.game.letters()
@@ -53,14 +54,14 @@ test "a player's ring of any size reads from the top, in the smallest window" {
   size = each(3..=30)
   letters = ["cat", "frog", "horse"][size % 3] + "doghenpigcowfoxowlbeeantelk"[..(size / 3 - 1) * 3]
   animals = Frozen.of(Lexicon.new("cat frog horse dog hen pig cow fox owl bee ant elk", ""))
-  app = App.on_own_ring(animals, letters, 1, 0) else panic("it was refused")
+  app = App.on_ring_if_solvable(animals, letters, 1, 0) else panic("it was refused")
   screen = Driver.new(app, (64, 24)).press("")
   expect read_from_top(screen, columns: 64) == letters and screen.contains("0 of {size} fed")
 }
 
 test "every ant has its own head and body, on a ring of any size, in a small or a large window" {
   size = each(3..=30)
-  app = App.with_ring(Frozen.of(Lexicon.new("aaa aaaa aaaaa", "")), "a".repeat(size))
+  app = App.on_solvable_ring(Frozen.of(Lexicon.new("aaa aaaa aaaaa", "")), "a".repeat(size))
   screen = Driver.new(app, each((64, 24), (120, 40))).press("")
   expect shows_whole_ants(screen.lines(), size)
 }
@@ -69,7 +70,7 @@ test "so does every ant of a large ring of real words, in the usual window" {
   built_in = Frozen.of(words.built_in())
   (app, count) = each(
     (App.new(built_in, level: 8, seed: 0), 27),
-    (App.with_ring(built_in, "catdoghenpigcowfoxowlbeeantelk"), 30),
+    (App.on_solvable_ring(built_in, "catdoghenpigcowfoxowlbeeantelk"), 30),
   )
   screen = Driver.new(app).press("")
   expect ring_on(screen).size == count and shows_whole_ants(screen.lines(), count)
