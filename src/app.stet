@@ -423,9 +423,12 @@ pub fn App.restart(edit self) {
   claim @game.dealt == old @game.dealt
   claim @worth == if meals.is_empty() { old @worth } else { min(old @worth, 2) }
 
-  has_fed = not @game.meals.is_empty()
-  @undo()
-  if has_fed { @game = Game.new(@game.dealt) }
+  @clear_word()
+  if @game.meals.is_empty() {
+    @notice = :nothing_to_undo
+  } else {
+    (@game, @hint, @worth) = (Game.new(@game.dealt), none, min(@worth, 2))
+  }
 }
 
 // Hints
