@@ -1,8 +1,6 @@
-import extra/tui { Frame }
 import ./driver { Driver }
 import ./fixtures { shows_ring }
 import ./keyboard { new_ring }
-import ./view { walk_time }
 
 test "fed ants walk away, and then the screen rests" {
   var driver = Driver.on_ring("docatg")

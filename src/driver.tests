@@ -1,7 +1,9 @@
 // The one way that tests play the view, with no terminal, clock or disk.
 import extra/term_ui as ui
 import extra/tui { Frame }
+import ./animation { walk_time }
 import ./app { App }
+import ./autosave { Autosave }
 import ./fixtures { lexicon }
 import ./journey { Journey }
 import ./view { Stage }
@@ -16,7 +18,8 @@ pub data Driver {
 }
 
 pub fn Driver.new(take app: App, size: (Int, Int) = (80, 24)) -> Driver {
-  Driver { stage: Stage { last_to_save: app.journey(), app }, session: ui.Session.new(size) }
+  stage = Stage { autosave: Autosave.new(app.journey()), app }
+  Driver { stage, session: ui.Session.new(size) }
 }
 
 // Starts on these letters, with the few words of `fixtures.lexicon`.
@@ -44,7 +47,7 @@ pub fn Driver.wait(edit self, time: Duration) -> Text {
 // Types the keys, and returns the screen once the ants have stopped walking.
 pub fn Driver.press(edit self, keys: Str) -> Text {
   _ = @next_frame(keys)
-  @wait(view.walk_time)
+  @wait(walk_time)
 }
 
 pub fn screen_after(letters: Str, keys: Str, size: (Int, Int) = (80, 24)) -> Text {

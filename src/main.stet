@@ -8,6 +8,7 @@ import settings
 import terminal
 import extra/term_ui as ui
 import ./app { App }
+import ./autosave { Autosave }
 import ./journey { Journey }
 import ./levels
 import ./save_file
@@ -73,7 +74,7 @@ fn practice(lexicon: Frozen<Lexicon>, options: Options) -> u8 {
       else return io.report(2, "ants: that ring can't be emptied with the words that the ants know")
   }
 
-  play(view.Stage { app }, view.skip_saving)
+  play(view.Stage { app }, autosave.skip_saving)
 }
 
 fn play_journey(lexicon: Frozen<Lexicon>, path: Path) -> u8 {
@@ -85,7 +86,7 @@ fn play_journey(lexicon: Frozen<Lexicon>, path: Path) -> u8 {
     path,
     new_journey: () => App.new(lexicon, 1, random_seed()).journey(),
     play: (saved, save) => {
-      play(view.Stage { app: App.resume(lexicon, saved), last_to_save: saved }, save)
+      play(view.Stage { app: App.resume(lexicon, saved), autosave: Autosave.new(saved) }, save)
     },
   )
 }

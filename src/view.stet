@@ -1,8 +1,9 @@
 // What the screen shows, and what each key does.
 import extra/term_ui as ui
 import extra/tui { Event, Frame, Run, Style }
+import ./animation { Animation, frame_time }
 import ./app { App, Notice }
-import ./game { Ant }
+import ./autosave { Autosave }
 import ./journey { Journey }
 import ./levels { Level }
 import ./progress { Progress, Stars }
@@ -24,44 +25,28 @@ const golden = Style { color: amber, bold: true }
 
 const victory = "Every ant is fed!"
 
-pub const walk_time = 600ms
-const frame_time = 40ms
-
-// The game, and the ring that the ants are walking from. Keys never wait for a walk to end.
 pub data Stage {
   app: App,
-  walk_from: List<Ant> = [],
-  walk_start: Duration = 0s,
-  cursor: Level? = none,          // while the list is open, the level that Enter would play
-  last_to_save: Journey? = none,  // the journey at the latest save, whether or not that worked
-  is_saved: Bool = true,
+  cursor: Level? = none,  // while the list is open, the level that Enter would play
+  animation: Animation = Animation {},
+  autosave: Autosave = Autosave.new(),
 }
 
-// Practice isn't saved, and so has no save that could fail.
-pub fn skip_saving(_journey: Journey) -> Bool { true }
-
 // `save` is given each change to the journey before that's drawn, and returns false if it failed.
-pub fn show(edit stage: Stage, save: fn(Journey) -> Bool = skip_saving) {
+pub fn show(edit stage: Stage, save: fn(Journey) -> Bool) {
   ui.on_event(event => {
     before = stage.app.game
     is_handled = handle(edit stage, event)
-    if stage.app.game != before {
-      stage.walk_from = if stage.app.game.dealt == before.dealt { before.ants } else { [] }
-      stage.walk_start = ui.elapsed()
-    }
-
+    stage.animation.follow(before, stage.app.game, ui.elapsed())
     is_handled
   })
 
-  latest = stage.app.journey()
-  if stage.last_to_save != latest {
-    (stage.is_saved, stage.last_to_save) = (save(latest), latest)
-  }
+  stage.autosave.save_if_changed(stage.app.journey(), save)
 
   // The timer's only job is to make the view run again while something moves.
-  walked = ui.elapsed() - stage.walk_start
-  if walked < walk_time or stage.app.game.is_won() { _ = ui.every("frame", frame_time) }
-  ui.canvas((edit frame) => draw(edit frame, stage, walked))
+  now = ui.elapsed()
+  if stage.animation.is_moving(stage.app.game, now) { _ = ui.every("frame", frame_time) }
+  ui.canvas((edit frame) => draw(edit frame, stage, now))
 }
 
 // Letters are all taken for spelling, so the commands are on other keys. Some terminals send
@@ -116,7 +101,7 @@ fn handle_on_ring(edit app: App, event: Event) -> Bool {
   true
 }
 
-fn draw(edit frame: Frame, stage: Stage, walked: Duration) {
+fn draw(edit frame: Frame, stage: Stage, now: Duration) {
   if frame.columns < min_columns or frame.rows < min_rows {
     frame.put(0, 0, "The ants need {min_columns} by {min_rows}.", plain)
     frame.put(0, 1, "Please enlarge the window.", plain)
@@ -128,7 +113,7 @@ fn draw(edit frame: Frame, stage: Stage, walked: Duration) {
   top = (frame.rows - min_rows) / 2
   match stage.cursor {
     some(cursor) => draw_list(edit frame, top, stage.app.progress, cursor)
-    none => draw_ring(edit frame, top, stage, walked)
+    none => draw_ring(edit frame, top, stage, now)
   }
 
   frame.put(margin(frame), top, "Ants Around the Syrup", golden)
@@ -136,7 +121,7 @@ fn draw(edit frame: Frame, stage: Stage, walked: Duration) {
 }
 
 fn draw_save_warning(edit frame: Frame, column: Int, row: Int, stage: Stage) {
-  if not stage.is_saved {
+  if not stage.autosave.is_saved {
     frame.put(column, row, "Not saved", Style { ..warning, bold: true })
   }
 }
@@ -172,10 +157,11 @@ fn draw_list(edit frame: Frame, top: Int, so_far: Progress, cursor: Level) {
   put_centered(edit frame, top + min_rows - 1, keys)
 }
 
-fn draw_ring(edit frame: Frame, top: Int, stage: Stage, walked: Duration) {
+fn draw_ring(edit frame: Frame, top: Int, stage: Stage, now: Duration) {
   app = stage.app
   var picture = Frame.new((frame.columns, scene.min_rows))
-  draw_ants(edit picture, stage, walked)
+  places = app.places()
+  stage.animation.draw(edit picture, app.game, now, at => look(app, places, at))
   frame.put_frame(0, top + 1, picture)
   draw_score(edit frame, top, app)
 
@@ -184,18 +170,6 @@ fn draw_ring(edit frame: Frame, top: Int, stage: Stage, walked: Duration) {
   put_centered(edit frame, top + min_rows - 2, key_help(ring_keys(app)))
   other_keys = key_help([("^N", "new ring"), ("^P", "levels"), ("^Q", "quit")])
   put_centered(edit frame, top + min_rows - 1, other_keys)
-}
-
-fn draw_ants(edit frame: Frame, stage: Stage, walked: Duration) {
-  game = stage.app.game
-  if game.is_won() and walked >= walk_time {
-    return scene.draw_parade(edit frame, game.dealt, (walked - walk_time).float_seconds())
-  }
-
-  progress = min(walked.float_seconds() / walk_time.float_seconds(), 1.0)
-  walk = scene.Walk { from: stage.walk_from, to: game.ants, seat_count: game.dealt.size, progress }
-  places = stage.app.places()
-  scene.draw(edit frame, walk, at => look(stage.app, places, at))
 }
 
 fn look(app: App, places: [ring.Span], at: Size) -> Look {
