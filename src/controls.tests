@@ -1,11 +1,9 @@
-import ./app { App }
 import ./driver { Driver, screen_after }
 import ./fixtures { lexicon, shows_ring }
 import ./game { Game }
 import ./keyboard {
   backspace, ctrl_h, down, interrupt, left, new_ring, open_list, quit, right, undo, up,
 }
-import ./levels
 
 test "every letter can be typed" {
   alphabet = "abcdefghijklmnopqrstuvwxyz"

@@ -1,9 +1,10 @@
-// What the screen shows, and what each key does.
+// What the screen shows.
 import extra/term_ui as ui
-import extra/tui { Event, Frame, Run, Style }
+import extra/tui { Frame, Run, Style }
 import ./animation { Animation, frame_time }
 import ./app { App, Notice }
 import ./autosave { Autosave }
+import ./controls
 import ./journey { Journey }
 import ./levels { Level }
 import ./progress { Progress, Stars }
@@ -36,7 +37,7 @@ pub data Stage {
 pub fn show(edit stage: Stage, save: fn(Journey) -> Bool) {
   ui.on_event(event => {
     before = stage.app.game
-    is_handled = handle(edit stage, event)
+    is_handled = controls.handle(edit stage.app, edit stage.cursor, event)
     stage.animation.follow(before, stage.app.game, ui.elapsed())
     is_handled
   })
@@ -47,58 +48,6 @@ pub fn show(edit stage: Stage, save: fn(Journey) -> Bool) {
   now = ui.elapsed()
   if stage.animation.is_moving(stage.app.game, now) { _ = ui.every("frame", frame_time) }
   ui.canvas((edit frame) => draw(edit frame, stage, now))
-}
-
-// Letters are all taken for spelling, so the commands are on other keys. Some terminals send
-// Enter as Ctrl-J, or Backspace as Ctrl-H. Returns false for a key that does nothing here.
-fn handle(edit stage: Stage, event: Event) -> Bool {
-  match (event, stage.cursor) {
-    (:key(:char('q'), :ctrl), _) => ui.quit()
-    (_, some(cursor)) => return handle_in_list(edit stage, cursor, event)
-    (:key(:char('p'), :ctrl), none) => stage.cursor = stage.app.level
-    else => return handle_on_ring(edit stage.app, event)
-  }
-
-  true
-}
-
-fn handle_in_list(edit stage: Stage, cursor: Level, event: Event) -> Bool {
-  match event {
-    :key(:up | :left, :plain) => if cursor > 1 { stage.cursor = cursor - 1 }
-    :key(:down | :right, :plain) => {
-      if cursor < stage.app.progress.highest_open() { stage.cursor = cursor + 1 }
-    }
-    :key(:enter, :plain) | :key(:char('j'), :ctrl) => {
-      stage.app.choose_level(cursor)
-      stage.cursor = none
-    }
-    :key(:escape, _) => stage.cursor = none
-    else => return false
-  }
-
-  true
-}
-
-fn handle_on_ring(edit app: App, event: Event) -> Bool {
-  match event {
-    :key(:char(letter), :plain) if letter is 'a'..='z' | 'A'..='Z' => {
-      app.type_letter(u8(Int(letter)).lower_ascii())
-    }
-    :key(:enter | :char(' '), :plain) | :key(:char('j'), :ctrl) => {
-      if app.game.is_won() { app.deal() } else { app.submit() }
-    }
-    :key(:backspace, _) | :key(:char('h'), :ctrl) => app.erase_letter()
-    :key(:escape, _) => app.clear_word()
-    :key(:tab | :right | :down, :plain) => app.select_next(is_clockwise: true)
-    :key(:tab, :shift) | :key(:left | :up, :plain) => app.select_next(is_clockwise: false)
-    :key(:char('?'), :plain) => app.ask_for_hint()
-    :key(:char('u'), :ctrl) => app.undo()
-    :key(:char('r'), :ctrl) => app.restart()
-    :key(:char('n'), :ctrl) => app.deal()
-    else => return false
-  }
-
-  true
 }
 
 fn draw(edit frame: Frame, stage: Stage, now: Duration) {
