@@ -3,7 +3,6 @@ import ./driver { Driver }
 import ./fixtures { level_rows, lexicon }
 import ./game { Game }
 import ./keyboard { backspace, down, escape, new_ring, open_list, restart, undo, up }
-import ./levels
 import ./words
 
 test "the list starts on the present level, and the ring's keys do nothing there" {

@@ -3,6 +3,7 @@ import ./driver { Driver, screen_after }
 import ./fixtures {
   is_same_ring, lexicon, picture, read_clockwise, read_from_top, ring_on, shows_whole_ants,
 }
+import ./ring
 import ./words { Lexicon }
 
 test "a small window says how much room it needs" {
