@@ -2,17 +2,36 @@
 import extra/tui { Frame, Run, Style }
 import ./progress { Stars }
 import ./scene { amber }
+import ./words
 
-// The ring, with a title above it, four rows below it and the list of fed words to one side.
-pub const min_columns = scene.min_columns + 17
-pub const min_rows = scene.min_rows + 5
+// Rows count from the game's top. The ring's screen needs the most, so it sets the size.
+pub const title_row = 0
+pub const picture_row = title_row + 1
+pub const prompt_row = picture_row + scene.min_rows
+pub const message_row = prompt_row + 1
+pub const ring_keys_row = message_row + 1
+pub const last_row = ring_keys_row + 1
+pub const min_rows = last_row + 1
+
+// These are drawn over the picture's top corners, which are empty.
+pub const level_row = picture_row
+pub const warning_row = level_row + 1
+pub const first_fed_row = picture_row
+
+// The fed words are to one side of the ring. It's centered, so it needs their room on both.
+const min_margin = 1
+pub const min_columns = scene.min_columns + 2 * words.longest + min_margin
+
+// In a wider window than this, the text in the corners stays near the ring.
+const max_text_columns = 80
 
 pub const plain = Style {}
 pub const dim = Style { dim: true }
 pub const warning = Style { color: :red }
 pub const golden = Style { color: amber, bold: true }
 
-pub fn margin(frame: Frame) -> Int { max((frame.columns - 80) / 2, 0) + 1 }
+// The columns that are left empty at each side.
+pub fn margin(frame: Frame) -> Int { max((frame.columns - max_text_columns) / 2, 0) + min_margin }
 
 // The shapes and the number both work without color.
 pub fn stars(count: Stars) -> Text {

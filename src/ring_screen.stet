@@ -2,7 +2,10 @@
 import extra/tui { Frame, Run, Style }
 import ./animation { Animation }
 import ./app { App, Notice }
-import ./layout { dim, golden, key_help, margin, min_rows, plain, put_centered, stars, warning }
+import ./layout {
+  dim, first_fed_row, golden, key_help, last_row, level_row, margin, message_row, picture_row,
+  plain, prompt_row, put_centered, ring_keys_row, stars, title_row, warning,
+}
 import ./ring
 import ./scene { Look, amber, capitals }
 import ./words
@@ -13,14 +16,14 @@ pub fn draw(edit frame: Frame, top: Int, app: App, animation: Animation, now: Du
   var picture = Frame.new((frame.columns, scene.min_rows))
   places = app.places()
   animation.draw(edit picture, app.game, now, at => look(app, places, at))
-  frame.put_frame(0, top + 1, picture)
+  frame.put_frame(0, top + picture_row, picture)
   draw_score(edit frame, top, app)
 
-  put_centered(edit frame, top + min_rows - 4, prompt(app))
-  put_centered(edit frame, top + min_rows - 3, [message(app)])
-  put_centered(edit frame, top + min_rows - 2, key_help(ring_keys(app)))
+  put_centered(edit frame, top + prompt_row, prompt(app))
+  put_centered(edit frame, top + message_row, [message(app)])
+  put_centered(edit frame, top + ring_keys_row, key_help(ring_keys(app)))
   other_keys = key_help([("^N", "new ring"), ("^P", "levels"), ("^Q", "quit")])
-  put_centered(edit frame, top + min_rows - 1, other_keys)
+  put_centered(edit frame, top + last_row, other_keys)
 }
 
 fn look(app: App, places: [ring.Span], at: Size) -> Look {
@@ -50,15 +53,16 @@ pub fn marked_ants_leave(app: App, at: Size) -> Bool {
 }
 
 fn draw_score(edit frame: Frame, top: Int, app: App) {
-  frame.put(margin(frame), top + 1, "Level {app.level}", dim)
-  put_centered(edit frame, top, [Run { text: stars(app.worth), style: golden }])
+  frame.put(margin(frame), top + level_row, "Level {app.level}", dim)
+  put_centered(edit frame, top + title_row, [Run { text: stars(app.worth), style: golden }])
 
   right = frame.columns - margin(frame)
   fed = app.game.dealt.size - app.game.ants.size
   score = "{fed} of {app.game.dealt.size} fed"
-  frame.put(right - score.size, top, score, plain)
+  frame.put(right - score.size, top + title_row, score, plain)
   for at, meal in app.game.meals {
-    frame.put(right - meal.word.size, top + 1 + at, capitals(meal.word), Style { color: amber })
+    word = capitals(meal.word)
+    frame.put(right - meal.word.size, top + first_fed_row + at, word, Style { color: amber })
   }
 }
 

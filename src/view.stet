@@ -1,5 +1,4 @@
-// Runs for each event. It passes the key on, has any change saved, and draws the screen that's
-// open.
+// For each event, passes the key on, has any change saved and draws the screen that's open.
 import extra/term_ui as ui
 import extra/tui { Frame, Style }
 import ./animation { Animation, frame_time }
@@ -7,7 +6,7 @@ import ./app { App }
 import ./autosave { Autosave }
 import ./controls
 import ./journey { Journey }
-import ./layout { golden, margin, min_columns, min_rows, plain, warning }
+import ./layout { golden, margin, min_columns, min_rows, plain, title_row, warning, warning_row }
 import ./levels { Level }
 import ./list_screen
 import ./ring_screen
@@ -40,7 +39,7 @@ fn draw(edit frame: Frame, stage: Stage, now: Duration) {
   if frame.columns < min_columns or frame.rows < min_rows {
     frame.put(0, 0, "The ants need {min_columns} by {min_rows}.", plain)
     frame.put(0, 1, "Please enlarge the window.", plain)
-    draw_save_warning(edit frame, 0, min(2, frame.rows - 1), stage)
+    draw_save_warning(edit frame, 0, min(warning_row, frame.rows - 1), stage)
     return
   }
 
@@ -51,8 +50,8 @@ fn draw(edit frame: Frame, stage: Stage, now: Duration) {
     none => ring_screen.draw(edit frame, top, stage.app, stage.animation, now)
   }
 
-  frame.put(margin(frame), top, "Ants Around the Syrup", golden)
-  draw_save_warning(edit frame, margin(frame), top + 2, stage)
+  frame.put(margin(frame), top + title_row, "Ants Around the Syrup", golden)
+  draw_save_warning(edit frame, margin(frame), top + warning_row, stage)
 }
 
 fn draw_save_warning(edit frame: Frame, column: Int, row: Int, stage: Stage) {
