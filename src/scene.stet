@@ -131,55 +131,65 @@ fn cell(frame: Frame, spot: Spot) -> Cell {
   (column + nearest(across), row - nearest(up))
 }
 
-// The columns and rows from an ant's letter to its legs and to its head, for each eighth of a turn.
+// Where the parts of an ant are, besides its letter.
+data Body { legs: Cell, head: Cell }
+
+// For each eighth of a turn, the body of an ant whose letter is in the cell (0, 0).
 const body_offsets = [
-  ((0, 1), (0, 2)),
-  ((-1, 1), (-2, 1)),
-  ((-2, 0), (-3, 0)),
-  ((-1, -1), (-2, -1)),
-  ((0, -1), (0, -2)),
-  ((1, -1), (2, -1)),
-  ((2, 0), (3, 0)),
-  ((1, 1), (2, 1)),
+  Body { legs: (0, 1), head: (0, 2) },
+  Body { legs: (-1, 1), head: (-2, 1) },
+  Body { legs: (-2, 0), head: (-3, 0) },
+  Body { legs: (-1, -1), head: (-2, -1) },
+  Body { legs: (0, -1), head: (0, -2) },
+  Body { legs: (1, -1), head: (2, -1) },
+  Body { legs: (2, 0), head: (3, 0) },
+  Body { legs: (1, 1), head: (2, 1) },
 ]
 
 // Which of those offsets points at the syrup.
 fn Spot.eighth(self) -> Int { nearest(@angle * 8.0).floor_mod(8) }
 
+fn shifted(from: Cell, offset: Cell) -> Cell {
+  ((column, row), (across, down)) = (from, offset)
+  (column + across, row + down)
+}
+
 fn draw_bodies(edit frame: Frame, places: [Spot]) {
   // A slanted ant reaches into its neighbor's row, so those go last and give way.
-  ants = places.sorted_by(spot => spot.eighth() % 2)
+  ordered_spots = places.sorted_by(spot => spot.eighth() % 2)
+
+  // A cell's owner is the position in that list of the ant that's drawn there.
   var owners = Map<Cell, Size>()
-  for ant, spot in ants {
-    (column, row) = cell(frame, spot)
-    for across in -1..=1 { owners[(column + across, row)] = ant }
+  for owner, spot in ordered_spots {
+    letter = cell(frame, spot)
+    for across in -1..=1 { owners[shifted(letter, (across, 0))] = owner }
   }
 
-  for ant, spot in ants {
-    (legs, head) = place_body(frame, spot, ant, owners)
-    for (part, glyph) in [(legs, "ж"), (head, "ö")] {
-      owners[part] = ant
-      frame.put(part.0, part.1, glyph, Style { color: brown })
+  for owner, spot in ordered_spots {
+    body = place_body(frame, spot, owner, owners)
+    for ((column, row), glyph) in [(body.legs, "ж"), (body.head, "ö")] {
+      owners[(column, row)] = owner
+      frame.put(column, row, glyph, Style { color: brown })
     }
   }
 }
 
-// The cells for an ant's legs and head. It faces the syrup, or turns a little if it would otherwise
-// touch another ant. Ants that are walking past each other may have no room either way.
-fn place_body(frame: Frame, spot: Spot, ant: Size, owners: Map<Cell, Size>) -> (Cell, Cell) {
-  (column, row) = cell(frame, spot)
+// The ant faces the syrup, or turns a little if it would otherwise touch another. Ants that are
+// walking past each other may have no room either way.
+fn place_body(frame: Frame, spot: Spot, owner: Size, owners: Map<Cell, Size>) -> Body {
+  letter = cell(frame, spot)
   choices = [0, 1, -1].map(turn => {
-    (legs, head) = body_offsets[(spot.eighth() + turn).floor_mod(8)]
-    ((column + legs.0, row + legs.1), (column + head.0, row + head.1))
+    offsets = body_offsets[(spot.eighth() + turn).floor_mod(8)]
+    Body { legs: shifted(letter, offsets.legs), head: shifted(letter, offsets.head) }
   })
 
-  choices.first_where(((legs, head)) => has_room(legs, ant, owners) and has_room(head, ant, owners))
+  choices.first_where(body => [body.legs, body.head].all(part => has_room(part, owner, owners)))
     else choices[0]
 }
 
 // No other ant is in the cell, or to either side of it.
-fn has_room(part: Cell, ant: Size, owners: Map<Cell, Size>) -> Bool {
-  [-1, 0, 1].all(across => (owners.get((part.0 + across, part.1)) else ant) == ant)
+fn has_room(part: Cell, owner: Size, owners: Map<Cell, Size>) -> Bool {
+  [-1, 0, 1].all(across => (owners.get(shifted(part, (across, 0))) else owner) == owner)
 }
 
 fn draw_letter(edit frame: Frame, spot: Spot, letter: u8, look: Look) {
