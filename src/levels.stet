@@ -2,7 +2,7 @@
 import random { Rng }
 import ./puzzle
 import ./ring { Span }
-import ./rude { is_clean }
+import ./rude { has_rude_word, is_clean }
 import ./rules { can_empty, has_short_words }
 import ./solver
 import ./words { Lexicon }
@@ -40,22 +40,24 @@ pub fn in_series(lexicon: Lexicon, seed: Int, level: Level, place: Size) -> List
   claim is_clean(result)
 
   var level_rng = random.stream(seed, level), rng = random.stream(level_rng.next(), place)
-  deal(lexicon, level, edit rng)
+  deal_clean_ring(lexicon, level, edit rng)
 }
 
-pub fn deal(lexicon: Lexicon, level: Level, edit rng: Rng) -> List<u8> {
+// Goes on choosing until the ring has no rude word on it.
+fn deal_clean_ring(lexicon: Lexicon, level: Level, edit rng: Rng) -> List<u8> {
   claim can_empty(lexicon, result) and not result.is_empty()
   claim if has_short_words(lexicon) { result.size <= most_ants }
   claim is_clean(result)
 
   // About one ring in twenty is passed over.
   loop {
-    letters = best_ring(lexicon, level, edit rng)
-    if not rude.is_on(letters) { return letters }
+    letters = best_candidate(lexicon, level, edit rng)
+    if not has_rude_word(letters) { return letters }
   }
 }
 
-fn best_ring(lexicon: Lexicon, level: Level, edit rng: Rng) -> List<u8> {
+// The ring that suits the level best, of those that are tried. It may have a rude word on it.
+fn best_candidate(lexicon: Lexicon, level: Level, edit rng: Rng) -> List<u8> {
   claim can_empty(lexicon, result) and not result.is_empty()
   claim if has_short_words(lexicon) { result.size <= most_ants }
 

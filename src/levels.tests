@@ -3,7 +3,7 @@ import ./words
 
 fn dealt(lexicon: Lexicon, level: Level, seed: Int) -> List<u8> {
   var rng = random.new(seed)
-  deal(lexicon, level, edit rng)
+  deal_clean_ring(lexicon, level, edit rng)
 }
 
 fn traps(lexicon: Lexicon, letters: [u8]) -> List<Span> {

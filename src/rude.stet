@@ -33,18 +33,18 @@ const respelled = """
   hussies loonier loonies looniest orgies pussies raping sissies trannies whoring whorish
   """
 
-const listed: List<List<u8>> =
+const rude_words: List<List<u8>> =
   "{swear_words} {slurs} {explicit} {respelled}".bytes.words().map(word => copy word)
 
 // None of them reads clockwise from any ant, not even inside a harmless word.
 pub spec fn is_clean(letters: [u8]) -> Bool {
-  every word in listed {
+  every word in rude_words {
     every span: Span { not spells(letters, span, word) }
   }
 }
 
-pub fn is_on(letters: [u8]) -> Bool {
+pub fn has_rude_word(letters: [u8]) -> Bool {
   claim result == not is_clean(letters)
 
-  listed.any(word => not ring.find(letters, word).is_empty())
+  rude_words.any(word => not ring.find(letters, word).is_empty())
 }

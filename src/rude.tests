@@ -26,13 +26,13 @@ fn forms(word: Str) -> List<Text> {
   all
 }
 
-fn rude_words() -> List<Text> {
+fn rude_forms() -> List<Text> {
   all = "{swear_words} {slurs} {explicit}".words().list().flat_map(word => forms(word))
   all.filter(form => not harmless.words().has(form))
 }
 
 test "a rude word's forms are rude too" {
-  rude = rude_words()
+  rude = rude_forms()
   for word in "crap craps crapped crappy asses damning sissies whoring chinks".words() {
     expect rude.has(word)
   }
@@ -42,7 +42,7 @@ test "a rude word's forms are rude too" {
 // familiar words are among them.
 test "neither list has a slur, a swear word or an explicit word, in any form" {
   lexicon = words.built_in()
-  expect rude_words().filter(word => lexicon.accepts(word)).join(" ") == ""
+  expect rude_forms().filter(word => lexicon.accepts(word)).join(" ") == ""
 }
 
 test "words that are near the line stay" {
@@ -57,8 +57,8 @@ test "harmless words stay, though they have a rude one inside" {
   }
 }
 
-fn rude_words_on(letters: [u8]) -> List<Text> {
-  rude_words().filter(word => word.size <= letters.size and (letters + letters).contains(word))
+fn rude_forms_on(letters: [u8]) -> List<Text> {
+  rude_forms().filter(word => word.size <= letters.size and (letters + letters).contains(word))
 }
 
 test "a seed that would deal a rude word deals another ring, which the hints empty" {
@@ -68,7 +68,7 @@ test "a seed that would deal a rude word deals another ring, which the hints emp
   // These read SHIT, WHORE, COON, GRASS, and ASS across the top.
   (level, seed) = each((2, 1331), (9, 949), (4, 443), (2, 6), (7, 42))
   letters = levels.in_series(lexicon, seed, level, place: 0)
-  expect rude_words_on(letters).join(" ") == ""
+  expect rude_forms_on(letters).join(" ") == ""
   expect letters == levels.in_series(lexicon, seed, level, place: 0)
   expect left_by_hints(lexicon, letters).is_empty()
 }
@@ -76,8 +76,8 @@ test "a seed that would deal a rude word deals another ring, which the hints emp
 test "each rude word is found on a ring, wherever the ring's list ends" {
   for word in "{swear_words} {slurs} {explicit} {respelled}".words() {
     letters = "{word}x"
-    for first in 0..letters.size { expect is_on(letters[first..] + letters[..first]) }
+    for first in 0..letters.size { expect has_rude_word(letters[first..] + letters[..first]) }
   }
 
-  expect is_on("grass") and not is_on("tihsx") and not is_on("docatg")
+  expect has_rude_word("grass") and not has_rude_word("tihsx") and not has_rude_word("docatg")
 }
